@@ -1,0 +1,39 @@
+# Notes
+
+## Open questions
+The brief leaves these open. Each says what the app does today.
+
+- **What does "into next year" mean for a season that isn't once a calendar year?** The app warns whenever a job would lose the season that it could have had, and gives the new date. So it warns of a slip from February to November, or from a spring window to an autumn one. It doesn't warn of a slip from December to January within one winter season.
+- **When the owner changes how long a job's rest is, should rests that have begun change too?** They don't. An entry keeps the rest that its job had when it was recorded.
+- **Should work outside its months be refused?** It isn't. The form warns of it, and the app never suggests it.
+- **Does the teacher count as the owner for approvals?** No. The teacher gives advice, and asks like any helper.
+
+## Who may do what
+One server holds one garden. Nobody joins without the owner's invitation, and a visitor sees nothing of it.
+
+| | Helper | Teacher | Owner |
+|-|-|-|-|
+| See the trees, dates, journal, requests and advice | yes | yes | yes |
+| Record work on a tree that isn't resting | yes | yes | yes |
+| Ask to work during a rest, or report work already done in one | yes | yes | no need |
+| Cross out an entry | their own, for 15 minutes | their own, for 15 minutes | any |
+| Leave advice on a tree | no | yes | yes |
+| Approve work during a rest | no | no | yes |
+| Define jobs, add and change trees, invite people | no | no | yes |
+| See email addresses, and her private notes on a tree | no | no | yes |
+
+## Rules that must always hold
+1. A suggested date is in one of its job's months, isn't in the past, and comes after every earlier job's rest has ended. No earlier day would do.
+2. If doing a job today would make another miss its season, the app says so first.
+3. Only the owner can approve work during a rest, even a rest that another helper's entry began a moment ago.
+4. An approval covers only the rests that the owner was shown. One that she gives in advance is for one person, one job, one tree and one time.
+5. Nobody gets round a rest by choosing the date. Work can't be dated in the future, and an entry for an earlier day needs approval if that day was in a rest, or if its own rest covers work that's already recorded.
+6. An entry is in the name of whoever made it, and begins the full rest that its job calls for.
+7. The journal is never rewritten. A mistake is crossed out, and stays readable.
+8. Only the owner changes the jobs and the trees.
+9. Nobody else can read the owner's private notes.
+
+## Other rules
+- "Today" is the date in Saitama, wherever the device or the server is.
+- A rest of 30 days that begins on March 1 covers March 1 to 30, and the tree is ready on March 31. A job with a rest of 0 days begins none, but still needs approval during another job's rest.
+- Entries for the same day count in the order that they were recorded.
