@@ -1,0 +1,34 @@
+// The kinds of work, which the owner defines.
+import calls
+import unicode
+import server/backend { Tx, User }
+import ./access
+import ./state { Job, State }
+
+pub type JobDetails = state.JobDetails
+pub type Symbol = state.Symbol
+
+pub data ListedJob { key id: Text, details: JobDetails, is_retired: Bool }
+
+export query list(user: User, db: State) -> List<ListedJob> {
+  access.jobs(db, user).map((id, job) => {
+    ListedJob { id, details: job.details, is_retired: job.is_retired }
+  })
+}
+
+export mutation add(edit db: State, edit tx: Tx, details: JobDetails) -> Text {
+  access.check_owner(tx, "add a job")
+  id = tx.new_id()
+  check_name_is_free(db, id, details.name)
+  db.jobs.insert(id, Job { details })
+  id
+}
+
+// Two jobs with one name would leave a helper guessing which rest they were beginning.
+fn check_name_is_free(db: State, id: Str, name: Str) {
+  for row in db.jobs.all() {
+    if row.key() != id and unicode.name_key(row.value().details.name) == unicode.name_key(name) {
+      fail calls.invalid("There's already a job with that name.", field: "name")
+    }
+  }
+}
