@@ -37,3 +37,4 @@ One server holds one garden. Nobody joins without the owner's invitation, and a 
 - "Today" is the date in Saitama, wherever the device or the server is.
 - A rest of 30 days that begins on March 1 covers March 1 to 30, and the tree is ready on March 31. A job with a rest of 0 days begins none, but still needs approval during another job's rest.
 - Entries for the same day count in the order that they were recorded.
+- A job is retired, and never deleted. It then gets no dates and can't be recorded, but its entries and their rests stay. No two jobs share a name, and a rest is at most five years.

@@ -42,3 +42,15 @@
 .month-strip { display: grid; grid-template-columns: repeat(12, 1fr); gap: 2px; font-size: .72rem; line-height: 1.6rem; text-align: center }
 .month-strip span { border-radius: 3px; background: var(--paper); color: var(--muted-foreground) }
 .month-strip .suits { background: var(--tint); color: var(--background); font-weight: 600 }
+.aside { margin-inline-end: auto }
+.retired { opacity: .65 }
+.wide-dialog { width: min(36rem, 100%) }
+
+/* A row of choices, each a label around a checkbox or a radio button that fills it unseen */
+.choices { display: flex; flex-wrap: wrap; gap: .375rem }
+.choices.months { display: grid; grid-template-columns: repeat(6, 1fr) }
+.choices label { position: relative; display: grid; place-items: center; gap: 0; min-height: 2.5rem; padding: .25rem .5rem; border: 1px solid var(--border); border-radius: var(--radius); font-weight: 400 }
+.choices input { position: absolute; inset: 0; width: 100%; height: 100%; margin: 0; opacity: 0; cursor: pointer }
+.choices label:has(:checked) { border-color: var(--primary); box-shadow: 0 0 0 1px var(--primary); font-weight: 600 }
+.choices.months label:has(:checked) { background: var(--primary); color: var(--primary-foreground) }
+.choices label:has(:focus-visible) { outline: 2px solid var(--ring); outline-offset: 2px }

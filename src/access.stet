@@ -11,5 +11,9 @@ pub fn check_owner(tx: Tx, action: Str) {
   if not roles.is_owner(tx.role) { fail calls.forbidden("Only the owner can {action}.") }
 }
 
+pub fn job(db: State, id: Str) -> Job {
+  db.jobs.get(id) else fail calls.not_found("There's no such job.")
+}
+
 // Every job by its id, in the order that they were added.
 pub fn jobs(db: State, _user: User) -> Map<Text, Job> { db.jobs.all().to_map() }

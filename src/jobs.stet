@@ -1,5 +1,5 @@
 // The kinds of work, which the owner defines.
-import calls
+import calls { Edit }
 import unicode
 import server/backend { Tx, User }
 import ./access
@@ -22,6 +22,26 @@ export mutation add(edit db: State, edit tx: Tx, details: JobDetails) -> Text {
   check_name_is_free(db, id, details.name)
   db.jobs.insert(id, Job { details })
   id
+}
+
+// Rests that have already begun keep their length, since each entry has its own end.
+export mutation update(
+  edit db: State,
+  edit tx: Tx,
+  id: Text,
+  change: Edit<JobDetails>,
+) -> JobDetails {
+  access.check_owner(tx, "change a job")
+  var job = access.job(db, id)
+  job.details = change.over(job.details)
+  check_name_is_free(db, id, job.details.name)
+  db.jobs.put(id, job)
+  job.details
+}
+
+export mutation set_retired(edit db: State, edit tx: Tx, id: Text, is_retired: Bool) {
+  access.check_owner(tx, "retire a job or bring it back")
+  db.jobs.put(id, Job { ..access.job(db, id), is_retired })
 }
 
 // Two jobs with one name would leave a helper guessing which rest they were beginning.

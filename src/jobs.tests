@@ -28,3 +28,52 @@ test "only the owner adds a job, and its name has to be new" {
       and e.message == "There's already a job with that name."
   })
 }
+
+test "the owner adds a job, corrects it and retires it" with test_tabs {
+  play(() => {
+    tab = signed_in("owner").open_tab("/jobs")
+    tab.click("Add a job")
+    tab.type("Name", "Wiring")
+    tab.type("Days of rest afterward", "14")
+    tab.click("Save job")
+    expect tab.is_visible("Choose at least one month.")
+    for month in ["Dec", "Jan", "Nov"] { tab.click(month) }
+    tab.click("Save job")
+    expect tab.texts(css(".job-card dd")) == ["Nov–Jan", "14 days"]
+
+    tab.click("Edit Wiring")
+    tab.click("Dec")
+    tab.type("Days of rest afterward", "0")
+    tab.click("Save job")
+    expect tab.texts(css(".job-card dd")) == ["Jan, Nov", "None"]
+
+    tab.click("Edit Wiring")
+    tab.click("Retire this job")
+    expect tab.is_visible("Retired")
+  })
+}
+
+test "a helper is offered no way to change a job, and is refused if they try" with test_tabs {
+  play(() => {
+    (kenji, id) = (invited("Kenji").0, signed_in("owner").send(Server.jobs.add(repotting)))
+    expect kenji.open_tab("/jobs").count(css("main button")) == 0
+    change = Edit.of(repotting, JobDetails { ..repotting, rest_days: 0 })
+    expect kenji.send(Server.jobs.update(id, change)) fails e and e.kind is :forbidden
+    expect kenji.send(Server.jobs.set_retired(id, true)) fails e and e.kind is :forbidden
+  })
+}
+
+test "an edit from a screen that's out of date doesn't undo a newer one" {
+  play(() => {
+    owner = signed_in("owner")
+    id = owner.send(Server.jobs.add(repotting))
+    _ = owner.send(Server.jobs.update(id, Edit.of(repotting, JobDetails {
+      ..repotting,
+      rest_days: 45,
+    })))
+
+    late = Edit.of(repotting, JobDetails { ..repotting, months: [4] })
+    expect owner.send(Server.jobs.update(id, late)) fails _
+    expect owner.send(Server.jobs.list())[0].details.rest_days == 45
+  })
+}

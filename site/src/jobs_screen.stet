@@ -1,11 +1,16 @@
 // The kinds of work, each with its months and its rest.
+import icons { Icon }
 import ../../share/seasons
+import ../../src/account
 import ../../src/jobs { ListedJob }
+import ./job_forms { EditJobDialog, NewJobDialog }
 import ./job_marks { JobMark, MonthStrip }
 import ./layout { Shell }
 
 view JobsScreen() at "/jobs" in Shell {
+  live me = await Server.account.me()
   live all_jobs = await Server.jobs.list()
+  var is_adding = false
 
   <title>"Jobs"</title>
   <header>
@@ -13,6 +18,11 @@ view JobsScreen() at "/jobs" in Shell {
       <h1>"Jobs"</h1>
       <p>"The months that suit each kind of work, and how long a tree rests afterward."</p>
     </hgroup>
+    if @me.is_owner {
+      <button class="primary" on.click={@is_adding = true}>
+        <Icon name={icons.plus}/>"Add a job"
+      </button>
+    }
   </header>
   if @all_jobs.is_empty() {
     <div class="empty">
@@ -21,15 +31,32 @@ view JobsScreen() at "/jobs" in Shell {
     </div>
   }
   <div class="cards">
-    for job in @all_jobs { <JobCard job={job}/> }
+    for job in @all_jobs.sorted_by(job => job.is_retired) {
+      <JobCard job={job} may_edit={@me.is_owner}/>
+    }
   </div>
+  if @is_adding { <NewJobDialog on.close={@is_adding = false}/> }
 }
 
-view JobCard(job: ListedJob) {
+view JobCard(job: ListedJob, may_edit: Bool) {
   live details = job.details
+  var is_editing = false
 
-  <article class="card stack job-card">
-    <header class="row"><JobMark symbol={@details.symbol}/><h2>{@details.name}</h2></header>
+  <article class="card stack job-card" class.retired={job.is_retired}>
+    <header class="row">
+      <JobMark symbol={@details.symbol}/>
+      <h2>{@details.name}</h2>
+      if job.is_retired { <span class="badge">"Retired"</span> }
+      if may_edit {
+        <button
+          class="ghost icon end"
+          aria-label="Edit {@details.name}"
+          on.click={@is_editing = true}
+        >
+          <Icon name={icons.pencil}/>
+        </button>
+      }
+    </header>
     <MonthStrip season={@details.months} symbol={@details.symbol}/>
     <dl class="facts">
       <div><dt>"Season"</dt><dd>{seasons.describe(@details.months)}</dd></div>
@@ -46,4 +73,7 @@ view JobCard(job: ListedJob) {
     </dl>
     if not @details.guidance.is_blank() { <p class="muted written">{@details.guidance}</p> }
   </article>
+  if @is_editing {
+    <EditJobDialog job={job} on.close={@is_editing = false}/>
+  }
 }
