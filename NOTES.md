@@ -38,3 +38,5 @@ One server holds one garden. Nobody joins without the owner's invitation, and a 
 - A rest of 30 days that begins on March 1 covers March 1 to 30, and the tree is ready on March 31. A job with a rest of 0 days begins none, but still needs approval during another job's rest.
 - Entries for the same day count in the order that they were recorded.
 - A job is retired, and never deleted. It then gets no dates and can't be recorded, but its entries and their rests stay. No two jobs share a name, and a rest is at most five years.
+- A tree is archived, and never deleted. It then gets no dates and no new entries. No two trees share a name.
+- A tree needs every job, except those that the owner has marked it as never needing. Those get no dates or warnings, and can't be recorded on it.

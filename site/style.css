@@ -54,3 +54,5 @@
 .choices label:has(:checked) { border-color: var(--primary); box-shadow: 0 0 0 1px var(--primary); font-weight: 600 }
 .choices.months label:has(:checked) { background: var(--primary); color: var(--primary-foreground) }
 .choices label:has(:focus-visible) { outline: 2px solid var(--ring); outline-offset: 2px }
+.pairs { display: grid; gap: 1rem; grid-template-columns: repeat(auto-fill, minmax(min(13rem, 100%), 1fr)) }
+.pairs.tight { row-gap: .5rem }

@@ -4,7 +4,7 @@
 import calls
 import server/backend { Tx, User }
 import ./roles
-import ./state { Job, State }
+import ./state { Job, State, Tree }
 
 // `action` finishes the sentence "Only the owner can…".
 pub fn check_owner(tx: Tx, action: Str) {
@@ -17,3 +17,9 @@ pub fn job(db: State, id: Str) -> Job {
 
 // Every job by its id, in the order that they were added.
 pub fn jobs(db: State, _user: User) -> Map<Text, Job> { db.jobs.all().to_map() }
+
+pub fn tree(db: State, id: Str) -> Tree {
+  db.trees.get(id) else fail calls.not_found("There's no such tree.")
+}
+
+pub fn trees(db: State, _user: User) -> Map<Text, Tree> { db.trees.all().to_map() }

@@ -4,7 +4,7 @@ import server/saved_state { Tx }
 import ./roles
 import ./state { State }
 
-// Who may change the names and the jobs.
+// Who may change the names, the jobs and the trees.
 pub fn keep_setup(before: State, after: State, edit tx: Tx) {
   is_owner = roles.is_owner(tx.role)
 
@@ -14,4 +14,8 @@ pub fn keep_setup(before: State, after: State, edit tx: Tx) {
   same_jobs = after.jobs.all_changes(before.jobs, (_, _, _) => false)
   kept_jobs = tx.keeps_rule("only the owner changes the jobs", is_owner or same_jobs)
   proved require kept_jobs
+
+  same_trees = after.trees.all_changes(before.trees, (_, _, _) => false)
+  kept_trees = tx.keeps_rule("only the owner changes the trees", is_owner or same_trees)
+  proved require kept_trees
 }

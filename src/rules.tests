@@ -1,13 +1,15 @@
 // These tests break each rule on purpose. The mutations never do, so nothing else would notice if a
 // rule were weakened or removed.
 import ./roles { Role }
-import ./state { Job, JobDetails }
+import ./state { Job, JobDetails, Tree, TreeDetails }
 
 const repotting = Job { details: JobDetails { name: "Repotting", months: [3], rest_days: 30 } }
+const pine = Tree { details: TreeDetails { name: "Old Pine", species: "Black pine" } }
 
 fn garden() -> State {
   var db = State {}
   db.jobs.insert("repot", repotting)
+  db.trees.insert("pine", pine)
   db
 }
 
@@ -31,4 +33,10 @@ test "only the owner changes the jobs" {
   retired = Job { ..repotting, is_retired: true }
   expect is_allowed("owner", db => db.jobs.put("repot", retired))
   expect not is_allowed(each("ken", "teacher"), db => db.jobs.put(each("repot", "new"), retired))
+}
+
+test "only the owner changes the trees" {
+  archived = Tree { ..pine, is_archived: true }
+  expect is_allowed("owner", db => db.trees.put("pine", archived))
+  expect not is_allowed(each("ken", "teacher"), db => db.trees.put(each("pine", "new"), archived))
 }

@@ -28,10 +28,32 @@ pub data JobDetails {
 // A job is retired and never removed, since the journal goes on naming it.
 pub data Job { details: JobDetails, is_retired: Bool = false }
 
+pub type Species = Text
+  where not it.is_blank() and it.char_count() <= 80, "Enter a species of up to 80 characters."
+
+// A tree's picture is drawn from these two.
+pub type Style = informal | formal | slanting | cascade | broom | literati
+pub type Foliage = evergreen | deciduous | blossom | azalea
+
+// What the owner says about a tree. It needs every job but those that it skips, so that a new job
+// isn't forgotten on an old tree.
+pub data TreeDetails {
+  name: Name,
+  species: Species,
+  style: Style = :informal,
+  foliage: Foliage = :evergreen,
+  notes: Note = "",
+  skipped_jobs: List<Text> = [],
+}
+
+// A tree that has died or left the garden is archived, and keeps its journal.
+pub data Tree { details: TreeDetails, is_archived: Bool = false }
+
 pub type State {
   // By user id. Show these to others, and not email addresses.
   pub names: store.Table<Text, Name> = store.Table(),
-  pub jobs: store.Table<Text, Job> = store.Table(),  // by id
+  pub jobs: store.Table<Text, Job> = store.Table(),    // by id
+  pub trees: store.Table<Text, Tree> = store.Table(),  // by id
 }
 
 pub State is store.Tables
@@ -55,7 +77,7 @@ pub State is saved_state.Stored {
 
   fn rules(before: State, after: State, edit tx: saved_state.Tx) {
     // A new table won't compile until it's listed here. Give it a rule, or write `name: _`.
-    State { names: _, jobs: _ } = after
+    State { names: _, jobs: _, trees: _ } = after
 
     rules.keep_setup(before, after, edit tx)
   }

@@ -37,7 +37,8 @@ pub view Shell(children: view()) in Layout {
         <span class="seal" aria-hidden="true">"休"</span>"Let the Tree Rest"
       </a>
       <nav>
-        <Tab section="jobs" icon={icons.scissors}>"Jobs"</Tab>
+        <Tab to="/" section="trees" icon={icons.trees}>"Garden"</Tab>
+        <Tab to="/jobs" section="jobs" icon={icons.scissors}>"Jobs"</Tab>
       </nav>
       <div class="row">
         if @me.is_owner {
@@ -55,8 +56,9 @@ pub view Shell(children: view()) in Layout {
   </div>
 }
 
-view Tab(section: Str, icon: icons.Drawing, children: view()) {
-  <a href="/{section}" aria-current={if router.segments().first() == section { "page" }}>
+// `section` is how the addresses of the tab's screens begin. The first screen is about the trees.
+view Tab(to: Href, section: Str, icon: icons.Drawing, children: view()) {
+  <a href={to} aria-current={if (router.segments().first() else "trees") == section { "page" }}>
     <Icon name={icon}/>
     children()
   </a>

@@ -1,0 +1,58 @@
+// The trees, which the owner adds and describes.
+import calls { Edit }
+import unicode
+import server/backend { Tx, User }
+import ./access
+import ./state { State, Tree }
+
+pub type TreeDetails = state.TreeDetails
+pub type Style = state.Style
+pub type Foliage = state.Foliage
+
+pub data ListedTree { key id: Text, details: TreeDetails, is_archived: Bool }
+
+pub fn listed(id: Str, tree: Tree) -> ListedTree {
+  ListedTree { id, details: tree.details, is_archived: tree.is_archived }
+}
+
+export query list(user: User, db: State) -> List<ListedTree> {
+  access.trees(db, user).map((id, tree) => listed(id, tree))
+}
+
+export query one(_user: User, db: State, id: Text) -> ListedTree { listed(id, access.tree(db, id)) }
+
+export mutation add(edit db: State, edit tx: Tx, details: TreeDetails) -> Text {
+  access.check_owner(tx, "add a tree")
+  id = tx.new_id()
+  check_name_is_free(db, id, details.name)
+  db.trees.insert(id, Tree { details })
+  id
+}
+
+export mutation update(
+  edit db: State,
+  edit tx: Tx,
+  id: Text,
+  change: Edit<TreeDetails>,
+) -> TreeDetails {
+  access.check_owner(tx, "change a tree")
+  var tree = access.tree(db, id)
+  tree.details = change.over(tree.details)
+  check_name_is_free(db, id, tree.details.name)
+  db.trees.put(id, tree)
+  tree.details
+}
+
+export mutation set_archived(edit db: State, edit tx: Tx, id: Text, is_archived: Bool) {
+  access.check_owner(tx, "archive a tree or bring it back")
+  db.trees.put(id, Tree { ..access.tree(db, id), is_archived })
+}
+
+// With two trees of one name, work would be recorded on the wrong one.
+fn check_name_is_free(db: State, id: Str, name: Str) {
+  for row in db.trees.all() {
+    if row.key() != id and unicode.name_key(row.value().details.name) == unicode.name_key(name) {
+      fail calls.invalid("There's already a tree with that name.", field: "name")
+    }
+  }
+}
