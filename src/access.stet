@@ -4,7 +4,7 @@
 import calls
 import server/backend { Tx, User }
 import ./roles
-import ./state { Job, State, Tree }
+import ./state { Entry, Job, State, Tree }
 
 // `action` finishes the sentence "Only the owner can…".
 pub fn check_owner(tx: Tx, action: Str) {
@@ -23,3 +23,25 @@ pub fn tree(db: State, id: Str) -> Tree {
 }
 
 pub fn trees(db: State, _user: User) -> Map<Text, Tree> { db.trees.all().to_map() }
+
+// Returns the job if it can be done on this tree. The page offers no other, but may be out of date.
+pub fn job_for_tree(db: State, tree_id: Str, job_id: Str) -> Job {
+  (its_tree, its_job) = (tree(db, tree_id), job(db, job_id))
+  (tree_name, job_name) = (its_tree.details.name, its_job.details.name)
+  if its_tree.is_archived { fail calls.invalid("The owner has archived {tree_name}.") }
+  if its_job.is_retired { fail calls.invalid("The owner has retired {job_name}.") }
+  if its_tree.details.skipped_jobs.has(job_id) {
+    fail calls.invalid("The owner has said that {tree_name} never needs {job_name}.")
+  }
+
+  its_job
+}
+
+pub fn entry(db: State, tree_id: Str, number: Int) -> Entry {
+  db.entries.get((tree_id, number)) else fail calls.not_found("There's no such entry.")
+}
+
+// A tree's journal, in the order that it was recorded.
+pub fn entries(db: State, _user: User, tree_id: Str) -> Map<(Text, Int), Entry> {
+  db.entries.all().under(tree_id).to_map()
+}

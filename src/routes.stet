@@ -4,7 +4,9 @@ import server/http
 import ./account
 import ./account_mail
 import ./jobs
+import ./journal
 import ./people
+import ./recording
 import ./reset
 import ./state { database }
 import ./trees
@@ -20,7 +22,9 @@ pub fn config() -> http.Config {
 pub fn add(edit router: backend.Router) {
   account.add_routes(edit router)
   jobs.add_routes(edit router)
+  journal.add_routes(edit router)
   people.add_routes(edit router)
+  recording.add_routes(edit router)
   reset.add_routes(edit router)
   trees.add_routes(edit router)
   backend.add_sign_out(edit router, database)

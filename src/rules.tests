@@ -1,15 +1,26 @@
 // These tests break each rule on purpose. The mutations never do, so nothing else would notice if a
 // rule were weakened or removed.
+import ./helpers { on }
 import ./roles { Role }
 import ./state { Job, JobDetails, Tree, TreeDetails }
 
 const repotting = Job { details: JobDetails { name: "Repotting", months: [3], rest_days: 30 } }
 const pine = Tree { details: TreeDetails { name: "Old Pine", species: "Black pine" } }
 
+// It's noon on March 1 in Saitama.
+const now = time.parse("2027-03-01T03:00:00Z") else never
+
+fn repotted(day: Str, author_id: Str) -> Entry {
+  ready_on = planning.rest_end(on(day), 30)
+  Entry { job_id: "repot", day: on(day), ready_on, note: "", author_id, recorded_at: now }
+}
+
+// Yui repotted the pine on January 10, so it rested until February 9.
 fn garden() -> State {
   var db = State {}
   db.jobs.insert("repot", repotting)
   db.trees.insert("pine", pine)
+  db.entries.insert(("pine", 1), repotted("2027-01-10", "yui"))
   db
 }
 
@@ -18,7 +29,7 @@ fn garden() -> State {
 fn is_allowed(user_id: Str, make_edit: fn(edit State)) -> Bool {
   role = Role.from_name(user_id) else :helper
   before = garden()
-  var after = copy before, tx = saved_state.fake_tx(user_id, Moment.epoch(), role.rank())
+  var after = copy before, tx = saved_state.fake_tx(user_id, now, role.rank())
   make_edit(edit after)
   saved_state.run_rules(before, after, edit tx)
   tx.broken_rule is none
@@ -39,4 +50,39 @@ test "only the owner changes the trees" {
   archived = Tree { ..pine, is_archived: true }
   expect is_allowed("owner", db => db.trees.put("pine", archived))
   expect not is_allowed(each("ken", "teacher"), db => db.trees.put(each("pine", "new"), archived))
+}
+
+fn may_add(user_id: Str, entry: Entry) -> Bool {
+  is_allowed(user_id, db => db.entries.put(("pine", 2), entry))
+}
+
+test "a new entry is its author's own, is for a day that has come, and has its job's rest" {
+  who = each("ken", "owner")
+  honest = repotted("2027-03-01", who)
+  expect may_add(who, honest)
+  expect not may_add(who, repotted("2027-03-01", "yui"))
+  expect not may_add(who, repotted("2027-03-02", who))
+  expect not may_add(who, Entry { ..honest, ready_on: on("2027-03-30") })
+  expect not may_add(who, Entry { ..honest, recorded_at: now + 1h })
+}
+
+test "the journal is never rewritten" {
+  who = each("yui", "owner")
+  expect not is_allowed(who, db => db.entries.remove(("pine", 1)))
+  expect not is_allowed(who, db => db.entries.put(("pine", 1), repotted("2027-01-01", "yui")))
+}
+
+test "only the owner can approve work during a rest" {
+  (who, day) = (each("ken", "teacher"), each("2027-01-10", "2027-02-08", "2026-12-12"))
+  expect not may_add(who, repotted(day, who))
+  expect may_add("owner", repotted(day, "owner"))
+  expect may_add(who, repotted(each("2027-02-09", "2026-12-11"), who))
+}
+
+test "two entries in one change can't overlook each other" {
+  expect not is_allowed("ken", db => {
+    for number in 2..=3 {
+      db.entries.put(("pine", number), repotted("2027-03-01", "ken"))
+    }
+  })
 }

@@ -1,4 +1,5 @@
 // What the server saves. rules.stet has what every change to it must keep.
+import time { Date }
 import server/members
 import server/saved_state
 import server/store
@@ -49,14 +50,29 @@ pub data TreeDetails {
 // A tree that has died or left the garden is archived, and keeps its journal.
 pub data Tree { details: TreeDetails, is_archived: Bool = false }
 
+// A piece of work in a tree's journal. The tree rests from `day` up to the day before `ready_on`.
+pub data Entry {
+  job_id: Text,
+  day: Date,
+  ready_on: Date,
+  note: Note,
+  author_id: Text,
+  recorded_at: Moment,
+}
+
 pub type State {
   // By user id. Show these to others, and not email addresses.
   pub names: store.Table<Text, Name> = store.Table(),
   pub jobs: store.Table<Text, Job> = store.Table(),    // by id
   pub trees: store.Table<Text, Tree> = store.Table(),  // by id
+
+  // By tree id and number. A tree's entries are numbered from 1, in the order they were recorded.
+  pub entries: store.Table<(Text, Int), Entry> = store.Table(),
 }
 
 pub State is store.Tables
+
+pub fn State.entry_count(self, tree_id: Str) -> Int { @entries.count_under(tree_id) }
 
 pub const database = saved_state.Database<State>.new()
 
@@ -77,8 +93,10 @@ pub State is saved_state.Stored {
 
   fn rules(before: State, after: State, edit tx: saved_state.Tx) {
     // A new table won't compile until it's listed here. Give it a rule, or write `name: _`.
-    State { names: _, jobs: _, trees: _ } = after
+    State { names: _, jobs: _, trees: _, entries: _ } = after
 
     rules.keep_setup(before, after, edit tx)
+    rules.keep_journal(before, after, edit tx)
+    rules.keep_rests(before, after, edit tx)
   }
 }

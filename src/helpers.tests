@@ -1,0 +1,54 @@
+// The garden that most scenes begin with. Their first day is March 1, 2027.
+import time { Date }
+import server/scenarios { TestClient }
+import ./account { signed_in }
+import ./jobs { JobDetails }
+import ./journal
+import ./people { invited }
+import ./recording { Work }
+import ./trees { TreeDetails }
+
+pub data Garden {
+  owner: TestClient,
+  kenji: TestClient,
+  yui: TestClient,
+  pine: Text,
+  maple: Text,
+  repotting: Text,
+  pruning: Text,
+  wiring: Text,
+  feeding: Text,
+}
+
+// Repotting today leaves one day of March, and pruning today leaves none.
+pub fn planted() -> Garden {
+  owner = signed_in("owner")
+  owner.send(Server.account.rename("Haruko"))
+  Garden {
+    kenji: invited("Kenji").0,
+    yui: invited("Yui").0,
+    pine: owner.send(Server.trees.add(TreeDetails { name: "Old Pine", species: "Black pine" })),
+    maple: owner.send(Server.trees.add(TreeDetails { name: "Momiji", species: "Maple" })),
+    repotting: add_job(owner, "Repotting", [2, 3], 30),
+    pruning: add_job(owner, "Pruning", [3, 4, 5], 31),
+    wiring: add_job(owner, "Wiring", [11, 12, 1, 2], 14),
+    feeding: add_job(owner, "Feeding", [3, 4, 5, 6, 9, 10], 0),
+    owner,
+  }
+}
+
+fn add_job(owner: TestClient, name: Str, months: List<time.Month>, rest_days: Int) -> Text {
+  owner.send(Server.jobs.add(JobDetails { name, months, rest_days }))
+}
+
+pub fn on(day: Str) -> Date { Date.parse(day) else panic("not a date") }
+
+// Some work on the pine.
+pub fn Garden.work(self, job_id: Str, day: Str = "2027-03-01") -> Work {
+  Work { tree_id: @pine, job_id, day: on(day) }
+}
+
+// The pine's journal, with a line such as "2027-03-01 Repotting Kenji" for each entry.
+pub fn Garden.journal(self) -> List<Text> {
+  @owner.send(Server.journal.of_tree(@pine)).map(it => "{it.day} {it.job} {it.author}")
+}

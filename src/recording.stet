@@ -1,0 +1,66 @@
+// Adding work to a tree's journal. Each mutation looks at the rests inside its own transaction, so
+// it sees an entry that was saved a moment earlier, whatever the caller's screen shows.
+import calls
+import time { Date }
+import server/backend { Tx }
+import ./access
+import ./account
+import ./planning
+import ./rests
+import ./state { Entry, Note, State }
+
+pub data Work { tree_id: Text, job_id: Text, day: Date, note: Note = "" }
+
+// Records work that needs no approval.
+export mutation record(edit db: State, edit tx: Tx, work: Work) {
+  entry = new_entry(db, tx, work)
+  clashes = rests.clashes(db, work.tree_id, entry.day, entry.ready_on)
+  if clashes.last() is some(number) { fail needs_approval(db, tx, work, number) }
+  append(edit db, work.tree_id, entry)
+}
+
+fn new_entry(db: State, tx: Tx, work: Work) -> Entry {
+  job = access.job_for_tree(db, work.tree_id, work.job_id)
+  check_day(work.day, tx.now)
+  Entry {
+    job_id: work.job_id,
+    day: work.day,
+    ready_on: planning.rest_end(work.day, job.details.rest_days),
+    note: work.note,
+    author_id: tx.user_id,
+    recorded_at: tx.now,
+  }
+}
+
+fn check_day(day: Date, now: Moment) {
+  if day > planning.today(now) {
+    fail calls.invalid("That day hasn't come yet. Record work once it's done.", field: "day")
+  }
+
+  // A date field reads a year that's typed as 27 as the year 0027.
+  if day.year < 1900 {
+    fail calls.invalid("Check the year, which needs four digits.", field: "day")
+  }
+}
+
+fn append(edit db: State, tree_id: Str, take entry: Entry) {
+  db.entries.insert((tree_id, db.entry_count(tree_id) + 1), entry)
+}
+
+// Says which entry is in the way, since the caller's screen may not show it yet.
+fn needs_approval(db: State, tx: Tx, work: Work, number: Int) -> calls.CallError {
+  other = access.entry(db, work.tree_id, number)
+  (who, job) = (account.name_of(db, other.author_id), access.job(db, other.job_id).details.name)
+  when = if tx.now - other.recorded_at < 5m { "has just recorded" } else { "recorded" }
+  reason = if other.day <= work.day {
+    "so the tree rests until {spelled(other.ready_on)}"
+  } else {
+    "which would fall in the rest after this job"
+  }
+
+  calls.forbidden(
+    "Not saved. {who} {when} {job} for {spelled(other.day)}, {reason}. Only the owner can approve work during a rest."
+  )
+}
+
+fn spelled(day: Date) -> Text { "{time.month_names[day.month - 1]} {day.day}, {day.year}" }

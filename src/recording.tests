@@ -1,0 +1,125 @@
+import calls { Edit }
+import tasks
+import server/scenarios { anonymous, kill, start, wait }
+import ./helpers { planted }
+import ./jobs
+import ./main { play }
+import ./trees
+
+with scenarios
+
+test "a helper can't work in a rest that another's entry has just begun, and is told why" {
+  play(() => {
+    garden = planted()
+    garden.kenji.send(Server.recording.record(garden.work(garden.repotting)))
+    second = garden.work(each(garden.pruning, garden.repotting, garden.feeding))
+    expect garden.yui.send(Server.recording.record(second)) fails e
+      and e.message
+        == "Not saved. Kenji has just recorded Repotting for March 1, 2027, so the tree rests until March 31, 2027. Only the owner can approve work during a rest."
+    garden.yui.send(Server.recording.record(Work { ..second, tree_id: garden.maple }))
+    expect garden.journal() == ["2027-03-01 Repotting Kenji"]
+  })
+}
+
+test "of three people who record at once, exactly one succeeds" {
+  play(() => {
+    simulate(only: [], () => {
+      garden = planted()
+      people = [garden.kenji, garden.yui, garden.owner]
+      call = Server.recording.record(garden.work(garden.repotting))
+      replies = tasks.map_index(people.size, i => people[i].post_call(call))
+      expect replies.map(reply => reply.status()).sorted() == [200, 403, 403]
+      expect garden.journal().size == 1
+    })
+  })
+}
+
+test "a rest ends at midnight in Saitama" {
+  play(() => {
+    garden = planted()
+    garden.kenji.send(Server.recording.record(garden.work(garden.wiring, "2027-02-16")))
+    feeding = Server.recording.record(garden.work(garden.feeding, "2027-03-02"))
+    wait(5h + 50m)
+    expect garden.yui.send(Server.recording.record(garden.work(garden.feeding))) fails e
+      and e.kind is :forbidden
+    expect garden.yui.send(feeding) fails e and e.message.starts_with("That day hasn't come yet.")
+    wait(10m)
+    garden.yui.send(feeding)
+  })
+}
+
+test "a job with no rest leaves the tree free on the same day" {
+  play(() => {
+    garden = planted()
+    garden.kenji.send(Server.recording.record(garden.work(garden.feeding)))
+    garden.yui.send(Server.recording.record(garden.work(garden.repotting)))
+    expect garden.journal() == ["2027-03-01 Repotting Yui", "2027-03-01 Feeding Kenji"]
+  })
+}
+
+test "dating work before an entry doesn't get round it" {
+  play(() => {
+    garden = planted()
+    garden.kenji.send(Server.recording.record(garden.work(garden.repotting)))
+    too_close = garden.work(garden.wiring, each("2027-02-28", "2027-02-16"))
+    expect garden.yui.send(Server.recording.record(too_close)) fails e
+      and e.message.contains("which would fall in the rest after this job")
+    garden.yui.send(Server.recording.record(garden.work(garden.wiring, "2027-02-15")))
+    expect garden.journal() == ["2027-03-01 Repotting Kenji", "2027-02-15 Wiring Yui"]
+  })
+}
+
+test "a mistyped year and a stranger are refused" {
+  play(() => {
+    garden = planted()
+    mistyped = garden.work(garden.wiring, each("0027-02-01", "9999-12-31"))
+    expect garden.yui.send(Server.recording.record(mistyped)) fails e and e.field == "day"
+    expect anonymous().send(Server.recording.record(garden.work(garden.wiring))) fails e
+      and e.kind is :signed_out
+  })
+}
+
+test "nothing is recorded for a job or a tree that the owner has since put aside" {
+  play(() => {
+    garden = planted()
+    pine = garden.owner.send(Server.trees.one(garden.pine)).details
+    skipping = Edit.of(pine, trees.TreeDetails { ..pine, skipped_jobs: [garden.wiring] })
+    _ = garden.owner.send(Server.trees.update(garden.pine, skipping))
+    expect garden.yui.send(Server.recording.record(garden.work(garden.wiring))) fails e
+      and e.message == "The owner has said that Old Pine never needs Wiring."
+
+    garden.owner.send(Server.jobs.set_retired(garden.pruning, true))
+    expect garden.yui.send(Server.recording.record(garden.work(garden.pruning))) fails e
+      and e.message == "The owner has retired Pruning."
+
+    garden.owner.send(Server.trees.set_archived(garden.pine, true))
+    expect garden.yui.send(Server.recording.record(garden.work(garden.feeding))) fails e
+      and e.message == "The owner has archived Old Pine."
+  })
+}
+
+test "shortening a job's rest doesn't end one that has begun" {
+  play(() => {
+    garden = planted()
+    garden.kenji.send(Server.recording.record(garden.work(garden.repotting, "2027-02-20")))
+    saved = copy garden.owner.send(Server.jobs.list())[0].details
+    shorter = Edit.of(saved, jobs.JobDetails { ..saved, rest_days: 1 })
+    _ = garden.owner.send(Server.jobs.update(garden.repotting, shorter))
+    expect garden.yui.send(Server.recording.record(garden.work(garden.pruning))) fails e
+      and e.message.contains("rests until March 22, 2027")
+  })
+}
+
+test "an entry is saved once, and its rest outlasts a crash" {
+  play(() => {
+    garden = planted()
+    same_call = garden.kenji.with_header("idempotency-key", "first-entry")
+    repotting = Server.recording.record(garden.work(garden.repotting))
+    _ = simulate(() => same_call.post_call(repotting))
+    same_call.send(repotting)
+    kill()
+    start([])
+    expect garden.yui.send(repotting) fails e and e.kind is :forbidden
+    expect garden.journal() == ["2027-03-01 Repotting Kenji"]
+  })
+}
