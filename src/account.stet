@@ -1,4 +1,5 @@
 // Signing in, and a user's own account. Nobody joins by themselves: see people.stet.
+import calls { Edit }
 import server/backend { Password, Session, User }
 import ./roles
 import ./roles { Role }
@@ -6,9 +7,9 @@ import ./state { database, State }
 
 pub type Name = state.Name
 
-pub fn name_of(db: State, user_id: Str) -> Text { db.names.get(user_id) else "Someone" }
+pub fn name_of(db: State, user_id: Str) -> Name { db.names.get(user_id) else "Someone" }
 
-pub data Me { name: Text, role: Role, is_owner: Bool }
+pub data Me { name: Name, role: Role, is_owner: Bool }
 
 export query me(user: User, db: State) -> Me {
   Me {
@@ -21,7 +22,11 @@ export query me(user: User, db: State) -> Me {
 // A server that was started with no settings has nobody who could sign in.
 export query has_owner(db: State) -> Bool by anyone { db.names.size() > 0 }
 
-export mutation rename(user: User, edit db: State, name: Name) { db.names.put(user.id, name) }
+export mutation rename(user: User, edit db: State, change: Edit<Name>) -> Name {
+  name = change.over(name_of(db, user.id))
+  db.names.put(user.id, name)
+  name
+}
 
 export mutation sign_in(edit session: Session, email: Text, password: Password) by anyone {
   safe to repeat

@@ -1,4 +1,5 @@
 // The garden that most scenes begin with. Their first day is March 1, 2027.
+import calls { Edit }
 import time { Date }
 import server/scenarios { TestClient }
 import ./account { signed_in }
@@ -23,7 +24,7 @@ pub data Garden {
 // Repotting today leaves one day of March, and pruning today leaves none.
 pub fn planted() -> Garden {
   owner = signed_in("owner")
-  owner.send(Server.account.rename("Haruko"))
+  _ = owner.send(Server.account.rename(Edit.of("Owner", "Haruko")))
   Garden {
     kenji: invited("Kenji").0,
     yui: invited("Yui").0,

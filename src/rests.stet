@@ -16,8 +16,18 @@ pub fn clashes(db: State, tree_id: Str, day: Date, ready_on: Date) -> List<Int> 
         and (other.day <= day and day < other.ready_on or day < other.day and other.day < ready_on))
   }
 
-  keys = db.entries.all().under(tree_id).keys()
-  keys
-    .filter(key => db.entries.get(key) is some(other) and clash(other, day, ready_on))
-    .map(key => key.1)
+  journal = db.entries.all().under(tree_id).to_map()
+  var numbers = List<Int>()
+  for key, other in journal {
+    invariant every number: Int {
+      numbers.has(number)
+        == (not _rest.has((tree_id, number))
+          and journal.get((tree_id, number)) is some(found)
+          and clash(found, day, ready_on))
+    }
+
+    if clash(other, day, ready_on) { numbers.push(key.1) }
+  }
+
+  numbers
 }

@@ -1,9 +1,10 @@
-// What the server saves. rules.stet has what every change to it must keep.
+// What the server saves, and the rules that every change to it must keep.
 import time { Date }
 import server/members
 import server/saved_state
 import server/store
 import ../share/seasons { Season }
+import ./roles
 import ./roles { Role }
 import ./rules
 
@@ -91,12 +92,30 @@ pub State is saved_state.Stored {
   keeps_jobs = true  // These are the server's own background jobs, which send its mail.
   staff_role = Role.owner.rank()  // Only the owner can call an export that takes `Staff`.
 
+  // This runs after every change, whichever mutation made it, and nothing is saved if a rule is
+  // broken. A rule that's followed by `proved require` is also proved of every mutation.
   fn rules(before: State, after: State, edit tx: saved_state.Tx) {
-    // A new table won't compile until it's listed here. Give it a rule, or write `name: _`.
+    // A new table won't compile until it's listed here, as a reminder to give it a rule.
     State { names: _, jobs: _, trees: _, entries: _ } = after
+    is_owner = roles.is_owner(tx.role)
 
-    rules.keep_setup(before, after, edit tx)
-    rules.keep_journal(before, after, edit tx)
-    rules.keep_rests(before, after, edit tx)
+    own_name = is_owner or rules.only_own_name(before, after, tx)
+    tx.guard_rule("only the owner can set someone else's name", own_name)
+
+    same_setup = is_owner or rules.same_jobs_and_trees(before, after)
+    kept_setup = tx.keeps_rule("only the owner changes the jobs and the trees", same_setup)
+    proved require kept_setup
+
+    are_true = rules.new_entries_are_true(before, after, tx)
+    kept_true = tx.keeps_rule("a new entry has its true author, day and rest", are_true)
+    proved require kept_true
+
+    still_stand = rules.old_entries_stand(before, after)
+    kept_journal = tx.keeps_rule("the journal is never rewritten", still_stand)
+    proved require kept_journal
+
+    are_respected = is_owner or rules.rests_are_respected(before, after)
+    kept_rests = tx.keeps_rule("only the owner can approve work during a rest", are_respected)
+    proved require kept_rests
   }
 }

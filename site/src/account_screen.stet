@@ -1,4 +1,5 @@
 // A user's own account.
+import editing { Draft }
 import widgets/toasts
 import ./layout { Field, Shell }
 import ../../src/account
@@ -17,15 +18,19 @@ view AccountScreen() at "/account" in Shell {
   </div>
 }
 
-view NameForm(name: Str) {
+view NameForm(name: account.Name) {
+  var draft = Draft.of(name)
+
   <form
     class="card"
+    edits={edit @draft}
+    key={0}
     on.submit={
       await Server.account.rename(form)
       toasts.show("Your name has been saved.", kind: :success)
     }
   >
-    <Field label="Your name" name="name" value={name} required autocomplete="name"/>
+    <Field label="Your name" value={edit @draft} required autocomplete="name"/>
     <p class="muted">"Everyone in the garden sees this beside the work that you record."</p>
     <footer><button>"Save name"</button></footer>
   </form>

@@ -1,5 +1,6 @@
 // The picture that marks a job, and the strip that shows its months.
 import icons { Icon }
+import time
 import ../../share/seasons
 import ../../share/seasons { Season }
 import ../../src/jobs { Symbol }
@@ -21,7 +22,9 @@ pub view JobMark(symbol: Symbol) {
 pub view MonthStrip(season: Season, symbol: Symbol) {
   <div class="month-strip tint-{symbol.name}" aria-hidden="true">
     for month in 1..=12 {
-      <span class.suits={season.has(month)}>{seasons.short_name(month).first_bytes(1)}</span>
+      <span class.suits={season.has(time.Month(month))}>
+        {seasons.short_name(month).first_bytes(1)}
+      </span>
     }
   </div>
 }
