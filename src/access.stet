@@ -4,7 +4,7 @@
 import calls
 import server/backend { Tx, User }
 import ./roles
-import ./state { Entry, Job, State, Tree }
+import ./state { Entry, Job, JobDetails, State, Tree }
 
 // `action` finishes the sentence "Only the owner can…".
 pub fn check_owner(tx: Tx, action: Str) {
@@ -13,6 +13,11 @@ pub fn check_owner(tx: Tx, action: Str) {
 
 pub fn job(db: State, id: Str) -> Job {
   db.jobs.get(id) else fail calls.not_found("There's no such job.")
+}
+
+// The job that a saved row names.
+pub fn job_of(db: State, id: Str) -> JobDetails {
+  db.jobs.get(id)?.details else panic("jobs are never removed")
 }
 
 // Every job by its id, in the order that they were added.

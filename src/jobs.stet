@@ -10,7 +10,9 @@ pub type Symbol = state.Symbol
 
 pub data ListedJob { key id: Text, details: JobDetails, is_retired: Bool }
 
-export query list(user: User, db: State) -> List<ListedJob> {
+export query list(user: User, db: State) -> List<ListedJob> { every_job(db, user) }
+
+pub fn every_job(db: State, user: User) -> List<ListedJob> {
   access.jobs(db, user).map((id, job) => {
     ListedJob { id, details: job.details, is_retired: job.is_retired }
   })

@@ -7,6 +7,7 @@ import ./state { Entry, State, Symbol }
 
 pub data ListedEntry {
   key number: Int,
+  job_id: Text,
   job: Text,
   symbol: Symbol,
   day: Date,
@@ -16,9 +17,10 @@ pub data ListedEntry {
 }
 
 pub fn listed(db: State, number: Int, entry: Entry) -> ListedEntry {
-  job = access.job(db, entry.job_id).details
+  job = access.job_of(db, entry.job_id)
   ListedEntry {
     number,
+    job_id: entry.job_id,
     job: job.name,
     symbol: job.symbol,
     day: entry.day,
@@ -28,8 +30,12 @@ pub fn listed(db: State, number: Int, entry: Entry) -> ListedEntry {
   }
 }
 
-// The latest work comes first, whenever it was recorded.
 export query of_tree(user: User, db: State, tree_id: Text) -> List<ListedEntry> {
+  of(db, user, tree_id)
+}
+
+// The latest work comes first, whenever it was recorded.
+pub fn of(db: State, user: User, tree_id: Str) -> List<ListedEntry> {
   entries = access.entries(db, user, tree_id).map((key, entry) => listed(db, key.1, entry))
   entries.sorted_by(entry => (entry.day, entry.number)).reversed()
 }

@@ -50,7 +50,7 @@ fn append(edit db: State, tree_id: Str, take entry: Entry) {
 // Says which entry is in the way, since the caller's screen may not show it yet.
 fn needs_approval(db: State, tx: Tx, work: Work, number: Int) -> calls.CallError {
   other = access.entry(db, work.tree_id, number)
-  (who, job) = (account.name_of(db, other.author_id), access.job(db, other.job_id).details.name)
+  (who, job) = (account.name_of(db, other.author_id), access.job_of(db, other.job_id).name)
   when = if tx.now - other.recorded_at < 5m { "has just recorded" } else { "recorded" }
   reason = if other.day <= work.day {
     "so the tree rests until {spelled(other.ready_on)}"

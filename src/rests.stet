@@ -1,19 +1,38 @@
-// Finds the rests that a piece of work runs into.
+// Finds when a tree's rests end, and which of them a piece of work runs into.
 import time { Date }
+import ./planning
 import ./state { Entry, State }
 
-// Whether new work on `day`, whose own rest ends on `ready_on`, needs approval because of `other`.
+// What the claims mean by a tree's having rested: no entry of its has a rest that's still to end.
+pub spec fn have_ended(db: State, tree_id: Str, day: Date) -> Bool {
+  every number: Int {
+    if db.entries.row((tree_id, number)) is some(entry) { entry.ready_on <= day }
+  }
+}
+
+// The first day from today on which the tree isn't resting.
+pub fn ready_on(db: State, tree_id: Str, today: Date) -> Date {
+  claim every day: Date {
+    (day >= result) == (day >= today and have_ended(db, tree_id, day))
+  }
+
+  keys = db.entries.all().under(tree_id).keys()
+  rest_ends = keys.map(key => db.entries.get(key)?.ready_on else panic("the walk has just found it"))
+  planning.ready_on(rest_ends, today)
+}
+
+// Whether new work on `day`, whose own rest ends on `rest_end`, needs approval because of `other`.
 // Either it falls in the other's rest, or it's dated earlier and puts the other inside its own.
-pub fn clash(other: Entry, day: Date, ready_on: Date) -> Bool {
-  other.day <= day < other.ready_on or day < other.day < ready_on
+pub fn clash(other: Entry, day: Date, rest_end: Date) -> Bool {
+  other.day <= day < other.ready_on or day < other.day < rest_end
 }
 
 // The numbers of the tree's entries that the new work clashes with.
-pub fn clashes(db: State, tree_id: Str, day: Date, ready_on: Date) -> List<Int> {
+pub fn clashes(db: State, tree_id: Str, day: Date, rest_end: Date) -> List<Int> {
   claim every number: Int {
     result.has(number)
       == (db.entries.row((tree_id, number)) is some(other)
-        and (other.day <= day and day < other.ready_on or day < other.day and other.day < ready_on))
+        and (other.day <= day and day < other.ready_on or day < other.day and other.day < rest_end))
   }
 
   journal = db.entries.all().under(tree_id).to_map()
@@ -23,10 +42,10 @@ pub fn clashes(db: State, tree_id: Str, day: Date, ready_on: Date) -> List<Int> 
       numbers.has(number)
         == (not _rest.has((tree_id, number))
           and journal.get((tree_id, number)) is some(found)
-          and clash(found, day, ready_on))
+          and clash(found, day, rest_end))
     }
 
-    if clash(other, day, ready_on) { numbers.push(key.1) }
+    if clash(other, day, rest_end) { numbers.push(key.1) }
   }
 
   numbers

@@ -6,6 +6,7 @@ import ./account_mail
 import ./jobs
 import ./journal
 import ./people
+import ./plans
 import ./recording
 import ./reset
 import ./state { database }
@@ -24,6 +25,7 @@ pub fn add(edit router: backend.Router) {
   jobs.add_routes(edit router)
   journal.add_routes(edit router)
   people.add_routes(edit router)
+  plans.add_routes(edit router)
   recording.add_routes(edit router)
   reset.add_routes(edit router)
   trees.add_routes(edit router)

@@ -1,0 +1,73 @@
+import calls { Edit }
+import server/scenarios { wait }
+import ./helpers { Garden, planted }
+import ./main { play }
+import ./recording
+
+with scenarios
+
+fn dates(garden: Garden, tree_id: Str) -> List<Text> {
+  garden.yui.send(Server.plans.of_tree(tree_id)).jobs
+    .map(job => "{job.details.name} {job.earliest}")
+}
+
+fn warnings(garden: Garden) -> List<Text> {
+  garden.yui.send(Server.plans.of_tree(garden.pine)).jobs.flat_map(job => {
+    job.delays.map(delay => "{job.details.name} moves {delay.job} to {delay.to}")
+  })
+}
+
+test "work on one tree moves all of its dates, and no other tree's" {
+  play(() => {
+    garden = planted()
+    untouched: List<Text> = [
+      "Repotting 2027-03-01",
+      "Pruning 2027-03-01",
+      "Wiring 2027-11-01",
+      "Feeding 2027-03-01",
+    ]
+    expect dates(garden, garden.pine) == untouched
+
+    garden.kenji.send(Server.recording.record(garden.work(garden.pruning)))
+    expect dates(garden, garden.pine)
+      == ["Repotting 2028-02-01", "Pruning 2027-04-01", "Wiring 2027-11-01", "Feeding 2027-04-01"]
+    expect dates(garden, garden.maple) == untouched
+  })
+}
+
+test "a warning appears on the first day that a rest would outlast another job's season" {
+  play(() => {
+    garden = planted()
+    expect warnings(garden) == ["Pruning moves Repotting to 2028-02-01"]
+    _ = garden.owner.send(Server.jobs.add(JobDetails {
+      name: "Grafting",
+      months: [3],
+      rest_days: 0,
+    }))
+
+    expect not warnings(garden).has("Repotting moves Grafting to 2028-03-01")
+    wait(6h)
+    expect warnings(garden).has("Repotting moves Grafting to 2028-03-01")
+  })
+}
+
+test "a job that's retired or skipped gets no date and no warning" {
+  play(() => {
+    garden = planted()
+    garden.owner.send(Server.jobs.set_retired(garden.wiring, true))
+    pine = garden.owner.send(Server.plans.of_tree(garden.pine)).tree.details
+    skipping = Edit.of(pine, trees.TreeDetails { ..pine, skipped_jobs: [garden.repotting] })
+    _ = garden.owner.send(Server.trees.update(garden.pine, skipping))
+    expect dates(garden, garden.pine) == ["Pruning 2027-03-01", "Feeding 2027-03-01"]
+    expect warnings(garden).is_empty()
+  })
+}
+
+test "retiring a job doesn't end the rest that it began" {
+  play(() => {
+    garden = planted()
+    garden.kenji.send(Server.recording.record(garden.work(garden.repotting)))
+    garden.owner.send(Server.jobs.set_retired(garden.repotting, true))
+    expect dates(garden, garden.pine)[0] == "Pruning 2027-03-31"
+  })
+}
