@@ -7,12 +7,15 @@
   --font-heading: "Iowan Old Style", "Palatino Linotype", Palatino, "Hiragino Mincho ProN", "Yu Mincho", Georgia, serif;
   --background: light-dark(#faf8f2, #161713);
   --paper: light-dark(#f1ede0, #22241e);
-  --rest: light-dark(#a8731a, #e0b160);
+  --rest: light-dark(#94620f, #e0b160);
+  --moon: light-dark(#fffdf6, #2d3027);
+  --bark: light-dark(#5a4433, #93765c);
   --seal: #b5402f;
 }
 
 /* The frame */
-.seal { display: grid; place-items: center; width: 1.75rem; height: 1.75rem; border-radius: 5px; background: var(--seal); color: #fff; font-size: 1rem }
+.seal { display: grid; place-items: center; width: 1.75rem; height: 1.75rem; border-radius: 5px; background: var(--seal); color: #fff }
+.seal svg { color: inherit }
 .brand { font-family: var(--font-heading); font-size: 1.1rem }
 .me { display: flex; align-items: center; gap: .5rem; color: inherit; text-decoration: none }
 .porch { padding-block: 8vh }
@@ -56,3 +59,26 @@
 .choices label:has(:focus-visible) { outline: 2px solid var(--ring); outline-offset: 2px }
 .pairs { display: grid; gap: 1rem; grid-template-columns: repeat(auto-fill, minmax(min(13rem, 100%), 1fr)) }
 .pairs.tight { row-gap: .5rem }
+
+/* Trees */
+.alcove { aspect-ratio: 3 / 2; padding: .75rem .75rem .25rem; border-radius: var(--radius); background: radial-gradient(circle closest-side at 50% 48%, var(--moon) 88%, var(--paper) 89%); overflow: hidden }
+.tree-card { position: relative; display: grid; grid-template-columns: minmax(0, 1fr); align-content: start; gap: .75rem }
+.tree-card > * { margin: 0 }
+.tree-card:hover { border-color: var(--primary) }
+.tree-card h2 { font-family: var(--font-heading); font-size: 1.25rem; overflow-wrap: anywhere }
+.tree-card h2 a { color: inherit; text-decoration: none }
+.tree-card h2 a::after { content: ""; position: absolute; inset: 0 }
+.next-jobs { display: grid; gap: .25rem; margin: 0; padding: .75rem 0 0; border-top: 1px solid var(--border); list-style: none; font-size: .9rem }
+.next-jobs li { display: flex; align-items: center; gap: .5rem; margin: 0 }
+.next-jobs li::before { content: ""; flex: none; width: .5rem; height: .5rem; border-radius: 50%; background: var(--tint) }
+.next-jobs .warning { display: flex }
+.next-jobs .end { margin-inline-start: auto; white-space: nowrap }
+.next-jobs strong { color: var(--primary-text) }
+.rest-status { display: grid; align-content: start; gap: .375rem; min-height: 2.125rem }
+.rest-status p { display: flex; align-items: center; gap: .375rem; margin: 0 }
+.rest-status small { margin-inline-start: auto; color: var(--muted-foreground); white-space: nowrap }
+.rest-status progress { width: 100%; height: .3rem }
+.rest-status progress::-webkit-progress-value { background: var(--rest) }
+.rest-status progress::-moz-progress-bar { background: var(--rest) }
+.resting { color: var(--rest) }
+.rested { color: var(--primary-text) }

@@ -1,6 +1,6 @@
 // Scenes run the real main on a simulated network, disk and clock.
 import server/scenarios
-import ./account { signed_in }  // so that stet eval has it
+import ./helpers { planted }  // so that stet eval has it
 
 // Starts the server and runs a scene. It begins on 2027-03-01, at six in the evening in Saitama.
 pub fn play(scene: fn()) {

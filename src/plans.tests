@@ -1,5 +1,6 @@
 import calls { Edit }
-import server/scenarios { wait }
+import test_tabs { css }
+import server/scenarios { becomes_true, wait }
 import ./helpers { Garden, planted }
 import ./main { play }
 import ./recording
@@ -69,5 +70,38 @@ test "retiring a job doesn't end the rest that it began" {
     garden.kenji.send(Server.recording.record(garden.work(garden.repotting)))
     garden.owner.send(Server.jobs.set_retired(garden.repotting, true))
     expect dates(garden, garden.pine)[0] == "Pruning 2027-03-31"
+  })
+}
+
+// ## Through the page
+
+test "the garden shows each tree's rest and dates, soonest first" with test_tabs {
+  play(() => {
+    garden = planted()
+    garden.kenji.send(Server.recording.record(garden.work(garden.pruning, "2027-02-28")))
+    garden.owner.send(Server.jobs.set_retired(garden.feeding, true))
+    tab = garden.yui.open_tab("/")
+    expect tab.is_visible("Monday, March 1, 2027 · 2 trees, 1 resting")
+    expect tab.texts(css(".rest-status :is(strong, small)"))
+      == ["Resting until Mar 31", "30 days left", "Rested and ready"]
+    expect tab.attribute(css("progress"), "max") == "31"
+    expect tab.texts(css(".next-jobs li > :first-child"))
+      == ["Repotting", "Pruning", "Wiring", "Repotting", "Pruning", "Wiring"]
+    expect tab.texts(css(".next-jobs .end"))
+      == ["Mar 31", "Mar 31", "Nov 1", "Today", "Today", "Nov 1"]
+    expect tab.count(css(".next-jobs .warning")) == 1
+  })
+}
+
+test "an open screen follows other people's entries, and the turn of the day" with test_tabs {
+  play(() => {
+    garden = planted()
+    tab = garden.yui.open_tab("/")
+    garden.kenji.send(Server.recording.record(garden.work(garden.wiring, "2027-02-16")))
+    expect becomes_true(5s, () => tab.is_visible("1 day left"))
+    tab.hide()
+    wait(6h)
+    tab.show()
+    expect becomes_true(5s, () => tab.is_visible("Tuesday, March 2, 2027 · 2 trees, 0 resting"))
   })
 }

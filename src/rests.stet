@@ -17,7 +17,8 @@ pub fn ready_on(db: State, tree_id: Str, today: Date) -> Date {
   }
 
   keys = db.entries.all().under(tree_id).keys()
-  rest_ends = keys.map(key => db.entries.get(key)?.ready_on else panic("the walk has just found it"))
+  rest_ends =
+    keys.map(key => db.entries.get(key)?.ready_on else panic("the walk has just found it"))
   planning.ready_on(rest_ends, today)
 }
 

@@ -15,10 +15,6 @@ pub fn listed(id: Str, tree: Tree) -> ListedTree {
   ListedTree { id, details: tree.details, is_archived: tree.is_archived }
 }
 
-export query list(user: User, db: State) -> List<ListedTree> {
-  access.trees(db, user).map((id, tree) => listed(id, tree))
-}
-
 export query one(_user: User, db: State, id: Text) -> ListedTree { listed(id, access.tree(db, id)) }
 
 export mutation add(edit db: State, edit tx: Tx, details: TreeDetails) -> Text {

@@ -1,47 +1,87 @@
 // The first screen, with a card for each tree.
 import icons { Icon }
+import locale
 import ../../src/account
-import ../../src/trees { ListedTree }
+import ../../src/plans { TreePlan }
+import ./bonsai { Bonsai }
 import ./layout { Shell }
+import ./rest_status { RestStatus }
 import ./tree_forms { NewTreeDialog }
+import ./wording
 
 view GardenScreen() at "/" in Shell {
   live me = await Server.account.me()
-  live all_trees = await Server.trees.list()
-  live archived = @all_trees.filter(tree => tree.is_archived)
+  live garden = await Server.plans.of_garden()
+  live growing = @garden.trees.filter(plan => not plan.tree.is_archived)
+  live resting_count = @growing.count(plan => plan.rest is not none)
   var is_adding = false
 
   <title>"The garden"</title>
   <header>
-    <h1>"The garden"</h1>
+    <hgroup>
+      <h1>"The garden"</h1>
+      <p>
+        {locale.date(@garden.today, :full)}
+        if not @growing.is_empty() {
+          " · {@growing.size.with_noun("tree", "trees")}, {@resting_count} resting"
+        }
+      </p>
+    </hgroup>
     if @me.is_owner {
       <button class="primary" on.click={@is_adding = true}>
         <Icon name={icons.plus}/>"Add a tree"
       </button>
     }
   </header>
-  if @all_trees.is_empty() {
+  if @garden.trees.is_empty() {
     <div class="empty"><h2>"No trees yet"</h2></div>
   }
   <div class="cards">
-    for tree in @all_trees if not tree.is_archived { <TreeCard tree={tree}/> }
+    for plan in @growing key plan.tree.id { <TreeCard plan={plan}/> }
   </div>
-  if not @archived.is_empty() {
+  <ArchivedTrees archived={@garden.trees.filter(plan => plan.tree.is_archived)}/>
+  if @is_adding { <NewTreeDialog on.close={@is_adding = false}/> }
+}
+
+view TreeCard(plan: TreePlan) {
+  live tree = plan.tree
+
+  <article class="card tree-card">
+    <div class="alcove"><Bonsai tree={@tree.details} month={plan.today.month}/></div>
+    <hgroup>
+      <h2><a href="/trees/{@tree.id}">{@tree.details.name}</a></h2>
+      <p>{@tree.details.species}</p>
+    </hgroup>
+    <RestStatus plan={plan}/>
+    <ul class="next-jobs">
+      for job in plan.jobs.sorted_by(job => job.earliest) {
+        <li class="tint-{job.details.symbol.name}">
+          <span>{job.details.name}</span>
+          if job.earliest == plan.today {
+            if not job.delays.is_empty() {
+              <span class="warning" role="img" aria-label="Would make another job miss its season">
+                <Icon name={icons.triangle_alert}/>
+              </span>
+            }
+            <strong class="end">"Today"</strong>
+          } else {
+            <span class="end muted">{wording.day(job.earliest, plan.today)}</span>
+          }
+        </li>
+      }
+    </ul>
+  </article>
+}
+
+view ArchivedTrees(archived: List<TreePlan>) {
+  if not archived.is_empty() {
     <details>
-      <summary>"Archived trees ({@archived.size})"</summary>
+      <summary>"Archived trees ({archived.size})"</summary>
       <ul class="list">
-        for tree in @archived {
-          <li><a href="/trees/{tree.id}">{tree.details.name}</a></li>
+        for plan in archived key plan.tree.id {
+          <li><a href="/trees/{plan.tree.id}">{plan.tree.details.name}</a></li>
         }
       </ul>
     </details>
   }
-  if @is_adding { <NewTreeDialog on.close={@is_adding = false}/> }
-}
-
-view TreeCard(tree: ListedTree) {
-  <article class="card tree-card">
-    <h2><a href="/trees/{tree.id}">{tree.details.name}</a></h2>
-    <p class="muted">{tree.details.species}</p>
-  </article>
 }

@@ -34,7 +34,7 @@ pub view Shell(children: view()) in Layout {
   <div class="shell">
     <header>
       <a class="brand" href="/">
-        <span class="seal" aria-hidden="true">"休"</span>"Let the Tree Rest"
+        <span class="seal"><Icon name={icons.sprout}/></span>"Let the Tree Rest"
       </a>
       <nav>
         <Tab to="/" section="trees" icon={icons.trees}>"Garden"</Tab>
