@@ -82,3 +82,34 @@
 .rest-status progress::-moz-progress-bar { background: var(--rest) }
 .resting { color: var(--rest) }
 .rested { color: var(--primary-text) }
+.portrait { display: grid; grid-template-columns: minmax(0, 21rem) minmax(0, 1fr); align-items: center; gap: 1rem 2rem }
+.portrait h1 { font-size: 2.125rem; overflow-wrap: anywhere }
+.portrait .stack { --gap: .625rem }
+.portrait .rest-status { max-width: 26rem; min-height: 0; font-size: 1.05rem }
+
+/* A tree's jobs */
+.job-row { display: grid; grid-template: "what strip when act" auto / 15rem minmax(0, 1fr) 9.5rem 5.5rem; align-items: center; column-gap: 1.25rem; padding-block: .75rem; border-top: 1px solid var(--border) }
+.job-row.scale { padding-block: 0 .25rem; border: 0 }
+.job-row .what { grid-area: what; display: flex; align-items: center; gap: .75rem }
+.job-row .strip { grid-area: strip }
+.job-row .when { grid-area: when }
+.job-row h3 { margin: 0; font-size: 1rem; overflow-wrap: anywhere }
+.job-row small { display: block; color: var(--muted-foreground) }
+.job-row.due .when strong { color: var(--primary-text) }
+.delays { display: grid; gap: .25rem; margin: 0; padding: .5rem .75rem; border-radius: var(--radius); background: color-mix(in srgb, var(--rest) 13%, transparent); list-style: none }
+.delays li { display: flex; gap: .5rem; margin: 0 }
+.delays svg { flex: none; margin-top: .15rem; color: var(--rest) }
+.job-row .delays { grid-column: 2 / -1; margin-top: .375rem; font-size: .9rem }
+
+/* A job that isn't suggested today still has its warnings, but they don't compete for attention. */
+.job-row:not(.due) .delays { padding: 0; background: none; color: var(--muted-foreground); font-size: .82rem }
+
+@media (width < 60rem) {
+  .job-row { grid-template: "what what" auto "strip strip" auto "when act" auto / minmax(0, 1fr) auto; row-gap: .5rem }
+  .job-row.scale { row-gap: 0 }
+  .job-row .delays { grid-column: 1 / -1; margin: 0 }
+}
+
+@media (width < 44rem) {
+  .portrait { grid-template-columns: minmax(0, 1fr) }
+}

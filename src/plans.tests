@@ -105,3 +105,57 @@ test "an open screen follows other people's entries, and the turn of the day" wi
     expect becomes_true(5s, () => tab.is_visible("Tuesday, March 2, 2027 · 2 trees, 0 resting"))
   })
 }
+
+test "a tree's screen gives every date and its reason, and warns of next year" with test_tabs {
+  play(() => {
+    garden = planted()
+    tab = garden.yui.open_tab("/trees/{garden.pine}")
+    expect tab.texts(css(".when strong")) == ["Today", "Today", "Nov 1, 2027", "Today"]
+    expect tab.texts(css(".when small"))
+      == ["Season ends Mar 31", "Season ends May 31", "When its season opens", "Season ends Jun 30"]
+    expect tab.texts(css(".job-row:nth-child(3) .delays li")) == [
+      "Doing this today would push Repotting past its season and into next year, to Feb 1, 2028.",
+    ]
+    expect tab.count(css(".delays li")) == 1
+
+    garden.kenji.send(Server.recording.record(garden.work(garden.pruning)))
+    tab.reload()
+    expect tab.texts(css(".when strong"))
+      == ["Feb 1, 2028", "Apr 1, 2027", "Nov 1, 2027", "Apr 1, 2027"]
+    expect tab.texts(css(".when small"))[1] == "When the rest ends"
+    expect tab.is_visible("After Pruning on Mar 1, by Kenji.") and tab.is_visible("Last done Mar 1")
+    expect tab.count(css(".delays li")) == 0
+  })
+}
+
+test "a job that slips to its autumn season isn't said to slip into next year" with test_tabs {
+  play(() => {
+    garden = planted()
+    _ = garden.owner.send(Server.jobs.add(JobDetails {
+      name: "Grafting",
+      months: [3, 9],
+      rest_days: 0,
+    }))
+
+    tab = garden.yui.open_tab("/trees/{garden.pine}")
+    expect tab.texts(css(".delays li"))[1]
+      == "Doing this today would push Grafting past its season, to Sep 1, 2027."
+  })
+}
+
+// The strip has 14 months from March, so each is 7.14% of it.
+test "the timeline draws the season, the rest and the date in their places" with test_tabs {
+  play(() => {
+    garden = planted()
+    garden.kenji.send(Server.recording.record(garden.work(garden.pruning)))
+    tab = garden.yui.open_tab("/trees/{garden.pine}")
+    repotting = ".job-row:nth-child(2) .timeline"
+    for position in 1..=14 {
+      is_in_season = tab.count(css("{repotting} .suits:nth-child({position})")) == 1
+      expect is_in_season == [1, 12, 13].has(position)
+    }
+
+    expect (tab.attribute(css("{repotting} .rest"), "style") else "").contains("width: 7.1%")
+    expect (tab.attribute(css("{repotting} .earliest"), "style") else "").contains("left: 78.6%")
+  })
+}

@@ -4,6 +4,7 @@ import server/scenarios { anonymous, kill, start, wait }
 import ./helpers { planted }
 import ./jobs
 import ./main { play }
+import ./plans
 import ./trees
 
 with scenarios
@@ -82,7 +83,7 @@ test "a mistyped year and a stranger are refused" {
 test "nothing is recorded for a job or a tree that the owner has since put aside" {
   play(() => {
     garden = planted()
-    pine = garden.owner.send(Server.trees.one(garden.pine)).details
+    pine = garden.owner.send(Server.plans.of_tree(garden.pine)).tree.details
     skipping = Edit.of(pine, trees.TreeDetails { ..pine, skipped_jobs: [garden.wiring] })
     _ = garden.owner.send(Server.trees.update(garden.pine, skipping))
     expect garden.yui.send(Server.recording.record(garden.work(garden.wiring))) fails e

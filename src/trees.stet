@@ -1,7 +1,7 @@
 // The trees, which the owner adds and describes.
 import calls { Edit }
 import unicode
-import server/backend { Tx, User }
+import server/backend { Tx }
 import ./access
 import ./state { State, Tree }
 
@@ -14,8 +14,6 @@ pub data ListedTree { key id: Text, details: TreeDetails, is_archived: Bool }
 pub fn listed(id: Str, tree: Tree) -> ListedTree {
   ListedTree { id, details: tree.details, is_archived: tree.is_archived }
 }
-
-export query one(_user: User, db: State, id: Text) -> ListedTree { listed(id, access.tree(db, id)) }
 
 export mutation add(edit db: State, edit tx: Tx, details: TreeDetails) -> Text {
   access.check_owner(tx, "add a tree")

@@ -1,0 +1,86 @@
+// The earliest date for every job on one tree, and what doing each of them today would cost.
+import icons { Icon }
+import locale
+import time { Date }
+import ../../share/seasons
+import ../../src/plans { Delay, JobPlan, TreePlan }
+import ./job_marks { JobMark }
+import ./timeline { MonthScale, Timeline, TimelineKey }
+import ./wording
+
+pub view JobRows(plan: TreePlan) {
+  <section class="stack">
+    <header><h2>"When each job can be done"</h2><TimelineKey/></header>
+    if plan.jobs.is_empty() {
+      <p class="empty">
+        "This tree has no jobs. The owner defines them under " <a href="/jobs">"Jobs"</a> "."
+      </p>
+    } else {
+      <div class="job-rows">
+        <div class="job-row scale"><div class="strip"><MonthScale today={plan.today}/></div></div>
+        for job in plan.jobs { <JobRow plan={plan} job={job}/> }
+      </div>
+    }
+  </section>
+}
+
+view JobRow(plan: TreePlan, job: JobPlan) {
+  live details = job.details
+  live is_due = job.earliest == plan.today
+
+  <div class="job-row" class.due={@is_due}>
+    <div class="what">
+      <JobMark symbol={@details.symbol}/>
+      <div>
+        <h3>{@details.name}</h3>
+        <small>"{seasons.describe(@details.months)} · {rest_words(@details.rest_days)}"</small>
+        if job.last_done is some(day) { <small>"Last done {wording.day(day, plan.today)}"</small> }
+      </div>
+    </div>
+    <div class="strip"><Timeline plan={plan} job={job}/></div>
+    <div class="when">
+      <strong>
+        if @is_due { "Today" } else { {locale.date(job.earliest)} }
+      </strong>
+      <small>{why(plan, job)}</small>
+    </div>
+    <Delays delays={job.delays} today={plan.today} cause="Doing this today"/>
+  </div>
+}
+
+fn rest_words(days: Int) -> Text {
+  if days == 0 { "no rest" } else { "{days}-day rest" }
+}
+
+// What the job is waiting for, or else how long there is to do it.
+fn why(plan: TreePlan, job: JobPlan) -> Text {
+  if job.earliest == plan.today {
+    end = job.season_end else return "Any time of year"
+    return "Season ends {wording.day(end, plan.today)}"
+  }
+
+  if plan.rest?.ready_on == job.earliest { "When the rest ends" } else { "When its season opens" }
+}
+
+// `cause` begins each sentence.
+pub view Delays(delays: List<Delay>, today: Date, cause: Str) {
+  if not delays.is_empty() {
+    <ul class="delays">
+      for delay in delays {
+        <li>
+          <Icon name={icons.triangle_alert}/>
+          <span>
+            "{cause} would push " <b>{delay.job}</b>
+            " past its season{years_words(delay, today)}, to {locale.date(delay.to)}."
+          </span>
+        </li>
+      }
+    </ul>
+  }
+}
+
+// A job with two seasons a year can miss one and still be done in the other.
+fn years_words(delay: Delay, today: Date) -> Str {
+  is_next_year = delay.from.year == today.year and delay.to.year == today.year + 1
+  if is_next_year { " and into next year" } else { "" }
+}
