@@ -113,3 +113,13 @@
 @media (width < 44rem) {
   .portrait { grid-template-columns: minmax(0, 1fr) }
 }
+
+/* Recording work */
+.job-row > button { grid-area: act }
+.consequences { display: grid; gap: .625rem }
+.consequences > p { display: flex; gap: .5rem; margin: 0 }
+.consequences > p svg { flex: none; margin-top: .15rem; color: var(--rest) }
+.clashes { display: grid; gap: .25rem; margin: 0; padding: .5rem .75rem; border-inline-start: 3px solid var(--seal); background: color-mix(in srgb, var(--seal) 9%, transparent); list-style: none }
+.clashes li { margin: 0 }
+.journal > li { align-items: start }
+.journal p { margin: .25rem 0 0 }

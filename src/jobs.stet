@@ -13,9 +13,11 @@ pub data ListedJob { key id: Text, details: JobDetails, is_retired: Bool }
 export query list(user: User, db: State) -> List<ListedJob> { every_job(db, user) }
 
 pub fn every_job(db: State, user: User) -> List<ListedJob> {
-  access.jobs(db, user).map((id, job) => {
-    ListedJob { id, details: job.details, is_retired: job.is_retired }
-  })
+  access.jobs(db, user).map((id, job) => listed(id, job))
+}
+
+pub fn listed(id: Str, job: Job) -> ListedJob {
+  ListedJob { id, details: job.details, is_retired: job.is_retired }
 }
 
 export mutation add(edit db: State, edit tx: Tx, details: JobDetails) -> Text {

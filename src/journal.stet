@@ -30,6 +30,10 @@ pub fn listed(db: State, number: Int, entry: Entry) -> ListedEntry {
   }
 }
 
+pub fn numbered(db: State, tree_id: Str, numbers: [Int]) -> List<ListedEntry> {
+  numbers.map(number => listed(db, number, access.entry(db, tree_id, number)))
+}
+
 export query of_tree(user: User, db: State, tree_id: Text) -> List<ListedEntry> {
   of(db, user, tree_id)
 }

@@ -7,7 +7,9 @@ import ./access
 import ./account
 import ./planning
 import ./rests
-import ./state { Entry, Note, State }
+import ./state { Entry, State }
+
+pub type Note = state.Note
 
 pub data Work { tree_id: Text, job_id: Text, day: Date, note: Note = "" }
 

@@ -5,6 +5,7 @@ import ./account
 import ./account_mail
 import ./jobs
 import ./journal
+import ./outlook
 import ./people
 import ./plans
 import ./recording
@@ -24,6 +25,7 @@ pub fn add(edit router: backend.Router) {
   account.add_routes(edit router)
   jobs.add_routes(edit router)
   journal.add_routes(edit router)
+  outlook.add_routes(edit router)
   people.add_routes(edit router)
   plans.add_routes(edit router)
   recording.add_routes(edit router)

@@ -5,6 +5,7 @@ import time { Date }
 import ../../share/seasons
 import ../../src/plans { Delay, JobPlan, TreePlan }
 import ./job_marks { JobMark }
+import ./record_dialog { RecordDialog }
 import ./timeline { MonthScale, Timeline, TimelineKey }
 import ./wording
 
@@ -27,6 +28,7 @@ pub view JobRows(plan: TreePlan) {
 view JobRow(plan: TreePlan, job: JobPlan) {
   live details = job.details
   live is_due = job.earliest == plan.today
+  var is_recording = false
 
   <div class="job-row" class.due={@is_due}>
     <div class="what">
@@ -44,7 +46,17 @@ view JobRow(plan: TreePlan, job: JobPlan) {
       </strong>
       <small>{why(plan, job)}</small>
     </div>
+    <button
+      class.ghost={not @is_due}
+      aria-label="Record {@details.name}"
+      on.click={@is_recording = true}
+    >
+      "Record"
+    </button>
     <Delays delays={job.delays} today={plan.today} cause="Doing this today"/>
+    if @is_recording {
+      <RecordDialog plan={plan} job={job} on.close={@is_recording = false}/>
+    }
   </div>
 }
 

@@ -1,0 +1,79 @@
+// Recording work through the page.
+import test_tabs { css }
+import server/scenarios { becomes_true, wait }
+import ./helpers { planted }
+import ./main { play }
+import ./recording
+
+with scenarios, test_tabs
+
+test "a helper is warned before they record, and then sees the entry and its rest" {
+  play(() => {
+    garden = planted()
+    tab = garden.kenji.open_tab("/trees/{garden.pine}")
+    expect tab.is_visible("No work has been recorded yet.")
+    tab.click("Record Pruning")
+    expect tab.texts(css(".consequences :is(li, p)")) == [
+      "This would push Repotting past its season and into next year, to Feb 1, 2028.",
+      "Afterward the tree rests until Apr 1.",
+    ]
+
+    tab.type("Day", "2027-02-20")
+    expect tab.texts(css(".consequences :is(li, p)")) == [
+      "February is out of season for this job, which suits Mar–May.",
+      "Afterward the tree rests until Mar 23.",
+    ]
+
+    tab.type("Note", "Took off the low branch.")
+    tab.click("Record it")
+    expect tab.texts(css(".journal :is(strong, small, p)"))
+      == ["Pruning", "Feb 20, 2027 · Kenji · resting until Mar 23", "Took off the low branch."]
+    expect tab.is_visible("Resting until Mar 23") and tab.count(css("dialog")) == 0
+  })
+}
+
+test "a day that hasn't come is explained, and the note stays" {
+  play(() => {
+    garden = planted()
+    tab = garden.kenji.open_tab("/trees/{garden.pine}")
+    tab.click("Record Feeding")
+    tab.type("Day", "2027-03-02")
+    tab.type("Note", "Rapeseed cakes")
+    tab.click("Record it")
+    expect tab.is_visible("That day hasn't come yet. Record work once it's done.")
+    expect tab.value("Note") == "Rapeseed cakes" and garden.journal().is_empty()
+  })
+}
+
+test "a helper whose entry is overtaken by another's is told, and nothing is saved" {
+  play(() => {
+    garden = planted()
+    tab = garden.yui.open_tab("/trees/{garden.pine}")
+    tab.click("Record Pruning")
+    tab.set_network(:late_request(2s))
+    tab.click("Record it")
+    garden.kenji.send(Server.recording.record(garden.work(garden.repotting)))
+    expect becomes_true(
+      10s,
+      () => tab.has_text(css("dialog"), "Not saved. Kenji has just recorded Repotting"),
+    )
+    expect becomes_true(
+      10s,
+      () => tab.texts(css(".clashes li"))
+        == ["Kenji recorded Repotting for Mar 1, so the tree rests until Mar 31."],
+    )
+    expect garden.journal() == ["2027-03-01 Repotting Kenji"]
+  })
+}
+
+test "work is recorded once, whatever the network does" {
+  play(() => {
+    garden = planted()
+    tab = garden.kenji.open_tab("/trees/{garden.pine}")
+    tab.click(each("Record Feeding", "Record Repotting"))
+    tab.set_network(each(:lost_request(1), :lost_reply(1), :repeat(5s)))
+    tab.click("Record it")
+    wait(45s)
+    expect garden.journal().size == 1 and tab.count(css("dialog")) == 0
+  })
+}
