@@ -6,6 +6,7 @@ The brief leaves these open. Each says what the app does today.
 - **What does "into next year" mean for a season that isn't once a calendar year?** The app warns whenever a job would lose the season that it could have had, and gives the new date. So it warns of a slip from February to November, or from a spring window to an autumn one. It doesn't warn of a slip from December to January within one winter season.
 - **When the owner changes how long a job's rest is, should rests that have begun change too?** They don't. An entry keeps the rest that its job had when it was recorded.
 - **Should work outside its months be refused?** It isn't. The form warns of it, and the app never suggests it.
+- **What if a helper has already done the work when they learn of a rest?** They can report it. It's saved as not yet approved, and only the owner can approve it or refuse to. Its own rest counts either way, since the tree has had the work.
 - **Does the teacher count as the owner for approvals?** No. The teacher gives advice, and asks like any helper.
 
 ## Who may do what

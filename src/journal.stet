@@ -3,7 +3,10 @@ import time { Date }
 import server/backend { User }
 import ./access
 import ./account
-import ./state { Entry, State, Symbol }
+import ./state { Approval, Entry, State, Symbol }
+
+// Whether work was done during a rest, and if so, what the owner said.
+pub type Standing = ordinary | waiting | approved | not_approved
 
 pub data ListedEntry {
   key number: Int,
@@ -14,6 +17,7 @@ pub data ListedEntry {
   ready_on: Date,
   author: Text,
   note: Text,
+  standing: Standing,
 }
 
 pub fn listed(db: State, number: Int, entry: Entry) -> ListedEntry {
@@ -27,7 +31,15 @@ pub fn listed(db: State, number: Int, entry: Entry) -> ListedEntry {
     ready_on: entry.ready_on,
     author: account.name_of(db, entry.author_id),
     note: entry.note,
+    standing: standing_of(entry.approval),
   }
+}
+
+table standing_of(approval: Approval) -> Standing {
+  :not_needed => :ordinary
+  :waiting    => :waiting
+  :given(_)   => :approved
+  :refused(_) => :not_approved
 }
 
 pub fn numbered(db: State, tree_id: Str, numbers: [Int]) -> List<ListedEntry> {

@@ -1,6 +1,6 @@
 // Adding work to a tree's journal. Each mutation looks at the rests inside its own transaction, so
 // it sees an entry that was saved a moment earlier, whatever the caller's screen shows.
-import calls
+import calls { Seen }
 import time { Date }
 import server/backend { Tx }
 import ./access
@@ -19,6 +19,47 @@ export mutation record(edit db: State, edit tx: Tx, work: Work) {
   clashes = rests.clashes(db, work.tree_id, entry.day, entry.ready_on)
   if clashes.last() is some(number) { fail needs_approval(db, tx, work, number) }
   append(edit db, work.tree_id, entry)
+}
+
+// The owner approves her own work. `seen` has the numbers of the entries whose rests she was shown.
+export mutation record_in_rest(edit db: State, edit tx: Tx, work: Work, seen: Seen<List<Int>>) {
+  access.check_owner(tx, "approve work during a rest")
+  var entry = new_entry(db, tx, work)
+  clashes = rests.clashes(db, work.tree_id, entry.day, entry.ready_on)
+  seen.check_unchanged(
+    clashes,
+    "Not saved. This tree's rests have just changed, so look at them again.",
+  )
+  if not clashes.is_empty() { entry.approval = :given(tx.user_id) }
+  append(edit db, work.tree_id, entry)
+}
+
+// For work that was done before its doer knew of a rest. Refusing it would leave the journal wrong,
+// and every suggested date too early, so it's saved as unapproved and put to the owner.
+export mutation report(edit db: State, edit tx: Tx, work: Work) {
+  var entry = new_entry(db, tx, work)
+  if not rests.clashes(db, work.tree_id, entry.day, entry.ready_on).is_empty() {
+    entry.approval = :waiting
+  }
+
+  append(edit db, work.tree_id, entry)
+}
+
+export mutation answer_report(
+  edit db: State,
+  edit tx: Tx,
+  tree_id: Text,
+  number: Int,
+  is_approved: Bool,
+) {
+  access.check_owner(tx, "approve work during a rest")
+  var entry = access.entry(db, tree_id, number)
+  if entry.approval is not :waiting {
+    fail calls.invalid("That isn't waiting for an answer any more.")
+  }
+
+  entry.approval = if is_approved { :given(tx.user_id) } else { :refused(tx.user_id) }
+  db.entries.put((tree_id, number), entry)
 }
 
 fn new_entry(db: State, tx: Tx, work: Work) -> Entry {

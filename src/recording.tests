@@ -1,9 +1,10 @@
-import calls { Edit }
+import calls { Edit, Seen }
 import tasks
 import server/scenarios { anonymous, kill, start, wait }
-import ./helpers { planted }
+import ./helpers { on, planted }
 import ./jobs
 import ./main { play }
+import ./people { invited }
 import ./plans
 import ./trees
 
@@ -122,5 +123,63 @@ test "an entry is saved once, and its rest outlasts a crash" {
     start([])
     expect garden.yui.send(repotting) fails e and e.kind is :forbidden
     expect garden.journal() == ["2027-03-01 Repotting Kenji"]
+  })
+}
+
+// ## During a rest
+
+test "only the owner can approve work during a rest, and even she has to say so" {
+  play(() => {
+    garden = planted()
+    garden.kenji.send(Server.recording.record(garden.work(garden.repotting)))
+    approving = Server.recording.record_in_rest(garden.work(garden.pruning), Seen.of([1]))
+    for person in [garden.kenji, garden.yui, invited("Mori", :teacher).0] {
+      expect person.send(approving) fails e
+        and e.message == "Only the owner can approve work during a rest."
+    }
+
+    expect garden.owner.send(Server.recording.record(garden.work(garden.pruning))) fails e
+      and e.kind is :forbidden
+    garden.owner.send(approving)
+    expect garden.standings() == [:approved, :ordinary]
+  })
+}
+
+test "the owner can't approve a rest that she hasn't seen" {
+  play(() => {
+    garden = planted()
+    garden.kenji.send(Server.recording.record(garden.work(garden.repotting)))
+    garden.yui.send(Server.recording.report(garden.work(garden.wiring)))
+    approving = Server.recording.record_in_rest(garden.work(garden.pruning), Seen.of([1]))
+    expect garden.owner.send(approving) fails e and e.message.contains("rests have just changed")
+    expect garden.journal().size == 2
+  })
+}
+
+test "reported work waits for the owner, and its rest counts whatever she answers" {
+  play(() => {
+    (garden, is_approved) = (planted(), each(true, false))
+    garden.kenji.send(Server.recording.record(garden.work(garden.wiring)))
+    garden.yui.send(Server.recording.report(garden.work(garden.pruning)))
+    expect garden.standings() == [:waiting, :ordinary]
+    expect garden.yui.send(Server.plans.of_tree(garden.pine)).jobs[1].earliest == on("2027-04-01")
+
+    answer = Server.recording.answer_report(garden.pine, 2, is_approved)
+    expect garden.yui.send(answer) fails e and e.kind is :forbidden
+    garden.owner.send(answer)
+    expect garden.standings()[0] == if is_approved { :approved } else { :not_approved }
+    expect garden.yui.send(Server.plans.of_tree(garden.pine)).jobs[1].earliest == on("2027-04-01")
+    expect garden.owner.send(answer) fails e
+      and e.message == "That isn't waiting for an answer any more."
+  })
+}
+
+test "a longer rest isn't cut short by approved work with a shorter one" {
+  play(() => {
+    garden = planted()
+    garden.kenji.send(Server.recording.record(garden.work(garden.pruning, "2027-02-27")))
+    garden.owner.send(Server.recording.record_in_rest(garden.work(garden.wiring), Seen.of([1])))
+    plan = garden.yui.send(Server.plans.of_tree(garden.pine))
+    expect plan.jobs[0].earliest == on("2027-03-30") and plan.rest?.job == "Pruning"
   })
 }

@@ -3,6 +3,7 @@ import time
 import server/saved_state { Tx }
 import ./planning
 import ./rests
+import ./roles
 import ./state { Entry, State }
 
 pub fn only_own_name(before: State, after: State, tx: Tx) -> Bool {
@@ -31,12 +32,24 @@ fn is_true(after: State, tx: Tx, tree_id: Str, entry: Entry) -> Bool {
     and time.days_between(entry.day, entry.ready_on) == job.details.rest_days
 }
 
-pub fn old_entries_stand(before: State, after: State) -> Bool {
-  after.entries.all_old_rows(before.entries, _ => false)
+// All that can happen to an entry is that the owner answers it, once.
+pub fn old_entries_stand(before: State, after: State, tx: Tx) -> Bool {
+  after.entries.all_changes(before.entries, (_, old_entry, new_entry) => {
+    was = old_entry else return true
+    new_entry is some(entry) and is_answer(was, entry, tx)
+  })
+}
+
+fn is_answer(was: Entry, entry: Entry, tx: Tx) -> Bool {
+  roles.is_owner(tx.role)
+    and was.approval is :waiting
+    and (entry.approval == :given(tx.user_id) or entry.approval == :refused(tx.user_id))
+    and entry == Entry { ..was, approval: entry.approval }
 }
 
 // ## Rests
 
+// What a helper may add to the journal.
 pub fn rests_are_respected(before: State, after: State) -> Bool {
   after.entries.all_changes(before.entries, (key, old_entry, new_entry) => {
     old_entry is not none
@@ -47,6 +60,10 @@ pub fn rests_are_respected(before: State, after: State) -> Bool {
 // An entry is judged against those that were saved before it. It has to be the very next one, so
 // that two in the same change can't overlook each other.
 fn respects_rests(before: State, tree_id: Str, number: Int, entry: Entry) -> Bool {
-  number == before.entry_count(tree_id) + 1
-    and rests.clashes(before, tree_id, entry.day, entry.ready_on).is_empty()
+  if number != before.entry_count(tree_id) + 1 { return false }
+  match entry.approval {
+    :not_needed => rests.clashes(before, tree_id, entry.day, entry.ready_on).is_empty()
+    :waiting => true
+    :given(_) | :refused(_) => false
+  }
 }

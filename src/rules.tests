@@ -15,12 +15,15 @@ fn repotted(day: Str, author_id: Str) -> Entry {
   Entry { job_id: "repot", day: on(day), ready_on, note: "", author_id, recorded_at: now }
 }
 
-// Yui repotted the pine on January 10, so it rested until February 9.
+// Yui repotted the pine on January 10, so it rested until February 9. She has just repotted the
+// maple, and so has Ken, whose report is waiting.
 fn garden() -> State {
   var db = State {}
   db.jobs.insert("repot", repotting)
   db.trees.insert("pine", pine)
   db.entries.insert(("pine", 1), repotted("2027-01-10", "yui"))
+  db.entries.insert(("maple", 1), repotted("2027-03-01", "yui"))
+  db.entries.insert(("maple", 2), Entry { ..repotted("2027-03-01", "ken"), approval: :waiting })
   db
 }
 
@@ -85,4 +88,23 @@ test "two entries in one change can't overlook each other" {
       db.entries.put(("pine", number), repotted("2027-03-01", "ken"))
     }
   })
+}
+
+test "a helper can report work in a rest, but can't mark it as answered" {
+  in_rest = repotted("2027-01-20", "ken")
+  expect may_add("ken", Entry { ..in_rest, approval: :waiting })
+  expect not may_add("ken", Entry { ..in_rest, approval: :given(each("ken", "owner")) })
+  expect not may_add("ken", Entry { ..in_rest, approval: :refused("owner") })
+}
+
+fn may_answer(user_id: Str, number: Int, approval: state.Approval) -> Bool {
+  is_allowed(user_id, db => {
+    _ = db.entries.update(("maple", number), entry => { entry.approval = approval })
+  })
+}
+
+test "only the owner answers a report, and in her own name" {
+  expect may_answer("owner", 2, :given("owner")) and may_answer("owner", 2, :refused("owner"))
+  expect not may_answer("ken", 2, each(state.Approval.given("ken"), state.Approval.not_needed))
+  expect not may_answer("owner", 2, :given("ken")) and not may_answer("owner", 1, :given("owner"))
 }

@@ -51,6 +51,10 @@ pub data TreeDetails {
 // A tree that has died or left the garden is archived, and keeps its journal.
 pub data Tree { details: TreeDetails, is_archived: Bool = false }
 
+// Where an entry stands with the owner. Work that a helper reports having done during a rest is
+// `waiting` until she answers. Its own rest counts whatever she says, since the tree has had it.
+pub type Approval = not_needed | waiting | given(owner_id: Text) | refused(owner_id: Text)
+
 // A piece of work in a tree's journal. The tree rests from `day` up to the day before `ready_on`.
 pub data Entry {
   job_id: Text,
@@ -59,6 +63,7 @@ pub data Entry {
   note: Note,
   author_id: Text,
   recorded_at: Moment,
+  approval: Approval = :not_needed,
 }
 
 pub type State {
@@ -110,7 +115,7 @@ pub State is saved_state.Stored {
     kept_true = tx.keeps_rule("a new entry has its true author, day and rest", are_true)
     proved require kept_true
 
-    still_stand = rules.old_entries_stand(before, after)
+    still_stand = rules.old_entries_stand(before, after, tx)
     kept_journal = tx.keeps_rule("the journal is never rewritten", still_stand)
     proved require kept_journal
 
