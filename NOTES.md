@@ -41,3 +41,4 @@ One server holds one garden. Nobody joins without the owner's invitation, and a 
 - A job is retired, and never deleted. It then gets no dates and can't be recorded, but its entries and their rests stay. No two jobs share a name, and a rest is at most five years.
 - A tree is archived, and never deleted. It then gets no dates and no new entries. No two trees share a name.
 - A tree needs every job, except those that the owner has marked it as never needing. Those get no dates or warnings, and can't be recorded on it.
+- An entry that's crossed out begins no rest, and can't be brought back. Record the work again instead.

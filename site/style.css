@@ -123,3 +123,5 @@
 .clashes li { margin: 0 }
 .journal > li { align-items: start }
 .journal p { margin: .25rem 0 0 }
+.crossed-out :is(strong, p) { color: var(--muted-foreground); text-decoration: line-through }
+.crossed-out .job-mark { filter: grayscale(1); opacity: .6 }

@@ -4,6 +4,7 @@
 import calls
 import server/backend { Tx, User }
 import ./roles
+import ./state
 import ./state { Entry, Job, JobDetails, State, Tree }
 
 // `action` finishes the sentence "Only the owner can…".
@@ -44,6 +45,18 @@ pub fn job_for_tree(db: State, tree_id: Str, job_id: Str) -> Job {
 
 pub fn entry(db: State, tree_id: Str, number: Int) -> Entry {
   db.entries.get((tree_id, number)) else fail calls.not_found("There's no such entry.")
+}
+
+// Returns why this person may not cross out the entry, or none if they may.
+pub fn crossing_out_refusal(user_id: Str, rank: Int, now: Moment, saved: Entry) -> Str? {
+  if saved.crossed_out_by is not none { return "That entry has already been crossed out." }
+  if roles.is_owner(rank) { return none }
+  if saved.author_id != user_id { return "Only the owner can cross out someone else's entry." }
+  if now > saved.recorded_at + state.time_to_undo {
+    return "It's too late to undo that entry. Ask the owner to cross it out."
+  }
+
+  none
 }
 
 // A tree's journal, in the order that it was recorded.

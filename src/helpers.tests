@@ -51,10 +51,10 @@ pub fn Garden.work(self, job_id: Str, day: Str = "2027-03-01") -> Work {
 
 // The pine's journal, with a line such as "2027-03-01 Repotting Kenji" for each entry.
 pub fn Garden.journal(self) -> List<Text> {
-  @owner.send(Server.journal.of_tree(@pine)).map(it => "{it.day} {it.job} {it.author}")
+  @owner.send(Server.journal.of_tree(@pine)).entries.map(it => "{it.day} {it.job} {it.author}")
 }
 
 // Where each of the pine's entries stands with the owner, latest first.
 pub fn Garden.standings(self) -> List<journal.Standing> {
-  @owner.send(Server.journal.of_tree(@pine)).map(it => it.standing)
+  @owner.send(Server.journal.of_tree(@pine)).entries.map(it => it.standing)
 }

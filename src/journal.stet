@@ -1,6 +1,6 @@
 // Reading what has been done to the trees.
 import time { Date }
-import server/backend { User }
+import server/backend { Now, User }
 import ./access
 import ./account
 import ./state { Approval, Entry, State, Symbol }
@@ -18,6 +18,7 @@ pub data ListedEntry {
   author: Text,
   note: Text,
   standing: Standing,
+  crossed_out_by: Text?,
 }
 
 pub fn listed(db: State, number: Int, entry: Entry) -> ListedEntry {
@@ -32,6 +33,7 @@ pub fn listed(db: State, number: Int, entry: Entry) -> ListedEntry {
     author: account.name_of(db, entry.author_id),
     note: entry.note,
     standing: standing_of(entry.approval),
+    crossed_out_by: entry.crossed_out_by.map(id => account.name_of(db, id)),
   }
 }
 
@@ -46,8 +48,16 @@ pub fn numbered(db: State, tree_id: Str, numbers: [Int]) -> List<ListedEntry> {
   numbers.map(number => listed(db, number, access.entry(db, tree_id, number)))
 }
 
-export query of_tree(user: User, db: State, tree_id: Text) -> List<ListedEntry> {
-  of(db, user, tree_id)
+// `may_cross_out` has the numbers of the entries that this user could cross out now.
+pub data TreeJournal { entries: List<ListedEntry>, may_cross_out: List<Int> }
+
+export query of_tree(user: User, db: State, now: Now, tree_id: Text) -> TreeJournal {
+  entries = of(db, user, tree_id)
+  may_cross_out = entries.map(entry => entry.number).filter(number => {
+    access.crossing_out_refusal(user.id, user.role, now, access.entry(db, tree_id, number)) is none
+  })
+
+  TreeJournal { entries, may_cross_out }
 }
 
 // The latest work comes first, whenever it was recorded.

@@ -56,7 +56,7 @@ fn plan_tree(db: State, user: User, id: Str, tree: Tree, today: Date) -> TreePla
   }
 
   (needed, ready) = (needed_jobs(db, user, tree), rests.ready_on(db, id, today))
-  entries = journal.of(db, user, id)
+  entries = journal.of(db, user, id).filter(entry => entry.crossed_out_by is none)
   TreePlan {
     tree: trees.listed(id, tree),
     today,

@@ -6,7 +6,9 @@ import ./state { Entry, State }
 // What the claims mean by a tree's having rested: no entry of its has a rest that's still to end.
 pub spec fn have_ended(db: State, tree_id: Str, day: Date) -> Bool {
   every number: Int {
-    if db.entries.row((tree_id, number)) is some(entry) { entry.ready_on <= day }
+    if db.entries.row((tree_id, number)) is some(entry) and entry.crossed_out_by is none {
+      entry.ready_on <= day
+    }
   }
 }
 
@@ -17,15 +19,18 @@ pub fn ready_on(db: State, tree_id: Str, today: Date) -> Date {
   }
 
   keys = db.entries.all().under(tree_id).keys()
-  rest_ends =
-    keys.map(key => db.entries.get(key)?.ready_on else panic("the walk has just found it"))
+  rest_ends = keys.map(key => {
+    entry = db.entries.get(key) else panic("the walk has just found it")
+    if entry.crossed_out_by is none { entry.ready_on } else { today }
+  })
+
   planning.ready_on(rest_ends, today)
 }
 
 // Whether new work on `day`, whose own rest ends on `rest_end`, needs approval because of `other`.
 // Either it falls in the other's rest, or it's dated earlier and puts the other inside its own.
 pub fn clash(other: Entry, day: Date, rest_end: Date) -> Bool {
-  other.day <= day < other.ready_on or day < other.day < rest_end
+  other.crossed_out_by is none and (other.day <= day < other.ready_on or day < other.day < rest_end)
 }
 
 // The numbers of the tree's entries that the new work clashes with.
@@ -33,6 +38,7 @@ pub fn clashes(db: State, tree_id: Str, day: Date, rest_end: Date) -> List<Int> 
   claim every number: Int {
     result.has(number)
       == (db.entries.row((tree_id, number)) is some(other)
+        and other.crossed_out_by is none
         and (other.day <= day and day < other.ready_on or day < other.day and other.day < rest_end))
   }
 

@@ -4,6 +4,7 @@ import server/saved_state { Tx }
 import ./planning
 import ./rests
 import ./roles
+import ./state
 import ./state { Entry, State }
 
 pub fn only_own_name(before: State, after: State, tx: Tx) -> Bool {
@@ -32,11 +33,11 @@ fn is_true(after: State, tx: Tx, tree_id: Str, entry: Entry) -> Bool {
     and time.days_between(entry.day, entry.ready_on) == job.details.rest_days
 }
 
-// All that can happen to an entry is that the owner answers it, once.
+// All that can happen to an entry is that the owner answers it, or that it's crossed out.
 pub fn old_entries_stand(before: State, after: State, tx: Tx) -> Bool {
   after.entries.all_changes(before.entries, (_, old_entry, new_entry) => {
     was = old_entry else return true
-    new_entry is some(entry) and is_answer(was, entry, tx)
+    new_entry is some(entry) and (is_answer(was, entry, tx) or is_crossing_out(was, entry, tx))
   })
 }
 
@@ -45,6 +46,13 @@ fn is_answer(was: Entry, entry: Entry, tx: Tx) -> Bool {
     and was.approval is :waiting
     and (entry.approval == :given(tx.user_id) or entry.approval == :refused(tx.user_id))
     and entry == Entry { ..was, approval: entry.approval }
+}
+
+fn is_crossing_out(was: Entry, entry: Entry, tx: Tx) -> Bool {
+  is_own_slip = was.author_id == tx.user_id and tx.now <= was.recorded_at + state.time_to_undo
+  (roles.is_owner(tx.role) or is_own_slip)
+    and was.crossed_out_by is none
+    and entry == Entry { ..was, crossed_out_by: tx.user_id }
 }
 
 // ## Rests

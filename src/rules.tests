@@ -21,7 +21,7 @@ fn garden() -> State {
   var db = State {}
   db.jobs.insert("repot", repotting)
   db.trees.insert("pine", pine)
-  db.entries.insert(("pine", 1), repotted("2027-01-10", "yui"))
+  db.entries.insert(("pine", 1), Entry { ..repotted("2027-01-10", "yui"), recorded_at: now - 16m })
   db.entries.insert(("maple", 1), repotted("2027-03-01", "yui"))
   db.entries.insert(("maple", 2), Entry { ..repotted("2027-03-01", "ken"), approval: :waiting })
   db
@@ -107,4 +107,17 @@ test "only the owner answers a report, and in her own name" {
   expect may_answer("owner", 2, :given("owner")) and may_answer("owner", 2, :refused("owner"))
   expect not may_answer("ken", 2, each(state.Approval.given("ken"), state.Approval.not_needed))
   expect not may_answer("owner", 2, :given("ken")) and not may_answer("owner", 1, :given("owner"))
+}
+
+fn may_cross_out(user_id: Str, key: (Text, Int), in_name_of: Str) -> Bool {
+  is_allowed(user_id, db => {
+    _ = db.entries.update(key, entry => { entry.crossed_out_by = in_name_of })
+  })
+}
+
+test "a helper can only cross out an entry that they've just made" {
+  expect may_cross_out("yui", ("maple", 1), "yui") and may_cross_out("owner", ("pine", 1), "owner")
+  expect not may_cross_out("ken", ("maple", 1), "ken")
+  expect not may_cross_out("yui", ("pine", 1), "yui")
+  expect not may_cross_out("yui", ("maple", 1), "owner")
 }

@@ -55,6 +55,9 @@ pub data Tree { details: TreeDetails, is_archived: Bool = false }
 // `waiting` until she answers. Its own rest counts whatever she says, since the tree has had it.
 pub type Approval = not_needed | waiting | given(owner_id: Text) | refused(owner_id: Text)
 
+// Crossing out an entry ends its rest, so a helper only has long enough to undo a slip.
+pub const time_to_undo = 15m
+
 // A piece of work in a tree's journal. The tree rests from `day` up to the day before `ready_on`.
 pub data Entry {
   job_id: Text,
@@ -64,6 +67,7 @@ pub data Entry {
   author_id: Text,
   recorded_at: Moment,
   approval: Approval = :not_needed,
+  crossed_out_by: Text? = none,  // An entry that was a mistake stays readable, but begins no rest.
 }
 
 pub type State {

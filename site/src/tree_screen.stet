@@ -8,18 +8,18 @@ import ./job_rows { JobRows }
 import ./layout { Shell }
 import ./rest_status { RestStatus }
 import ./tree_forms { EditTreeDialog, style_name }
-import ./tree_journal { TreeJournal }
+import ./tree_journal { Journal }
 import ./wording
 
 view TreeScreen(id: Text) at "/trees/{id}" in Shell {
   live me = await Server.account.me()
   live plan = await Server.plans.of_tree(id)
-  live entries = await Server.journal.of_tree(id)
+  live history = await Server.journal.of_tree(id)
 
   <title>{@plan.tree.details.name}</title>
   <Portrait plan={@plan} may_edit={@me.is_owner}/>
   if not @plan.tree.is_archived { <JobRows plan={@plan}/> }
-  <TreeJournal entries={@entries} today={@plan.today}/>
+  <Journal tree_id={id} history={@history} today={@plan.today}/>
 }
 
 view Portrait(plan: TreePlan, may_edit: Bool) {

@@ -1,0 +1,44 @@
+import test_tabs { css }
+import server/scenarios { wait }
+import ./helpers { planted }
+import ./main { play }
+import ./recording
+
+with scenarios
+
+test "a helper undoes a slip, which ends its rest and stays readable" with test_tabs {
+  play(() => {
+    garden = planted()
+    garden.kenji.send(Server.recording.record(garden.work(garden.repotting)))
+    tab = garden.kenji.open_tab("/trees/{garden.pine}")
+    expect tab.is_visible("Last done Mar 1")
+    tab.click("Cross out Repotting on Mar 1, 2027")
+    tab.click("Cross it out")
+    expect tab.texts(css(".journal :is(strong, .badge, small)"))
+      == ["Repotting", "Crossed out by Kenji", "Mar 1, 2027 · Kenji"]
+    expect tab.is_visible("Rested and ready") and not tab.is_visible("Last done Mar 1")
+    garden.yui.send(Server.recording.record(garden.work(garden.pruning)))
+  })
+}
+
+test "a helper can't end someone else's rest, or their own after 15 minutes" {
+  play(() => {
+    garden = planted()
+    garden.kenji.send(Server.recording.record(garden.work(garden.repotting)))
+    (reading, crossing_out) =
+      (Server.journal.of_tree(garden.pine), Server.recording.cross_out(garden.pine, 1))
+    expect garden.yui.send(reading).may_cross_out.is_empty()
+    expect garden.yui.send(crossing_out) fails e
+      and e.message == "Only the owner can cross out someone else's entry."
+
+    wait(14m)
+    expect garden.kenji.send(reading).may_cross_out == [1]
+    wait(61s)
+    expect garden.kenji.send(reading).may_cross_out.is_empty()
+    expect garden.kenji.send(crossing_out) fails e and e.message.starts_with("It's too late")
+
+    garden.owner.send(crossing_out)
+    expect garden.owner.send(crossing_out) fails e
+      and e.message == "That entry has already been crossed out."
+  })
+}
