@@ -3,9 +3,10 @@
 // garden.
 import calls
 import server/backend { Tx, User }
+import ./planning
 import ./roles
 import ./state
-import ./state { Entry, Job, JobDetails, State, Tree }
+import ./state { Entry, Job, JobDetails, Request, State, Tree }
 
 // `action` finishes the sentence "Only the owner can…".
 pub fn check_owner(tx: Tx, action: Str) {
@@ -62,4 +63,41 @@ pub fn crossing_out_refusal(user_id: Str, rank: Int, now: Moment, saved: Entry) 
 // A tree's journal, in the order that it was recorded.
 pub fn entries(db: State, _user: User, tree_id: Str) -> Map<(Text, Int), Entry> {
   db.entries.all().under(tree_id).to_map()
+}
+
+pub fn check_needs_to_ask(tx: Tx) {
+  if roles.is_owner(tx.role) {
+    fail calls.invalid("You don't need to ask. Approve the work as you record it.")
+  }
+}
+
+pub fn request(db: State, id: Str) -> Request {
+  db.requests.get(id) else fail calls.not_found("There's no such request.")
+}
+
+pub fn request_to_answer(db: State, tx: Tx, id: Str) -> Request {
+  check_owner(tx, "answer a request")
+  saved = request(db, id)
+  if saved.status is not :waiting {
+    fail calls.invalid("That isn't waiting for an answer any more.")
+  }
+
+  if planning.today(tx.now) >= saved.lapses_on {
+    fail calls.invalid("The rest that this was about has ended.")
+  }
+
+  saved
+}
+
+// Returns why this person may not withdraw the request, or none if they may.
+pub fn withdrawal_refusal(user_id: Str, rank: Int, saved: Request) -> Str? {
+  if saved.asker_id != user_id and not roles.is_owner(rank) {
+    return "That's someone else's request."
+  }
+
+  match saved.status {
+    :waiting | :approved(_, _) => none
+    :used => "The work has already been recorded."
+    :declined | :withdrawn => "That request is already closed."
+  }
 }

@@ -38,10 +38,10 @@ pub fn listed(db: State, number: Int, entry: Entry) -> ListedEntry {
 }
 
 table standing_of(approval: Approval) -> Standing {
-  :not_needed => :ordinary
-  :waiting    => :waiting
-  :given(_)   => :approved
-  :refused(_) => :not_approved
+  :not_needed                       => :ordinary
+  :waiting                          => :waiting
+  :given(_) or :given_in_advance(_) => :approved
+  :refused(_)                       => :not_approved
 }
 
 pub fn numbered(db: State, tree_id: Str, numbers: [Int]) -> List<ListedEntry> {

@@ -6,18 +6,25 @@ import server/backend { Tx }
 import ./access
 import ./account
 import ./planning
+import ./requests
 import ./rests
-import ./state { Entry, State }
+import ./state { Entry, Request, State }
 
 pub type Note = state.Note
 
 pub data Work { tree_id: Text, job_id: Text, day: Date, note: Note = "" }
 
-// Records work that needs no approval.
+// Records work that needs no approval, or that the caller already has the owner's leave for.
 export mutation record(edit db: State, edit tx: Tx, work: Work) {
-  entry = new_entry(db, tx, work)
+  var entry = new_entry(db, tx, work)
   clashes = rests.clashes(db, work.tree_id, entry.day, entry.ready_on)
-  if clashes.last() is some(number) { fail needs_approval(db, tx, work, number) }
+  if clashes.last() is some(latest) {
+    id = requests.find_leave(db, tx.user_id, work.tree_id, work.job_id, work.day, clashes)
+      else fail needs_approval(db, tx, work, latest)
+    db.requests.put(id, Request { ..access.request(db, id), status: :used })
+    entry.approval = :given_in_advance(id)
+  }
+
   append(edit db, work.tree_id, entry)
 }
 

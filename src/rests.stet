@@ -57,3 +57,8 @@ pub fn clashes(db: State, tree_id: Str, day: Date, rest_end: Date) -> List<Int> 
 
   numbers
 }
+
+// The numbers of the entries whose rests cover today.
+pub fn running(db: State, tree_id: Str, today: Date) -> List<Int> {
+  clashes(db, tree_id, today, today)
+}

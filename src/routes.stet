@@ -9,6 +9,7 @@ import ./outlook
 import ./people
 import ./plans
 import ./recording
+import ./requests
 import ./reset
 import ./state { database }
 import ./trees
@@ -29,6 +30,7 @@ pub fn add(edit router: backend.Router) {
   people.add_routes(edit router)
   plans.add_routes(edit router)
   recording.add_routes(edit router)
+  requests.add_routes(edit router)
   reset.add_routes(edit router)
   trees.add_routes(edit router)
   backend.add_sign_out(edit router, database)

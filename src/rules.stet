@@ -5,7 +5,7 @@ import ./planning
 import ./rests
 import ./roles
 import ./state
-import ./state { Entry, State }
+import ./state { Entry, Request, State }
 
 pub fn only_own_name(before: State, after: State, tx: Tx) -> Bool {
   after.names.all_changes(before.names, (id, _, _) => id == tx.user_id)
@@ -61,17 +61,31 @@ fn is_crossing_out(was: Entry, entry: Entry, tx: Tx) -> Bool {
 pub fn rests_are_respected(before: State, after: State) -> Bool {
   after.entries.all_changes(before.entries, (key, old_entry, new_entry) => {
     old_entry is not none
-      or (new_entry is some(entry) and respects_rests(before, key.0, key.1, entry))
+      or (new_entry is some(entry) and respects_rests(before, after, key.0, key.1, entry))
   })
 }
 
 // An entry is judged against those that were saved before it. It has to be the very next one, so
 // that two in the same change can't overlook each other.
-fn respects_rests(before: State, tree_id: Str, number: Int, entry: Entry) -> Bool {
+fn respects_rests(before: State, after: State, tree_id: Str, number: Int, entry: Entry) -> Bool {
   if number != before.entry_count(tree_id) + 1 { return false }
+  clashes = rests.clashes(before, tree_id, entry.day, entry.ready_on)
   match entry.approval {
-    :not_needed => rests.clashes(before, tree_id, entry.day, entry.ready_on).is_empty()
+    :not_needed => clashes.is_empty()
     :waiting => true
     :given(_) | :refused(_) => false
+    :given_in_advance(id) => before.requests.get(id) is some(leave)
+      and leave.allows(entry.author_id, tree_id, entry.job_id, entry.day, clashes)
+      and after.requests.get(id)?.status == :used
   }
+}
+
+// A helper can make a request of their own, and later close it. They can never approve one.
+pub fn requests_are_only_asked(before: State, after: State, tx: Tx) -> Bool {
+  after.requests.all_changes(before.requests, (_, old_request, new_request) => {
+    request = new_request else return false
+    if request.asker_id != tx.user_id { return false }
+    was = old_request else return request.status is :waiting and request.reply.is_empty()
+    request.status is :withdrawn | :used and request == Request { ..was, status: request.status }
+  })
 }

@@ -10,6 +10,15 @@ const pine = Tree { details: TreeDetails { name: "Old Pine", species: "Black pin
 // It's noon on March 1 in Saitama.
 const now = time.parse("2027-03-01T03:00:00Z") else never
 
+const asked = Request {
+  tree_id: "pine",
+  job_id: "repot",
+  asker_id: "ken",
+  reason: "",
+  asked_on: on("2027-01-15"),
+  lapses_on: on("2027-02-09"),
+}
+
 fn repotted(day: Str, author_id: Str) -> Entry {
   ready_on = planning.rest_end(on(day), 30)
   Entry { job_id: "repot", day: on(day), ready_on, note: "", author_id, recorded_at: now }
@@ -24,6 +33,12 @@ fn garden() -> State {
   db.entries.insert(("pine", 1), Entry { ..repotted("2027-01-10", "yui"), recorded_at: now - 16m })
   db.entries.insert(("maple", 1), repotted("2027-03-01", "yui"))
   db.entries.insert(("maple", 2), Entry { ..repotted("2027-03-01", "ken"), approval: :waiting })
+  db.requests.insert("asked", asked)
+  db.requests.insert("leave", Request {
+    ..asked,
+    status: :approved(from: on("2027-01-15"), covers: [1]),
+  })
+
   db
 }
 
@@ -120,4 +135,29 @@ test "a helper can only cross out an entry that they've just made" {
   expect not may_cross_out("ken", ("maple", 1), "ken")
   expect not may_cross_out("yui", ("pine", 1), "yui")
   expect not may_cross_out("yui", ("maple", 1), "owner")
+}
+
+fn may_use(user_id: Str, id: Str, day: Str, is_spent: Bool = true) -> Bool {
+  is_allowed(user_id, db => {
+    db.entries.put(("pine", 2), Entry { ..repotted(day, user_id), approval: :given_in_advance(id) })
+    if is_spent {
+      _ = db.requests.update(id, request => { request.status = :used })
+    }
+  })
+}
+
+test "leave has to be the helper's own, be approved, and be used up" {
+  expect may_use("ken", "leave", "2027-01-15")
+  expect not may_use("ken", "leave", "2027-01-15", is_spent: false)
+  expect not may_use("ken", "leave", "2027-01-14") and not may_use("yui", "leave", "2027-01-15")
+  expect not may_use("ken", each("asked", "unknown"), "2027-01-15")
+}
+
+test "only the owner answers a request" {
+  approved = Request { ..asked, status: :approved(from: on("2027-01-01"), covers: [1, 2]) }
+  id = each("asked", "leave", "new")
+  expect is_allowed("owner", db => db.requests.put(id, approved))
+  expect not is_allowed("ken", db => db.requests.put(id, approved))
+  expect is_allowed("ken", db => db.requests.put("new", asked))
+  expect not is_allowed("yui", db => db.requests.put("new", asked))
 }

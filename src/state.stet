@@ -53,7 +53,12 @@ pub data Tree { details: TreeDetails, is_archived: Bool = false }
 
 // Where an entry stands with the owner. Work that a helper reports having done during a rest is
 // `waiting` until she answers. Its own rest counts whatever she says, since the tree has had it.
-pub type Approval = not_needed | waiting | given(owner_id: Text) | refused(owner_id: Text)
+pub type Approval =
+  | not_needed
+  | waiting
+  | given(owner_id: Text)
+  | refused(owner_id: Text)
+  | given_in_advance(request_id: Text)
 
 // Crossing out an entry ends its rest, so a helper only has long enough to undo a slip.
 pub const time_to_undo = 15m
@@ -70,6 +75,43 @@ pub data Entry {
   crossed_out_by: Text? = none,  // An entry that was a mistake stays readable, but begins no rest.
 }
 
+// `covers` has the numbers of the entries whose rests the owner was shown when she approved.
+pub type RequestStatus =
+  | waiting
+  | approved(from: Date, covers: List<Int>)
+  | declined
+  | withdrawn
+  | used
+
+// A helper's request for leave to do one job on a resting tree.
+pub data Request {
+  tree_id: Text,
+  job_id: Text,
+  asker_id: Text,
+  reason: Note,
+  asked_on: Date,
+  lapses_on: Date,  // when the rests that it's about have ended
+  status: RequestStatus = :waiting,
+  reply: Note = "",
+}
+
+// Whether this is leave for that person to do that work, which clashes with those entries.
+pub fn Request.allows(
+  self,
+  user_id: Str,
+  tree_id: Str,
+  job_id: Str,
+  day: Date,
+  clashes: [Int],
+) -> Bool {
+  @status is :approved(from, covers)
+    and @asker_id == user_id
+    and @tree_id == tree_id
+    and @job_id == job_id
+    and day >= from
+    and clashes.all(number => covers.has(number))
+}
+
 pub type State {
   // By user id. Show these to others, and not email addresses.
   pub names: store.Table<Text, Name> = store.Table(),
@@ -78,6 +120,7 @@ pub type State {
 
   // By tree id and number. A tree's entries are numbered from 1, in the order they were recorded.
   pub entries: store.Table<(Text, Int), Entry> = store.Table(),
+  pub requests: store.Table<Text, Request> = store.Table(),  // by id
 }
 
 pub State is store.Tables
@@ -105,7 +148,7 @@ pub State is saved_state.Stored {
   // broken. A rule that's followed by `proved require` is also proved of every mutation.
   fn rules(before: State, after: State, edit tx: saved_state.Tx) {
     // A new table won't compile until it's listed here, as a reminder to give it a rule.
-    State { names: _, jobs: _, trees: _, entries: _ } = after
+    State { names: _, jobs: _, trees: _, entries: _, requests: _ } = after
     is_owner = roles.is_owner(tx.role)
 
     own_name = is_owner or rules.only_own_name(before, after, tx)
@@ -126,5 +169,9 @@ pub State is saved_state.Stored {
     are_respected = is_owner or rules.rests_are_respected(before, after)
     kept_rests = tx.keeps_rule("only the owner can approve work during a rest", are_respected)
     proved require kept_rests
+
+    only_asks = is_owner or rules.requests_are_only_asked(before, after, tx)
+    kept_requests = tx.keeps_rule("only the owner answers a request", only_asks)
+    proved require kept_requests
   }
 }

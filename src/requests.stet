@@ -1,0 +1,100 @@
+// Asking the owner for leave to work during a rest, and her answer.
+import calls { Seen }
+import time { Date }
+import server/backend { Tx }
+import ./access
+import ./planning
+import ./rests
+import ./state { Request, State }
+
+pub type Note = state.Note
+
+export mutation ask(
+  edit db: State,
+  edit tx: Tx,
+  tree_id: Text,
+  job_id: Text,
+  reason: Note,
+) -> Text {
+  access.check_needs_to_ask(tx)
+  _ = access.job_for_tree(db, tree_id, job_id)
+  today = planning.today(tx.now)
+  request = Request {
+    tree_id,
+    job_id,
+    asker_id: tx.user_id,
+    reason,
+    asked_on: today,
+    lapses_on: end_of_rest(db, tree_id, today),
+  }
+
+  if db.requests.all().values().any(other => is_repeat(request, other)) {
+    fail calls.invalid("You've already asked for that, and the owner hasn't answered yet.")
+  }
+
+  id = tx.new_id()
+  db.requests.insert(id, request)
+  id
+}
+
+fn is_repeat(request: Request, other: Request) -> Bool {
+  (other.asker_id, other.tree_id, other.job_id)
+      == (request.asker_id, request.tree_id, request.job_id)
+    and other.status is :waiting
+    and request.asked_on < other.lapses_on
+}
+
+// `seen` has the numbers of the entries whose rests she was shown. Her leave covers only those.
+export mutation approve(edit db: State, edit tx: Tx, id: Text, seen: Seen<List<Int>>, reply: Note) {
+  request = access.request_to_answer(db, tx, id)
+  today = planning.today(tx.now)
+  (lapses_on, covers) =
+    (end_of_rest(db, request.tree_id, today), rests.running(db, request.tree_id, today))
+  seen.check_unchanged(
+    covers,
+    "Not approved. This tree's rests have just changed, so look at them again.",
+  )
+  db.requests.put(id, Request {
+    ..request,
+    status: :approved(from: today, covers: covers),
+    reply,
+    lapses_on,
+  })
+}
+
+export mutation decline(edit db: State, edit tx: Tx, id: Text, reply: Note) {
+  db.requests.put(id, Request { ..access.request_to_answer(db, tx, id), status: :declined, reply })
+}
+
+// Whoever asked can change their mind, and so can the owner, until the work has been recorded.
+export mutation withdraw(edit db: State, edit tx: Tx, id: Text) {
+  request = access.request(db, id)
+  if access.withdrawal_refusal(tx.user_id, tx.role, request) is some(reason) {
+    fail calls.forbidden(reason)
+  }
+
+  db.requests.put(id, Request { ..request, status: :withdrawn })
+}
+
+fn end_of_rest(db: State, tree_id: Str, today: Date) -> Date {
+  ready = rests.ready_on(db, tree_id, today)
+  if ready == today {
+    fail calls.invalid("This tree isn't resting, so the work needs no approval.")
+  }
+
+  ready
+}
+
+// The id of an approved request that lets this person do this work in spite of these clashes.
+pub fn find_leave(
+  db: State,
+  user_id: Str,
+  tree_id: Str,
+  job_id: Str,
+  day: Date,
+  clashes: [Int],
+) -> Text? {
+  db.requests.all().keys().first_where(id => {
+    db.requests.get(id) is some(request) and request.allows(user_id, tree_id, job_id, day, clashes)
+  })
+}

@@ -1,0 +1,131 @@
+import server/scenarios { wait }
+import ./helpers { Garden, planted }
+import ./main { play }
+import ./people { invited }
+import ./recording { Work }
+
+with scenarios
+
+// Kenji has repotted the pine, and Yui has asked to feed it. This returns her request's id.
+pub fn yui_asks(garden: Garden) -> Text {
+  garden.kenji.send(Server.recording.record(garden.work(garden.repotting, "2027-02-20")))
+  garden.yui.send(Server.requests.ask(garden.pine, garden.feeding, "It looks pale."))
+}
+
+fn approve_first_rest(garden: Garden, id: Str) {
+  garden.owner.send(Server.requests.approve(id, Seen.of([1]), "Half strength."))
+}
+
+test "with the owner's leave, a helper can do that job once" {
+  play(() => {
+    garden = planted()
+    (id, feeding) = (yui_asks(garden), Server.recording.record(garden.work(garden.feeding)))
+    expect garden.yui.send(feeding) fails e and e.kind is :forbidden
+    approve_first_rest(garden, id)
+    garden.yui.send(feeding)
+    expect garden.yui.send(feeding) fails e and e.kind is :forbidden
+    expect garden.standings() == [:approved, :ordinary]
+  })
+}
+
+test "leave isn't for another person, job, tree or earlier day" {
+  play(() => {
+    garden = planted()
+    approve_first_rest(garden, yui_asks(garden))
+    garden.kenji.send(Server.recording.record(Work {
+      ..garden.work(garden.repotting),
+      tree_id: garden.maple,
+    }))
+
+    expect garden.kenji.send(Server.recording.record(garden.work(garden.feeding))) fails e
+      and e.kind is :forbidden
+    for work in [
+      garden.work(garden.pruning),
+      garden.work(garden.feeding, "2027-02-28"),
+      Work { ..garden.work(garden.feeding), tree_id: garden.maple },
+    ] {
+      expect garden.yui.send(Server.recording.record(work)) fails e and e.kind is :forbidden
+    }
+  })
+}
+
+test "leave doesn't cover a rest that began after it was given" {
+  play(() => {
+    garden = planted()
+    approve_first_rest(garden, yui_asks(garden))
+    garden.kenji.send(Server.recording.report(garden.work(garden.wiring)))
+    expect garden.yui.send(Server.recording.record(garden.work(garden.feeding))) fails e
+      and e.message.starts_with("Not saved. Kenji has just recorded Wiring")
+  })
+}
+
+test "the owner can't give leave over a rest that began as she was deciding" {
+  play(() => {
+    garden = planted()
+    id = yui_asks(garden)
+    garden.kenji.send(Server.recording.report(garden.work(garden.wiring)))
+    expect approve_first_rest(garden, id) fails e and e.message.starts_with("Not approved.")
+    garden.owner.send(Server.requests.approve(id, Seen.of([1, 2]), ""))
+    garden.yui.send(Server.recording.record(garden.work(garden.feeding)))
+  })
+}
+
+test "nobody but the owner can answer, and nobody else can withdraw another's request" {
+  play(() => {
+    garden = planted()
+    (id, teacher) = (yui_asks(garden), invited("Mori", :teacher).0)
+    for person in [garden.yui, teacher] {
+      expect person.send(Server.requests.approve(id, Seen.of([1]), "")) fails e
+        and e.kind is :forbidden
+      expect person.send(Server.requests.decline(id, "")) fails e and e.kind is :forbidden
+    }
+
+    expect teacher.send(Server.requests.withdraw(id)) fails e and e.kind is :forbidden
+  })
+}
+
+test "a request that's declined or withdrawn gives no leave, and can't be approved late" {
+  play(() => {
+    garden = planted()
+    id = yui_asks(garden)
+    match each("declined", "withdrawn", "taken back") {
+      "declined" => garden.owner.send(Server.requests.decline(id, "Wait a week."))
+      "withdrawn" => garden.yui.send(Server.requests.withdraw(id))
+      else => {
+        approve_first_rest(garden, id)
+        garden.owner.send(Server.requests.withdraw(id))
+      }
+    }
+
+    expect approve_first_rest(garden, id) fails e
+      and e.message == "That isn't waiting for an answer any more."
+    expect garden.yui.send(Server.recording.record(garden.work(garden.feeding))) fails e
+      and e.kind is :forbidden
+  })
+}
+
+test "there's no asking twice, about a rested tree, or by the owner" {
+  play(() => {
+    garden = planted()
+    _ = yui_asks(garden)
+    asking = Server.requests.ask(garden.pine, garden.feeding, "")
+    expect garden.yui.send(asking) fails e and e.message.starts_with("You've already asked")
+    expect garden.owner.send(asking) fails e and e.message.starts_with("You don't need to ask")
+    expect garden.yui.send(Server.requests.ask(garden.maple, garden.feeding, "")) fails e
+      and e.message == "This tree isn't resting, so the work needs no approval."
+  })
+}
+
+test "a request lapses with its rest, and the next rest doesn't revive it" {
+  play(() => {
+    garden = planted()
+    garden.kenji.send(Server.recording.record(garden.work(garden.wiring, "2027-02-16")))
+    asking = Server.requests.ask(garden.pine, garden.feeding, "")
+    id = garden.yui.send(asking)
+    wait(6h)
+    garden.kenji.send(Server.recording.record(garden.work(garden.pruning, "2027-03-02")))
+    expect garden.owner.send(Server.requests.approve(id, Seen.of([2]), "")) fails e
+      and e.message == "The rest that this was about has ended."
+    _ = garden.yui.send(asking)
+  })
+}
