@@ -13,6 +13,8 @@ pub fn check_owner(tx: Tx, action: Str) {
   if not roles.is_owner(tx.role) { fail calls.forbidden("Only the owner can {action}.") }
 }
 
+pub fn may_approve(user: User) -> Bool { roles.is_owner(user.role) }
+
 pub fn job(db: State, id: Str) -> Job {
   db.jobs.get(id) else fail calls.not_found("There's no such job.")
 }

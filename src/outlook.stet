@@ -6,13 +6,18 @@ import ./jobs
 import ./journal { ListedEntry }
 import ./planning
 import ./plans { Delay }
+import ./requests
 import ./rests
 import ./state { State }
 
+// What stands between this person and recording the work.
+pub type Hurdle = no_rest | has_leave | own_approval | owners_approval
+
 pub data Outlook {
   day: Date,
-  ready_on: Date,              // once this rest and every other has ended
-  clashes: List<ListedEntry>,  // If there are any, the work needs approval.
+  ready_on: Date,  // once this rest and every other has ended
+  clashes: List<ListedEntry>,
+  hurdle: Hurdle,
   delays: List<Delay>,
 }
 
@@ -29,10 +34,13 @@ export query of_work(
   (tree, job, work_day) = (access.tree(db, tree_id), access.job(db, job_id), min(day, today))
   (ready, rest_end) =
     (rests.ready_on(db, tree_id, today), planning.rest_end(work_day, job.details.rest_days))
+  clashes = rests.clashes(db, tree_id, work_day, rest_end)
+  has_leave = requests.find_leave(db, user.id, tree_id, job_id, work_day, clashes) is not none
   Outlook {
     day: work_day,
     ready_on: max(ready, rest_end),
-    clashes: journal.numbered(db, tree_id, rests.clashes(db, tree_id, work_day, rest_end)),
+    clashes: journal.numbered(db, tree_id, clashes),
+    hurdle: hurdle(not clashes.is_empty(), has_leave, access.may_approve(user)),
     delays: plans.delays(
       plans.needed_jobs(db, user, tree),
       jobs.listed(job_id, job),
@@ -40,4 +48,11 @@ export query of_work(
       ready,
     ),
   }
+}
+
+table hurdle(is_in_rest: Bool, has_leave: Bool, may_approve: Bool) -> Hurdle {
+  false | _     | _     => :no_rest
+  true  | true  | _     => :has_leave
+  true  | false | true  => :own_approval
+  true  | false | false => :owners_approval
 }

@@ -77,3 +77,43 @@ test "work is recorded once, whatever the network does" {
     expect garden.journal().size == 1 and tab.count(css("dialog")) == 0
   })
 }
+
+// ## During a rest
+
+test "the owner has to tick her approval, and tick again if another rest begins" {
+  play(() => {
+    garden = planted()
+    garden.kenji.send(Server.recording.record(garden.work(garden.repotting)))
+    tab = garden.owner.open_tab("/trees/{garden.pine}")
+    tab.click("Record Feeding")
+    expect tab.is_disabled("Record it")
+    tab.click("I approve this work during the rest")
+
+    garden.yui.send(Server.recording.report(garden.work(garden.wiring)))
+    expect becomes_true(5s, () => tab.count(css(".clashes li")) == 2)
+    expect not tab.is_checked("I approve this work during the rest")
+      and tab.is_disabled("Record it")
+    wait(1s)
+    tab.click("I approve this work during the rest")
+    tab.click("Approve and record")
+    expect tab.texts(css(".journal .badge"))
+      == ["In a rest, approved", "In a rest, not yet approved"]
+  })
+}
+
+test "a helper can't approve, but can report work that's already done" {
+  play(() => {
+    garden = planted()
+    garden.kenji.send(Server.recording.record(garden.work(garden.repotting, "2027-02-20")))
+    tab = garden.yui.open_tab("/trees/{garden.pine}")
+    tab.click("Record Pruning")
+    expect tab.is_disabled("Record it")
+      and not tab.is_visible("I approve this work during the rest")
+    expect tab.is_visible("I haven't done it yet, so ask her first")
+    tab.type("Day", "2027-02-27")
+    expect not tab.is_visible("I haven't done it yet, so ask her first")
+    tab.click("It's already done, so report it to her")
+    tab.click("Report it")
+    expect garden.standings() == [:waiting, :ordinary] and tab.is_visible("Resting until Mar 30")
+  })
+}

@@ -1,9 +1,8 @@
 // The earliest date for every job on one tree, and what doing each of them today would cost.
-import icons { Icon }
 import locale
-import time { Date }
 import ../../share/seasons
-import ../../src/plans { Delay, JobPlan, TreePlan }
+import ../../src/plans { JobPlan, TreePlan }
+import ./consequences { Delays }
 import ./job_marks { JobMark }
 import ./record_dialog { RecordDialog }
 import ./timeline { MonthScale, Timeline, TimelineKey }
@@ -74,25 +73,3 @@ fn why(plan: TreePlan, job: JobPlan) -> Text {
   if plan.rest?.ready_on == job.earliest { "When the rest ends" } else { "When its season opens" }
 }
 
-// `cause` begins each sentence.
-pub view Delays(delays: List<Delay>, today: Date, cause: Str) {
-  if not delays.is_empty() {
-    <ul class="delays">
-      for delay in delays {
-        <li>
-          <Icon name={icons.triangle_alert}/>
-          <span>
-            "{cause} would push " <b>{delay.job}</b>
-            " past its season{years_words(delay, today)}, to {locale.date(delay.to)}."
-          </span>
-        </li>
-      }
-    </ul>
-  }
-}
-
-// A job with two seasons a year can miss one and still be done in the other.
-fn years_words(delay: Delay, today: Date) -> Str {
-  is_next_year = delay.from.year == today.year and delay.to.year == today.year + 1
-  if is_next_year { " and into next year" } else { "" }
-}

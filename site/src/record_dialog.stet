@@ -1,27 +1,47 @@
 // The form for recording work, which first says what that work would mean for the tree.
-import icons { Icon }
-import locale
+import calls { Seen }
 import time { Date }
 import widgets/dialog
 import widgets/toasts
-import ../../share/seasons
-import ../../src/journal { ListedEntry }
 import ../../src/outlook { Outlook }
 import ../../src/plans { JobPlan, TreePlan }
 import ../../src/recording { Note, Work }
+import ../../src/requests
+import ./consequences { Consequences }
 import ./job_marks { JobMark }
-import ./job_rows { Delays }
 import ./layout { Field }
-import ./wording
+
+// What a helper chooses to do about a rest.
+type Choice = ask | report
+
+// What the form's button does.
+table Step | label: Str | done: Str {
+  record | "Record it" | "The work has been recorded."
+  approve | "Approve and record" | "The work has been approved and recorded."
+  ask | "Ask the owner" | "You've asked. Please wait for the owner's answer."
+  report | "Report it" | "The work is in the journal, for the owner to review."
+}
 
 pub view RecordDialog(plan: TreePlan, job: JobPlan, on.close) {
   var chosen_day: Date? = plan.today
-  live outlook =
-    Server.outlook.of_work(plan.tree.id, job.id, min(@chosen_day else plan.today, plan.today))
+  var choice: Choice? = none
+
+  // The entries whose rests the owner has ticked. If another rest begins, her tick no longer fits.
+  var approved = List<Int>()
+  live outlook = Server.outlook.of_work(plan.tree.id, job.id, @chosen_day else plan.today)
+  live step = if @outlook is some(outlook) { next_step(outlook, plan.today, @choice, @approved) } else { none }
 
   fn save(day: Date, note: Note) {
-    await Server.recording.record(Work { tree_id: plan.tree.id, job_id: job.id, day, note })
-    toasts.show("{job.details.name} has been recorded.", kind: :success)
+    taken = @step else return
+    work = Work { tree_id: plan.tree.id, job_id: job.id, day, note }
+    match taken {
+      :record => await Server.recording.record(work)
+      :approve => await Server.recording.record_in_rest(work, Seen.of(@approved))
+      :ask => _ = await Server.requests.ask(plan.tree.id, job.id, note)
+      :report => await Server.recording.report(work)
+    }
+
+    toasts.show(taken.done, kind: :success)
     await on.close()
   }
 
@@ -33,51 +53,63 @@ pub view RecordDialog(plan: TreePlan, job: JobPlan, on.close) {
       </header>
       if not job.details.guidance.is_blank() { <p class="muted written">{job.details.guidance}</p> }
       <Field label="Day" name="day" type="date" value={edit @chosen_day} required/>
-      <div><label>"Note" <textarea name="note" autofocus></textarea></label></div>
       if @outlook is some(outlook) {
         <Consequences outlook={outlook} job={job} today={plan.today}/>
+        match outlook.hurdle {
+          :no_rest => {}
+          :has_leave => <p class="alert success">"The owner has given you leave to do this."</p>
+          :own_approval => <OwnersTick clashes={numbers(outlook)} approved={edit @approved}/>
+          :owners_approval => <HelpersChoice may_ask={outlook.day == plan.today} choice={edit @choice}/>
+        }
       }
+      <div>
+        <label>
+          if @step is some(:ask) { "Why can't it wait?" } else { "Note" }
+          <textarea name="note" autofocus></textarea>
+        </label>
+      </div>
       <footer>
         <button type="button" on.click={on.close()}>"Cancel"</button>
-        <button class="primary" disabled={@outlook?.clashes.is_empty() != true}>"Record it"</button>
+        <button class="primary" disabled={@step is none}>{(@step else :record).label}</button>
       </footer>
     </form>
   </dialog.Dialog>
 }
 
-view Consequences(outlook: Outlook, job: JobPlan, today: Date) {
-  <div class="consequences" role="status">
-    if not outlook.clashes.is_empty() {
-      <Clashes clashes={outlook.clashes} day={outlook.day} today={today}/>
-    }
-    if not job.details.months.has(outlook.day.month) {
-      <p class="out-of-season">
-        <Icon name={icons.calendar_x}/>
-        "{locale.month_name(outlook.day.month)} is out of season for this job, which suits {seasons.describe(job.details.months)}."
-      </p>
-    }
-    <Delays delays={outlook.delays} today={today} cause="This"/>
-    if outlook.ready_on > today {
-      <p class="rest-ahead">
-        <Icon name={icons.moon}/>
-        "Afterward the tree rests until {wording.day(outlook.ready_on, today)}."
-      </p>
-    }
-  </div>
+// Returns none until the person has answered the form's question about a rest.
+fn next_step(outlook: Outlook, today: Date, choice: Choice?, approved: List<Int>) -> Step? {
+  match (outlook.hurdle, choice) {
+    (:no_rest | :has_leave, _) => :record
+    (:own_approval, _) if approved == numbers(outlook) => :approve
+    (:owners_approval, some(:ask)) if outlook.day == today => :ask
+    (:owners_approval, some(:report)) => :report
+    else => none
+  }
 }
 
-// The entries that work on `day` runs into.
-pub view Clashes(clashes: List<ListedEntry>, day: Date, today: Date) {
-  <ul class="clashes">
-    for entry in clashes {
-      <li>
-        "{entry.author} recorded " <b>{entry.job}</b> " for {wording.day(entry.day, today)}, "
-        if entry.day <= day {
-          "so the tree rests until {wording.day(entry.ready_on, today)}."
-        } else {
-          "which would fall in the rest after this job."
-        }
-      </li>
-    }
-  </ul>
+fn numbers(outlook: Outlook) -> List<Int> { outlook.clashes.map(entry => entry.number) }
+
+view OwnersTick(clashes: List<Int>, edit approved: List<Int>) {
+  <label>
+    <input type="checkbox" checked={@approved == clashes} on.change={@approved = if checked { clashes } else { [] }}/>
+    "I approve this work during the rest"
+  </label>
 }
+
+// It's too late to ask about a day that has passed.
+view HelpersChoice(may_ask: Bool, edit choice: Choice?) {
+  <fieldset>
+    <legend>"Only the owner can approve work during a rest"</legend>
+    if may_ask {
+      <label>
+        <input type="radio" name="choice" checked={@choice == :ask} on.change={@choice = :ask}/>
+        "I haven't done it yet, so ask her first"
+      </label>
+    }
+    <label>
+      <input type="radio" name="choice" checked={@choice == :report} on.change={@choice = :report}/>
+      "It's already done, so report it to her"
+    </label>
+  </fieldset>
+}
+
