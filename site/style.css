@@ -125,3 +125,10 @@
 .journal p { margin: .25rem 0 0 }
 .crossed-out :is(strong, p) { color: var(--muted-foreground); text-decoration: line-through }
 .crossed-out .job-mark { filter: grayscale(1); opacity: .6 }
+
+/* Approvals */
+.count { min-width: 1.15rem; padding-inline: .3rem; border-radius: 1rem; background: var(--seal); color: #fff; font-size: .72rem; font-weight: 600; line-height: 1.15rem; text-align: center }
+.approvals { display: grid; align-items: start; gap: 1rem; grid-template-columns: repeat(auto-fill, minmax(min(28rem, 100%), 1fr)) }
+.approval { --gap: .75rem }
+.approval h3 { font-size: 1rem }
+.approval textarea { min-height: 0 }

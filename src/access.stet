@@ -67,6 +67,13 @@ pub fn entries(db: State, _user: User, tree_id: Str) -> Map<(Text, Int), Entry> 
   db.entries.all().under(tree_id).to_map()
 }
 
+// The keys of the entries that the owner has yet to answer, oldest first.
+pub fn waiting_reports(db: State, _user: User) -> List<(Text, Int)> {
+  db.entries.all_by(it => it.waiting).keys()
+}
+
+pub fn requests(db: State, _user: User) -> Map<Text, Request> { db.requests.all().to_map() }
+
 pub fn check_needs_to_ask(tx: Tx) {
   if roles.is_owner(tx.role) {
     fail calls.invalid("You don't need to ask. Approve the work as you record it.")

@@ -59,7 +59,7 @@ test "a helper whose entry is overtaken by another's is told, and nothing is sav
     )
     expect becomes_true(
       10s,
-      () => tab.texts(css(".clashes li"))
+      () => tab.texts(css("dialog .clashes li"))
         == ["Kenji recorded Repotting for Mar 1, so the tree rests until Mar 31."],
     )
     expect garden.journal() == ["2027-03-01 Repotting Kenji"]
@@ -90,7 +90,7 @@ test "the owner has to tick her approval, and tick again if another rest begins"
     tab.click("I approve this work during the rest")
 
     garden.yui.send(Server.recording.report(garden.work(garden.wiring)))
-    expect becomes_true(5s, () => tab.count(css(".clashes li")) == 2)
+    expect becomes_true(5s, () => tab.count(css("dialog .clashes li")) == 2)
     expect not tab.is_checked("I approve this work during the rest")
       and tab.is_disabled("Record it")
     wait(1s)

@@ -3,6 +3,7 @@ import server/backend
 import server/http
 import ./account
 import ./account_mail
+import ./inbox
 import ./jobs
 import ./journal
 import ./outlook
@@ -24,6 +25,7 @@ pub fn config() -> http.Config {
 // A file's add_routes serves its queries and mutations.
 pub fn add(edit router: backend.Router) {
   account.add_routes(edit router)
+  inbox.add_routes(edit router)
   jobs.add_routes(edit router)
   journal.add_routes(edit router)
   outlook.add_routes(edit router)

@@ -75,6 +75,16 @@ pub data Entry {
   crossed_out_by: Text? = none,  // An entry that was a mistake stays readable, but begins no rest.
 }
 
+pub data EntryIndexes { waiting: store.Index<Moment> }
+
+pub EntryIndexes is store.Indexes<(Text, Int), Entry> {
+  fn add_keys(edit self, _key: (Text, Int), entry: Entry) {
+    if entry.approval is :waiting and entry.crossed_out_by is none {
+      @waiting.add(entry.recorded_at)
+    }
+  }
+}
+
 // `covers` has the numbers of the entries whose rests the owner was shown when she approved.
 pub type RequestStatus =
   | waiting
@@ -119,7 +129,7 @@ pub type State {
   pub trees: store.Table<Text, Tree> = store.Table(),  // by id
 
   // By tree id and number. A tree's entries are numbered from 1, in the order they were recorded.
-  pub entries: store.Table<(Text, Int), Entry> = store.Table(),
+  pub entries: store.Table<(Text, Int), Entry, store.InMemory, EntryIndexes> = store.Table(),
   pub requests: store.Table<Text, Request> = store.Table(),  // by id
 }
 

@@ -72,4 +72,3 @@ fn why(plan: TreePlan, job: JobPlan) -> Text {
 
   if plan.rest?.ready_on == job.earliest { "When the rest ends" } else { "When its season opens" }
 }
-

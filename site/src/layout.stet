@@ -6,6 +6,7 @@ import widgets/dialog
 import widgets/toasts
 import ./sign_in { SignInAgain }
 import ../../src/account
+import ../../src/inbox
 
 // Goes around every screen.
 view Layout(children: view()) {
@@ -27,6 +28,7 @@ pub view Porch(children: view()) in Layout { <main class="flow narrow porch">chi
 // Goes around the screens that do.
 pub view Shell(children: view()) in Layout {
   live me = await Server.account.me()
+  live to_act_on = await Server.inbox.count()
 
   // Someone else's entry can begin a rest at any moment, so every screen follows changes.
   task live { await Server.follow_changes() }
@@ -38,6 +40,10 @@ pub view Shell(children: view()) in Layout {
       </a>
       <nav>
         <Tab to="/" section="trees" icon={icons.trees}>"Garden"</Tab>
+        <Tab to="/approvals" section="approvals" icon={icons.stamp}>
+          "Approvals"
+          if @to_act_on > 0 { <span class="count">{@to_act_on}</span> }
+        </Tab>
         <Tab to="/jobs" section="jobs" icon={icons.scissors}>"Jobs"</Tab>
       </nav>
       <div class="row">

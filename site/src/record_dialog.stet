@@ -15,11 +15,11 @@ import ./layout { Field }
 type Choice = ask | report
 
 // What the form's button does.
-table Step | label: Str | done: Str {
-  record | "Record it" | "The work has been recorded."
-  approve | "Approve and record" | "The work has been approved and recorded."
-  ask | "Ask the owner" | "You've asked. Please wait for the owner's answer."
-  report | "Report it" | "The work is in the journal, for the owner to review."
+table Step | label: Str           | done: Str {
+  record   | "Record it"          | "The work has been recorded."
+  approve  | "Approve and record" | "The work has been approved and recorded."
+  ask      | "Ask the owner"      | "You've asked. Please wait for the owner's answer."
+  report   | "Report it"          | "The work is in the journal, for the owner to review."
 }
 
 pub view RecordDialog(plan: TreePlan, job: JobPlan, on.close) {
@@ -29,7 +29,11 @@ pub view RecordDialog(plan: TreePlan, job: JobPlan, on.close) {
   // The entries whose rests the owner has ticked. If another rest begins, her tick no longer fits.
   var approved = List<Int>()
   live outlook = Server.outlook.of_work(plan.tree.id, job.id, @chosen_day else plan.today)
-  live step = if @outlook is some(outlook) { next_step(outlook, plan.today, @choice, @approved) } else { none }
+  live step = if @outlook is some(outlook) {
+    next_step(outlook, plan.today, @choice, @approved)
+  } else {
+    none
+  }
 
   fn save(day: Date, note: Note) {
     taken = @step else return
@@ -59,7 +63,10 @@ pub view RecordDialog(plan: TreePlan, job: JobPlan, on.close) {
           :no_rest => {}
           :has_leave => <p class="alert success">"The owner has given you leave to do this."</p>
           :own_approval => <OwnersTick clashes={numbers(outlook)} approved={edit @approved}/>
-          :owners_approval => <HelpersChoice may_ask={outlook.day == plan.today} choice={edit @choice}/>
+          :owners_approval => <HelpersChoice
+            may_ask={outlook.day == plan.today}
+            choice={edit @choice}
+          />
         }
       }
       <div>
@@ -91,7 +98,11 @@ fn numbers(outlook: Outlook) -> List<Int> { outlook.clashes.map(entry => entry.n
 
 view OwnersTick(clashes: List<Int>, edit approved: List<Int>) {
   <label>
-    <input type="checkbox" checked={@approved == clashes} on.change={@approved = if checked { clashes } else { [] }}/>
+    <input
+      type="checkbox"
+      checked={@approved == clashes}
+      on.change={@approved = if checked { clashes } else { [] }}
+    />
     "I approve this work during the rest"
   </label>
 }
@@ -112,4 +123,3 @@ view HelpersChoice(may_ask: Bool, edit choice: Choice?) {
     </label>
   </fieldset>
 }
-

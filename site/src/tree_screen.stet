@@ -1,8 +1,10 @@
 // One tree: whether it's resting, and when each job can be done.
 import icons { Icon }
 import ../../src/account
+import ../../src/inbox
 import ../../src/journal
 import ../../src/plans { TreePlan }
+import ./approval_cards { ApprovalCards }
 import ./bonsai { Bonsai }
 import ./job_rows { JobRows }
 import ./layout { Shell }
@@ -15,9 +17,11 @@ view TreeScreen(id: Text) at "/trees/{id}" in Shell {
   live me = await Server.account.me()
   live plan = await Server.plans.of_tree(id)
   live history = await Server.journal.of_tree(id)
+  live approvals = await Server.inbox.contents()
 
   <title>{@plan.tree.details.name}</title>
   <Portrait plan={@plan} may_edit={@me.is_owner}/>
+  <ApprovalCards inbox={@approvals} tree_id={id}/>
   if not @plan.tree.is_archived { <JobRows plan={@plan}/> }
   <Journal tree_id={id} history={@history} today={@plan.today}/>
 }

@@ -1,0 +1,121 @@
+// The requests and the reports that are put to the owner. Everyone can read them, so that two
+// helpers don't ask for the same thing.
+import time { Date }
+import server/backend { Now, User }
+import ./access
+import ./account
+import ./journal { ListedEntry }
+import ./outlook { Outlook }
+import ./planning
+import ./rests
+import ./state { Request, State, Symbol }
+
+// Leave is `overtaken` once a rest has begun that it doesn't cover.
+pub type Stage = waiting | approved | overtaken | declined | withdrawn | done | lapsed
+
+pub data ListedRequest {
+  key id: Text,
+  tree_id: Text,
+  tree: Text,
+  job: Text,
+  symbol: Symbol,
+  asker: Text,
+  asked_on: Date,
+  reason: Text,
+  reply: Text,
+  stage: Stage,
+  is_mine: Bool,
+  may_withdraw: Bool,
+}
+
+// A request that still matters, with what the work would mean if it were done today.
+pub data OpenRequest { request: ListedRequest, outlook: Outlook }
+
+// Work that's already done, with the earlier entries that it clashed with.
+pub data Report { tree_id: Text, tree: Text, entry: ListedEntry, clashes: List<ListedEntry> }
+
+pub data Inbox {
+  today: Date,
+  may_answer: Bool,
+  reports: List<Report>,
+  open: List<OpenRequest>,
+  closed: List<ListedRequest>,  // the latest, newest first
+}
+
+const closed_limit = 30
+
+export query contents(user: User, db: State, now: Now) -> Inbox {
+  today = planning.today(now)
+  var open = List<OpenRequest>(), closed = List<ListedRequest>()
+  for id, saved in access.requests(db, user) {
+    request = listed(db, user, id, saved, today)
+    if request.stage is :waiting | :approved | :overtaken {
+      open.push(OpenRequest {
+        request,
+        outlook: outlook.of_work(user, db, now, saved.tree_id, saved.job_id, today),
+      })
+    } else {
+      closed.push(request)
+    }
+  }
+
+  closed.reverse()
+  closed.truncate(closed_limit)
+  reports = access.waiting_reports(db, user).map(key => report(db, key.0, key.1))
+  Inbox { today, may_answer: access.may_approve(user), reports, open, closed }
+}
+
+// How many things this person should act on: questions for the owner, and leave for anyone else.
+export query count(user: User, db: State, now: Now) -> Int {
+  inbox = contents(user, db, now)
+  if inbox.may_answer {
+    inbox.reports.size + inbox.open.count(it => it.request.stage is :waiting)
+  } else {
+    inbox.open.count(it => it.request.stage is :approved and it.request.is_mine)
+  }
+}
+
+fn listed(db: State, user: User, id: Str, request: Request, today: Date) -> ListedRequest {
+  job = access.job_of(db, request.job_id)
+  ListedRequest {
+    id,
+    tree_id: request.tree_id,
+    tree: access.tree(db, request.tree_id).details.name,
+    job: job.name,
+    symbol: job.symbol,
+    asker: account.name_of(db, request.asker_id),
+    asked_on: request.asked_on,
+    reason: request.reason,
+    reply: request.reply,
+    stage: stage_of(db, request, today),
+    is_mine: request.asker_id == user.id,
+    may_withdraw: access.withdrawal_refusal(user.id, user.role, request) is none,
+  }
+}
+
+fn stage_of(db: State, request: Request, today: Date) -> Stage {
+  running = if today < request.lapses_on { rests.running(db, request.tree_id, today) } else { [] }
+  match request.status {
+    :declined => :declined
+    :withdrawn => :withdrawn
+    :used => :done
+    _ if running.is_empty() => :lapsed
+    :waiting => :waiting
+    :approved(_, covers) => if running.all(number => covers.has(number)) {
+      :approved
+    } else {
+      :overtaken
+    }
+  }
+}
+
+fn report(db: State, tree_id: Str, number: Int) -> Report {
+  entry = access.entry(db, tree_id, number)
+  earlier = rests.clashes(db, tree_id, entry.day, entry.ready_on).filter(other => other < number)
+  Report {
+    tree_id,
+    tree: access.tree(db, tree_id).details.name,
+    entry: journal.listed(db, number, entry),
+    clashes: journal.numbered(db, tree_id, earlier),
+  }
+}

@@ -1,0 +1,102 @@
+import calls { Seen }
+import test_tabs { css }
+import server/scenarios { becomes_true, wait }
+import ./helpers { planted }
+import ./main { play }
+import ./recording
+import ./requests { yui_asks }
+
+with scenarios, test_tabs
+
+test "a helper asks, the owner approves with a word, and the helper records the work" {
+  play(() => {
+    garden = planted()
+    garden.kenji.send(Server.recording.record(garden.work(garden.repotting, "2027-02-20")))
+    yui = garden.yui.open_tab("/trees/{garden.pine}")
+    yui.click("Record Pruning")
+    yui.click("I haven't done it yet, so ask her first")
+    yui.type("Why can't it wait?", "A branch has snapped.")
+    yui.click("Ask the owner")
+    expect yui.is_visible("Waiting for the owner") and not yui.is_visible("Approve")
+    expect garden.journal().size == 1
+
+    owner = garden.owner.open_tab("/approvals")
+    expect owner.texts(css("nav .count")) == ["1"]
+    expect owner.texts(css(".approval :is(h3, blockquote, li)")) == [
+      "Pruning · Old Pine",
+      "A branch has snapped.",
+      "Kenji recorded Repotting for Feb 20, so the tree rests until Mar 22.",
+      "Doing this today would push Repotting past its season and into next year, to Feb 1, 2028.",
+    ]
+    owner.type("Reply", "Only that branch.")
+    owner.click("Approve")
+    expect owner.count(css("nav .count")) == 0 and garden.kenji.send(Server.inbox.count()) == 0
+
+    expect becomes_true(5s, () => yui.is_visible("The owner: Only that branch."))
+    expect yui.texts(css("nav .count")) == ["1"]
+    wait(1s)
+    yui.click("Record Pruning")
+    expect yui.is_visible("The owner has given you leave to do this.")
+    yui.click("Record it")
+    expect garden.standings() == [:approved, :ordinary]
+    expect becomes_true(5s, () => owner.is_visible("Approved and done"))
+  })
+}
+
+test "the owner declines a request, and the helper can read why" {
+  play(() => {
+    garden = planted()
+    _ = yui_asks(garden)
+    expect garden.yui.open_tab("/trees/{garden.maple}").count(css(".approval")) == 0
+    owner = garden.owner.open_tab("/trees/{garden.pine}")
+    owner.type("Reply", "New roots would burn.")
+    owner.click("Decline")
+    yui = garden.yui.open_tab("/approvals")
+    expect yui.is_visible("Declined") and yui.is_visible("The owner: New roots would burn.")
+  })
+}
+
+test "Approve is stopped once if a rest began while the owner was reading" {
+  play(() => {
+    garden = planted()
+    _ = yui_asks(garden)
+    owner = garden.owner.open_tab("/trees/{garden.pine}")
+    garden.kenji.send(Server.recording.report(garden.work(garden.wiring)))
+    wait(5s)
+    approve = css("form button", text: "Approve")
+    owner.click(approve)
+    expect owner.is_visible("Waiting for the owner") and owner.has_text(css("body"), "changed")
+    owner.click(approve)
+    expect owner.is_visible("Take back my approval")
+  })
+}
+
+test "a helper is told when a new rest overtakes their leave, or the old one is crossed out" {
+  play(() => {
+    garden = planted()
+    garden.owner.send(Server.requests.approve(yui_asks(garden), Seen.of([1]), ""))
+    garden.kenji.send(Server.recording.report(garden.work(garden.wiring)))
+    yui = garden.yui.open_tab("/approvals")
+    expect yui.texts(css("main .badge")) == ["Already done", "No longer approved"]
+    for number in 1..=2 {
+      garden.owner.send(Server.recording.cross_out(garden.pine, number))
+    }
+
+    expect becomes_true(5s, () => yui.texts(css("main .badge")) == ["The rest has ended"])
+  })
+}
+
+test "the owner answers a report, which shows only the rests that came before it" {
+  play(() => {
+    garden = planted()
+    garden.kenji.send(Server.recording.record(garden.work(garden.wiring)))
+    garden.yui.send(Server.recording.report(garden.work(garden.pruning)))
+    owner = garden.owner.open_tab("/approvals")
+    expect owner.texts(css(".clashes li"))
+      == ["Kenji recorded Wiring for Mar 1, so the tree rests until Mar 15."]
+    (button, standing) =
+      each(("Approve", journal.Standing.approved), ("Don't approve", journal.Standing.not_approved))
+    owner.click(button)
+    expect garden.standings()[0] == standing and owner.is_visible("Nothing is waiting")
+  })
+}
