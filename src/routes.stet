@@ -12,6 +12,7 @@ import ./plans
 import ./recording
 import ./requests
 import ./reset
+import ./samples
 import ./state { database }
 import ./trees
 
@@ -34,6 +35,7 @@ pub fn add(edit router: backend.Router) {
   recording.add_routes(edit router)
   requests.add_routes(edit router)
   reset.add_routes(edit router)
+  samples.add_routes(edit router)
   trees.add_routes(edit router)
   backend.add_sign_out(edit router, database)
   router.background(() => account_mail.send_links(database))

@@ -4,6 +4,7 @@ import locale
 import ../../src/account
 import ../../src/plans { TreePlan }
 import ./bonsai { Bonsai }
+import ./first_steps { FirstSteps }
 import ./layout { Shell }
 import ./rest_status { RestStatus }
 import ./tree_forms { NewTreeDialog }
@@ -33,9 +34,7 @@ view GardenScreen() at "/" in Shell {
       </button>
     }
   </header>
-  if @garden.trees.is_empty() {
-    <div class="empty"><h2>"No trees yet"</h2></div>
-  }
+  if @garden.trees.is_empty() { <FirstSteps is_owner={@me.is_owner} month={@garden.today.month}/> }
   <div class="cards">
     for plan in @growing key plan.tree.id { <TreeCard plan={plan}/> }
   </div>

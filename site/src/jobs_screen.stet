@@ -3,6 +3,7 @@ import icons { Icon }
 import ../../share/seasons
 import ../../src/account
 import ../../src/jobs { ListedJob }
+import ../../src/samples
 import ./job_forms { EditJobDialog, NewJobDialog }
 import ./job_marks { JobMark, MonthStrip }
 import ./layout { Shell }
@@ -28,6 +29,7 @@ view JobsScreen() at "/jobs" in Shell {
     <div class="empty">
       <h2>"No jobs yet"</h2>
       <p>"The owner adds each kind of work here, such as repotting or pruning."</p>
+      if @me.is_owner { <button on.click={await Server.samples.add_usual_jobs()}>"Start with the usual jobs"</button> }
     </div>
   }
   <div class="cards">
