@@ -28,6 +28,8 @@
 
 /* Parts that several screens use */
 .cards { display: grid; gap: 1rem; grid-template-columns: repeat(auto-fill, minmax(min(17rem, 100%), 1fr)) }
+.card.stack > :is(header, footer) { margin: 0 }
+.row > hgroup > p { margin: 0 }
 .written { white-space: pre-line; overflow-wrap: anywhere }
 .facts { display: flex; flex-wrap: wrap; gap: .5rem 2rem; margin: 0 }
 .facts dt { color: var(--muted-foreground); font-size: .8rem }
@@ -52,7 +54,7 @@
 /* A row of choices, each a label around a checkbox or a radio button that fills it unseen */
 .choices { display: flex; flex-wrap: wrap; gap: .375rem }
 .choices.months { display: grid; grid-template-columns: repeat(6, 1fr) }
-.choices label { position: relative; display: grid; place-items: center; gap: 0; min-height: 2.5rem; padding: .25rem .5rem; border: 1px solid var(--border); border-radius: var(--radius); font-weight: 400 }
+.choices label { position: relative; display: flex; align-items: center; justify-content: center; min-height: 2.5rem; padding: .25rem .5rem; border: 1px solid var(--border); border-radius: var(--radius); font-weight: 400 }
 .choices input { position: absolute; inset: 0; width: 100%; height: 100%; margin: 0; opacity: 0; cursor: pointer }
 .choices label:has(:checked) { border-color: var(--primary); box-shadow: 0 0 0 1px var(--primary); font-weight: 600 }
 .choices.months label:has(:checked) { background: var(--primary); color: var(--primary-foreground) }
@@ -73,6 +75,8 @@
 .next-jobs li::before { content: ""; flex: none; width: .5rem; height: .5rem; border-radius: 50%; background: var(--tint) }
 .next-jobs .warning { display: flex }
 .next-jobs .end { margin-inline-start: auto; white-space: nowrap }
+.footnote { display: flex; gap: .5rem; color: var(--muted-foreground); font-size: .85rem }
+.footnote svg { flex: none; margin-top: .15rem; color: var(--rest) }
 .next-jobs strong { color: var(--primary-text) }
 .rest-status { display: grid; align-content: start; gap: .375rem; min-height: 2.125rem }
 .rest-status p { display: flex; align-items: center; gap: .375rem; margin: 0 }
@@ -116,6 +120,7 @@
 
 /* Recording work */
 .job-row > button { grid-area: act }
+.job-row > .ghost { box-shadow: inset 0 0 0 1px var(--border) }
 .consequences { display: grid; gap: .625rem }
 .consequences > p { display: flex; gap: .5rem; margin: 0 }
 .consequences > p svg { flex: none; margin-top: .15rem; color: var(--rest) }
@@ -128,7 +133,8 @@
 
 /* Approvals */
 .count { min-width: 1.15rem; padding-inline: .3rem; border-radius: 1rem; background: var(--seal); color: #fff; font-size: .72rem; font-weight: 600; line-height: 1.15rem; text-align: center }
-.approvals { display: grid; align-items: start; gap: 1rem; grid-template-columns: repeat(auto-fill, minmax(min(28rem, 100%), 1fr)) }
+.approvals { display: grid; align-items: start; gap: 1rem; grid-template-columns: repeat(auto-fit, minmax(min(28rem, 100%), 1fr)) }
 .approval { --gap: .75rem }
+.approval blockquote { margin: 0; padding: 0; border: 0; color: inherit; font-family: var(--font-heading); font-size: 1.1rem }
 .approval h3 { font-size: 1rem }
 .approval textarea { min-height: 0 }

@@ -34,10 +34,18 @@ view GardenScreen() at "/" in Shell {
       </button>
     }
   </header>
-  if @garden.trees.is_empty() { <FirstSteps is_owner={@me.is_owner} month={@garden.today.month}/> }
+  if @garden.trees.is_empty() {
+    <FirstSteps is_owner={@me.is_owner} month={@garden.today.month}/>
+  }
   <div class="cards">
     for plan in @growing key plan.tree.id { <TreeCard plan={plan}/> }
   </div>
+  if not @growing.is_empty() {
+    <p class="footnote">
+      <Icon name={icons.triangle_alert}/>
+      "marks a job that would make another miss its season. Open the tree to see which."
+    </p>
+  }
   <ArchivedTrees archived={@garden.trees.filter(plan => plan.tree.is_archived)}/>
   if @is_adding { <NewTreeDialog on.close={@is_adding = false}/> }
 }

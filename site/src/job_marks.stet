@@ -8,7 +8,7 @@ import ../../src/jobs { Symbol }
 table drawing_of(symbol: Symbol) -> icons.Drawing {
   :scissors => icons.scissors
   :shovel   => icons.shovel
-  :wire     => icons.cable
+  :wire     => icons.spool
   :leaf     => icons.leaf
   :sprout   => icons.sprout
   :water    => icons.droplets

@@ -46,17 +46,17 @@ view JobRow(plan: TreePlan, job: JobPlan) {
       <small>{why(plan, job)}</small>
     </div>
     <button
-      class.ghost={not @is_due}
+      class={if @is_due { "primary" } else { "ghost" }}
       aria-label="Record {@details.name}"
       on.click={@is_recording = true}
     >
       "Record"
     </button>
     <Delays delays={job.delays} today={plan.today} cause="Doing this today"/>
-    if @is_recording {
-      <RecordDialog plan={plan} job={job} on.close={@is_recording = false}/>
-    }
   </div>
+  if @is_recording {
+    <RecordDialog plan={plan} job={job} on.close={@is_recording = false}/>
+  }
 }
 
 fn rest_words(days: Int) -> Text {

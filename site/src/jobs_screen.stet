@@ -29,7 +29,11 @@ view JobsScreen() at "/jobs" in Shell {
     <div class="empty">
       <h2>"No jobs yet"</h2>
       <p>"The owner adds each kind of work here, such as repotting or pruning."</p>
-      if @me.is_owner { <button on.click={await Server.samples.add_usual_jobs()}>"Start with the usual jobs"</button> }
+      if @me.is_owner {
+        <button on.click={await Server.samples.add_usual_jobs()}>
+          "Start with the usual jobs"
+        </button>
+      }
     </div>
   }
   <div class="cards">

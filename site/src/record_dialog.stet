@@ -72,7 +72,7 @@ pub view RecordDialog(plan: TreePlan, job: JobPlan, on.close) {
       <div>
         <label>
           if @step is some(:ask) { "Why can't it wait?" } else { "Note" }
-          <textarea name="note" autofocus></textarea>
+          <textarea name="note"></textarea>
         </label>
       </div>
       <footer>

@@ -7,7 +7,7 @@
 .suits { background: color-mix(in srgb, var(--tint) 55%, var(--background)) }
 .timeline :is(.past, .rest, .earliest) { position: absolute }
 .past { inset-block: 0; left: 0; background: var(--background); opacity: .65 }
-.rest { inset-block: 0; background: repeating-linear-gradient(135deg, var(--rest) 0 2px, var(--paper) 2px 6px) }
+.rest { inset-block: 0; background: repeating-linear-gradient(135deg, var(--rest) 0 2px, transparent 2px 6px) }
 .earliest { width: .875rem; height: .875rem; border: 2px solid var(--background); border-radius: 50%; background: var(--foreground) }
 .timeline .earliest { top: 50%; translate: -50% -50% }
 
