@@ -5,8 +5,9 @@ import calls
 import server/backend { Tx, User }
 import ./planning
 import ./roles
+import ./roles { Role }
 import ./state
-import ./state { Entry, Job, JobDetails, Request, State, Tree }
+import ./state { Advice, Entry, Job, JobDetails, Request, State, Tree }
 
 // `action` finishes the sentence "Only the owner can…".
 pub fn check_owner(tx: Tx, action: Str) {
@@ -109,4 +110,14 @@ pub fn withdrawal_refusal(user_id: Str, rank: Int, saved: Request) -> Str? {
     :used => "The work has already been recorded."
     :declined | :withdrawn => "That request is already closed."
   }
+}
+
+pub fn advice(db: State, _user: User, tree_id: Str) -> Map<(Text, Text), Advice> {
+  db.advice.all().under(tree_id).to_map()
+}
+
+pub fn may_advise(rank: Int) -> Bool { rank >= Role.teacher.rank() }
+
+pub fn may_remove_advice(user_id: Str, rank: Int, saved: Advice) -> Bool {
+  saved.author_id == user_id or roles.is_owner(rank)
 }

@@ -4,6 +4,7 @@ import server/saved_state { Tx }
 import ./planning
 import ./rests
 import ./roles
+import ./roles { Role }
 import ./state
 import ./state { Entry, Request, State }
 
@@ -14,6 +15,16 @@ pub fn only_own_name(before: State, after: State, tx: Tx) -> Bool {
 pub fn same_jobs_and_trees(before: State, after: State) -> Bool {
   after.jobs.all_changes(before.jobs, (_, _, _) => false)
     and after.trees.all_changes(before.trees, (_, _, _) => false)
+}
+
+pub fn advice_is_own(before: State, after: State, tx: Tx) -> Bool {
+  after.advice.all_changes(before.advice, (_, old_advice, new_advice) => {
+    if new_advice is some(advice) {
+      old_advice is none and advice.author_id == tx.user_id and tx.role >= Role.teacher.rank()
+    } else {
+      old_advice?.author_id == tx.user_id or roles.is_owner(tx.role)
+    }
+  })
 }
 
 // ## The journal

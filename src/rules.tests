@@ -19,6 +19,10 @@ const asked = Request {
   lapses_on: on("2027-02-09"),
 }
 
+fn advice_by(author_id: Str) -> state.Advice {
+  state.Advice { text: "Wait.", author_id, day: on("2027-03-01") }
+}
+
 fn repotted(day: Str, author_id: Str) -> Entry {
   ready_on = planning.rest_end(on(day), 30)
   Entry { job_id: "repot", day: on(day), ready_on, note: "", author_id, recorded_at: now }
@@ -33,6 +37,7 @@ fn garden() -> State {
   db.entries.insert(("pine", 1), Entry { ..repotted("2027-01-10", "yui"), recorded_at: now - 16m })
   db.entries.insert(("maple", 1), repotted("2027-03-01", "yui"))
   db.entries.insert(("maple", 2), Entry { ..repotted("2027-03-01", "ken"), approval: :waiting })
+  db.advice.insert(("pine", "a"), advice_by("teacher"))
   db.requests.insert("asked", asked)
   db.requests.insert("leave", Request {
     ..asked,
@@ -160,4 +165,15 @@ test "only the owner answers a request" {
   expect not is_allowed("ken", db => db.requests.put(id, approved))
   expect is_allowed("ken", db => db.requests.put("new", asked))
   expect not is_allowed("yui", db => db.requests.put("new", asked))
+}
+
+test "advice is a teacher's or the owner's own" {
+  expect is_allowed("teacher", db => db.advice.put(("pine", "b"), advice_by("teacher")))
+  expect not is_allowed(
+    each("ken", "owner"),
+    db => db.advice.put(("pine", "b"), advice_by("teacher")),
+  )
+  expect not is_allowed("ken", db => db.advice.put(("pine", "b"), advice_by("ken")))
+  expect is_allowed(each("teacher", "owner"), db => db.advice.remove(("pine", "a")))
+  expect not is_allowed("ken", db => db.advice.remove(("pine", "a")))
 }

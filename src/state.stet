@@ -122,6 +122,11 @@ pub fn Request.allows(
     and clashes.all(number => covers.has(number))
 }
 
+pub type AdviceText = Text
+  where not it.is_blank() and it.char_count() <= 1_000, "Enter advice of up to 1,000 characters."
+
+pub data Advice { text: AdviceText, author_id: Text, day: Date }
+
 pub type State {
   // By user id. Show these to others, and not email addresses.
   pub names: store.Table<Text, Name> = store.Table(),
@@ -130,7 +135,8 @@ pub type State {
 
   // By tree id and number. A tree's entries are numbered from 1, in the order they were recorded.
   pub entries: store.Table<(Text, Int), Entry, store.InMemory, EntryIndexes> = store.Table(),
-  pub requests: store.Table<Text, Request> = store.Table(),  // by id
+  pub requests: store.Table<Text, Request> = store.Table(),       // by id
+  pub advice: store.Table<(Text, Text), Advice> = store.Table(),  // by tree id and id
 }
 
 pub State is store.Tables
@@ -158,7 +164,7 @@ pub State is saved_state.Stored {
   // broken. A rule that's followed by `proved require` is also proved of every mutation.
   fn rules(before: State, after: State, edit tx: saved_state.Tx) {
     // A new table won't compile until it's listed here, as a reminder to give it a rule.
-    State { names: _, jobs: _, trees: _, entries: _, requests: _ } = after
+    State { names: _, jobs: _, trees: _, entries: _, requests: _, advice: _ } = after
     is_owner = roles.is_owner(tx.role)
 
     own_name = is_owner or rules.only_own_name(before, after, tx)
@@ -183,5 +189,9 @@ pub State is saved_state.Stored {
     only_asks = is_owner or rules.requests_are_only_asked(before, after, tx)
     kept_requests = tx.keeps_rule("only the owner answers a request", only_asks)
     proved require kept_requests
+
+    own_advice = rules.advice_is_own(before, after, tx)
+    kept_advice = tx.keeps_rule("advice is a teacher's or the owner's own", own_advice)
+    proved require kept_advice
   }
 }

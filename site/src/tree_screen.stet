@@ -1,6 +1,7 @@
 // One tree: whether it's resting, and when each job can be done.
 import icons { Icon }
 import ../../src/account
+import ../../src/advice
 import ../../src/inbox
 import ../../src/journal
 import ../../src/plans { TreePlan }
@@ -9,6 +10,7 @@ import ./bonsai { Bonsai }
 import ./job_rows { JobRows }
 import ./layout { Shell }
 import ./rest_status { RestStatus }
+import ./tree_advice { AdviceSection }
 import ./tree_forms { EditTreeDialog, style_name }
 import ./tree_journal { Journal }
 import ./wording
@@ -18,12 +20,16 @@ view TreeScreen(id: Text) at "/trees/{id}" in Shell {
   live plan = await Server.plans.of_tree(id)
   live history = await Server.journal.of_tree(id)
   live approvals = await Server.inbox.contents()
+  live given_advice = await Server.advice.of_tree(id)
 
   <title>{@plan.tree.details.name}</title>
   <Portrait plan={@plan} may_edit={@me.is_owner}/>
   <ApprovalCards inbox={@approvals} tree_id={id}/>
   if not @plan.tree.is_archived { <JobRows plan={@plan}/> }
-  <Journal tree_id={id} history={@history} today={@plan.today}/>
+  <div class="columns">
+    <Journal tree_id={id} history={@history} today={@plan.today}/>
+    <AdviceSection tree_id={id} given={@given_advice}/>
+  </div>
 }
 
 view Portrait(plan: TreePlan, may_edit: Bool) {
