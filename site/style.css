@@ -143,3 +143,4 @@
 .advice { display: grid; grid-template-columns: minmax(0, 1fr) auto; align-items: start; gap: .25rem .5rem; padding: .75rem 1rem; border-radius: var(--radius); background: var(--paper) }
 .advice p { margin: 0; font-family: var(--font-heading); font-size: 1.1rem }
 .advice button { grid-area: 1 / 2 / 3 }
+.margin-notes { gap: 2rem }

@@ -3,11 +3,12 @@
 // garden.
 import calls
 import server/backend { Tx, User }
+import server/private_rows
 import ./planning
 import ./roles
 import ./roles { Role }
 import ./state
-import ./state { Advice, Entry, Job, JobDetails, Request, State, Tree }
+import ./state { Advice, Entry, Job, JobDetails, Note, Request, State, Tree }
 
 // `action` finishes the sentence "Only the owner can…".
 pub fn check_owner(tx: Tx, action: Str) {
@@ -120,4 +121,17 @@ pub fn may_advise(rank: Int) -> Bool { rank >= Role.teacher.rank() }
 
 pub fn may_remove_advice(user_id: Str, rank: Int, saved: Advice) -> Bool {
   saved.author_id == user_id or roles.is_owner(rank)
+}
+
+// This is the only way into the private notes, as main.stet claims.
+pub fn private_note(db: State, rank: Int, tree_id: Str) -> Note {
+  claim succeeds == (rank >= Role.owner.rank())
+
+  if not roles.is_owner(rank) {
+    fail calls.forbidden("Only the owner can see her private notes.")
+  }
+
+  stored = db.private_notes.get(tree_id) else return ""
+  stored.read(private_rows.read_as(state.for_the_owner))?.text
+    else panic("every note is saved for the owner")
 }

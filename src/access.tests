@@ -2,8 +2,16 @@ import server/access_test { Customer }
 import server/scenarios { anonymous }
 import server/two_worlds
 import ./account { signed_in }
+import ./helpers { on }
+import ./jobs { JobDetails }
 import ./main { play }
 import ./people { invited }
+import ./recording { Work }
+import ./trees { TreeDetails }
+import ./requests
+import ./advice
+import ./private_notes
+import ./plans
 
 // Everyone looks after the same trees, so this tests the roles, and that strangers are kept out. It
 // finds each export by itself.
@@ -41,15 +49,31 @@ const refused_to_helpers = """
   /_calls/advice/of_tree /_calls/advice/remove
   """
 
-// This is called twice, on one server.
+// This is called twice, on one server. It uses each route that needs a tree in a certain state, so
+// that the test has a working request to copy.
 fn set_up_users(name: Str) -> Customer {
-  (owner, (helper, _)) = (signed_in("owner"), invited(name))
+  (owner, helper, teacher) =
+    (signed_in("owner"), invited(name).0, invited("sensei-{name}", :teacher).0)
   (leaver, leaver_id) = invited("left-{name}")
   owner.send(Server.people.set_disabled(leaver_id, true))
+
+  tree_id = owner.send(Server.trees.add(TreeDetails { name, species: "Pine" }))
+  job_id = owner.send(Server.jobs.add(JobDetails { name, months: [3], rest_days: 30 }))
+  work = Work { tree_id, job_id, day: on("2027-03-01") }
+  helper.send(Server.recording.record(work))
+  helper.send(Server.recording.report(work))
+  _ = helper.send(Server.requests.ask(tree_id, job_id, name))
+  teacher.send(Server.advice.add(tree_id, name))
+  _ = owner.send(Server.private_notes.save(tree_id, calls.Edit.of("", name)))
+  _ = helper.send(Server.plans.of_tree(tree_id))
   Customer {
-    people: [copy helper],
+    people: [copy helper, copy teacher],
     staff: [owner],
-    staff_only: ["/_calls/people/*"],
-    refused: [(leaver, refused_to_visitors), (helper, refused_to_helpers)],
+    staff_only: ["/_calls/people/*", "/_calls/private_notes/*", "/_calls/samples/*"],
+    refused: [
+      (leaver, refused_to_visitors),
+      (helper, refused_to_helpers),
+      (teacher, "{refused_to_helpers} /_calls/advice/add"),
+    ],
   }
 }

@@ -10,6 +10,7 @@ import ./journal
 import ./outlook
 import ./people
 import ./plans
+import ./private_notes
 import ./recording
 import ./requests
 import ./reset
@@ -34,6 +35,7 @@ pub fn add(edit router: backend.Router) {
   outlook.add_routes(edit router)
   people.add_routes(edit router)
   plans.add_routes(edit router)
+  private_notes.add_routes(edit router)
   recording.add_routes(edit router)
   requests.add_routes(edit router)
   reset.add_routes(edit router)

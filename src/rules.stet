@@ -15,6 +15,7 @@ pub fn only_own_name(before: State, after: State, tx: Tx) -> Bool {
 pub fn same_jobs_and_trees(before: State, after: State) -> Bool {
   after.jobs.all_changes(before.jobs, (_, _, _) => false)
     and after.trees.all_changes(before.trees, (_, _, _) => false)
+    and after.private_notes.all_changes(before.private_notes, (_, _, _) => false)
 }
 
 pub fn advice_is_own(before: State, after: State, tx: Tx) -> Bool {

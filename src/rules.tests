@@ -1,5 +1,6 @@
 // These tests break each rule on purpose. The mutations never do, so nothing else would notice if a
 // rule were weakened or removed.
+import server/private_rows
 import ./helpers { on }
 import ./roles { Role }
 import ./state { Job, JobDetails, Tree, TreeDetails }
@@ -70,6 +71,9 @@ test "only the owner changes the jobs" {
 }
 
 test "only the owner changes the trees" {
+  note = private_rows.Private(state.for_the_owner, state.PrivateNote { text: "Mine now." })
+  expect not is_allowed("teacher", db => db.private_notes.put("pine", note))
+
   archived = Tree { ..pine, is_archived: true }
   expect is_allowed("owner", db => db.trees.put("pine", archived))
   expect not is_allowed(each("ken", "teacher"), db => db.trees.put(each("pine", "new"), archived))

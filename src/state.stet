@@ -1,6 +1,7 @@
 // What the server saves, and the rules that every change to it must keep.
 import time { Date }
 import server/members
+import server/private_rows { Private }
 import server/saved_state
 import server/store
 import ../share/seasons { Season }
@@ -127,6 +128,11 @@ pub type AdviceText = Text
 
 pub data Advice { text: AdviceText, author_id: Text, day: Date }
 
+pub data PrivateNote { text: Note }
+
+// Private notes belong to the role, so they're still hers if she ever needs a new account.
+pub const for_the_owner = "owner"
+
 pub type State {
   // By user id. Show these to others, and not email addresses.
   pub names: store.Table<Text, Name> = store.Table(),
@@ -135,8 +141,9 @@ pub type State {
 
   // By tree id and number. A tree's entries are numbered from 1, in the order they were recorded.
   pub entries: store.Table<(Text, Int), Entry, store.InMemory, EntryIndexes> = store.Table(),
-  pub requests: store.Table<Text, Request> = store.Table(),       // by id
-  pub advice: store.Table<(Text, Text), Advice> = store.Table(),  // by tree id and id
+  pub requests: store.Table<Text, Request> = store.Table(),                    // by id
+  pub advice: store.Table<(Text, Text), Advice> = store.Table(),               // by tree id and id
+  pub private_notes: store.Table<Text, Private<PrivateNote>> = store.Table(),  // by tree id
 }
 
 pub State is store.Tables
@@ -164,7 +171,8 @@ pub State is saved_state.Stored {
   // broken. A rule that's followed by `proved require` is also proved of every mutation.
   fn rules(before: State, after: State, edit tx: saved_state.Tx) {
     // A new table won't compile until it's listed here, as a reminder to give it a rule.
-    State { names: _, jobs: _, trees: _, entries: _, requests: _, advice: _ } = after
+    State { names: _, jobs: _, trees: _, entries: _, requests: _, advice: _, private_notes: _ } =
+      after
     is_owner = roles.is_owner(tx.role)
 
     own_name = is_owner or rules.only_own_name(before, after, tx)

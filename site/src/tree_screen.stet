@@ -13,6 +13,7 @@ import ./rest_status { RestStatus }
 import ./tree_advice { AdviceSection }
 import ./tree_forms { EditTreeDialog, style_name }
 import ./tree_journal { Journal }
+import ./tree_private_note { PrivateNoteSection }
 import ./wording
 
 view TreeScreen(id: Text) at "/trees/{id}" in Shell {
@@ -28,7 +29,10 @@ view TreeScreen(id: Text) at "/trees/{id}" in Shell {
   if not @plan.tree.is_archived { <JobRows plan={@plan}/> }
   <div class="columns">
     <Journal tree_id={id} history={@history} today={@plan.today}/>
-    <AdviceSection tree_id={id} given={@given_advice}/>
+    <div class="stack margin-notes">
+      <AdviceSection tree_id={id} given={@given_advice}/>
+      if @me.is_owner { <PrivateNoteSection tree_id={id}/> }
+    </div>
   </div>
 }
 
