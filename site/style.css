@@ -43,6 +43,8 @@
 .tint-sprout { --tint: light-dark(#667a14, #bdd16a) }
 .tint-water { --tint: light-dark(#26718a, #82c5dc) }
 .job-mark { display: inline-grid; flex: none; place-items: center; width: 2.25rem; height: 2.25rem; border-radius: 50%; color: var(--tint); background: color-mix(in srgb, var(--tint) 14%, transparent) }
+.labeled { display: inline-flex; align-items: center; gap: .5rem }
+.labeled svg { flex: none; color: var(--tint, inherit) }
 .job-card { align-content: start }
 .month-strip { display: grid; grid-template-columns: repeat(12, 1fr); gap: 2px; font-size: .72rem; line-height: 1.6rem; text-align: center }
 .month-strip span { border-radius: 3px; background: var(--paper); color: var(--muted-foreground) }

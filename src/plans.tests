@@ -159,3 +159,20 @@ test "the timeline draws the season, the rest and the date in their places" with
     expect (tab.attribute(css("{repotting} .earliest"), "style") else "").contains("left: 78.6%")
   })
 }
+
+test "the schedule lists every tree's jobs, the most pressing first" with test_tabs {
+  play(() => {
+    garden = planted()
+    garden.owner.send(Server.jobs.set_retired(garden.wiring, true))
+    garden.kenji.send(Server.recording.record(garden.work(garden.pruning)))
+    tab = garden.yui.open_tab("/schedule")
+    expect tab.texts(css("tbody td")).chunks(6).map(cells => cells.join("|")) == [
+      "Momiji|Repotting|Today|Mar 31, 2027|Not yet|",
+      "Momiji|Pruning|Today|May 31, 2027|Not yet|Repotting",
+      "Momiji|Feeding|Today|Jun 30, 2027|Not yet|",
+      "Old Pine|Pruning|Apr 1, 2027|May 31, 2027|Mar 1, 2027|",
+      "Old Pine|Feeding|Apr 1, 2027|Jun 30, 2027|Not yet|",
+      "Old Pine|Repotting|Feb 1, 2028|Mar 31, 2028|Not yet|",
+    ]
+  })
+}

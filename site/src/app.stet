@@ -9,6 +9,7 @@ import ./garden_screen
 import ./jobs_screen
 import ./people_screen
 import ./reset_screens
+import ./schedule_screen
 import ./sign_in { SignInForm }
 import ./tree_screen
 

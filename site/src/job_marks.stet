@@ -18,6 +18,10 @@ pub view JobMark(symbol: Symbol) {
   <span class="job-mark tint-{symbol.name}"><Icon name={drawing_of(symbol)}/></span>
 }
 
+pub view JobLabel(name: Str, symbol: Symbol) {
+  <span class="labeled tint-{symbol.name}"><Icon name={drawing_of(symbol)}/>{name}</span>
+}
+
 // The season is always given in words beside this, so screen readers skip it.
 pub view MonthStrip(season: Season, symbol: Symbol) {
   <div class="month-strip tint-{symbol.name}" aria-hidden="true">
