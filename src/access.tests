@@ -46,7 +46,7 @@ const refused_to_helpers = """
   /_calls/jobs/list /_calls/journal/of_tree
   /_calls/recording/record /_calls/recording/report /_calls/recording/cross_out /_calls/plans/*
   /_calls/outlook/of_work /_calls/requests/ask /_calls/requests/withdraw /_calls/inbox/*
-  /_calls/advice/of_tree /_calls/advice/remove
+  /_calls/advice/of_tree /_calls/advice/remove /_calls/garden_journal/page
   """
 
 // This is called twice, on one server. It uses each route that needs a tree in a certain state, so

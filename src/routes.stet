@@ -4,6 +4,7 @@ import server/http
 import ./account
 import ./account_mail
 import ./advice
+import ./garden_journal
 import ./inbox
 import ./jobs
 import ./journal
@@ -29,6 +30,7 @@ pub fn config() -> http.Config {
 pub fn add(edit router: backend.Router) {
   account.add_routes(edit router)
   advice.add_routes(edit router)
+  garden_journal.add_routes(edit router)
   inbox.add_routes(edit router)
   jobs.add_routes(edit router)
   journal.add_routes(edit router)

@@ -7,6 +7,7 @@ import ./account_screen
 import ./approvals_screen
 import ./garden_screen
 import ./jobs_screen
+import ./journal_screen
 import ./people_screen
 import ./reset_screens
 import ./schedule_screen

@@ -41,6 +41,7 @@ pub view Shell(children: view()) in Layout {
       <nav>
         <Tab to="/" section="trees" icon={icons.trees}>"Garden"</Tab>
         <Tab to="/schedule" section="schedule" icon={icons.calendar_days}>"Schedule"</Tab>
+        <Tab to="/journal" section="journal" icon={icons.notebook_text}>"Journal"</Tab>
         <Tab to="/approvals" section="approvals" icon={icons.stamp}>
           "Approvals"
           if @to_act_on > 0 { <span class="count">{@to_act_on}</span> }
