@@ -44,3 +44,4 @@ One server holds one garden. Nobody joins without the owner's invitation, and a 
 - An entry that's crossed out begins no rest, and can't be brought back. Record the work again instead.
 - Leave that's given in advance is good from that day until the rests that it covers have ended. The owner can take it back until the work is recorded. A request that she hasn't answered lapses when its rest ends.
 - Advice can be removed by whoever left it, or by the owner.
+- The owner is mailed each request and report, and a helper is mailed her answer to their request.

@@ -5,6 +5,7 @@ import time { Date }
 import server/backend { Tx }
 import ./access
 import ./account
+import ./notices
 import ./planning
 import ./requests
 import ./rests
@@ -47,6 +48,9 @@ export mutation report(edit db: State, edit tx: Tx, work: Work) {
   var entry = new_entry(db, tx, work)
   if not rests.clashes(db, work.tree_id, entry.day, entry.ready_on).is_empty() {
     entry.approval = :waiting
+    (who, what) =
+      (account.name_of(db, tx.user_id), requests.describe(db, work.tree_id, work.job_id))
+    notices.tell_owner(edit tx, "{who} reports having done {what} during a rest.")
   }
 
   append(edit db, work.tree_id, entry)

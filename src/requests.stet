@@ -3,6 +3,8 @@ import calls { Seen }
 import time { Date }
 import server/backend { Tx }
 import ./access
+import ./account
+import ./notices
 import ./planning
 import ./rests
 import ./state { Request, State }
@@ -34,6 +36,11 @@ export mutation ask(
 
   id = tx.new_id()
   db.requests.insert(id, request)
+  asker = account.name_of(db, tx.user_id)
+  notices.tell_owner(
+    edit tx,
+    "{asker} asks for leave to do {describe(db, tree_id, job_id)}, which is resting.",
+  )
   id
 }
 
@@ -60,10 +67,14 @@ export mutation approve(edit db: State, edit tx: Tx, id: Text, seen: Seen<List<I
     reply,
     lapses_on,
   })
+
+  tell_asker(db, edit tx, request, "approved")
 }
 
 export mutation decline(edit db: State, edit tx: Tx, id: Text, reply: Note) {
-  db.requests.put(id, Request { ..access.request_to_answer(db, tx, id), status: :declined, reply })
+  request = access.request_to_answer(db, tx, id)
+  db.requests.put(id, Request { ..request, status: :declined, reply })
+  tell_asker(db, edit tx, request, "declined")
 }
 
 // Whoever asked can change their mind, and so can the owner, until the work has been recorded.
@@ -74,6 +85,17 @@ export mutation withdraw(edit db: State, edit tx: Tx, id: Text) {
   }
 
   db.requests.put(id, Request { ..request, status: :withdrawn })
+  if request.asker_id != tx.user_id { tell_asker(db, edit tx, request, "taken back her leave for") }
+}
+
+fn tell_asker(db: State, edit tx: Tx, request: Request, verb: Str) {
+  work = describe(db, request.tree_id, request.job_id)
+  notices.tell_asker(edit tx, request.asker_id, "The owner has {verb} {work}.")
+}
+
+// As in "Wiring on Old Pine".
+pub fn describe(db: State, tree_id: Str, job_id: Str) -> Text {
+  "{access.job_of(db, job_id).name} on {access.tree(db, tree_id).details.name}"
 }
 
 fn end_of_rest(db: State, tree_id: Str, today: Date) -> Date {

@@ -8,6 +8,7 @@ import ./garden_journal
 import ./inbox
 import ./jobs
 import ./journal
+import ./notices
 import ./outlook
 import ./people
 import ./plans
@@ -45,6 +46,7 @@ pub fn add(edit router: backend.Router) {
   trees.add_routes(edit router)
   backend.add_sign_out(edit router, database)
   router.background(() => account_mail.send_links(database))
+  router.background(() => notices.send_all())
 }
 
 // Says who sent each request.

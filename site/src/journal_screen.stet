@@ -13,8 +13,22 @@ view JournalScreen(
   edit page: Int = 1,
   edit page_size: Int = 25,
 ) at "/journal" in Shell {
-  live query = Query { search: @search, filter: @filter, sort: @sort, page: @page, page_size: @page_size }
-  live found = await Server.garden_journal.page(Query { search: @search, filter: @filter, sort: @sort, page: @page, page_size: @page_size })
+  live query = Query {
+    search: @search,
+    filter: @filter,
+    sort: @sort,
+    page: @page,
+    page_size: @page_size,
+  }
+
+  live found = await Server.garden_journal.page(Query {
+    search: @search,
+    filter: @filter,
+    sort: @sort,
+    page: @page,
+    page_size: @page_size,
+  })
+
   live columns = [
     data_table.column("day", "Day"),
     data_table.column("tree", "Tree", sortable: false),
@@ -22,9 +36,16 @@ view JournalScreen(
     data_table.column("author", "By", sortable: false),
     data_table.column("note", "Note", sortable: false),
   ]
-  live table = data_table.table(@found.rows, line => "{line.tree_id} {line.entry.number}", @columns, @query,
-    default_sort: "-day", server_total: @found.total, is_loading: @found.query != @query,
-    on.query: (@search, @filter, @sort, @page, @page_size) = value.parts())
+  live table = data_table.table(
+    @found.rows,
+    line => "{line.tree_id} {line.entry.number}",
+    @columns,
+    @query,
+    default_sort: "-day",
+    server_total: @found.total,
+    is_loading: @found.query != @query,
+    on.query: (@search, @filter, @sort, @page, @page_size) = value.parts(),
+  )
 
   <title>"Journal"</title>
   <header>
@@ -41,6 +62,8 @@ view Cell(line: Line, field: Str) {
     "tree" => <a class="row-link" href="/trees/{line.tree_id}">{line.tree}</a>
     "job" => <JobLabel name={line.entry.job} symbol={line.entry.symbol}/>
     "author" => "{line.entry.author}"
-    else => <div class="row"><StandingBadge entry={line.entry}/><span class="written">{line.entry.note}</span></div>
+    else => <div class="row">
+      <StandingBadge entry={line.entry}/><span class="written">{line.entry.note}</span>
+    </div>
   }
 }

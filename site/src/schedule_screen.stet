@@ -50,14 +50,17 @@ view ScheduleScreen() at "/schedule" in Shell {
     data_table.column("last_done", "Last done"),
     data_table.column("delayed_jobs", "If done today, costs the season of", searchable: false),
   ]
-  live table = data_table.table(lines_of(@garden), line => line.id, @columns, default_sort: "earliest")
+  live table =
+    data_table.table(lines_of(@garden), line => line.id, @columns, default_sort: "earliest")
 
   <title>"Schedule"</title>
   <header>
     <hgroup><h1>"Schedule"</h1><p>"The earliest date for every job on every tree."</p></hgroup>
   </header>
   <DataTable table={@table} label="Schedule">
-    view cell(line, field) { <Cell line={line} field={field} today={@garden.today}/> }
+    view cell(line, field) {
+      <Cell line={line} field={field} today={@garden.today}/>
+    }
   </DataTable>
 }
 
@@ -65,11 +68,25 @@ view Cell(line: Line, field: Str, today: Date) {
   match field {
     "tree" => <a class="row-link" href="/trees/{line.tree_id}">{line.tree}</a>
     "job" => <JobLabel name={line.job} symbol={line.symbol}/>
-    "earliest" => if line.earliest == today { <strong class="rested">"Today"</strong> } else { {locale.date(line.earliest)} }
+    "earliest" => if line.earliest == today {
+      <strong class="rested">"Today"</strong>
+    } else {
+      {locale.date(line.earliest)}
+    }
     "season_end" => if line.season_end is some(day) { {locale.date(day)} } else { "All year" }
-    "last_done" => if line.last_done is some(day) { {locale.date(day)} } else { <span class="muted">"Not yet"</span> }
+    "last_done" => if line.last_done is some(day) {
+      {locale.date(day)}
+    } else {
+      <span class="muted">"Not yet"</span>
+    }
     else => if not line.delayed_jobs.is_empty() {
-      <span class="labeled" class.resting={line.earliest == today} class.muted={line.earliest != today}><Icon name={icons.triangle_alert}/>{line.delayed_jobs}</span>
+      <span
+        class="labeled"
+        class.resting={line.earliest == today}
+        class.muted={line.earliest != today}
+      >
+        <Icon name={icons.triangle_alert}/>{line.delayed_jobs}
+      </span>
     }
   }
 }
