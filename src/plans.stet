@@ -1,6 +1,7 @@
 // What each tree's screen shows: its rest, the earliest date for each job, and the warnings.
 import time { Date }
 import server/backend { Now, User }
+import ../share/seasons { Season }
 import ./access
 import ./jobs { JobDetails, ListedJob }
 import ./journal { ListedEntry }
@@ -55,6 +56,20 @@ fn plan_tree(db: State, user: User, id: Str, tree: Tree, today: Date) -> TreePla
     }
   }
 
+  // Nobody loses a season unwarned. Unless a job warns of another, that one is still in season on
+  // every day from its earliest date until the rest from today's work has ended.
+  claim every job in result.jobs {
+    every other in result.jobs {
+      other.id == job.id
+        or job.delays.any(delay => delay.job_id == other.id)
+        or stays_open(
+          other.details.months,
+          other.earliest,
+          planning.rest_end(today, job.details.rest_days),
+        )
+    }
+  }
+
   (needed, ready) = (needed_jobs(db, user, tree), rests.ready_on(db, id, today))
   entries = journal.of(db, user, id).filter(entry => entry.crossed_out_by is none)
   TreePlan {
@@ -84,14 +99,18 @@ pub fn needed_jobs(db: State, user: User, tree: Tree) -> List<ListedJob> {
 // The other jobs that would miss their season if `job` were done on `day`, on a tree that would
 // otherwise be ready on `ready`.
 pub fn delays(needed: [ListedJob], job: ListedJob, day: Date, ready: Date) -> List<Delay> {
-  spec rested = max(ready, planning.rest_end(day, job.details.rest_days))
-
-  // Every other job is either warned of, or waits no longer than the rest itself.
+  spec rested = planning.rest_end(day, job.details.rest_days)
   claim every other in needed {
     other.id == job.id
       or result.any(delay => delay.job_id == other.id)
-      or planning.earliest(other.details.months, rested)
-        <= max(rested, planning.earliest(other.details.months, ready))
+      or stays_open(other.details.months, planning.earliest(other.details.months, ready), rested)
+  }
+
+  // No warning is a false alarm.
+  claim every delay in result {
+    any other in needed {
+      other.id == delay.job_id and not stays_open(other.details.months, delay.from, rested)
+    }
   }
 
   later = max(ready, planning.rest_end(day, job.details.rest_days))
@@ -99,4 +118,10 @@ pub fn delays(needed: [ListedJob], job: ListedJob, day: Date, ready: Date) -> Li
     slip = try planning.slip(other.details.months, ready, later)
     Delay { job_id: other.id, job: other.details.name, from: slip.from, to: slip.to }
   })
+}
+
+spec fn stays_open(season: Season, from: Date, through: Date) -> Bool {
+  every day: Date {
+    if from <= day <= through { season.has(day.month) }
+  }
 }

@@ -117,6 +117,10 @@ pub fn find_leave(
   clashes: [Int],
 ) -> Text? {
   db.requests.all().keys().first_where(id => {
-    db.requests.get(id) is some(request) and request.allows(user_id, tree_id, job_id, day, clashes)
+    db.requests.get(id) is some(request)
+      and request.status is :approved(from, covers)
+      and (request.asker_id == user_id and request.tree_id == tree_id and request.job_id == job_id)
+      and day >= from
+      and clashes.all(number => covers.has(number))
   })
 }

@@ -36,7 +36,7 @@ pub fn new_entries_are_true(before: State, after: State, tx: Tx) -> Bool {
   })
 }
 
-fn is_true(after: State, tx: Tx, tree_id: Str, entry: Entry) -> Bool {
+pub fn is_true(after: State, tx: Tx, tree_id: Str, entry: Entry) -> Bool {
   entry.author_id == tx.user_id
     and entry.recorded_at == tx.now
     and entry.day <= planning.today(tx.now)
@@ -87,9 +87,19 @@ fn respects_rests(before: State, after: State, tree_id: Str, number: Int, entry:
     :waiting => true
     :given(_) | :refused(_) => false
     :given_in_advance(id) => before.requests.get(id) is some(leave)
-      and leave.allows(entry.author_id, tree_id, entry.job_id, entry.day, clashes)
+      and is_leave_for(leave, tree_id, entry, clashes)
       and after.requests.get(id)?.status == :used
   }
+}
+
+// requests.stet has a test like this of its own, so that one slip can't change both.
+fn is_leave_for(leave: Request, tree_id: Str, entry: Entry, clashes: [Int]) -> Bool {
+  :approved(from, covers) = leave.status else return false
+  leave.asker_id == entry.author_id
+    and leave.tree_id == tree_id
+    and leave.job_id == entry.job_id
+    and from <= entry.day
+    and not clashes.any(number => not covers.has(number))
 }
 
 // A helper can make a request of their own, and later close it. They can never approve one.

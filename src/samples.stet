@@ -5,6 +5,7 @@ import server/backend { Tx }
 import ./access
 import ./planning
 import ./recording { Work }
+import ./rules
 import ./state { Job, JobDetails, State, Tree, TreeDetails }
 
 // These suit the Kantō plain, and are only a start for the owner to correct.
@@ -127,20 +128,33 @@ export mutation add_sample_trees(edit db: State, edit tx: Tx) {
   if db.trees.size() > 0 { fail calls.invalid("This garden already has trees.") }
   if db.jobs.size() == 0 { add_usual_jobs(edit db, edit tx) }
   jobs = db.jobs.all().to_map()
+  var past_work = List<Work>()
   for sample in sample_trees {
-    var needed = copy jobs
-    needed.retain((_, job) => not job.is_retired and not sample.skips.has(job.details.name))
-    id = tx.new_id()
+    (id, needed) = (tx.new_id(), needed_by(sample, jobs))
     skipped_jobs = jobs.keys().filter(job_id => not needed.has(job_id))
     db.trees.insert(id, Tree { details: TreeDetails { ..sample.details, skipped_jobs } })
-    for work in history(
-      id,
-      needed,
-      planning.today(tx.now).plus_days(-sample.days_ago) else continue,
-    ) {
-      recording.record(edit db, edit tx, work)
-    }
+    past_work += history(id, needed, planning.today(tx.now - 24h * sample.days_ago))
   }
+
+  spec earlier = db.entries
+  for work in past_work {
+    // The journal's rules are proved from this: old entries stay, and each new one is true.
+    invariant every key: (Text, Int) {
+      if earlier.row(key) is not none {
+        db.entries.row(key) == earlier.row(key)
+      } else if db.entries.row(key) is some(entry) {
+        rules.is_true(db, tx, key.0, entry)
+      }
+    }
+
+    recording.record(edit db, edit tx, work)
+  }
+}
+
+fn needed_by(sample: Sample, jobs: Map<Text, Job>) -> Map<Text, Job> {
+  var needed = copy jobs
+  needed.retain((_, job) => not job.is_retired and not sample.skips.has(job.details.name))
+  needed
 }
 
 // A year of work that keeps to every season and rest. On a visit each month, the tree gets the job

@@ -106,23 +106,6 @@ pub data Request {
   reply: Note = "",
 }
 
-// Whether this is leave for that person to do that work, which clashes with those entries.
-pub fn Request.allows(
-  self,
-  user_id: Str,
-  tree_id: Str,
-  job_id: Str,
-  day: Date,
-  clashes: [Int],
-) -> Bool {
-  @status is :approved(from, covers)
-    and @asker_id == user_id
-    and @tree_id == tree_id
-    and @job_id == job_id
-    and day >= from
-    and clashes.all(number => covers.has(number))
-}
-
 pub type AdviceText = Text
   where not it.is_blank() and it.char_count() <= 1_000, "Enter advice of up to 1,000 characters."
 

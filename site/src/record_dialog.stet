@@ -40,6 +40,7 @@ pub view RecordDialog(plan: TreePlan, job: JobPlan, on.close) {
     work = Work { tree_id: plan.tree.id, job_id: job.id, day, note }
     match taken {
       :record => await Server.recording.record(work)
+      // allow(unchecked-edit): `approved` is what she ticked, and no refresh changes it.
       :approve => await Server.recording.record_in_rest(work, Seen.of(@approved))
       :ask => _ = await Server.requests.ask(plan.tree.id, job.id, note)
       :report => await Server.recording.report(work)
@@ -50,6 +51,7 @@ pub view RecordDialog(plan: TreePlan, job: JobPlan, on.close) {
   }
 
   <dialog.Dialog aria-label="Record work" class="wide-dialog" on.close={on.close()}>
+    // allow(unchecked-edit): this adds an entry, and only suggests today's date.
     <form key={job.id} on.submit={await save(form)}>
       <header class="row">
         <JobMark symbol={job.details.symbol}/>
