@@ -1,5 +1,6 @@
 // Signing in, and a user's own account. Nobody joins by themselves: see people.stet.
 import calls { Edit }
+import unicode
 import server/backend { Password, Session, User }
 import ./roles
 import ./roles { Role }
@@ -24,8 +25,19 @@ export query has_owner(db: State) -> Bool by anyone { db.names.size() > 0 }
 
 export mutation rename(user: User, edit db: State, change: Edit<Name>) -> Name {
   name = change.over(name_of(db, user.id))
-  db.names.put(user.id, name)
+  set_name(edit db, user.id, name)
   name
+}
+
+// The journal shows only a name, so taking someone else's would put work under theirs.
+pub fn set_name(edit db: State, user_id: Str, name: Name) {
+  for row in db.names.all() {
+    if row.key() != user_id and unicode.name_key(row.value()) == unicode.name_key(name) {
+      fail calls.invalid("Someone in this garden already has that name.")
+    }
+  }
+
+  db.names.put(user_id, name)
 }
 
 export mutation sign_in(edit session: Session, email: Text, password: Password) by anyone {

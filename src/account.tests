@@ -53,3 +53,14 @@ test "a server with no settings starts, and says how to add the owner" with scen
     expect open_tab("/").has_text(test_tabs.css("body"), "This garden has no owner yet.")
   })
 }
+
+test "nobody can take someone else's name" with scenarios {
+  play(() => {
+    ann = invited("Ann").0
+    expect ann.send(Server.account.rename(Edit.of("Ann", "owner"))) fails e
+      and e.message == "Someone in this garden already has that name."
+    expect signed_in("owner").send(Server.people.invite("ann", "amy@example.com", :helper)) fails e
+      and e.kind is :invalid
+    expect ann.send(Server.account.rename(Edit.of("Ann", "ANN"))) == "ANN"
+  })
+}
