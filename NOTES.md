@@ -46,4 +46,4 @@ One server holds one garden. Nobody joins without the owner's invitation, and a 
 - Advice can be removed by whoever left it, or by the owner.
 - The owner is mailed each request and report, and a helper is mailed her answer to their request.
 - People can change their own name, but not to one that someone else has.
-- Work can't be dated before 1900, which catches a year that's typed with two digits.
+- Work can't be dated before 1900, which catches a mistyped year.

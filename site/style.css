@@ -18,6 +18,15 @@
 .seal svg { color: inherit }
 .brand { font-family: var(--font-heading); font-size: 1.1rem }
 .me { display: flex; align-items: center; gap: .5rem; color: inherit; text-decoration: none }
+.tab-icon { position: relative; display: flex }
+.count { position: absolute; top: -.55rem; right: -.5rem; min-width: 1rem; padding-inline: .25rem; border-radius: 1rem; background: var(--seal); color: #fff; font-size: .68rem; font-weight: 600; line-height: 1rem; text-align: center }
+
+/* On a tablet, the tabs need the room. A phone has them at the bottom. */
+@media (40rem <= width < 60rem) {
+  .brand .name, .me .wide-only { display: none }
+}
+
+.welcome { padding: 6vh 1rem }
 .porch { padding-block: 8vh }
 .sign-in { width: 100%; max-width: 24rem; margin-inline: auto }
 .signed-out { visibility: hidden }
@@ -43,7 +52,7 @@
 .tint-sprout { --tint: light-dark(#667a14, #bdd16a) }
 .tint-water { --tint: light-dark(#26718a, #82c5dc) }
 .job-mark { display: inline-grid; flex: none; place-items: center; width: 2.25rem; height: 2.25rem; border-radius: 50%; color: var(--tint); background: color-mix(in srgb, var(--tint) 14%, transparent) }
-.labeled { display: inline-flex; align-items: center; gap: .5rem }
+.labeled { display: flex; align-items: center; gap: .5rem }
 .labeled svg { flex: none; color: var(--tint, inherit) }
 .job-card { align-content: start }
 .month-strip { display: grid; grid-template-columns: repeat(12, 1fr); gap: 2px; font-size: .72rem; line-height: 1.6rem; text-align: center }
@@ -128,21 +137,45 @@
 .consequences > p svg { flex: none; margin-top: .15rem; color: var(--rest) }
 .clashes { display: grid; gap: .25rem; margin: 0; padding: .5rem .75rem; border-inline-start: 3px solid var(--seal); background: color-mix(in srgb, var(--seal) 9%, transparent); list-style: none }
 .clashes li { margin: 0 }
-.journal > li { align-items: start }
+.journal > li { align-items: start; column-gap: .75rem }
 .journal p { margin: .25rem 0 0 }
 .crossed-out :is(strong, p) { color: var(--muted-foreground); text-decoration: line-through }
 .crossed-out .job-mark { filter: grayscale(1); opacity: .6 }
 
 /* Approvals */
-.count { min-width: 1.15rem; padding-inline: .3rem; border-radius: 1rem; background: var(--seal); color: #fff; font-size: .72rem; font-weight: 600; line-height: 1.15rem; text-align: center }
 .approvals { display: grid; align-items: start; gap: 1rem; grid-template-columns: repeat(auto-fit, minmax(min(28rem, 100%), 1fr)) }
 .approval { --gap: .75rem }
+.approval > header { flex-wrap: nowrap; align-items: start }
+.approval > header .badge { flex: none }
+.approval > p { margin: 0 }
+.approval > footer { justify-content: start; padding: 0 }
+.approval form { max-width: none; gap: .75rem }
 .approval blockquote { margin: 0; padding: 0; border: 0; color: inherit; font-family: var(--font-heading); font-size: 1.1rem }
 .approval h3 { font-size: 1rem }
-.approval textarea { min-height: 0 }
+.approval textarea { width: 100%; max-width: none; min-height: 0 }
 
-/* Advice */
-.advice { display: grid; grid-template-columns: minmax(0, 1fr) auto; align-items: start; gap: .25rem .5rem; padding: .75rem 1rem; border-radius: var(--radius); background: var(--paper) }
-.advice p { margin: 0; font-family: var(--font-heading); font-size: 1.1rem }
-.advice button { grid-area: 1 / 2 / 3 }
-.margin-notes { gap: 2rem }
+@media (width < 30rem) {
+  .approval > header { flex-wrap: wrap }
+  .approval > header hgroup { flex-basis: 75% }
+  .approval > header .badge { margin-inline-start: 0 }
+}
+
+/* A tree's journal, with its advice and notes in the margin */
+.record { display: grid; grid-template-columns: minmax(0, 3fr) minmax(0, 2fr); align-items: start; gap: 2rem 3rem; margin-top: 2.5rem }
+.record > .stack { gap: 2rem }
+.record section { margin: 0; padding-top: .75rem; border-top: 2px solid var(--foreground) }
+.record h2 { margin-block: 0 }
+.record .journal { margin-top: .5rem }
+.record form { gap: .5rem; max-width: none; margin: 0 }
+
+@media (width < 60rem) {
+  .record { grid-template-columns: minmax(0, 1fr) }
+
+  /* A long journal would otherwise bury the advice. */
+  .record > .stack { order: -1 }
+}
+
+.advice { display: grid; margin: 0; grid-template-columns: minmax(0, 1fr) auto; align-items: start; gap: .25rem .5rem; padding: .75rem 1rem; border-radius: var(--radius); background: var(--paper) }
+.advice > * { margin: 0 }
+.advice p { font-family: var(--font-heading); font-size: 1.1rem }
+.advice button { grid-area: 1 / 2; margin: -.25rem -.5rem 0 0 }

@@ -32,15 +32,18 @@ test "a helper is warned before they record, and then sees the entry and its res
   })
 }
 
-test "a day that hasn't come is explained, and the note stays" {
+test "a day that can't be right is explained, and the note stays" {
   play(() => {
     garden = planted()
     tab = garden.kenji.open_tab("/trees/{garden.pine}")
     tab.click("Record Feeding")
     tab.type("Day", "2027-03-02")
     tab.type("Note", "Rapeseed cakes")
-    tab.click("Record it")
     expect tab.is_visible("That day hasn't come yet. Record work once it's done.")
+    expect tab.is_disabled("Record it")
+    tab.type("Day", "1027-03-01")
+    tab.click("Record it")
+    expect tab.is_visible("Check the year. That one is before 1900.")
     expect tab.value("Note") == "Rapeseed cakes" and garden.journal().is_empty()
   })
 }

@@ -100,9 +100,9 @@ fn check_day(day: Date, now: Moment) {
     fail calls.invalid("That day hasn't come yet. Record work once it's done.", field: "day")
   }
 
-  // A date field reads a year that's typed as 27 as the year 0027.
+  // A mistyped year would leave the tree looking rested.
   if day.year < 1900 {
-    fail calls.invalid("Check the year, which needs four digits.", field: "day")
+    fail calls.invalid("Check the year. That one is before 1900.", field: "day")
   }
 }
 

@@ -56,3 +56,19 @@ test "two trees can't share a name" {
       and e.message == "There's already a tree with that name."
   })
 }
+
+test "a tree's picture follows its foliage and the month" with test_tabs {
+  play(() => {
+    owner = signed_in("owner")
+    for foliage in Foliage.all {
+      _ = owner.send(Server.trees.add(TreeDetails { ..pine, name: foliage.name, foliage }))
+    }
+
+    tab = owner.open_tab("/")
+    for i, leaves in ["needles", "fresh", "bare", "green"] {
+      expect tab.count(css(".tree-card:nth-child({i + 1}) .leaves-{leaves}")) == 1
+    }
+
+    expect tab.count(css(".flowers")) == 1 and tab.count(css(".leaves-bare .flowers")) == 1
+  })
+}

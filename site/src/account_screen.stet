@@ -9,7 +9,9 @@ view AccountScreen() at "/account" in Shell {
 
   <title>"Your account"</title>
   <header>
-    <hgroup><h1>"Your account"</h1><p>"You're signed in as a garden {@me.role.name}."</p></hgroup>
+    <hgroup>
+      <h1>"Your account"</h1><p>"You're signed in as the garden's {@me.role.name}."</p>
+    </hgroup>
     <button on.click={Server.sign_out("/")}>"Sign out"</button>
   </header>
   <div class="columns">

@@ -22,7 +22,7 @@ const config = site.Config {}
 view ErrorPage(error: CallError) at else in Porch {
   // If a session has just ended, the layout is already offering a sign-in.
   if error.kind is :signed_out and not Server.session_ended {
-    <SignInForm/>
+    <main class="welcome"><SignInForm/></main>
   } else {
     <h1>{error.message}</h1>
     <a href="/">"Back to the garden"</a>

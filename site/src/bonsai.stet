@@ -52,6 +52,11 @@ pub view Bonsai(tree: TreeDetails, month: time.Month) {
   </svg>
 }
 
+// For a screen that has no tree of its own to show.
+pub view EmblemTree() {
+  <div class="alcove"><Bonsai tree={TreeDetails { name: "Pine", species: "Pine" }} month={1}/></div>
+}
+
 // One path for many circles, each raised by `lift` and made smaller by `trim`.
 fn dots(circles: [bonsai_shapes.Circle], lift: Int, trim: Int) -> Text {
   circles

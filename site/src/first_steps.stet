@@ -1,14 +1,10 @@
 // What an empty garden shows.
-import time
 import ../../src/samples
-import ../../src/trees { TreeDetails }
-import ./bonsai { Bonsai }
+import ./bonsai { EmblemTree }
 
-pub view FirstSteps(is_owner: Bool, month: time.Month) {
+pub view FirstSteps(is_owner: Bool) {
   <div class="portrait">
-    <div class="alcove">
-      <Bonsai tree={TreeDetails { name: "Pine", species: "Pine" }} month={month}/>
-    </div>
+    <EmblemTree/>
     <div class="stack">
       <h2>"No trees yet"</h2>
       if is_owner {

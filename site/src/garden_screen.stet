@@ -35,7 +35,7 @@ view GardenScreen() at "/" in Shell {
     }
   </header>
   if @garden.trees.is_empty() {
-    <FirstSteps is_owner={@me.is_owner} month={@garden.today.month}/>
+    <FirstSteps is_owner={@me.is_owner}/>
   }
   <div class="cards">
     for plan in @growing key plan.tree.id { <TreeCard plan={plan}/> }

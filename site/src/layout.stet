@@ -35,16 +35,16 @@ pub view Shell(children: view()) in Layout {
 
   <div class="shell">
     <header>
-      <a class="brand" href="/">
-        <span class="seal"><Icon name={icons.sprout}/></span>"Let the Tree Rest"
+      <a class="brand" href="/" aria-label="Let the Tree Rest">
+        <span class="seal"><Icon name={icons.sprout}/></span>
+        <span class="name">"Let the Tree Rest"</span>
       </a>
       <nav>
         <Tab to="/" section="trees" icon={icons.trees}>"Garden"</Tab>
         <Tab to="/schedule" section="schedule" icon={icons.calendar_days}>"Schedule"</Tab>
         <Tab to="/journal" section="journal" icon={icons.notebook_text}>"Journal"</Tab>
-        <Tab to="/approvals" section="approvals" icon={icons.stamp}>
+        <Tab to="/approvals" section="approvals" icon={icons.stamp} count={@to_act_on}>
           "Approvals"
-          if @to_act_on > 0 { <span class="count">{@to_act_on}</span> }
         </Tab>
         <Tab to="/jobs" section="jobs" icon={icons.scissors}>"Jobs"</Tab>
       </nav>
@@ -65,9 +65,11 @@ pub view Shell(children: view()) in Layout {
 }
 
 // `section` is how the addresses of the tab's screens begin. The first screen is about the trees.
-view Tab(to: Href, section: Str, icon: icons.Drawing, children: view()) {
+view Tab(to: Href, section: Str, icon: icons.Drawing, count: Int = 0, children: view()) {
   <a href={to} aria-current={if (router.segments().first() else "trees") == section { "page" }}>
-    <Icon name={icon}/>
+    <span class="tab-icon">
+      <Icon name={icon}/> if count > 0 { <span class="count">{count}</span> }
+    </span>
     children()
   </a>
 }

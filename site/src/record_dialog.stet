@@ -29,7 +29,8 @@ pub view RecordDialog(plan: TreePlan, job: JobPlan, on.close) {
   // The entries whose rests the owner has ticked. If another rest begins, her tick no longer fits.
   var approved = List<Int>()
   live outlook = Server.outlook.of_work(plan.tree.id, job.id, @chosen_day else plan.today)
-  live step = if @outlook is some(outlook) {
+  live is_ahead = (@chosen_day else plan.today) > plan.today
+  live step = if @outlook is some(outlook) and not @is_ahead {
     next_step(outlook, plan.today, @choice, @approved)
   } else {
     none
@@ -59,7 +60,9 @@ pub view RecordDialog(plan: TreePlan, job: JobPlan, on.close) {
       </header>
       if not job.details.guidance.is_blank() { <p class="muted written">{job.details.guidance}</p> }
       <Field label="Day" name="day" type="date" value={edit @chosen_day} required/>
-      if @outlook is some(outlook) {
+      if @is_ahead {
+        <p class="alert warning">"That day hasn't come yet. Record work once it's done."</p>
+      } else if @outlook is some(outlook) {
         <Consequences outlook={outlook} job={job} today={plan.today}/>
         match outlook.hurdle {
           :no_rest => {}

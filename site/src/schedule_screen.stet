@@ -48,14 +48,19 @@ view ScheduleScreen() at "/schedule" in Shell {
     data_table.column("earliest", "Earliest date"),
     data_table.column("season_end", "Season ends"),
     data_table.column("last_done", "Last done"),
-    data_table.column("delayed_jobs", "If done today, costs the season of", searchable: false),
+    data_table.column("delayed_jobs", "Today, would delay", searchable: false),
   ]
   live table =
     data_table.table(lines_of(@garden), line => line.id, @columns, default_sort: "earliest")
 
   <title>"Schedule"</title>
   <header>
-    <hgroup><h1>"Schedule"</h1><p>"The earliest date for every job on every tree."</p></hgroup>
+    <hgroup>
+      <h1>"Schedule"</h1>
+      <p>
+        "The earliest date for every job on every tree, and which others would miss their season if it were done today."
+      </p>
+    </hgroup>
   </header>
   <DataTable table={@table} label="Schedule">
     view cell(line, field) {

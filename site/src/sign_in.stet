@@ -1,4 +1,5 @@
 // Signing in, which loads the page afresh at the same address.
+import ./bonsai { EmblemTree }
 import ./layout { Field }
 import ../../src/account
 
@@ -6,6 +7,7 @@ pub view SignInForm() {
   live has_owner = Server.account.has_owner()
 
   <div class="card stack sign-in">
+    <EmblemTree/>
     <hgroup>
       <h1>"Let the Tree Rest"</h1>
       <p>"The right season, and time to recover."</p>

@@ -8,7 +8,7 @@ import ./job_marks { JobMark }
 import ./wording
 
 pub view Journal(tree_id: Str, history: TreeJournal, today: Date) {
-  <section class="wide">
+  <section>
     <h2>"Journal"</h2>
     if history.entries.is_empty() { <p class="empty">"No work has been recorded yet."</p> }
     <ul class="list journal">

@@ -27,9 +27,9 @@ view TreeScreen(id: Text) at "/trees/{id}" in Shell {
   <Portrait plan={@plan} may_edit={@me.is_owner}/>
   <ApprovalCards inbox={@approvals} tree_id={id}/>
   if not @plan.tree.is_archived { <JobRows plan={@plan}/> }
-  <div class="columns">
+  <div class="record">
     <Journal tree_id={id} history={@history} today={@plan.today}/>
-    <div class="stack margin-notes">
+    <div class="stack">
       <AdviceSection tree_id={id} given={@given_advice}/>
       if @me.is_owner { <PrivateNoteSection tree_id={id}/> }
     </div>
