@@ -7,6 +7,7 @@ The brief leaves these open. Each says what the app does today.
 - **When the owner changes how long a job's rest is, should rests that have begun change too?** They don't. An entry keeps the rest that its job had when it was recorded.
 - **Should work outside its months be refused?** It isn't. The form warns of it, and the app never suggests it.
 - **What if a helper has already done the work when they learn of a rest?** They can report it. It's saved as not yet approved, and only the owner can approve it or refuse to. Its own rest counts either way, since the tree has had the work.
+- **May a helper take back an entry, which ends its rest?** Only their own, for 15 minutes, and it stays in the journal for the owner to see.
 - **Does the teacher count as the owner for approvals?** No. The teacher gives advice, and asks like any helper.
 
 ## Who may do what
