@@ -70,6 +70,15 @@ fn plan_tree(db: State, user: User, id: Str, tree: Tree, today: Date) -> TreePla
     }
   }
 
+  // No warning is a false alarm.
+  claim every job in result.jobs {
+    every delay in job.delays {
+      any other in result.jobs {
+        other.id == delay.job_id and not stays_open(other.details.months, other.earliest, planning.rest_end(today, job.details.rest_days))
+      }
+    }
+  }
+
   (needed, ready) = (needed_jobs(db, user, tree), rests.ready_on(db, id, today))
   entries = journal.of(db, user, id).filter(entry => entry.crossed_out_by is none)
   TreePlan {
@@ -106,10 +115,9 @@ pub fn delays(needed: [ListedJob], job: ListedJob, day: Date, ready: Date) -> Li
       or stays_open(other.details.months, planning.earliest(other.details.months, ready), rested)
   }
 
-  // No warning is a false alarm.
   claim every delay in result {
     any other in needed {
-      other.id == delay.job_id and not stays_open(other.details.months, delay.from, rested)
+      other.id == delay.job_id and not stays_open(other.details.months, planning.earliest(other.details.months, ready), rested)
     }
   }
 

@@ -25,10 +25,10 @@ test "a helper can't work in a rest that another's entry has just begun, and is 
 
 test "of three people who record at once, exactly one succeeds" {
   play(() => {
+    garden = planted()
+    people = [garden.kenji, garden.yui, garden.owner]
+    call = Server.recording.record(garden.work(garden.repotting))
     simulate(only: [], () => {
-      garden = planted()
-      people = [garden.kenji, garden.yui, garden.owner]
-      call = Server.recording.record(garden.work(garden.repotting))
       replies = tasks.map_index(people.size, i => people[i].post_call(call))
       expect replies.map(reply => reply.status()).sorted() == [200, 403, 403]
       expect garden.journal().size == 1

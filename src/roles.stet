@@ -15,3 +15,6 @@ pub fn with_rank(rank: Int) -> Role {
 }
 
 pub fn is_owner(rank: Int) -> Bool { rank >= Role.owner.rank() }
+
+// The rules and the code both ask `is_owner`, so only this would notice a mistake in it.
+claim every role: Role { is_owner(role.rank()) == (role is :owner) }
