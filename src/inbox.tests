@@ -92,6 +92,7 @@ test "the owner answers a report, which shows only the rests that came before it
     garden.kenji.send(Server.recording.record(garden.work(garden.wiring)))
     garden.yui.send(Server.recording.report(garden.work(garden.pruning)))
     owner = garden.owner.open_tab("/approvals")
+    expect owner.texts(css("nav .count")) == ["1"]
     expect owner.texts(css(".clashes li"))
       == ["Kenji recorded Wiring for Mar 1, so the tree rests until Mar 15."]
     (button, standing) =

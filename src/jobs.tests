@@ -15,6 +15,8 @@ test "a helper sees each job's months and rest" with test_tabs {
     _ = signed_in("owner").send(Server.jobs.add(repotting))
     tab.reload()
     expect tab.texts(css(".job-card dd")) == ["Feb–Mar", "30 days"]
+    expect tab.count(css(".suits")) == 2
+    expect tab.count(css(".suits:nth-child(2) + .suits")) == 1
   })
 }
 

@@ -42,3 +42,17 @@ test "a helper can't end someone else's rest, or their own after 15 minutes" {
       and e.message == "That entry has already been crossed out."
   })
 }
+
+test "a tree's journal says how long each rest was, or when it will end" with test_tabs {
+  play(() => {
+    garden = planted()
+    garden.kenji.send(Server.recording.record(garden.work(garden.repotting)))
+    garden.yui.send(Server.recording.record(garden.work(garden.wiring, "2027-01-10")))
+    garden.yui.send(Server.recording.record(garden.work(garden.feeding, "2026-10-01")))
+    expect garden.yui.open_tab("/trees/{garden.pine}").texts(css(".journal small")) == [
+      "Mar 1, 2027 · Kenji · resting until Mar 31",
+      "Jan 10, 2027 · Yui · rested 14 days",
+      "Oct 1, 2026 · Yui",
+    ]
+  })
+}

@@ -120,3 +120,17 @@ test "a helper can't approve, but can report work that's already done" {
     expect garden.standings() == [:waiting, :ordinary] and tab.is_visible("Resting until Mar 30")
   })
 }
+
+test "the form explains an earlier day whose rest would cover later work" {
+  play(() => {
+    garden = planted()
+    garden.kenji.send(Server.recording.record(garden.work(garden.repotting)))
+    tab = garden.yui.open_tab("/trees/{garden.pine}")
+    tab.click("Record Wiring")
+    tab.type("Day", "2027-02-25")
+    expect tab.texts(css(".consequences :is(li, p)")) == [
+      "Kenji recorded Repotting for Mar 1, which would fall in the rest after this job.",
+      "Afterward the tree rests until Mar 31.",
+    ]
+  })
+}

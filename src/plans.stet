@@ -74,7 +74,12 @@ fn plan_tree(db: State, user: User, id: Str, tree: Tree, today: Date) -> TreePla
   claim every job in result.jobs {
     every delay in job.delays {
       any other in result.jobs {
-        other.id == delay.job_id and not stays_open(other.details.months, other.earliest, planning.rest_end(today, job.details.rest_days))
+        other.id == delay.job_id
+          and not stays_open(
+            other.details.months,
+            other.earliest,
+            planning.rest_end(today, job.details.rest_days),
+          )
       }
     }
   }
@@ -117,7 +122,12 @@ pub fn delays(needed: [ListedJob], job: ListedJob, day: Date, ready: Date) -> Li
 
   claim every delay in result {
     any other in needed {
-      other.id == delay.job_id and not stays_open(other.details.months, planning.earliest(other.details.months, ready), rested)
+      other.id == delay.job_id
+        and not stays_open(
+          other.details.months,
+          planning.earliest(other.details.months, ready),
+          rested,
+        )
     }
   }
 

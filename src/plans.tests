@@ -85,11 +85,13 @@ test "the garden shows each tree's rest and dates, soonest first" with test_tabs
     expect tab.texts(css(".rest-status :is(strong, small)"))
       == ["Resting until Mar 31", "30 days left", "Rested and ready"]
     expect tab.attribute(css("progress"), "max") == "31"
+    expect tab.attribute(css("progress"), "value") == "1"
     expect tab.texts(css(".next-jobs li > :first-child"))
       == ["Repotting", "Pruning", "Wiring", "Repotting", "Pruning", "Wiring"]
     expect tab.texts(css(".next-jobs .end"))
       == ["Mar 31", "Mar 31", "Nov 1", "Today", "Today", "Nov 1"]
     expect tab.count(css(".next-jobs .warning")) == 1
+    expect tab.count(css(".tree-card:nth-child(2) li:nth-child(2) .warning")) == 1
   })
 }
 
@@ -157,6 +159,22 @@ test "the timeline draws the season, the rest and the date in their places" with
 
     expect (tab.attribute(css("{repotting} .rest"), "style") else "").contains("width: 7.1%")
     expect (tab.attribute(css("{repotting} .earliest"), "style") else "").contains("left: 78.6%")
+  })
+}
+
+test "the timeline places a date within its month, and only a job that delays is marked"
+    with test_tabs {
+  play(() => {
+    garden = planted()
+    garden.kenji.send(Server.recording.record(garden.work(garden.wiring)))
+    tab = garden.yui.open_tab("/")
+    expect tab.count(css(".next-jobs .warning")) == 1
+
+    // The rest ends on March 15, which is 14 days into a month of 31.
+    tab.click("Old Pine")
+    expect (tab.attribute(css(".job-row:nth-child(2) .earliest"), "style") else "").contains(
+      "left: 3.2%"
+    )
   })
 }
 
