@@ -7,7 +7,7 @@ The brief leaves these open. Each says what the app does today.
 - **When the owner changes how long a job's rest is, should rests that have begun change too?** They don't. An entry keeps the rest that its job had when it was recorded.
 - **Should work outside its months be refused?** It isn't. The form warns of it, and the app never suggests it.
 - **What if a helper has already done the work when they learn of a rest?** They can report it. It's saved as not yet approved, and only the owner can approve it or refuse to. Its own rest counts either way, since the tree has had the work.
-- **May a helper take back an entry, which ends its rest?** Only their own, for 15 minutes, and it stays in the journal for the owner to see.
+- **May a helper take back an entry, which ends its rest?** Only their own, for 15 minutes, and it stays in the journal for the owner to see. Once she has answered a report, either way, only she can cross it out.
 - **Does the teacher count as the owner for approvals?** No. The teacher gives advice, and asks like any helper.
 
 ## Who may do what
@@ -18,7 +18,7 @@ One server holds one garden. Nobody joins without the owner's invitation, and a 
 | See the trees, dates, journal, requests and advice | yes | yes | yes |
 | Record work on a tree that isn't resting | yes | yes | yes |
 | Ask to work during a rest, or report work already done in one | yes | yes | no need |
-| Cross out an entry | their own, for 15 minutes | their own, for 15 minutes | any |
+| Cross out an entry | their own, for 15 minutes, unless the owner has answered it | the same | any |
 | Leave advice on a tree | no | yes | yes |
 | Approve work during a rest | no | no | yes |
 | Define jobs, add and change trees, invite people | no | no | yes |

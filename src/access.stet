@@ -57,6 +57,10 @@ pub fn crossing_out_refusal(user_id: Str, rank: Int, now: Moment, saved: Entry) 
   if saved.crossed_out_by is not none { return "That entry has already been crossed out." }
   if roles.is_owner(rank) { return none }
   if saved.author_id != user_id { return "Only the owner can cross out someone else's entry." }
+  if saved.approval is :given(_) | :refused(_) {
+    return "The owner has answered that entry, so only she can cross it out."
+  }
+
   if now > saved.recorded_at + state.time_to_undo {
     return "It's too late to undo that entry. Ask the owner to cross it out."
   }

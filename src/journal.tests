@@ -2,6 +2,7 @@ import test_tabs { css }
 import server/scenarios { wait }
 import ./helpers { planted }
 import ./main { play }
+import ./plans
 import ./recording
 
 with scenarios
@@ -40,6 +41,37 @@ test "a helper can't end someone else's rest, or their own after 15 minutes" {
     garden.owner.send(crossing_out)
     expect garden.owner.send(crossing_out) fails e
       and e.message == "That entry has already been crossed out."
+  })
+}
+
+test "once the owner has answered a report, only she can end its rest" {
+  play(() => {
+    garden = planted()
+    garden.kenji.send(Server.recording.record(garden.work(garden.wiring)))
+    garden.yui.send(Server.recording.report(garden.work(garden.pruning)))
+    (reading, crossing_out) =
+      (Server.journal.of_tree(garden.pine), Server.recording.cross_out(garden.pine, 2))
+    expect garden.yui.send(reading).may_cross_out == [2]
+
+    garden.owner.send(Server.recording.answer_report(garden.pine, 2, each(false, true)))
+    expect garden.yui.send(crossing_out) fails e
+      and e.message == "The owner has answered that entry, so only she can cross it out."
+    expect garden.yui.send(reading).may_cross_out.is_empty()
+    expect garden.yui.send(Server.plans.of_tree(garden.pine)).rest?.job == "Pruning"
+
+    garden.owner.send(crossing_out)
+    expect garden.yui.send(Server.plans.of_tree(garden.pine)).rest?.job == "Wiring"
+  })
+}
+
+test "a report that its author has crossed out can't be answered" {
+  play(() => {
+    garden = planted()
+    garden.kenji.send(Server.recording.record(garden.work(garden.wiring)))
+    garden.yui.send(Server.recording.report(garden.work(garden.pruning)))
+    garden.yui.send(Server.recording.cross_out(garden.pine, 2))
+    expect garden.owner.send(Server.recording.answer_report(garden.pine, 2, false)) fails e
+      and e.message == "That isn't waiting for an answer any more."
   })
 }
 

@@ -56,12 +56,16 @@ pub fn old_entries_stand(before: State, after: State, tx: Tx) -> Bool {
 fn is_answer(was: Entry, entry: Entry, tx: Tx) -> Bool {
   roles.is_owner(tx.role)
     and was.approval is :waiting
+    and was.crossed_out_by is none
     and (entry.approval == :given(tx.user_id) or entry.approval == :refused(tx.user_id))
     and entry == Entry { ..was, approval: entry.approval }
 }
 
 fn is_crossing_out(was: Entry, entry: Entry, tx: Tx) -> Bool {
-  is_own_slip = was.author_id == tx.user_id and tx.now <= was.recorded_at + state.time_to_undo
+  is_answered = was.approval is :given(_) | :refused(_)
+  is_own_slip = was.author_id == tx.user_id
+    and tx.now <= was.recorded_at + state.time_to_undo
+    and not is_answered
   (roles.is_owner(tx.role) or is_own_slip)
     and was.crossed_out_by is none
     and entry == Entry { ..was, crossed_out_by: tx.user_id }

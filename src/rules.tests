@@ -30,14 +30,19 @@ fn repotted(day: Str, author_id: Str) -> Entry {
 }
 
 // Yui repotted the pine on January 10, so it rested until February 9. She has just repotted the
-// maple, and so has Ken, whose report is waiting.
+// maple, and Ken has made four reports of it: one waiting, one refused, one approved and one that
+// he has crossed out.
 fn garden() -> State {
   var db = State {}
   db.jobs.insert("repot", repotting)
   db.trees.insert("pine", pine)
   db.entries.insert(("pine", 1), Entry { ..repotted("2027-01-10", "yui"), recorded_at: now - 16m })
   db.entries.insert(("maple", 1), repotted("2027-03-01", "yui"))
-  db.entries.insert(("maple", 2), Entry { ..repotted("2027-03-01", "ken"), approval: :waiting })
+  report = Entry { ..repotted("2027-03-01", "ken"), approval: :waiting }
+  db.entries.insert(("maple", 2), report)
+  db.entries.insert(("maple", 3), Entry { ..report, approval: :refused("owner") })
+  db.entries.insert(("maple", 4), Entry { ..report, approval: :given("owner") })
+  db.entries.insert(("maple", 5), Entry { ..report, crossed_out_by: "ken" })
   db.advice.insert(("pine", "a"), advice_by("teacher"))
   db.requests.insert("asked", asked)
   db.requests.insert("leave", Request {
@@ -133,6 +138,11 @@ test "only the owner answers a report, and in her own name" {
   expect not may_answer("owner", 2, :given("ken")) and not may_answer("owner", 1, :given("owner"))
 }
 
+test "a report is answered once, and not after it's crossed out" {
+  expect not may_answer("owner", each(3, 5), :given("owner"))
+  expect not may_answer("owner", each(4, 5), :refused("owner"))
+}
+
 fn may_cross_out(user_id: Str, key: (Text, Int), in_name_of: Str) -> Bool {
   is_allowed(user_id, db => {
     _ = db.entries.update(key, entry => { entry.crossed_out_by = in_name_of })
@@ -144,6 +154,13 @@ test "a helper can only cross out an entry that they've just made" {
   expect not may_cross_out("ken", ("maple", 1), "ken")
   expect not may_cross_out("yui", ("pine", 1), "yui")
   expect not may_cross_out("yui", ("maple", 1), "owner")
+}
+
+test "only the owner can cross out a report that she has answered" {
+  answered = each(3, 4)
+  expect may_cross_out("ken", ("maple", 2), "ken")
+  expect not may_cross_out("ken", ("maple", answered), "ken")
+  expect may_cross_out("owner", ("maple", answered), "owner")
 }
 
 fn may_use(user_id: Str, id: Str, day: Str, is_spent: Bool = true) -> Bool {
