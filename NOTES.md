@@ -8,6 +8,7 @@ The brief leaves these open. Each says what the app does today.
 - **Should work outside its months be refused?** It isn't. The form warns of it, and the app never suggests it.
 - **What if a helper has already done the work when they learn of a rest?** They can report it. It's saved as not yet approved, and only the owner can approve it or refuse to. Its own rest counts either way, since the tree has had the work.
 - **May a helper take back an entry, which ends its rest?** Only their own, for 15 minutes, and it stays in the journal for the owner to see. Once she has answered a report, either way, only she can cross it out.
+- **May work that had leave be recorded after the leave has lapsed?** Not as approved. Leave can be used only while it's listed as Approved, when the owner can still see it and take it back. Until then the work may be dated any day since she gave it. Afterward the helper reports the work, and she answers that.
 - **Does the teacher count as the owner for approvals?** No. The teacher gives advice, and asks like any helper.
 
 ## Who may do what
@@ -28,7 +29,7 @@ One server holds one garden. Nobody joins without the owner's invitation, and a 
 1. A suggested date is in one of its job's months, isn't in the past, and comes after every earlier job's rest has ended. No earlier day would do.
 2. If doing a job today would make another miss its season, the app says so first.
 3. Only the owner can approve work during a rest, even a rest that another helper's entry began a moment ago.
-4. An approval covers only the rests that the owner was shown. One that she gives in advance is for one person, one job, one tree and one time.
+4. An approval covers only the rests that the owner was shown. One that she gives in advance is for one person, one job, one tree and one time, and can be used only while it's listed as Approved.
 5. Nobody gets round a rest by choosing the date. Work can't be dated in the future, and an entry for an earlier day needs approval if that day was in a rest, or if its own rest covers work that's already recorded.
 6. An entry is in the name of whoever made it, and begins the full rest that its job calls for.
 7. The journal is never rewritten. A mistake is crossed out, and stays readable.
@@ -43,7 +44,7 @@ One server holds one garden. Nobody joins without the owner's invitation, and a 
 - A tree is archived, and never deleted. It then gets no dates and no new entries. No two trees share a name.
 - A tree needs every job, except those that the owner has marked it as never needing. Those get no dates or warnings, and can't be recorded on it.
 - An entry that's crossed out begins no rest, and can't be brought back. Record the work again instead.
-- Leave that's given in advance is good from that day until the rests that it covers have ended. The owner can take it back until the work is recorded. A request that she hasn't answered lapses when its rest ends.
+- Leave that's given in advance is good from that day until the rests that it covers have ended or been crossed out. While a rest that it doesn't cover is running, it's listed as "No longer approved" and can't be used for any day. It's good again if that rest ends first. The owner can take it back until the work is recorded. A request that she hasn't answered lapses when its rest ends.
 - Advice can be removed by whoever left it, or by the owner.
 - The owner is mailed each request and report, and a helper is mailed her answer to their request.
 - People can change their own name, but not to one that someone else has.

@@ -7,11 +7,9 @@ import ./account
 import ./journal { ListedEntry }
 import ./outlook { Outlook }
 import ./planning
+import ./requests { Stage }
 import ./rests
 import ./state { Request, State, Symbol }
-
-// Leave is `overtaken` once a rest has begun that it doesn't cover.
-pub type Stage = waiting | approved | overtaken | declined | withdrawn | done | lapsed
 
 pub data ListedRequest {
   key id: Text,
@@ -87,25 +85,9 @@ fn listed(db: State, user: User, id: Str, request: Request, today: Date) -> List
     asked_on: request.asked_on,
     reason: request.reason,
     reply: request.reply,
-    stage: stage_of(db, request, today),
+    stage: requests.stage_of(db, request, today),
     is_mine: request.asker_id == user.id,
     may_withdraw: access.withdrawal_refusal(user.id, user.role, request) is none,
-  }
-}
-
-fn stage_of(db: State, request: Request, today: Date) -> Stage {
-  running = if today < request.lapses_on { rests.running(db, request.tree_id, today) } else { [] }
-  match request.status {
-    :declined => :declined
-    :withdrawn => :withdrawn
-    :used => :done
-    _ if running.is_empty() => :lapsed
-    :waiting => :waiting
-    :approved(_, covers) => if running.all(number => covers.has(number)) {
-      :approved
-    } else {
-      :overtaken
-    }
   }
 }
 

@@ -35,7 +35,8 @@ export query of_work(
   (ready, rest_end) =
     (rests.ready_on(db, tree_id, today), planning.rest_end(work_day, job.details.rest_days))
   clashes = rests.clashes(db, tree_id, work_day, rest_end)
-  has_leave = requests.find_leave(db, user.id, tree_id, job_id, work_day, clashes) is not none
+  has_leave =
+    requests.find_leave(db, user.id, tree_id, job_id, work_day, clashes, today) is not none
   Outlook {
     day: work_day,
     ready_on: max(ready, rest_end),

@@ -20,7 +20,8 @@ export mutation record(edit db: State, edit tx: Tx, work: Work) {
   var entry = new_entry(db, tx, work)
   clashes = rests.clashes(db, work.tree_id, entry.day, entry.ready_on)
   if clashes.last() is some(latest) {
-    id = requests.find_leave(db, tx.user_id, work.tree_id, work.job_id, work.day, clashes)
+    today = planning.today(tx.now)
+    id = requests.find_leave(db, tx.user_id, work.tree_id, work.job_id, work.day, clashes, today)
       else fail needs_approval(db, tx, work, latest)
     db.requests.put(id, Request { ..access.request(db, id), status: :used })
     entry.approval = :given_in_advance(id)

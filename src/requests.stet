@@ -107,7 +107,27 @@ fn end_of_rest(db: State, tree_id: Str, today: Date) -> Date {
   ready
 }
 
-// The id of an approved request that lets this person do this work in spite of these clashes.
+// Where a request stands today. Leave is `overtaken` while a rest that it doesn't cover is running.
+pub type Stage = waiting | approved | overtaken | declined | withdrawn | done | lapsed
+
+pub fn stage_of(db: State, request: Request, today: Date) -> Stage {
+  running = if today < request.lapses_on { rests.running(db, request.tree_id, today) } else { [] }
+  match request.status {
+    :declined => :declined
+    :withdrawn => :withdrawn
+    :used => :done
+    _ if running.is_empty() => :lapsed
+    :waiting => :waiting
+    :approved(_, covers) => if running.all(number => covers.has(number)) {
+      :approved
+    } else {
+      :overtaken
+    }
+  }
+}
+
+// The id of an approved request that lets this person do this work in spite of these clashes. It
+// has to be good today, whatever day the work is dated, since that's what the owner sees of it.
 pub fn find_leave(
   db: State,
   user_id: Str,
@@ -115,6 +135,7 @@ pub fn find_leave(
   job_id: Str,
   day: Date,
   clashes: [Int],
+  today: Date,
 ) -> Text? {
   db.requests.all().keys().first_where(id => {
     db.requests.get(id) is some(request)
@@ -122,5 +143,6 @@ pub fn find_leave(
       and (request.asker_id == user_id and request.tree_id == tree_id and request.job_id == job_id)
       and day >= from
       and clashes.all(number => covers.has(number))
+      and stage_of(db, request, today) is :approved
   })
 }

@@ -1,6 +1,9 @@
 import server/scenarios { wait }
+import ./account { signed_in }
 import ./helpers { Garden, planted }
+import ./inbox
 import ./main { play }
+import ./outlook
 import ./people { invited }
 import ./recording { Work }
 
@@ -127,5 +130,82 @@ test "a request lapses with its rest, and the next rest doesn't revive it" {
     expect garden.owner.send(Server.requests.approve(id, Seen.of([2]), "")) fails e
       and e.message == "The rest that this was about has ended."
     _ = garden.yui.send(asking)
+  })
+}
+
+// ## Recording late
+
+// Kenji repots the pine on March 1, so it rests until March 31, and Yui gets leave to do this job.
+fn give_leave_in_march(garden: Garden, job_id: Str) {
+  garden.kenji.send(Server.recording.record(garden.work(garden.repotting)))
+  approve_first_rest(garden, garden.yui.send(Server.requests.ask(garden.pine, job_id, "")))
+}
+
+// The garden after some days. Everyone signs in again, since a session doesn't last a month.
+fn days_later(garden: Garden, days: Int) -> Garden {
+  wait(24h * days)
+  Garden { ..garden, owner: signed_in("owner"), kenji: signed_in("Kenji"), yui: signed_in("Yui") }
+}
+
+// The stage of each request, with the open ones first.
+fn stages(garden: Garden) -> List<Stage> {
+  listed = garden.owner.send(Server.inbox.contents())
+  listed.open.map(it => it.request.stage) + listed.closed.map(it => it.stage)
+}
+
+// Checks that Yui's leave doesn't let her record this work, and that she can report it instead.
+fn expect_only_a_report(garden: Garden, work: Work) {
+  expect garden.yui.send(Server.recording.record(work)) fails e and e.kind is :forbidden
+  expect garden.yui.send(Server.outlook.of_work(work.tree_id, work.job_id, work.day)).hurdle
+    is :owners_approval
+  garden.yui.send(Server.recording.report(work))
+  expect garden.standings().has(:waiting) and not stages(garden).has(:done)
+}
+
+test "work can be recorded late for as long as its leave is listed as approved" {
+  play(() => {
+    var garden = planted()
+    give_leave_in_march(garden, garden.pruning)
+    garden = days_later(garden, 29)
+    expect stages(garden) == [:approved]
+    day = each("2027-03-01", "2027-03-30")
+    garden.yui.send(Server.recording.record(garden.work(garden.pruning, day)))
+    expect garden.standings() == [:approved, :ordinary] and stages(garden) == [:done]
+  })
+}
+
+test "leave that has lapsed can't be used, even for a day on which it was good" {
+  play(() => {
+    var garden = planted()
+    give_leave_in_march(garden, garden.pruning)
+    garden = days_later(garden, 30)
+    expect stages(garden) == [:lapsed]
+    expect_only_a_report(garden, garden.work(garden.pruning, "2027-03-30"))
+  })
+}
+
+test "leave lapses early if the longest of its rests is crossed out" {
+  play(() => {
+    var garden = planted()
+    garden.kenji.send(Server.recording.record(garden.work(garden.wiring)))
+    garden.owner.send(Server.recording.record_in_rest(garden.work(garden.pruning), Seen.of([1])))
+    id = garden.yui.send(Server.requests.ask(garden.pine, garden.feeding, ""))
+    garden.owner.send(Server.requests.approve(id, Seen.of([1, 2]), ""))
+    garden.owner.send(Server.recording.cross_out(garden.pine, 2))
+    garden = days_later(garden, 14)
+    expect stages(garden) == [:lapsed]
+    expect_only_a_report(garden, garden.work(garden.feeding, "2027-03-14"))
+  })
+}
+
+test "leave that's no longer approved can't be used for a day before the new rest" {
+  play(() => {
+    var garden = planted()
+    give_leave_in_march(garden, garden.feeding)
+    garden = days_later(garden, 1)
+    wiring = garden.work(garden.wiring, "2027-03-02")
+    garden.owner.send(Server.recording.record_in_rest(wiring, Seen.of([1])))
+    expect stages(garden) == [:overtaken]
+    expect_only_a_report(garden, garden.work(garden.feeding, "2027-03-01"))
   })
 }

@@ -1,5 +1,5 @@
 // The tests behind `State.rules`. Each compares the State before a change with the State after it.
-import time
+import time { Date }
 import server/saved_state { Tx }
 import ./planning
 import ./rests
@@ -74,16 +74,23 @@ fn is_crossing_out(was: Entry, entry: Entry, tx: Tx) -> Bool {
 // ## Rests
 
 // What a helper may add to the journal.
-pub fn rests_are_respected(before: State, after: State) -> Bool {
+pub fn rests_are_respected(before: State, after: State, tx: Tx) -> Bool {
   after.entries.all_changes(before.entries, (key, old_entry, new_entry) => {
     old_entry is not none
-      or (new_entry is some(entry) and respects_rests(before, after, key.0, key.1, entry))
+      or (new_entry is some(entry) and respects_rests(before, after, tx, key.0, key.1, entry))
   })
 }
 
 // An entry is judged against those that were saved before it. It has to be the very next one, so
 // that two in the same change can't overlook each other.
-fn respects_rests(before: State, after: State, tree_id: Str, number: Int, entry: Entry) -> Bool {
+fn respects_rests(
+  before: State,
+  after: State,
+  tx: Tx,
+  tree_id: Str,
+  number: Int,
+  entry: Entry,
+) -> Bool {
   if number != before.entry_count(tree_id) + 1 { return false }
   clashes = rests.clashes(before, tree_id, entry.day, entry.ready_on)
   match entry.approval {
@@ -92,6 +99,7 @@ fn respects_rests(before: State, after: State, tree_id: Str, number: Int, entry:
     :given(_) | :refused(_) => false
     :given_in_advance(id) => before.requests.get(id) is some(leave)
       and is_leave_for(leave, tree_id, entry, clashes)
+      and is_still_good(before, leave, planning.today(tx.now))
       and after.requests.get(id)?.status == :used
   }
 }
@@ -104,6 +112,15 @@ fn is_leave_for(leave: Request, tree_id: Str, entry: Entry, clashes: [Int]) -> B
     and leave.job_id == entry.job_id
     and from <= entry.day
     and not clashes.any(number => not covers.has(number))
+}
+
+// Leave is good while the tree is resting, and only in the rests that it covers.
+fn is_still_good(db: State, leave: Request, today: Date) -> Bool {
+  :approved(_, covers) = leave.status else return false
+  running = rests.running(db, leave.tree_id, today)
+  today < leave.lapses_on
+    and not running.is_empty()
+    and not running.any(number => not covers.has(number))
 }
 
 // A helper can make a request of their own, and later close it. They can never approve one.

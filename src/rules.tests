@@ -8,8 +8,9 @@ import ./state { Job, JobDetails, Tree, TreeDetails }
 const repotting = Job { details: JobDetails { name: "Repotting", months: [3], rest_days: 30 } }
 const pine = Tree { details: TreeDetails { name: "Old Pine", species: "Black pine" } }
 
-// It's noon on March 1 in Saitama.
-const now = time.parse("2027-03-01T03:00:00Z") else never
+fn noon(day: Str) -> Moment { time.parse("{day}T12:00:00+09:00") else panic("not a date") }
+
+const now = noon("2027-03-01")
 
 const asked = Request {
   tree_id: "pine",
@@ -56,9 +57,12 @@ fn garden() -> State {
 // Whether the rules let this user make an edit. Those called "owner" and "teacher" have those
 // roles, and anyone else is a helper.
 fn is_allowed(user_id: Str, make_edit: fn(edit State)) -> Bool {
+  is_allowed_in(garden(), now, user_id, make_edit)
+}
+
+fn is_allowed_in(before: State, at: Moment, user_id: Str, make_edit: fn(edit State)) -> Bool {
   role = Role.from_name(user_id) else :helper
-  before = garden()
-  var after = copy before, tx = saved_state.fake_tx(user_id, now, role.rank())
+  var after = copy before, tx = saved_state.fake_tx(user_id, at, role.rank())
   make_edit(edit after)
   saved_state.run_rules(before, after, edit tx)
   tx.broken_rule is none
@@ -163,9 +167,25 @@ test "only the owner can cross out a report that she has answered" {
   expect may_cross_out("owner", ("maple", answered), "owner")
 }
 
-fn may_use(user_id: Str, id: Str, day: Str, is_spent: Bool = true) -> Bool {
-  is_allowed(user_id, db => {
-    db.entries.put(("pine", 2), Entry { ..repotted(day, user_id), approval: :given_in_advance(id) })
+// Ken's leave is for the pine's first rest, whose last day is February 8.
+fn may_use(
+  user_id: Str,
+  id: Str,
+  day: Str,
+  is_spent: Bool = true,
+  today: Str = "2027-02-08",
+  before: State = garden(),
+) -> Bool {
+  at = noon(today)
+  entry = Entry {
+    ..repotted(day, user_id),
+    ready_on: planning.rest_end(on(day), before.jobs.get("repot")?.details.rest_days else never),
+    recorded_at: at,
+    approval: :given_in_advance(id),
+  }
+
+  is_allowed_in(before, at, user_id, db => {
+    db.entries.put(("pine", before.entry_count("pine") + 1), entry)
     if is_spent {
       _ = db.requests.update(id, request => { request.status = :used })
     }
@@ -177,6 +197,37 @@ test "leave has to be the helper's own, be approved, and be used up" {
   expect not may_use("ken", "leave", "2027-01-15", is_spent: false)
   expect not may_use("ken", "leave", "2027-01-14") and not may_use("yui", "leave", "2027-01-15")
   expect not may_use("ken", each("asked", "unknown"), "2027-01-15")
+}
+
+test "leave is for one job on one tree, and the rests that it names" {
+  var db = garden()
+  leave = db.requests.get("leave") else never
+  db.requests.put(
+    "leave",
+    each(
+      Request { ..leave, job_id: "prune" },
+      Request { ..leave, tree_id: "maple" },
+      Request { ..leave, status: :approved(from: on("2027-01-15"), covers: [2]) },
+      Request { ..leave, status: :used },
+    ),
+  )
+
+  expect not may_use("ken", "leave", "2027-01-15", before: db)
+}
+
+test "leave can't be used once its rests have ended, or while another is running" {
+  expect not may_use("ken", "leave", "2027-01-15", today: "2027-02-09")
+
+  // This leave was also for a longer rest, which has been crossed out.
+  var db = garden()
+  _ = db.requests.update("leave", leave => { leave.lapses_on = on("2027-06-01") })
+  expect not may_use("ken", "leave", "2027-01-15", today: "2027-02-09", before: db)
+
+  // With a job that has no rest, work on January 15 doesn't run into the one from February 1.
+  db.jobs.put("repot", Job { details: JobDetails { ..repotting.details, rest_days: 0 } })
+  expect may_use("ken", "leave", "2027-01-15", before: db)
+  db.entries.insert(("pine", 2), repotted("2027-02-01", "yui"))
+  expect not may_use("ken", "leave", "2027-01-15", before: db)
 }
 
 test "only the owner answers a request" {

@@ -1,10 +1,10 @@
 // A card for each request or report that's still open, with the buttons for whoever may act on it.
 import calls
 import time { Date }
-import ../../src/inbox { Inbox, ListedRequest, OpenRequest, Report, Stage }
+import ../../src/inbox { Inbox, ListedRequest, OpenRequest, Report }
 import ../../src/jobs { Symbol }
 import ../../src/recording
-import ../../src/requests { Note }
+import ../../src/requests { Note, Stage }
 import ./consequences { Clashes, Delays }
 import ./job_marks { JobMark }
 import ./wording
