@@ -30,6 +30,16 @@ export mutation record(edit db: State, edit tx: Tx, work: Work) {
   append(edit db, work.tree_id, entry)
 }
 
+// Records work that's known to run into no rest, as the sample trees' is.
+pub fn record_ordinary(edit db: State, tx: Tx, work: Work) {
+  entry = new_entry(db, tx, work)
+  if rests.clashes(db, work.tree_id, entry.day, entry.ready_on).last() is some(latest) {
+    fail needs_approval(db, tx, work, latest)
+  }
+
+  append(edit db, work.tree_id, entry)
+}
+
 // The owner approves her own work. `seen` has the numbers of the entries whose rests she was shown.
 export mutation record_in_rest(edit db: State, edit tx: Tx, work: Work, seen: Seen<List<Int>>) {
   access.check_owner(tx, "approve work during a rest")

@@ -73,7 +73,7 @@ fn is_crossing_out(was: Entry, entry: Entry, tx: Tx) -> Bool {
 
 // ## Rests
 
-// What a helper may add to the journal.
+// What anyone may add to the journal, the owner included.
 pub fn rests_are_respected(before: State, after: State, tx: Tx) -> Bool {
   after.entries.all_changes(before.entries, (key, old_entry, new_entry) => {
     old_entry is not none
@@ -81,8 +81,7 @@ pub fn rests_are_respected(before: State, after: State, tx: Tx) -> Bool {
   })
 }
 
-// An entry is judged against those that were saved before it. It has to be the very next one, so
-// that two in the same change can't overlook each other.
+// An entry is ordinary just when it runs into none that was saved before it.
 fn respects_rests(
   before: State,
   after: State,
@@ -91,17 +90,32 @@ fn respects_rests(
   number: Int,
   entry: Entry,
 ) -> Bool {
-  if number != before.entry_count(tree_id) + 1 { return false }
+  is_owner = roles.is_owner(tx.role)
+  if not is_owner and number != before.entry_count(tree_id) + 1 { return false }
+  if clashes_within_change(before, after, tree_id, number, entry) { return false }
   clashes = rests.clashes(before, tree_id, entry.day, entry.ready_on)
+  if clashes.is_empty() { return entry.approval is :not_needed }
   match entry.approval {
-    :not_needed => clashes.is_empty()
+    :not_needed | :refused(_) => false
     :waiting => true
-    :given(_) | :refused(_) => false
+    :given(owner_id) => is_owner and owner_id == tx.user_id
     :given_in_advance(id) => before.requests.get(id) is some(leave)
       and is_leave_for(leave, tree_id, entry, clashes)
       and is_still_good(before, leave, planning.today(tx.now))
       and after.requests.get(id)?.status == :used
   }
+}
+
+// One change may add several entries, as the sample trees do, but none in another's rest.
+fn clashes_within_change(
+  before: State,
+  after: State,
+  tree_id: Str,
+  number: Int,
+  entry: Entry,
+) -> Bool {
+  rests.clashes(after, tree_id, entry.day, entry.ready_on)
+    .any(other => { other < number and not before.entries.has((tree_id, other)) })
 }
 
 // requests.stet has a test like this of its own, so that one slip can't change both.

@@ -109,18 +109,37 @@ test "the journal is never rewritten" {
 }
 
 test "only the owner can approve work during a rest" {
-  (who, day) = (each("ken", "teacher"), each("2027-01-10", "2027-02-08", "2026-12-12"))
+  (who, day) = (each("ken", "teacher", "owner"), each("2027-01-10", "2027-02-08", "2026-12-12"))
   expect not may_add(who, repotted(day, who))
-  expect may_add("owner", repotted(day, "owner"))
+  expect may_add(who, Entry { ..repotted(day, who), approval: :given(who) }) == (who == "owner")
   expect may_add(who, repotted(each("2027-02-09", "2026-12-11"), who))
 }
 
+test "the owner's own approval is in her name, and is only for work in a rest" {
+  expect not may_add("owner", Entry { ..repotted("2027-01-20", "owner"), approval: :given("ken") })
+  expect not may_add("owner", Entry {
+    ..repotted("2027-02-09", "owner"),
+    approval: each(state.Approval.given("owner"), state.Approval.waiting),
+  })
+}
+
 test "two entries in one change can't overlook each other" {
-  expect not is_allowed("ken", db => {
+  who = each("ken", "owner")
+  expect not is_allowed(who, db => {
     for number in 2..=3 {
-      db.entries.put(("pine", number), repotted("2027-03-01", "ken"))
+      db.entries.put(("pine", number), repotted("2027-03-01", who))
     }
   })
+
+  expect is_allowed("owner", db => {
+    db.entries.put(("pine", 2), repotted("2026-10-01", "owner"))
+    db.entries.put(("pine", 3), repotted("2027-03-01", "owner"))
+  })
+}
+
+test "a low number doesn't put an entry ahead of a rest that's already saved" {
+  who = each("ken", "owner")
+  expect not is_allowed(who, db => db.entries.put(("pine", 0), repotted("2027-01-20", who)))
 }
 
 test "a helper can report work in a rest, but can't mark it as answered" {

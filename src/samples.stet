@@ -5,6 +5,7 @@ import server/backend { Tx }
 import ./access
 import ./planning
 import ./recording { Work }
+import ./rests
 import ./rules
 import ./state { Job, JobDetails, State, Tree, TreeDetails }
 
@@ -138,16 +139,29 @@ export mutation add_sample_trees(edit db: State, edit tx: Tx) {
 
   spec earlier = db.entries
   for work in past_work {
-    // The journal's rules are proved from this: old entries stay, and each new one is true.
+    // The journal's rules are proved from these: old entries stay, and each new one is true and
+    // runs into no earlier one.
     invariant every key: (Text, Int) {
       if earlier.row(key) is not none {
         db.entries.row(key) == earlier.row(key)
       } else if db.entries.row(key) is some(entry) {
-        rules.is_true(db, tx, key.0, entry)
+        rules.is_true(db, tx, key.0, entry) and entry.approval is :not_needed
       }
     }
 
-    recording.record(edit db, edit tx, work)
+    invariant every key: (Text, Int) {
+      if earlier.row(key) is none and db.entries.row(key) is some(entry) {
+        key.1 <= db.entries.count_in(:under(key.0))
+          and every number: Int {
+            if db.entries.row((key.0, number)) is some(other)
+                and (number < key.1 or earlier.row((key.0, number)) is not none) {
+              not rests.clash(other, entry.day, entry.ready_on)
+            }
+          }
+      }
+    }
+
+    recording.record_ordinary(edit db, tx, work)
   }
 }
 

@@ -173,7 +173,7 @@ pub State is saved_state.Stored {
     kept_journal = tx.keeps_rule("the journal is never rewritten", still_stand)
     proved require kept_journal
 
-    are_respected = is_owner or rules.rests_are_respected(before, after, tx)
+    are_respected = rules.rests_are_respected(before, after, tx)
     kept_rests = tx.keeps_rule("only the owner can approve work during a rest", are_respected)
     proved require kept_rests
 
