@@ -42,6 +42,14 @@ pub fn record_ordinary(edit db: State, tx: Tx, work: Work) {
 
 // The owner approves her own work. `seen` has the numbers of the entries whose rests she was shown.
 export mutation record_in_rest(edit db: State, edit tx: Tx, work: Work, seen: Seen<List<Int>>) {
+  claim if succeeds {
+    db.entries.row((work.tree_id, old db.entry_count(work.tree_id) + 1)) is some(saved)
+      and every number: Int {
+        seen.value.has(number)
+          == rests.runs_into(old db, work.tree_id, number, saved.day, saved.ready_on)
+      }
+  }
+
   access.check_owner(tx, "approve work during a rest")
   var entry = new_entry(db, tx, work)
   clashes = rests.clashes(db, work.tree_id, entry.day, entry.ready_on)

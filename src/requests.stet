@@ -53,6 +53,10 @@ fn is_repeat(request: Request, other: Request) -> Bool {
 
 // `seen` has the numbers of the entries whose rests she was shown. Her leave covers only those.
 export mutation approve(edit db: State, edit tx: Tx, id: Text, seen: Seen<List<Int>>, reply: Note) {
+  claim if succeeds {
+    db.requests.row(id)?.status == :approved(from: planning.today(tx.now), covers: seen.value)
+  }
+
   request = access.request_to_answer(db, tx, id)
   today = planning.today(tx.now)
   (lapses_on, covers) =

@@ -12,6 +12,14 @@ pub spec fn have_ended(db: State, tree_id: Str, day: Date) -> Bool {
   }
 }
 
+// What the claims mean by work's running into an entry: the work falls in that entry's rest, or is
+// dated earlier and has a rest of its own that covers it.
+pub spec fn runs_into(db: State, tree_id: Str, number: Int, day: Date, rest_end: Date) -> Bool {
+  db.entries.row((tree_id, number)) is some(other)
+    and other.crossed_out_by is none
+    and (other.day <= day and day < other.ready_on or day < other.day and other.day < rest_end)
+}
+
 // The first day from today on which the tree isn't resting.
 pub fn ready_on(db: State, tree_id: Str, today: Date) -> Date {
   claim every day: Date {
@@ -35,12 +43,7 @@ pub fn clash(other: Entry, day: Date, rest_end: Date) -> Bool {
 
 // The numbers of the tree's entries that the new work clashes with.
 pub fn clashes(db: State, tree_id: Str, day: Date, rest_end: Date) -> List<Int> {
-  claim every number: Int {
-    result.has(number)
-      == (db.entries.row((tree_id, number)) is some(other)
-        and other.crossed_out_by is none
-        and (other.day <= day and day < other.ready_on or day < other.day and other.day < rest_end))
-  }
+  claim every number: Int { result.has(number) == runs_into(db, tree_id, number, day, rest_end) }
 
   journal = db.entries.all().under(tree_id).to_map()
   var numbers = List<Int>()

@@ -137,12 +137,35 @@ fn is_still_good(db: State, leave: Request, today: Date) -> Bool {
     and not running.any(number => not covers.has(number))
 }
 
-// A helper can make a request of their own, and later close it. They can never approve one.
-pub fn requests_are_only_asked(before: State, after: State, tx: Tx) -> Bool {
+// ## Requests
+
+// A request is made in its asker's name, and only moves forward. So leave is given once and used
+// once, and nobody, not even the owner, can widen it or hand it to another person, job or tree.
+pub fn requests_move_forward(before: State, after: State, tx: Tx) -> Bool {
   after.requests.all_changes(before.requests, (_, old_request, new_request) => {
     request = new_request else return false
-    if request.asker_id != tx.user_id { return false }
-    was = old_request else return request.status is :waiting and request.reply.is_empty()
-    request.status is :withdrawn | :used and request == Request { ..was, status: request.status }
+    (is_asker, is_owner) = (request.asker_id == tx.user_id, roles.is_owner(tx.role))
+    was = old_request
+      else return is_asker and request.status is :waiting and request.reply.is_empty()
+    moved = Request { ..was, status: request.status }
+    match (was.status, request.status) {
+      (:waiting, :approved(_, _)) => is_owner
+        and request == Request { ..moved, reply: request.reply, lapses_on: request.lapses_on }
+        and is_for_todays_rests(before, request, planning.today(tx.now))
+      (:waiting, :declined) => is_owner and request == Request { ..moved, reply: request.reply }
+      (:waiting | :approved(_, _), :withdrawn) => (is_asker or is_owner) and request == moved
+      (:approved(_, _), :used) => is_asker and request == moved
+      else => false
+    }
   })
+}
+
+// New leave begins today, covers just the rests that are running, and lapses when they've ended.
+fn is_for_todays_rests(db: State, leave: Request, today: Date) -> Bool {
+  :approved(from, covers) = leave.status else return false
+  running = rests.running(db, leave.tree_id, today)
+  from == today
+    and covers.all(number => running.has(number))
+    and running.all(number => covers.has(number))
+    and leave.lapses_on == rests.ready_on(db, leave.tree_id, today)
 }

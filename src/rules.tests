@@ -21,6 +21,8 @@ const asked = Request {
   lapses_on: on("2027-02-09"),
 }
 
+const approved = Request { ..asked, status: :approved(from: on("2027-01-15"), covers: [1]) }
+
 fn advice_by(author_id: Str) -> state.Advice {
   state.Advice { text: "Wait.", author_id, day: on("2027-03-01") }
 }
@@ -46,11 +48,7 @@ fn garden() -> State {
   db.entries.insert(("maple", 5), Entry { ..report, crossed_out_by: "ken" })
   db.advice.insert(("pine", "a"), advice_by("teacher"))
   db.requests.insert("asked", asked)
-  db.requests.insert("leave", Request {
-    ..asked,
-    status: :approved(from: on("2027-01-15"), covers: [1]),
-  })
-
+  db.requests.insert("leave", approved)
   db
 }
 
@@ -220,14 +218,13 @@ test "leave has to be the helper's own, be approved, and be used up" {
 
 test "leave is for one job on one tree, and the rests that it names" {
   var db = garden()
-  leave = db.requests.get("leave") else never
   db.requests.put(
     "leave",
     each(
-      Request { ..leave, job_id: "prune" },
-      Request { ..leave, tree_id: "maple" },
-      Request { ..leave, status: :approved(from: on("2027-01-15"), covers: [2]) },
-      Request { ..leave, status: :used },
+      Request { ..approved, job_id: "prune" },
+      Request { ..approved, tree_id: "maple" },
+      Request { ..approved, status: :approved(from: on("2027-01-15"), covers: [2]) },
+      Request { ..approved, status: :used },
     ),
   )
 
@@ -249,13 +246,55 @@ test "leave can't be used once its rests have ended, or while another is running
   expect not may_use("ken", "leave", "2027-01-15", before: db)
 }
 
+// Whether this user may save the request on January 15, during the pine's first rest.
+fn may_save(user_id: Str, id: Str, request: Request, before: State = garden()) -> Bool {
+  is_allowed_in(before, noon("2027-01-15"), user_id, db => db.requests.put(id, request))
+}
+
 test "only the owner answers a request" {
-  approved = Request { ..asked, status: :approved(from: on("2027-01-01"), covers: [1, 2]) }
-  id = each("asked", "leave", "new")
-  expect is_allowed("owner", db => db.requests.put(id, approved))
-  expect not is_allowed("ken", db => db.requests.put(id, approved))
-  expect is_allowed("ken", db => db.requests.put("new", asked))
-  expect not is_allowed("yui", db => db.requests.put("new", asked))
+  answer = each(approved, Request { ..asked, status: :declined })
+  expect may_save("owner", "asked", Request { ..answer, reply: "Mind the buds." })
+  expect not may_save(each("ken", "teacher"), each("asked", "leave", "new"), Request {
+    ..answer,
+    reply: "I said so.",
+  })
+}
+
+test "a request is made by its asker, withdrawn by them or the owner, and used by them alone" {
+  who = each("ken", "yui", "owner")
+  expect may_save(who, "new", asked) == (who == "ken")
+  expect may_save(who, each("asked", "leave"), Request { ..asked, status: :withdrawn })
+    == (who != "yui")
+  expect may_save(who, "leave", Request { ..asked, status: :used }) == (who == "ken")
+  expect not may_save(who, "asked", Request { ..asked, status: :used })
+  expect not is_allowed(who, db => db.requests.remove("asked"))
+}
+
+test "the owner's leave is for what was asked, from today, and for just the running rests" {
+  expect not may_save(
+    "owner",
+    "asked",
+    each(
+      Request { ..asked, status: :approved(from: on("2027-01-15"), covers: [1, 2]) },
+      Request { ..asked, status: :approved(from: on("2027-01-15"), covers: []) },
+      Request { ..asked, status: :approved(from: on("2027-01-14"), covers: [1]) },
+      Request { ..approved, lapses_on: on("2027-02-10") },
+      Request { ..approved, asker_id: "yui" },
+      Request { ..approved, job_id: "prune" },
+    ),
+  )
+}
+
+test "not even the owner can widen leave, bring it back or give it unasked" {
+  var db = garden()
+  db.entries.insert(("pine", 2), repotted("2027-01-10", "yui"))
+  wider = Request { ..asked, status: :approved(from: on("2027-01-15"), covers: [1, 2]) }
+  expect may_save("owner", "asked", wider, before: db)
+  expect not may_save("owner", each("leave", "new"), wider, before: db)
+
+  closed = each(state.RequestStatus.used, :declined, :withdrawn)
+  db.requests.put("leave", Request { ..asked, status: closed })
+  expect not may_save("owner", "leave", each(wider, asked), before: db)
 }
 
 test "advice is a teacher's or the owner's own" {

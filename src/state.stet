@@ -177,8 +177,8 @@ pub State is saved_state.Stored {
     kept_rests = tx.keeps_rule("only the owner can approve work during a rest", are_respected)
     proved require kept_rests
 
-    only_asks = is_owner or rules.requests_are_only_asked(before, after, tx)
-    kept_requests = tx.keeps_rule("only the owner answers a request", only_asks)
+    move_forward = rules.requests_move_forward(before, after, tx)
+    kept_requests = tx.keeps_rule("only the owner answers a request, and only once", move_forward)
     proved require kept_requests
 
     own_advice = rules.advice_is_own(before, after, tx)
