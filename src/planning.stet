@@ -5,7 +5,12 @@ import ../share/seasons { Season }
 const every_month: [time.Month] = [1, 2, 3, 4, 5, 6, 7, 8, 9, 10, 11, 12]
 
 // The date in Saitama. Japan's clocks are nine hours ahead of UTC all year.
-pub fn today(now: Moment) -> Date { time.date(now + 9h) }
+pub fn today(now: Moment) -> Date {
+  spec days = (now.ms() + 9 * 3_600_000).floor_div(86_400_000)
+  claim if 0 <= days <= 2_932_896 { time.epoch_day(result) == days }  // from 1970 to 9999
+
+  time.date(now + 9h)
+}
 
 // The day on which a tree is ready again, after work on `day`.
 pub fn rest_end(day: Date, rest_days: Int) -> Date {

@@ -1,11 +1,11 @@
 // What each tree's screen shows: its rest, the earliest date for each job, and the warnings.
 import time { Date }
 import server/backend { Now, User }
-import ../share/seasons { Season }
 import ./access
 import ./jobs { JobDetails, ListedJob }
 import ./journal { ListedEntry }
 import ./planning
+import ./promises
 import ./rests
 import ./state { State, Tree }
 import ./trees { ListedTree }
@@ -28,10 +28,21 @@ pub data TreePlan { tree: ListedTree, today: Date, rest: ListedEntry?, jobs: Lis
 pub data GardenPlan { today: Date, trees: List<TreePlan> }
 
 export query of_tree(user: User, db: State, now: Now, id: Text) -> TreePlan {
+  claim succeeds == db.trees.has(id)
+  claim if succeeds { promises.is_tree_plan(db, id, planning.today(now), result) }
+
   plan_tree(db, user, id, access.tree(db, id), planning.today(now))
 }
 
 export query of_garden(user: User, db: State, now: Now) -> GardenPlan {
+  claim succeeds and result.today == planning.today(now)
+  claim succeeds and every id: Text {
+    db.trees.has(id) == result.trees.any(plan => plan.tree.id == id)
+  }
+
+  claim succeeds
+    and every plan in result.trees { promises.is_tree_plan(db, plan.tree.id, result.today, plan) }
+
   today = planning.today(now)
   GardenPlan {
     today,
@@ -40,67 +51,45 @@ export query of_garden(user: User, db: State, now: Now) -> GardenPlan {
 }
 
 fn plan_tree(db: State, user: User, id: Str, tree: Tree, today: Date) -> TreePlan {
-  // A suggested date is in one of its job's months, and is neither in the past nor in a rest.
-  claim every job in result.jobs {
-    job.details.months.has(job.earliest.month)
-      and job.earliest >= today
-      and rests.have_ended(db, id, job.earliest)
-  }
-
-  // No earlier day would do.
-  claim every job in result.jobs {
-    every day: Date {
-      if today <= day < job.earliest and job.details.months.has(day.month) {
-        not rests.have_ended(db, id, day)
-      }
-    }
-  }
-
-  // Nobody loses a season unwarned. Unless a job warns of another, that one is still in season on
-  // every day from its earliest date until the rest from today's work has ended.
-  claim every job in result.jobs {
-    every other in result.jobs {
-      other.id == job.id
-        or job.delays.any(delay => delay.job_id == other.id)
-        or stays_open(
-          other.details.months,
-          other.earliest,
-          planning.rest_end(today, job.details.rest_days),
-        )
-    }
-  }
-
-  // No warning is a false alarm.
-  claim every job in result.jobs {
-    every delay in job.delays {
-      any other in result.jobs {
-        other.id == delay.job_id
-          and not stays_open(
-            other.details.months,
-            other.earliest,
-            planning.rest_end(today, job.details.rest_days),
-          )
-      }
-    }
-  }
+  proved require db.trees.row(id) == tree
+  claim promises.is_tree_plan(db, id, today, result)
 
   (needed, ready) = (needed_jobs(db, user, tree), rests.ready_on(db, id, today))
+  prove promises.are_needed(db, id, needed)
   entries = journal.of(db, user, id).filter(entry => entry.crossed_out_by is none)
+  job_plans = needed.map(job => {
+    earliest = planning.earliest(job.details.months, ready)
+    plan = JobPlan {
+      id: job.id,
+      details: job.details,
+      earliest,
+      season_end: planning.season_end(job.details.months, earliest),
+      last_done: entries.first_where(entry => entry.job_id == job.id)?.day,
+      delays: delays(needed, job, today, ready),
+    }
+
+    proof promises.delays_are_warnings(
+      db,
+      id,
+      needed,
+      job.id,
+      today,
+      ready,
+      planning.rest_end(today, job.details.rest_days),
+      plan.delays,
+    )
+    prove promises.is_job_plan(db, id, today, plan)
+    plan
+  })
+
+  prove every i in 0..needed.size { job_plans[i].id == needed[i].id }
+  prove every job in needed { job_plans.any(plan => plan.id == job.id) }
+  prove every plan in job_plans { promises.is_job_plan(db, id, today, plan) }
   TreePlan {
     tree: trees.listed(id, tree),
     today,
     rest: entries.first_where(entry => entry.ready_on == ready and ready > today),
-    jobs: needed.map(job => JobPlan {
-      id: job.id,
-      details: job.details,
-      earliest: planning.earliest(job.details.months, ready),
-      season_end: planning.season_end(
-        job.details.months,
-        planning.earliest(job.details.months, ready),
-      ),
-      last_done: entries.first_where(entry => entry.job_id == job.id)?.day,
-      delays: delays(needed, job, today, ready),
-    }),
+    jobs: job_plans,
   }
 }
 
@@ -113,33 +102,17 @@ pub fn needed_jobs(db: State, user: User, tree: Tree) -> List<ListedJob> {
 // The other jobs that would miss their season if `job` were done on `day`, on a tree that would
 // otherwise be ready on `ready`.
 pub fn delays(needed: [ListedJob], job: ListedJob, day: Date, ready: Date) -> List<Delay> {
-  spec rested = planning.rest_end(day, job.details.rest_days)
-  claim every other in needed {
-    other.id == job.id
-      or result.any(delay => delay.job_id == other.id)
-      or stays_open(other.details.months, planning.earliest(other.details.months, ready), rested)
-  }
-
-  claim every delay in result {
-    any other in needed {
-      other.id == delay.job_id
-        and not stays_open(
-          other.details.months,
-          planning.earliest(other.details.months, ready),
-          rested,
-        )
-    }
-  }
+  claim promises.are_delays(
+    needed,
+    job.id,
+    ready,
+    planning.rest_end(day, job.details.rest_days),
+    result,
+  )
 
   later = max(ready, planning.rest_end(day, job.details.rest_days))
   needed.filter(other => other.id != job.id).filter_map(other => {
     slip = try planning.slip(other.details.months, ready, later)
     Delay { job_id: other.id, job: other.details.name, from: slip.from, to: slip.to }
   })
-}
-
-spec fn stays_open(season: Season, from: Date, through: Date) -> Bool {
-  every day: Date {
-    if from <= day <= through { season.has(day.month) }
-  }
 }

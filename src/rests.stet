@@ -43,7 +43,9 @@ pub fn clash(other: Entry, day: Date, rest_end: Date) -> Bool {
 
 // The numbers of the tree's entries that the new work clashes with.
 pub fn clashes(db: State, tree_id: Str, day: Date, rest_end: Date) -> List<Int> {
-  claim every number: Int { result.has(number) == runs_into(db, tree_id, number, day, rest_end) }
+  claim every number: Int {
+    result.has(number) == runs_into(db, tree_id, number, day, rest_end)
+  }
 
   journal = db.entries.all().under(tree_id).to_map()
   var numbers = List<Int>()

@@ -151,13 +151,12 @@ export mutation add_sample_trees(edit db: State, edit tx: Tx) {
 
     invariant every key: (Text, Int) {
       if earlier.row(key) is none and db.entries.row(key) is some(entry) {
-        key.1 <= db.entries.count_in(:under(key.0))
-          and every number: Int {
-            if db.entries.row((key.0, number)) is some(other)
-                and (number < key.1 or earlier.row((key.0, number)) is not none) {
-              not rests.clash(other, entry.day, entry.ready_on)
-            }
+        key.1 <= db.entries.count_in(:under(key.0)) and every number: Int {
+          if db.entries.row((key.0, number)) is some(other)
+              and (number < key.1 or earlier.row((key.0, number)) is not none) {
+            not rests.clash(other, entry.day, entry.ready_on)
           }
+        }
       }
     }
 

@@ -1,0 +1,174 @@
+// What the dates and the warnings have to be, in terms of the saved rows. Only claims use this, and
+// it shares nothing with the code that they judge but `planning.rest_end`, which has its own claim.
+import time { Date }
+import ../share/seasons { Season }
+import ./jobs { ListedJob }
+import ./planning
+import ./plans { Delay, JobPlan, TreePlan }
+import ./rests
+import ./state { State }
+
+// A tree needs every job that isn't retired or skipped, unless it's archived.
+pub spec fn needs(db: State, tree_id: Str, job_id: Str) -> Bool {
+  db.trees.row(tree_id) is some(tree)
+    and db.jobs.row(job_id) is some(job)
+    and not tree.is_archived
+    and not job.is_retired
+    and not tree.details.skipped_jobs.has(job_id)
+}
+
+// `date` is in season and after every rest, and no earlier day from `from` on is both.
+pub spec fn is_earliest(db: State, tree_id: Str, season: Season, from: Date, date: Date) -> Bool {
+  season.has(date.month)
+    and date >= from
+    and rests.have_ended(db, tree_id, date)
+    and every day: Date {
+      if from <= day < date and season.has(day.month) { not rests.have_ended(db, tree_id, day) }
+    }
+}
+
+pub spec fn stays_open(season: Season, from: Date, through: Date) -> Bool {
+  every day: Date {
+    if from <= day <= through { season.has(day.month) }
+  }
+}
+
+// Nobody loses a season unwarned. `rested` is when the rest after this job would end. Unless
+// there's a warning of another job, that one is in season on every day from its earliest date until
+// then.
+pub spec fn misses_no_warning(
+  db: State,
+  tree_id: Str,
+  job_id: Str,
+  today: Date,
+  rested: Date,
+  delays: [Delay],
+) -> Bool {
+  every other_id: Text {
+    if other_id != job_id
+        and needs(db, tree_id, other_id)
+        and db.jobs.row(other_id) is some(other) {
+      delays.any(delay => delay.job_id == other_id) or every date: Date {
+        if is_earliest(db, tree_id, other.details.months, today, date) {
+          stays_open(other.details.months, date, rested)
+        }
+      }
+    }
+  }
+}
+
+// A warning names another job that the tree needs, whose season would close before `rested`. It
+// gives that job's earliest date as things stand, and its earliest date after the new rest.
+pub spec fn is_true_warning(
+  db: State,
+  tree_id: Str,
+  job_id: Str,
+  today: Date,
+  rested: Date,
+  delay: Delay,
+) -> Bool {
+  delay.job_id != job_id
+    and needs(db, tree_id, delay.job_id)
+    and db.jobs.row(delay.job_id) is some(other)
+    and delay.job == other.details.name
+    and is_earliest(db, tree_id, other.details.months, today, delay.from)
+    and not stays_open(other.details.months, delay.from, rested)
+    and is_earliest(db, tree_id, other.details.months, rested, delay.to)
+}
+
+// These are just the warnings that are due, today, for doing this job on `day`.
+pub spec fn are_warnings(
+  db: State,
+  tree_id: Str,
+  job_id: Str,
+  day: Date,
+  today: Date,
+  delays: [Delay],
+) -> Bool {
+  job = db.jobs.row(job_id) else return false
+  rested = planning.rest_end(day, job.details.rest_days)
+  misses_no_warning(db, tree_id, job_id, today, rested, delays)
+    and every delay in delays { is_true_warning(db, tree_id, job_id, today, rested, delay) }
+}
+
+// A job is listed as the owner defined it, with its earliest date and its warnings.
+pub spec fn is_job_plan(db: State, tree_id: Str, today: Date, plan: JobPlan) -> Bool {
+  needs(db, tree_id, plan.id)
+    and db.jobs.row(plan.id)?.details == plan.details
+    and is_earliest(db, tree_id, plan.details.months, today, plan.earliest)
+    and are_warnings(db, tree_id, plan.id, today, today, plan.delays)
+}
+
+// A tree's plan has every job that it needs, and no other.
+pub spec fn is_tree_plan(db: State, tree_id: Str, today: Date, plan: TreePlan) -> Bool {
+  plan.tree.id == tree_id
+    and plan.today == today
+    and (every job in plan.jobs { is_job_plan(db, tree_id, today, job) })
+    and every job_id: Text {
+      if needs(db, tree_id, job_id) { plan.jobs.any(job => job.id == job_id) }
+    }
+}
+
+// ## From lists to the saved rows
+// The code first finds the jobs that a tree needs and the day that it's `ready`, and works from
+// those.
+
+pub spec fn are_needed(db: State, tree_id: Str, listed: [ListedJob]) -> Bool {
+  (every job in listed {
+    needs(db, tree_id, job.id) and db.jobs.row(job.id)?.details == job.details
+  })
+    and every job_id: Text {
+      if needs(db, tree_id, job_id) { listed.any(job => job.id == job_id) }
+    }
+}
+
+spec fn is_first_in(season: Season, from: Date, date: Date) -> Bool {
+  season.has(date.month) and date >= from and every day: Date {
+    if from <= day < date { not season.has(day.month) }
+  }
+}
+
+pub spec fn are_delays(
+  needed: [ListedJob],
+  job_id: Str,
+  ready: Date,
+  rested: Date,
+  delays: [Delay],
+) -> Bool {
+  (every other in needed {
+    other.id == job_id or delays.any(delay => delay.job_id == other.id) or every date: Date {
+      if is_first_in(other.details.months, ready, date) {
+        stays_open(other.details.months, date, rested)
+      }
+    }
+  })
+    and every delay in delays {
+      any other in needed {
+        other.id == delay.job_id
+          and other.id != job_id
+          and delay.job == other.details.name
+          and is_first_in(other.details.months, ready, delay.from)
+          and not stays_open(other.details.months, delay.from, rested)
+          and is_first_in(other.details.months, rested, delay.to)
+      }
+    }
+}
+
+pub proof fn delays_are_warnings(
+  db: State,
+  tree_id: Str,
+  needed: [ListedJob],
+  job_id: Str,
+  today: Date,
+  ready: Date,
+  rested: Date,
+  delays: [Delay],
+) {
+  require are_needed(db, tree_id, needed) and are_delays(needed, job_id, ready, rested, delays)
+  require every day: Date {
+    (day >= ready) == (day >= today and rests.have_ended(db, tree_id, day))
+  }
+
+  claim misses_no_warning(db, tree_id, job_id, today, rested, delays)
+  claim every delay in delays { is_true_warning(db, tree_id, job_id, today, rested, delay) }
+}
