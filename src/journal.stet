@@ -3,6 +3,7 @@ import time { Date }
 import server/backend { Now, User }
 import ./access
 import ./account
+import ./promises
 import ./state { Approval, Entry, State, Symbol }
 
 // Whether work was done during a rest, and if so, what the owner said.
@@ -45,6 +46,17 @@ table standing_of(approval: Approval) -> Standing {
 }
 
 pub fn numbered(db: State, tree_id: Str, numbers: [Int]) -> List<ListedEntry> {
+  claim succeeds == every number in numbers { db.entries.has((tree_id, number)) }
+  claim if succeeds {
+    every number: Int {
+      result.any(shown => shown.number == number) == numbers.has(number)
+    }
+  }
+
+  claim if succeeds {
+    every shown in result { promises.is_as_saved(db, tree_id, shown) }
+  }
+
   numbers.map(number => listed(db, number, access.entry(db, tree_id, number)))
 }
 

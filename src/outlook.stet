@@ -6,6 +6,7 @@ import ./jobs
 import ./journal { ListedEntry }
 import ./planning
 import ./plans { Delay }
+import ./promises
 import ./requests
 import ./rests
 import ./state { State }
@@ -30,24 +31,40 @@ export query of_work(
   job_id: Text,
   day: Date,
 ) -> Outlook {
+  claim if db.trees.has(tree_id) and db.jobs.has(job_id) { succeeds }
+  claim if succeeds {
+    promises.is_outlook(
+      db,
+      tree_id,
+      job_id,
+      min(day, planning.today(now)),
+      planning.today(now),
+      result,
+    )
+  }
+
+  claim if succeeds {
+    promises.hurdle(db, user, tree_id, job_id, result.day, planning.today(now)) == result.hurdle
+  }
+
   today = planning.today(now)
   (tree, job, work_day) = (access.tree(db, tree_id), access.job(db, job_id), min(day, today))
   (ready, rest_end) =
     (rests.ready_on(db, tree_id, today), planning.rest_end(work_day, job.details.rest_days))
   clashes = rests.clashes(db, tree_id, work_day, rest_end)
   has_leave =
-    requests.find_leave(db, user.id, tree_id, job_id, work_day, clashes, today) is not none
+    requests.find_leave(db, user.id, tree_id, job_id, work_day, rest_end, today) is not none
+  needed = plans.needed_jobs(db, user, tree)
+  delays = plans.delays(needed, jobs.listed(job_id, job), work_day, ready)
+  prove promises.are_needed(db, tree_id, needed)
+  proof promises.delays_are_warnings(db, tree_id, needed, job_id, today, ready, rest_end, delays)
+  prove every number in clashes { rests.runs_into(db, tree_id, number, work_day, rest_end) }
   Outlook {
     day: work_day,
     ready_on: max(ready, rest_end),
     clashes: journal.numbered(db, tree_id, clashes),
     hurdle: hurdle(not clashes.is_empty(), has_leave, access.may_approve(user)),
-    delays: plans.delays(
-      plans.needed_jobs(db, user, tree),
-      jobs.listed(job_id, job),
-      work_day,
-      ready,
-    ),
+    delays,
   }
 }
 

@@ -1,12 +1,16 @@
 // What the dates and the warnings have to be, in terms of the saved rows. Only claims use this, and
 // it shares nothing with the code that they judge but `planning.rest_end`, which has its own claim.
 import time { Date }
+import server/backend { User }
 import ../share/seasons { Season }
 import ./jobs { ListedJob }
+import ./journal { ListedEntry }
+import ./outlook { Hurdle, Outlook }
 import ./planning
 import ./plans { Delay, JobPlan, TreePlan }
 import ./rests
-import ./state { State }
+import ./roles { Role }
+import ./state { Request, State }
 
 // A tree needs every job that isn't retired or skipped, unless it's archived.
 pub spec fn needs(db: State, tree_id: Str, job_id: Str) -> Bool {
@@ -107,6 +111,91 @@ pub spec fn is_tree_plan(db: State, tree_id: Str, today: Date, plan: TreePlan) -
     and every job_id: Text {
       if needs(db, tree_id, job_id) { plan.jobs.any(job => job.id == job_id) }
     }
+}
+
+// ## Before work is recorded
+
+// Leave is good while the tree is resting, and only in rests that it covers.
+pub spec fn is_good_leave(db: State, request: Request, today: Date) -> Bool {
+  request.status is :approved(_, covers)
+    and today < request.lapses_on
+    and rests.runs_into_any(db, request.tree_id, today, today)
+    and every number: Int {
+      if rests.runs_into(db, request.tree_id, number, today, today) { covers.has(number) }
+    }
+}
+
+// The request is this person's leave for this work. It's good today, and covers every rest that the
+// work runs into.
+pub spec fn is_leave(
+  db: State,
+  id: Str,
+  user_id: Str,
+  tree_id: Str,
+  job_id: Str,
+  day: Date,
+  rested: Date,
+  today: Date,
+) -> Bool {
+  db.requests.row(id) is some(request)
+    and (request.asker_id == user_id and request.tree_id == tree_id and request.job_id == job_id)
+    and is_good_leave(db, request, today)
+    and request.status is :approved(from, covers)
+    and from <= day
+    and every number: Int {
+      if rests.runs_into(db, tree_id, number, day, rested) { covers.has(number) }
+    }
+}
+
+// An entry is shown with the job and the dates that were saved.
+pub spec fn is_as_saved(db: State, tree_id: Str, shown: ListedEntry) -> Bool {
+  db.entries.row((tree_id, shown.number)) is some(saved)
+    and (shown.day == saved.day and shown.ready_on == saved.ready_on)
+    and db.jobs.row(saved.job_id)?.details.name == shown.job
+}
+
+// What someone is told about doing a job on `day`: each rest that it runs into, each warning, and
+// when the tree would be ready.
+pub spec fn is_outlook(
+  db: State,
+  tree_id: Str,
+  job_id: Str,
+  day: Date,
+  today: Date,
+  outlook: Outlook,
+) -> Bool {
+  job = db.jobs.row(job_id) else return false
+  rested = planning.rest_end(day, job.details.rest_days)
+  outlook.day == day
+    and are_warnings(db, tree_id, job_id, day, today, outlook.delays)
+    and (every number: Int {
+      outlook.clashes.any(shown => shown.number == number)
+        == rests.runs_into(db, tree_id, number, day, rested)
+    })
+    and (every shown in outlook.clashes { is_as_saved(db, tree_id, shown) })
+    and every date: Date {
+      (date >= outlook.ready_on)
+        == (date >= today and date >= rested and rests.have_ended(db, tree_id, date))
+    }
+}
+
+// What stands in this person's way.
+pub spec fn hurdle(
+  db: State,
+  user: User,
+  tree_id: Str,
+  job_id: Str,
+  day: Date,
+  today: Date,
+) -> Hurdle? {
+  rested = planning.rest_end(day, (try db.jobs.row(job_id)).details.rest_days)
+  if not rests.runs_into_any(db, tree_id, day, rested) { return :no_rest }
+  has_leave = any id: Text {
+    is_leave(db, id, user.id, tree_id, job_id, day, rested, today)
+  }
+
+  if has_leave { return :has_leave }
+  if user.role >= Role.owner.rank() { :own_approval } else { :owners_approval }
 }
 
 // ## From lists to the saved rows

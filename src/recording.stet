@@ -21,8 +21,9 @@ export mutation record(edit db: State, edit tx: Tx, work: Work) {
   clashes = rests.clashes(db, work.tree_id, entry.day, entry.ready_on)
   if clashes.last() is some(latest) {
     today = planning.today(tx.now)
-    id = requests.find_leave(db, tx.user_id, work.tree_id, work.job_id, work.day, clashes, today)
-      else fail needs_approval(db, tx, work, latest)
+    id = requests.find_leave(
+      db, tx.user_id, work.tree_id, work.job_id, work.day, entry.ready_on, today,
+    ) else fail needs_approval(db, tx, work, latest)
     db.requests.put(id, Request { ..access.request(db, id), status: :used })
     entry.approval = :given_in_advance(id)
   }

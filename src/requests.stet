@@ -6,6 +6,7 @@ import ./access
 import ./account
 import ./notices
 import ./planning
+import ./promises
 import ./rests
 import ./state { Request, State }
 
@@ -115,6 +116,8 @@ fn end_of_rest(db: State, tree_id: Str, today: Date) -> Date {
 pub type Stage = waiting | approved | overtaken | declined | withdrawn | done | lapsed
 
 pub fn stage_of(db: State, request: Request, today: Date) -> Stage {
+  claim (result is :approved) == promises.is_good_leave(db, request, today)
+
   running = if today < request.lapses_on { rests.running(db, request.tree_id, today) } else { [] }
   match request.status {
     :declined => :declined
@@ -130,17 +133,29 @@ pub fn stage_of(db: State, request: Request, today: Date) -> Stage {
   }
 }
 
-// The id of an approved request that lets this person do this work in spite of these clashes. It
-// has to be good today, whatever day the work is dated, since that's what the owner sees of it.
+// The id of an approved request that lets this person do this work in spite of the rests that it
+// runs into. It has to be good today, whatever day the work is dated, since that's what the owner
+// sees of it.
 pub fn find_leave(
   db: State,
   user_id: Str,
   tree_id: Str,
   job_id: Str,
   day: Date,
-  clashes: [Int],
+  rest_end: Date,
   today: Date,
 ) -> Text? {
+  claim if result is some(id) {
+    promises.is_leave(db, id, user_id, tree_id, job_id, day, rest_end, today)
+  }
+
+  claim if result is none {
+    every id: Text {
+      not promises.is_leave(db, id, user_id, tree_id, job_id, day, rest_end, today)
+    }
+  }
+
+  clashes = rests.clashes(db, tree_id, day, rest_end)
   db.requests.all().keys().first_where(id => {
     db.requests.get(id) is some(request)
       and request.status is :approved(from, covers)

@@ -20,6 +20,10 @@ pub spec fn runs_into(db: State, tree_id: Str, number: Int, day: Date, rest_end:
     and (other.day <= day and day < other.ready_on or day < other.day and other.day < rest_end)
 }
 
+pub spec fn runs_into_any(db: State, tree_id: Str, day: Date, rest_end: Date) -> Bool {
+  any number: Int { runs_into(db, tree_id, number, day, rest_end) }
+}
+
 // The first day from today on which the tree isn't resting.
 pub fn ready_on(db: State, tree_id: Str, today: Date) -> Date {
   claim every day: Date {
@@ -47,6 +51,8 @@ pub fn clashes(db: State, tree_id: Str, day: Date, rest_end: Date) -> List<Int> 
     result.has(number) == runs_into(db, tree_id, number, day, rest_end)
   }
 
+  claim result.is_empty() == not runs_into_any(db, tree_id, day, rest_end)
+
   journal = db.entries.all().under(tree_id).to_map()
   var numbers = List<Int>()
   for key, other in journal {
@@ -60,6 +66,7 @@ pub fn clashes(db: State, tree_id: Str, day: Date, rest_end: Date) -> List<Int> 
     if clash(other, day, rest_end) { numbers.push(key.1) }
   }
 
+  prove if numbers.first() is some(first) { runs_into(db, tree_id, first, day, rest_end) }
   numbers
 }
 
