@@ -7,8 +7,10 @@ import ./account
 import ./journal { ListedEntry }
 import ./outlook { Outlook }
 import ./planning
+import ./promises
 import ./requests { Stage }
 import ./rests
+import ./roles { Role }
 import ./state { Request, State, Symbol }
 
 pub data ListedRequest {
@@ -43,15 +45,47 @@ pub data Inbox {
 const closed_limit = 30
 
 export query contents(user: User, db: State, now: Now) -> Inbox {
+  claim if succeeds {
+    every card in result.open { promises.is_request_card(db, planning.today(now), card) }
+  }
+
+  claim if succeeds {
+    every card in result.reports { promises.is_report_card(db, card) }
+  }
+
+  // No leave is out of the owner's reach. Any that could be used is open, for her to take back.
+  claim if succeeds and user.role >= Role.owner.rank() {
+    every id: Text {
+      if db.requests.row(id) is some(saved)
+          and promises.is_good_leave(db, saved, planning.today(now)) {
+        result.open.any(card => card.request.id == id and card.request.may_withdraw)
+      }
+    }
+  }
+
   today = planning.today(now)
   var open = List<OpenRequest>(), closed = List<ListedRequest>()
-  for id, saved in access.requests(db, user) {
+  all_requests = access.requests(db, user)
+  for id, saved in all_requests {
+    invariant every card in open { promises.is_request_card(db, today, card) }
+    invariant every done: Text {
+      if user.role >= Role.owner.rank()
+          and not _rest.has(done)
+          and db.requests.row(done) is some(leave)
+          and promises.is_good_leave(db, leave, today) {
+        open.any(card => card.request.id == done and card.request.may_withdraw)
+      }
+    }
+
     request = listed(db, user, id, saved, today)
     if request.stage is :waiting | :approved | :overtaken {
-      open.push(OpenRequest {
+      card = OpenRequest {
         request,
         outlook: outlook.of_work(user, db, now, saved.tree_id, saved.job_id, today),
-      })
+      }
+
+      prove promises.is_request_card(db, today, card)
+      open.push(card)
     } else {
       closed.push(request)
     }
@@ -92,6 +126,8 @@ fn listed(db: State, user: User, id: Str, request: Request, today: Date) -> List
 }
 
 fn report(db: State, tree_id: Str, number: Int) -> Report {
+  claim if succeeds { promises.is_report_card(db, result) }
+
   entry = access.entry(db, tree_id, number)
   earlier = rests.clashes(db, tree_id, entry.day, entry.ready_on).filter(other => other < number)
   Report {

@@ -3,6 +3,7 @@
 import time { Date }
 import server/backend { User }
 import ../share/seasons { Season }
+import ./inbox { OpenRequest, Report }
 import ./jobs { ListedJob }
 import ./journal { ListedEntry }
 import ./outlook { Hurdle, Outlook }
@@ -196,6 +197,30 @@ pub spec fn hurdle(
 
   if has_leave { return :has_leave }
   if user.role >= Role.owner.rank() { :own_approval } else { :owners_approval }
+}
+
+// ## Before the owner answers
+
+// A request's card names its own tree and job, and says what doing that job today would mean. It
+// reads "Approved" just when the leave is good.
+pub spec fn is_request_card(db: State, today: Date, card: OpenRequest) -> Bool {
+  db.requests.row(card.request.id) is some(saved)
+    and card.request.tree_id == saved.tree_id
+    and db.trees.row(saved.tree_id)?.details.name == card.request.tree
+    and db.jobs.row(saved.job_id)?.details.name == card.request.job
+    and (card.request.stage is :approved) == is_good_leave(db, saved, today)
+    and is_outlook(db, saved.tree_id, saved.job_id, today, today, card.outlook)
+}
+
+// A report's card shows just the entries that were recorded before it and that it runs into.
+pub spec fn is_report_card(db: State, card: Report) -> Bool {
+  is_as_saved(db, card.tree_id, card.entry)
+    and (every shown in card.clashes { is_as_saved(db, card.tree_id, shown) })
+    and every number: Int {
+      card.clashes.any(shown => shown.number == number)
+        == (number < card.entry.number
+          and rests.runs_into(db, card.tree_id, number, card.entry.day, card.entry.ready_on))
+    }
 }
 
 // ## From lists to the saved rows
