@@ -18,6 +18,12 @@ pub fn same_jobs_and_trees(before: State, after: State) -> Bool {
     and after.private_notes.all_changes(before.private_notes, (_, _, _) => false)
 }
 
+// The journal and the requests go on naming them.
+pub fn jobs_and_trees_stay(before: State, after: State) -> Bool {
+  after.jobs.all_changes(before.jobs, (_, _, job) => job is not none)
+    and after.trees.all_changes(before.trees, (_, _, tree) => tree is not none)
+}
+
 pub fn advice_is_own(before: State, after: State, tx: Tx) -> Bool {
   after.advice.all_changes(before.advice, (_, old_advice, new_advice) => {
     if new_advice is some(advice) {
@@ -39,9 +45,11 @@ pub fn new_entries_are_true(before: State, after: State, tx: Tx) -> Bool {
 pub fn is_true(after: State, tx: Tx, tree_id: Str, entry: Entry) -> Bool {
   entry.author_id == tx.user_id
     and entry.recorded_at == tx.now
-    and entry.day <= planning.today(tx.now)
-    and after.trees.has(tree_id)
+    and entry.crossed_out_by is none
+    and (entry.day.year >= 1900 and entry.day <= planning.today(tx.now))
+    and after.trees.get(tree_id) is some(tree)
     and after.jobs.get(entry.job_id) is some(job)
+    and not (tree.is_archived or job.is_retired or tree.details.skipped_jobs.has(entry.job_id))
     and time.days_between(entry.day, entry.ready_on) == job.details.rest_days
 }
 

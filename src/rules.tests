@@ -86,6 +86,11 @@ test "only the owner changes the trees" {
   expect not is_allowed(each("ken", "teacher"), db => db.trees.put(each("pine", "new"), archived))
 }
 
+test "not even the owner removes a job or a tree" {
+  expect not is_allowed("owner", db => db.jobs.remove("repot"))
+  expect not is_allowed("owner", db => db.trees.remove("pine"))
+}
+
 fn may_add(user_id: Str, entry: Entry) -> Bool {
   is_allowed(user_id, db => db.entries.put(("pine", 2), entry))
 }
@@ -98,6 +103,27 @@ test "a new entry is its author's own, is for a day that has come, and has its j
   expect not may_add(who, repotted("2027-03-02", who))
   expect not may_add(who, Entry { ..honest, ready_on: on("2027-03-30") })
   expect not may_add(who, Entry { ..honest, recorded_at: now + 1h })
+  expect not may_add(who, Entry { ..honest, crossed_out_by: who })
+  expect may_add(who, repotted("1900-01-01", who)) and not may_add(who, repotted("1899-12-31", who))
+}
+
+test "a new entry is for a job that its tree needs" {
+  var before = garden()
+  match each("retired", "archived", "skipped") {
+    "retired" => before.jobs.put("repot", Job { ..repotting, is_retired: true })
+    "archived" => before.trees.put("pine", Tree { ..pine, is_archived: true })
+    else => before.trees.put("pine", Tree {
+      details: TreeDetails { ..pine.details, skipped_jobs: ["repot"] },
+    })
+  }
+
+  who = each("ken", "owner")
+  expect not is_allowed_in(
+    before,
+    now,
+    who,
+    db => db.entries.put(("pine", 2), repotted("2027-03-01", who)),
+  )
 }
 
 test "the journal is never rewritten" {

@@ -165,6 +165,10 @@ pub State is saved_state.Stored {
     kept_setup = tx.keeps_rule("only the owner changes the jobs and the trees", same_setup)
     proved require kept_setup
 
+    none_removed = rules.jobs_and_trees_stay(before, after)
+    kept_all = tx.keeps_rule("no job or tree is ever removed", none_removed)
+    proved require kept_all
+
     are_true = rules.new_entries_are_true(before, after, tx)
     kept_true = tx.keeps_rule("a new entry has its true author, day and rest", are_true)
     proved require kept_true
