@@ -44,7 +44,8 @@ export query of_work(
   }
 
   claim if succeeds {
-    promises.hurdle(db, user, tree_id, job_id, result.day, planning.today(now)) == result.hurdle
+    promises.hurdle(db, user.id, user.role, tree_id, job_id, result.day, planning.today(now))
+      == result.hurdle
   }
 
   today = planning.today(now)

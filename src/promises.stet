@@ -1,7 +1,6 @@
 // What the dates and the warnings have to be, in terms of the saved rows. Only claims use this, and
 // it shares nothing with the code that they judge but `planning.rest_end`, which has its own claim.
 import time { Date }
-import server/backend { User }
 import ../share/seasons { Season }
 import ./inbox { OpenRequest, Report }
 import ./jobs { ListedJob }
@@ -9,6 +8,7 @@ import ./journal { ListedEntry }
 import ./outlook { Hurdle, Outlook }
 import ./planning
 import ./plans { Delay, JobPlan, TreePlan }
+import ./recording { Work }
 import ./rests
 import ./roles { Role }
 import ./state { Request, State }
@@ -183,7 +183,8 @@ pub spec fn is_outlook(
 // What stands in this person's way.
 pub spec fn hurdle(
   db: State,
-  user: User,
+  user_id: Str,
+  rank: Int,
   tree_id: Str,
   job_id: Str,
   day: Date,
@@ -192,11 +193,25 @@ pub spec fn hurdle(
   rested = planning.rest_end(day, (try db.jobs.row(job_id)).details.rest_days)
   if not rests.runs_into_any(db, tree_id, day, rested) { return :no_rest }
   has_leave = any id: Text {
-    is_leave(db, id, user.id, tree_id, job_id, day, rested, today)
+    is_leave(db, id, user_id, tree_id, job_id, day, rested, today)
   }
 
   if has_leave { return :has_leave }
-  if user.role >= Role.owner.rank() { :own_approval } else { :owners_approval }
+  if rank >= Role.owner.rank() { :own_approval } else { :owners_approval }
+}
+
+// ## Recording work
+
+// The tree needs this job, and the day could be right.
+pub spec fn is_possible(db: State, work: Work, today: Date) -> Bool {
+  needs(db, work.tree_id, work.job_id) and work.day.year >= 1900 and work.day <= today
+}
+
+// The tree's next entry is the work as it was sent.
+pub spec fn is_saved(before: State, after: State, work: Work) -> Bool {
+  after.entries.row((work.tree_id, before.entries.count_in(:under(work.tree_id)) + 1))
+      is some(saved)
+    and (saved.job_id == work.job_id and saved.day == work.day and saved.note == work.note)
 }
 
 // ## Before the owner answers

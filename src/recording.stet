@@ -7,6 +7,7 @@ import ./access
 import ./account
 import ./notices
 import ./planning
+import ./promises
 import ./requests
 import ./rests
 import ./state { Entry, Request, State }
@@ -17,6 +18,20 @@ pub data Work { tree_id: Text, job_id: Text, day: Date, note: Note = "" }
 
 // Records work that needs no approval, or that the caller already has the owner's leave for.
 export mutation record(edit db: State, edit tx: Tx, work: Work) {
+  // It's accepted just when the form would say that nothing is in the way.
+  claim succeeds
+    == (promises.is_possible(old db, work, planning.today(tx.now))
+      and promises.hurdle(
+        old db,
+        tx.user_id,
+        tx.role,
+        work.tree_id,
+        work.job_id,
+        work.day,
+        planning.today(tx.now),
+      ) is some(:no_rest | :has_leave))
+  claim if succeeds { promises.is_saved(old db, db, work) }
+
   var entry = new_entry(db, tx, work)
   clashes = rests.clashes(db, work.tree_id, entry.day, entry.ready_on)
   if clashes.last() is some(latest) {
@@ -43,6 +58,7 @@ pub fn record_ordinary(edit db: State, tx: Tx, work: Work) {
 
 // The owner approves her own work. `seen` has the numbers of the entries whose rests she was shown.
 export mutation record_in_rest(edit db: State, edit tx: Tx, work: Work, seen: Seen<List<Int>>) {
+  claim if succeeds { promises.is_saved(old db, db, work) }
   claim if succeeds {
     db.entries.row((work.tree_id, old db.entry_count(work.tree_id) + 1)) is some(saved)
       and every number: Int {
@@ -65,6 +81,9 @@ export mutation record_in_rest(edit db: State, edit tx: Tx, work: Work, seen: Se
 // For work that was done before its doer knew of a rest. Refusing it would leave the journal wrong,
 // and every suggested date too early, so it's saved as unapproved and put to the owner.
 export mutation report(edit db: State, edit tx: Tx, work: Work) {
+  claim succeeds == promises.is_possible(old db, work, planning.today(tx.now))
+  claim if succeeds { promises.is_saved(old db, db, work) }
+
   var entry = new_entry(db, tx, work)
   if not rests.clashes(db, work.tree_id, entry.day, entry.ready_on).is_empty() {
     entry.approval = :waiting
@@ -83,6 +102,11 @@ export mutation answer_report(
   number: Int,
   is_approved: Bool,
 ) {
+  claim if succeeds {
+    db.entries.row((tree_id, number))?.approval
+      == if is_approved { :given(tx.user_id) } else { :refused(tx.user_id) }
+  }
+
   access.check_owner(tx, "approve work during a rest")
   var entry = access.entry(db, tree_id, number)
   if entry.approval is not :waiting or entry.crossed_out_by is not none {
