@@ -1,0 +1,345 @@
+// Runs generated steps on the real exports and on a plain model of one tree, which is written from
+// NOTES.md and finds its dates by turning a calendar's pages. It checks what no claim does, such as
+// each stage of a request, and that the claims themselves mean what NOTES.md says.
+import calls { Seen }
+import server/backend
+import ./helpers { on }
+import ./inbox
+import ./journal
+import ./plans
+import ./recording { Work }
+import ./requests
+
+table Person | rank: Int {
+  ken        | 0
+  owner      | 5
+  mori       | 1
+}
+
+table Task | rest_days: Int | months: [time.Month] {
+  feed     | 0              | [3, 4, 5, 6]
+  repot    | 30             | [2, 3]
+  pinch    | 5              | [4, 9]
+}
+
+table Pause | length: Duration {
+  minutes   | 10m
+  day       | 24h
+  days      | 120h
+  month     | 720h
+}
+
+type DaysAgo = Int where 0 <= it <= 6
+
+// A step that needs an entry or a request takes the latest one, or for `true` the one before it.
+type Step =
+  | record(Person, Task, DaysAgo)
+  | report(Person, Task, DaysAgo)
+  | approve_own(Task, DaysAgo)
+  | give_leave(Task)
+  | use_leave(DaysAgo)
+  | take_back(Bool)
+  | answer(Bool, is_approved: Bool)
+  | cross_out(Person, Bool)
+  | wait(Pause)
+
+type Steps = List<Step> where it.size <= 24
+
+data Done {
+  task: Task,
+  day: Date,
+  author: Person,
+  at: Moment,
+  standing: journal.Standing,
+  is_answered: Bool = false,
+  counts: Bool = true,  // until it's crossed out
+}
+
+// Only Ken asks for leave. `closed` is its stage once it's used or taken back.
+data Leave { id: Text, task: Task, from: Date, covers: List<Int>, closed: requests.Stage? = none }
+
+data Model { now: Moment, today: Date, done: List<Done> = [], leaves: List<Leave> = [] }
+
+fn after(day: Date, days: Int) -> Date { day.plus_days(days) else never }
+
+fn rests_on(work: Done, day: Date) -> Bool {
+  work.counts and work.day <= day < after(work.day, work.task.rest_days)
+}
+
+fn suits(task: Task, day: Date) -> Bool { task.months.has(day.month) }
+
+// The numbers of the entries that pass this test.
+fn Model.numbers(self, passes: fn(Done) -> Bool) -> List<Int> {
+  var numbers = List<Int>()
+  for index, work in @done {
+    if passes(work) { numbers.push(index + 1) }
+  }
+
+  numbers
+}
+
+fn Model.running(self) -> List<Int> { @numbers(work => rests_on(work, @today)) }
+
+fn Model.in_the_way(self, new: Done) -> List<Int> {
+  @numbers(
+    work => rests_on(work, new.day)
+      or (work.counts and work.day > new.day and rests_on(new, work.day))
+  )
+}
+
+fn Model.is_good(self, leave: Leave) -> Bool {
+  leave.closed is none and not @running().is_empty() and @running().all(it => leave.covers.has(it))
+}
+
+fn Model.earliest(self, task: Task) -> Date {
+  var day = @today
+  while not suits(task, day) or @done.any(work => rests_on(work, day)) { day = after(day, 1) }
+  day
+}
+
+fn Model.season_end(self, task: Task) -> Date {
+  var day = @earliest(task)
+  while suits(task, after(day, 1)) { day = after(day, 1) }
+  day
+}
+
+fn Model.work(self, author: Person, task: Task, days_ago: Int) -> Done {
+  Done { task, day: after(@today, -days_ago), author, at: @now, standing: :ordinary }
+}
+
+// Each warning is what the dates would really be, were the job recorded today.
+fn Model.warnings(self, task: Task) -> List<Text> {
+  later = Model { ..self, done: @done + [@work(:owner, task, 0)] }
+  Task.all
+    .filter(other => other != task and later.earliest(other) > @season_end(other))
+    .map(other => "{other.name} {@earliest(other)} {later.earliest(other)}")
+}
+
+// Makes one change as the server would, and says whether it was saved.
+fn is_saved<E>(
+  edit db: State,
+  who: Person,
+  now: Moment,
+  change: fn(edit State, edit saved_state.Tx) fails E,
+) -> Bool {
+  var changed = copy db, tx = saved_state.fake_tx(who.name, now, who.rank)
+  change(edit changed, edit tx) catch _ { return false }
+  saved_state.run_rules(db, changed, edit tx)
+  expect tx.broken_rule is none
+  db = changed
+  true
+}
+
+fn sent(work: Done) -> Work {
+  Work { tree_id: "pine", job_id: work.task.name, day: work.day }
+}
+
+fn record(edit db: State, edit model: Model, work: Done) {
+  clashes = model.in_the_way(work)
+  fitting = model.leaves.find_where(leave => {
+    work.author is :ken
+      and leave.task == work.task
+      and leave.from <= work.day
+      and model.is_good(leave)
+      and clashes.all(it => leave.covers.has(it))
+  })
+
+  was_saved = is_saved(
+    edit db,
+    work.author,
+    model.now,
+    (edit draft, edit tx) => recording.record(edit draft, edit tx, sent(work)),
+  )
+  expect was_saved == (clashes.is_empty() or fitting is not none)
+  if clashes.is_empty() {
+    model.done.push(work)
+  } else if fitting is some(index) {
+    model.leaves[index].closed = :done
+    model.done.push(Done { ..work, standing: :approved })
+  }
+}
+
+fn pick(size: Int, is_earlier: Bool) -> Int? {
+  index = size - if is_earlier { 2 } else { 1 }
+  if index >= 0 { index } else { none }
+}
+
+fn run_step(edit db: State, edit model: Model, step: Step) {
+  model.now = model.now + 1s  // A fake_tx makes its ids from the time.
+  now = model.now
+  match step {
+    :record(who, task, days_ago) =>
+      record(edit db, edit model, copy model.work(who, task, days_ago))
+    :use_leave(days_ago) => {
+      task = model.leaves.last()?.task else return
+      record(edit db, edit model, copy model.work(:ken, task, days_ago))
+    }
+    :report(who, task, days_ago) => {
+      work = model.work(who, task, days_ago)
+      expect is_saved(
+        edit db,
+        who,
+        now,
+        (edit draft, edit tx) => recording.report(edit draft, edit tx, sent(work)),
+      )
+      model.done.push(Done {
+        ..work,
+        standing: if model.in_the_way(work).is_empty() { :ordinary } else { :waiting },
+      })
+    }
+    :approve_own(task, days_ago) => {
+      work = model.work(:owner, task, days_ago)
+      seen = model.in_the_way(work)
+      expect is_saved(
+        edit db,
+        :owner,
+        now,
+        (edit draft, edit tx) => recording.record_in_rest(
+          edit draft,
+          edit tx,
+          sent(work),
+          Seen.of(seen),
+        ),
+      )
+      model.done.push(Done {
+        ..work,
+        standing: if seen.is_empty() { :ordinary } else { :approved },
+      })
+    }
+    :give_leave(task) => {
+      var id = ""
+      covers = model.running()
+      was_asked = is_saved(edit db, :ken, now, (edit draft, edit tx) => {
+        id = requests.ask(edit draft, edit tx, "pine", task.name, "")
+      })
+
+      expect was_asked == not covers.is_empty()
+      if not was_asked { return }
+      expect is_saved(
+        edit db,
+        :owner,
+        now,
+        (edit draft, edit tx) => requests.approve(edit draft, edit tx, id, Seen.of(covers), ""),
+      )
+      model.leaves.push(Leave { id, task, from: model.today, covers })
+    }
+    :take_back(is_earlier) => {
+      edit leave = model.leaves[pick(model.leaves.size, is_earlier) else return]
+      was_saved = is_saved(
+        edit db,
+        :owner,
+        now,
+        (edit draft, edit tx) => requests.withdraw(edit draft, edit tx, leave.id),
+      )
+      expect was_saved == (leave.closed is none)
+      if was_saved { leave.closed = :withdrawn }
+    }
+    :answer(is_earlier, is_approved) => {
+      index = pick(model.done.size, is_earlier) else return
+      edit work = model.done[index]
+      was_saved = is_saved(
+        edit db,
+        :owner,
+        now,
+        (edit draft, edit tx) => recording.answer_report(
+          edit draft,
+          edit tx,
+          "pine",
+          index + 1,
+          is_approved,
+        ),
+      )
+      expect was_saved == (work.counts and work.standing is :waiting)
+      if was_saved {
+        work.standing = if is_approved { :approved } else { :not_approved }
+        work.is_answered = true
+      }
+    }
+    :cross_out(who, is_earlier) => {
+      index = pick(model.done.size, is_earlier) else return
+      edit work = model.done[index]
+      is_own_slip = work.author == who and now - work.at <= 15m and not work.is_answered
+      was_saved = is_saved(
+        edit db,
+        who,
+        now,
+        (edit draft, edit tx) => recording.cross_out(edit draft, edit tx, "pine", index + 1),
+      )
+      expect was_saved == (work.counts and (who is :owner or is_own_slip))
+      if was_saved { work.counts = false }
+    }
+    :wait(pause) => {
+      model.now = now + pause.length
+      model.today = after(model.today, pause.length.ms() / 86_400_000)
+    }
+  }
+}
+
+fn compare(db: State, model: Model) {
+  ken = backend.fake_user("ken")
+  plan = plans.of_tree(ken, db, model.now, "pine")
+  expect plan.jobs.size == Task.all.size
+  for job in plan.jobs {
+    task = Task.from_name(job.id) else never
+    expect job.earliest == model.earliest(task) and job.season_end == model.season_end(task)
+    expect job.last_done
+      == model.done.filter(it => it.counts and it.task == task).map(it => it.day).max()
+    expect job.delays.map(it => "{it.job} {it.from} {it.to}").sorted()
+      == model.warnings(task).sorted()
+  }
+
+  rest_ends = model.running()
+    .map(number => after(model.done[number - 1].day, model.done[number - 1].task.rest_days))
+  expect plan.rest?.ready_on == rest_ends.max()
+  entries = journal.of(db, ken, "pine").sorted_by(it => it.number)
+  expect entries.map(it => (it.standing, it.crossed_out_by is none))
+    == model.done.map(it => (it.standing, it.counts))
+
+  listed = inbox.contents(ken, db, model.now)
+  expect listed.reports.map(it => it.entry.number).sorted()
+    == model.numbers(it => it.counts and it.standing is :waiting)
+  shown = listed.open.map(it => it.request) + listed.closed
+  for leave in model.leaves {
+    stage = shown.first_where(it => it.id == leave.id)?.stage
+    if leave.closed is not none {
+      expect stage == leave.closed
+    } else if model.is_good(leave) {
+      expect stage == :approved
+    } else if model.running().any(it => leave.covers.has(it)) {
+      expect stage == :overtaken
+    } else {
+      expect stage == model.spent_stage(leave)
+    }
+  }
+}
+
+// None of this leave's own rests is running. If one was cut short and another has begun in its
+// place, it's listed as overtaken until the day that it would have lapsed.
+fn Model.spent_stage(self, leave: Leave) -> requests.Stage {
+  would_run =
+    leave.covers.any(number => rests_on(Done { ..@done[number - 1], counts: true }, @today))
+  if would_run and not @running().is_empty() { :overtaken } else { :lapsed }
+}
+
+test "a tree's dates, journal and leave agree with a plain model" (steps: Steps) {
+  set_time_limit(2m)
+  var db = State {}
+  db.trees.insert("pine", Tree { details: TreeDetails { name: "Old Pine", species: "Pine" } })
+  for task in Task.all {
+    db.jobs.insert(task.name, Job {
+      details: JobDetails { name: task.name, months: task.months, rest_days: task.rest_days },
+    })
+  }
+
+  // It's six in the morning, so no run of short pauses reaches midnight. The tree begins in a rest.
+  var model = Model {
+    now: time.parse("2027-03-01T06:00:00+09:00") else never,
+    today: on("2027-03-01"),
+  }
+
+  run_step(edit db, edit model, :record(:mori, :pinch, 0))
+  for step in steps {
+    run_step(edit db, edit model, step)
+    compare(db, model)
+  }
+}
