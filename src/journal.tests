@@ -4,6 +4,7 @@ import ./helpers { planted }
 import ./main { play }
 import ./plans
 import ./recording
+import ./requests { race }
 
 with scenarios
 
@@ -72,6 +73,27 @@ test "a report that its author has crossed out can't be answered" {
     garden.yui.send(Server.recording.cross_out(garden.pine, 2))
     expect garden.owner.send(Server.recording.answer_report(garden.pine, 2, false)) fails e
       and e.message == "That isn't waiting for an answer any more."
+  })
+}
+
+test "a report that's crossed out as the owner refuses it is one or the other" {
+  play(() => {
+    garden = planted()
+    garden.kenji.send(Server.recording.record(garden.work(garden.wiring)))
+    garden.yui.send(Server.recording.report(garden.work(garden.pruning)))
+    simulate(only: [], () => {
+      statuses = race(
+        () => garden.yui.post_call(Server.recording.cross_out(garden.pine, 2)),
+        () => garden.owner.post_call(Server.recording.answer_report(garden.pine, 2, false)),
+      )
+      outcome = (
+        statuses,
+        garden.standings()[0],
+        garden.yui.send(Server.plans.of_tree(garden.pine)).rest?.job else "",
+      )
+      expect outcome == ([200, 400], :waiting, "Wiring")
+        or outcome == ([403, 200], :not_approved, "Pruning")
+    })
   })
 }
 

@@ -1,4 +1,5 @@
-import server/scenarios { wait }
+import tasks
+import server/scenarios { Reply, wait }
 import ./account { signed_in }
 import ./helpers { Garden, planted }
 import ./inbox
@@ -207,5 +208,58 @@ test "leave that's no longer approved can't be used for a day before the new res
     garden.owner.send(Server.recording.record_in_rest(wiring, Seen.of([1])))
     expect stages(garden) == [:overtaken]
     expect_only_a_report(garden, garden.work(garden.feeding, "2027-03-01"))
+  })
+}
+
+// ## At the same moment
+
+// The status of each reply, when these two calls are sent together.
+pub fn race(first: concurrent fn() -> Reply, second: concurrent fn() -> Reply) -> List<Int> {
+  replies = tasks.map_index(2, i => if i == 0 { first() } else { second() })
+  replies.map(reply => Int(reply.status()))
+}
+
+test "leave that's used twice at once is good for one entry" {
+  play(() => {
+    garden = planted()
+    approve_first_rest(garden, yui_asks(garden))
+    feeding = Server.recording.record(garden.work(garden.feeding))
+    simulate(only: [], () => {
+      statuses = race(() => garden.yui.post_call(feeding), () => garden.yui.post_call(feeding))
+      expect statuses.sorted() == [200, 403] and garden.standings() == [:approved, :ordinary]
+    })
+  })
+}
+
+test "leave that's taken back as it's used is either used or taken back" {
+  play(() => {
+    garden = planted()
+    id = yui_asks(garden)
+    approve_first_rest(garden, id)
+    feeding = Server.recording.record(garden.work(garden.feeding))
+    simulate(only: [], () => {
+      statuses = race(
+        () => garden.yui.post_call(feeding),
+        () => garden.owner.post_call(Server.requests.withdraw(id)),
+      )
+      outcome = (statuses, stages(garden), garden.journal().size)
+      expect outcome == ([200, 403], [:done], 2) or outcome == ([403, 200], [:withdrawn], 1)
+    })
+  })
+}
+
+test "leave that's given as a new rest begins never covers that rest" {
+  play(() => {
+    garden = planted()
+    approving = Server.requests.approve(yui_asks(garden), Seen.of([1]), "")
+    reporting = Server.recording.report(garden.work(garden.wiring))
+    simulate(only: [], () => {
+      statuses =
+        race(() => garden.owner.post_call(approving), () => garden.kenji.post_call(reporting))
+      outcome = (statuses, stages(garden))
+      expect outcome == ([200, 200], [:overtaken]) or outcome == ([400, 200], [:waiting])
+      expect garden.yui.send(Server.recording.record(garden.work(garden.feeding))) fails e
+        and e.kind is :forbidden
+    })
   })
 }
