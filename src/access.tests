@@ -12,6 +12,8 @@ import ./requests
 import ./advice
 import ./private_notes
 import ./plans
+import ./outlook
+import ./samples
 
 // Everyone looks after the same trees, so this tests the roles, and that strangers are kept out. It
 // finds each export by itself.
@@ -25,13 +27,24 @@ test "each route is kept to those who may use it" with scenarios {
 test "only the owner can tell what someone's email address is" with scenarios {
   set_time_limit(5m)
   two_worlds.run(play, worlds => {
-    (owner, (bo, _)) = (signed_in("owner"), invited("bo"))
+    (owner, (bo, bo_id)) = (signed_in("owner"), invited("bo"))
+    tree_id = owner.send(Server.trees.add(TreeDetails { name: "Pine", species: "Pine" }))
+    job_id = owner.send(Server.jobs.add(JobDetails { name: "Wiring", months: [3], rest_days: 14 }))
     _ = worlds.secretly_either(
       owner: owner,
       outsiders: [bo, anonymous()],
       () => owner.post_call(Server.people.invite("Ann", "ann@example.com", :helper)),
       () => owner.post_call(Server.people.invite("Ann", "amy@example.com", :helper)),
     )
+
+    // The test can't make up these calls by itself.
+    for outsider in [bo, anonymous()] {
+      _ = outsider.post_call(Server.outlook.of_work(tree_id, job_id, on("2027-03-01")))
+      _ = outsider.post_call(Server.people.set_role(bo_id, :teacher))
+      _ = outsider.post_call(Server.private_notes.save(tree_id, calls.Edit.of("", "Mine")))
+      _ = outsider.post_call(Server.samples.add_usual_jobs())
+      _ = outsider.post_call(Server.samples.add_sample_trees())
+    }
   })
 }
 

@@ -14,11 +14,16 @@ import server/private_rows
 import server/saved_state
 import ./access
 import ./people
+import ./privacy
+import ./private_notes
 import ./routes
 import ./state { database }
 
 // Only this function can look inside a private note.
 claim never uses private_rows.read_as except [access.private_note]
+
+// It believes the rank that it's given, so only the note's own query and mutation may call it.
+claim never uses access.private_note except [private_notes.of_tree, private_notes.save]
 
 fn main() {
   system.private_file_modes()  // so that this machine's other users can't read what it saves

@@ -2,9 +2,13 @@ import test_tabs
 import server/scenarios { anonymous }
 import server/two_worlds
 import ./account { signed_in }
-import ./helpers { planted }
+import ./helpers { on, planted }
+import ./jobs { JobDetails }
 import ./main { play }
 import ./people { invited }
+import ./outlook
+import ./recording { Work }
+import ./samples
 import ./trees { TreeDetails }
 
 with scenarios
@@ -29,10 +33,25 @@ test "the owner keeps a note that nobody else is shown" with test_tabs {
 test "nothing that anyone else reads or does tells them that there's a note" {
   set_time_limit(5m)
   two_worlds.run(play, worlds => {
-    (owner, teacher) = (signed_in("owner"), invited("Mori", :teacher).0)
+    (owner, (teacher, teacher_id)) = (signed_in("owner"), invited("Mori", :teacher))
     pine = owner.send(Server.trees.add(TreeDetails { name: "Pine", species: "Pine" }))
+    job_id = owner.send(Server.jobs.add(JobDetails { name: "Wiring", months: [3], rest_days: 14 }))
     _ = worlds.secretly(owner: owner, outsiders: [teacher, anonymous()], () => {
       owner.post_call(Server.private_notes.save(pine, Edit.of("", "valuable")))
     })
+
+    // The test can't make up these calls by itself. The saves would succeed on a right guess.
+    work = Work { tree_id: pine, job_id, day: on("2027-03-01") }
+    for outsider in [teacher, anonymous()] {
+      for guess in ["", "valuable"] {
+        _ = outsider.post_call(Server.private_notes.save(pine, Edit.of(guess, "Mine")))
+      }
+
+      _ = outsider.post_call(Server.recording.record(work))
+      _ = outsider.post_call(Server.outlook.of_work(pine, job_id, work.day))
+      _ = outsider.post_call(Server.people.set_role(teacher_id, :helper))
+      _ = outsider.post_call(Server.samples.add_usual_jobs())
+      _ = outsider.post_call(Server.samples.add_sample_trees())
+    }
   })
 }
