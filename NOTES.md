@@ -28,7 +28,7 @@ One server holds one garden. Nobody joins without the owner's invitation, and a 
 ## Rules that must always hold
 1. A suggested date is in one of its job's months, isn't in the past, and comes after every earlier job's rest has ended. No earlier day would do.
 2. If doing a job today would make another miss its season, the app says so first.
-3. Only the owner can approve work during a rest, even a rest that another helper's entry began a moment ago.
+3. Only the owner can approve work during a rest, even a rest that another helper's entry began a moment ago. Her own work in a rest needs her approval too.
 4. An approval covers only the rests that the owner was shown. One that she gives in advance is for one person, one job, one tree and one time, and can be used only while it's listed as Approved.
 5. Nobody gets round a rest by choosing the date. Work can't be dated in the future, and an entry for an earlier day needs approval if that day was in a rest, or if its own rest covers work that's already recorded.
 6. An entry is in the name of whoever made it, and begins the full rest that its job calls for.

@@ -17,23 +17,42 @@ Open http://127.0.0.1:8081 and sign in with those, as the owner. An empty garden
 Start reading at src/planning.stet, which works out the dates, and src/state.stet, which has the data and its rules. src/access.stet says who may do what, and the screens are in site/src/.
 
 ## What's proved
-These trust Stet's store and sign-in, and are about calls that return.
+These trust Stet's store and sign-in, and are about calls that return. They stop at the server's reply, so all that the page does with it is only tested.
 
+**Dates and warnings.** src/promises.stet spells these out in terms of the saved rows.
+- Today is the date in Saitama, in any year from 1970 to 9999.
+- The garden's plan has every tree. A tree's plan lists every job that the tree needs and no other, with the months and rest that the owner saved.
 - A suggested date is in one of its job's months, isn't before today, and is after the end of every rest in the tree's journal that isn't crossed out. No earlier day would do.
-- If doing one of a tree's jobs today would make another miss its season, there's a warning that names the other. No warning is a false alarm.
-- A helper's or a teacher's entry that falls in a rest, or whose own rest covers later work, is either saved as not yet approved, or uses up leave that names that person, job, tree and rest. Only the owner can give leave or approve an entry.
-- A new entry is in its author's name, isn't dated in the future, and has its job's full rest.
-- An entry is never removed or edited, except that the owner can answer it, and it can be crossed out by her or, for 15 minutes, by its author.
-- Only the owner changes the jobs, the trees and her private notes. Only she and a teacher leave advice, each in their own name.
-- One function alone can open a private note, and it refuses any rank below the owner's.
+- If doing a job today would make another that the tree needs miss its season, there's a warning that names the other. No warning is a false alarm, and each gives the other job's earliest date before and after.
+- The form for recording work is sent those warnings for its chosen day, just the entries that the work runs into, the day that the tree would be ready, and whether the person has leave or needs approval.
+- A request's card is sent the warnings and rests for its own tree and job. A report's card is sent just the earlier entries that it runs into.
+- Any leave that could be used is among the owner's open requests, marked as hers to take back.
 
-The rules about saved data are proved of every mutation, and are also checked on every save.
+**Recording and approving.** These are proved of today's mutations, and wouldn't bind a new one.
+- Work is accepted just when the tree needs the job, the day is from 1900 to today, and the work either runs into no rest or has leave. A report needs only the first two. Each is saved with the tree, job, day and note that were sent.
+- When the owner gives leave, or approves her own work, it covers exactly the rests that her screen sent back. Her answer to a report is saved as she gave it.
+
+**Saved data.** These are proved of every mutation, and are also checked on every save. They're about changes, so they say nothing of rows that an earlier release saved.
+- Anyone's entry, the owner's too, is ordinary just when it falls in no rest and its own rest covers no later work. Otherwise it's saved as not yet approved, is approved by the owner in her own name, or uses up leave that names that person, job, tree and rest.
+- Only the owner gives leave. It begins that day and covers just the rests that are running. Nobody can widen it, reassign it or bring it back. It can't be used once those rests are over, or while another is running, whatever day the work is dated.
+- A new entry is in its author's name, is for a job that the tree needs, is dated from 1900 to today, and begins its job's full rest.
+- An entry is never removed or edited, except that the owner can answer it once, and it can be crossed out. She can cross out any, and its author can for 15 minutes, unless she has answered it.
+- Only the owner changes the jobs, the trees and her private notes, and no job or tree is ever removed. Only she and a teacher leave advice, each in their own name.
+
+**Private notes.**
+- Writing, changing or removing a note makes no difference to anyone else's reply or refusal, from any query that's listed in src/privacy.stet. Today that's all that they can call to read the garden. This says nothing of mutations or timing.
+- One function alone can open a note. It refuses any rank below the owner's, and only the note's own query and mutation may call it.
+
+## What's checked on every save, but not proved
+- Only the owner can set someone else's name.
 
 ## What's only tested
-- Working out today's date in Saitama, which jobs a tree needs, and the new date in a warning.
-- That allowed work is accepted, and that the owner's approval covers only the rests that she was shown.
-- That nobody else's replies give away a private note or an email address, and that strangers and people who have left see nothing.
-- All that the page shows, the mail, and what happens when people act at once, a reply is lost or the server restarts.
+- All that the page shows, and that it sends back the rests that it showed the owner.
+- In a plan: when a season ends, when a job was last done, and which entry the tree is resting from. On a card: whose entry or request it is, that every waiting report and request has one, and any stage but Approved.
+- That asking, answering, withdrawing, crossing out and the owner's approval of her own work are accepted when they should be. src/state.tests compares generated runs of the server's functions with a plain model.
+- That no mutation gives away a private note, that no reply gives away an email address, and that strangers and people who have left see nothing.
+- That no two jobs, trees or people share a name.
+- The mail, and what happens when people act at once, a reply is lost or the server restarts.
 
 No rule can tell whether a helper gave the true day.
 

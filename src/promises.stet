@@ -1,5 +1,6 @@
-// What the dates and the warnings have to be, in terms of the saved rows. Only claims use this, and
-// it shares nothing with the code that they judge but `planning.rest_end`, which has its own claim.
+// What the dates, the warnings and the cards have to be, in terms of the saved rows. Only claims
+// use this. It works out nothing with the code that they judge, except for `planning.rest_end`,
+// which has its own claim.
 import time { Date }
 import ../share/seasons { Season }
 import ./inbox { OpenRequest, Report }
@@ -12,6 +13,8 @@ import ./recording { Work }
 import ./rests
 import ./roles { Role }
 import ./state { Request, State }
+
+// ## A tree's plan
 
 // A tree needs every job that isn't retired or skipped, unless it's archived.
 pub spec fn needs(db: State, tree_id: Str, job_id: Str) -> Bool {
@@ -283,6 +286,7 @@ pub spec fn are_delays(
     }
 }
 
+// What's true of those lists is true of the rows that they came from.
 pub proof fn delays_are_warnings(
   db: State,
   tree_id: Str,
