@@ -211,6 +211,27 @@ test "leave that's no longer approved can't be used for a day before the new res
   })
 }
 
+test "leave that's no longer approved doesn't come back after the owner has said no" {
+  play(() => {
+    var garden = planted()
+    give_leave_in_march(garden, garden.pruning)
+    garden.yui.send(Server.recording.report(garden.work(garden.wiring)))
+    id = garden.yui.send(Server.requests.ask(garden.pine, garden.pruning, ""))
+    garden.owner.send(Server.requests.decline(id, "Not now that it's been wired."))
+    expect stages(garden) == [:overtaken, :declined]
+
+    day = each("2027-03-15", "2027-03-01")
+    if day == "2027-03-15" {
+      garden = days_later(garden, 14)
+    } else {
+      garden.yui.send(Server.recording.cross_out(garden.pine, 2))
+    }
+
+    expect stages(garden) == [:overtaken, :declined]
+    expect_only_a_report(garden, garden.work(garden.pruning, day))
+  })
+}
+
 // ## At the same moment
 
 // The status of each reply, when these two calls are sent together.
