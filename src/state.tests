@@ -56,7 +56,14 @@ data Done {
 }
 
 // Only Ken asks for leave. `closed` is its stage once it's used or taken back.
-data Leave { id: Text, task: Task, from: Date, covers: List<Int>, closed: requests.Stage? = none }
+data Leave {
+  id: Text,
+  task: Task,
+  from: Date,
+  covers: List<Int>,
+  is_overtaken: Bool = false,
+  closed: requests.Stage? = none,
+}
 
 data Model { now: Moment, today: Date, done: List<Done> = [], leaves: List<Leave> = [] }
 
@@ -88,7 +95,16 @@ fn Model.in_the_way(self, new: Done) -> List<Int> {
 }
 
 fn Model.is_good(self, leave: Leave) -> Bool {
-  leave.closed is none and not @running().is_empty() and @running().all(it => leave.covers.has(it))
+  leave.closed is none and not leave.is_overtaken and not @running().is_empty()
+}
+
+// A new rest overtakes any leave that was given by its last day.
+fn Model.add(edit self, work: Done) {
+  for edit leave in @leaves {
+    if rests_on(work, max(work.day, leave.from)) { leave.is_overtaken = true }
+  }
+
+  @done.push(work)
 }
 
 fn Model.earliest(self, task: Task) -> Date {
@@ -152,10 +168,10 @@ fn record(edit db: State, edit model: Model, work: Done) {
   )
   expect was_saved == (clashes.is_empty() or fitting is not none)
   if clashes.is_empty() {
-    model.done.push(work)
+    model.add(work)
   } else if fitting is some(index) {
     model.leaves[index].closed = :done
-    model.done.push(Done { ..work, standing: :approved })
+    model.add(Done { ..work, standing: :approved })
   }
 }
 
@@ -182,7 +198,7 @@ fn run_step(edit db: State, edit model: Model, step: Step) {
         now,
         (edit draft, edit tx) => recording.report(edit draft, edit tx, sent(work)),
       )
-      model.done.push(Done {
+      model.add(Done {
         ..work,
         standing: if model.in_the_way(work).is_empty() { :ordinary } else { :waiting },
       })
@@ -201,10 +217,7 @@ fn run_step(edit db: State, edit model: Model, step: Step) {
           Seen.of(seen),
         ),
       )
-      model.done.push(Done {
-        ..work,
-        standing: if seen.is_empty() { :ordinary } else { :approved },
-      })
+      model.add(Done { ..work, standing: if seen.is_empty() { :ordinary } else { :approved } })
     }
     :give_leave(task) => {
       var id = ""
@@ -321,6 +334,14 @@ fn Model.spent_stage(self, leave: Leave) -> requests.Stage {
   if would_run and not @running().is_empty() { :overtaken } else { :lapsed }
 }
 
+// Whatever the model says, leave that anyone has seen as over is never Approved again.
+fn check_leave_stays_over(db: State, now: Moment, edit over: Set<Text>) {
+  listed = inbox.contents(backend.fake_user("ken"), db, now)
+  for request in listed.open.map(it => it.request) + listed.closed {
+    if request.stage is :approved { expect not over.has(request.id) } else { over.add(request.id) }
+  }
+}
+
 test "a tree's dates, journal and leave agree with a plain model" (steps: Steps) {
   set_time_limit(2m)
   var db = State {}
@@ -338,8 +359,10 @@ test "a tree's dates, journal and leave agree with a plain model" (steps: Steps)
   }
 
   run_step(edit db, edit model, :record(:mori, :pinch, 0))
+  var over = Set<Text>()
   for step in steps {
     run_step(edit db, edit model, step)
+    check_leave_stays_over(db, model.now, edit over)
     compare(db, model)
   }
 }
