@@ -119,13 +119,17 @@ pub spec fn is_tree_plan(db: State, tree_id: Str, today: Date, plan: TreePlan) -
 
 // ## Before work is recorded
 
-// Leave is good while the tree is resting, and only in rests that it covers.
+// Leave is good while the tree is resting, only in rests that it covers, and only until another
+// has begun.
 pub spec fn is_good_leave(db: State, request: Request, today: Date) -> Bool {
-  request.status is :approved(_, covers)
+  request.status is :approved(from, covers)
     and today < request.lapses_on
     and rests.runs_into_any(db, request.tree_id, today, today)
     and every number: Int {
-      if rests.runs_into(db, request.tree_id, number, today, today) { covers.has(number) }
+      if rests.runs_into(db, request.tree_id, number, today, today)
+          or rests.is_new(db, request.tree_id, number, request.last_entry, from) {
+        covers.has(number)
+      }
     }
 }
 

@@ -71,6 +71,7 @@ export mutation approve(edit db: State, edit tx: Tx, id: Text, seen: Seen<List<I
     status: :approved(from: today, covers: covers),
     reply,
     lapses_on,
+    last_entry: db.entry_count(request.tree_id),
   })
 
   tell_asker(db, edit tx, request, "approved")
@@ -112,24 +113,23 @@ fn end_of_rest(db: State, tree_id: Str, today: Date) -> Date {
   ready
 }
 
-// Where a request stands today. Leave is `overtaken` while a rest that it doesn't cover is running.
+// Where a request stands today. Leave is `overtaken` once a rest that it doesn't cover has begun.
 pub type Stage = waiting | approved | overtaken | declined | withdrawn | done | lapsed
 
 pub fn stage_of(db: State, request: Request, today: Date) -> Stage {
   claim (result is :approved) == promises.is_good_leave(db, request, today)
 
-  running = if today < request.lapses_on { rests.running(db, request.tree_id, today) } else { [] }
+  (tree_id, last_entry) = (request.tree_id, request.last_entry)
+  running = if today < request.lapses_on { rests.running(db, tree_id, today) } else { [] }
   match request.status {
     :declined => :declined
     :withdrawn => :withdrawn
     :used => :done
     _ if running.is_empty() => :lapsed
     :waiting => :waiting
-    :approved(_, covers) => if running.all(number => covers.has(number)) {
-      :approved
-    } else {
-      :overtaken
-    }
+    :approved(_, covers) if not running.all(number => covers.has(number)) => :overtaken
+    :approved(from, covers) if rests.has_new(db, tree_id, covers, last_entry, from) => :overtaken
+    :approved(_, _) => :approved
   }
 }
 

@@ -232,6 +232,17 @@ test "leave that's no longer approved doesn't come back after the owner has said
   })
 }
 
+test "an entry that was crossed out before leave was given doesn't end it" {
+  play(() => {
+    garden = planted()
+    id = yui_asks(garden)
+    garden.kenji.send(Server.recording.report(garden.work(garden.wiring)))
+    garden.kenji.send(Server.recording.cross_out(garden.pine, 2))
+    approve_first_rest(garden, id)
+    expect stages(garden) == [:approved]
+  })
+}
+
 // ## At the same moment
 
 // The status of each reply, when these two calls are sent together.

@@ -24,6 +24,14 @@ pub spec fn runs_into_any(db: State, tree_id: Str, day: Date, rest_end: Date) ->
   any number: Int { runs_into(db, tree_id, number, day, rest_end) }
 }
 
+// What the claims mean by a rest that's new since entry `last` was the latest, on `day`. It's new
+// even if it has since ended or been crossed out, but not if it was over before that day.
+pub spec fn is_new(db: State, tree_id: Str, number: Int, last: Int, day: Date) -> Bool {
+  number > last
+    and db.entries.row((tree_id, number)) is some(entry)
+    and (entry.day < entry.ready_on and day < entry.ready_on)
+}
+
 // The first day from today on which the tree isn't resting.
 pub fn ready_on(db: State, tree_id: Str, today: Date) -> Date {
   claim every day: Date {
@@ -68,6 +76,19 @@ pub fn clashes(db: State, tree_id: Str, day: Date, rest_end: Date) -> List<Int> 
 
   prove if numbers.first() is some(first) { runs_into(db, tree_id, first, day, rest_end) }
   numbers
+}
+
+// Whether a rest that isn't among `covers` has begun since entry `last` was the latest, on `day`.
+pub fn has_new(db: State, tree_id: Str, covers: [Int], last: Int, day: Date) -> Bool {
+  claim result
+    == any number: Int { is_new(db, tree_id, number, last, day) and not covers.has(number) }
+
+  db.entries.all().under(tree_id).keys().any(key => {
+    key.1 > last
+      and not covers.has(key.1)
+      and db.entries.get(key) is some(entry)
+      and max(entry.day, day) < entry.ready_on
+  })
 }
 
 // The numbers of the entries whose rests cover today.

@@ -136,13 +136,15 @@ fn is_leave_for(leave: Request, tree_id: Str, entry: Entry, clashes: [Int]) -> B
     and not clashes.any(number => not covers.has(number))
 }
 
-// Leave is good while the tree is resting, and only in the rests that it covers.
+// Leave is good while the tree is resting, only in the rests that it covers, and only until another
+// has begun.
 fn is_still_good(db: State, leave: Request, today: Date) -> Bool {
-  :approved(_, covers) = leave.status else return false
+  :approved(from, covers) = leave.status else return false
   running = rests.running(db, leave.tree_id, today)
   today < leave.lapses_on
     and not running.is_empty()
     and not running.any(number => not covers.has(number))
+    and not rests.has_new(db, leave.tree_id, covers, leave.last_entry, from)
 }
 
 // ## Requests
@@ -158,7 +160,12 @@ pub fn requests_move_forward(before: State, after: State, tx: Tx) -> Bool {
     moved = Request { ..was, status: request.status }
     match (was.status, request.status) {
       (:waiting, :approved(_, _)) => is_owner
-        and request == Request { ..moved, reply: request.reply, lapses_on: request.lapses_on }
+        and request == Request {
+          ..moved,
+          reply: request.reply,
+          lapses_on: request.lapses_on,
+          last_entry: request.last_entry,
+        }
         and is_for_todays_rests(before, request, planning.today(tx.now))
       (:waiting, :declined) => is_owner and request == Request { ..moved, reply: request.reply }
       (:waiting | :approved(_, _), :withdrawn) => (is_asker or is_owner) and request == moved
@@ -176,4 +183,5 @@ fn is_for_todays_rests(db: State, leave: Request, today: Date) -> Bool {
     and covers.all(number => running.has(number))
     and running.all(number => covers.has(number))
     and leave.lapses_on == rests.ready_on(db, leave.tree_id, today)
+    and leave.last_entry == db.entry_count(leave.tree_id)
 }

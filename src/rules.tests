@@ -21,7 +21,11 @@ const asked = Request {
   lapses_on: on("2027-02-09"),
 }
 
-const approved = Request { ..asked, status: :approved(from: on("2027-01-15"), covers: [1]) }
+const approved = Request {
+  ..asked,
+  status: :approved(from: on("2027-01-15"), covers: [1]),
+  last_entry: 1,
+}
 
 fn advice_by(author_id: Str) -> state.Advice {
   state.Advice { text: "Wait.", author_id, day: on("2027-03-01") }
@@ -272,6 +276,22 @@ test "leave can't be used once its rests have ended, or while another is running
   expect not may_use("ken", "leave", "2027-01-15", before: db)
 }
 
+test "leave can't be used after another rest has come and gone" {
+  var db = garden()
+  db.jobs.put("repot", Job { details: JobDetails { ..repotting.details, rest_days: 0 } })
+
+  // Work that's only now recorded, and whose rest was over by January 15, makes no difference.
+  db.entries.insert(("pine", 2), repotted("2026-12-16", "yui"))
+  expect may_use("ken", "leave", "2027-02-08", before: db)
+  gone = each(repotted("2026-12-17", "yui"), Entry {
+    ..repotted("2027-02-01", "yui"),
+    crossed_out_by: "yui",
+  })
+
+  db.entries.insert(("pine", 3), gone)
+  expect not may_use("ken", "leave", "2027-02-08", before: db)
+}
+
 // Whether this user may save the request on January 15, during the pine's first rest.
 fn may_save(user_id: Str, id: Str, request: Request, before: State = garden()) -> Bool {
   is_allowed_in(before, noon("2027-01-15"), user_id, db => db.requests.put(id, request))
@@ -289,9 +309,9 @@ test "only the owner answers a request" {
 test "a request is made by its asker, withdrawn by them or the owner, and used by them alone" {
   who = each("ken", "yui", "owner")
   expect may_save(who, "new", asked) == (who == "ken")
-  expect may_save(who, each("asked", "leave"), Request { ..asked, status: :withdrawn })
-    == (who != "yui")
-  expect may_save(who, "leave", Request { ..asked, status: :used }) == (who == "ken")
+  (id, saved) = each(("asked", asked), ("leave", approved))
+  expect may_save(who, id, Request { ..saved, status: :withdrawn }) == (who != "yui")
+  expect may_save(who, "leave", Request { ..approved, status: :used }) == (who == "ken")
   expect not may_save(who, "asked", Request { ..asked, status: :used })
   expect not is_allowed(who, db => db.requests.remove("asked"))
 }
@@ -301,9 +321,10 @@ test "the owner's leave is for what was asked, from today, and for just the runn
     "owner",
     "asked",
     each(
-      Request { ..asked, status: :approved(from: on("2027-01-15"), covers: [1, 2]) },
-      Request { ..asked, status: :approved(from: on("2027-01-15"), covers: []) },
-      Request { ..asked, status: :approved(from: on("2027-01-14"), covers: [1]) },
+      Request { ..approved, status: :approved(from: on("2027-01-15"), covers: [1, 2]) },
+      Request { ..approved, status: :approved(from: on("2027-01-15"), covers: []) },
+      Request { ..approved, status: :approved(from: on("2027-01-14"), covers: [1]) },
+      Request { ..approved, last_entry: 2 },
       Request { ..approved, lapses_on: on("2027-02-10") },
       Request { ..approved, asker_id: "yui" },
       Request { ..approved, job_id: "prune" },
@@ -314,7 +335,12 @@ test "the owner's leave is for what was asked, from today, and for just the runn
 test "not even the owner can widen leave, bring it back or give it unasked" {
   var db = garden()
   db.entries.insert(("pine", 2), repotted("2027-01-10", "yui"))
-  wider = Request { ..asked, status: :approved(from: on("2027-01-15"), covers: [1, 2]) }
+  wider = Request {
+    ..asked,
+    status: :approved(from: on("2027-01-15"), covers: [1, 2]),
+    last_entry: 2,
+  }
+
   expect may_save("owner", "asked", wider, before: db)
   expect not may_save("owner", each("leave", "new"), wider, before: db)
 

@@ -104,6 +104,7 @@ pub data Request {
   lapses_on: Date,  // when the rests that it's about have ended
   status: RequestStatus = :waiting,
   reply: Note = "",
+  last_entry: Int = 0,  // the number of the tree's latest entry when leave was given
 }
 
 pub type AdviceText = Text
