@@ -1,4 +1,6 @@
+import calls { Edit }
 import tasks
+import test_tabs { css }
 import server/scenarios { Reply, wait }
 import ./account { signed_in }
 import ./helpers { Garden, planted }
@@ -7,6 +9,9 @@ import ./main { play }
 import ./outlook
 import ./people { invited }
 import ./recording { Work }
+import ./trees { TreeDetails }
+import ./plans
+import ./jobs
 
 with scenarios
 
@@ -131,6 +136,39 @@ test "a request lapses with its rest, and the next rest doesn't revive it" {
     expect garden.owner.send(Server.requests.approve(id, Seen.of([2]), "")) fails e
       and e.message == "The rest that this was about has ended."
     _ = garden.yui.send(asking)
+  })
+}
+
+// ## Work that the owner has put aside
+
+// The owner stops the pine from being fed, in each of the ways that she can.
+fn put_feeding_aside(garden: Garden) {
+  pine = garden.owner.send(Server.plans.of_tree(garden.pine)).tree.details
+  skipping = Edit.of(pine, TreeDetails { ..pine, skipped_jobs: [garden.feeding] })
+  match each("retired", "archived", "skipped") {
+    "retired" => garden.owner.send(Server.jobs.set_retired(garden.feeding, true))
+    "archived" => garden.owner.send(Server.trees.set_archived(garden.pine, true))
+    else => _ = garden.owner.send(Server.trees.update(garden.pine, skipping))
+  }
+}
+
+test "the owner can't approve work that couldn't be recorded, but can still decline it" {
+  play(() => {
+    garden = planted()
+    id = yui_asks(garden)
+    put_feeding_aside(garden)
+    expect approve_first_rest(garden, id) fails e and e.message.starts_with("The owner has ")
+    garden.owner.send(Server.requests.decline(id, ""))
+  })
+}
+
+test "a helper isn't told to go ahead with work that has been put aside since" with test_tabs {
+  play(() => {
+    garden = planted()
+    approve_first_rest(garden, yui_asks(garden))
+    put_feeding_aside(garden)
+    tab = garden.yui.open_tab("/approvals")
+    expect not tab.has_text(css(".approval"), "Go ahead") and tab.count(css("nav .count")) == 0
   })
 }
 
