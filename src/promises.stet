@@ -234,6 +234,12 @@ pub spec fn is_request_card(db: State, today: Date, card: OpenRequest) -> Bool {
     and is_outlook(db, saved.tree_id, saved.job_id, today, today, card.outlook)
 }
 
+// A card reads "Approved" only for a job that can be recorded on its tree.
+pub spec fn can_be_followed(db: State, card: OpenRequest) -> Bool {
+  db.requests.row(card.request.id) is some(saved)
+    and if card.request.stage is :approved { needs(db, saved.tree_id, saved.job_id) }
+}
+
 // A report's card shows just the entries that were recorded before it and that it runs into.
 pub spec fn is_report_card(db: State, card: Report) -> Bool {
   is_as_saved(db, card.tree_id, card.entry)

@@ -47,10 +47,15 @@ pub fn is_true(after: State, tx: Tx, tree_id: Str, entry: Entry) -> Bool {
     and entry.recorded_at == tx.now
     and entry.crossed_out_by is none
     and (entry.day.year >= 1900 and entry.day <= planning.today(tx.now))
-    and after.trees.get(tree_id) is some(tree)
+    and is_needed(after, tree_id, entry.job_id)
     and after.jobs.get(entry.job_id) is some(job)
-    and not (tree.is_archived or job.is_retired or tree.details.skipped_jobs.has(entry.job_id))
     and time.days_between(entry.day, entry.ready_on) == job.details.rest_days
+}
+
+fn is_needed(db: State, tree_id: Str, job_id: Str) -> Bool {
+  db.trees.get(tree_id) is some(tree)
+    and db.jobs.get(job_id) is some(job)
+    and not (tree.is_archived or job.is_retired or tree.details.skipped_jobs.has(job_id))
 }
 
 // All that can happen to an entry is that the owner answers it, or that it's crossed out.
@@ -166,6 +171,7 @@ pub fn requests_move_forward(before: State, after: State, tx: Tx) -> Bool {
           lapses_on: request.lapses_on,
           last_entry: request.last_entry,
         }
+        and is_needed(after, request.tree_id, request.job_id)
         and is_for_todays_rests(before, request, planning.today(tx.now))
       (:waiting, :declined) => is_owner and request == Request { ..moved, reply: request.reply }
       (:waiting | :approved(_, _), :withdrawn) => (is_asker or is_owner) and request == moved

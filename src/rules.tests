@@ -111,7 +111,7 @@ test "a new entry is its author's own, is for a day that has come, and has its j
   expect may_add(who, repotted("1900-01-01", who)) and not may_add(who, repotted("1899-12-31", who))
 }
 
-test "a new entry is for a job that its tree needs" {
+test "a new entry, or new leave, is for a job that its tree needs" {
   var before = garden()
   match each("retired", "archived", "skipped") {
     "retired" => before.jobs.put("repot", Job { ..repotting, is_retired: true })
@@ -128,6 +128,7 @@ test "a new entry is for a job that its tree needs" {
     who,
     db => db.entries.put(("pine", 2), repotted("2027-03-01", who)),
   )
+  expect not may_save("owner", "asked", approved, before: before)
 }
 
 test "the journal is never rewritten" {
