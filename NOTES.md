@@ -9,6 +9,7 @@ The brief leaves these open. Each says what the app does today.
 - **What if a helper has already done the work when they learn of a rest?** They can report it. It's saved as not yet approved, and only the owner can approve it or refuse to. Its own rest counts either way, since the tree has had the work.
 - **May a helper take back an entry, which ends its rest?** Only their own, for 15 minutes, and it stays in the journal for the owner to see. Once she has answered a report, either way, only she can cross it out.
 - **May work that had leave be recorded after the leave has lapsed?** Not as approved. Leave can be used only while it's listed as Approved, when the owner can still see it and take it back. Until then the work may be dated any day since she gave it. Afterward the helper reports the work, and she answers that.
+- **What becomes of a request when the owner retires its job, archives its tree or marks the job as never needed?** She can decline it, but not approve it. Leave that she had given is listed as "On hold", and is good again if she undoes the change before it lapses. The alternative is to withdraw it for good. Work that's done meanwhile can't be recorded until she brings the job back.
 - **Does the teacher count as the owner for approvals?** No. The teacher gives advice, and asks like any helper.
 
 ## Who may do what

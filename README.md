@@ -26,6 +26,7 @@ These trust Stet's store and sign-in, and are about calls that return. They stop
 - If doing a job today would make another that the tree needs miss its season, there's a warning that names the other. No warning is a false alarm, and each gives the other job's earliest date before and after.
 - The form for recording work is sent those warnings for its chosen day, just the entries that the work runs into, the day that the tree would be ready, and whether the person has leave or needs approval.
 - A request's card is sent the warnings and rests for its own tree and job. A report's card is sent just the earlier entries that it runs into.
+- A card reads Approved only if its job can be recorded on its tree.
 - Any leave that could be used is among the owner's open requests, marked as hers to take back.
 
 **Recording and approving.** These are proved of today's mutations, and wouldn't bind a new one.
@@ -34,7 +35,7 @@ These trust Stet's store and sign-in, and are about calls that return. They stop
 
 **Saved data.** These are proved of every mutation, and are also checked on every save. They're about changes, so they say nothing of rows that an earlier release saved.
 - Anyone's entry, the owner's too, is ordinary just when it falls in no rest and its own rest covers no later work. Otherwise it's saved as not yet approved, is approved by the owner in her own name, or uses up leave that names that person, job, tree and rest.
-- Only the owner gives leave. It begins that day and covers just the rests that are running. Nobody can widen it, reassign it or bring it back. It can't be used once those rests are over, or once another has begun, whatever day the work is dated. That's so even if the other has since ended or been crossed out.
+- Only the owner gives leave, and only for a job that the tree needs. It begins that day and covers just the rests that are running. Nobody can widen it, reassign it or bring it back. It can't be used once those rests are over, or once another has begun, whatever day the work is dated. That's so even if the other has since ended or been crossed out.
 - A new entry is in its author's name, is for a job that the tree needs, is dated from 1900 to today, and begins its job's full rest.
 - An entry is never removed or edited, except that the owner can answer it once, and it can be crossed out. She can cross out any, and its author can for 15 minutes, unless she has answered it.
 - Only the owner changes the jobs, the trees and her private notes, and no job or tree is ever removed. Only she and a teacher leave advice, each in their own name.

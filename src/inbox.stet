@@ -53,11 +53,6 @@ export query contents(user: User, db: State, now: Now) -> Inbox {
     every card in result.reports { promises.is_report_card(db, card) }
   }
 
-  // Nobody is told to go ahead with work that the journal would then refuse.
-  claim if succeeds {
-    every card in result.open { promises.can_be_followed(db, card) }
-  }
-
   // No leave is out of the owner's reach. Any that could be used is open, for her to take back.
   claim if succeeds and user.role >= Role.owner.rank() {
     every id: Text {
@@ -73,7 +68,6 @@ export query contents(user: User, db: State, now: Now) -> Inbox {
   all_requests = access.requests(db, user)
   for id, saved in all_requests {
     invariant every card in open { promises.is_request_card(db, today, card) }
-    invariant every card in open { promises.can_be_followed(db, card) }
     invariant every done: Text {
       if user.role >= Role.owner.rank()
           and not _rest.has(done)
@@ -84,7 +78,7 @@ export query contents(user: User, db: State, now: Now) -> Inbox {
     }
 
     request = listed(db, user, id, saved, today)
-    if request.stage is :waiting | :approved | :overtaken {
+    if request.stage is :waiting | :approved | :on_hold | :overtaken {
       card = OpenRequest {
         request,
         outlook: outlook.of_work(user, db, now, saved.tree_id, saved.job_id, today),

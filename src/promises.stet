@@ -120,9 +120,11 @@ pub spec fn is_tree_plan(db: State, tree_id: Str, today: Date, plan: TreePlan) -
 // ## Before work is recorded
 
 // Leave is good while the tree is resting, only in rests that it covers, and only until another
-// has begun.
+// has begun. Its job has to be one that can be recorded, or the helper would be told to go ahead
+// with work that the journal then refuses.
 pub spec fn is_good_leave(db: State, request: Request, today: Date) -> Bool {
   request.status is :approved(from, covers)
+    and needs(db, request.tree_id, request.job_id)
     and today < request.lapses_on
     and rests.runs_into_any(db, request.tree_id, today, today)
     and every number: Int {
@@ -232,12 +234,6 @@ pub spec fn is_request_card(db: State, today: Date, card: OpenRequest) -> Bool {
     and db.jobs.row(saved.job_id)?.details.name == card.request.job
     and (card.request.stage is :approved) == is_good_leave(db, saved, today)
     and is_outlook(db, saved.tree_id, saved.job_id, today, today, card.outlook)
-}
-
-// A card reads "Approved" only for a job that can be recorded on its tree.
-pub spec fn can_be_followed(db: State, card: OpenRequest) -> Bool {
-  db.requests.row(card.request.id) is some(saved)
-    and if card.request.stage is :approved { needs(db, saved.tree_id, saved.job_id) }
 }
 
 // A report's card shows just the entries that were recorded before it and that it runs into.

@@ -59,6 +59,7 @@ export mutation approve(edit db: State, edit tx: Tx, id: Text, seen: Seen<List<I
   }
 
   request = access.request_to_answer(db, tx, id)
+  _ = access.job_for_tree(db, request.tree_id, request.job_id)
   today = planning.today(tx.now)
   (lapses_on, covers) =
     (end_of_rest(db, request.tree_id, today), rests.running(db, request.tree_id, today))
@@ -114,7 +115,8 @@ fn end_of_rest(db: State, tree_id: Str, today: Date) -> Date {
 }
 
 // Where a request stands today. Leave is `overtaken` once a rest that it doesn't cover has begun.
-pub type Stage = waiting | approved | overtaken | declined | withdrawn | done | lapsed
+// It's `on_hold` while the owner has put its job or its tree aside.
+pub type Stage = waiting | approved | on_hold | overtaken | declined | withdrawn | done | lapsed
 
 pub fn stage_of(db: State, request: Request, today: Date) -> Stage {
   claim (result is :approved) == promises.is_good_leave(db, request, today)
@@ -129,8 +131,15 @@ pub fn stage_of(db: State, request: Request, today: Date) -> Stage {
     :waiting => :waiting
     :approved(_, covers) if not running.all(number => covers.has(number)) => :overtaken
     :approved(from, covers) if rests.has_new(db, tree_id, covers, last_entry, from) => :overtaken
+    :approved(_, _) if not is_needed(db, tree_id, request.job_id) => :on_hold
     :approved(_, _) => :approved
   }
+}
+
+fn is_needed(db: State, tree_id: Str, job_id: Str) -> Bool {
+  db.trees.get(tree_id) is some(tree)
+    and db.jobs.get(job_id) is some(job)
+    and not (tree.is_archived or job.is_retired or tree.details.skipped_jobs.has(job_id))
 }
 
 // The id of an approved request that lets this person do this work in spite of the rests that it

@@ -172,6 +172,20 @@ test "a helper isn't told to go ahead with work that has been put aside since" w
   })
 }
 
+test "leave that's on hold is good again if its job is brought back, unless it was taken back"
+    with test_tabs {
+  play(() => {
+    (garden, is_taken_back) = (planted(), each(false, true))
+    approve_first_rest(garden, yui_asks(garden))
+    garden.owner.send(Server.jobs.set_retired(garden.feeding, true))
+    tab = garden.owner.open_tab("/approvals")
+    expect tab.texts(css("main .badge")) == ["On hold"]
+    if is_taken_back { tab.click("Take back my approval") }
+    garden.owner.send(Server.jobs.set_retired(garden.feeding, false))
+    expect stages(garden) == [if is_taken_back { :withdrawn } else { :approved }]
+  })
+}
+
 // ## Recording late
 
 // Kenji repots the pine on March 1, so it rests until March 31, and Yui gets leave to do this job.

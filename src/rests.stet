@@ -80,8 +80,9 @@ pub fn clashes(db: State, tree_id: Str, day: Date, rest_end: Date) -> List<Int> 
 
 // Whether a rest that isn't among `covers` has begun since entry `last` was the latest, on `day`.
 pub fn has_new(db: State, tree_id: Str, covers: [Int], last: Int, day: Date) -> Bool {
-  claim result
-    == any number: Int { is_new(db, tree_id, number, last, day) and not covers.has(number) }
+  claim result == any number: Int {
+    is_new(db, tree_id, number, last, day) and not covers.has(number)
+  }
 
   db.entries.all().under(tree_id).keys().any(key => {
     key.1 > last

@@ -7,6 +7,7 @@ import ./roles
 import ./roles { Role }
 import ./state
 import ./state { Entry, Request, State }
+import ./promises
 
 pub fn only_own_name(before: State, after: State, tx: Tx) -> Bool {
   after.names.all_changes(before.names, (id, _, _) => id == tx.user_id)
@@ -144,6 +145,8 @@ fn is_leave_for(leave: Request, tree_id: Str, entry: Entry, clashes: [Int]) -> B
 // Leave is good while the tree is resting, only in the rests that it covers, and only until another
 // has begun.
 fn is_still_good(db: State, leave: Request, today: Date) -> Bool {
+  claim if promises.is_good_leave(db, leave, today) { result }
+
   :approved(from, covers) = leave.status else return false
   running = rests.running(db, leave.tree_id, today)
   today < leave.lapses_on

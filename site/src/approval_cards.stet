@@ -84,6 +84,9 @@ view RequestCard(item: OpenRequest, may_answer: Bool, today: Date) {
     if @request.is_mine and @request.stage is :approved {
       <p>"Go ahead, and record it on the tree's page when it's done."</p>
     }
+    if @request.stage is :on_hold {
+      <p>"The owner has put this job or this tree aside, so wait unless she brings it back."</p>
+    }
     if @request.stage is :overtaken {
       <p>"Another rest has begun since this was approved, so it has to be asked again."</p>
     }
@@ -145,6 +148,7 @@ pub view StageBadge(stage: Stage) {
   match stage {
     :waiting => <span class="badge warning end">"Waiting for the owner"</span>
     :approved => <span class="badge success end">"Approved"</span>
+    :on_hold => <span class="badge warning end">"On hold"</span>
     :overtaken => <span class="badge danger end">"No longer approved"</span>
     :declined => <span class="badge danger end">"Declined"</span>
     :withdrawn => <span class="badge end">"Withdrawn"</span>
