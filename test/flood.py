@@ -1,0 +1,85 @@
+#!/usr/bin/env python3
+# One helper floods a tree with the longest entries, reports and requests that the built server
+# takes. The owner's screens must still load, so that she can see it and disable them.
+import datetime
+import http.client
+import json
+import os
+import re
+import subprocess
+import time
+import uuid
+
+COUNT = 1_000
+LONGEST_NOTE = "🌲" * 1_000
+
+
+class Client:
+    def __init__(self, name):
+        self.connection = http.client.HTTPConnection("127.0.0.1", int(os.environ["PORT"]), timeout=60)
+        self.cookie = ""
+        self.email = f"{name}@example.com"
+
+    def call(self, path, **arguments):
+        self.connection.request("POST", f"/_calls/{path}", json.dumps(arguments), {
+            "content-type": "application/json",
+            "cookie": self.cookie,
+            "idempotency-key": str(uuid.uuid4()),
+            "origin": os.environ["URL"],
+        })
+        reply = self.connection.getresponse()
+        body = reply.read()
+        assert reply.status == 200, f"{path} got {reply.status}: {body[:200]}"
+        self.cookie = reply.getheader("set-cookie", self.cookie).split(";")[0]
+        return json.loads(body)
+
+    def sign_in(self):
+        self.connection.close()  # in case an earlier try found no server
+        self.call("account/sign_in", email=self.email, password="a-password")
+
+
+def when_ready(attempt):
+    for _ in range(300):
+        try:
+            return attempt()
+        except (ConnectionRefusedError, IndexError):
+            time.sleep(0.1)
+    return attempt()
+
+
+def flood():
+    owner, helper = Client("owner"), Client("kenji")
+    when_ready(owner.sign_in)
+    owner.call("people/invite", name="Kenji", email=helper.email, role="helper")
+    code = when_ready(lambda: re.findall(r"/reset#(\w+)", open("log").read())[0])
+    helper.call("reset/set_password", code=code, password="a-password")
+    helper.sign_in()
+
+    tree_id = owner.call("trees/add", details={"name": "Old Pine", "species": "Black pine"})
+    job_id = owner.call("jobs/add", details={"name": "Wiring", "months": [3], "rest_days": 14})
+    day = str(datetime.datetime.now(datetime.timezone.utc).date())
+    work = {"tree_id": tree_id, "job_id": job_id, "day": day, "note": LONGEST_NOTE}
+    asking = {"tree_id": tree_id, "job_id": job_id, "reason": LONGEST_NOTE}
+    helper.call("recording/record", work=work)
+    for _ in range(COUNT):
+        helper.call("recording/report", work=work)
+        helper.call("requests/withdraw", id=helper.call("requests/ask", **asking))
+    helper.call("requests/ask", **asking)
+
+    owner.connection.close()  # The server may have dropped it while it was idle.
+    assert owner.call("inbox/count") == COUNT + 1
+    assert owner.call("inbox/contents")["reports"][0]["entry"]["number"] == 2
+    assert len(owner.call("journal/of_tree", tree_id=tree_id)["entries"]) == COUNT + 1
+    assert owner.call("garden_journal/page", query={})["total"] == COUNT + 1
+    assert len(owner.call("plans/of_garden")["trees"]) == 1
+    assert len(owner.call("outlook/of_work", tree_id=tree_id, job_id=job_id, day=day)["clashes"]) == COUNT + 1
+
+
+settings = {"ADMIN_EMAIL": "owner@example.com", "ADMIN_PASSWORD": "a-password", "SMTP": "log"}
+with open("log", "w") as log:
+    server = subprocess.Popen([os.environ["PROGRAM"]], env=os.environ | settings, stdout=log, stderr=log)
+    try:
+        flood()
+    finally:
+        server.terminate()
+        server.wait()
