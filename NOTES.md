@@ -46,6 +46,7 @@ One server holds one garden. Nobody joins without the owner's invitation, and a 
 - A tree needs every job, except those that the owner has marked it as never needing. Those get no dates or warnings, and can't be recorded on it.
 - An entry that's crossed out begins no rest, and can't be brought back. Record the work again instead.
 - Leave that's given in advance is good from that day until the rests that it covers have ended or been crossed out. Once a rest that it doesn't cover has begun, it's listed as "No longer approved" and can't be used for any day. It stays so even if that rest ends first or is crossed out. The owner can take it back until the work is recorded. A request that she hasn't answered lapses when its rest ends.
+- Only a tree's ten oldest unanswered reports have cards. The next appears as each is answered, and Approvals says how many more there are.
 - Advice can be removed by whoever left it, or by the owner.
 - The owner is mailed each request and report, and a helper is mailed her answer to their request.
 - People can change their own name, but not to one that someone else has.

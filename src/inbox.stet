@@ -4,7 +4,7 @@ import time { Date }
 import server/backend { Now, User }
 import ./access
 import ./account
-import ./journal { ListedEntry }
+import ./journal { Clash, ListedEntry }
 import ./outlook { Outlook }
 import ./planning
 import ./promises
@@ -32,17 +32,22 @@ pub data ListedRequest {
 pub data OpenRequest { request: ListedRequest, outlook: Outlook }
 
 // Work that's already done, with the earlier entries that it clashed with.
-pub data Report { tree_id: Text, tree: Text, entry: ListedEntry, clashes: List<ListedEntry> }
+pub data Report { tree_id: Text, tree: Text, entry: ListedEntry, clashes: List<Clash> }
 
 pub data Inbox {
   today: Date,
   may_answer: Bool,
   reports: List<Report>,
+  later_report_count: Int,  // of those that get a card once earlier ones are answered
   open: List<OpenRequest>,
   closed: List<ListedRequest>,  // the latest, newest first
 }
 
 const closed_limit = 30
+
+// Each report's card may name every one before it, so the cards would otherwise grow with the
+// square of a tree's reports.
+const report_cards_per_tree = 10
 
 export query contents(user: User, db: State, now: Now) -> Inbox {
   claim if succeeds {
@@ -93,17 +98,42 @@ export query contents(user: User, db: State, now: Now) -> Inbox {
 
   closed.reverse()
   closed.truncate(closed_limit)
-  reports = access.waiting_reports(db, user).map(key => report(db, key.0, key.1))
-  Inbox { today, may_answer: access.may_approve(user), reports, open, closed }
+  waiting = access.waiting_reports(db, user)
+  reports = first_of_each_tree(waiting).map(key => report(db, key.0, key.1))
+  Inbox {
+    today,
+    may_answer: access.may_approve(user),
+    reports,
+    later_report_count: waiting.size - reports.size,
+    open,
+    closed,
+  }
+}
+
+fn first_of_each_tree(keys: [(Text, Int)]) -> List<(Text, Int)> {
+  var first = List<(Text, Int)>(), counts = Map<Text, Int>()
+  for key in keys {
+    edit taken = counts.get_or_insert(key.0, 0)
+    if taken < report_cards_per_tree {
+      taken += 1
+      first.push(key)
+    }
+  }
+
+  first
 }
 
 // How many things this person should act on: questions for the owner, and leave for anyone else.
+// Every screen waits for this, so it builds no cards.
 export query count(user: User, db: State, now: Now) -> Int {
-  inbox = contents(user, db, now)
-  if inbox.may_answer {
-    inbox.reports.size + inbox.open.count(it => it.request.stage is :waiting)
+  (today, all_requests) = (planning.today(now), access.requests(db, user))
+  if access.may_approve(user) {
+    access.waiting_reports(db, user).size
+      + all_requests.count((_, it) => requests.stage_of(db, it, today) is :waiting)
   } else {
-    inbox.open.count(it => it.request.stage is :approved and it.request.is_mine)
+    all_requests.count(
+      (_, it) => it.asker_id == user.id and requests.stage_of(db, it, today) is :approved
+    )
   }
 }
 

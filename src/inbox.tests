@@ -3,7 +3,7 @@ import test_tabs { css }
 import server/scenarios { becomes_true, wait }
 import ./helpers { planted }
 import ./main { play }
-import ./recording
+import ./recording { Work }
 import ./requests { yui_asks }
 
 with scenarios, test_tabs
@@ -99,5 +99,25 @@ test "the owner answers a report, which shows only the rests that came before it
       each(("Approve", journal.Standing.approved), ("Don't approve", journal.Standing.not_approved))
     owner.click(button)
     expect garden.standings()[0] == standing and owner.is_visible("Nothing is waiting")
+  })
+}
+
+test "a tree's reports get cards ten at a time, and don't hide another tree's" {
+  play(() => {
+    garden = planted()
+    wiring = garden.work(garden.wiring)
+    for _ in 0..13 { garden.yui.send(Server.recording.report(wiring)) }
+    for _ in 0..2 {
+      garden.kenji.send(Server.recording.report(Work { ..wiring, tree_id: garden.maple }))
+    }
+
+    owner = garden.owner.open_tab("/approvals")
+    expect owner.texts(css(".approval h3 a")) == List.filled(10, Text("Old Pine")) + ["Momiji"]
+    expect owner.texts(css("nav .count")) == ["13"]
+    expect owner.is_visible("2 more reports will appear as these are answered.")
+
+    garden.owner.send(Server.recording.answer_report(garden.pine, 2, true))
+    expect garden.owner.send(Server.inbox.contents()).reports.map(it => it.entry.number)
+      == [3, 4, 5, 6, 7, 8, 9, 10, 11, 12, 2]
   })
 }

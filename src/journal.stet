@@ -45,7 +45,10 @@ table standing_of(approval: Approval) -> Standing {
   :refused(_)                       => :not_approved
 }
 
-pub fn numbered(db: State, tree_id: Str, numbers: [Int]) -> List<ListedEntry> {
+// An entry that some work runs into. Many cards may name the same one, so this has no note.
+pub data Clash { key number: Int, job: Text, day: Date, ready_on: Date, author: Text }
+
+pub fn numbered(db: State, tree_id: Str, numbers: [Int]) -> List<Clash> {
   claim succeeds == every number in numbers { db.entries.has((tree_id, number)) }
   claim if succeeds {
     every number: Int {
@@ -57,7 +60,16 @@ pub fn numbered(db: State, tree_id: Str, numbers: [Int]) -> List<ListedEntry> {
     every shown in result { promises.is_as_saved(db, tree_id, shown) }
   }
 
-  numbers.map(number => listed(db, number, access.entry(db, tree_id, number)))
+  numbers.map(number => {
+    entry = access.entry(db, tree_id, number)
+    Clash {
+      number,
+      job: access.job_of(db, entry.job_id).name,
+      day: entry.day,
+      ready_on: entry.ready_on,
+      author: account.name_of(db, entry.author_id),
+    }
+  })
 }
 
 // `may_cross_out` has the numbers of the entries that this user could cross out now.

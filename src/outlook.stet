@@ -3,7 +3,7 @@ import time { Date }
 import server/backend { Now, User }
 import ./access
 import ./jobs
-import ./journal { ListedEntry }
+import ./journal { Clash }
 import ./planning
 import ./plans { Delay }
 import ./promises
@@ -17,7 +17,7 @@ pub type Hurdle = no_rest | has_leave | own_approval | owners_approval
 pub data Outlook {
   day: Date,
   ready_on: Date,  // once this rest and every other has ended
-  clashes: List<ListedEntry>,
+  clashes: List<Clash>,
   hurdle: Hurdle,
   delays: List<Delay>,
 }

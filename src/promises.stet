@@ -5,7 +5,7 @@ import time { Date }
 import ../share/seasons { Season }
 import ./inbox { OpenRequest, Report }
 import ./jobs { ListedJob }
-import ./journal { ListedEntry }
+import ./journal { Clash }
 import ./outlook { Hurdle, Outlook }
 import ./planning
 import ./plans { Delay, JobPlan, TreePlan }
@@ -158,7 +158,7 @@ pub spec fn is_leave(
 }
 
 // An entry is shown with the job and the dates that were saved.
-pub spec fn is_as_saved(db: State, tree_id: Str, shown: ListedEntry) -> Bool {
+pub spec fn is_as_saved(db: State, tree_id: Str, shown: Clash) -> Bool {
   db.entries.row((tree_id, shown.number)) is some(saved)
     and (shown.day == saved.day and shown.ready_on == saved.ready_on)
     and db.jobs.row(saved.job_id)?.details.name == shown.job
@@ -238,7 +238,9 @@ pub spec fn is_request_card(db: State, today: Date, card: OpenRequest) -> Bool {
 
 // A report's card shows just the entries that were recorded before it and that it runs into.
 pub spec fn is_report_card(db: State, card: Report) -> Bool {
-  is_as_saved(db, card.tree_id, card.entry)
+  db.entries.row((card.tree_id, card.entry.number)) is some(saved)
+    and (card.entry.day == saved.day and card.entry.ready_on == saved.ready_on)
+    and db.jobs.row(saved.job_id)?.details.name == card.entry.job
     and (every shown in card.clashes { is_as_saved(db, card.tree_id, shown) })
     and every number: Int {
       card.clashes.any(shown => shown.number == number)

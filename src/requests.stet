@@ -121,8 +121,10 @@ pub type Stage = waiting | approved | on_hold | overtaken | declined | withdrawn
 pub fn stage_of(db: State, request: Request, today: Date) -> Stage {
   claim (result is :approved) == promises.is_good_leave(db, request, today)
 
+  // Closed requests pile up, so the journal is only read for one that may still be open.
+  may_be_open = request.status is :waiting | :approved(_, _) and today < request.lapses_on
   (tree_id, last_entry) = (request.tree_id, request.last_entry)
-  running = if today < request.lapses_on { rests.running(db, tree_id, today) } else { [] }
+  running = if may_be_open { rests.running(db, tree_id, today) } else { [] }
   match request.status {
     :declined => :declined
     :withdrawn => :withdrawn

@@ -309,8 +309,10 @@ fn compare(db: State, model: Model) {
     == model.done.map(it => (it.standing, it.counts))
 
   listed = inbox.contents(ken, db, model.now)
-  expect listed.reports.map(it => it.entry.number).sorted()
-    == model.numbers(it => it.counts and it.standing is :waiting)
+  waiting = model.numbers(it => it.counts and it.standing is :waiting)
+  expect listed.reports.map(it => it.entry.number) == waiting[..min(10, waiting.size)]
+  expect listed.reports.size + listed.later_report_count == waiting.size
+  expect inbox.count(ken, db, model.now) == model.leaves.count(leave => model.is_good(leave))
   shown = listed.open.map(it => it.request) + listed.closed
   for leave in model.leaves {
     stage = shown.first_where(it => it.id == leave.id)?.stage

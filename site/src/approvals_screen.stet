@@ -19,6 +19,11 @@ view ApprovalsScreen() at "/approvals" in Shell {
     </div>
   }
   <ApprovalCards inbox={@contents}/>
+  if @contents.later_report_count > 0 {
+    <p class="muted">
+      "{@contents.later_report_count.with_noun("more report", "more reports")} will appear as these are answered."
+    </p>
+  }
   if not @contents.closed.is_empty() {
     <section>
       <h2>"Earlier requests"</h2>

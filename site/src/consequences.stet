@@ -3,7 +3,7 @@ import icons { Icon }
 import locale
 import time { Date }
 import ../../share/seasons
-import ../../src/journal { ListedEntry }
+import ../../src/journal { Clash }
 import ../../src/outlook { Outlook }
 import ../../src/plans { Delay, JobPlan }
 import ./wording
@@ -30,7 +30,7 @@ pub view Consequences(outlook: Outlook, job: JobPlan, today: Date) {
 }
 
 // The entries that work on `day` runs into.
-pub view Clashes(clashes: List<ListedEntry>, day: Date, today: Date) {
+pub view Clashes(clashes: List<Clash>, day: Date, today: Date) {
   <ul class="clashes">
     for entry in clashes {
       <li>
