@@ -64,3 +64,20 @@ test "nobody can take someone else's name" with scenarios {
     expect ann.send(Server.account.rename(Edit.of("Ann", "ANN"))) == "ANN"
   })
 }
+
+test "nobody can take a name that only looks like someone else's, or like none" with scenarios {
+  play(() => {
+    (ann, _) = (invited("Ann").0, invited("Kenji"))
+    name = each("Kenji\u{200b}", "Ken\u{ad}ji", "Ｋｅｎｊｉ", "\u{3164}")
+    expect ann.send(Server.account.rename(Edit.of("Ann", name))) fails e and e.kind is :invalid
+  })
+}
+
+test "an owner's second account doesn't get a name that's taken" with scenarios {
+  play(() => {
+    _ = invited("Ann")
+    scenarios.start(["ADMIN_EMAIL=again@example.com"])
+    expect signed_in("again").send(Server.people.list()).map(it => it.name).sorted()
+      == ["Ann", "Owner", "Owner 2"]
+  })
+}

@@ -52,7 +52,8 @@ test "two trees can't share a name" {
   play(() => {
     owner = signed_in("owner")
     _ = owner.send(Server.trees.add(pine))
-    expect owner.send(Server.trees.add(TreeDetails { ..pine, name: "old pine" })) fails e
+    name = each("old pine", "Old  Pine", "Old\u{3000}Pine")
+    expect owner.send(Server.trees.add(TreeDetails { ..pine, name })) fails e
       and e.message == "There's already a tree with that name."
   })
 }
