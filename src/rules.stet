@@ -1,16 +1,40 @@
 // The tests behind `State.rules`. Each compares the State before a change with the State after it.
 import time { Date }
 import server/saved_state { Tx }
+import ./names
 import ./planning
 import ./rests
 import ./roles
 import ./roles { Role }
 import ./state
-import ./state { Entry, Request, State }
+import ./state { Entry, Name, Request, State }
 import ./promises
 
 pub fn only_own_name(before: State, after: State, tx: Tx) -> Bool {
   after.names.all_changes(before.names, (id, _, _) => id == tx.user_id)
+}
+
+// Only a name that's new or changed is tested.
+pub fn names_differ(before: State, after: State) -> Bool {
+  after.names.all_new_values(
+    before.names,
+    name => name,
+    name => is_once(name, after.names.all().values()),
+  )
+    and after.jobs.all_new_values(
+      before.jobs,
+      job => job.details.name,
+      name => is_once(name, after.jobs.all().map(row => row.value().details.name)),
+    )
+    and after.trees.all_new_values(
+      before.trees,
+      tree => tree.details.name,
+      name => is_once(name, after.trees.all().map(row => row.value().details.name)),
+    )
+}
+
+fn is_once(name: Str, all_names: [Name]) -> Bool {
+  all_names.count(other => names.are_same(other, name)) == 1
 }
 
 pub fn same_jobs_and_trees(before: State, after: State) -> Bool {

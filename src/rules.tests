@@ -75,9 +75,18 @@ test "only the owner can set someone else's name" {
   expect not is_allowed(each("yui", "teacher"), db => db.names.put("ken", "Kenji"))
 }
 
+test "not even the owner gives two people, jobs or trees one name" {
+  expect not is_allowed("owner", db => db.jobs.put("new", repotting))
+  expect not is_allowed("owner", db => db.trees.put("new", pine))
+  expect not is_allowed("owner", db => {
+    db.names.put("ken", "Kenji")
+    db.names.put("yui", "KENJI")
+  })
+}
+
 test "only the owner changes the jobs" {
-  retired = Job { ..repotting, is_retired: true }
-  expect is_allowed("owner", db => db.jobs.put("repot", retired))
+  retired = Job { details: JobDetails { ..repotting.details, name: "Potting" }, is_retired: true }
+  expect is_allowed("owner", db => db.jobs.put(each("repot", "new"), retired))
   expect not is_allowed(each("ken", "teacher"), db => db.jobs.put(each("repot", "new"), retired))
 }
 
@@ -85,8 +94,8 @@ test "only the owner changes the trees" {
   note = private_rows.Private(state.for_the_owner, state.PrivateNote { text: "Mine now." })
   expect not is_allowed("teacher", db => db.private_notes.put("pine", note))
 
-  archived = Tree { ..pine, is_archived: true }
-  expect is_allowed("owner", db => db.trees.put("pine", archived))
+  archived = Tree { details: TreeDetails { ..pine.details, name: "Late Pine" }, is_archived: true }
+  expect is_allowed("owner", db => db.trees.put(each("pine", "new"), archived))
   expect not is_allowed(each("ken", "teacher"), db => db.trees.put(each("pine", "new"), archived))
 }
 
