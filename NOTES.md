@@ -49,5 +49,7 @@ One server holds one garden. Nobody joins without the owner's invitation, and a 
 - Only a tree's ten oldest unanswered reports have cards. The next appears as each is answered, and Approvals says how many more there are.
 - Advice can be removed by whoever left it, or by the owner.
 - The owner is mailed each request and report, and a helper is mailed her answer to their request.
-- People can change their own name, but not to one that someone else has.
+- People can change their own name, but not to one that someone else has, or one that can't be seen.
+- Two names, of people, jobs or trees, are the same if they differ only in case, spacing, full or half width, or invisible characters.
+- The owner's account begins as "Owner", or as "Owner 2" and so on if that's taken.
 - Work can't be dated before 1900, which catches a mistyped year.

@@ -46,13 +46,14 @@ These trust Stet's store and sign-in, and are about calls that return. They stop
 
 ## What's checked on every save, but not proved
 - Only the owner can set someone else's name.
+- No change gives two people, jobs or trees the same name.
 
 ## What's only tested
 - All that the page shows, and that it sends back the rests that it showed the owner.
 - In a plan: when a season ends, when a job was last done, and which entry the tree is resting from. On a card: whose entry or request it is, that every waiting request and each tree's ten oldest waiting reports have one, and any stage but Approved.
 - That asking, answering, withdrawing, crossing out and the owner's approval of her own work are accepted when they should be. src/state.tests compares generated runs of the server's functions with a plain model.
 - That no mutation gives away a private note, that no reply gives away an email address, and that strangers and people who have left see nothing.
-- That no two jobs, trees or people share a name.
+- Which names count as the same.
 - That no reply grows faster than what a helper has sent. test/flood.py, which needs Python, sends the built server 1,000 of the longest reports and requests, and checks that the owner's screens still get their replies.
 - The mail, and what happens when people act at once, a reply is lost or the server restarts.
 

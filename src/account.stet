@@ -1,7 +1,7 @@
 // Signing in, and a user's own account. Nobody joins by themselves: see people.stet.
 import calls { Edit }
-import unicode
 import server/backend { Password, Session, User }
+import ./names
 import ./roles
 import ./roles { Role }
 import ./state { database, State }
@@ -31,13 +31,21 @@ export mutation rename(user: User, edit db: State, change: Edit<Name>) -> Name {
 
 // The journal shows only a name, so taking someone else's would put work under theirs.
 pub fn set_name(edit db: State, user_id: Str, name: Name) {
-  for row in db.names.all() {
-    if row.key() != user_id and unicode.name_key(row.value()) == unicode.name_key(name) {
-      fail calls.invalid("Someone in this garden already has that name.")
-    }
+  if names.is_invisible(name) { fail calls.invalid("Enter a name that can be seen.") }
+  if is_taken(db, user_id, name) {
+    fail calls.invalid("Someone in this garden already has that name.")
   }
 
   db.names.put(user_id, name)
+}
+
+// Whether anyone but this user has the name.
+pub fn is_taken(db: State, user_id: Str, name: Str) -> Bool {
+  for row in db.names.all() {
+    if row.key() != user_id and names.are_same(row.value(), name) { return true }
+  }
+
+  false
 }
 
 export mutation sign_in(edit session: Session, email: Text, password: Password) by anyone {

@@ -1,8 +1,8 @@
 // The kinds of work, which the owner defines.
 import calls { Edit }
-import unicode
 import server/backend { Tx, User }
 import ./access
+import ./names
 import ./state { Job, State }
 
 pub type JobDetails = state.JobDetails
@@ -51,7 +51,7 @@ export mutation set_retired(edit db: State, edit tx: Tx, id: Text, is_retired: B
 // Two jobs with one name would leave a helper guessing which rest they were beginning.
 fn check_name_is_free(db: State, id: Str, name: Str) {
   for row in db.jobs.all() {
-    if row.key() != id and unicode.name_key(row.value().details.name) == unicode.name_key(name) {
+    if row.key() != id and names.are_same(row.value().details.name, name) {
       fail calls.invalid("There's already a job with that name.", field: "name")
     }
   }

@@ -21,8 +21,19 @@ pub fn add_owner() {
     "ADMIN_PASSWORD",
     database,
     Role.owner.rank(),
-    (draft, owner) => { draft.state.names.insert(owner.id, "Owner") },
+    (draft, owner) => { draft.state.names.insert(owner.id, owners_name(draft.state, owner.id)) },
   )
+}
+
+// Her old account, or a helper, may already be called "Owner".
+fn owners_name(db: State, id: Str) -> Name {
+  var name: Name = "Owner", number = 1
+  while account.is_taken(db, id, name) {
+    number += 1
+    name = "Owner {number}"
+  }
+
+  name
 }
 
 pub data Person {

@@ -1,8 +1,8 @@
 // The trees, which the owner adds and describes.
 import calls { Edit }
-import unicode
 import server/backend { Tx }
 import ./access
+import ./names
 import ./state { State, Tree }
 
 pub type TreeDetails = state.TreeDetails
@@ -45,7 +45,7 @@ export mutation set_archived(edit db: State, edit tx: Tx, id: Text, is_archived:
 // With two trees of one name, work would be recorded on the wrong one.
 fn check_name_is_free(db: State, id: Str, name: Str) {
   for row in db.trees.all() {
-    if row.key() != id and unicode.name_key(row.value().details.name) == unicode.name_key(name) {
+    if row.key() != id and names.are_same(row.value().details.name, name) {
       fail calls.invalid("There's already a tree with that name.", field: "name")
     }
   }
