@@ -134,3 +134,18 @@ test "the form explains an earlier day whose rest would cover later work" {
     ]
   })
 }
+
+test "a helper who says that they haven't done the work doesn't record it by asking" {
+  play(() => {
+    garden = planted()
+    garden.kenji.send(Server.recording.record(garden.work(garden.repotting)))
+    tab = garden.yui.open_tab("/trees/{garden.pine}")
+    tab.click("Record Pruning")
+    tab.click("I haven't done it yet, so ask her first")
+    tab.type("Why can't it wait?", "A branch has snapped.")
+
+    garden.kenji.send(Server.recording.cross_out(garden.pine, 1))
+    wait(5s)
+    expect tab.is_disabled(css("dialog footer .primary"))
+  })
+}
