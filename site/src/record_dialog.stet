@@ -90,6 +90,9 @@ pub view RecordDialog(plan: TreePlan, job: JobPlan, on.close) {
 
 // Returns none until the person has answered the form's question about a rest.
 fn next_step(outlook: Outlook, today: Date, choice: Choice?, approved: List<Int>) -> Step? {
+  // Whatever happens to the rests meanwhile, work that's said not to be done isn't recorded.
+  claim if choice is some(:ask) { result is none | some(:ask) }
+
   match (outlook.hurdle, choice) {
     (:no_rest | :has_leave, _) => :record
     (:own_approval, _) if approved == numbers(outlook) => :approve
