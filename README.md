@@ -17,7 +17,7 @@ Open http://127.0.0.1:8081 and sign in with those, as the owner. An empty garden
 Start reading at src/planning.stet, which works out the dates, and src/state.stet, which has the data and its rules. src/access.stet says who may do what, and the screens are in site/src/.
 
 ## What's proved
-These trust Stet's store and sign-in, and are about calls that return. They stop at the server's reply, so all that the page does with it is only tested.
+These trust Stet's store and sign-in, and are about calls that return. They stop at the server's reply, so what the page does with it is only tested, with one exception. While a helper has chosen to ask first, the step that the recording form picks for its button is to ask or nothing.
 
 **Dates and warnings.** src/promises.stet spells these out in terms of the saved rows.
 - Today is the date in Saitama, in any year from 1970 to 9999.

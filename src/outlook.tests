@@ -147,5 +147,9 @@ test "a helper who says that they haven't done the work doesn't record it by ask
     garden.kenji.send(Server.recording.cross_out(garden.pine, 1))
     wait(5s)
     expect tab.is_disabled(css("dialog footer .primary"))
+    expect tab.is_visible("There's no need to ask now. Record the work once it's done.")
+    tab.click("It's done")
+    tab.click("Record it")
+    expect garden.journal()[0] == "2027-03-01 Pruning Yui"
   })
 }

@@ -73,6 +73,10 @@ pub view RecordDialog(plan: TreePlan, job: JobPlan, on.close) {
             choice={edit @choice}
           />
         }
+        if @choice is some(:ask) and outlook.hurdle is not :owners_approval {
+          <p class="alert">"There's no need to ask now. Record the work once it's done."</p>
+          <div><button type="button" on.click={@choice = none}>"It's done"</button></div>
+        }
       }
       <div>
         <label>
@@ -94,9 +98,10 @@ fn next_step(outlook: Outlook, today: Date, choice: Choice?, approved: List<Int>
   claim if choice is some(:ask) { result is none | some(:ask) }
 
   match (outlook.hurdle, choice) {
+    (:owners_approval, some(:ask)) if outlook.day == today => :ask
+    (_, some(:ask)) => none
     (:no_rest | :has_leave, _) => :record
     (:own_approval, _) if approved == numbers(outlook) => :approve
-    (:owners_approval, some(:ask)) if outlook.day == today => :ask
     (:owners_approval, some(:report)) => :report
     else => none
   }
