@@ -31,11 +31,11 @@ These trust Stet's store and sign-in, and are about calls that return. They stop
 
 **Recording and approving.** These are proved of today's mutations, and wouldn't bind a new one.
 - Work is accepted just when the tree needs the job, the day is from 1900 to today, and the work either runs into no rest or has leave. A report needs only the first two. Each is saved with the tree, job, day and note that were sent.
-- When the owner gives leave, or approves her own work, it covers exactly the rests that her screen sent back. Her answer to a report is saved as she gave it.
+- When the owner gives leave, or approves her own work, it covers exactly the rests that her screen sent back. Her answer to a report is saved as she gave it, and so is declining or withdrawing a request.
 
 **Saved data.** These are proved of every mutation, and are also checked on every save. They're about changes, so they say nothing of rows that an earlier release saved.
 - Anyone's entry, the owner's too, is ordinary just when it falls in no rest and its own rest covers no later work. Otherwise it's saved as not yet approved, is approved by the owner in her own name, or uses up leave that names that person, job, tree and rest.
-- Only the owner gives leave, and only for a job that the tree needs. It begins that day and covers just the rests that are running. Nobody can widen it, reassign it or bring it back. It can't be used once those rests are over, or once another has begun, whatever day the work is dated. That's so even if the other has since ended or been crossed out.
+- Only the owner gives leave, and only for a job that the tree needs. It begins that day and covers just the rests that are running. Nobody can widen it or reassign it, or reopen it once it's used or withdrawn. It can't be used once those rests are over, or once another has begun, whatever day the work is dated. That's so even if the other has since ended or been crossed out.
 - A new entry is in its author's name, is for a job that the tree needs, is dated from 1900 to today, and begins its job's full rest.
 - An entry is never removed or edited, except that the owner can answer it once, and it can be crossed out. She can cross out any, and its author can for 15 minutes, unless she has answered it.
 - Only the owner changes the jobs, the trees and her private notes, and no job or tree is ever removed. Only she and a teacher leave advice, each in their own name.

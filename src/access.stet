@@ -52,6 +52,9 @@ pub fn entry(db: State, tree_id: Str, number: Int) -> Entry {
   db.entries.get((tree_id, number)) else fail calls.not_found("There's no such entry.")
 }
 
+// Crossing out an entry ends its rest, so a helper only has long enough to undo a slip.
+const time_to_undo = 15m
+
 // Returns why this person may not cross out the entry, or none if they may.
 pub fn crossing_out_refusal(user_id: Str, rank: Int, now: Moment, saved: Entry) -> Str? {
   if saved.crossed_out_by is not none { return "That entry has already been crossed out." }
@@ -61,7 +64,7 @@ pub fn crossing_out_refusal(user_id: Str, rank: Int, now: Moment, saved: Entry) 
     return "The owner has answered that entry, so only she can cross it out."
   }
 
-  if now > saved.recorded_at + state.time_to_undo {
+  if now > saved.recorded_at + time_to_undo {
     return "It's too late to undo that entry. Ask the owner to cross it out."
   }
 

@@ -21,7 +21,9 @@ pub fn add_owner() {
     "ADMIN_PASSWORD",
     database,
     Role.owner.rank(),
-    (draft, owner) => { draft.state.names.insert(owner.id, owners_name(draft.state, owner.id)) },
+    (draft, owner) => {
+      draft.state.names.insert(owner.id, owners_name(draft.state, owner.id))
+    },
   )
 }
 

@@ -79,6 +79,8 @@ export mutation approve(edit db: State, edit tx: Tx, id: Text, seen: Seen<List<I
 }
 
 export mutation decline(edit db: State, edit tx: Tx, id: Text, reply: Note) {
+  claim if succeeds { db.requests.row(id)?.status == :declined }
+
   request = access.request_to_answer(db, tx, id)
   db.requests.put(id, Request { ..request, status: :declined, reply })
   tell_asker(db, edit tx, request, "declined")
@@ -86,6 +88,8 @@ export mutation decline(edit db: State, edit tx: Tx, id: Text, reply: Note) {
 
 // Whoever asked can change their mind, and so can the owner, until the work has been recorded.
 export mutation withdraw(edit db: State, edit tx: Tx, id: Text) {
+  claim if succeeds { db.requests.row(id)?.status == :withdrawn }
+
   request = access.request(db, id)
   if access.withdrawal_refusal(tx.user_id, tx.role, request) is some(reason) {
     fail calls.forbidden(reason)

@@ -18,3 +18,6 @@ pub fn is_owner(rank: Int) -> Bool { rank >= Role.owner.rank() }
 
 // The rules and the code both ask `is_owner`, so only this would notice a mistake in it.
 claim every role: Role { is_owner(role.rank()) == (role is :owner) }
+
+// They both test for a teacher by rank, too.
+claim Role.helper.rank() < Role.teacher.rank()

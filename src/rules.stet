@@ -6,7 +6,6 @@ import ./planning
 import ./rests
 import ./roles
 import ./roles { Role }
-import ./state
 import ./state { Entry, Name, Request, State }
 import ./promises
 
@@ -101,9 +100,7 @@ fn is_answer(was: Entry, entry: Entry, tx: Tx) -> Bool {
 
 fn is_crossing_out(was: Entry, entry: Entry, tx: Tx) -> Bool {
   is_answered = was.approval is :given(_) | :refused(_)
-  is_own_slip = was.author_id == tx.user_id
-    and tx.now <= was.recorded_at + state.time_to_undo
-    and not is_answered
+  is_own_slip = was.author_id == tx.user_id and tx.now <= was.recorded_at + 15m and not is_answered
   (roles.is_owner(tx.role) or is_own_slip)
     and was.crossed_out_by is none
     and entry == Entry { ..was, crossed_out_by: tx.user_id }
@@ -129,6 +126,9 @@ fn respects_rests(
   entry: Entry,
 ) -> Bool {
   is_owner = roles.is_owner(tx.role)
+
+  // Leave tells which rests came after it by their numbers.
+  if number <= before.entry_count(tree_id) { return false }
   if not is_owner and number != before.entry_count(tree_id) + 1 { return false }
   if clashes_within_change(before, after, tree_id, number, entry) { return false }
   clashes = rests.clashes(before, tree_id, entry.day, entry.ready_on)

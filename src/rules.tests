@@ -177,7 +177,8 @@ test "two entries in one change can't overlook each other" {
 
 test "a low number doesn't put an entry ahead of a rest that's already saved" {
   who = each("ken", "owner")
-  expect not is_allowed(who, db => db.entries.put(("pine", 0), repotted("2027-01-20", who)))
+  day = each("2027-01-20", "2027-03-01")
+  expect not is_allowed(who, db => db.entries.put(("pine", 0), repotted(day, who)))
 }
 
 test "a helper can report work in a rest, but can't mark it as answered" {

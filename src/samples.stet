@@ -160,6 +160,17 @@ export mutation add_sample_trees(edit db: State, edit tx: Tx) {
       }
     }
 
+    // Each is numbered after the old ones.
+    invariant every id: Text {
+      db.entries.count_in(:under(id)) >= earlier.count_in(:under(id))
+    }
+
+    invariant every key: (Text, Int) {
+      if earlier.row(key) is none and db.entries.row(key) is not none {
+        key.1 > earlier.count_in(:under(key.0))
+      }
+    }
+
     recording.record_ordinary(edit db, tx, work)
   }
 }

@@ -61,9 +61,6 @@ pub type Approval =
   | refused(owner_id: Text)
   | given_in_advance(request_id: Text)
 
-// Crossing out an entry ends its rest, so a helper only has long enough to undo a slip.
-pub const time_to_undo = 15m
-
 // A piece of work in a tree's journal. The tree rests from `day` up to the day before `ready_on`.
 pub data Entry {
   job_id: Text,
