@@ -17,20 +17,21 @@ LONGEST_NOTE = "🌲" * 1_000
 class Client:
     def __init__(self, name):
         self.connection = http.client.HTTPConnection("127.0.0.1", int(os.environ["PORT"]), timeout=60)
-        self.cookie = ""
+        self.cookies = {}
         self.email = f"{name}@example.com"
 
     def call(self, path, **arguments):
         self.connection.request("POST", f"/_calls/{path}", json.dumps(arguments), {
             "content-type": "application/json",
-            "cookie": self.cookie,
+            "cookie": "; ".join(self.cookies.values()),
             "idempotency-key": str(uuid.uuid4()),
             "origin": os.environ["URL"],
         })
         reply = self.connection.getresponse()
         body = reply.read()
         assert reply.status == 200, f"{path} got {reply.status}: {body[:200]}"
-        self.cookie = reply.getheader("set-cookie", self.cookie).split(";")[0]
+        for cookie in reply.headers.get_all("set-cookie", []):
+            self.cookies[cookie.split("=")[0]] = cookie.split(";")[0]
         return json.loads(body)
 
     def sign_in(self):
