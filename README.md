@@ -55,6 +55,7 @@ These trust Stet's store and sign-in, and are about calls that return. They stop
 - That no mutation gives away a private note, that no reply gives away an email address, and that strangers and people who have left see nothing.
 - Which names count as the same.
 - That no reply grows faster than what a helper has sent. test/flood.py, which needs Python, sends the built server 1,000 of the longest reports and requests, and checks that the owner's screens still get their replies.
+- That leave which is over is never listed as Approved again.
 - The mail, and what happens when people act at once, a reply is lost or the server restarts.
 
 No rule can tell whether a helper gave the true day.
