@@ -3,22 +3,11 @@
 ## Open questions
 The brief leaves these open. Each says what the app does today.
 
-- **What does "into next year" mean for a season that isn't once a calendar year?** The app warns whenever a job would lose the season that it could have had, and gives the new date. So it warns of a slip from February to November, or from a spring window to an autumn one. It doesn't warn of a slip from December to January within one winter season.
-- **When the owner changes how long a job's rest is, should rests that have begun change too?** They don't. An entry keeps the rest that its job had when it was recorded.
-- **Should work outside its months be refused?** It isn't. The form warns of it, and the app never suggests it.
-- **What if a helper has already done the work when they learn of a rest?** They can report it. It's saved as not yet approved, and only the owner can approve it or refuse to. Its own rest counts either way, since the tree has had the work.
-- **May a helper take back an entry, which ends its rest?** Only their own, for 15 minutes, and it stays in the journal for the owner to see. Once she has answered a report, either way, only she can cross it out.
-- **May work that had leave be recorded after the leave has lapsed?** Not as approved. Leave can be used only while it's listed as Approved, when the owner can still see it and take it back. Until then the work may be dated any day since she gave it. Afterward the helper reports the work, and she answers that.
-- **What becomes of a request when the owner retires its job, archives its tree or marks the job as never needed?** She can decline it, but not approve it. Leave that she had given is listed as "On hold", and is good again if she undoes the change before it lapses. The alternative is to withdraw it for good. Work that's done meanwhile can't be recorded until she brings the job back.
 - **Should a helper be mailed when their leave ends early or is put on hold?** They aren't. Only the card changes, so someone who goes by the mail that approved it may do the work, and then has to report it.
 - **Should the owner be told of work that's dated before a rest, but recorded during it?** She isn't. The date is taken on trust, and the journal doesn't show when an entry was made. So a helper who fed a resting tree could date it the day before the rest, and need no approval. The alternative is to put every such entry to her, honest ones too.
-- **Should a request come back if its rest is crossed out and another begins?** One that she hasn't answered does, until the day that it would have lapsed, since that's usually a corrected entry. Its card shows the new rest. The alternative is to have the helper ask again.
-- **Should there be a limit on how much one person can send?** There's none, and each report or request mails the owner. She can disable the sender, but has to answer or cross out their entries one by one. Tens of thousands of the longest entries on one tree would probably be too much for its screens and the garden's. A daily limit would stop that, but could also stop someone who is copying in an old notebook.
-- **Should the owner alone set names?** People choose their own. Letters of another alphabet, such as a Cyrillic "а", can still make one name look like another, though People shows her whose account is whose.
-- **Does the teacher count as the owner for approvals?** No. The teacher gives advice, and asks like any helper.
 
 ## Who may do what
-One server holds one garden. Nobody joins without the owner's invitation, and a visitor sees nothing of it.
+One server holds one garden. Nobody joins without the owner's invitation, and a visitor sees nothing of it. The teacher gives advice, and asks like any helper.
 
 | | Helper | Teacher | Owner |
 |-|-|-|-|
@@ -44,17 +33,24 @@ One server holds one garden. Nobody joins without the owner's invitation, and a 
 
 ## Other rules
 - "Today" is the date in Saitama, wherever the device or the server is.
-- A rest of 30 days that begins on March 1 covers March 1 to 30, and the tree is ready on March 31. A job with a rest of 0 days begins none, but still needs approval during another job's rest.
+- A job misses its season whenever it loses the season that it could have had, and the warning gives its new date. So a slip from February to November counts, as does one from a spring window to an autumn one. A slip from December to January within one winter season doesn't.
+- Work outside its months is accepted. The form warns of it, and the app never suggests it.
+- A rest of 30 days that begins on March 1 covers March 1 to 30, and the tree is ready on March 31. A job with a rest of 0 days begins none, but still needs approval during another job's rest. An entry keeps the rest that its job had when it was recorded, even if the owner then changes the job.
 - Entries for the same day count in the order that they were recorded.
 - A job is retired, and never deleted. It then gets no dates and can't be recorded, but its entries and their rests stay. No two jobs share a name, and a rest is at most five years.
 - A tree is archived, and never deleted. It then gets no dates and no new entries, and its entries are only on its own screen. No two trees share a name.
 - A tree needs every job, except those that the owner has marked it as never needing. Those get no dates or warnings, and can't be recorded on it.
+- Work that a helper has already done in a rest can be reported. It's saved as not yet approved, and only the owner can approve it or refuse to. Its own rest counts either way, since the tree has had the work.
 - An entry that's crossed out begins no rest, and can't be brought back. Record the work again instead.
-- Leave that's given in advance is good from that day until the rests that it covers have ended or been crossed out. Once a rest that it doesn't cover has begun, it's listed as "No longer approved" and can't be used for any day. It stays so even if that rest ends first or is crossed out. The owner can take it back until the work is recorded. A request that she hasn't answered lapses when its rest ends.
+- Leave that's given in advance is good from that day until the rests that it covers have ended or been crossed out. Once a rest that it doesn't cover has begun, it's listed as "No longer approved" and can't be used for any day. It stays so even if that rest ends first or is crossed out. The owner can take it back until the work is recorded.
+- While leave is listed as Approved, its work may be dated any day since it was given. Afterward the helper reports the work, and the owner answers that.
+- While a job is retired, or a tree is archived or marked as never needing it, the owner can decline a request for it but not approve it. Leave that she had given is listed as "On hold", and is good again if she undoes the change before it lapses. Work that's done meanwhile can't be recorded until then.
+- A request that she hasn't answered lapses when its rest ends. If that rest is crossed out and another begins, the request comes back, showing the new rest, until the day that it would have lapsed.
 - Only a tree's ten oldest unanswered reports have cards. The next appears as each is answered, and Approvals says how many more there are.
+- Nothing caps what one person sends. The owner can disable them, but answers or crosses out their entries one by one.
 - Advice can be removed by whoever left it, or by the owner.
 - The owner is mailed each request and report, and a helper is mailed her answer to their request.
-- People can change their own name, but not to one that someone else has, or one that can't be seen.
-- Two names, of people, jobs or trees, are the same if they differ only in case, spacing, full or half width, or invisible characters.
+- People choose their own name, and can change it, but not to one that someone else has, or one that can't be seen.
+- Two names, of people, jobs or trees, are the same if they differ only in case, spacing, full or half width, or invisible characters. Letters of different alphabets are different, however alike they look.
 - The owner's account begins as "Owner", or as "Owner 2" and so on if that's taken.
 - Work can't be dated before 1900, which catches a mistyped year.

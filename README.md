@@ -58,7 +58,10 @@ These trust Stet's store and sign-in, and are about calls that return. They stop
 - That leave which is over is never listed as Approved again.
 - The mail, and what happens when people act at once, a reply is lost or the server restarts.
 
-No rule can tell whether a helper gave the true day.
+## Limits
+- No rule can tell whether a helper gave the true day.
+- Nothing caps what one person sends, and each report or request mails the owner. Tens of thousands of the longest entries on one tree would probably be too much for its screens and the garden's.
+- Letters of another alphabet, such as a Cyrillic "а", can imitate a name. People shows the owner whose account is whose.
 
 ## Stet's parts
 The page uses the look, data_table, dialog, toasts, icons and avatar. It leaves out these:
