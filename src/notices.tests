@@ -48,3 +48,19 @@ test "the owner is mailed a report, but not ordinary work" {
     expect since.outgoing_calls("MAIL").size == 1
   })
 }
+
+test "the owner is told of work on a resting tree that's dated before the rest" {
+  play(() => {
+    (garden, since) = (planted(), checkpoint())
+    garden.kenji.send(Server.recording.record(garden.work(garden.repotting)))
+    feeding = garden.work(garden.feeding, "2027-02-28")
+    garden.yui.send(each(Server.recording.record(feeding), Server.recording.report(feeding)))
+    wait(20s)
+    expect since.outgoing_calls("MAIL").size == 1
+    expect last_mail_to("owner", since) == [
+      "Yui has recorded Feeding on Old Pine for February 28, 2027, while the tree is resting.",
+      "",
+      "https://app.example/trees/{garden.pine}",
+    ]
+  })
+}
