@@ -179,6 +179,36 @@ fn is_still_good(db: State, leave: Request, today: Date) -> Bool {
     and not rests.has_new(db, leave.tree_id, covers, leave.last_entry, from)
 }
 
+// Whatever day it's dated, someone else's work on a resting tree has the owner's leave, is put to
+// her, or is marked for her to see.
+pub fn work_in_rests_is_seen(before: State, after: State, tx: Tx) -> Bool {
+  roles.is_owner(tx.role)
+    or after.entries.all_changes(before.entries, (key, old_entry, new_entry) => {
+      old_entry is not none
+        or new_entry?.approval is some(:given_in_advance(_) | :waiting)
+        or new_entry?.is_marked == true
+        or not is_resting(before, key.0, tx)
+    })
+}
+
+// A mark is only for an entry that she would otherwise not hear of.
+pub fn marks_are_due(before: State, after: State, tx: Tx) -> Bool {
+  after.entries.all_changes(before.entries, (key, old_entry, new_entry) => {
+    if old_entry is none and new_entry is some(entry) and entry.is_marked {
+      not roles.is_owner(tx.role)
+        and entry.approval is :not_needed
+        and is_resting(before, key.0, tx)
+    } else {
+      true
+    }
+  })
+}
+
+fn is_resting(db: State, tree_id: Str, tx: Tx) -> Bool {
+  today = planning.today(tx.now)
+  rests.ready_on(db, tree_id, today) > today
+}
+
 // ## Requests
 
 // A request is made in its asker's name, and only moves forward. So leave is given once and used

@@ -188,6 +188,44 @@ test "a helper can report work in a rest, but can't mark it as answered" {
   expect not may_add("ken", Entry { ..in_rest, approval: :refused("owner") })
 }
 
+// The maple is resting and the pine isn't. Neither has an entry that work in 2026 runs into.
+test "late work is marked just when someone other than the owner records it on a resting tree" {
+  var before = garden()
+  before.trees.put("maple", Tree { details: TreeDetails { name: "Momiji", species: "Maple" } })
+  (who, tree_id, is_marked) =
+    (each("ken", "teacher", "owner"), each("maple", "pine"), each(false, true))
+  entry = Entry { ..repotted("2026-03-01", who), is_marked }
+  key = (Text(tree_id), before.entry_count(tree_id) + 1)
+  expect is_allowed_in(before, now, who, db => db.entries.put(key, entry))
+    == (is_marked == (who != "owner" and tree_id == "maple"))
+}
+
+test "work that's put to the owner isn't marked" {
+  report = Entry {
+    ..repotted("2027-01-20", "ken"),
+    recorded_at: noon("2027-01-20"),
+    approval: :waiting,
+  }
+
+  is_marked = each(false, true)
+  expect is_allowed_in(garden(), report.recorded_at, "ken", db => {
+    db.entries.put(("pine", 2), Entry { ..report, is_marked })
+  }) == not is_marked
+}
+
+test "not even the owner adds a mark later, or takes one off" {
+  var before = garden()
+  was_marked = each(false, true)
+  _ = before.entries.update(("pine", 1), entry => { entry.is_marked = was_marked })
+  crosser = each(none, some(Text("owner")))
+  expect not is_allowed_in(before, now, "owner", db => {
+    _ = db.entries.update(("pine", 1), entry => {
+      entry.is_marked = not was_marked
+      entry.crossed_out_by = crosser
+    })
+  })
+}
+
 fn may_answer(user_id: Str, number: Int, approval: state.Approval) -> Bool {
   is_allowed(user_id, db => {
     _ = db.entries.update(("maple", number), entry => { entry.approval = approval })

@@ -71,6 +71,7 @@ pub data Entry {
   recorded_at: Moment,
   approval: Approval = :not_needed,
   crossed_out_by: Text? = none,  // An entry that was a mistake stays readable, but begins no rest.
+  is_marked: Bool = false,  // "Recorded during a rest", for work whose own day needed no approval
 }
 
 pub data EntryIndexes { waiting: store.Index<Moment> }
@@ -179,6 +180,14 @@ pub State is saved_state.Stored {
     are_respected = rules.rests_are_respected(before, after, tx)
     kept_rests = tx.keeps_rule("only the owner can approve work during a rest", are_respected)
     proved require kept_rests
+
+    is_seen = rules.work_in_rests_is_seen(before, after, tx)
+    kept_seen = tx.keeps_rule("nobody works on a resting tree unseen by the owner", is_seen)
+    proved require kept_seen
+
+    are_due = rules.marks_are_due(before, after, tx)
+    kept_marks = tx.keeps_rule("only late entries on a resting tree are marked", are_due)
+    proved require kept_marks
 
     move_forward = rules.requests_move_forward(before, after, tx)
     kept_requests = tx.keeps_rule("only the owner answers a request, and only once", move_forward)
