@@ -4,7 +4,6 @@
 The brief leaves these open. Each says what the app does today.
 
 - **Should a helper be mailed when their leave ends early or is put on hold?** They aren't. Only the card changes, so someone who goes by the mail that approved it may do the work, and then has to report it.
-- **Should the owner be told of work that's dated before a rest, but recorded during it?** She isn't. The date is taken on trust, and the journal doesn't show when an entry was made. So a helper who fed a resting tree could date it the day before the rest, and need no approval. The alternative is to put every such entry to her, honest ones too.
 
 ## Who may do what
 One server holds one garden. Nobody joins without the owner's invitation, and a visitor sees nothing of it. The teacher gives advice, and asks like any helper.
@@ -30,6 +29,7 @@ One server holds one garden. Nobody joins without the owner's invitation, and a 
 7. The journal is never rewritten. A mistake is crossed out, and stays readable.
 8. Only the owner changes the jobs and the trees.
 9. Nobody else can read the owner's private notes.
+10. Whatever day it's dated, work that someone else records on a resting tree has the owner's leave, is put to her, or is marked for her to see.
 
 ## Other rules
 - "Today" is the date in Saitama, wherever the device or the server is.
@@ -41,6 +41,8 @@ One server holds one garden. Nobody joins without the owner's invitation, and a 
 - A tree is archived, and never deleted. It then gets no dates and no new entries, and its entries are only on its own screen. No two trees share a name.
 - A tree needs every job, except those that the owner has marked it as never needing. Those get no dates or warnings, and can't be recorded on it.
 - Work that a helper has already done in a rest can be reported. It's saved as not yet approved, and only the owner can approve it or refuse to. Its own rest counts either way, since the tree has had the work.
+- An entry is marked "Recorded during a rest", in both journals, when its author isn't the owner, its day needed no approval, and the tree was resting just before it was saved. The mark stays for good, and changes no date, rest or right to cross out. Entries from before there were marks have none.
+- The owner is mailed a person's first marked entry on a tree each day, even if they then cross it out. The mail has who, the job, the tree, the day and a link to the tree. It needs no answer, so it isn't in Approvals.
 - An entry that's crossed out begins no rest, and can't be brought back. Record the work again instead.
 - Leave that's given in advance is good from that day until the rests that it covers have ended or been crossed out. Once a rest that it doesn't cover has begun, it's listed as "No longer approved" and can't be used for any day. It stays so even if that rest ends first or is crossed out. The owner can take it back until the work is recorded.
 - While leave is listed as Approved, its work may be dated any day since it was given. Afterward the helper reports the work, and the owner answers that.

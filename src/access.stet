@@ -17,6 +17,9 @@ pub fn check_owner(tx: Tx, action: Str) {
 
 pub fn may_approve(user: User) -> Bool { roles.is_owner(user.role) }
 
+// The owner needn't be shown what she has recorded herself.
+pub fn has_late_work_marked(rank: Int) -> Bool { not roles.is_owner(rank) }
+
 pub fn job(db: State, id: Str) -> Job {
   db.jobs.get(id) else fail calls.not_found("There's no such job.")
 }

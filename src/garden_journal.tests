@@ -29,7 +29,7 @@ test "the garden's journal has the latest work first, and can be searched" {
     expect rows(tab) == [
       "Mar 1, 2027|Old Pine|Repotting|Kenji|",
       "Feb 10, 2027|Momiji|Wiring|Yui|Copper",
-      "Oct 5, 2026|Old Pine|Feeding|Yui|Crossed out by Yui",
+      "Oct 5, 2026|Old Pine|Feeding|Yui|Crossed out by Yui Recorded during a rest",
     ]
 
     tab.type(css("input[type=search]"), "yui copper")

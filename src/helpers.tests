@@ -1,7 +1,7 @@
 // The garden that most scenes begin with. Their first day is March 1, 2027.
 import calls { Edit }
 import time { Date }
-import server/scenarios { TestClient }
+import server/scenarios { Checkpoint, TestClient, wait }
 import ./account { signed_in }
 import ./jobs { JobDetails }
 import ./journal
@@ -57,4 +57,10 @@ pub fn Garden.journal(self) -> List<Text> {
 // Where each of the pine's entries stands with the owner, latest first.
 pub fn Garden.standings(self) -> List<journal.Standing> {
   @owner.send(Server.journal.of_tree(@pine)).entries.map(it => it.standing)
+}
+
+// The first line of each mail that has reached this person, once the server has had time to send.
+pub fn mail_to(name: Str, since: Checkpoint) -> List<Text> {
+  wait(20s)
+  since.outgoing_calls("MAIL {name}@example.com").map(mail => Text(mail.body.lines()[0]))
 }

@@ -19,6 +19,7 @@ pub data ListedEntry {
   author: Text,
   note: Text,
   standing: Standing,
+  is_marked: Bool,
   crossed_out_by: Text?,
 }
 
@@ -34,6 +35,7 @@ pub fn listed(db: State, number: Int, entry: Entry) -> ListedEntry {
     author: account.name_of(db, entry.author_id),
     note: entry.note,
     standing: standing_of(entry.approval),
+    is_marked: entry.is_marked,
     crossed_out_by: entry.crossed_out_by.map(id => account.name_of(db, id)),
   }
 }

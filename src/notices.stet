@@ -1,5 +1,5 @@
-// Mail that tells the owner that she's wanted, and tells a helper what she answered. Each notice is
-// saved in the change that causes it, and sent afterward.
+// Mail that tells the owner of work during a rest, and tells a helper what she answered. Each
+// notice is saved in the change that causes it, and sent afterward.
 import json { Json }
 import smtp
 import server/backend { Tx }
@@ -10,8 +10,9 @@ import ./mail_settings { Mailer }
 import ./roles
 import ./state { database }
 
-// The address is looked up when it's sent, so that someone who has left gets nothing.
-data Notice { user_id: Text, subject: Text, text: Text }
+// The address is looked up when it's sent, so that someone who has left gets nothing. The mail
+// links to the tree if there's one here, and otherwise to Approvals.
+data Notice { user_id: Text, subject: Text, text: Text, tree_id: Text? = none }
 
 Notice is Json { is_saved = true }
 
@@ -23,13 +24,17 @@ Notices is jobs.Queue {
 }
 
 pub fn tell_owner(edit tx: Tx, text: Str) {
+  add_for_owner(edit tx, "Work during a rest needs your answer", text, none)
+}
+
+pub fn tell_owner_of_mark(edit tx: Tx, tree_id: Str, text: Str) {
+  add_for_owner(edit tx, "Work was recorded during a rest", text, Text(tree_id))
+}
+
+fn add_for_owner(edit tx: Tx, subject: Str, text: Str, tree_id: Text?) {
   for member in tx.members.list().items {
     if not roles.is_owner(member.role) { continue }
-    Notices {}.add(edit tx, member.id, Notice {
-      user_id: member.id,
-      subject: "Work during a rest needs your answer",
-      text,
-    })
+    Notices {}.add(edit tx, member.id, Notice { user_id: member.id, subject, text, tree_id })
   }
 }
 
@@ -47,7 +52,11 @@ fn send(mailer: Mailer, site_url: Href, job: jobs.Job<Notice>) {
   member = database.members().get(job.value.user_id) else return
   if member.disabled { return }
   address = smtp.Address.parse_international(member.name) else return
-  link: Href = "{site_url}/approvals"
+  link: Href = match job.value.tree_id {
+    some(id) => "{site_url}/trees/{id}"
+    none => "{site_url}/approvals"
+  }
+
   message = smtp.Mail {
     sender: smtp.Mailbox { name: "Let the Tree Rest", address: mailer.sender },
     to: [smtp.Mailbox { name: "", address }],

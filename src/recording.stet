@@ -5,12 +5,14 @@ import time { Date }
 import server/backend { Tx }
 import ./access
 import ./account
+import ./marks
 import ./notices
 import ./planning
 import ./promises
 import ./requests
 import ./rests
 import ./state { Entry, Request, State }
+import ./wording
 
 pub type Note = state.Note
 
@@ -41,6 +43,8 @@ export mutation record(edit db: State, edit tx: Tx, work: Work) {
     ) else fail needs_approval(db, tx, work, latest)
     db.requests.put(id, Request { ..access.request(db, id), status: :used })
     entry.approval = :given_in_advance(id)
+  } else {
+    marks.add_if_due(db, edit tx, work.tree_id, edit entry)
   }
 
   append(edit db, work.tree_id, entry)
@@ -85,10 +89,11 @@ export mutation report(edit db: State, edit tx: Tx, work: Work) {
   claim if succeeds { promises.is_saved(old db, db, work) }
 
   var entry = new_entry(db, tx, work)
-  if not rests.clashes(db, work.tree_id, entry.day, entry.ready_on).is_empty() {
+  if rests.clashes(db, work.tree_id, entry.day, entry.ready_on).is_empty() {
+    marks.add_if_due(db, edit tx, work.tree_id, edit entry)
+  } else {
     entry.approval = :waiting
-    (who, what) =
-      (account.name_of(db, tx.user_id), requests.describe(db, work.tree_id, work.job_id))
+    (who, what) = (account.name_of(db, tx.user_id), wording.work(db, work.tree_id, work.job_id))
     notices.tell_owner(edit tx, "{who} reports having done {what} during a rest.")
   }
 
@@ -160,14 +165,12 @@ fn needs_approval(db: State, tx: Tx, work: Work, number: Int) -> calls.CallError
   (who, job) = (account.name_of(db, other.author_id), access.job_of(db, other.job_id).name)
   when = if tx.now - other.recorded_at < 5m { "has just recorded" } else { "recorded" }
   reason = if other.day <= work.day {
-    "so the tree rests until {spelled(other.ready_on)}"
+    "so the tree rests until {wording.day(other.ready_on)}"
   } else {
     "which would fall in the rest after this job"
   }
 
   calls.forbidden(
-    "Not saved. {who} {when} {job} for {spelled(other.day)}, {reason}. Only the owner can approve work during a rest."
+    "Not saved. {who} {when} {job} for {wording.day(other.day)}, {reason}. Only the owner can approve work during a rest."
   )
 }
-
-fn spelled(day: Date) -> Text { "{time.month_names[day.month - 1]} {day.day}, {day.year}" }

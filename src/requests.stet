@@ -9,6 +9,7 @@ import ./planning
 import ./promises
 import ./rests
 import ./state { Request, State }
+import ./wording
 
 pub type Note = state.Note
 
@@ -40,7 +41,7 @@ export mutation ask(
   asker = account.name_of(db, tx.user_id)
   notices.tell_owner(
     edit tx,
-    "{asker} asks for leave to do {describe(db, tree_id, job_id)}, which is resting.",
+    "{asker} asks for leave to do {wording.work(db, tree_id, job_id)}, which is resting.",
   )
   id
 }
@@ -100,13 +101,8 @@ export mutation withdraw(edit db: State, edit tx: Tx, id: Text) {
 }
 
 fn tell_asker(db: State, edit tx: Tx, request: Request, verb: Str) {
-  work = describe(db, request.tree_id, request.job_id)
+  work = wording.work(db, request.tree_id, request.job_id)
   notices.tell_asker(edit tx, request.asker_id, "The owner has {verb} {work}.")
-}
-
-// As in "Wiring on Old Pine".
-pub fn describe(db: State, tree_id: Str, job_id: Str) -> Text {
-  "{access.job_of(db, job_id).name} on {access.tree(db, tree_id).details.name}"
 }
 
 fn end_of_rest(db: State, tree_id: Str, today: Date) -> Date {

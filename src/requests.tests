@@ -195,7 +195,7 @@ fn give_leave_in_march(garden: Garden, job_id: Str) {
 }
 
 // The garden after some days. Everyone signs in again, since a session doesn't last a month.
-fn days_later(garden: Garden, days: Int) -> Garden {
+pub fn days_later(garden: Garden, days: Int) -> Garden {
   wait(24h * days)
   Garden { ..garden, owner: signed_in("owner"), kenji: signed_in("Kenji"), yui: signed_in("Yui") }
 }

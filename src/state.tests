@@ -52,6 +52,7 @@ data Done {
   at: Moment,
   standing: journal.Standing,
   is_answered: Bool = false,
+  is_marked: Bool = false,
   counts: Bool = true,  // until it's crossed out
 }
 
@@ -104,7 +105,8 @@ fn Model.add(edit self, work: Done) {
     if rests_on(work, max(work.day, leave.from)) { leave.is_overtaken = true }
   }
 
-  @done.push(work)
+  is_marked = work.author is not :owner and work.standing is :ordinary and not @running().is_empty()
+  @done.push(Done { ..work, is_marked })
 }
 
 fn Model.earliest(self, task: Task) -> Date {
@@ -305,8 +307,8 @@ fn compare(db: State, model: Model) {
     .map(number => after(model.done[number - 1].day, model.done[number - 1].task.rest_days))
   expect plan.rest?.ready_on == rest_ends.max()
   entries = journal.of(db, ken, "pine").sorted_by(it => it.number)
-  expect entries.map(it => (it.standing, it.crossed_out_by is none))
-    == model.done.map(it => (it.standing, it.counts))
+  expect entries.map(it => (it.standing, it.is_marked, it.crossed_out_by is none))
+    == model.done.map(it => (it.standing, it.is_marked, it.counts))
 
   listed = inbox.contents(ken, db, model.now)
   waiting = model.numbers(it => it.counts and it.standing is :waiting)

@@ -4,7 +4,7 @@ import extra/data_table { DataTable, Query }
 import ../../src/garden_journal { Line }
 import ./job_marks { JobLabel }
 import ./layout { Shell }
-import ./tree_journal { StandingBadge }
+import ./tree_journal { Badges }
 
 view JournalScreen(
   edit search: Text = "",
@@ -63,7 +63,7 @@ view Cell(line: Line, field: Str) {
     "job" => <JobLabel name={line.entry.job} symbol={line.entry.symbol}/>
     "author" => "{line.entry.author}"
     else => <div class="row">
-      <StandingBadge entry={line.entry}/><span class="written">{line.entry.note}</span>
+      <Badges entry={line.entry}/><span class="written">{line.entry.note}</span>
     </div>
   }
 }

@@ -27,13 +27,13 @@ pub view Journal(tree_id: Str, history: TreeJournal, today: Date) {
 view EntryText(entry: ListedEntry, today: Date) {
   <JobMark symbol={entry.symbol}/>
   <div>
-    <div class="row"><strong>{entry.job}</strong><StandingBadge entry={entry}/></div>
+    <div class="row"><strong>{entry.job}</strong><Badges entry={entry}/></div>
     <small>"{locale.date(entry.day)} · {entry.author}{rest_words(entry, today)}"</small>
     if not entry.note.is_blank() { <p class="written">{entry.note}</p> }
   </div>
 }
 
-pub view StandingBadge(entry: ListedEntry) {
+pub view Badges(entry: ListedEntry) {
   if entry.crossed_out_by is some(name) {
     <span class="badge">"Crossed out by {name}"</span>
   } else {
@@ -44,6 +44,7 @@ pub view StandingBadge(entry: ListedEntry) {
       :not_approved => <span class="badge danger">"In a rest, not approved"</span>
     }
   }
+  if entry.is_marked { <span class="badge warning">"Recorded during a rest"</span> }
 }
 
 // What an entry says never changes, so its number is enough to say which was meant.
