@@ -139,6 +139,7 @@
 .clashes li { margin: 0 }
 .journal > li { align-items: start; column-gap: .75rem }
 .journal p { margin: .25rem 0 0 }
+.recorded-on { display: block; color: var(--muted-foreground) }
 .crossed-out :is(strong, p) { color: var(--muted-foreground); text-decoration: line-through }
 .crossed-out .job-mark { filter: grayscale(1); opacity: .6 }
 

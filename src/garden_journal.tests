@@ -28,15 +28,19 @@ test "the garden's journal has the latest work first, and can be searched" {
     tab = garden.kenji.open_tab("/journal")
     expect rows(tab) == [
       "Mar 1, 2027|Old Pine|Repotting|Kenji|",
-      "Feb 10, 2027|Momiji|Wiring|Yui|Copper",
-      "Oct 5, 2026|Old Pine|Feeding|Yui|Crossed out by Yui Recorded during a rest",
+      "Feb 10, 2027 Recorded on Mar 1, 2027|Momiji|Wiring|Yui|Copper",
+      "Oct 5, 2026 Recorded on Mar 1, 2027|Old Pine|Feeding|Yui|Crossed out by Yui Recorded during a rest",
     ]
 
     tab.type(css("input[type=search]"), "yui copper")
-    expect becomes_true(5s, () => rows(tab) == ["Feb 10, 2027|Momiji|Wiring|Yui|Copper"])
+    expect becomes_true(
+      5s,
+      () => rows(tab) == ["Feb 10, 2027 Recorded on Mar 1, 2027|Momiji|Wiring|Yui|Copper"],
+    )
 
     garden.owner.send(Server.trees.set_archived(garden.maple, true))
     tab.visit("/journal?sort=day")
-    expect rows(tab).map(row => Text(row.cut('|').0)) == ["Oct 5, 2026", "Mar 1, 2027"]
+    expect rows(tab).map(row => Text(row.cut('|').0))
+      == ["Oct 5, 2026 Recorded on Mar 1, 2027", "Mar 1, 2027"]
   })
 }

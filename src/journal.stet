@@ -3,6 +3,7 @@ import time { Date }
 import server/backend { Now, User }
 import ./access
 import ./account
+import ./planning
 import ./promises
 import ./state { Approval, Entry, State, Symbol }
 
@@ -15,6 +16,7 @@ pub data ListedEntry {
   job: Text,
   symbol: Symbol,
   day: Date,
+  recorded_on: Date,
   ready_on: Date,
   author: Text,
   note: Text,
@@ -31,6 +33,7 @@ pub fn listed(db: State, number: Int, entry: Entry) -> ListedEntry {
     job: job.name,
     symbol: job.symbol,
     day: entry.day,
+    recorded_on: planning.today(entry.recorded_at),
     ready_on: entry.ready_on,
     author: account.name_of(db, entry.author_id),
     note: entry.note,

@@ -106,7 +106,24 @@ test "a tree's journal says how long each rest was, or when it will end" with te
     expect garden.yui.open_tab("/trees/{garden.pine}").texts(css(".journal small")) == [
       "Mar 1, 2027 · Kenji · resting until Mar 31",
       "Jan 10, 2027 · Yui · rested 14 days",
+      "Recorded on Mar 1, 2027",
       "Oct 1, 2026 · Yui",
+      "Recorded on Mar 1, 2027",
     ]
+  })
+}
+
+test "both journals give the day in Saitama on which anyone's late entry was recorded"
+    with test_tabs {
+  play(() => {
+    garden = planted()
+    garden.kenji.send(Server.recording.record(garden.work(garden.feeding)))
+
+    // It's just after midnight in Saitama, and still March 1 in UTC.
+    wait(6h)
+    each(garden.yui, garden.owner).send(Server.recording.record(garden.work(garden.feeding)))
+    garden.yui.send(Server.recording.record(garden.work(garden.wiring, "2027-03-02")))
+    tab = garden.kenji.open_tab(each("/trees/{garden.pine}", "/journal"))
+    expect tab.texts(css(".recorded-on")) == ["Recorded on Mar 2, 2027"]
   })
 }

@@ -2,7 +2,7 @@
 import tasks
 import test_tabs { css }
 import server/scenarios { checkpoint, kill, start, wait }
-import ./helpers { Garden, mail_to, planted }
+import ./helpers { Garden, mail_to, on, planted }
 import ./inbox
 import ./journal
 import ./main { play }
@@ -61,6 +61,8 @@ test "both journals show the mark, even on an entry that's crossed out" with tes
     tab = garden.owner.open_tab(each("/trees/{garden.pine}", "/journal"))
     badges = css(":is(.journal, tbody) .badge")
     expect tab.texts(badges) == ["Recorded during a rest"]
+    expect tab.has_text(css("main"), "Feb 28, 2027")
+    expect tab.texts(css(".recorded-on")) == ["Recorded on Mar 1, 2027"]
     garden.yui.send(Server.recording.cross_out(garden.pine, 2))
     tab.reload()
     expect tab.texts(badges) == ["Crossed out by Yui", "Recorded during a rest"]
@@ -73,7 +75,9 @@ test "late work is marked until the rest's last day, unless it's the owner's" {
     (garden, since) = (days_later(repotted(), days), checkpoint())
     author = if is_owners { garden.owner } else { garden.yui }
     author.send(Server.recording.record(garden.work(garden.feeding, "2027-02-28")))
-    expect marked(garden, garden.pine).has(2) == is_marked
+    entries = garden.owner.send(Server.journal.of_tree(garden.pine)).entries
+    expect entries.map(it => (it.recorded_on, it.is_marked))
+      == [(on("2027-03-01"), false), (on("2027-03-01").plus_days(days) else never, is_marked)]
     expect mail_to("owner", since).size == if is_marked { 1 } else { 0 }
   })
 }

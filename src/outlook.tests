@@ -26,8 +26,12 @@ test "a helper is warned before they record, and then sees the entry and its res
 
     tab.type("Note", "Took off the low branch.")
     tab.click("Record it")
-    expect tab.texts(css(".journal :is(strong, small, p)"))
-      == ["Pruning", "Feb 20, 2027 · Kenji · resting until Mar 23", "Took off the low branch."]
+    expect tab.texts(css(".journal :is(strong, small, p)")) == [
+      "Pruning",
+      "Feb 20, 2027 · Kenji · resting until Mar 23",
+      "Recorded on Mar 1, 2027",
+      "Took off the low branch.",
+    ]
     expect tab.is_visible("Resting until Mar 23") and tab.count(css("dialog")) == 0
   })
 }

@@ -4,7 +4,7 @@ import extra/data_table { DataTable, Query }
 import ../../src/garden_journal { Line }
 import ./job_marks { JobLabel }
 import ./layout { Shell }
-import ./tree_journal { Badges }
+import ./tree_journal { Badges, RecordedOn }
 
 view JournalScreen(
   edit search: Text = "",
@@ -58,7 +58,7 @@ view JournalScreen(
 
 view Cell(line: Line, field: Str) {
   match field {
-    "day" => "{locale.date(line.entry.day)}"
+    "day" => <div>"{locale.date(line.entry.day)} " <RecordedOn entry={line.entry}/></div>
     "tree" => <a class="row-link" href="/trees/{line.tree_id}">{line.tree}</a>
     "job" => <JobLabel name={line.entry.job} symbol={line.entry.symbol}/>
     "author" => "{line.entry.author}"

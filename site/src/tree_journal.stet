@@ -29,8 +29,15 @@ view EntryText(entry: ListedEntry, today: Date) {
   <div>
     <div class="row"><strong>{entry.job}</strong><Badges entry={entry}/></div>
     <small>"{locale.date(entry.day)} · {entry.author}{rest_words(entry, today)}"</small>
+    <RecordedOn entry={entry}/>
     if not entry.note.is_blank() { <p class="written">{entry.note}</p> }
   </div>
+}
+
+pub view RecordedOn(entry: ListedEntry) {
+  if entry.recorded_on > entry.day {
+    <small class="recorded-on">"Recorded on {locale.date(entry.recorded_on)}"</small>
+  }
 }
 
 pub view Badges(entry: ListedEntry) {
