@@ -42,7 +42,7 @@ One server holds one garden. Nobody joins without the owner's invitation, and a 
 - A tree needs every job, except those that the owner has marked it as never needing. Those get no dates or warnings, and can't be recorded on it.
 - Work that a helper has already done in a rest can be reported. It's saved as not yet approved, and only the owner can approve it or refuse to. Its own rest counts either way, since the tree has had the work.
 - An entry that was recorded later than its own day also shows the day that it was recorded, in both journals.
-- An entry is marked "Recorded during a rest", in both journals, when its author isn't the owner, its day needed no approval, and the tree was resting just before it was saved. The mark stays for good, and changes no date, rest or right to cross out. Entries from before there were marks have none.
+- An entry is marked "Recorded during a rest", in both journals, when its author isn't the owner, its day needed no approval, and the tree was resting just before it was saved. The form says beforehand that she'll be told. The mark stays for good, and changes no date, rest or right to cross out. Entries from before there were marks have none.
 - The owner is mailed a person's first marked entry on a tree each day, even if they then cross it out. The mail has who, the job, the tree, the day and a link to the tree. It needs no answer, so it isn't in Approvals.
 - An entry that's crossed out begins no rest, and can't be brought back. Record the work again instead.
 - Leave that's given in advance is good from that day until the rests that it covers have ended or been crossed out. Once a rest that it doesn't cover has begun, it's listed as "No longer approved" and can't be used for any day. It stays so even if that rest ends first or is crossed out. The owner can take it back until the work is recorded.

@@ -4,6 +4,7 @@ import server/backend { Now, User }
 import ./access
 import ./jobs
 import ./journal { Clash }
+import ./marks
 import ./planning
 import ./plans { Delay }
 import ./promises
@@ -19,6 +20,7 @@ pub data Outlook {
   ready_on: Date,  // once this rest and every other has ended
   clashes: List<Clash>,
   hurdle: Hurdle,
+  will_be_marked: Bool,
   delays: List<Delay>,
 }
 
@@ -48,6 +50,11 @@ export query of_work(
       == result.hurdle
   }
 
+  claim if succeeds {
+    result.will_be_marked
+      == promises.gets_mark(db, user.role, tree_id, job_id, result.day, planning.today(now))
+  }
+
   today = planning.today(now)
   (tree, job, work_day) = (access.tree(db, tree_id), access.job(db, job_id), min(day, today))
   (ready, rest_end) =
@@ -65,6 +72,7 @@ export query of_work(
     ready_on: max(ready, rest_end),
     clashes: journal.numbered(db, tree_id, clashes),
     hurdle: hurdle(not clashes.is_empty(), has_leave, access.may_approve(user)),
+    will_be_marked: clashes.is_empty() and marks.is_due(db, user.role, tree_id, today),
     delays,
   }
 }

@@ -157,3 +157,24 @@ test "a helper who says that they haven't done the work doesn't record it by ask
     expect garden.journal()[0] == "2027-03-01 Pruning Yui"
   })
 }
+
+test "the form says that the owner will be told, just when the entry will be marked" {
+  play(() => {
+    garden = planted()
+    garden.kenji.send(Server.recording.record(garden.work(garden.repotting)))
+    (author, tree_id, is_marked) = each(
+      (garden.yui, garden.pine, true),
+      (garden.yui, garden.maple, false),
+      (garden.owner, garden.pine, false),
+    )
+
+    tab = author.open_tab("/trees/{tree_id}")
+    tab.click("Record Feeding")
+    expect not tab.has_text(css("dialog"), "the owner will be told")
+    tab.type("Day", "2027-02-28")
+    expect tab.has_text(css("dialog"), "the owner will be told") == is_marked
+    tab.click("Record it")
+    expect tab.texts(css(".recorded-on")) == ["Recorded on Mar 1, 2027"]
+    expect tab.is_visible("Recorded during a rest") == is_marked
+  })
+}

@@ -209,6 +209,14 @@ pub spec fn hurdle(
   if rank >= Role.owner.rank() { :own_approval } else { :owners_approval }
 }
 
+// Work is marked if it isn't the owner's, its day needs no approval, and the tree is resting today.
+pub spec fn gets_mark(db: State, rank: Int, tree_id: Str, job_id: Str, day: Date, today: Date) -> Bool {
+  rank < Role.owner.rank()
+    and db.jobs.row(job_id) is some(job)
+    and not rests.runs_into_any(db, tree_id, day, planning.rest_end(day, job.details.rest_days))
+    and not rests.have_ended(db, tree_id, today)
+}
+
 // ## Recording work
 
 // The tree needs this job, and the day could be right.

@@ -65,6 +65,9 @@ pub view RecordDialog(plan: TreePlan, job: JobPlan, on.close) {
       } else if @outlook is some(outlook) {
         <Consequences outlook={outlook} job={job} today={plan.today}/>
         match outlook.hurdle {
+          :no_rest if outlook.will_be_marked => <p class="alert warning">
+            "This tree is resting now, so the owner will be told. The entry will be marked “Recorded during a rest”."
+          </p>
           :no_rest => {}
           :has_leave => <p class="alert success">"The owner has given you leave to do this."</p>
           :own_approval => <OwnersTick clashes={numbers(outlook)} approved={edit @approved}/>
