@@ -1,11 +1,18 @@
 // Kenji repots the pine on March 1 in each scene, so it rests through March 30.
-import calls { Seen }
-import server/scenarios { TestClient, checkpoint, wait }
-import ./helpers { Garden, mail_to, planted }
+import calls { Edit, Seen }
+import time { Date }
+import server/scenarios { TestClient, checkpoint, move_clock, wait }
+import ./account { signed_in }
+import ./helpers { Garden, mail_to, on, planted }
+import ./inbox { ListedRequest }
 import ./main { play }
-import ./recording
+import ./outlook
+import ./plans
+import ./recording { Work }
 import ./requests
+import ./trees { TreeDetails }
 import ./jobs
+import ./journal
 
 with scenarios
 
@@ -18,6 +25,14 @@ fn give_leave(garden: Garden, holders: [TestClient]) {
   }
 
   wait(20s)
+}
+
+fn approved(work: Str, last_day: Str) -> Text {
+  "The owner has approved {work}. Your leave is good through {last_day}."
+}
+
+fn good_again(work: Str, last_day: Str) -> Text {
+  "Your leave for {work} is good again, through {last_day}."
 }
 
 fn ended(work: Str, cause: Str) -> Text {
@@ -45,5 +60,159 @@ test "a helper is mailed to wait when their job is retired" {
     since = checkpoint()
     garden.owner.send(Server.jobs.set_retired(garden.pruning, true))
     expect mail_to("yui", since) == [on_hold("Pruning on Old Pine")]
+  })
+}
+
+// ## Whatever happens, the mail follows the cards
+
+type Holder = kenji | yui
+type Task = pruning | feeding | wiring
+type DaysAgo = Int where 0 <= it <= 20
+type EntryNumber = Int where 1 <= it <= 3
+type Pause = Int where 1 <= it <= 16
+
+// The last three undo themselves when they're taken again.
+type Step =
+  | give_leave(Holder, Task)
+  | take_back
+  | record(Holder, Task)
+  | report(Holder, Task, DaysAgo)
+  | approve_own(Task, DaysAgo)
+  | cross_out(EntryNumber)
+  | wait_days(Pause)
+  | retire(Task)
+  | skip(Task)
+  | archive
+
+// Few scenes fit in a test run, so none is short.
+type Steps = List<Step> where 8 <= it.size <= 20
+
+fn client_of(garden: Garden, holder: Holder) -> TestClient {
+  if holder is :kenji { garden.kenji } else { garden.yui }
+}
+
+fn id_of(garden: Garden, task: Task) -> Text {
+  match task {
+    :pruning => garden.pruning
+    :feeding => garden.feeding
+    :wiring => garden.wiring
+  }
+}
+
+fn cards(garden: Garden) -> List<ListedRequest> {
+  listed = garden.owner.send(Server.inbox.contents())
+  listed.open.map(it => it.request) + listed.closed
+}
+
+// Any of these may be refused, and then no card changes.
+fn take_step(edit garden: Garden, step: Step) fails calls.CallError {
+  (owner, pine) = (copy garden.owner, copy garden.pine)
+  plan = owner.send(Server.plans.of_tree(pine))
+  match step {
+    :give_leave(holder, task) => {
+      job_id = id_of(garden, task)
+      id = client_of(garden, holder).send(Server.requests.ask(pine, job_id, ""))
+      seen = rests_in_the_way(garden, Work { tree_id: pine, job_id, day: plan.today })
+      owner.send(Server.requests.approve(id, seen, ""))
+    }
+    :take_back => owner.send(Server.requests.withdraw(cards(garden)[0].id))
+    :record(holder, task) =>
+      client_of(garden, holder).send(Server.recording.record(work_of(garden, task, plan.today, 0)))
+    :report(holder, task, days_ago) => client_of(garden, holder)
+      .send(Server.recording.report(work_of(garden, task, plan.today, days_ago)))
+    :approve_own(task, days_ago) => {
+      work = work_of(garden, task, plan.today, days_ago)
+      owner.send(Server.recording.record_in_rest(work, rests_in_the_way(garden, work)))
+    }
+    :cross_out(number) => owner.send(Server.recording.cross_out(pine, number))
+    :wait_days(days) => {
+      move_clock(24h * days)
+      garden = Garden {
+        ..garden,
+        owner: signed_in("owner"),
+        kenji: signed_in("Kenji"),
+        yui: signed_in("Yui"),
+      }
+    }
+    :retire(task) => {
+      id = id_of(garden, task)
+      is_retired = owner.send(Server.jobs.list()).any(job => job.id == id and job.is_retired)
+      owner.send(Server.jobs.set_retired(id, not is_retired))
+    }
+    :skip(task) => {
+      was = plan.tree.details
+      skipped_jobs: List<Text> = if was.skipped_jobs.is_empty() {
+        [id_of(garden, task)]
+      } else {
+        []
+      }
+
+      _ = owner.send(Server.trees.update(pine, Edit.of(was, TreeDetails { ..was, skipped_jobs })))
+    }
+    :archive => owner.send(Server.trees.set_archived(pine, not plan.tree.is_archived))
+  }
+}
+
+fn work_of(garden: Garden, task: Task, today: Date, days_ago: Int) -> Work {
+  Work {
+    tree_id: garden.pine,
+    job_id: id_of(garden, task),
+    day: today.plus_days(-days_ago) else never,
+  }
+}
+
+fn rests_in_the_way(garden: Garden, work: Work) -> Seen<List<Int>> {
+  shown = garden.owner.send(Server.outlook.of_work(work.tree_id, work.job_id, work.day))
+  Seen.of(shown.clashes.map(it => it.number))
+}
+
+// The mail that a card calls for, given each stage that it has had before.
+fn mail_for(garden: Garden, card: ListedRequest, earlier: [requests.Stage]) -> Text? {
+  work = "{card.job} on Old Pine"
+  match (earlier.last() else :waiting, card.stage) {
+    (:waiting, :approved) => approved(work, last_day_of_rest(garden))
+    (:approved, :on_hold) => on_hold(work)
+    (:on_hold, :approved) => good_again(work, last_day_of_rest(garden))
+    (_, :overtaken) if not earlier.has(:overtaken) => {
+      entries = garden.owner.send(Server.journal.of_tree(garden.pine)).entries
+      ended(work, entries.max_by(it => it.number)?.job else never)
+    }
+    (_, :withdrawn) if not earlier.has(:withdrawn) =>
+      "The owner has taken back her leave for {work}."
+    else => none
+  }
+}
+
+fn last_day_of_rest(garden: Garden) -> Text {
+  ready = garden.owner.send(Server.plans.of_tree(garden.pine)).rest?.ready_on else never
+  day = ready.plus_days(-1) else never
+  "{time.month_names[day.month - 1]} {day.day}, {day.year}"
+}
+
+test "after any step, each helper is mailed just what their cards' changes call for" (
+  steps: Steps,
+) {
+  set_time_limit(5m)
+  play(() => {
+    var garden = planted(), stages = Map<Text, List<requests.Stage>>()
+    give_leave(garden, [garden.yui])
+    stages[cards(garden)[0].id] = [:approved]
+    for step in steps {
+      since = checkpoint()
+      take_step(edit garden, step) catch e { expect e.kind is :forbidden | :invalid | :not_found }
+      var due = Map<Text, List<Text>>()
+      for card in cards(garden) {
+        edit earlier = stages.get_or_insert(card.id, [])
+        if mail_for(garden, card, earlier) is some(text) {
+          due.get_or_insert(card.asker, []).push(text)
+        }
+
+        earlier.push(card.stage)
+      }
+
+      for name in ["Kenji", "Yui"] {
+        expect mail_to(name.lower_ascii(), since).sorted() == (due.get(name) else []).sorted()
+      }
+    }
   })
 }
