@@ -1,9 +1,7 @@
 # Notes
 
 ## Open questions
-The brief leaves these open. Each says what the app does today.
-
-- **Should a helper be mailed when their leave ends early or is put on hold?** They aren't. Only the card changes, so someone who goes by the mail that approved it may do the work, and then has to report it.
+None.
 
 ## Who may do what
 One server holds one garden. Nobody joins without the owner's invitation, and a visitor sees nothing of it. The teacher gives advice, and asks like any helper.
@@ -30,6 +28,8 @@ One server holds one garden. Nobody joins without the owner's invitation, and a 
 8. Only the owner changes the jobs and the trees.
 9. Nobody else can read the owner's private notes.
 10. Whatever day it's dated, work that someone else records on a resting tree has the owner's leave, is put to her, or is marked for her to see.
+11. A helper whose leave is ended by a new rest, or is put on hold, is mailed, even if the server restarts just afterward.
+12. A change that's refused sends no mail, and one that's sent again after a lost reply sends no second mail.
 
 ## Other rules
 - "Today" is the date in Saitama, wherever the device or the server is.
@@ -52,7 +52,9 @@ One server holds one garden. Nobody joins without the owner's invitation, and a 
 - Only a tree's ten oldest unanswered reports have cards. The next appears as each is answered, and Approvals says how many more there are.
 - Nothing caps what one person sends. The owner can disable them, but answers or crosses out their entries one by one.
 - Advice can be removed by whoever left it, or by the owner.
-- The owner is mailed each request and report, and a helper is mailed her answer to their request.
+- The owner is mailed each request and report, and a helper is mailed when she answers their request or takes back their leave. An approval gives the leave's last day.
+- When leave first becomes "No longer approved", its holder is mailed that it has ended, which job began the new rest, and that they have to ask again. That's whoever recorded the work, the holder included, and once at most for each leave.
+- Each time that leave goes from Approved to "On hold", its holder is mailed to wait. Each time that it goes back, they're mailed that it's good again, with its last day as things then stand. Leave that's used, or that lapses because the tree is no longer resting, brings no mail. Every mail about leave names the job and the tree.
 - People choose their own name, and can change it, but not to one that someone else has, or one that can't be seen.
 - Two names, of people, jobs or trees, are the same if they differ only in case, spacing, full or half width, or invisible characters. Letters of different alphabets are different, however alike they look.
 - The owner's account begins as "Owner", or as "Owner 2" and so on if that's taken.

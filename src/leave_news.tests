@@ -1,20 +1,22 @@
 // Kenji repots the pine on March 1 in each scene, so it rests through March 30.
 import calls { Edit, Seen }
 import time { Date }
-import server/scenarios { TestClient, checkpoint, move_clock, wait }
+import server/scenarios { TestClient, checkpoint, move_clock, power_loss, set_peer, start, wait }
 import ./account { signed_in }
-import ./helpers { Garden, mail_to, on, planted }
+import ./helpers { Garden, mail_to, planted }
 import ./inbox { ListedRequest }
 import ./main { play }
 import ./outlook
 import ./plans
 import ./recording { Work }
-import ./requests
+import ./requests { days_later, race }
 import ./trees { TreeDetails }
 import ./jobs
 import ./journal
 
 with scenarios
+
+const pruning = "Pruning on Old Pine"
 
 // Gives each of these people leave to prune the pine, and lets the mail about that arrive.
 fn give_leave(garden: Garden, holders: [TestClient]) {
@@ -48,8 +50,8 @@ test "a helper is mailed when the owner's own work ends their leave" {
     garden = planted()
     give_leave(garden, [garden.yui])
     since = checkpoint()
-    garden.owner.send(Server.recording.record_in_rest(garden.work(garden.repotting), Seen.of([1])))
-    expect mail_to("yui", since) == [ended("Pruning on Old Pine", "Repotting")]
+    approve_own(garden, garden.work(garden.repotting))
+    expect mail_to("yui", since) == [ended(pruning, "Repotting")]
   })
 }
 
@@ -59,7 +61,148 @@ test "a helper is mailed to wait when their job is retired" {
     give_leave(garden, [garden.yui])
     since = checkpoint()
     garden.owner.send(Server.jobs.set_retired(garden.pruning, true))
-    expect mail_to("yui", since) == [on_hold("Pruning on Old Pine")]
+    expect mail_to("yui", since) == [on_hold(pruning)]
+  })
+}
+
+fn approve_own(garden: Garden, work: Work) {
+  garden.owner.send(Server.recording.record_in_rest(work, rests_in_the_way(garden, work)))
+}
+
+test "leave is mailed with its last day, and its end is mailed once" {
+  play(() => {
+    (garden, since) = (planted(), checkpoint())
+    give_leave(garden, [garden.yui])
+    wait(24h * 4)
+    approve_own(garden, garden.work(garden.feeding, "2027-03-05"))
+    first = approved(pruning, "March 30, 2027")
+    expect mail_to("yui", since) == [first] and cards(garden)[0].stage is :approved
+
+    wiring = garden.work(garden.wiring, "2027-03-05")
+    approve_own(garden, wiring)
+    expect mail_to("yui", since) == [first, ended(pruning, "Wiring")]
+
+    // With both rests gone, the card says that it has lapsed, and then goes back.
+    garden.owner.send(Server.recording.cross_out(garden.pine, 3))
+    if each(false, true) {
+      garden.owner.send(Server.recording.cross_out(garden.pine, 1))
+    }
+
+    approve_own(garden, wiring)
+    expect mail_to("yui", since).size == 2 and cards(garden)[0].stage is :overtaken
+  })
+}
+
+test "leave whose rest is crossed out brings no mail until another is running" {
+  play(() => {
+    garden = planted()
+    give_leave(garden, [garden.yui])
+    since = checkpoint()
+    garden.owner.send(Server.recording.cross_out(garden.pine, 1))
+    expect mail_to("yui", since).is_empty()
+    garden.kenji.send(Server.recording.record(garden.work(garden.repotting, "2027-02-28")))
+    expect mail_to("yui", since) == [ended(pruning, "Repotting")]
+    expect garden.owner.send(Server.journal.of_tree(garden.pine)).entries
+      .all(it => not it.is_marked)
+  })
+}
+
+test "a rest that was over when it was recorded doesn't use up the mail for lapsed leave" {
+  play(() => {
+    var garden = planted()
+    give_leave(garden, [garden.yui])
+    garden.owner.send(Server.recording.cross_out(garden.pine, 1))
+    garden = days_later(garden, 19)
+    since = checkpoint()
+    garden.kenji.send(Server.recording.record(garden.work(garden.wiring, "2027-03-02")))
+    expect mail_to("yui", since).is_empty()
+    garden.kenji.send(Server.recording.record(garden.work(garden.repotting, "2027-03-20")))
+    expect mail_to("yui", since) == [ended(pruning, "Repotting")]
+  })
+}
+
+test "each holder hears of a hold and of its end, and one's work ends the other's leave" {
+  play(() => {
+    garden = planted()
+    give_leave(garden, [garden.kenji, garden.yui])
+    since = checkpoint()
+    garden.owner.send(Server.jobs.set_retired(garden.pruning, true))
+    garden.owner.send(Server.trees.set_archived(garden.pine, true))
+    garden.owner.send(Server.jobs.set_retired(garden.pruning, false))
+    for name in ["kenji", "yui"] { expect mail_to(name, since) == [on_hold(pruning)] }
+
+    garden.owner.send(Server.trees.set_archived(garden.pine, false))
+    both: List<Text> = [on_hold(pruning), good_again(pruning, "March 30, 2027")]
+    for name in ["kenji", "yui"] { expect mail_to(name, since) == both }
+
+    garden.kenji.send(Server.recording.record(garden.work(garden.pruning)))
+    expect mail_to("kenji", since) == both
+    expect mail_to("yui", since) == both + [ended(pruning, "Pruning")]
+  })
+}
+
+test "leave that's good again has an earlier last day if its longest rest was crossed out" {
+  play(() => {
+    garden = planted()
+    give_leave(garden, [])
+    approve_own(garden, garden.work(garden.wiring))
+    id = garden.yui.send(Server.requests.ask(garden.pine, garden.pruning, ""))
+    garden.owner.send(Server.requests.approve(id, Seen.of([1, 2]), ""))
+    garden.owner.send(Server.jobs.set_retired(garden.pruning, true))
+    garden.owner.send(Server.recording.cross_out(garden.pine, 1))
+    wait(20s)
+    since = checkpoint()
+    garden.owner.send(Server.jobs.set_retired(garden.pruning, false))
+    expect mail_to("yui", since) == [good_again(pruning, "March 14, 2027")]
+  })
+}
+
+test "leave that has run out brings no mail" {
+  play(() => {
+    var garden = planted()
+    give_leave(garden, [garden.yui])
+    since = checkpoint()
+    garden = days_later(garden, 30)
+    garden.kenji.send(Server.recording.record(garden.work(garden.wiring, "2027-03-31")))
+    expect mail_to("yui", since).is_empty()
+  })
+}
+
+test "two rests that begin at once bring one mail, even if one is the holder's own" {
+  play(() => {
+    garden = planted()
+    give_leave(garden, [garden.yui])
+    (wiring, since) = (Server.recording.report(garden.work(garden.wiring)), checkpoint())
+    statuses = simulate(
+      only: [],
+      () => race(() => garden.yui.post_call(wiring), () => garden.kenji.post_call(wiring)),
+    )
+    expect statuses == [200, 200] and mail_to("yui", since) == [ended(pruning, "Wiring")]
+  })
+}
+
+test "the mail outlasts a power cut, and neither a refusal nor a repeat sends any" {
+  play(() => {
+    garden = planted()
+    give_leave(garden, [garden.yui])
+    (wiring, since) = (garden.work(garden.wiring), checkpoint())
+    (call, text) = each(
+      (Server.recording.record_in_rest(wiring, Seen.of([1])), ended(pruning, "Wiring")),
+      (Server.jobs.set_retired(garden.pruning, true), on_hold(pruning)),
+    )
+
+    expect garden.kenji.send(call) fails e and e.kind is :forbidden
+    expect mail_to("yui", since).is_empty()
+
+    same_call = garden.owner.with_header("idempotency-key", "the-change")
+    set_peer("smtp", :down)
+    same_call.send(call)
+    power_loss()
+    set_peer("smtp", :ok)
+    start([])
+    expect mail_to("yui", since) == [text]
+    same_call.send(call)
+    expect mail_to("yui", since) == [text]
   })
 }
 
@@ -120,10 +263,7 @@ fn take_step(edit garden: Garden, step: Step) fails calls.CallError {
       client_of(garden, holder).send(Server.recording.record(work_of(garden, task, plan.today, 0)))
     :report(holder, task, days_ago) => client_of(garden, holder)
       .send(Server.recording.report(work_of(garden, task, plan.today, days_ago)))
-    :approve_own(task, days_ago) => {
-      work = work_of(garden, task, plan.today, days_ago)
-      owner.send(Server.recording.record_in_rest(work, rests_in_the_way(garden, work)))
-    }
+    :approve_own(task, days_ago) => approve_own(garden, work_of(garden, task, plan.today, days_ago))
     :cross_out(number) => owner.send(Server.recording.cross_out(pine, number))
     :wait_days(days) => {
       move_clock(24h * days)

@@ -1,5 +1,5 @@
-// Mail that tells the owner of work during a rest, and tells a helper what she answered. Each
-// notice is saved in the change that causes it, and sent afterward.
+// Mail that tells the owner of work during a rest, and tells a helper how their request stands.
+// Each notice is saved in the change that causes it, and sent afterward.
 import json { Json }
 import smtp
 import server/backend { Tx }

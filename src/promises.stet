@@ -210,7 +210,14 @@ pub spec fn hurdle(
 }
 
 // Work is marked if it isn't the owner's, its day needs no approval, and the tree is resting today.
-pub spec fn gets_mark(db: State, rank: Int, tree_id: Str, job_id: Str, day: Date, today: Date) -> Bool {
+pub spec fn gets_mark(
+  db: State,
+  rank: Int,
+  tree_id: Str,
+  job_id: Str,
+  day: Date,
+  today: Date,
+) -> Bool {
   rank < Role.owner.rank()
     and db.jobs.row(job_id) is some(job)
     and not rests.runs_into_any(db, tree_id, day, planning.rest_end(day, job.details.rest_days))

@@ -76,7 +76,13 @@ export mutation approve(edit db: State, edit tx: Tx, id: Text, seen: Seen<List<I
     last_entry: db.entry_count(request.tree_id),
   })
 
-  tell_asker(db, edit tx, request, "approved")
+  (work, day) =
+    (wording.work(db, request.tree_id, request.job_id), last_day(db, request.tree_id, today))
+  notices.tell_asker(
+    edit tx,
+    request.asker_id,
+    "The owner has approved {work}. Your leave is good through {wording.day(day)}.",
+  )
 }
 
 export mutation decline(edit db: State, edit tx: Tx, id: Text, reply: Note) {
@@ -103,6 +109,12 @@ export mutation withdraw(edit db: State, edit tx: Tx, id: Text) {
 fn tell_asker(db: State, edit tx: Tx, request: Request, verb: Str) {
   work = wording.work(db, request.tree_id, request.job_id)
   notices.tell_asker(edit tx, request.asker_id, "The owner has {verb} {work}.")
+}
+
+// The last day of leave that's good today. It can be earlier than when the leave was given, since
+// the longest of its rests may have been crossed out.
+pub fn last_day(db: State, tree_id: Str, today: Date) -> Date {
+  rests.ready_on(db, tree_id, today).plus_days(-1) else panic("there's a day before today")
 }
 
 fn end_of_rest(db: State, tree_id: Str, today: Date) -> Date {

@@ -218,7 +218,10 @@ pub fn requests_move_forward(before: State, after: State, tx: Tx) -> Bool {
     request = new_request else return false
     (is_asker, is_owner) = (request.asker_id == tx.user_id, roles.is_owner(tx.role))
     was = old_request
-      else return is_asker and request.status is :waiting and request.reply.is_empty()
+      else return is_asker
+        and request.status is :waiting
+        and request.reply.is_empty()
+        and not request.is_end_mailed
     moved = Request { ..was, status: request.status }
     match (was.status, request.status) {
       (:waiting, :approved(_, _)) => is_owner
@@ -233,6 +236,9 @@ pub fn requests_move_forward(before: State, after: State, tx: Tx) -> Bool {
       (:waiting, :declined) => is_owner and request == Request { ..moved, reply: request.reply }
       (:waiting | :approved(_, _), :withdrawn) => (is_asker or is_owner) and request == moved
       (:approved(_, _), :used) => is_asker and request == moved
+      // Anyone's entry can end leave, and its holder is then mailed.
+      (:approved(_, _), :approved(_, _)) => request == Request { ..was, is_end_mailed: true }
+        and not is_still_good(after, request, planning.today(tx.now))
       else => false
     }
   })

@@ -398,6 +398,18 @@ test "not even the owner can widen leave, bring it back or give it unasked" {
   expect not may_save("owner", "leave", each(wider, asked), before: db)
 }
 
+test "leave's end is only noted as mailed once it has ended, and that's never undone" {
+  (who, mailed) = (each("yui", "owner"), Request { ..approved, is_end_mailed: true })
+  expect not may_save(who, "leave", mailed)
+  expect not may_save("ken", "new", Request { ..asked, is_end_mailed: true })
+
+  var db = garden()
+  db.entries.insert(("pine", 2), repotted("2027-01-15", "yui"))
+  expect may_save(who, "leave", mailed, before: db)
+  db.requests.put("leave", mailed)
+  expect not may_save(who, "leave", approved, before: db)
+}
+
 test "advice is a teacher's or the owner's own" {
   expect is_allowed("teacher", db => db.advice.put(("pine", "b"), advice_by("teacher")))
   expect not is_allowed(

@@ -5,6 +5,7 @@ import server/private_rows { Private }
 import server/saved_state
 import server/store
 import ../share/seasons { Season }
+import ./leave_news
 import ./roles
 import ./roles { Role }
 import ./rules
@@ -102,7 +103,16 @@ pub data Request {
   lapses_on: Date,  // when the rests that it's about have ended
   status: RequestStatus = :waiting,
   reply: Note = "",
-  last_entry: Int = 0,  // the number of the tree's latest entry when leave was given
+  last_entry: Int = 0,          // the number of the tree's latest entry when leave was given
+  is_end_mailed: Bool = false,  // whether its holder has been told that a new rest ended it
+}
+
+pub data RequestIndexes { leave_lapses: store.Index<Date> }
+
+pub RequestIndexes is store.Indexes<Text, Request> {
+  fn add_keys(edit self, _id: Text, request: Request) {
+    if request.status is :approved(_, _) { @leave_lapses.add(request.lapses_on) }
+  }
 }
 
 pub type AdviceText = Text
@@ -123,7 +133,8 @@ pub type State {
 
   // By tree id and number. A tree's entries are numbered from 1, in the order they were recorded.
   pub entries: store.Table<(Text, Int), Entry, store.InMemory, EntryIndexes> = store.Table(),
-  pub requests: store.Table<Text, Request> = store.Table(),                    // by id
+  // by id
+  pub requests: store.Table<Text, Request, store.InMemory, RequestIndexes> = store.Table(),
   pub advice: store.Table<(Text, Text), Advice> = store.Table(),               // by tree id and id
   pub private_notes: store.Table<Text, Private<PrivateNote>> = store.Table(),  // by tree id
 }
@@ -148,6 +159,10 @@ pub State is saved_state.Stored {
   keeps_members = true
   keeps_jobs = true  // These are the server's own background jobs, which send its mail.
   staff_role = Role.owner.rank()  // Only the owner can call an export that takes `Staff`.
+
+  fn add_to_change(before: State, edit after: State, edit tx: saved_state.Tx) {
+    leave_news.tell_holders(before, edit after, edit tx)
+  }
 
   // This runs after every change, whichever mutation made it, and nothing is saved if a rule is
   // broken. A rule that's followed by `proved require` is also proved of every mutation.

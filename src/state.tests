@@ -142,6 +142,7 @@ fn is_saved<E>(
 ) -> Bool {
   var changed = copy db, tx = saved_state.fake_tx(who.name, now, who.rank)
   change(edit changed, edit tx) catch _ { return false }
+  leave_news.tell_holders(db, edit changed, edit tx)
   saved_state.run_rules(db, changed, edit tx)
   expect tx.broken_rule is none
   db = changed
