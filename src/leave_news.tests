@@ -206,6 +206,20 @@ test "the mail outlasts a power cut, and neither a refusal nor a repeat sends an
   })
 }
 
+test "a helper's last mail is the latest news, even after the relay was down" {
+  play(() => {
+    (garden, since) = (planted(), checkpoint())
+    wait(20s)
+    set_peer("smtp", :down)
+    give_leave(garden, [garden.yui])
+    wait(each(0s, 5m, 30m))
+    approve_own(garden, garden.work(garden.wiring))
+    set_peer("smtp", :ok)
+    wait(30m)
+    expect mail_to("yui", since) == [approved(pruning, "March 30, 2027"), ended(pruning, "Wiring")]
+  })
+}
+
 // ## Whatever happens, the mail follows the cards
 
 type Holder = kenji | yui
