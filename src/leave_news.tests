@@ -1,7 +1,9 @@
 // Kenji repots the pine on March 1 in each scene, so it rests through March 30.
 import calls { Edit, Seen }
 import time { Date }
-import server/scenarios { TestClient, checkpoint, move_clock, power_loss, set_peer, start, wait }
+import server/scenarios {
+  TestClient, checkpoint, move_clock, power_loss, send_sigterm, set_peer, start, wait,
+}
 import ./account { signed_in }
 import ./helpers { Garden, mail_to, planted }
 import ./inbox { ListedRequest }
@@ -368,5 +370,42 @@ test "after any step, each helper is mailed just what their cards' changes call 
         expect mail_to(name.lower_ascii(), since).sorted() == (due.get(name) else []).sorted()
       }
     }
+  })
+}
+
+// ## Whatever the relay does, the mail keeps its order
+
+table Gap | length: Duration {
+  moment  | 0s
+  seconds | 7s
+  minutes | 4m
+}
+
+// The owner retires the job or brings it back, and then some time passes.
+data Spell { is_relay_down: Bool, gap: Gap, is_restarted: Bool }
+type Spells = List<Spell> where 3 <= it.size <= 6
+
+test "a helper gets each mail once and in order, through outages and restarts" (spells: Spells) {
+  set_time_limit(3m)
+  play(() => {
+    garden = planted()
+    give_leave(garden, [garden.yui])
+    since = checkpoint()
+    var due = List<Text>()
+    for index, spell in spells {
+      set_peer("smtp", if spell.is_relay_down { :down } else { :ok }, optional: true)
+      is_retired = index % 2 == 0
+      garden.owner.send(Server.jobs.set_retired(garden.pruning, is_retired))
+      due.push(if is_retired { on_hold(pruning) } else { good_again(pruning, "March 30, 2027") })
+      wait(spell.gap.length)
+      if spell.is_restarted {
+        send_sigterm()
+        start([])
+      }
+    }
+
+    set_peer("smtp", :ok)
+    wait(15m)
+    expect mail_to("yui", since) == due
   })
 }
