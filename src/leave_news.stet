@@ -28,7 +28,8 @@ pub fn tell_holders(before: State, edit after: State, edit tx: Tx) {
     (old_stage, stage) =
       (requests.stage_of(before, was, today), requests.stage_of(after, leave, today))
     news = news_of(old_stage, stage, leave.is_end_mailed) else continue
-    notices.tell_asker(edit tx, leave.asker_id, text_of(after, leave, news, today))
+    text = text_of(after, leave, news, today)
+    notices.tell_asker(edit after, edit tx, leave.asker_id, text)
     if news is :ended {
       after.requests.put(id, Request { ..leave, is_end_mailed: true })
     }

@@ -9,6 +9,7 @@ import ./helpers { Garden, mail_to, planted }
 import ./inbox { ListedRequest }
 import ./main { play }
 import ./outlook
+import ./people { invited }
 import ./plans
 import ./recording { Work }
 import ./requests { days_later, race }
@@ -214,11 +215,25 @@ test "a helper's last mail is the latest news, even after the relay was down" {
     wait(20s)
     set_peer("smtp", :down)
     give_leave(garden, [garden.yui])
-    wait(each(0s, 5m, 30m))
+    wait(each(0s, 5m, 100h))
     approve_own(garden, garden.work(garden.wiring))
     set_peer("smtp", :ok)
     wait(30m)
     expect mail_to("yui", since) == [approved(pruning, "March 30, 2027"), ended(pruning, "Wiring")]
+  })
+}
+
+test "a helper who has been disabled gets no mail, and that doesn't hold up any later" {
+  play(() => {
+    (garden, (mori, mori_id)) = (planted(), invited("Mori", :teacher))
+    give_leave(garden, [mori])
+    since = checkpoint()
+    garden.owner.send(Server.people.set_disabled(mori_id, true))
+    garden.owner.send(Server.jobs.set_retired(garden.pruning, true))
+    expect mail_to("mori", since).is_empty()
+    garden.owner.send(Server.people.set_disabled(mori_id, false))
+    garden.owner.send(Server.jobs.set_retired(garden.pruning, false))
+    expect mail_to("mori", since) == [good_again(pruning, "March 30, 2027")]
   })
 }
 

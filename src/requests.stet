@@ -79,6 +79,7 @@ export mutation approve(edit db: State, edit tx: Tx, id: Text, seen: Seen<List<I
   (work, day) =
     (wording.work(db, request.tree_id, request.job_id), last_day(db, request.tree_id, today))
   notices.tell_asker(
+    edit db,
     edit tx,
     request.asker_id,
     "The owner has approved {work}. Your leave is good through {wording.day(day)}.",
@@ -90,7 +91,7 @@ export mutation decline(edit db: State, edit tx: Tx, id: Text, reply: Note) {
 
   request = access.request_to_answer(db, tx, id)
   db.requests.put(id, Request { ..request, status: :declined, reply })
-  tell_asker(db, edit tx, request, "declined")
+  tell_asker(edit db, edit tx, request, "declined")
 }
 
 // Whoever asked can change their mind, and so can the owner, until the work has been recorded.
@@ -103,12 +104,14 @@ export mutation withdraw(edit db: State, edit tx: Tx, id: Text) {
   }
 
   db.requests.put(id, Request { ..request, status: :withdrawn })
-  if request.asker_id != tx.user_id { tell_asker(db, edit tx, request, "taken back her leave for") }
+  if request.asker_id != tx.user_id {
+    tell_asker(edit db, edit tx, request, "taken back her leave for")
+  }
 }
 
-fn tell_asker(db: State, edit tx: Tx, request: Request, verb: Str) {
+fn tell_asker(edit db: State, edit tx: Tx, request: Request, verb: Str) {
   work = wording.work(db, request.tree_id, request.job_id)
-  notices.tell_asker(edit tx, request.asker_id, "The owner has {verb} {work}.")
+  notices.tell_asker(edit db, edit tx, request.asker_id, "The owner has {verb} {work}.")
 }
 
 // The last day of leave that's good today. It can be earlier than when the leave was given, since

@@ -46,7 +46,8 @@ pub fn add(edit router: backend.Router) {
   trees.add_routes(edit router)
   backend.add_sign_out(edit router, database)
   router.background(() => account_mail.send_links(database))
-  router.background(() => notices.send_all())
+  router.background(() => notices.send_to_owner())
+  router.background(() => notices.send_to_helpers())
 }
 
 // Says who sent each request.

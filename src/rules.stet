@@ -58,6 +58,13 @@ pub fn advice_is_own(before: State, after: State, tx: Tx) -> Bool {
   })
 }
 
+// Only the job that sends it removes it, and that has no user.
+pub fn unsent_mail_stays(before: State, after: State, tx: Tx) -> Bool {
+  after.unsent_mail.all_changes(before.unsent_mail, (_, old_text, new_text) => {
+    old_text is none or (new_text is none and tx.user_id == "")
+  })
+}
+
 // ## The journal
 
 pub fn new_entries_are_true(before: State, after: State, tx: Tx) -> Bool {

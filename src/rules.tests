@@ -420,3 +420,11 @@ test "advice is a teacher's or the owner's own" {
   expect is_allowed(each("teacher", "owner"), db => db.advice.remove(("pine", "a")))
   expect not is_allowed("ken", db => db.advice.remove(("pine", "a")))
 }
+
+test "not even the owner changes or stops a helper's mail" {
+  var db = garden()
+  db.unsent_mail.insert(("ken", 1), "Please wait.")
+  who = each("ken", "owner", "")
+  expect not is_allowed_in(db, now, who, draft => draft.unsent_mail.put(("ken", 1), "Go ahead."))
+  expect is_allowed_in(db, now, who, draft => draft.unsent_mail.remove(("ken", 1))) == (who == "")
+}

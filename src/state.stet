@@ -137,6 +137,9 @@ pub type State {
   pub requests: store.Table<Text, Request, store.InMemory, RequestIndexes> = store.Table(),
   pub advice: store.Table<(Text, Text), Advice> = store.Table(),               // by tree id and id
   pub private_notes: store.Table<Text, Private<PrivateNote>> = store.Table(),  // by tree id
+
+  // The text of each mail that a helper has yet to be sent, by user id and number.
+  pub unsent_mail: store.Table<(Text, Int), Text> = store.Table(),
 }
 
 pub State is store.Tables
@@ -168,8 +171,17 @@ pub State is saved_state.Stored {
   // broken. A rule that's followed by `proved require` is also proved of every mutation.
   fn rules(before: State, after: State, edit tx: saved_state.Tx) {
     // A new table won't compile until it's listed here, as a reminder to give it a rule.
-    State { names: _, jobs: _, trees: _, entries: _, requests: _, advice: _, private_notes: _ } =
-      after
+    State {
+      names: _,
+      jobs: _,
+      trees: _,
+      entries: _,
+      requests: _,
+      advice: _,
+      private_notes: _,
+      unsent_mail: _,
+    } = after
+
     is_owner = roles.is_owner(tx.role)
 
     own_name = is_owner or rules.only_own_name(before, after, tx)
@@ -211,5 +223,9 @@ pub State is saved_state.Stored {
     own_advice = rules.advice_is_own(before, after, tx)
     kept_advice = tx.keeps_rule("advice is a teacher's or the owner's own", own_advice)
     proved require kept_advice
+
+    mail_stays = rules.unsent_mail_stays(before, after, tx)
+    kept_mail = tx.keeps_rule("nobody can change or stop a helper's mail", mail_stays)
+    proved require kept_mail
   }
 }
