@@ -5,6 +5,7 @@ import server/saved_state { Tx }
 import ./access
 import ./notices
 import ./planning
+import ./promises
 import ./requests { Stage }
 import ./state { Request, State }
 import ./wording
@@ -19,28 +20,103 @@ table news_of(was: Stage, now: Stage, is_end_mailed: Bool) -> News? {
   _                                | _          | _     => none
 }
 
+data Due { request_id: Text, news: News }
+
+// Finding a stage reads a tree's journal, which a change that can't have any news needn't wait for.
+pub fn is_possible(before: State, after: State) -> Bool {
+  not (after.entries.all_changes(before.entries, (_, _, _) => false)
+    and after.jobs.all_changes(before.jobs, (_, _, _) => false)
+    and after.trees.all_changes(before.trees, (_, _, _) => false))
+}
+
 pub fn tell_holders(before: State, edit after: State, edit tx: Tx) {
-  if has_same_garden(before, after) { return }
+  // Nobody is left believing in leave that has stopped.
+  claim every id: Text {
+    if promises.is_leave_stopped(before, old after, id, planning.today(tx.now))
+        and before.requests.row(id) is some(leave)
+        and not leave.is_end_mailed {
+      promises.unsent_count(after, leave.asker_id)
+        > promises.unsent_count(old after, leave.asker_id)
+    }
+  }
+
+  claim only_adds_news(before, old after, after, planning.today(tx.now))
+
   today = planning.today(tx.now)
-  for id in before.requests.all_by(it => it.leave_lapses).after(today).keys() {
-    was = before.requests.get(id) else panic("the walk has just found it")
-    leave = after.requests.get(id) else panic("requests are never removed")
-    (old_stage, stage) =
-      (requests.stage_of(before, was, today), requests.stage_of(after, leave, today))
-    news = news_of(old_stage, stage, leave.is_end_mailed) else continue
-    text = text_of(after, leave, news, today)
+  all_due = find_due(before, after, today)
+  spec start = after
+  for done, due in all_due {
+    invariant only_adds_news(before, start, after, today)
+    invariant every user_id: Text {
+      promises.unsent_count(after, user_id) >= promises.unsent_count(start, user_id)
+    }
+
+    invariant every told in all_due[..done] {
+      start.requests.row(told.request_id) is some(leave)
+        and promises.unsent_count(after, leave.asker_id)
+          > promises.unsent_count(start, leave.asker_id)
+    }
+
+    leave = after.requests.get(due.request_id) else panic("requests are never removed")
+    text = text_of(after, leave, due.news, today)
     notices.tell_asker(edit after, edit tx, leave.asker_id, text)
-    if news is :ended {
-      after.requests.put(id, Request { ..leave, is_end_mailed: true })
+    if due.news is :ended {
+      after.requests.put(due.request_id, Request { ..leave, is_end_mailed: true })
     }
   }
 }
 
-// Finding a stage reads a tree's journal, which most changes needn't wait for.
-fn has_same_garden(before: State, after: State) -> Bool {
-  after.entries.all_changes(before.entries, (_, _, _) => false)
-    and after.jobs.all_changes(before.jobs, (_, _, _) => false)
-    and after.trees.all_changes(before.trees, (_, _, _) => false)
+// What the rules about saved data need to know: mail is only added, and all that can happen to a
+// request is that overtaken leave is noted as mailed.
+spec fn only_adds_news(before: State, start: State, end: State, today: Date) -> Bool {
+  (every key: (Text, Int) {
+    if start.unsent_mail.row(key) is some(text) { end.unsent_mail.row(key) == text }
+  })
+    and every id: Text {
+      end.requests.row(id) == start.requests.row(id)
+        or (is_ended(before, start, id, today)
+          and start.requests.row(id) is some(leave)
+          and end.requests.row(id) == Request { ..leave, is_end_mailed: true })
+    }
+}
+
+spec fn is_ended(before: State, after: State, id: Str, today: Date) -> Bool {
+  before.requests.row(id)?.status is some(:approved(_, _))
+    and after.requests.row(id) is some(leave)
+    and promises.is_overtaken(after, leave, today)
+}
+
+fn find_due(before: State, after: State, today: Date) -> List<Due> {
+  claim every id: Text {
+    if promises.is_leave_stopped(before, after, id, today)
+        and before.requests.row(id)?.is_end_mailed == false {
+      result.any(due => due.request_id == id)
+    }
+  }
+
+  claim every due in result {
+    if due.news is :ended { is_ended(before, after, due.request_id, today) }
+  }
+
+  ids = before.requests.all_by(it => it.leave).keys()
+  ids.filter_map(id => Due { request_id: id, news: try news_for(before, after, id, today) })
+}
+
+fn news_for(before: State, after: State, id: Str, today: Date) -> News? {
+  claim if promises.is_leave_stopped(before, after, id, today)
+      and before.requests.row(id)?.is_end_mailed == false {
+    result is not none
+  }
+
+  claim if result is some(:ended) {
+    after.requests.row(id) is some(ended) and promises.is_overtaken(after, ended, today)
+  }
+
+  was = before.requests.get(id) else panic("the walk has just found it")
+  leave = after.requests.get(id) else panic("requests are never removed")
+  (old_stage, stage) =
+    (requests.stage_of(before, was, today), requests.stage_of(after, leave, today))
+  news_of(old_stage, stage, leave.is_end_mailed)
 }
 
 fn text_of(db: State, leave: Request, news: News, today: Date) -> Text {

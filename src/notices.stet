@@ -7,6 +7,7 @@ import server/jobs
 import server/mail
 import ./mail_settings
 import ./mail_settings { Mailer }
+import ./promises
 import ./roles
 import ./state { database, State }
 
@@ -79,6 +80,15 @@ data Deliveries {}
 Deliveries is jobs.Queue { name = "deliveries" }
 
 pub fn tell_asker(edit db: State, edit tx: Tx, user_id: Str, text: Str) {
+  claim every id: Text {
+    promises.unsent_count(db, id)
+      == promises.unsent_count(old db, id) + if id == user_id { 1 } else { 0 }
+  }
+
+  claim every key: (Text, Int) {
+    if (old db).unsent_mail.row(key) is some(earlier) { db.unsent_mail.row(key) == earlier }
+  }
+
   latest = db.unsent_mail.all().under(user_id).reversed().limit(1).keys().first()
   db.unsent_mail.insert((user_id, (latest?.1 else 0) + 1), text)
   if Deliveries {}.count_for(tx, user_id) == 0 { Deliveries {}.add(edit tx, user_id, user_id) }

@@ -264,6 +264,31 @@ pub spec fn is_report_card(db: State, card: Report) -> Bool {
     }
 }
 
+// ## When leave stops being good
+
+// A rest that the leave doesn't cover is running, or has begun since it was given.
+pub spec fn is_overtaken(db: State, request: Request, today: Date) -> Bool {
+  request.status is :approved(from, covers) and any number: Int {
+    not covers.has(number)
+      and (rests.runs_into(db, request.tree_id, number, today, today)
+        or rests.is_new(db, request.tree_id, number, request.last_entry, from))
+  }
+}
+
+// The leave was good before a change and isn't after it, though it's neither used nor withdrawn,
+// and the tree is still resting. So a new rest has ended it, or it has been put on hold.
+pub spec fn is_leave_stopped(before: State, after: State, id: Str, today: Date) -> Bool {
+  before.requests.row(id) is some(leave)
+    and after.requests.row(id) == leave
+    and is_good_leave(before, leave, today)
+    and not is_good_leave(after, leave, today)
+    and rests.runs_into_any(after, leave.tree_id, today, today)
+}
+
+pub spec fn unsent_count(db: State, user_id: Str) -> Int {
+  db.unsent_mail.count_in(:under(user_id))
+}
+
 // ## From lists to the saved rows
 // The code first finds the jobs that a tree needs and the day that it's `ready`, and works from
 // those.

@@ -135,6 +135,11 @@ pub type Stage = waiting | approved | on_hold | overtaken | declined | withdrawn
 
 pub fn stage_of(db: State, request: Request, today: Date) -> Stage {
   claim (result is :approved) == promises.is_good_leave(db, request, today)
+  claim if result is :overtaken { promises.is_overtaken(db, request, today) }
+  claim (result is :approved | :on_hold | :overtaken)
+    == (request.status is :approved(_, _)
+      and today < request.lapses_on
+      and rests.runs_into_any(db, request.tree_id, today, today))
 
   // Closed requests pile up, so the journal is only read for one that may still be open.
   may_be_open = request.status is :waiting | :approved(_, _) and today < request.lapses_on

@@ -177,6 +177,7 @@ fn is_leave_for(leave: Request, tree_id: Str, entry: Entry, clashes: [Int]) -> B
 // has begun.
 fn is_still_good(db: State, leave: Request, today: Date) -> Bool {
   claim if promises.is_good_leave(db, leave, today) { result }
+  claim if promises.is_overtaken(db, leave, today) { not result }
 
   :approved(from, covers) = leave.status else return false
   running = rests.running(db, leave.tree_id, today)

@@ -145,7 +145,9 @@ export mutation add_sample_trees(edit db: State, edit tx: Tx) {
       if earlier.row(key) is not none {
         db.entries.row(key) == earlier.row(key)
       } else if db.entries.row(key) is some(entry) {
-        rules.is_true(db, tx, key.0, entry) and entry.approval is :not_needed
+        rules.is_true(db, tx, key.0, entry)
+          and entry.approval is :not_needed
+          and not entry.is_marked
       }
     }
 

@@ -107,11 +107,12 @@ pub data Request {
   is_end_mailed: Bool = false,  // whether its holder has been told that a new rest ended it
 }
 
-pub data RequestIndexes { leave_lapses: store.Index<Date> }
+// `leave` has the id of each request that's approved, and neither used nor withdrawn.
+pub data RequestIndexes { leave: store.Index<Text> }
 
 pub RequestIndexes is store.Indexes<Text, Request> {
-  fn add_keys(edit self, _id: Text, request: Request) {
-    if request.status is :approved(_, _) { @leave_lapses.add(request.lapses_on) }
+  fn add_keys(edit self, id: Text, request: Request) {
+    if request.status is :approved(_, _) { @leave.add(id) }
   }
 }
 
@@ -164,7 +165,9 @@ pub State is saved_state.Stored {
   staff_role = Role.owner.rank()  // Only the owner can call an export that takes `Staff`.
 
   fn add_to_change(before: State, edit after: State, edit tx: saved_state.Tx) {
-    leave_news.tell_holders(before, edit after, edit tx)
+    if leave_news.is_possible(before, after) {
+      leave_news.tell_holders(before, edit after, edit tx)
+    }
   }
 
   // This runs after every change, whichever mutation made it, and nothing is saved if a rule is
