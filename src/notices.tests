@@ -56,7 +56,8 @@ test "the owner is told of work on a resting tree that's dated before the rest" 
     feeding = garden.work(garden.feeding, "2027-02-28")
     garden.yui.send(each(Server.recording.record(feeding), Server.recording.report(feeding)))
     wait(20s)
-    expect since.outgoing_calls("MAIL").size == 1
+    expect since.outgoing_calls("MAIL").map(sent => sent.header("subject"))
+      == ["Work was recorded during a rest"]
     expect last_mail_to("owner", since) == [
       "Yui has recorded Feeding on Old Pine for February 28, 2027, while the tree is resting.",
       "",

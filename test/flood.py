@@ -75,6 +75,23 @@ def flood():
     assert len(owner.call("plans/of_garden")["trees"]) == 1
     assert len(owner.call("outlook/of_work", tree_id=tree_id, job_id=job_id, day=day)["clashes"]) == COUNT + 1
 
+    # On another resting tree they have leave, and copy in a notebook. That's one mail to the owner.
+    tree_id = owner.call("trees/add", details={"name": "Momiji", "species": "Maple"})
+    feeding_id = owner.call("jobs/add", details={"name": "Feeding", "months": [3], "rest_days": 0})
+    helper.call("recording/record", work=work | {"tree_id": tree_id})
+    request_id = helper.call("requests/ask", **asking | {"tree_id": tree_id})
+    owner.call("requests/approve", id=request_id, seen=[1], reply="")
+    for _ in range(COUNT):
+        helper.call("recording/record", work=work | {"tree_id": tree_id, "job_id": feeding_id, "day": "2000-01-01"})
+    helper.call("recording/report", work=work | {"tree_id": tree_id})
+
+    owner.connection.close()
+    entries = owner.call("journal/of_tree", tree_id=tree_id)["entries"]
+    assert sum(entry["is_marked"] for entry in entries) == COUNT
+    when_ready(lambda: re.findall("Wiring on Momiji has ended", open("log").read())[0])
+    when_ready(lambda: re.findall("recorded Feeding on Momiji", open("log").read())[0])
+    assert open("log").read().count("recorded Feeding on Momiji") == 1
+
 
 settings = {"ADMIN_EMAIL": "owner@example.com", "ADMIN_PASSWORD": "a-password", "SMTP": "log"}
 with open("log", "w") as log:
