@@ -22,13 +22,6 @@ table news_of(was: Stage, now: Stage, is_end_mailed: Bool) -> News? {
 
 data Due { request_id: Text, news: News }
 
-// Finding a stage reads a tree's journal, which a change that can't have any news needn't wait for.
-pub fn is_possible(before: State, after: State) -> Bool {
-  not (after.entries.all_changes(before.entries, (_, _, _) => false)
-    and after.jobs.all_changes(before.jobs, (_, _, _) => false)
-    and after.trees.all_changes(before.trees, (_, _, _) => false))
-}
-
 pub fn tell_holders(before: State, edit after: State, edit tx: Tx) {
   // Nobody is left believing in leave that has stopped.
   claim every id: Text {
@@ -41,12 +34,16 @@ pub fn tell_holders(before: State, edit after: State, edit tx: Tx) {
   }
 
   claim only_adds_news(before, old after, after, planning.today(tx.now))
+  claim if is_same_garden(before, old after) {
+    identical(after.unsent_mail, (old after).unsent_mail)
+  }
 
   today = planning.today(tx.now)
   all_due = find_due(before, after, today)
   spec start = after
   for done, due in all_due {
     invariant only_adds_news(before, start, after, today)
+    invariant if done == 0 { identical(after.unsent_mail, start.unsent_mail) }
     invariant every user_id: Text {
       promises.unsent_count(after, user_id) >= promises.unsent_count(start, user_id)
     }
@@ -86,6 +83,12 @@ spec fn is_ended(before: State, after: State, id: Str, today: Date) -> Bool {
     and promises.is_overtaken(after, leave, today)
 }
 
+spec fn is_same_garden(before: State, after: State) -> Bool {
+  identical(before.entries, after.entries)
+    and identical(before.jobs, after.jobs)
+    and identical(before.trees, after.trees)
+}
+
 fn find_due(before: State, after: State, today: Date) -> List<Due> {
   claim every id: Text {
     if promises.is_leave_stopped(before, after, id, today)
@@ -98,6 +101,8 @@ fn find_due(before: State, after: State, today: Date) -> List<Due> {
     if due.news is :ended { is_ended(before, after, due.request_id, today) }
   }
 
+  claim if is_same_garden(before, after) { result.is_empty() }
+
   ids = before.requests.all_by(it => it.leave).keys()
   ids.filter_map(id => Due { request_id: id, news: try news_for(before, after, id, today) })
 }
@@ -108,12 +113,22 @@ fn news_for(before: State, after: State, id: Str, today: Date) -> News? {
     result is not none
   }
 
+  claim if is_same_garden(before, after) { result is none }
   claim if result is some(:ended) {
     after.requests.row(id) is some(ended) and promises.is_overtaken(after, ended, today)
   }
 
   was = before.requests.get(id) else panic("the walk has just found it")
   leave = after.requests.get(id) else panic("requests are never removed")
+
+  // Finding a stage reads the tree's journal, which an unrelated change needn't wait for.
+  (tree_id, job_id) = (leave.tree_id, leave.job_id)
+  if before.entry_count(tree_id) == after.entry_count(tree_id)
+      and requests.is_needed(before, tree_id, job_id)
+        == requests.is_needed(after, tree_id, job_id) {
+    return none
+  }
+
   (old_stage, stage) =
     (requests.stage_of(before, was, today), requests.stage_of(after, leave, today))
   news_of(old_stage, stage, leave.is_end_mailed)

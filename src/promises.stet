@@ -275,12 +275,15 @@ pub spec fn is_overtaken(db: State, request: Request, today: Date) -> Bool {
   }
 }
 
-// The leave was good before a change and isn't after it, though it's neither used nor withdrawn,
-// and the tree is still resting. So a new rest has ended it, or it has been put on hold.
+// The leave was good before a change that added an entry to its tree, or put its job or tree aside.
+// It isn't good afterward, though it's neither used nor withdrawn, and the tree is still resting.
 pub spec fn is_leave_stopped(before: State, after: State, id: Str, today: Date) -> Bool {
   before.requests.row(id) is some(leave)
     and after.requests.row(id) == leave
     and is_good_leave(before, leave, today)
+    and (after.entries.count_in(:under(leave.tree_id))
+        > before.entries.count_in(:under(leave.tree_id))
+      or not needs(after, leave.tree_id, leave.job_id))
     and not is_good_leave(after, leave, today)
     and rests.runs_into_any(after, leave.tree_id, today, today)
 }

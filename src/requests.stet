@@ -158,7 +158,7 @@ pub fn stage_of(db: State, request: Request, today: Date) -> Stage {
   }
 }
 
-fn is_needed(db: State, tree_id: Str, job_id: Str) -> Bool {
+pub fn is_needed(db: State, tree_id: Str, job_id: Str) -> Bool {
   db.trees.get(tree_id) is some(tree)
     and db.jobs.get(job_id) is some(job)
     and not (tree.is_archived or job.is_retired or tree.details.skipped_jobs.has(job_id))

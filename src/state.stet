@@ -165,9 +165,7 @@ pub State is saved_state.Stored {
   staff_role = Role.owner.rank()  // Only the owner can call an export that takes `Staff`.
 
   fn add_to_change(before: State, edit after: State, edit tx: saved_state.Tx) {
-    if leave_news.is_possible(before, after) {
-      leave_news.tell_holders(before, edit after, edit tx)
-    }
+    leave_news.tell_holders(before, edit after, edit tx)
   }
 
   // This runs after every change, whichever mutation made it, and nothing is saved if a rule is
