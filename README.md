@@ -1,8 +1,8 @@
 # Let the Tree Rest
 
-A bonsai care record for one garden. The owner defines each job, the months that suit it and how long a tree rests afterward. Her family and her teacher record what they do. For each tree, the app shows the earliest date for every job, and warns when doing one today would make another miss its season. Work during a rest is put to the owner.
+A bonsai care record for one garden. The owner defines each job, the months that suit it and how long a tree rests afterward. Her family and her teacher record what they do. For each tree, the app shows the earliest date for every job, and warns when doing one today would make another miss its season. Work during a rest is put to the owner, and a late entry on a resting tree is marked for her to see.
 
-[NOTES.md](NOTES.md) has the open questions, who may do what, and the rules.
+[NOTES.md](NOTES.md) has who may do what, and the rules.
 
 ## Starting it
 
@@ -24,7 +24,7 @@ These trust Stet's store and sign-in, and are about calls that return. They stop
 - The garden's plan has every tree. A tree's plan lists every job that the tree needs and no other, with the months and rest that the owner saved.
 - A suggested date is in one of its job's months, isn't before today, and is after the end of every rest in the tree's journal that isn't crossed out. No earlier day would do.
 - If doing a job today would make another that the tree needs miss its season, there's a warning that names the other. No warning is a false alarm, and each gives the other job's earliest date before and after.
-- The form for recording work is sent those warnings for its chosen day, just the entries that the work runs into, the day that the tree would be ready, and whether the person has leave or needs approval.
+- The form for recording work is sent those warnings for its chosen day, just the entries that the work runs into, the day that the tree would be ready, whether the person has leave or needs approval, and whether the entry would be marked.
 - A request's card is sent the warnings and rests for its own tree and job. A report's card is sent just the earlier entries that it runs into.
 - A card reads Approved only if its job can be recorded on its tree.
 - Any leave that could be used is among the owner's open requests, marked as hers to take back.
@@ -35,10 +35,15 @@ These trust Stet's store and sign-in, and are about calls that return. They stop
 
 **Saved data.** These are proved of every mutation, and are also checked on every save. They're about changes, so they say nothing of rows that an earlier release saved.
 - Anyone's entry, the owner's too, is ordinary just when it falls in no rest and its own rest covers no later work. Otherwise it's saved as not yet approved, is approved by the owner in her own name, or uses up leave that names that person, job, tree and rest.
+- Whatever day it's dated, someone else's entry on a resting tree uses leave, is put to the owner, or is marked "Recorded during a rest". It's marked only if its day needed no approval, and no other entry is. A mark is never added later or taken off.
 - Only the owner gives leave, and only for a job that the tree needs. It begins that day and covers just the rests that are running. Nobody can widen it or reassign it, or reopen it once it's used or withdrawn. It can't be used once those rests are over, or once another has begun, whatever day the work is dated. That's so even if the other has since ended or been crossed out.
 - A new entry is in its author's name, is for a job that the tree needs, is dated from 1900 to today, and begins its job's full rest.
 - An entry is never removed or edited, except that the owner can answer it once, and it can be crossed out. She can cross out any, and its author can for 15 minutes, unless she has answered it.
 - Only the owner changes the jobs, the trees and her private notes, and no job or tree is ever removed. Only she and a teacher leave advice, each in their own name.
+- Nobody's call can change or remove a helper's mail while it's waiting to be sent.
+
+**Mail about leave.** This is proved of a step that's a part of every change.
+- If a new entry ends good leave while the tree is still resting, or its job or tree is put aside, a mail for its holder is saved in that change, unless they've already been told that it has ended. What the mail says, and sending it, are only tested.
 
 **Private notes.**
 - Writing, changing or removing a note makes no difference to anyone else's reply or refusal, from any query that's listed in src/privacy.stet. Today that's all that they can call to read the garden. This says nothing of mutations or timing.
@@ -54,12 +59,15 @@ These trust Stet's store and sign-in, and are about calls that return. They stop
 - That asking, answering, withdrawing, crossing out and the owner's approval of her own work are accepted when they should be. src/state.tests compares generated runs of the server's functions with a plain model.
 - That no mutation gives away a private note, that no reply gives away an email address, and that strangers and people who have left see nothing.
 - Which names count as the same.
-- That no reply grows faster than what a helper has sent. test/flood.py, which needs Python, sends the built server 1,000 of the longest reports and requests, and checks that the owner's screens still get their replies.
+- That no reply grows faster than what a helper has sent. test/flood.py, which needs Python, sends the built server 1,000 of the longest reports, requests and late entries, and checks that the owner's screens still get their replies.
 - That leave which is over is never listed as Approved again.
-- The mail, and what happens when people act at once, a reply is lost or the server restarts.
+- The day that an entry is shown as recorded on.
+- The rest of the mail: the owner's, a leave's last day, that leave is good again, that leave which had lapsed has ended, and that none is sent when it shouldn't be. src/leave_news.tests compares each helper's mail with their cards in generated scenes, and checks its order through outages and restarts.
+- What happens when people act at once, a reply is lost or the server restarts.
 
 ## Limits
-- No rule can tell whether a helper gave the true day.
+- The day of an entry is taken on trust, since no rule can tell whether a helper gave the true one. The journal shows when a late entry was recorded.
+- A mail can arrive twice if the server dies just as the relay takes it.
 - Nothing caps what one person sends, and each report or request mails the owner. Tens of thousands of the longest entries on one tree would probably be too much for its screens and the garden's.
 - Letters of another alphabet, such as a Cyrillic "а", can imitate a name. People shows the owner whose account is whose.
 
