@@ -14,18 +14,18 @@ One server holds one garden. Nobody joins without the owner's invitation, and a 
 | Cross out an entry | their own, for 15 minutes, unless the owner has answered it | the same | any |
 | Leave advice on a tree | no | yes | yes |
 | Approve work during a rest | no | no | yes |
-| Define jobs, add and change trees, invite people | no | no | yes |
+| Define jobs, add and change trees, give a tree its own settings, invite people | no | no | yes |
 | See email addresses, and her private notes on a tree | no | no | yes |
 
 ## Rules that must always hold
-1. A suggested date is in one of its job's months, isn't in the past, and comes after every earlier job's rest has ended. No earlier day would do.
+1. A suggested date is in that tree's months for the job, isn't in the past or before the job is due on that tree, and comes after every earlier job's rest has ended. No earlier day would do.
 2. If doing a job today would make another miss its season, the app says so first.
 3. Only the owner can approve work during a rest, even a rest that another helper's entry began a moment ago. Her own work in a rest needs her approval too.
 4. An approval covers only the rests that the owner was shown. One that she gives in advance is for one person, one job, one tree and one time, and can be used only while it's listed as Approved.
 5. Nobody gets round a rest by choosing the date. Work can't be dated in the future, and an entry for an earlier day needs approval if that day was in a rest, or if its own rest covers work that's already recorded.
-6. An entry is in the name of whoever made it, and begins the full rest that its job calls for.
+6. An entry is in the name of whoever made it, and begins the full rest that its job has on that tree.
 7. The journal is never rewritten. A mistake is crossed out, and stays readable.
-8. Only the owner changes the jobs and the trees.
+8. Only the owner changes the jobs and the trees, including how often a job is wanted and a tree's own settings.
 9. Nobody else can read the owner's private notes.
 10. Whatever day it's dated, work that someone else records on a resting tree has the owner's leave, is put to her, or is marked for her to see.
 11. A helper whose leave is ended by a new rest, or is put on hold, is mailed, even if the server restarts just afterward.
@@ -33,9 +33,16 @@ One server holds one garden. Nobody joins without the owner's invitation, and a 
 
 ## Other rules
 - "Today" is the date in Saitama, wherever the device or the server is.
-- A job misses its season whenever it loses the season that it could have had, and the warning gives its new date. So a slip from February to November counts, as does one from a spring window to an autumn one. A slip from December to January within one winter season doesn't.
+- A job is wanted any time, every 1 to 365 days, or every 1 to 10 years. It's "any time" until the owner says otherwise. Of the usual jobs, Repotting is every 3 years, Feeding every 21 days, Pinching any time, and the others every year.
+- A job is due again from its latest-dated entry on that tree that isn't crossed out, approved or not, by the settings as they are now. With no such entry, or with "any time", it's always due.
+- Days count from the entry's day. Years count from the first day of the unbroken run of the job's months that holds that day, even across New Year. If the entry is out of season, or the job suits all year, they count from the first of its month.
+- Not being due isn't a rest, so it needs no approval and brings no mark or mail. The form warns when the chosen day is too soon, going by entries dated up to and including that day, and says when the job was last done and when it's due. An open request's card does the same for today.
+- A tree's row says "Not due yet" only when the job's date would otherwise be earlier. Whenever the due day is still to come, the row gives it and the strip shows the wait.
+- A tree can have its own months, rest or frequency for a job, each set and cleared separately, within a job's limits. They apply wherever the job's would, and what isn't set follows the job. One that happens to equal the job's is still the tree's own.
+- Changing a tree's own settings leaves entries, running rests and leave as they are, and sends no mail. They're kept while the job is retired or never needed, or the tree is archived. Jobs names each unarchived tree that has any, even one that never needs the job.
+- A job misses its season whenever it loses the season that it could have had, and the warning gives its new date. One that isn't due this season can't miss it. A slip from February to November counts, as does one from a spring window to an autumn one. A slip from December to January within one winter season doesn't.
 - Work outside its months is accepted. The form warns of it, and the app never suggests it.
-- A rest of 30 days that begins on March 1 covers March 1 to 30, and the tree is ready on March 31. A job with a rest of 0 days begins none, but still needs approval during another job's rest. An entry keeps the rest that its job had when it was recorded, even if the owner then changes the job.
+- A rest of 30 days that begins on March 1 covers March 1 to 30, and the tree is ready on March 31. A job with a rest of 0 days begins none, but still needs approval during another job's rest. An entry keeps the rest that its job had on that tree when it was recorded, even if the owner then changes it.
 - Entries for the same day count in the order that they were recorded.
 - A job is retired, and never deleted. It then gets no dates and can't be recorded, but its entries and their rests stay. No two jobs share a name, and a rest is at most five years.
 - A tree is archived, and never deleted. It then gets no dates and no new entries, and its entries are only on its own screen. No two trees share a name.
