@@ -6,6 +6,7 @@ import ./names
 import ./state { Job, State }
 
 pub type JobDetails = state.JobDetails
+pub type RestDays = state.RestDays
 pub type Symbol = state.Symbol
 
 pub data ListedJob { key id: Text, details: JobDetails, is_retired: Bool }

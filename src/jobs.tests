@@ -14,7 +14,7 @@ test "a helper sees each job's months and rest" with test_tabs {
     expect tab.is_visible("No jobs yet")
     _ = signed_in("owner").send(Server.jobs.add(repotting))
     tab.reload()
-    expect tab.texts(css(".job-card dd")) == ["Feb–Mar", "30 days"]
+    expect tab.texts(css(".job-card dd")) == ["Feb–Mar", "30 days", "Any time"]
     expect tab.count(css(".suits")) == 2
     expect tab.count(css(".suits:nth-child(2) + .suits")) == 1
   })
@@ -41,17 +41,40 @@ test "the owner adds a job, corrects it and retires it" with test_tabs {
     expect tab.is_visible("Choose at least one month.")
     for month in ["Dec", "Jan", "Nov"] { tab.click(month) }
     tab.click("Save job")
-    expect tab.texts(css(".job-card dd")) == ["Nov–Jan", "14 days"]
+    expect tab.texts(css(".job-card dd")) == ["Nov–Jan", "14 days", "Any time"]
 
     tab.click("Edit Wiring")
     tab.click("Dec")
     tab.type("Days of rest afterward", "0")
     tab.click("Save job")
-    expect tab.texts(css(".job-card dd")) == ["Jan, Nov", "None"]
+    expect tab.texts(css(".job-card dd")) == ["Jan, Nov", "None", "Any time"]
 
     tab.click("Edit Wiring")
     tab.click("Retire this job")
     expect tab.is_visible("Retired")
+  })
+}
+
+test "the owner says how often a job is wanted, within the limits" with test_tabs {
+  play(() => {
+    owner = signed_in("owner")
+    _ = owner.send(Server.jobs.add(repotting))
+    (unit, label, most) = each(("days", "Days between", 365), ("years", "Years between", 10))
+    tab = owner.open_tab("/jobs")
+    tab.click("Edit Repotting")
+    tab.type("How often", unit)
+    tab.type(label, "{each(0, most + 1)}")
+    tab.click("Save job")
+    expect tab.is_visible("Enter from 1 to {most} {unit}.")
+    tab.type(label, "{most}")
+    tab.click("Save job")
+    expect tab.texts(css(".job-card dd"))[2] == "Every {most} {unit}"
+
+    tab.click("Edit Repotting")
+    expect tab.value(label) == "{most}"
+    tab.type("How often", "any_time")
+    tab.click("Save job")
+    expect tab.texts(css(".job-card dd"))[2] == "Any time"
   })
 }
 

@@ -16,6 +16,7 @@ const usual_jobs: List<JobDetails> = [
     symbol: :shovel,
     months: [2, 3],
     rest_days: 45,
+    frequency: :years(3),
     guidance: "Just as the buds swell. Keep it out of wind and frost afterward.",
   },
   JobDetails {
@@ -23,6 +24,7 @@ const usual_jobs: List<JobDetails> = [
     symbol: :scissors,
     months: [11, 12, 1, 2, 3],
     rest_days: 60,
+    frequency: :years(1),
     guidance: "Seal any cut that's wider than a pencil.",
   },
   JobDetails {
@@ -30,6 +32,7 @@ const usual_jobs: List<JobDetails> = [
     symbol: :wire,
     months: [10, 11, 12, 1, 2, 3],
     rest_days: 21,
+    frequency: :years(1),
     guidance: "Don't bend a branch on a frosty morning.",
   },
   JobDetails {
@@ -44,6 +47,7 @@ const usual_jobs: List<JobDetails> = [
     symbol: :scissors,
     months: [6, 7],
     rest_days: 75,
+    frequency: :years(1),
     guidance: "For strong black and red pines only.",
   },
   JobDetails {
@@ -51,6 +55,7 @@ const usual_jobs: List<JobDetails> = [
     symbol: :leaf,
     months: [5, 6, 7, 8],
     rest_days: 40,
+    frequency: :years(1),
     guidance: "Leave the stalks on, and give it afternoon shade.",
   },
   JobDetails {
@@ -58,6 +63,7 @@ const usual_jobs: List<JobDetails> = [
     symbol: :water,
     months: [4, 5, 6, 9, 10],
     rest_days: 0,
+    frequency: :days(21),
     guidance: "A few cakes near the rim of the pot.",
   },
 ]

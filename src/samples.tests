@@ -12,7 +12,18 @@ test "the owner starts from the usual jobs and the sample trees" with test_tabs 
   play(() => {
     tab = signed_in("owner").open_tab("/jobs")
     tab.click("Start with the usual jobs")
-    expect tab.count(css(".job-card")) == 7
+    expect tab.texts(css(".job-card :is(h2, .facts > :last-child dd)"))
+        .chunks(2)
+        .map(it => it.join(": "))
+      == [
+        "Repotting: Every 3 years",
+        "Hard pruning: Every year",
+        "Wiring: Every year",
+        "Pinching: Any time",
+        "Candle cutting: Every year",
+        "Leaf thinning: Every year",
+        "Feeding: Every 21 days",
+      ]
     tab.click("Garden")
     tab.click("Add the sample trees")
     expect tab.count(css(".tree-card")) == 6

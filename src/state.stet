@@ -4,6 +4,7 @@ import server/members
 import server/private_rows { Private }
 import server/saved_state
 import server/store
+import ../share/frequencies { Frequency }
 import ../share/seasons { Season }
 import ./leave_news
 import ./roles
@@ -27,6 +28,7 @@ pub data JobDetails {
   months: Season,
   rest_days: RestDays,
   guidance: Note = "",
+  frequency: Frequency = :any_time,
 }
 
 // A job is retired and never removed, since the journal goes on naming it.

@@ -1,10 +1,10 @@
 // The dialogs in which the owner defines a job.
 import editing { Draft }
 import widgets/dialog
-import ../../share/seasons
 import ../../src/jobs { JobDetails, ListedJob, Symbol }
 import ./job_marks { JobMark }
 import ./layout { Field }
+import ./setting_fields { FrequencyField, MonthsField, RestField }
 
 pub view NewJobDialog(on.close) {
   var draft = Draft<JobDetails>.blank()
@@ -62,31 +62,9 @@ pub view EditJobDialog(job: ListedJob, on.close) {
 
 view JobFields(edit job: Draft<JobDetails>) {
   <Field label="Name" value={edit @job.name} required autofocus/>
-  <fieldset>
-    <legend>"Months that suit it"</legend>
-    <div class="choices months">
-      for month in 1..=12 {
-        <label>
-          <input type="checkbox" value={month} checked={edit @job.months}/>
-          {seasons.short_name(month)}
-        </label>
-      }
-    </div>
-  </fieldset>
-  <div>
-    <label>
-      "Days of rest afterward"
-      <input
-        aria-label="Days of rest afterward"
-        inputmode="numeric"
-        value={edit @job.rest_days}
-        required
-      />
-      <small>
-        "Enter 0 for no rest. A change here doesn't affect rests that have already begun."
-      </small>
-    </label>
-  </div>
+  <MonthsField months={edit @job.months}/>
+  <RestField days={edit @job.rest_days}/>
+  <FrequencyField frequency={edit @job.frequency}/>
   <fieldset>
     <legend>"Mark"</legend>
     <div class="choices">

@@ -1,5 +1,6 @@
-// The kinds of work, each with its months and its rest.
+// The kinds of work, each with its months, its rest and its frequency.
 import icons { Icon }
+import ../../share/frequencies
 import ../../share/seasons
 import ../../src/account
 import ../../src/jobs { ListedJob }
@@ -17,7 +18,7 @@ view JobsScreen() at "/jobs" in Shell {
   <header>
     <hgroup>
       <h1>"Jobs"</h1>
-      <p>"The months that suit each kind of work, and how long a tree rests afterward."</p>
+      <p>"The months that suit each kind of work, how long a tree rests afterward, and how often it's wanted."</p>
     </hgroup>
     if @me.is_owner {
       <button class="primary" on.click={@is_adding = true}>
@@ -76,6 +77,7 @@ view JobCard(job: ListedJob, may_edit: Bool) {
           }
         </dd>
       </div>
+      <div><dt>"How often"</dt><dd>{frequencies.describe(@details.frequency)}</dd></div>
     </dl>
     if not @details.guidance.is_blank() { <p class="muted written">{@details.guidance}</p> }
   </article>
