@@ -2,10 +2,12 @@
 import calls { Edit }
 import time { Date }
 import server/scenarios { Checkpoint, TestClient, wait }
+import ../share/frequencies { Frequency }
 import ./account { signed_in }
 import ./jobs { JobDetails }
 import ./journal
 import ./people { invited }
+import ./plans { JobPlan }
 import ./recording { Work }
 import ./trees { TreeDetails }
 
@@ -47,6 +49,29 @@ pub fn on(day: Str) -> Date { Date.parse(day) else panic("not a date") }
 // Some work on the pine.
 pub fn Garden.work(self, job_id: Str, day: Str = "2027-03-01") -> Work {
   Work { tree_id: @pine, job_id, day: on(day) }
+}
+
+pub fn Garden.change_job(self, job_id: Str, change: fn(edit JobDetails)) {
+  saved = @owner.send(Server.jobs.list()).first_where(it => it.id == job_id)?.details else never
+  var details = copy saved
+  change(edit details)
+  _ = @owner.send(Server.jobs.update(job_id, Edit.of(saved, details)))
+}
+
+pub fn Garden.want(self, job_id: Str, frequency: Frequency) {
+  @change_job(job_id, job => job.frequency = frequency)
+}
+
+pub fn Garden.plan(self, tree_id: Str, job_id: Str) -> JobPlan {
+  @yui.send(Server.plans.of_tree(tree_id)).jobs.first_where(it => it.id == job_id) else never
+}
+
+// The job's suggested date on this tree.
+pub fn Garden.date(self, tree_id: Str, job_id: Str) -> Text { "{@plan(tree_id, job_id).earliest}" }
+
+// What doing the job today would push, as in "Repotting to 2028-02-01".
+pub fn Garden.warnings(self, tree_id: Str, job_id: Str) -> List<Text> {
+  @plan(tree_id, job_id).delays.map(it => "{it.job} to {it.to}")
 }
 
 // The pine's journal, with a line such as "2027-03-01 Repotting Kenji" for each entry.

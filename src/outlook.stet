@@ -2,7 +2,6 @@
 import time { Date }
 import server/backend { Now, User }
 import ./access
-import ./jobs
 import ./journal { Clash }
 import ./marks
 import ./planning
@@ -62,8 +61,8 @@ export query of_work(
   clashes = rests.clashes(db, tree_id, work_day, rest_end)
   has_leave =
     requests.find_leave(db, user.id, tree_id, job_id, work_day, rest_end, today) is not none
-  needed = plans.needed_jobs(db, user, tree)
-  delays = plans.delays(needed, jobs.listed(job_id, job), work_day, ready)
+  needed = plans.needed_jobs(db, user, tree_id, tree, today)
+  delays = plans.delays(needed, job_id, ready, rest_end)
   prove promises.are_needed(db, tree_id, needed)
   proof promises.delays_are_warnings(db, tree_id, needed, job_id, today, ready, rest_end, delays)
   prove every number in clashes { rests.runs_into(db, tree_id, number, work_day, rest_end) }

@@ -1,5 +1,6 @@
 // Works out when a job can next be done. Everything here is a plain function of dates and months.
 import time { Date }
+import ../share/frequencies { Frequency }
 import ../share/seasons { Season }
 
 const every_month: [time.Month] = [1, 2, 3, 4, 5, 6, 7, 8, 9, 10, 11, 12]
@@ -26,6 +27,29 @@ pub fn ready_on(rest_ends: [Date], today: Date) -> Date {
   claim result == today or rest_ends.has(result)
 
   max(today, rest_ends.max() else today)
+}
+
+// When a job that was done on `last` is due again, or none if it's wanted any time. Years go by
+// seasons, so that late work doesn't creep later.
+pub fn due_day(season: Season, frequency: Frequency, last: Date) -> Date? {
+  due = match frequency {
+    :any_time => return none
+    :days(count) => last.plus_days(count)
+    :years(count) => last.with_day(1).plus_months(12 * count - months_into(season, last.month))
+  }
+
+  due else panic("nothing is due past the year 9999")
+}
+
+// How many of the season's months lead up to this one without a break. A month that's out of season
+// is in no run, and a season that lasts all year has no beginning, so both give 0.
+fn months_into(season: Season, month: time.Month) -> Int {
+  if not season.has(month) { return 0 }
+  for count in 0..11 {
+    if not season.has((month + 10 - count) % 12 + 1) { return count }
+  }
+
+  0
 }
 
 // The earliest date for a job, on a tree that's ready on `ready`.

@@ -28,6 +28,23 @@ test "a job waits for its season, this year or next" {
   expect earliest([9, 3], on("2027-04-01")) == on("2027-09-01")
 }
 
+fn due_after(season: Season, frequency: Frequency, last: Str) -> Text {
+  "{due_day(season, frequency, on(last)) else return "always"}"
+}
+
+test due_after {
+  [3], :any_time, "2027-03-01"                                     => "always"
+  [3], :days(365), "2027-03-01"                                    => "2028-02-29"
+  [3, 2], :years(4), "2027-02-20"                                  => "2031-02-01"
+  [3, 2], :years(10), "2028-02-29"                                 => "2038-02-01"
+  [11, 12, 1, 2], :years(2), "2027-02-10"                          => "2028-11-01"
+  [11, 12, 1, 2], :years(2), "2026-03-05"                          => "2028-03-01"
+  [3, 4, 9, 10], :years(1), "2026-10-31"                           => "2027-09-01"
+  [1, 2, 3, 4, 5, 7, 8, 9, 10, 11, 12], :years(1), "2027-05-31"    => "2027-07-01"
+  [1, 2, 3, 4, 5, 6, 7, 8, 9, 10, 11, 12], :years(2), "2027-02-10" => "2029-02-01"
+  [2, 2, 2, 2, 2, 2, 3, 3, 3, 3, 3, 3], :years(1), "2027-03-10"    => "2028-02-01"
+}
+
 test "a season may end in the next year, or never" {
   expect season_end([11, 12, 1, 2], on("2027-11-15")) == on("2028-02-29")
   expect season_end(every_month, on("2027-11-15")) is none

@@ -2,7 +2,8 @@
 import time { Date }
 import server/backend { Now, User }
 import ./access
-import ./jobs { JobDetails, ListedJob }
+import ./dues
+import ./jobs { JobDetails }
 import ./journal { ListedEntry }
 import ./planning
 import ./promises
@@ -12,6 +13,9 @@ import ./trees { ListedTree }
 
 // Another job that would miss its season, with its earliest date before and after.
 pub data Delay { key job_id: Text, job: Text, from: Date, to: Date }
+
+// A job that a tree needs. `due` is the first day from today on which it's due there.
+pub data NeededJob { id: Text, details: JobDetails, due: Date }
 
 pub data JobPlan {
   key id: Text,
@@ -54,30 +58,22 @@ fn plan_tree(db: State, user: User, id: Str, tree: Tree, today: Date) -> TreePla
   proved require db.trees.row(id) == tree
   claim promises.is_tree_plan(db, id, today, result)
 
-  (needed, ready) = (needed_jobs(db, user, tree), rests.ready_on(db, id, today))
+  (needed, ready) = (needed_jobs(db, user, id, tree, today), rests.ready_on(db, id, today))
   prove promises.are_needed(db, id, needed)
   entries = journal.of(db, user, id).filter(entry => entry.crossed_out_by is none)
   job_plans = needed.map(job => {
-    earliest = planning.earliest(job.details.months, ready)
+    earliest = planning.earliest(job.details.months, max(ready, job.due))
+    rested = planning.rest_end(today, job.details.rest_days)
     plan = JobPlan {
       id: job.id,
       details: job.details,
       earliest,
       season_end: planning.season_end(job.details.months, earliest),
-      last_done: entries.first_where(entry => entry.job_id == job.id)?.day,
-      delays: delays(needed, job, today, ready),
+      last_done: dues.last_done(db, id, job.id),
+      delays: delays(needed, job.id, ready, rested),
     }
 
-    proof promises.delays_are_warnings(
-      db,
-      id,
-      needed,
-      job.id,
-      today,
-      ready,
-      planning.rest_end(today, job.details.rest_days),
-      plan.delays,
-    )
+    proof promises.delays_are_warnings(db, id, needed, job.id, today, ready, rested, plan.delays)
     prove promises.is_job_plan(db, id, today, plan)
     plan
   })
@@ -93,26 +89,32 @@ fn plan_tree(db: State, user: User, id: Str, tree: Tree, today: Date) -> TreePla
   }
 }
 
-pub fn needed_jobs(db: State, user: User, tree: Tree) -> List<ListedJob> {
-  jobs.every_job(db, user).filter(job => {
-    not (tree.is_archived or job.is_retired or tree.details.skipped_jobs.has(job.id))
-  })
+pub fn needed_jobs(
+  db: State,
+  user: User,
+  tree_id: Str,
+  tree: Tree,
+  today: Date,
+) -> List<NeededJob> {
+  jobs.every_job(db, user)
+    .filter(
+      job => not (tree.is_archived or job.is_retired or tree.details.skipped_jobs.has(job.id))
+    )
+    .map(job => NeededJob {
+      id: job.id,
+      details: job.details,
+      due: dues.due_on(db, tree_id, job.id, job.details, today),
+    })
 }
 
-// The other jobs that would miss their season if `job` were done on `day`, on a tree that would
-// otherwise be ready on `ready`.
-pub fn delays(needed: [ListedJob], job: ListedJob, day: Date, ready: Date) -> List<Delay> {
-  claim promises.are_delays(
-    needed,
-    job.id,
-    ready,
-    planning.rest_end(day, job.details.rest_days),
-    result,
-  )
+// The other jobs that would miss their season if this one began a rest that ends on `rested`, on a
+// tree that would otherwise be ready on `ready`.
+pub fn delays(needed: [NeededJob], job_id: Str, ready: Date, rested: Date) -> List<Delay> {
+  claim promises.are_delays(needed, job_id, ready, rested, result)
 
-  later = max(ready, planning.rest_end(day, job.details.rest_days))
-  needed.filter(other => other.id != job.id).filter_map(other => {
-    slip = try planning.slip(other.details.months, ready, later)
+  needed.filter(other => other.id != job_id).filter_map(other => {
+    from = max(ready, other.due)
+    slip = try planning.slip(other.details.months, from, max(from, rested))
     Delay { job_id: other.id, job: other.details.name, from: slip.from, to: slip.to }
   })
 }

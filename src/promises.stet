@@ -4,11 +4,10 @@
 import time { Date }
 import ../share/seasons { Season }
 import ./inbox { OpenRequest, Report }
-import ./jobs { ListedJob }
 import ./journal { Clash }
 import ./outlook { Hurdle, Outlook }
 import ./planning
-import ./plans { Delay, JobPlan, TreePlan }
+import ./plans { Delay, JobPlan, NeededJob, TreePlan }
 import ./recording { Work }
 import ./rests
 import ./roles { Role }
@@ -296,7 +295,7 @@ pub spec fn unsent_count(db: State, user_id: Str) -> Int {
 // The code first finds the jobs that a tree needs and the day that it's `ready`, and works from
 // those.
 
-pub spec fn are_needed(db: State, tree_id: Str, listed: [ListedJob]) -> Bool {
+pub spec fn are_needed(db: State, tree_id: Str, listed: [NeededJob]) -> Bool {
   (every job in listed {
     needs(db, tree_id, job.id) and db.jobs.row(job.id)?.details == job.details
   })
@@ -312,7 +311,7 @@ spec fn is_first_in(season: Season, from: Date, date: Date) -> Bool {
 }
 
 pub spec fn are_delays(
-  needed: [ListedJob],
+  needed: [NeededJob],
   job_id: Str,
   ready: Date,
   rested: Date,
@@ -341,7 +340,7 @@ pub spec fn are_delays(
 pub proof fn delays_are_warnings(
   db: State,
   tree_id: Str,
-  needed: [ListedJob],
+  needed: [NeededJob],
   job_id: Str,
   today: Date,
   ready: Date,

@@ -1,6 +1,7 @@
 import test_tabs { css }
 import server/scenarios { wait }
 import ./account { signed_in }
+import ./helpers { on }
 import ./main { play }
 import ./people { invited }
 import ./plans
@@ -37,6 +38,20 @@ test "in any month, the samples have some trees resting and some not" {
     owner.send(Server.samples.add_sample_trees())
     resting_count = owner.send(Server.plans.of_garden()).trees.count(plan => plan.rest is not none)
     expect 1 <= resting_count <= 2
+  })
+}
+
+test "no sample tree is warned about a job that it has had this winter" {
+  play(() => {
+    owner = signed_in("owner")
+    owner.send(Server.samples.add_sample_trees())
+    for plan in owner.send(Server.plans.of_garden()).trees {
+      had = plan.jobs.filter(job => job.last_done is some(day) and day >= on("2026-11-01"))
+      expect not had.is_empty()
+      for job in plan.jobs {
+        expect not job.delays.any(delay => had.any(it => it.id == delay.job_id))
+      }
+    }
   })
 }
 

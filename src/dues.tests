@@ -1,0 +1,85 @@
+import server/scenarios
+import ./helpers { planted }
+import ./main { play }
+import ./recording
+import ./requests { days_later }
+
+with scenarios
+
+test "a job that isn't due this season can't miss it" {
+  play(() => {
+    garden = planted()
+    (pine, repotting) = (garden.pine, garden.repotting)
+    garden.want(repotting, :years(3))
+    pushed: List<Text> = ["Repotting to 2028-02-01"]
+    expect garden.date(pine, repotting) == "2027-03-01"
+    expect garden.warnings(pine, garden.pruning) == pushed
+
+    garden.kenji.send(Server.recording.record(garden.work(repotting, "2025-03-25")))
+    expect garden.date(pine, repotting) == "2028-02-01"
+    expect garden.warnings(pine, garden.pruning).is_empty()
+    expect garden.date(garden.maple, repotting) == "2027-03-01"
+
+    garden.want(repotting, :years(2))
+    expect garden.date(pine, repotting) == "2027-03-01"
+    expect garden.warnings(pine, garden.pruning) == pushed
+  })
+}
+
+test "years count from the start of the season that the work was in" {
+  play(() => {
+    garden = planted()
+    garden.want(garden.wiring, :years(2))
+    (day, date) = each(
+      ("2026-02-28", "2027-11-01"),
+      ("2026-12-05", "2028-11-01"),
+      ("2027-02-10", "2028-11-01"),
+      ("2026-03-05", "2028-11-01"),
+    )
+
+    garden.kenji.send(Server.recording.record(garden.work(garden.wiring, day)))
+    expect garden.date(garden.pine, garden.wiring) == date
+  })
+}
+
+test "the due day follows the job's months as they are now" {
+  play(() => {
+    garden = planted()
+    garden.want(garden.wiring, :years(2))
+    garden.kenji.send(Server.recording.record(garden.work(garden.wiring, "2027-02-10")))
+    garden.change_job(garden.wiring, job => job.months = [1, 2, 3, 4, 5, 6, 7, 8, 9, 10, 11, 12])
+    expect garden.date(garden.pine, garden.wiring) == "2029-02-01"
+  })
+}
+
+test "days count from the latest-dated entry, and a rest may end later still" {
+  play(() => {
+    garden = planted()
+    garden.want(garden.feeding, :days(21))
+    for (day, date) in [
+      ("2027-02-08", "2027-03-01"),
+      ("2027-02-20", "2027-03-13"),
+      ("2027-02-10", "2027-03-13"),
+    ] {
+      garden.kenji.send(Server.recording.record(garden.work(garden.feeding, day)))
+      expect garden.date(garden.pine, garden.feeding) == date
+    }
+
+    garden.kenji.send(Server.recording.record(garden.work(garden.repotting)))
+    expect garden.date(garden.pine, garden.feeding) == "2027-03-31"
+  })
+}
+
+test "a job that's due on its season's last day can miss it, and one that's due later can't" {
+  play(() => {
+    garden = days_later(planted(), 101)  // June 10
+    garden.want(garden.feeding, :days(21))
+    garden.kenji.send(Server.recording.record(garden.work(garden.feeding, "2027-06-09")))
+    expect garden.date(garden.pine, garden.feeding) == "2027-06-30"
+    expect garden.warnings(garden.pine, garden.pruning) == ["Feeding to 2027-09-01"]
+
+    garden.kenji.send(Server.recording.record(garden.work(garden.feeding, "2027-06-10")))
+    expect garden.date(garden.pine, garden.feeding) == "2027-09-01"
+    expect garden.warnings(garden.pine, garden.pruning).is_empty()
+  })
+}
