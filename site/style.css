@@ -110,14 +110,14 @@
 .job-row .when { grid-area: when }
 .job-row h3 { margin: 0; font-size: 1rem; overflow-wrap: anywhere }
 .job-row small { display: block; color: var(--muted-foreground) }
-.job-row.due .when strong { color: var(--primary-text) }
+.job-row.today .when strong { color: var(--primary-text) }
 .delays { display: grid; gap: .25rem; margin: 0; padding: .5rem .75rem; border-radius: var(--radius); background: color-mix(in srgb, var(--rest) 13%, transparent); list-style: none }
 .delays li { display: flex; gap: .5rem; margin: 0 }
 .delays svg { flex: none; margin-top: .15rem; color: var(--rest) }
 .job-row .delays { grid-column: 2 / -1; margin-top: .375rem; font-size: .9rem }
 
 /* A job that isn't suggested today still has its warnings, but they don't compete for attention. */
-.job-row:not(.due) .delays { padding: 0; background: none; color: var(--muted-foreground); font-size: .82rem }
+.job-row:not(.today) .delays { padding: 0; background: none; color: var(--muted-foreground); font-size: .82rem }
 
 @media (width < 60rem) {
   .job-row { grid-template: "what what" auto "strip strip" auto "when act" auto / minmax(0, 1fr) auto; row-gap: .5rem }

@@ -1,3 +1,4 @@
+import test_tabs { css }
 import server/scenarios
 import ./helpers { planted }
 import ./main { play }
@@ -81,5 +82,61 @@ test "a job that's due on its season's last day can miss it, and one that's due 
     garden.kenji.send(Server.recording.record(garden.work(garden.feeding, "2027-06-10")))
     expect garden.date(garden.pine, garden.feeding) == "2027-09-01"
     expect garden.warnings(garden.pine, garden.pruning).is_empty()
+  })
+}
+
+// ## Through the page
+
+test "a row says that its job isn't due, just when that makes its date later" with test_tabs {
+  play(() => {
+    garden = planted()
+    garden.want(garden.repotting, :years(3))
+    garden.want(garden.wiring, :years(2))
+    garden.want(garden.feeding, :days(21))
+    for (job_id, day) in [
+      (garden.repotting, "2025-03-25"),
+      (garden.wiring, "2026-02-28"),
+      (garden.feeding, "2027-02-20"),
+    ] {
+      garden.kenji.send(Server.recording.record(garden.work(job_id, day)))
+    }
+
+    tab = garden.yui.open_tab("/trees/{garden.pine}")
+    expect tab.texts(css(".job-row:nth-child(2) .what small")) == [
+      "Feb–Mar · 30-day rest",
+      "Every 3 years",
+      "Last done Mar 25, 2025",
+      "Due again Feb 1, 2028",
+    ]
+    expect tab.texts(css(".job-row:nth-child(3) .what small"))
+      == ["Mar–May · 31-day rest", "Any time"]
+    expect tab.texts(css(".when strong")) == ["Feb 1, 2028", "Today", "Nov 1, 2027", "Mar 13, 2027"]
+    expect tab.texts(css(".when small"))
+      == ["Not due yet", "Season ends May 31", "When its season opens", "Not due yet"]
+    expect tab.count(css(".delays li")) == 0
+
+    garden.kenji.send(Server.recording.record(garden.work(garden.pruning)))
+    tab.reload()
+    expect tab.texts(css(".when small")) == [
+      "When its season opens",
+      "When the rest ends",
+      "When its season opens",
+      "When the rest ends",
+    ]
+  })
+}
+
+// The strip has 14 months from March, so each is 7.14% of it.
+test "the strip draws the wait until a job is due apart from the rest" with test_tabs {
+  play(() => {
+    garden = planted()
+    (years, width) = each((1, "78.6%"), (4, "100%"))
+    garden.want(garden.repotting, :years(years))
+    garden.kenji.send(Server.recording.record(garden.work(garden.repotting)))
+    tab = garden.yui.open_tab("/trees/{garden.pine}")
+    repotting = ".job-row:nth-child(2) .timeline"
+    expect (tab.attribute(css("{repotting} .not-due"), "style") else "").contains("width: {width}")
+    expect (tab.attribute(css("{repotting} .rest"), "style") else "").contains("width: 6.9%")
+    expect tab.count(css(".timeline .not-due")) == 1
   })
 }

@@ -21,7 +21,9 @@ pub data JobPlan {
   key id: Text,
   details: JobDetails,
   earliest: Date,
-  season_end: Date?,  // of the season that `earliest` is in, unless that lasts all year
+  due: Date,              // today, unless it isn't due yet
+  waits_until_due: Bool,  // whether `earliest` would otherwise be sooner
+  season_end: Date?,      // of the season that `earliest` is in, unless that lasts all year
   last_done: Date?,
   delays: List<Delay>,  // if it were done today
 }
@@ -68,6 +70,8 @@ fn plan_tree(db: State, user: User, id: Str, tree: Tree, today: Date) -> TreePla
       id: job.id,
       details: job.details,
       earliest,
+      due: job.due,
+      waits_until_due: planning.earliest(job.details.months, ready) < earliest,
       season_end: planning.season_end(job.details.months, earliest),
       last_done: dues.last_done(db, id, job.id),
       delays: delays(needed, job.id, ready, rested),

@@ -1,5 +1,6 @@
 // The earliest date for every job on one tree, and what doing each of them today would cost.
 import locale
+import ../../share/frequencies
 import ../../share/seasons
 import ../../src/plans { JobPlan, TreePlan }
 import ./consequences { Delays }
@@ -26,27 +27,29 @@ pub view JobRows(plan: TreePlan) {
 
 view JobRow(plan: TreePlan, job: JobPlan) {
   live details = job.details
-  live is_due = job.earliest == plan.today
+  live is_today = job.earliest == plan.today
   var is_recording = false
 
-  <div class="job-row" class.due={@is_due}>
+  <div class="job-row" class.today={@is_today}>
     <div class="what">
       <JobMark symbol={@details.symbol}/>
       <div>
         <h3>{@details.name}</h3>
         <small>"{seasons.describe(@details.months)} · {rest_words(@details.rest_days)}"</small>
+        <small>{frequencies.describe(@details.frequency)}</small>
         if job.last_done is some(day) { <small>"Last done {wording.day(day, plan.today)}"</small> }
+        if job.due > plan.today { <small>"Due again {wording.day(job.due, plan.today)}"</small> }
       </div>
     </div>
     <div class="strip"><Timeline plan={plan} job={job}/></div>
     <div class="when">
       <strong>
-        if @is_due { "Today" } else { {locale.date(job.earliest)} }
+        if @is_today { "Today" } else { {locale.date(job.earliest)} }
       </strong>
       <small>{why(plan, job)}</small>
     </div>
     <button
-      class={if @is_due { "primary" } else { "ghost" }}
+      class={if @is_today { "primary" } else { "ghost" }}
       aria-label="Record {@details.name}"
       on.click={@is_recording = true}
     >
@@ -70,5 +73,6 @@ fn why(plan: TreePlan, job: JobPlan) -> Text {
     return "Season ends {wording.day(end, plan.today)}"
   }
 
+  if job.waits_until_due { return "Not due yet" }
   if plan.rest?.ready_on == job.earliest { "When the rest ends" } else { "When its season opens" }
 }

@@ -1,4 +1,5 @@
-// A strip of the months ahead, which shows a job's season, the tree's rest and the earliest date.
+// A strip of the months ahead, which shows a job's season, the tree's rest, the wait until the job
+// is due and the earliest date.
 import time { Date }
 import ../../share/seasons
 import ../../src/plans { JobPlan, TreePlan }
@@ -44,24 +45,27 @@ pub view Timeline(plan: TreePlan, job: JobPlan) {
       <span class="month" class.suits={job.details.months.has(first.month)}></span>
     }
     <span class="past" style.width="{@now.round_to(1)}%"></span>
-    if plan.rest is some(rest) {
-      length = min(100.0, place(rest.ready_on, plan.today)) - @now
-      <span
-        class="rest"
-        style.left="{@now.round_to(1)}%"
-        style.width="{length.round_to(1)}%"
-      ></span>
-    }
+    if plan.rest is some(rest) { <Stretch class="rest" today={plan.today} until={rest.ready_on}/> }
+    if job.due > plan.today { <Stretch class="not-due" today={plan.today} until={job.due}/> }
     if @earliest < 100.0 {
       <span class="earliest" style.left="{@earliest.round_to(1)}%"></span>
     }
   </div>
 }
 
+// The part of the strip from today until this day, or to the strip's end.
+view Stretch(today: Date, until: Date, ...span) {
+  live now = place(today, today)
+  live length = min(100.0, place(until, today)) - @now
+
+  <span style.left="{@now.round_to(1)}%" style.width="{@length.round_to(1)}%" ...></span>
+}
+
 pub view TimelineKey() {
   <p class="timeline-key" aria-hidden="true">
     <span><i class="key-season"></i>"In season"</span>
     <span><i class="rest"></i>"Resting"</span>
+    <span><i class="not-due"></i>"Not due"</span>
     <span><i class="earliest"></i>"Earliest date"</span>
   </p>
 }
