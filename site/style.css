@@ -133,8 +133,8 @@
 .job-row > button { grid-area: act }
 .job-row > .ghost { box-shadow: inset 0 0 0 1px var(--border) }
 .consequences { display: grid; gap: .625rem }
-.consequences > p { display: flex; gap: .5rem; margin: 0 }
-.consequences > p svg { flex: none; margin-top: .15rem; color: var(--rest) }
+.consequences > p, .too-soon { display: flex; gap: .5rem; margin: 0 }
+.consequences > p svg, .too-soon svg { flex: none; margin-top: .15rem; color: var(--rest) }
 .clashes { display: grid; gap: .25rem; margin: 0; padding: .5rem .75rem; border-inline-start: 3px solid var(--seal); background: color-mix(in srgb, var(--seal) 9%, transparent); list-style: none }
 .clashes li { margin: 0 }
 .journal > li { align-items: start; column-gap: .75rem }

@@ -21,3 +21,13 @@ pub fn due_on(db: State, tree_id: Str, job_id: Str, job: JobDetails, today: Date
   last = last_done(db, tree_id, job_id) else return today
   max(today, planning.due_day(job.months, job.frequency, last) else today)
 }
+
+// Work on some day would come before the job is `due`, since it was last done on `last_done`.
+pub data TooSoon { last_done: Date, due: Date }
+
+// Entries that are dated after `day` don't count, so that an old notebook can be copied in.
+pub fn too_soon(db: State, tree_id: Str, job_id: Str, job: JobDetails, day: Date) -> TooSoon? {
+  last = try last_done(db, tree_id, job_id, through: day)
+  due = try planning.due_day(job.months, job.frequency, last)
+  if day < due { TooSoon { last_done: last, due } } else { none }
+}

@@ -1,7 +1,8 @@
 import test_tabs { css }
-import server/scenarios
-import ./helpers { planted }
+import server/scenarios { checkpoint }
+import ./helpers { mail_to, on, planted }
 import ./main { play }
+import ./outlook
 import ./recording
 import ./requests { days_later }
 
@@ -85,6 +86,29 @@ test "a job that's due on its season's last day can miss it, and one that's due 
   })
 }
 
+test "work is too soon from the day of the last entry until the day before it's due" {
+  play(() => {
+    garden = planted()
+    garden.want(garden.feeding, :days(5))
+    for day in ["2027-02-10", "2027-02-20", "2027-02-26"] {
+      garden.kenji.send(Server.recording.record(garden.work(garden.feeding, day)))
+    }
+
+    garden.kenji.send(Server.recording.cross_out(garden.pine, 3))
+    for (day, warning) in [
+      ("2027-02-09", ""),
+      ("2027-02-10", "2027-02-10 2027-02-15"),
+      ("2027-02-14", "2027-02-10 2027-02-15"),
+      ("2027-02-15", ""),
+      ("2027-02-24", "2027-02-20 2027-02-25"),
+      ("2027-02-27", ""),
+    ] {
+      found = garden.yui.send(Server.outlook.of_work(garden.pine, garden.feeding, on(day))).too_soon
+      expect (found.map(it => "{it.last_done} {it.due}") else "") == warning
+    }
+  })
+}
+
 // ## Through the page
 
 test "a row says that its job isn't due, just when that makes its date later" with test_tabs {
@@ -138,5 +162,36 @@ test "the strip draws the wait until a job is due apart from the rest" with test
     expect (tab.attribute(css("{repotting} .not-due"), "style") else "").contains("width: {width}")
     expect (tab.attribute(css("{repotting} .rest"), "style") else "").contains("width: 6.9%")
     expect tab.count(css(".timeline .not-due")) == 1
+  })
+}
+
+test "the form and the card warn of work that's too soon, but nothing stops it" with test_tabs {
+  play(() => {
+    (garden, since) = (planted(), checkpoint())
+    garden.want(garden.repotting, :years(3))
+    garden.kenji.send(Server.recording.record(garden.work(garden.repotting, "2026-03-10")))
+    tab = garden.yui.open_tab("/trees/{garden.pine}")
+    tab.click("Record Repotting")
+    tab.type("Day", "2023-02-15")
+    expect tab.count(css(".too-soon")) == 0
+    tab.click("Record it")
+    expect garden.journal().size == 2 and garden.date(garden.pine, garden.repotting) == "2029-02-01"
+
+    tab.click("Record Repotting")
+    expect tab.texts(css("dialog .too-soon")) == [
+      "It's too soon for this job. It was last done on Mar 10, 2026, and is due on Feb 1, 2029.",
+    ]
+    tab.click("Record it")
+    expect garden.standings() == [:ordinary, :ordinary, :ordinary]
+    expect tab.count(css(".journal .badge")) == 0 and mail_to("owner", since).is_empty()
+    expect garden.date(garden.pine, garden.repotting) == "2030-02-01"
+
+    _ = garden.kenji.send(Server.requests.ask(garden.pine, garden.repotting, ""))
+    owners_tab = garden.owner.open_tab("/approvals")
+    warning =
+      "It's too soon for this job. It was last done on Mar 1, 2027, and is due on Feb 1, 2030."
+    expect owners_tab.texts(css(".approval .too-soon")) == [warning]
+    owners_tab.click("Approve")
+    expect owners_tab.texts(css(".approval :is(.badge, .too-soon)")) == ["Approved", warning]
   })
 }

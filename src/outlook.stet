@@ -2,6 +2,7 @@
 import time { Date }
 import server/backend { Now, User }
 import ./access
+import ./dues { TooSoon }
 import ./journal { Clash }
 import ./marks
 import ./planning
@@ -21,6 +22,7 @@ pub data Outlook {
   hurdle: Hurdle,
   will_be_marked: Bool,
   delays: List<Delay>,
+  too_soon: TooSoon?,  // This is only a warning, and no hurdle.
 }
 
 // A day that hasn't come is taken for today, since nothing can be recorded for it.
@@ -73,6 +75,7 @@ export query of_work(
     hurdle: hurdle(not clashes.is_empty(), has_leave, access.may_approve(user)),
     will_be_marked: clashes.is_empty() and marks.is_due(db, user.role, tree_id, today),
     delays,
+    too_soon: dues.too_soon(db, tree_id, job_id, job.details, work_day),
   }
 }
 

@@ -5,7 +5,7 @@ import ../../src/inbox { Inbox, ListedRequest, OpenRequest, Report }
 import ../../src/jobs { Symbol }
 import ../../src/recording
 import ../../src/requests { Note, Stage }
-import ./consequences { Clashes, Delays }
+import ./consequences { Clashes, Delays, TooSoonWarning }
 import ./job_marks { JobMark }
 import ./wording
 
@@ -79,6 +79,7 @@ view RequestCard(item: OpenRequest, may_answer: Bool, today: Date) {
     if @request.stage is not :approved {
       <Clashes clashes={item.outlook.clashes} day={today} today={today}/>
     }
+    <TooSoonWarning too_soon={item.outlook.too_soon}/>
     <Delays delays={item.outlook.delays} today={today} cause="Doing this today"/>
     <Reply request={@request}/>
     if @request.is_mine and @request.stage is :approved {

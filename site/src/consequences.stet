@@ -3,6 +3,7 @@ import icons { Icon }
 import locale
 import time { Date }
 import ../../share/seasons
+import ../../src/dues { TooSoon }
 import ../../src/journal { Clash }
 import ../../src/outlook { Outlook }
 import ../../src/plans { Delay, JobPlan }
@@ -19,6 +20,7 @@ pub view Consequences(outlook: Outlook, job: JobPlan, today: Date) {
         "{locale.month_name(outlook.day.month)} is out of season for this job, which suits {seasons.describe(job.details.months)}."
       </p>
     }
+    <TooSoonWarning too_soon={outlook.too_soon}/>
     <Delays delays={outlook.delays} today={today} cause="This"/>
     if outlook.ready_on > today {
       <p class="rest-ahead">
@@ -27,6 +29,15 @@ pub view Consequences(outlook: Outlook, job: JobPlan, today: Date) {
       </p>
     }
   </div>
+}
+
+pub view TooSoonWarning(too_soon: TooSoon?) {
+  if too_soon is some(found) {
+    <p class="too-soon">
+      <Icon name={icons.hourglass}/>
+      "It's too soon for this job. It was last done on {locale.date(found.last_done)}, and is due on {locale.date(found.due)}."
+    </p>
+  }
 }
 
 // The entries that work on `day` runs into.
