@@ -8,7 +8,7 @@ import ./planning
 import ./roles
 import ./roles { Role }
 import ./state
-import ./state { Advice, Entry, Job, JobDetails, Note, Request, State, Tree }
+import ./state { Advice, Entry, Job, JobDetails, Note, OwnSettings, Request, State, Tree }
 
 // `action` finishes the sentence "Only the owner can…".
 pub fn check_owner(tx: Tx, action: Str) {
@@ -37,6 +37,10 @@ pub fn tree(db: State, id: Str) -> Tree {
 }
 
 pub fn trees(db: State, _user: User) -> Map<Text, Tree> { db.trees.all().to_map() }
+
+pub fn own_settings(db: State, tree_id: Str, job_id: Str) -> OwnSettings {
+  db.own_settings.get((tree_id, job_id))?.own else OwnSettings {}
+}
 
 // Returns the job if it can be done on this tree. The page offers no other, but may be out of date.
 pub fn job_for_tree(db: State, tree_id: Str, job_id: Str) -> Job {

@@ -5,6 +5,7 @@ import ./access
 import ./dues { TooSoon }
 import ./journal { Clash }
 import ./marks
+import ./own_settings
 import ./planning
 import ./plans { Delay }
 import ./promises
@@ -57,9 +58,10 @@ export query of_work(
   }
 
   today = planning.today(now)
-  (tree, job, work_day) = (access.tree(db, tree_id), access.job(db, job_id), min(day, today))
+  (tree, work_day) = (access.tree(db, tree_id), min(day, today))
+  job = own_settings.applied(db, tree_id, job_id, access.job(db, job_id).details)
   (ready, rest_end) =
-    (rests.ready_on(db, tree_id, today), planning.rest_end(work_day, job.details.rest_days))
+    (rests.ready_on(db, tree_id, today), planning.rest_end(work_day, job.rest_days))
   clashes = rests.clashes(db, tree_id, work_day, rest_end)
   has_leave =
     requests.find_leave(db, user.id, tree_id, job_id, work_day, rest_end, today) is not none
@@ -75,7 +77,7 @@ export query of_work(
     hurdle: hurdle(not clashes.is_empty(), has_leave, access.may_approve(user)),
     will_be_marked: clashes.is_empty() and marks.is_due(db, user.role, tree_id, today),
     delays,
-    too_soon: dues.too_soon(db, tree_id, job_id, job.details, work_day),
+    too_soon: dues.too_soon(db, tree_id, job_id, job, work_day),
   }
 }
 

@@ -5,6 +5,7 @@ import ./access
 import ./dues
 import ./jobs { JobDetails }
 import ./journal { ListedEntry }
+import ./own_settings { OwnSettings }
 import ./planning
 import ./promises
 import ./rests
@@ -14,12 +15,13 @@ import ./trees { ListedTree }
 // Another job that would miss its season, with its earliest date before and after.
 pub data Delay { key job_id: Text, job: Text, from: Date, to: Date }
 
-// A job that a tree needs. `due` is the first day from today on which it's due there.
+// A job as it applies on a tree that needs it. `due` is the first day from today that it's due.
 pub data NeededJob { id: Text, details: JobDetails, due: Date }
 
 pub data JobPlan {
   key id: Text,
-  details: JobDetails,
+  details: JobDetails,  // with the tree's own settings in place of the job's
+  own: OwnSettings,
   earliest: Date,
   due: Date,              // today, unless it isn't due yet
   waits_until_due: Bool,  // whether `earliest` would otherwise be sooner
@@ -69,6 +71,7 @@ fn plan_tree(db: State, user: User, id: Str, tree: Tree, today: Date) -> TreePla
     plan = JobPlan {
       id: job.id,
       details: job.details,
+      own: access.own_settings(db, id, job.id),
       earliest,
       due: job.due,
       waits_until_due: planning.earliest(job.details.months, ready) < earliest,
@@ -101,13 +104,12 @@ pub fn needed_jobs(
   today: Date,
 ) -> List<NeededJob> {
   jobs.every_job(db, user)
-    .filter(
-      job => not (tree.is_archived or job.is_retired or tree.details.skipped_jobs.has(job.id))
-    )
-    .map(job => NeededJob {
-      id: job.id,
-      details: job.details,
-      due: dues.due_on(db, tree_id, job.id, job.details, today),
+    .filter(job => {
+      not (tree.is_archived or job.is_retired or tree.details.skipped_jobs.has(job.id))
+    })
+    .map(job => {
+      details = own_settings.applied(db, tree_id, job.id, job.details)
+      NeededJob { id: job.id, details, due: dues.due_on(db, tree_id, job.id, details, today) }
     })
 }
 

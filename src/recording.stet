@@ -7,6 +7,7 @@ import ./access
 import ./account
 import ./marks
 import ./notices
+import ./own_settings
 import ./planning
 import ./promises
 import ./requests
@@ -133,11 +134,12 @@ export mutation cross_out(edit db: State, edit tx: Tx, tree_id: Text, number: In
 
 fn new_entry(db: State, tx: Tx, work: Work) -> Entry {
   job = access.job_for_tree(db, work.tree_id, work.job_id)
+  rest_days = own_settings.applied(db, work.tree_id, work.job_id, job.details).rest_days
   check_day(work.day, tx.now)
   Entry {
     job_id: work.job_id,
     day: work.day,
-    ready_on: planning.rest_end(work.day, job.details.rest_days),
+    ready_on: planning.rest_end(work.day, rest_days),
     note: work.note,
     author_id: tx.user_id,
     recorded_at: tx.now,

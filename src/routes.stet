@@ -10,6 +10,7 @@ import ./jobs
 import ./journal
 import ./notices
 import ./outlook
+import ./own_settings
 import ./people
 import ./plans
 import ./private_notes
@@ -36,6 +37,7 @@ pub fn add(edit router: backend.Router) {
   jobs.add_routes(edit router)
   journal.add_routes(edit router)
   outlook.add_routes(edit router)
+  own_settings.add_routes(edit router)
   people.add_routes(edit router)
   plans.add_routes(edit router)
   private_notes.add_routes(edit router)

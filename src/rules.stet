@@ -39,6 +39,7 @@ fn is_once(name: Str, all_names: [Name]) -> Bool {
 pub fn same_jobs_and_trees(before: State, after: State) -> Bool {
   after.jobs.all_changes(before.jobs, (_, _, _) => false)
     and after.trees.all_changes(before.trees, (_, _, _) => false)
+    and after.own_settings.all_changes(before.own_settings, (_, _, _) => false)
     and after.private_notes.all_changes(before.private_notes, (_, _, _) => false)
 }
 
@@ -80,7 +81,8 @@ pub fn is_true(after: State, tx: Tx, tree_id: Str, entry: Entry) -> Bool {
     and (entry.day.year >= 1900 and entry.day <= planning.today(tx.now))
     and is_needed(after, tree_id, entry.job_id)
     and after.jobs.get(entry.job_id) is some(job)
-    and time.days_between(entry.day, entry.ready_on) == job.details.rest_days
+    and time.days_between(entry.day, entry.ready_on)
+      == (after.own_settings.get((tree_id, entry.job_id))?.own.rest_days else job.details.rest_days)
 }
 
 fn is_needed(db: State, tree_id: Str, job_id: Str) -> Bool {

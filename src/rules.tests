@@ -3,7 +3,7 @@
 import server/private_rows
 import ./helpers { on }
 import ./roles { Role }
-import ./state { Job, JobDetails, Tree, TreeDetails }
+import ./state { Job, JobDetails, OwnSettings, Tree, TreeDetails, TreeJob }
 
 const repotting = Job { details: JobDetails { name: "Repotting", months: [3], rest_days: 30 } }
 const pine = Tree { details: TreeDetails { name: "Old Pine", species: "Black pine" } }
@@ -99,6 +99,17 @@ test "only the owner changes the trees" {
   expect not is_allowed(each("ken", "teacher"), db => db.trees.put(each("pine", "new"), archived))
 }
 
+test "only the owner sets or clears a tree's own settings" {
+  var before = garden()
+  before.own_settings.put(("pine", "repot"), TreeJob { own: OwnSettings { rest_days: 60 } })
+  (who, own) =
+    (each("ken", "teacher", "owner"), TreeJob { own: OwnSettings { frequency: :any_time } })
+  key = (Text(each("pine", "maple")), Text("repot"))
+  expect is_allowed_in(before, now, who, db => db.own_settings.put(key, own)) == (who == "owner")
+  expect is_allowed_in(before, now, who, db => db.own_settings.remove(("pine", "repot")))
+    == (who == "owner")
+}
+
 test "not even the owner removes a job or a tree" {
   expect not is_allowed("owner", db => db.jobs.remove("repot"))
   expect not is_allowed("owner", db => db.trees.remove("pine"))
@@ -118,6 +129,21 @@ test "a new entry is its author's own, is for a day that has come, and has its j
   expect not may_add(who, Entry { ..honest, recorded_at: now + 1h })
   expect not may_add(who, Entry { ..honest, crossed_out_by: who })
   expect may_add(who, repotted("1900-01-01", who)) and not may_add(who, repotted("1899-12-31", who))
+}
+
+test "a new entry has its tree's own rest, and not the job's or another tree's" {
+  var before = garden()
+  own_rest = each(0, 60)
+  before.own_settings.put(("pine", "repot"), TreeJob { own: OwnSettings { rest_days: own_rest } })
+  before.own_settings.put(("maple", "repot"), TreeJob { own: OwnSettings { rest_days: 10 } })
+  (who, rest) = (each("ken", "owner"), each(0, 10, 30, 60))
+  entry = Entry {
+    ..repotted("2027-03-01", who),
+    ready_on: planning.rest_end(on("2027-03-01"), rest),
+  }
+
+  expect is_allowed_in(before, now, who, db => db.entries.put(("pine", 2), entry))
+    == (rest == own_rest)
 }
 
 test "a new entry, or new leave, is for a job that its tree needs" {

@@ -55,6 +55,12 @@ pub data TreeDetails {
 // A tree that has died or left the garden is archived, and keeps its journal.
 pub data Tree { details: TreeDetails, is_archived: Bool = false }
 
+// What one tree has in place of a job's settings. Each that's none follows the job.
+pub data OwnSettings { months: Season? = none, rest_days: RestDays? = none, frequency: Frequency? = none }
+
+// What's saved about one job on one tree. The page only gets and sends the part inside it.
+pub data TreeJob { own: OwnSettings }
+
 // Where an entry stands with the owner. Work that a helper reports having done during a rest is
 // `waiting` until she answers. Its own rest counts whatever she says, since the tree has had it.
 pub type Approval =
@@ -135,6 +141,9 @@ pub type State {
   pub jobs: store.Table<Text, Job> = store.Table(),    // by id
   pub trees: store.Table<Text, Tree> = store.Table(),  // by id
 
+  // By tree id and job id. There's a row only while the tree has some setting of its own.
+  pub own_settings: store.Table<(Text, Text), TreeJob> = store.Table(),
+
   // By tree id and number. A tree's entries are numbered from 1, in the order they were recorded.
   pub entries: store.Table<(Text, Int), Entry, store.InMemory, EntryIndexes> = store.Table(),
   // by id
@@ -179,6 +188,7 @@ pub State is saved_state.Stored {
       names: _,
       jobs: _,
       trees: _,
+      own_settings: _,
       entries: _,
       requests: _,
       advice: _,
