@@ -58,6 +58,7 @@
 .month-strip { display: grid; grid-template-columns: repeat(12, 1fr); gap: 2px; font-size: .72rem; line-height: 1.6rem; text-align: center }
 .month-strip span { border-radius: 3px; background: var(--paper); color: var(--muted-foreground) }
 .month-strip .suits { background: var(--tint); color: var(--background); font-weight: 600 }
+.own-trees { margin: 0; overflow-wrap: anywhere }
 .aside { margin-inline-end: auto }
 .retired { opacity: .65 }
 .wide-dialog { width: min(36rem, 100%) }
@@ -103,9 +104,12 @@
 .portrait .rest-status { max-width: 26rem; min-height: 0; font-size: 1.05rem }
 
 /* A tree's jobs */
-.job-row { display: grid; grid-template: "what strip when act" auto / 15rem minmax(0, 1fr) 9.5rem 5.5rem; align-items: center; column-gap: 1.25rem; padding-block: .75rem; border-top: 1px solid var(--border) }
+.job-row { display: grid; grid-template: "what strip when act" auto / 17rem minmax(0, 1fr) 9.5rem 5.5rem; align-items: center; column-gap: 1.25rem; padding-block: .75rem; border-top: 1px solid var(--border) }
 .job-row.scale { padding-block: 0 .25rem; border: 0 }
 .job-row .what { grid-area: what; display: flex; align-items: center; gap: .75rem }
+.job-row .what > button { flex: none; margin-inline-start: auto }
+.job-row .own { display: inline-block; color: var(--foreground); font-weight: 600 }
+.own-choice { padding-top: .75rem; border-top: 1px solid var(--border) }
 .job-row .strip { grid-area: strip }
 .job-row .when { grid-area: when }
 .job-row h3 { margin: 0; font-size: 1rem; overflow-wrap: anywhere }
@@ -134,7 +138,8 @@
 .job-row > .ghost { box-shadow: inset 0 0 0 1px var(--border) }
 .consequences { display: grid; gap: .625rem }
 .consequences > p, .too-soon { display: flex; gap: .5rem; margin: 0 }
-.consequences > p svg, .too-soon svg { flex: none; margin-top: .15rem; color: var(--rest) }
+.consequences > p svg { flex: none; margin-top: .15rem; color: var(--rest) }
+p.too-soon > svg:first-child { flex: none; margin-top: .15rem; color: inherit }
 .clashes { display: grid; gap: .25rem; margin: 0; padding: .5rem .75rem; border-inline-start: 3px solid var(--seal); background: color-mix(in srgb, var(--seal) 9%, transparent); list-style: none }
 .clashes li { margin: 0 }
 .journal > li { align-items: start; column-gap: .75rem }

@@ -6,19 +6,27 @@ import ./names
 import ./state { Job, State }
 
 pub type JobDetails = state.JobDetails
-pub type RestDays = state.RestDays
 pub type Symbol = state.Symbol
 
-pub data ListedJob { key id: Text, details: JobDetails, is_retired: Bool }
+pub data NamedTree { key id: Text, name: Text }
 
-export query list(user: User, db: State) -> List<ListedJob> { every_job(db, user) }
-
-pub fn every_job(db: State, user: User) -> List<ListedJob> {
-  access.jobs(db, user).map((id, job) => listed(id, job))
+pub data ListedJob {
+  key id: Text,
+  details: JobDetails,
+  is_retired: Bool,
+  own_trees: List<NamedTree>,  // the unarchived trees that have their own settings for it
 }
 
-pub fn listed(id: Str, job: Job) -> ListedJob {
-  ListedJob { id, details: job.details, is_retired: job.is_retired }
+export query list(user: User, db: State) -> List<ListedJob> {
+  growing = access.trees(db, user)
+    .filter((_, tree) => not tree.is_archived)
+    .map((id, tree) => NamedTree { id, name: tree.details.name })
+  access.jobs(db, user).map((id, job) => ListedJob {
+    id,
+    details: job.details,
+    is_retired: job.is_retired,
+    own_trees: growing.filter(tree => db.own_settings.has((tree.id, id))),
+  })
 }
 
 export mutation add(edit db: State, edit tx: Tx, details: JobDetails) -> Text {

@@ -1,4 +1,5 @@
 import calls { Seen }
+import test_tabs { css }
 import server/scenarios { checkpoint, kill, start, wait }
 import ./helpers { Garden, mail_to, on, planted }
 import ./inbox
@@ -171,5 +172,135 @@ test "a tree's own settings outlast every other change, and refused work still c
     kill()
     start([])
     expect garden.date(pine, repotting) == "2031-02-01"
+  })
+}
+
+// ## Through the page
+
+test "the owner sets and clears each of a tree's own settings separately" with test_tabs {
+  play(() => {
+    garden = planted()
+    tab = garden.owner.open_tab("/trees/{garden.maple}")
+    settings = css(".job-row:nth-child(2) .what small")
+    tab.click("Own settings for Repotting")
+    expect tab.texts(css(".own-choice small"))
+      == ["The job: Feb–Mar", "The job: 30-day rest", "The job: Any time"]
+    for label in ["Its own months", "May", "Jun", "Its own rest"] { tab.click(label) }
+    tab.type("Days of rest afterward", "0")
+    tab.click("Save settings")
+    expect tab.texts(settings) == ["May–Jun (its own) · no rest (its own)", "Any time"]
+    expect tab.texts(css(".when strong"))[0] == "May 1, 2027"
+    expect tab.count(css(".job-row:nth-child(2) .suits:nth-child(3) + .suits")) == 1
+
+    tab.click("Record Repotting")
+    expect tab.texts(css(".consequences :is(li, p)"))
+      == ["March is out of season for this job, which suits May–Jun."]
+    tab.click("Cancel")
+
+    tab.click("Own settings for Repotting")
+    expect tab.texts(css(".own-choice small"))[0] == "The job: Feb–Mar"
+    for label in ["Its own months", "Its own frequency"] { tab.click(label) }
+    tab.type("How often", "years")
+    tab.type("Years between", "4")
+    tab.click("Save settings")
+    expect tab.texts(settings) == ["Feb–Mar · no rest (its own)", "Every 4 years (its own)"]
+
+    tab.click("Own settings for Repotting")
+    tab.click("Its own rest")
+    tab.type("How often", "any_time")
+    tab.click("Save settings")
+    expect tab.texts(settings) == ["Feb–Mar · 30-day rest", "Any time (its own)"]
+
+    helpers_tab = garden.yui.open_tab("/trees/{garden.maple}")
+    expect helpers_tab.texts(settings) == tab.texts(settings)
+    expect not helpers_tab.is_visible("Own settings for Repotting")
+  })
+}
+
+test "the form refuses own settings that are outside a job's limits" with test_tabs {
+  play(() => {
+    garden = planted()
+    tab = garden.owner.open_tab("/trees/{garden.pine}")
+    tab.click("Own settings for Repotting")
+    for label in ["Its own months", "Its own rest", "Its own frequency"] { tab.click(label) }
+    tab.type("Days of rest afterward", "1826")
+    (unit, label, most) = each(("days", "Days between", 365), ("years", "Years between", 10))
+    tab.type("How often", unit)
+    tab.type(label, "{each(0, most + 1)}")
+    tab.click("Save settings")
+    expect tab.is_visible("Choose at least one month.")
+    expect tab.is_visible("Enter from 0 to 1,825 days, which is five years.")
+    expect tab.is_visible("Enter from 1 to {most} {unit}.")
+    expect garden.plan(garden.pine, garden.repotting).own == OwnSettings {}
+  })
+}
+
+test "a setting that's ticked but left blank isn't saved" with test_tabs {
+  play(() => {
+    garden = planted()
+    tab = garden.owner.open_tab("/trees/{garden.pine}")
+    tab.click("Own settings for Repotting")
+    tab.click(each("Its own months", "Its own rest"))
+    tab.click("Save settings")
+    expect tab.is_visible("Save settings")
+    expect garden.plan(garden.pine, garden.repotting).own == OwnSettings {}
+  })
+}
+
+test "a field stays while it's emptied to be filled again" with test_tabs {
+  play(() => {
+    garden = planted()
+    give(garden, garden.pine, garden.repotting, OwnSettings { months: [5], rest_days: 60 })
+    tab = garden.owner.open_tab("/trees/{garden.pine}")
+    tab.click("Own settings for Repotting")
+    tab.click("May")
+    tab.type("Days of rest afterward", "")
+    expect tab.is_checked("Its own months") and tab.is_checked("Its own rest")
+    tab.click("Jun")
+    tab.click("Save settings")
+    expect garden.plan(garden.pine, garden.repotting).own.rest_days == 60
+    tab.type("Days of rest afterward", "10")
+    tab.click("Its own frequency")
+    tab.click("Save settings")
+    expect garden.plan(garden.pine, garden.repotting).own
+      == OwnSettings { months: [6], rest_days: 10, frequency: :any_time }
+  })
+}
+
+test "Jobs names the unarchived trees that have their own settings" with test_tabs {
+  play(() => {
+    garden = planted()
+    give(garden, garden.pine, garden.repotting, OwnSettings { frequency: :years(4) })
+    give(garden, garden.maple, garden.repotting, OwnSettings { rest_days: 30 })
+    give(garden, garden.maple, garden.wiring, OwnSettings { months: [7] })
+    tab = garden.yui.open_tab("/jobs")
+    named = css(".job-card:has(.own-trees) :is(h2, .own-trees)")
+    expect tab.texts(named)
+      == ["Repotting", "Own settings on Old Pine, Momiji", "Wiring", "Own settings on Momiji"]
+
+    give(garden, garden.pine, garden.repotting, OwnSettings {})
+    garden.owner.send(Server.trees.set_archived(garden.maple, true))
+    tab.reload()
+    expect tab.texts(named).is_empty()
+  })
+}
+
+test "the garden and the schedule give a tree's own dates" with test_tabs {
+  play(() => {
+    garden = planted()
+    for job_id in [garden.pruning, garden.wiring, garden.feeding] {
+      garden.owner.send(Server.jobs.set_retired(job_id, true))
+    }
+
+    give(garden, garden.pine, garden.repotting, OwnSettings { frequency: :years(4) })
+    give(garden, garden.maple, garden.repotting, OwnSettings { months: [5, 6] })
+    garden.kenji.send(Server.recording.record(garden.work(garden.repotting, "2027-02-20")))
+    tab = garden.yui.open_tab("/")
+    expect tab.texts(css(".next-jobs .end")) == ["Feb 1, 2031", "May 1"]
+    tab.click("Schedule")
+    expect tab.texts(css("tbody td")).chunks(6).map(cells => cells.join("|")) == [
+      "Momiji|Repotting|May 1, 2027|Jun 30, 2027|Not yet|",
+      "Old Pine|Repotting|Feb 1, 2031|Mar 31, 2031|Feb 20, 2027|",
+    ]
   })
 }

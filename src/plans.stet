@@ -103,14 +103,13 @@ pub fn needed_jobs(
   tree: Tree,
   today: Date,
 ) -> List<NeededJob> {
-  jobs.every_job(db, user)
-    .filter(job => {
-      not (tree.is_archived or job.is_retired or tree.details.skipped_jobs.has(job.id))
-    })
-    .map(job => {
-      details = own_settings.applied(db, tree_id, job.id, job.details)
-      NeededJob { id: job.id, details, due: dues.due_on(db, tree_id, job.id, details, today) }
-    })
+  all_jobs = access.jobs(db, user)
+  all_jobs.keys().filter_map(id => {
+    job = all_jobs[id]
+    if tree.is_archived or job.is_retired or tree.details.skipped_jobs.has(id) { return none }
+    details = own_settings.applied(db, tree_id, id, job.details)
+    NeededJob { id, details, due: dues.due_on(db, tree_id, id, details, today) }
+  })
 }
 
 // The other jobs that would miss their season if this one began a rest that ends on `rested`, on a

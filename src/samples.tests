@@ -75,6 +75,12 @@ test "every screen fits a phone" with test_tabs {
     tab = owner.open_tab("/trees/{plan.tree.id}")
     tab.resize(360, 800)
     expect not tab.overflows_horizontally(css("html"))
+    tab.click("Own settings for Repotting")
+    for label in ["Its own months", "May", "Its own rest", "Its own frequency"] { tab.click(label) }
+    for days in ["6", "", "60"] { tab.type("Days of rest afterward", days) }
+    expect not tab.overflows_horizontally(css("dialog"))
+    tab.click("Save settings")
+    expect tab.count(css(".own")) == 3 and not tab.overflows_horizontally(css("html"))
     for link in ["Garden", "Schedule", "Journal", "Jobs", "People", "Your account"] {
       tab.click(link)
       expect not tab.overflows_horizontally(css("html"))

@@ -56,7 +56,11 @@ pub data TreeDetails {
 pub data Tree { details: TreeDetails, is_archived: Bool = false }
 
 // What one tree has in place of a job's settings. Each that's none follows the job.
-pub data OwnSettings { months: Season? = none, rest_days: RestDays? = none, frequency: Frequency? = none }
+pub data OwnSettings {
+  months: Season? = none,
+  rest_days: RestDays? = none,
+  frequency: Frequency? = none,
+}
 
 // What's saved about one job on one tree. The page only gets and sends the part inside it.
 pub data TreeJob { own: OwnSettings }

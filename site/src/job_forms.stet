@@ -4,7 +4,7 @@ import widgets/dialog
 import ../../src/jobs { JobDetails, ListedJob, Symbol }
 import ./job_marks { JobMark }
 import ./layout { Field }
-import ./setting_fields { FrequencyField, MonthsField, RestField }
+import ./setting_fields { CountField, FrequencyField, MonthsField, RestField }
 
 pub view NewJobDialog(on.close) {
   var draft = Draft<JobDetails>.blank()
@@ -62,9 +62,18 @@ pub view EditJobDialog(job: ListedJob, on.close) {
 
 view JobFields(edit job: Draft<JobDetails>) {
   <Field label="Name" value={edit @job.name} required autofocus/>
-  <MonthsField months={edit @job.months}/>
-  <RestField days={edit @job.rest_days}/>
-  <FrequencyField frequency={edit @job.frequency}/>
+  <MonthsField>
+    view box(month) {
+      <input type="checkbox" value={month} checked={edit @job.months}/>
+    }
+  </MonthsField>
+  <RestField value={edit @job.rest_days}/>
+  <FrequencyField value={edit @job.frequency}>
+    if @job.frequency.days.is_on() { <CountField unit="Days" value={edit @job.frequency.days}/> }
+    if @job.frequency.years.is_on() {
+      <CountField unit="Years" value={edit @job.frequency.years}/>
+    }
+  </FrequencyField>
   <fieldset>
     <legend>"Mark"</legend>
     <div class="choices">

@@ -18,7 +18,9 @@ view JobsScreen() at "/jobs" in Shell {
   <header>
     <hgroup>
       <h1>"Jobs"</h1>
-      <p>"The months that suit each kind of work, how long a tree rests afterward, and how often it's wanted."</p>
+      <p>
+        "The months that suit each kind of work, how long a tree rests afterward, and how often it's wanted."
+      </p>
     </hgroup>
     if @me.is_owner {
       <button class="primary" on.click={@is_adding = true}>
@@ -79,6 +81,15 @@ view JobCard(job: ListedJob, may_edit: Bool) {
       </div>
       <div><dt>"How often"</dt><dd>{frequencies.describe(@details.frequency)}</dd></div>
     </dl>
+    if not job.own_trees.is_empty() {
+      <p class="own-trees">
+        <span class="muted">"Own settings on "</span>
+        for i, tree in job.own_trees {
+          if i > 0 { ", " }
+          <a href="/trees/{tree.id}">{tree.name}</a>
+        }
+      </p>
+    }
     if not @details.guidance.is_blank() { <p class="muted written">{@details.guidance}</p> }
   </article>
   if @is_editing {

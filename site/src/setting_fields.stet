@@ -1,30 +1,24 @@
-// The fields for a job's months, rest and frequency.
-import editing { Draft }
-import ../../share/frequencies { Frequency }
+// The fields for a job's months, rest and frequency, and for a tree's own. A tree's are optional,
+// so their drafts have other types, and each form ties these fields to its draft itself.
 import ../../share/seasons
-import ../../share/seasons { Season }
-import ../../src/jobs { RestDays }
-import ./layout { Field }
 
-pub view MonthsField(edit months: Draft<Season>) {
+// `box` draws the checkbox for one month.
+pub view MonthsField(box: view(Int)) {
   <fieldset>
     <legend>"Months that suit it"</legend>
     <div class="choices months">
       for month in 1..=12 {
-        <label>
-          <input type="checkbox" value={month} checked={edit @months}/>
-          {seasons.short_name(month)}
-        </label>
+        <label>box(month) {seasons.short_name(month)}</label>
       }
     </div>
   </fieldset>
 }
 
-pub view RestField(edit days: Draft<RestDays>) {
+pub view RestField(...input) {
   <div>
     <label>
       "Days of rest afterward"
-      <input aria-label="Days of rest afterward" inputmode="numeric" value={edit @days} required/>
+      <input aria-label="Days of rest afterward" inputmode="numeric" required .../>
       <small>
         "Enter 0 for no rest. A change here doesn't affect rests that have already begun."
       </small>
@@ -32,22 +26,23 @@ pub view RestField(edit days: Draft<RestDays>) {
   </div>
 }
 
-pub view FrequencyField(edit frequency: Draft<Frequency>) {
+// `children` is the field for the count, if the chosen frequency has one.
+pub view FrequencyField(children: view(), ...select) {
   <div class="pairs">
     <div>
       <label>
         "How often"
-        <select value={edit @frequency}>
+        <select ...>
           <option value="any_time">"Any time"</option>
           <option value="days">"Every so many days"</option>
           <option value="years">"Every so many years"</option>
         </select>
       </label>
     </div>
-    if @frequency.days.is_on() {
-      <Field label="Days between" inputmode="numeric" value={edit @frequency.days} required/>
-    } else if @frequency.years.is_on() {
-      <Field label="Years between" inputmode="numeric" value={edit @frequency.years} required/>
-    }
+    children()
   </div>
+}
+
+pub view CountField(unit: Str, ...input) {
+  <div><label>"{unit} between" <input inputmode="numeric" required .../></label></div>
 }

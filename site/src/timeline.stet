@@ -45,8 +45,12 @@ pub view Timeline(plan: TreePlan, job: JobPlan) {
       <span class="month" class.suits={job.details.months.has(first.month)}></span>
     }
     <span class="past" style.width="{@now.round_to(1)}%"></span>
-    if plan.rest is some(rest) { <Stretch class="rest" today={plan.today} until={rest.ready_on}/> }
-    if job.due > plan.today { <Stretch class="not-due" today={plan.today} until={job.due}/> }
+    if plan.rest is some(rest) {
+      <Stretch class="rest" today={plan.today} until={rest.ready_on}/>
+    }
+    if job.due > plan.today {
+      <Stretch class="not-due" today={plan.today} until={job.due}/>
+    }
     if @earliest < 100.0 {
       <span class="earliest" style.left="{@earliest.round_to(1)}%"></span>
     }

@@ -26,7 +26,7 @@ view TreeScreen(id: Text) at "/trees/{id}" in Shell {
   <title>{@plan.tree.details.name}</title>
   <Portrait plan={@plan} may_edit={@me.is_owner}/>
   <ApprovalCards inbox={@approvals} tree_id={id}/>
-  if not @plan.tree.is_archived { <JobRows plan={@plan}/> }
+  if not @plan.tree.is_archived { <JobRows plan={@plan} may_edit={@me.is_owner}/> }
   <div class="record">
     <Journal tree_id={id} history={@history} today={@plan.today}/>
     <div class="stack">

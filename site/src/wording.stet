@@ -8,3 +8,7 @@ pub fn day(date: Date, today: Date) -> Text {
 }
 
 pub fn days(count: Int) -> Text { count.with_noun("day", "days") }
+
+pub fn rest(length: Int) -> Text {
+  if length == 0 { "no rest" } else { "{length}-day rest" }
+}
