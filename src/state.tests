@@ -1,11 +1,14 @@
 // Runs generated steps on the real exports and on a plain model of one tree, which is written from
 // NOTES.md and finds its dates by turning a calendar's pages. It checks what no claim does, such as
 // each stage of a request, and that the claims themselves mean what NOTES.md says.
-import calls { Seen }
+import calls { Edit, Seen }
 import server/backend
 import ./helpers { on }
 import ./inbox
 import ./journal
+import ./jobs
+import ./outlook
+import ./own_settings
 import ./plans
 import ./recording { Work }
 import ./requests
@@ -29,6 +32,31 @@ table Pause | length: Duration {
   month     | 720h
 }
 
+table Pace | frequency: Frequency {
+  any_time | :any_time
+  often    | :days(4)
+  monthly  | :days(30)
+  yearly   | :years(1)
+  seldom   | :years(2)
+}
+
+table Months | months: Season {
+  march      | [3]
+  winter     | [11, 12, 1, 2, 3]
+  twice      | [4, 5, 10]
+  all_year   | [1, 2, 3, 4, 5, 6, 7, 8, 9, 10, 11, 12]
+}
+
+table Rest | days: RestDays {
+  nothing  | 0
+  short    | 3
+  long     | 40
+}
+
+// The job's frequency, or one of the tree's own settings, which none clears.
+type Setting = usual_pace(Pace) | own_pace(Pace?) | own_months(Months?) | own_rest(Rest?)
+type Settings = List<(Task, Setting)> where it.size <= 8
+
 type DaysAgo = Int where 0 <= it <= 6
 
 // A step that needs an entry or a request takes the latest one, or for `true` the one before it.
@@ -41,6 +69,7 @@ type Step =
   | take_back(Bool)
   | answer(Bool, is_approved: Bool)
   | cross_out(Person, Bool)
+  | set(Task, Setting)
   | wait(Pause)
 
 type Steps = List<Step> where it.size <= 24
@@ -48,6 +77,7 @@ type Steps = List<Step> where it.size <= 24
 data Done {
   task: Task,
   day: Date,
+  rest_days: Int,
   author: Person,
   at: Moment,
   standing: journal.Standing,
@@ -66,15 +96,55 @@ data Leave {
   closed: requests.Stage? = none,
 }
 
-data Model { now: Moment, today: Date, done: List<Done> = [], leaves: List<Leave> = [] }
+data Calendar {
+  usual_pace: Pace = :any_time,
+  pace: Pace? = none,
+  months: Months? = none,
+  rest: Rest? = none,
+}
+
+data Model {
+  now: Moment,
+  today: Date,
+  done: List<Done> = [],
+  leaves: List<Leave> = [],
+  calendars: List<Calendar> = Task.all.map(_ => Calendar {}),
+}
 
 fn after(day: Date, days: Int) -> Date { day.plus_days(days) else never }
 
 fn rests_on(work: Done, day: Date) -> Bool {
-  work.counts and work.day <= day < after(work.day, work.task.rest_days)
+  work.counts and work.day <= day < after(work.day, work.rest_days)
 }
 
-fn suits(task: Task, day: Date) -> Bool { task.months.has(day.month) }
+fn Model.suits(self, task: Task, day: Date) -> Bool {
+  if @calendars[Int(task)].months is some(own) {
+    own.months.has(day.month)
+  } else {
+    task.months.has(day.month)
+  }
+}
+
+fn Model.last_done(self, task: Task, through: Date) -> Date? {
+  @done.filter(it => it.counts and it.task == task and it.day <= through).map(it => it.day).max()
+}
+
+// When the task is due, going by the entries that are dated up to this day.
+fn Model.due(self, task: Task, through: Date) -> Date? {
+  calendar = @calendars[Int(task)]
+  var day = try @last_done(task, through)
+  match (calendar.pace else calendar.usual_pace).frequency {
+    :any_time => none
+    :days(count) => after(day, count)
+    :years(count) => {
+      if calendar.months != :all_year {
+        while @suits(task, day) and @suits(task, after(day, -1)) { day = after(day, -1) }
+      }
+
+      Date.of(day.year + count, day.month, 1)
+    }
+  }
+}
 
 // The numbers of the entries that pass this test.
 fn Model.numbers(self, passes: fn(Done) -> Bool) -> List<Int> {
@@ -110,26 +180,30 @@ fn Model.add(edit self, work: Done) {
 }
 
 fn Model.earliest(self, task: Task) -> Date {
-  var day = @today
-  while not suits(task, day) or @done.any(work => rests_on(work, day)) { day = after(day, 1) }
+  var day = max(@today, @due(task, @today) else @today)
+  while not @suits(task, day) or @done.any(work => rests_on(work, day)) { day = after(day, 1) }
   day
 }
 
-fn Model.season_end(self, task: Task) -> Date {
+fn Model.season_end(self, task: Task) -> Date? {
+  if @calendars[Int(task)].months == :all_year { return none }
   var day = @earliest(task)
-  while suits(task, after(day, 1)) { day = after(day, 1) }
+  while @suits(task, after(day, 1)) { day = after(day, 1) }
   day
 }
 
 fn Model.work(self, author: Person, task: Task, days_ago: Int) -> Done {
-  Done { task, day: after(@today, -days_ago), author, at: @now, standing: :ordinary }
+  rest_days = @calendars[Int(task)].rest?.days else task.rest_days
+  Done { task, day: after(@today, -days_ago), rest_days, author, at: @now, standing: :ordinary }
 }
 
 // Each warning is what the dates would really be, were the job recorded today.
 fn Model.warnings(self, task: Task) -> List<Text> {
   later = Model { ..self, done: @done + [@work(:owner, task, 0)] }
   Task.all
-    .filter(other => other != task and later.earliest(other) > @season_end(other))
+    .filter(
+      other => other != task and @season_end(other) is some(end) and later.earliest(other) > end
+    )
     .map(other => "{other.name} {@earliest(other)} {later.earliest(other)}")
 }
 
@@ -176,6 +250,33 @@ fn record(edit db: State, edit model: Model, work: Done) {
     model.leaves[index].closed = :done
     model.add(Done { ..work, standing: :approved })
   }
+}
+
+fn own_of(calendar: Calendar) -> OwnSettings {
+  OwnSettings {
+    months: calendar.months?.months,
+    rest_days: calendar.rest?.days,
+    frequency: calendar.pace?.frequency,
+  }
+}
+
+fn set(edit db: State, edit model: Model, task: Task, setting: Setting) {
+  was = own_of(model.calendars[Int(task)])
+  edit calendar = model.calendars[Int(task)]
+  match setting {
+    :usual_pace(pace) => calendar.usual_pace = pace
+    :own_pace(pace) => calendar.pace = pace
+    :own_months(months) => calendar.months = months
+    :own_rest(rest) => calendar.rest = rest
+  }
+
+  job = db.jobs.get(task.name)?.details else never
+  usual = Edit.of(job, JobDetails { ..job, frequency: calendar.usual_pace.frequency })
+  own = Edit.of(was, own_of(calendar))
+  expect is_saved(edit db, :owner, model.now, (edit draft, edit tx) => {
+    _ = jobs.update(edit draft, edit tx, task.name, usual)
+    _ = own_settings.update(edit draft, edit tx, "pine", task.name, own)
+  })
 }
 
 fn pick(size: Int, is_earlier: Bool) -> Int? {
@@ -284,6 +385,7 @@ fn run_step(edit db: State, edit model: Model, step: Step) {
       expect was_saved == (work.counts and (who is :owner or is_own_slip))
       if was_saved { work.counts = false }
     }
+    :set(task, setting) => set(edit db, edit model, task, setting)
     :wait(pause) => {
       model.now = now + pause.length
       model.today = after(model.today, pause.length.ms() / 86_400_000)
@@ -298,14 +400,23 @@ fn compare(db: State, model: Model) {
   for job in plan.jobs {
     task = Task.from_name(job.id) else never
     expect job.earliest == model.earliest(task) and job.season_end == model.season_end(task)
-    expect job.last_done
-      == model.done.filter(it => it.counts and it.task == task).map(it => it.day).max()
+    expect job.last_done == model.last_done(task, model.today)
+    expect job.due == max(model.today, model.due(task, model.today) else model.today)
+    for day in [model.today, after(model.today, -3)] {
+      too_soon = outlook.of_work(ken, db, model.now, "pine", job.id, day).too_soon
+      if model.due(task, day) is some(due) and day < due {
+        expect too_soon?.due == due and too_soon?.last_done == model.last_done(task, day)
+      } else {
+        expect too_soon is none
+      }
+    }
+
     expect job.delays.map(it => "{it.job} {it.from} {it.to}").sorted()
       == model.warnings(task).sorted()
   }
 
   rest_ends = model.running()
-    .map(number => after(model.done[number - 1].day, model.done[number - 1].task.rest_days))
+    .map(number => after(model.done[number - 1].day, model.done[number - 1].rest_days))
   expect plan.rest?.ready_on == rest_ends.max()
   entries = journal.of(db, ken, "pine").sorted_by(it => it.number)
   expect entries.map(it => (it.standing, it.is_marked, it.crossed_out_by is none))
@@ -347,7 +458,10 @@ fn check_leave_stays_over(db: State, now: Moment, edit over: Set<Text>) {
   }
 }
 
-test "a tree's dates, journal and leave agree with a plain model" (steps: Steps) {
+test "a tree's dates, journal and leave agree with a plain model" (
+  settings: Settings,
+  steps: Steps,
+) {
   set_time_limit(2m)
   var db = State {}
   db.trees.insert("pine", Tree { details: TreeDetails { name: "Old Pine", species: "Pine" } })
@@ -364,6 +478,7 @@ test "a tree's dates, journal and leave agree with a plain model" (steps: Steps)
   }
 
   run_step(edit db, edit model, :record(:mori, :pinch, 0))
+  for (task, setting) in settings { set(edit db, edit model, task, setting) }
   var over = Set<Text>()
   for step in steps {
     run_step(edit db, edit model, step)
