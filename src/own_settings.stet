@@ -2,6 +2,7 @@
 import calls { Edit }
 import server/backend { Tx }
 import ./access
+import ./promises
 import ./state { JobDetails, State, TreeJob }
 
 pub type OwnSettings = state.OwnSettings
@@ -24,6 +25,12 @@ export mutation update(
   job_id: Text,
   change: Edit<OwnSettings>,
 ) -> OwnSettings {
+  claim if succeeds { promises.own(db, tree_id, job_id) == result }
+  claim db.own_settings.differs_only_at((old db).own_settings, (tree_id, job_id))
+
+  // Entries, and so rests, are left alone, and so are leave and the mail.
+  claim identical(db, State { ..old db, own_settings: db.own_settings })
+
   access.check_owner(tx, "change a tree's own settings")
   _ = access.tree(db, tree_id)
   _ = access.job(db, job_id)

@@ -2,6 +2,7 @@
 import time { Date }
 import ../share/frequencies { Frequency }
 import ../share/seasons { Season }
+import ./promises
 
 const every_month: [time.Month] = [1, 2, 3, 4, 5, 6, 7, 8, 9, 10, 11, 12]
 
@@ -32,6 +33,20 @@ pub fn ready_on(rest_ends: [Date], today: Date) -> Date {
 // When a job that was done on `last` is due again, or none if it's wanted any time. Years go by
 // seasons, so that late work doesn't creep later.
 pub fn due_day(season: Season, frequency: Frequency, last: Date) -> Date? {
+  claim (result is none) == (frequency is :any_time)
+  claim if result is some(due) {
+    every day: Date {
+      (day >= due) == promises.is_due_after(season, frequency, last, day)
+    }
+  }
+
+  // Whatever its months, a job is never due again at once, and never kept waiting longer than
+  // asked.
+  claim if result is some(due) { due > last }
+  claim if frequency is :years(count) and result is some(due) {
+    (due.year - count, due.month, due.day) <= (last.year, last.month, last.day)
+  }
+
   due = match frequency {
     :any_time => return none
     :days(count) => last.plus_days(count)
@@ -44,8 +59,15 @@ pub fn due_day(season: Season, frequency: Frequency, last: Date) -> Date? {
 // How many of the season's months lead up to this one without a break. A month that's out of season
 // is in no run, and a season that lasts all year has no beginning, so both give 0.
 fn months_into(season: Season, month: time.Month) -> Int {
+  claim 0 <= result <= 10 and promises.counts_from(season, month, result)
+  claim every back in 0..12 {
+    if promises.counts_from(season, month, back) { back == result }
+  }
+
   if not season.has(month) { return 0 }
   for count in 0..11 {
+    invariant every step in 0..=count { promises.suited(season, month, step) }
+
     if not season.has((month + 10 - count) % 12 + 1) { return count }
   }
 

@@ -63,28 +63,8 @@ fn plan_tree(db: State, user: User, id: Str, tree: Tree, today: Date) -> TreePla
   claim promises.is_tree_plan(db, id, today, result)
 
   (needed, ready) = (needed_jobs(db, user, id, tree, today), rests.ready_on(db, id, today))
-  prove promises.are_needed(db, id, needed)
   entries = journal.of(db, user, id).filter(entry => entry.crossed_out_by is none)
-  job_plans = needed.map(job => {
-    earliest = planning.earliest(job.details.months, max(ready, job.due))
-    rested = planning.rest_end(today, job.details.rest_days)
-    plan = JobPlan {
-      id: job.id,
-      details: job.details,
-      own: access.own_settings(db, id, job.id),
-      earliest,
-      due: job.due,
-      waits_until_due: planning.earliest(job.details.months, ready) < earliest,
-      season_end: planning.season_end(job.details.months, earliest),
-      last_done: dues.last_done(db, id, job.id),
-      delays: delays(needed, job.id, ready, rested),
-    }
-
-    proof promises.delays_are_warnings(db, id, needed, job.id, today, ready, rested, plan.delays)
-    prove promises.is_job_plan(db, id, today, plan)
-    plan
-  })
-
+  job_plans = needed.map(job => plan_job(db, id, needed, job, today, ready))
   prove every i in 0..needed.size { job_plans[i].id == needed[i].id }
   prove every job in needed { job_plans.any(plan => plan.id == job.id) }
   prove every plan in job_plans { promises.is_job_plan(db, id, today, plan) }
@@ -96,6 +76,42 @@ fn plan_tree(db: State, user: User, id: Str, tree: Tree, today: Date) -> TreePla
   }
 }
 
+fn plan_job(
+  db: State,
+  tree_id: Str,
+  needed: [NeededJob],
+  job: NeededJob,
+  today: Date,
+  ready: Date,
+) -> JobPlan {
+  proved require promises.are_needed(db, tree_id, today, needed)
+    and promises.is_needed(db, tree_id, today, job)
+  proved require every day: Date {
+    (day >= ready) == (day >= today and rests.have_ended(db, tree_id, day))
+  }
+
+  claim result.id == job.id and promises.is_job_plan(db, tree_id, today, result)
+
+  months = job.details.months
+  earliest = planning.earliest(months, max(ready, job.due))
+  rested = planning.rest_end(today, job.details.rest_days)
+  delayed = delays(needed, job.id, ready, rested)
+  proof promises.delays_are_warnings(db, tree_id, needed, job.id, today, ready, rested, delayed)
+  prove promises.is_earliest(db, tree_id, job.id, today, earliest)
+  prove promises.are_warnings(db, tree_id, job.id, today, today, delayed)
+  JobPlan {
+    id: job.id,
+    details: job.details,
+    own: access.own_settings(db, tree_id, job.id),
+    earliest,
+    due: job.due,
+    waits_until_due: planning.earliest(months, ready) < earliest,
+    season_end: planning.season_end(months, earliest),
+    last_done: dues.last_done(db, tree_id, job.id),
+    delays: delayed,
+  }
+}
+
 pub fn needed_jobs(
   db: State,
   user: User,
@@ -103,13 +119,23 @@ pub fn needed_jobs(
   tree: Tree,
   today: Date,
 ) -> List<NeededJob> {
+  proved require db.trees.row(tree_id) == tree
+  claim promises.are_needed(db, tree_id, today, result)
+
   all_jobs = access.jobs(db, user)
-  all_jobs.keys().filter_map(id => {
-    job = all_jobs[id]
-    if tree.is_archived or job.is_retired or tree.details.skipped_jobs.has(id) { return none }
-    details = own_settings.applied(db, tree_id, id, job.details)
+  ids = all_jobs.keys().filter(id => {
+    not (tree.is_archived or all_jobs[id].is_retired or tree.details.skipped_jobs.has(id))
+  })
+
+  prove every id: Text { ids.has(id) == promises.needs(db, tree_id, id) }
+  needed = ids.map(id => {
+    details = own_settings.applied(db, tree_id, id, all_jobs[id].details)
     NeededJob { id, details, due: dues.due_on(db, tree_id, id, details, today) }
   })
+
+  prove every i in 0..ids.size { needed[i].id == ids[i] }
+  prove every id in ids { needed.any(job => job.id == id) }
+  needed
 }
 
 // The other jobs that would miss their season if this one began a rest that ends on `rested`, on a

@@ -2,7 +2,9 @@
 // use this. It works out nothing with the code that they judge, except for `planning.rest_end`,
 // which has its own claim.
 import time { Date }
+import ../share/frequencies { Frequency }
 import ../share/seasons { Season }
+import ./dues { TooSoon }
 import ./inbox { OpenRequest, Report }
 import ./journal { Clash }
 import ./outlook { Hurdle, Outlook }
@@ -11,7 +13,36 @@ import ./plans { Delay, JobPlan, NeededJob, TreePlan }
 import ./recording { Work }
 import ./rests
 import ./roles { Role }
-import ./state { Request, State }
+import ./state { JobDetails, OwnSettings, Request, State }
+
+// ## How often
+
+// Whether the month that's `back` months before this one is in season.
+pub spec fn suited(season: Season, month: time.Month, back: Int) -> Bool {
+  season.has((month - 1 - back).floor_mod(12) + 1)
+}
+
+// The years after work in `month` count from `back` months before it. That's where its unbroken run
+// begins, or is the month itself if that's out of season or the season lasts all year.
+pub spec fn counts_from(season: Season, month: time.Month, back: Int) -> Bool {
+  if not season.has(month) or every step in 0..12 { suited(season, month, step) } {
+    return back == 0
+  }
+
+  not suited(season, month, back + 1) and every step in 0..=back { suited(season, month, step) }
+}
+
+// A job that was last done on `last` is due on `day`.
+pub spec fn is_due_after(season: Season, frequency: Frequency, last: Date, day: Date) -> Bool {
+  months_later = 12 * (day.year - last.year) + day.month - last.month
+  match frequency {
+    :any_time => true
+    :days(count) => time.epoch_day(day) - time.epoch_day(last) >= count
+    :years(count) => any back in 0..12 {
+      counts_from(season, last.month, back) and months_later + back >= 12 * count
+    }
+  }
+}
 
 // ## A tree's plan
 
@@ -24,13 +55,66 @@ pub spec fn needs(db: State, tree_id: Str, job_id: Str) -> Bool {
     and not tree.details.skipped_jobs.has(job_id)
 }
 
-// `date` is in season and after every rest, and no earlier day from `from` on is both.
-pub spec fn is_earliest(db: State, tree_id: Str, season: Season, from: Date, date: Date) -> Bool {
-  season.has(date.month)
+pub spec fn own(db: State, tree_id: Str, job_id: Str) -> OwnSettings {
+  db.own_settings.row((tree_id, job_id))?.own else OwnSettings {}
+}
+
+// A job on a tree has each setting that's the tree's own, and is otherwise as the owner defined it.
+pub spec fn job_on(db: State, tree_id: Str, job_id: Str) -> JobDetails? {
+  job = (try db.jobs.row(job_id)).details
+  its = own(db, tree_id, job_id)
+  JobDetails {
+    ..job,
+    months: its.months else job.months,
+    rest_days: its.rest_days else job.rest_days,
+    frequency: its.frequency else job.frequency,
+  }
+}
+
+// The day of this entry, if it's for this job and isn't crossed out, whether or not it's approved.
+pub spec fn done_on(db: State, tree_id: Str, job_id: Str, number: Int) -> Date? {
+  entry = try db.entries.row((tree_id, number))
+  if entry.job_id == job_id and entry.crossed_out_by is none { entry.day } else { none }
+}
+
+// `last` is the latest day up to `through` on which the tree had this job, or none if there's none.
+pub spec fn is_last_done(db: State, tree_id: Str, job_id: Str, through: Date, last: Date?) -> Bool {
+  (if last is some(day) {
+    day <= through and any number: Int { done_on(db, tree_id, job_id, number) == day }
+  })
+    and every number: Int {
+      if done_on(db, tree_id, job_id, number) is some(day) and day <= through {
+        last is some(latest) and day <= latest
+      }
+    }
+}
+
+const end_of_time = Date { year: 9999, month: 12, day: 31 }
+
+// The job is due on this tree on `day`, going by its latest-dated entry and today's settings.
+pub spec fn is_due(db: State, tree_id: Str, job_id: Str, day: Date) -> Bool {
+  opaque
+
+  every last: Date {
+    if is_last_done(db, tree_id, job_id, end_of_time, last)
+        and job_on(db, tree_id, job_id) is some(job) {
+      is_due_after(job.months, job.frequency, last, day)
+    }
+  }
+}
+
+// `date` is due, in the tree's months for the job and after every rest. No earlier day from `from`
+// on is all three.
+pub spec fn is_earliest(db: State, tree_id: Str, job_id: Str, from: Date, date: Date) -> Bool {
+  job_on(db, tree_id, job_id) is some(job)
+    and job.months.has(date.month)
     and date >= from
+    and is_due(db, tree_id, job_id, date)
     and rests.have_ended(db, tree_id, date)
     and every day: Date {
-      if from <= day < date and season.has(day.month) { not rests.have_ended(db, tree_id, day) }
+      if from <= day < date and job.months.has(day.month) {
+        not (is_due(db, tree_id, job_id, day) and rests.have_ended(db, tree_id, day))
+      }
     }
 }
 
@@ -54,10 +138,10 @@ pub spec fn misses_no_warning(
   every other_id: Text {
     if other_id != job_id
         and needs(db, tree_id, other_id)
-        and db.jobs.row(other_id) is some(other) {
+        and job_on(db, tree_id, other_id) is some(other) {
       delays.any(delay => delay.job_id == other_id) or every date: Date {
-        if is_earliest(db, tree_id, other.details.months, today, date) {
-          stays_open(other.details.months, date, rested)
+        if is_earliest(db, tree_id, other_id, today, date) {
+          stays_open(other.months, date, rested)
         }
       }
     }
@@ -76,11 +160,11 @@ pub spec fn is_true_warning(
 ) -> Bool {
   delay.job_id != job_id
     and needs(db, tree_id, delay.job_id)
-    and db.jobs.row(delay.job_id) is some(other)
-    and delay.job == other.details.name
-    and is_earliest(db, tree_id, other.details.months, today, delay.from)
-    and not stays_open(other.details.months, delay.from, rested)
-    and is_earliest(db, tree_id, other.details.months, rested, delay.to)
+    and job_on(db, tree_id, delay.job_id) is some(other)
+    and delay.job == other.name
+    and is_earliest(db, tree_id, delay.job_id, today, delay.from)
+    and not stays_open(other.months, delay.from, rested)
+    and is_earliest(db, tree_id, delay.job_id, rested, delay.to)
 }
 
 // These are just the warnings that are due, today, for doing this job on `day`.
@@ -92,17 +176,20 @@ pub spec fn are_warnings(
   today: Date,
   delays: [Delay],
 ) -> Bool {
-  job = db.jobs.row(job_id) else return false
-  rested = planning.rest_end(day, job.details.rest_days)
+  job = job_on(db, tree_id, job_id) else return false
+  rested = planning.rest_end(day, job.rest_days)
   misses_no_warning(db, tree_id, job_id, today, rested, delays)
     and every delay in delays { is_true_warning(db, tree_id, job_id, today, rested, delay) }
 }
 
-// A job is listed as the owner defined it, with its earliest date and its warnings.
+// A job is listed as it applies on this tree, with when it was last done, its earliest date and its
+// warnings.
 pub spec fn is_job_plan(db: State, tree_id: Str, today: Date, plan: JobPlan) -> Bool {
   needs(db, tree_id, plan.id)
-    and db.jobs.row(plan.id)?.details == plan.details
-    and is_earliest(db, tree_id, plan.details.months, today, plan.earliest)
+    and job_on(db, tree_id, plan.id) == plan.details
+    and own(db, tree_id, plan.id) == plan.own
+    and is_last_done(db, tree_id, plan.id, end_of_time, plan.last_done)
+    and is_earliest(db, tree_id, plan.id, today, plan.earliest)
     and are_warnings(db, tree_id, plan.id, today, today, plan.delays)
 }
 
@@ -163,6 +250,31 @@ pub spec fn is_as_saved(db: State, tree_id: Str, shown: Clash) -> Bool {
     and db.jobs.row(saved.job_id)?.details.name == shown.job
 }
 
+// There's a warning just when `day` is before the job is due, going by entries dated up to then.
+pub spec fn is_too_soon_warning(
+  db: State,
+  tree_id: Str,
+  job_id: Str,
+  day: Date,
+  warning: TooSoon?,
+) -> Bool {
+  opaque
+
+  job = job_on(db, tree_id, job_id) else return false
+  match warning {
+    some(found) => is_last_done(db, tree_id, job_id, day, found.last_done)
+      and day < found.due
+      and every date: Date {
+        (date >= found.due) == is_due_after(job.months, job.frequency, found.last_done, date)
+      }
+    none => every last: Date {
+      if is_last_done(db, tree_id, job_id, day, last) {
+        is_due_after(job.months, job.frequency, last, day)
+      }
+    }
+  }
+}
+
 // What someone is told about doing a job on `day`: each rest that it runs into, each warning, and
 // when the tree would be ready.
 pub spec fn is_outlook(
@@ -173,10 +285,11 @@ pub spec fn is_outlook(
   today: Date,
   outlook: Outlook,
 ) -> Bool {
-  job = db.jobs.row(job_id) else return false
-  rested = planning.rest_end(day, job.details.rest_days)
+  job = job_on(db, tree_id, job_id) else return false
+  rested = planning.rest_end(day, job.rest_days)
   outlook.day == day
     and are_warnings(db, tree_id, job_id, day, today, outlook.delays)
+    and is_too_soon_warning(db, tree_id, job_id, day, outlook.too_soon)
     and (every number: Int {
       outlook.clashes.any(shown => shown.number == number)
         == rests.runs_into(db, tree_id, number, day, rested)
@@ -198,7 +311,7 @@ pub spec fn hurdle(
   day: Date,
   today: Date,
 ) -> Hurdle? {
-  rested = planning.rest_end(day, (try db.jobs.row(job_id)).details.rest_days)
+  rested = planning.rest_end(day, (try job_on(db, tree_id, job_id)).rest_days)
   if not rests.runs_into_any(db, tree_id, day, rested) { return :no_rest }
   has_leave = any id: Text {
     is_leave(db, id, user_id, tree_id, job_id, day, rested, today)
@@ -218,8 +331,8 @@ pub spec fn gets_mark(
   today: Date,
 ) -> Bool {
   rank < Role.owner.rank()
-    and db.jobs.row(job_id) is some(job)
-    and not rests.runs_into_any(db, tree_id, day, planning.rest_end(day, job.details.rest_days))
+    and job_on(db, tree_id, job_id) is some(job)
+    and not rests.runs_into_any(db, tree_id, day, planning.rest_end(day, job.rest_days))
     and not rests.have_ended(db, tree_id, today)
 }
 
@@ -292,16 +405,19 @@ pub spec fn unsent_count(db: State, user_id: Str) -> Int {
 }
 
 // ## From lists to the saved rows
-// The code first finds the jobs that a tree needs and the day that it's `ready`, and works from
-// those.
+// The code first finds the jobs that a tree needs, when each is due and the day that it's `ready`,
+// and works from those.
 
-pub spec fn are_needed(db: State, tree_id: Str, listed: [NeededJob]) -> Bool {
-  (every job in listed {
-    needs(db, tree_id, job.id) and db.jobs.row(job.id)?.details == job.details
-  })
-    and every job_id: Text {
-      if needs(db, tree_id, job_id) { listed.any(job => job.id == job_id) }
-    }
+pub spec fn is_needed(db: State, tree_id: Str, today: Date, job: NeededJob) -> Bool {
+  needs(db, tree_id, job.id) and job_on(db, tree_id, job.id) == job.details and every day: Date {
+    (day >= job.due) == (day >= today and is_due(db, tree_id, job.id, day))
+  }
+}
+
+pub spec fn are_needed(db: State, tree_id: Str, today: Date, listed: [NeededJob]) -> Bool {
+  (every job in listed { is_needed(db, tree_id, today, job) }) and every job_id: Text {
+    if needs(db, tree_id, job_id) { listed.any(job => job.id == job_id) }
+  }
 }
 
 spec fn is_first_in(season: Season, from: Date, date: Date) -> Bool {
@@ -319,7 +435,7 @@ pub spec fn are_delays(
 ) -> Bool {
   (every other in needed {
     other.id == job_id or delays.any(delay => delay.job_id == other.id) or every date: Date {
-      if is_first_in(other.details.months, ready, date) {
+      if is_first_in(other.details.months, max(ready, other.due), date) {
         stays_open(other.details.months, date, rested)
       }
     }
@@ -329,7 +445,7 @@ pub spec fn are_delays(
         other.id == delay.job_id
           and other.id != job_id
           and delay.job == other.details.name
-          and is_first_in(other.details.months, ready, delay.from)
+          and is_first_in(other.details.months, max(ready, other.due), delay.from)
           and not stays_open(other.details.months, delay.from, rested)
           and is_first_in(other.details.months, rested, delay.to)
       }
@@ -347,7 +463,8 @@ pub proof fn delays_are_warnings(
   rested: Date,
   delays: [Delay],
 ) {
-  require are_needed(db, tree_id, needed) and are_delays(needed, job_id, ready, rested, delays)
+  require are_needed(db, tree_id, today, needed)
+    and are_delays(needed, job_id, ready, rested, delays)
   require every day: Date {
     (day >= ready) == (day >= today and rests.have_ended(db, tree_id, day))
   }

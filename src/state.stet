@@ -87,14 +87,14 @@ pub data Entry {
   is_marked: Bool = false,  // "Recorded during a rest", for work whose own day needed no approval
 }
 
-// `done` has the tree id, the job id and the day of each entry that isn't crossed out.
-pub data EntryIndexes { waiting: store.Index<Moment>, done: store.Index<(Text, Text, Date)> }
+// `done` has the tree id and the job id of each entry that isn't crossed out.
+pub data EntryIndexes { waiting: store.Index<Moment>, done: store.Index<(Text, Text)> }
 
 pub EntryIndexes is store.Indexes<(Text, Int), Entry> {
   fn add_keys(edit self, key: (Text, Int), entry: Entry) {
     if entry.crossed_out_by is not none { return }
     if entry.approval is :waiting { @waiting.add(entry.recorded_at) }
-    @done.add((key.0, entry.job_id, entry.day))
+    @done.add((key.0, entry.job_id))
   }
 }
 
