@@ -7,7 +7,7 @@ import ./journal
 import ./main { play }
 import ./people { invited }
 import ./recording { Work }
-import ./requests { days_later }
+import ./requests { days_later, race }
 import ./trees { TreeDetails }
 import ./jobs
 import ./plans
@@ -172,6 +172,25 @@ test "a tree's own settings outlast every other change, and refused work still c
     kill()
     start([])
     expect garden.date(pine, repotting) == "2031-02-01"
+  })
+}
+
+test "work that's recorded as its tree's own rest changes gets one whole rest or the other" {
+  play(() => {
+    garden = planted()
+    change = Edit.of(OwnSettings {}, OwnSettings { rest_days: 60 })
+    lengthening = Server.own_settings.update(garden.pine, garden.repotting, change)
+    repotting = Server.recording.record(garden.work(garden.repotting))
+    statuses = simulate(
+      only: [],
+      () => race(
+        () => garden.owner.post_call(lengthening),
+        () => garden.kenji.post_call(repotting),
+      ),
+    )
+    expect statuses == [200, 200]
+    expect [on("2027-03-31"), on("2027-04-30")].has(latest_entry(garden, garden.pine).ready_on)
+    expect garden.plan(garden.pine, garden.repotting).details.rest_days == 60
   })
 }
 

@@ -20,7 +20,7 @@ class Client:
         self.cookies = {}
         self.email = f"{name}@example.com"
 
-    def call(self, path, **arguments):
+    def call(self, path, status=200, **arguments):
         self.connection.request("POST", f"/_calls/{path}", json.dumps(arguments), {
             "content-type": "application/json",
             "cookie": "; ".join(self.cookies.values()),
@@ -29,7 +29,7 @@ class Client:
         })
         reply = self.connection.getresponse()
         body = reply.read()
-        assert reply.status == 200, f"{path} got {reply.status}: {body[:200]}"
+        assert reply.status == status, f"{path} got {reply.status}: {body[:200]}"
         for cookie in reply.headers.get_all("set-cookie", []):
             self.cookies[cookie.split("=")[0]] = cookie.split(";")[0]
         return json.loads(body)
@@ -91,6 +91,19 @@ def flood():
     when_ready(lambda: re.findall("Wiring on Momiji has ended", open("log").read())[0])
     when_ready(lambda: re.findall("recorded Feeding on Momiji", open("log").read())[0])
     assert open("log").read().count("recorded Feeding on Momiji") == 1
+
+    # The server keeps a tree's own settings to their limits, whatever the page would send.
+    def give(status, **own):
+        owner.call("own_settings/update", status, tree_id=tree_id, job_id=feeding_id, change={"was": {}, "now": own})
+
+    give(400, months=[])
+    give(400, rest_days=1_826)
+    for frequency in [{"days": 0}, {"days": 366}, {"years": 0}, {"years": 11}]:
+        give(400, frequency=frequency)
+        owner.call("jobs/add", 400, details={"name": "Misting", "months": [3], "rest_days": 0, "frequency": frequency})
+    give(200, months=[11, 12, 1], rest_days=1_825, frequency={"years": 10})
+    too_soon = owner.call("outlook/of_work", tree_id=tree_id, job_id=feeding_id, day="2009-10-31")["too_soon"]
+    assert too_soon == {"last_done": "2000-01-01", "due": "2009-11-01"}
 
 
 settings = {"ADMIN_EMAIL": "owner@example.com", "ADMIN_PASSWORD": "a-password", "SMTP": "log"}
