@@ -1,6 +1,6 @@
 # Let the Tree Rest
 
-A bonsai care record for one garden. The owner defines each job, the months that suit it and how long a tree rests afterward. Her family and her teacher record what they do. For each tree, the app shows the earliest date for every job, and warns when doing one today would make another miss its season. Work during a rest is put to the owner, and a late entry on a resting tree is marked for her to see.
+A bonsai care record for one garden. The owner defines each job, the months that suit it, how long a tree rests afterward and how often it's wanted, and can give any tree its own settings for it. Her family and her teacher record what they do. For each tree, the app shows the earliest date for every job, and warns when doing one today would make another miss its season. Work during a rest is put to the owner, and a late entry on a resting tree is marked for her to see.
 
 [NOTES.md](NOTES.md) has who may do what, and the rules.
 
@@ -21,25 +21,27 @@ These trust Stet's store and sign-in, and are about calls that return. They stop
 
 **Dates and warnings.** src/promises.stet spells these out in terms of the saved rows.
 - Today is the date in Saitama, in any year from 1970 to 9999.
-- The garden's plan has every tree. A tree's plan lists every job that the tree needs and no other, with the months and rest that the owner saved.
-- A suggested date is in one of its job's months, isn't before today, and is after the end of every rest in the tree's journal that isn't crossed out. No earlier day would do.
+- The garden's plan has every tree. A tree's plan lists every job that the tree needs and no other, with when it was last done. Each has the tree's own months, rest and frequency where it has them, and otherwise the job's, and says which are its own. Everything below goes by those.
+- A job is due by its latest-dated entry on the tree that isn't crossed out, with days and years counted as NOTES.md says. That's always after the entry's day, and never more years after it than were asked for.
+- A suggested date is in the tree's months for its job, isn't before today or before the job is due, and is after the end of every rest in the tree's journal that isn't crossed out. No earlier day would do.
 - If doing a job today would make another that the tree needs miss its season, there's a warning that names the other. No warning is a false alarm, and each gives the other job's earliest date before and after.
-- The form for recording work is sent those warnings for its chosen day, just the entries that the work runs into, the day that the tree would be ready, whether the person has leave or needs approval, and whether the entry would be marked.
-- A request's card is sent the warnings and rests for its own tree and job. A report's card is sent just the earlier entries that it runs into.
+- The form for recording work is sent those warnings for its chosen day, just the entries that the work runs into, the day that the tree would be ready, whether the person has leave or needs approval, and whether the entry would be marked. Just when that day is too soon, it's also sent when the job was last done and when it's due.
+- A request's card is sent the warnings and rests for its own tree and job, and whether today is too soon. A report's card is sent just the earlier entries that it runs into.
 - A card reads Approved only if its job can be recorded on its tree.
 - Any leave that could be used is among the owner's open requests, marked as hers to take back.
 
 **Recording and approving.** These are proved of today's mutations, and wouldn't bind a new one.
 - Work is accepted just when the tree needs the job, the day is from 1900 to today, and the work either runs into no rest or has leave. A report needs only the first two. Each is saved with the tree, job, day and note that were sent.
+- Saving a tree's own settings for a job changes no other row, so entries, rests and leave stay as they are.
 - When the owner gives leave, or approves her own work, it covers exactly the rests that her screen sent back. Her answer to a report is saved as she gave it, and so is declining or withdrawing a request.
 
 **Saved data.** These are proved of every mutation, and are also checked on every save. They're about changes, so they say nothing of rows that an earlier release saved.
 - Anyone's entry, the owner's too, is ordinary just when it falls in no rest and its own rest covers no later work. Otherwise it's saved as not yet approved, is approved by the owner in her own name, or uses up leave that names that person, job, tree and rest.
 - Whatever day it's dated, someone else's entry on a resting tree uses leave, is put to the owner, or is marked "Recorded during a rest". It's marked just when its day needed no approval. The owner's entries and those on a rested tree never are, and a mark is never added later or taken off.
 - Only the owner gives leave, and only for a job that the tree needs. It begins that day and covers just the rests that are running. Nobody can widen it or reassign it, or reopen it once it's used or withdrawn. It can't be used once those rests are over, or once another has begun, whatever day the work is dated. That's so even if the other has since ended or been crossed out.
-- A new entry is in its author's name, is for a job that the tree needs, is dated from 1900 to today, and begins its job's full rest.
+- A new entry is in its author's name, is for a job that the tree needs, is dated from 1900 to today, and begins the full rest that its job has on that tree.
 - An entry is never removed or edited, except that the owner can answer it once, and it can be crossed out. She can cross out any, and its author can for 15 minutes, unless she has answered it.
-- Only the owner changes the jobs, the trees and her private notes, and no job or tree is ever removed. Only she and a teacher leave advice, each in their own name.
+- Only the owner changes the jobs and how often they're wanted, the trees and their own settings, and her private notes, and no job or tree is ever removed. Only she and a teacher leave advice, each in their own name.
 - Nobody's call can change or remove a helper's mail while it's waiting to be sent.
 
 **Mail about leave.** This is proved of a step that's a part of every change.
@@ -55,7 +57,8 @@ These trust Stet's store and sign-in, and are about calls that return. They stop
 
 ## What's only tested
 - All that the page shows, and that it sends back the rests that it showed the owner.
-- In a plan: when a season ends, when a job was last done, and which entry the tree is resting from. On a card: whose entry or request it is, that every waiting request and each tree's ten oldest waiting reports have one, and any stage but Approved.
+- In a plan: when a season ends, the due day that a row shows and whether it says "Not due yet", and which entry the tree is resting from. On a card: whose entry or request it is, that every waiting request and each tree's ten oldest waiting reports have one, and any stage but Approved.
+- That a tree's own settings are saved as they were sent, outlast other changes and bring no mail, and which trees Jobs names.
 - That asking, answering, withdrawing, crossing out and the owner's approval of her own work are accepted when they should be. src/state.tests compares generated runs of the server's functions with a plain model.
 - That no mutation gives away a private note, that no reply gives away an email address, and that strangers and people who have left see nothing.
 - Which names count as the same.
