@@ -52,15 +52,14 @@ export query of_garden(user: User, db: State, now: Now) -> GardenPlan {
     and every plan in result.trees { promises.is_tree_plan(db, plan.tree.id, result.today, plan) }
 
   today = planning.today(now)
-  GardenPlan {
-    today,
-    trees: access.trees(db, user).map((id, tree) => plan_tree(db, user, id, tree, today)),
-  }
+  tree_plans = access.trees(db, user).map((id, tree) => plan_tree(db, user, id, tree, today))
+  prove every plan in tree_plans { promises.is_tree_plan(db, plan.tree.id, today, plan) }
+  GardenPlan { today, trees: tree_plans }
 }
 
 fn plan_tree(db: State, user: User, id: Str, tree: Tree, today: Date) -> TreePlan {
   proved require db.trees.row(id) == tree
-  claim promises.is_tree_plan(db, id, today, result)
+  claim result.tree.id == id and promises.is_tree_plan(db, id, today, result)
 
   (needed, ready) = (needed_jobs(db, user, id, tree, today), rests.ready_on(db, id, today))
   entries = journal.of(db, user, id).filter(entry => entry.crossed_out_by is none)

@@ -195,6 +195,8 @@ pub spec fn is_job_plan(db: State, tree_id: Str, today: Date, plan: JobPlan) -> 
 
 // A tree's plan has every job that it needs, and no other.
 pub spec fn is_tree_plan(db: State, tree_id: Str, today: Date, plan: TreePlan) -> Bool {
+  opaque
+
   plan.tree.id == tree_id
     and plan.today == today
     and (every job in plan.jobs { is_job_plan(db, tree_id, today, job) })
