@@ -30,6 +30,8 @@ One server holds one garden. Nobody joins without the owner's invitation, and a 
 10. Whatever day it's dated, work that someone else records on a resting tree has the owner's leave, is put to her, or is marked for her to see.
 11. A helper whose leave is ended by a new rest, or is put on hold, is mailed, even if the server restarts just afterward.
 12. A change that's refused sends no mail, and one that's sent again after a lost reply sends no second mail.
+13. Done records only the job and the tree that it was beside, and a double tap makes one entry.
+14. Nobody is told that work was recorded when it wasn't.
 
 ## Other rules
 - "Today" is the date in Saitama, wherever the device or the server is.
@@ -41,6 +43,10 @@ One server holds one garden. Nobody joins without the owner's invitation, and a 
 - A tree can have its own months, rest or frequency for a job, each set and cleared separately, within a job's limits. They apply wherever the job's would, and what isn't set follows the job. One that happens to equal the job's is still the tree's own.
 - Changing a tree's own settings leaves entries, running rests and leave as they are, and sends no mail. They're kept while the job is retired or never needed, or the tree is archived. Jobs names each unarchived tree that has any, even one that never needs the job.
 - A job misses its season whenever it loses the season that it could have had, and the warning gives its new date. One that isn't due this season can't miss it. A slip from February to November counts, as does one from a spring window to an autumn one. A slip from December to January within one winter season doesn't.
+- A card in the garden has Done, for everyone, beside each job whose date is Today. It saves the entry that the form would for today with no note, and is refused when that would be. Today is the day that the tap reaches the server. It never approves or reports work in a rest, and two people who tap the same job each make an entry.
+- Done skips the form, so a card says in words, by the button, which jobs would miss their season.
+- For half a second after Done, a tap anywhere on that card does nothing, and doesn't open the tree. Other cards count at once. A button also takes no more taps until its own has been answered.
+- A message names the job and the tree that Done last recorded, and leads to the tree. If a tap isn't saved, or may not have been, the message says why and stays until it's dismissed.
 - Work outside its months is accepted. The form warns of it, and the app never suggests it.
 - A rest of 30 days that begins on March 1 covers March 1 to 30, and the tree is ready on March 31. A job with a rest of 0 days begins none, but still needs approval during another job's rest. An entry keeps the rest that its job had on that tree when it was recorded, even if the owner then changes it.
 - Entries for the same day count in the order that they were recorded.
