@@ -51,6 +51,19 @@ export mutation record(edit db: State, edit tx: Tx, work: Work) {
   append(edit db, work.tree_id, entry)
 }
 
+// For the garden's Done button. It takes no day, since the caller's screen may be yesterday's.
+export mutation record_today(edit db: State, edit tx: Tx, tree_id: Text, job_id: Text) {
+  spec today = planning.today((old tx).now)
+  spec work = Work { tree_id, job_id, day: today, note: "" }
+  claim succeeds
+    == (promises.is_possible(old db, work, today)
+      and promises.hurdle(old db, tx.user_id, tx.role, tree_id, job_id, today, today)
+        is some(:no_rest | :has_leave))
+  claim if succeeds { promises.is_saved(old db, db, work) }
+
+  record(edit db, edit tx, Work { tree_id, job_id, day: planning.today(tx.now) })
+}
+
 // Records work that's known to run into no rest, as the sample trees' is.
 pub fn record_ordinary(edit db: State, tx: Tx, work: Work) {
   entry = new_entry(db, tx, work)

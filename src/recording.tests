@@ -126,6 +126,31 @@ test "an entry is saved once, and its rest outlasts a crash" {
   })
 }
 
+test "today's work is dated by the clock in Saitama when it arrives" {
+  play(() => {
+    garden = planted()
+    feeding = Server.recording.record_today(garden.pine, garden.feeding)
+    wait(5h + 50m)
+    garden.kenji.send(feeding)
+    wait(10m)
+    garden.yui.send(feeding)
+    expect garden.journal() == ["2027-03-02 Feeding Yui", "2027-03-01 Feeding Kenji"]
+  })
+}
+
+test "of three people who tick off a job with a rest at once, exactly one succeeds" {
+  play(() => {
+    garden = planted()
+    people = [garden.kenji, garden.yui, garden.owner]
+    call = Server.recording.record_today(garden.pine, garden.repotting)
+    simulate(only: [], () => {
+      replies = tasks.map_index(people.size, i => people[i].post_call(call))
+      expect replies.map(reply => reply.status()).sorted() == [200, 403, 403]
+      expect garden.standings() == [:ordinary]
+    })
+  })
+}
+
 // ## During a rest
 
 test "only the owner can approve work during a rest, and even she has to say so" {

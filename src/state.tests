@@ -62,6 +62,7 @@ type DaysAgo = Int where 0 <= it <= 6
 // A step that needs an entry or a request takes the latest one, or for `true` the one before it.
 type Step =
   | record(Person, Task, DaysAgo)
+  | tick_off(Person, Task)
   | report(Person, Task, DaysAgo)
   | approve_own(Task, DaysAgo)
   | give_leave(Task)
@@ -227,7 +228,7 @@ fn sent(work: Done) -> Work {
   Work { tree_id: "pine", job_id: work.task.name, day: work.day }
 }
 
-fn record(edit db: State, edit model: Model, work: Done) {
+fn record(edit db: State, edit model: Model, work: Done, is_ticked_off: Bool = false) {
   clashes = model.in_the_way(work)
   fitting = model.leaves.find_where(leave => {
     work.author is :ken
@@ -237,12 +238,14 @@ fn record(edit db: State, edit model: Model, work: Done) {
       and clashes.all(it => leave.covers.has(it))
   })
 
-  was_saved = is_saved(
-    edit db,
-    work.author,
-    model.now,
-    (edit draft, edit tx) => recording.record(edit draft, edit tx, sent(work)),
-  )
+  was_saved = is_saved(edit db, work.author, model.now, (edit draft, edit tx) => {
+    if is_ticked_off {
+      recording.record_today(edit draft, edit tx, "pine", work.task.name)
+    } else {
+      recording.record(edit draft, edit tx, sent(work))
+    }
+  })
+
   expect was_saved == (clashes.is_empty() or fitting is not none)
   if clashes.is_empty() {
     model.add(work)
@@ -290,6 +293,8 @@ fn run_step(edit db: State, edit model: Model, step: Step) {
   match step {
     :record(who, task, days_ago) =>
       record(edit db, edit model, copy model.work(who, task, days_ago))
+    :tick_off(who, task) =>
+      record(edit db, edit model, copy model.work(who, task, 0), is_ticked_off: true)
     :use_leave(days_ago) => {
       task = model.leaves.last()?.task else return
       record(edit db, edit model, copy model.work(:ken, task, days_ago))
