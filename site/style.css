@@ -83,10 +83,11 @@
 .tree-card h2 a { color: inherit; text-decoration: none }
 .tree-card h2 a::after { content: ""; position: absolute; inset: 0 }
 .next-jobs { display: grid; gap: .25rem; margin: 0; padding: .75rem 0 0; border-top: 1px solid var(--border); list-style: none; font-size: .9rem }
-.next-jobs li { display: flex; align-items: center; gap: .5rem; margin: 0 }
+.next-jobs li { display: flex; align-items: center; gap: .5rem; min-height: 2.75rem; margin: 0 }
 .next-jobs li::before { content: ""; flex: none; width: .5rem; height: .5rem; border-radius: 50%; background: var(--tint) }
 .next-jobs .warning { display: flex }
 .next-jobs .end { margin-inline-start: auto; white-space: nowrap }
+.next-jobs button { position: relative; flex: none; min-width: 4rem; min-height: 2.75rem }
 .footnote { display: flex; gap: .5rem; color: var(--muted-foreground); font-size: .85rem }
 .footnote svg { flex: none; margin-top: .15rem; color: var(--rest) }
 .next-jobs strong { color: var(--primary-text) }

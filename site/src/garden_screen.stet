@@ -7,6 +7,7 @@ import ./bonsai { Bonsai }
 import ./first_steps { FirstSteps }
 import ./layout { Shell }
 import ./rest_status { RestStatus }
+import ./ticking_off { Tick }
 import ./tree_forms { NewTreeDialog }
 import ./wording
 
@@ -60,7 +61,7 @@ view TreeCard(plan: TreePlan) {
       <p>{@tree.details.species}</p>
     </hgroup>
     <RestStatus plan={plan}/>
-    <ul class="next-jobs">
+    <ul class="next-jobs" tabindex="-1">
       for job in plan.jobs.sorted_by(job => job.earliest) {
         <li class="tint-{job.details.symbol.name}">
           <span>{job.details.name}</span>
@@ -71,6 +72,15 @@ view TreeCard(plan: TreePlan) {
               </span>
             }
             <strong class="end">"Today"</strong>
+            what = "{job.details.name} on {@tree.details.name}"
+            tick = Tick { tree_id: @tree.id, job_id: job.id, what }
+            <button
+              aria-label="Done: {what}"
+              aria-busy={ticking_off.tick_off.running_for(tick)}
+              on.click={ticking_off.tick_off(tick)}
+            >
+              "Done"
+            </button>
           } else {
             <span class="end muted">{wording.day(job.earliest, plan.today)}</span>
           }

@@ -1,0 +1,238 @@
+// The garden's Done button, through the page.
+import calls { Edit }
+import test_tabs { BrowserTab, css }
+import time
+import server/scenarios { becomes_true, checkpoint, wait }
+import ./helpers { Garden, mail_to, planted }
+import ./jobs { JobDetails }
+import ./journal
+import ./main { play }
+import ./own_settings { OwnSettings }
+import ./people { invited }
+import ./recording
+import ./requests { days_later }
+import ./trees { TreeDetails }
+
+with scenarios
+with test_tabs
+
+const pine_feeding = "Done: Feeding on Old Pine"
+const pine_misting = "Done: Misting on Old Pine"
+const maple_feeding = "Done: Feeding on Momiji"
+
+// The pine's card is first, and the maple's second.
+fn bench() -> Garden {
+  garden = planted()
+  garden.owner.send(Server.jobs.set_retired(garden.pruning, true))
+  garden.want(garden.repotting, :years(3))
+  garden.want(garden.feeding, :days(21))
+  months: List<time.Month> = [1, 2, 3, 4, 5, 6, 7, 8, 9, 10, 11, 12]
+  _ = garden.owner.send(Server.jobs.add(JobDetails { name: "Misting", months, rest_days: 0 }))
+  garden
+}
+
+fn rows(tab: BrowserTab, card: Int) -> List<Text> {
+  tab.texts(css(".tree-card:nth-child({card}) li"))
+}
+
+// Every message on the screen, without its buttons.
+fn messages(tab: BrowserTab) -> List<Text> {
+  tab.texts(css(".toast")).map(text => Text(text.cut_text(" Open the tree").0))
+}
+
+fn entries(garden: Garden, tree_id: Str) -> List<journal.ListedEntry> {
+  garden.owner.send(Server.journal.of_tree(tree_id)).entries
+}
+
+test "everyone has Done beside just the jobs whose date is today" {
+  play(() => {
+    garden = bench()
+    tab = each(garden.kenji, invited("Mori", :teacher).0, garden.owner).open_tab("/")
+    for card in 1..=2 {
+      expect rows(tab, card)
+        == ["Repotting Today Done", "Feeding Today Done", "Misting Today Done", "Wiring Nov 1"]
+    }
+
+    expect tab.name_of(css(".tree-card:nth-child(2) li:nth-child(2) button")) == maple_feeding
+    tab.click(maple_feeding)
+    expect entries(garden, garden.maple).map(it => it.job) == ["Feeding"]
+  })
+}
+
+test "Done records the job, and its message leads to where a slip is crossed out" {
+  play(() => {
+    garden = bench()
+    tab = garden.kenji.open_tab("/")
+    since = checkpoint()
+    tab.click(pine_feeding)
+    expect tab.address() == "/" and messages(tab) == ["Recorded Feeding on Old Pine."]
+    expect rows(tab, 1)
+      == ["Repotting Today Done", "Misting Today Done", "Feeding Mar 22", "Wiring Nov 1"]
+    expect rows(tab, 2)[1] == "Feeding Today Done"
+    expect garden.journal() == ["2027-03-01 Feeding Kenji"]
+    expect entries(garden, garden.pine).map(it => (it.note, it.is_marked, it.standing))
+      == [("", false, :ordinary)]
+    expect entries(garden, garden.maple).is_empty()
+
+    wait(2s)
+    tab.click("Open the tree")
+    expect tab.address() == "/trees/{garden.pine}"
+    for name in ["owner", "Kenji", "Yui"] { expect mail_to(name, since).is_empty() }
+    tab.click("Cross out Feeding on Mar 1, 2027")
+    tab.click("Cross it out")
+    tab.click("Garden")
+    expect rows(tab, 1)[1] == "Feeding Today Done"
+  })
+}
+
+test "a job with a rest takes every button off its card" {
+  play(() => {
+    garden = bench()
+    tab = garden.yui.open_tab("/")
+    tab.click("Done: Repotting on Momiji")
+    expect tab.texts(css(".rest-status strong")) == ["Rested and ready", "Resting until Mar 31"]
+    expect rows(tab, 2)
+      == ["Feeding Mar 31", "Misting Mar 31", "Wiring Nov 1", "Repotting Feb 1, 2030"]
+  })
+}
+
+test "Done begins the tree's own rest" {
+  play(() => {
+    garden = bench()
+    own = Edit.of(OwnSettings {}, OwnSettings { rest_days: 60 })
+    _ = garden.owner.send(Server.own_settings.update(garden.maple, garden.repotting, own))
+    tab = garden.yui.open_tab("/")
+    tab.click("Done: Repotting on Momiji")
+    expect tab.texts(css(".rest-status strong")) == ["Rested and ready", "Resting until Apr 30"]
+  })
+}
+
+test "Done appears on the day that the job is due, and records that day" {
+  play(() => {
+    var garden = bench()
+    garden.kenji.send(Server.recording.record(garden.work(garden.feeding, "2027-02-20")))
+    tab = garden.yui.open_tab("/")
+    expect rows(tab, 1)[2] == "Feeding Mar 13"
+    tab.close()
+
+    garden = days_later(garden, 12)
+    later = garden.yui.open_tab("/")
+    later.click(pine_feeding)
+    expect garden.journal()[0] == "2027-03-13 Feeding Yui" and rows(later, 1)[2] == "Feeding Apr 3"
+  })
+}
+
+test "a screen that still shows yesterday records for today" {
+  play(() => {
+    garden = bench()
+    wait(6h - 10s)
+    tab = garden.kenji.open_tab("/")
+    tab.set_network(:offline)
+    wait(15s)
+    expect tab.is_visible("Monday, March 1, 2027 · 2 trees, 0 resting")
+    tab.click(pine_feeding)
+    tab.set_network(:ok)
+    wait(10s)
+    expect garden.journal() == ["2027-03-02 Feeding Kenji"]
+  })
+}
+
+// ## When it isn't saved
+
+// Taps the pine's Feeding, and has this happen before the tap reaches the server.
+fn tap_overtaken(tab: BrowserTab, change: fn()) {
+  tab.set_network(:late_request(1s))
+  tab.click(pine_feeding)
+  expect messages(tab).is_empty()
+  change()
+  wait(3s)
+}
+
+test "a tap on a job that has just been retired is refused, with the reason" {
+  play(() => {
+    garden = bench()
+    tab = garden.kenji.open_tab("/")
+    tap_overtaken(tab, () => garden.owner.send(Server.jobs.set_retired(garden.feeding, true)))
+    expect messages(tab) == ["Feeding on Old Pine wasn't saved. The owner has retired Feeding."]
+    expect garden.journal().is_empty() and not tab.screen().contains("Recorded")
+  })
+}
+
+test "a tap is explained even if its card has gone" {
+  play(() => {
+    garden = bench()
+    tab = garden.kenji.open_tab("/")
+    tap_overtaken(tab, () => garden.owner.send(Server.trees.set_archived(garden.pine, true)))
+    expect messages(tab) == ["Feeding on Old Pine wasn't saved. The owner has archived Old Pine."]
+    expect garden.journal().is_empty()
+  })
+}
+
+test "Done doesn't approve or report work in a rest that has just begun, even for the owner" {
+  play(() => {
+    garden = bench()
+    tab = each(garden.kenji, garden.owner).open_tab("/")
+    repotting = Server.recording.record_today(garden.pine, garden.repotting)
+    tap_overtaken(tab, () => garden.yui.send(repotting))
+    expect messages(tab) == [
+      "Feeding on Old Pine wasn't saved. Yui has just recorded Repotting for March 1, 2027, so the tree rests until March 31, 2027. Only the owner can approve work during a rest.",
+    ]
+    expect garden.journal() == ["2027-03-01 Repotting Yui"]
+  })
+}
+
+test "a tap that can't reach the server says so until it's tried again" {
+  play(() => {
+    garden = bench()
+    tab = garden.kenji.open_tab("/")
+    tab.click(pine_misting)
+    wait(1s)
+    tab.set_network(:offline)
+    tab.click(pine_misting)
+    expect messages(tab).is_empty()
+    wait(2m)
+    tab.set_network(:ok)
+    wait(1m)
+    tab.click(maple_feeding)
+    expect messages(tab) == [
+      "Recorded Feeding on Momiji.",
+      "Misting on Old Pine wasn't saved. The server can't be reached. Please try again.",
+    ]
+    expect garden.journal().size == 1
+
+    tab.click(pine_misting)
+    expect messages(tab) == ["Recorded Misting on Old Pine."] and garden.journal().size == 2
+  })
+}
+
+test "a tap whose replies are all lost is said to be in doubt, and another try saves no more" {
+  play(() => {
+    garden = bench()
+    tab = garden.kenji.open_tab("/")
+    tab.set_network(:lost_reply(1_000))
+    tab.click(pine_misting)
+    wait(1m)
+    expect messages(tab) == [
+      "Misting on Old Pine may not have been saved, since no answer came. Look in the tree's journal.",
+    ]
+    tab.set_network(:ok)
+    wait(1m)
+    tab.click(pine_misting)
+    expect messages(tab) == ["Recorded Misting on Old Pine."] and garden.journal().size == 1
+  })
+}
+
+test "a tap is saved once on a bad network, and answered on whichever screen is showing" {
+  play(() => {
+    garden = bench()
+    tab = garden.kenji.open_tab("/")
+    tab.set_network(each(:lost_request(1), :lost_reply(1), :repeat(1s)))
+    tab.click(pine_misting)
+    tab.click("Journal")
+    wait(5s)
+    expect tab.address() == "/journal" and messages(tab) == ["Recorded Misting on Old Pine."]
+    expect garden.journal() == ["2027-03-01 Misting Kenji"]
+    tab.click("Open the tree")
+    expect tab.address() == "/trees/{garden.pine}"
+  })
+}
