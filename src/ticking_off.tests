@@ -236,3 +236,117 @@ test "a tap is saved once on a bad network, and answered on whichever screen is 
     expect tab.address() == "/trees/{garden.pine}"
   })
 }
+
+// ## Double taps
+
+// Waits until `gap` after the click, though the step itself takes some time.
+fn click_and_wait(tab: BrowserTab, target: Str, gap: Duration) {
+  start = Clock.now()
+  tab.click(target)
+  wait(start + gap - Clock.now())
+}
+
+// Fails if the step was put off, which would hide a tap that's wrongly ignored.
+fn click_at_once(tab: BrowserTab, target: Str) {
+  start = Clock.now()
+  tab.click(target)
+  expect Clock.now() - start < 100ms
+}
+
+fn jobs_done(garden: Garden) -> List<Text> { entries(garden, garden.pine).map(it => it.job) }
+
+test "a double tap records neither the job twice, nor the one that slides under the finger" {
+  play(() => {
+    garden = bench()
+    tab = garden.kenji.open_tab("/")
+    spot = tab.bounding_box(pine_feeding)
+    click_and_wait(tab, pine_feeding, 300ms)
+    expect tab.bounding_box(pine_misting) == spot
+    tab.fire_event(pine_misting, "click")  // `click` would wait, since the button has just moved.
+    wait(5s)
+    expect jobs_done(garden) == ["Feeding"]
+
+    tab.double_click(pine_misting)
+    wait(5s)
+    expect jobs_done(garden) == ["Misting", "Feeding"] and rows(tab, 1)[1] == "Misting Today Done"
+    tab.tap(pine_misting)
+    expect jobs_done(garden) == ["Misting", "Misting", "Feeding"]
+  })
+}
+
+test "a double tap doesn't open the tree when the button goes from under it" {
+  play(() => {
+    garden = bench()
+    tab = garden.kenji.open_tab("/")
+    click_and_wait(tab, "Done: Repotting on Old Pine", 300ms)
+    expect tab.count(css(".tree-card:nth-child(1) button")) == 0
+    tab.click("Old Pine")  // This link covers the card.
+    wait(1s)
+    expect tab.address() == "/" and jobs_done(garden) == ["Repotting"]
+    tab.tap("Old Pine")
+    expect tab.address() == "/trees/{garden.pine}"
+  })
+}
+
+test "all of a card ignores taps for half a second" {
+  play(() => {
+    garden = bench()
+    tab = garden.kenji.open_tab("/")
+    click_and_wait(tab, pine_misting, 490ms)
+    tab.fire_event(each(pine_misting, pine_feeding, "Old Pine"), "click")
+    wait(1s)
+    expect tab.address() == "/" and jobs_done(garden) == ["Misting"]
+  })
+}
+
+test "a card takes taps again after half a second" {
+  play(() => {
+    garden = bench()
+    tab = garden.kenji.open_tab("/")
+    click_and_wait(tab, pine_misting, 510ms)
+    click_at_once(tab, pine_feeding)
+    expect jobs_done(garden) == ["Feeding", "Misting"]
+  })
+}
+
+test "a tap on another card counts at once, even while the first is on its way" {
+  play(() => {
+    garden = bench()
+    tab = garden.kenji.open_tab("/")
+    tab.set_network(each(:ok, :late_request(1s)))
+    click_and_wait(tab, pine_feeding, 300ms)
+    click_at_once(tab, maple_feeding)
+    wait(3s)
+    expect jobs_done(garden) == ["Feeding"]
+    expect entries(garden, garden.maple).map(it => it.job) == ["Feeding"]
+    for card in 1..=2 { expect rows(tab, card)[2] == "Feeding Mar 22" }
+  })
+}
+
+test "a slow tap isn't doubled by another on its button, and doesn't lose the card's next job" {
+  play(() => {
+    garden = bench()
+    tab = garden.kenji.open_tab("/")
+    tab.set_network(each(:late_request(1900ms), :late_reply(1900ms)))
+    click_and_wait(tab, pine_misting, 600ms)
+    expect tab.attribute(pine_misting, "aria-busy") == "true"
+    click_at_once(tab, pine_misting)
+    wait(600ms)
+    click_at_once(tab, pine_feeding)
+    wait(5s)
+    expect jobs_done(garden) == ["Feeding", "Misting"]
+  })
+}
+
+test "two people who tap the same job at once each make an entry" {
+  play(() => {
+    garden = bench()
+    (first, second) = (garden.kenji.open_tab("/"), garden.yui.open_tab("/"))
+    first.set_network(:late_request(1s))
+    first.click(pine_feeding)
+    second.click(pine_feeding)
+    wait(3s)
+    expect garden.journal() == ["2027-03-01 Feeding Kenji", "2027-03-01 Feeding Yui"]
+    for tab in [first, second] { expect messages(tab) == ["Recorded Feeding on Old Pine."] }
+  })
+}

@@ -54,10 +54,28 @@ view GardenScreen() at "/" in Shell {
 view TreeCard(plan: TreePlan) {
   live tree = plan.tree
 
+  // The rows move after Done, so a double tap's second half may land on another job's button, or
+  // on the link that covers the card.
+  action ignore_taps() {
+    skip if running
+
+    await sleep(500ms)
+  }
+
+  fn press_done(tick: Tick) {
+    if ignore_taps.running { return }
+    ignore_taps()
+    ticking_off.tick_off(tick)
+  }
+
   <article class="card tree-card">
     <div class="alcove"><Bonsai tree={@tree.details} month={plan.today.month}/></div>
     <hgroup>
-      <h2><a href="/trees/{@tree.id}">{@tree.details.name}</a></h2>
+      <h2>
+        <a href="/trees/{@tree.id}" on.click={if ignore_taps.running { event.prevent_default() }}>
+          {@tree.details.name}
+        </a>
+      </h2>
       <p>{@tree.details.species}</p>
     </hgroup>
     <RestStatus plan={plan}/>
@@ -77,7 +95,7 @@ view TreeCard(plan: TreePlan) {
             <button
               aria-label="Done: {what}"
               aria-busy={ticking_off.tick_off.running_for(tick)}
-              on.click={ticking_off.tick_off(tick)}
+              on.click={press_done(tick)}
             >
               "Done"
             </button>
