@@ -39,6 +39,8 @@
 .cards { display: grid; gap: 1rem; grid-template-columns: repeat(auto-fill, minmax(min(17rem, 100%), 1fr)) }
 .card.stack > :is(header, footer) { margin: 0 }
 .row > hgroup > p { margin: 0 }
+.toast { overflow-wrap: anywhere }
+.toast button { flex: none }
 .written { white-space: pre-line; overflow-wrap: anywhere }
 .facts { display: flex; flex-wrap: wrap; gap: .5rem 2rem; margin: 0 }
 .facts dt { color: var(--muted-foreground); font-size: .8rem }
@@ -83,13 +85,15 @@
 .tree-card h2 a { color: inherit; text-decoration: none }
 .tree-card h2 a::after { content: ""; position: absolute; inset: 0 }
 .next-jobs { display: grid; gap: .25rem; margin: 0; padding: .75rem 0 0; border-top: 1px solid var(--border); list-style: none; font-size: .9rem }
-.next-jobs li { display: flex; align-items: center; gap: .5rem; min-height: 2.75rem; margin: 0 }
-.next-jobs li::before { content: ""; flex: none; width: .5rem; height: .5rem; border-radius: 50%; background: var(--tint) }
-.next-jobs .warning { display: flex }
-.next-jobs .end { margin-inline-start: auto; white-space: nowrap }
-.next-jobs button { position: relative; flex: none; min-width: 4rem; min-height: 2.75rem }
-.footnote { display: flex; gap: .5rem; color: var(--muted-foreground); font-size: .85rem }
-.footnote svg { flex: none; margin-top: .15rem; color: var(--rest) }
+
+/* A row is the same size with a button or a date, and the window doesn't follow one that moves. */
+.next-jobs li { display: grid; grid-template: minmax(2.75rem, auto) / auto minmax(0, 1fr) 2.75rem 4rem; align-items: center; column-gap: .5rem; margin: 0; overflow-wrap: anywhere; overflow-anchor: none }
+.next-jobs li::before { content: ""; width: .5rem; height: .5rem; border-radius: 50%; background: var(--tint) }
+.next-jobs .end { justify-self: end; white-space: nowrap }
+.next-jobs .end.muted { grid-column: span 2 }
+.next-jobs button { position: relative; height: 2.75rem; padding: 0; touch-action: manipulation }
+.next-jobs .warning { grid-column: 2 / -1; display: flex; gap: .375rem }
+.next-jobs .warning svg { flex: none; margin-top: .1rem }
 .next-jobs strong { color: var(--primary-text) }
 .rest-status { display: grid; align-content: start; gap: .375rem; min-height: 2.125rem }
 .rest-status p { display: flex; align-items: center; gap: .375rem; margin: 0 }

@@ -137,6 +137,22 @@ test "a screen that still shows yesterday records for today" {
   })
 }
 
+test "a card says by the button which jobs would miss their season" {
+  play(() => {
+    garden = planted()
+    tab = garden.kenji.open_tab("/")
+    expect rows(tab, 1)[..2]
+      == ["Repotting Today Done", "Pruning Today Done Would make Repotting miss its season"]
+    expect tab.attribute("Done: Repotting on Old Pine", "aria-describedby") is none
+    id = tab.attribute("Done: Pruning on Old Pine", "aria-describedby") else never
+    expect tab.texts(css("#{id}")) == ["Would make Repotting miss its season"]
+
+    garden.change_job(garden.feeding, job => job.months = [3])
+    tab.reload()
+    expect tab.texts(css("#{id}")) == ["Would make Repotting and Feeding miss their seasons"]
+  })
+}
+
 // ## When it isn't saved
 
 // Taps the pine's Feeding, and has this happen before the tap reaches the server.
@@ -348,5 +364,55 @@ test "two people who tap the same job at once each make an entry" {
     wait(3s)
     expect garden.journal() == ["2027-03-01 Feeding Kenji", "2027-03-01 Feeding Yui"]
     for tab in [first, second] { expect messages(tab) == ["Recorded Feeding on Old Pine."] }
+  })
+}
+
+// ## On a phone
+
+// Six trees, and a job with the longest name, which has nowhere to break.
+fn on_a_phone(garden: Garden) -> BrowserTab {
+  for name in ["Azalea", "Beech", "W".repeat(60), "Yew"] {
+    _ = garden.owner.send(Server.trees.add(TreeDetails { name, species: "Bonsai" }))
+  }
+
+  longest = JobDetails { name: "M".repeat(60), months: [3], rest_days: 0 }
+  _ = garden.owner.send(Server.jobs.add(longest))
+  tab = garden.kenji.open_tab("/")
+  tab.resize(390, 800)
+  tab
+}
+
+test "every name and button fits a phone, and a picture still opens its tree" {
+  set_time_limit(2m)
+  play(() => {
+    garden = bench()
+    tab = on_a_phone(garden)
+    expect not tab.overflows_horizontally(css("html, .tree-card, .next-jobs li, .next-jobs li > *"))
+    buttons = tab.bounding_boxes(css(".next-jobs button"))
+    expect buttons.size == 24 and buttons.all(it => it.width >= 44.0 and it.height >= 44.0)
+
+    tab.tap("Done: {"M".repeat(60)} on {"W".repeat(60)}")
+    toast = tab.bounding_box(css(".toast"))
+    expect toast.x >= 0.0 and toast.x + toast.width <= 390.0
+    expect not tab.overflows_horizontally(css(".toast"))
+
+    tab.finger_down(css(".tree-card:last-child"), 170.0, 100.0)
+    tab.finger_up()
+    expect tab.texts(css("h1")) == ["Yew"]
+    expect entries(garden, tab.address().strip_prefix("/trees/") else never).is_empty()
+  })
+}
+
+test "the garden stays scrolled to where it was, wherever the tapped row is in the window" {
+  set_time_limit(2m)
+  play(() => {
+    tab = on_a_phone(bench())
+    (card, button) = (css(".tree-card:last-child"), "Done: Feeding on {each("Beech", "Yew")}")
+    tab.scroll_by(css("h1"), 0.0, tab.bounding_box(button).y - each(70.0, 400.0, 680.0))
+    wait(1s)
+    before = tab.bounding_box(card)
+    tab.tap(button)
+    wait(1s)
+    expect messages(tab).size == 1 and tab.bounding_box(card) == before
   })
 }

@@ -1,8 +1,10 @@
 // The first screen, with a card for each tree.
 import icons { Icon }
 import locale
+import time { Date }
 import ../../src/account
-import ../../src/plans { TreePlan }
+import ../../src/plans { JobPlan, TreePlan }
+import ../../src/trees { ListedTree }
 import ./bonsai { Bonsai }
 import ./first_steps { FirstSteps }
 import ./layout { Shell }
@@ -41,12 +43,6 @@ view GardenScreen() at "/" in Shell {
   <div class="cards">
     for plan in @growing key plan.tree.id { <TreeCard plan={plan}/> }
   </div>
-  if not @growing.is_empty() {
-    <p class="footnote">
-      <Icon name={icons.triangle_alert}/>
-      "marks a job that would make another miss its season. Open the tree to see which."
-    </p>
-  }
   <ArchivedTrees archived={@garden.trees.filter(plan => plan.tree.is_archived)}/>
   if @is_adding { <NewTreeDialog on.close={@is_adding = false}/> }
 }
@@ -81,31 +77,42 @@ view TreeCard(plan: TreePlan) {
     <RestStatus plan={plan}/>
     <ul class="next-jobs" tabindex="-1">
       for job in plan.jobs.sorted_by(job => job.earliest) {
-        <li class="tint-{job.details.symbol.name}">
-          <span>{job.details.name}</span>
-          if job.earliest == plan.today {
-            if not job.delays.is_empty() {
-              <span class="warning" role="img" aria-label="Would make another job miss its season">
-                <Icon name={icons.triangle_alert}/>
-              </span>
-            }
-            <strong class="end">"Today"</strong>
-            what = "{job.details.name} on {@tree.details.name}"
-            tick = Tick { tree_id: @tree.id, job_id: job.id, what }
-            <button
-              aria-label="Done: {what}"
-              aria-busy={ticking_off.tick_off.running_for(tick)}
-              on.click={press_done(tick)}
-            >
-              "Done"
-            </button>
-          } else {
-            <span class="end muted">{wording.day(job.earliest, plan.today)}</span>
-          }
-        </li>
+        <JobLine tree={@tree} job={job} today={plan.today} on.done={press_done(value)}/>
       }
     </ul>
   </article>
+}
+
+view JobLine(tree: ListedTree, job: JobPlan, today: Date, on.done: Tick) {
+  live what = "{job.details.name} on {tree.details.name}"
+  live tick = Tick { tree_id: tree.id, job_id: job.id, what: @what }
+  live warning_id: HtmlName = "warning-{tree.id}-{job.id}"
+
+  <li class="tint-{job.details.symbol.name}">
+    <span>{job.details.name}</span>
+    if job.earliest == today {
+      <strong class="end">"Today"</strong>
+      <button
+        aria-label="Done: {@what}"
+        aria-describedby={if not job.delays.is_empty() { @warning_id }}
+        aria-busy={ticking_off.tick_off.running_for(@tick)}
+        on.click={on.done(@tick)}
+      >
+        "Done"
+      </button>
+
+      // Done skips the form, so this is the only warning that comes first.
+      if not job.delays.is_empty() {
+        names = job.delays.map(delay => delay.job).join(" and ")
+        seasons = if job.delays.size == 1 { "its season" } else { "their seasons" }
+        <small class="warning" id={@warning_id}>
+          <Icon name={icons.triangle_alert}/>"Would make {names} miss {seasons}"
+        </small>
+      }
+    } else {
+      <span class="end muted">{wording.day(job.earliest, today)}</span>
+    }
+  </li>
 }
 
 view ArchivedTrees(archived: List<TreePlan>) {
