@@ -2,6 +2,7 @@
 // import that file here.
 import calls { CallError }
 import site
+import ../../src/recording
 import ./layout { Porch }
 import ./account_screen
 import ./approvals_screen
@@ -12,7 +13,13 @@ import ./people_screen
 import ./reset_screens
 import ./schedule_screen
 import ./sign_in { SignInForm }
+import ./ticking_off
 import ./tree_screen
+
+// Done's message only comes once the server has saved that job on that tree.
+claim before ticking_off.tell_recorded(tick) {
+  Server.recording.record_today(tree_id: tick.tree_id, job_id: tick.job_id) returned _
+}
 
 // The page's settings, which an ordinary app leaves as they are.
 const config = site.Config {}

@@ -25,7 +25,7 @@ pub action tick_off(tick: Tick) {
 }
 
 // Each message replaces the last, or a bench of trees would bury a phone's screen in them.
-action tell_recorded(tick: Tick) {
+pub action tell_recorded(tick: Tick) {
   restart if running
 
   await show(tick.tree_id, "Recorded {tick.what}.", :success, 10s)
