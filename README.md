@@ -1,6 +1,6 @@
 # Let the Tree Rest
 
-A bonsai care record for one garden. The owner defines each job, the months that suit it, how long a tree rests afterward and how often it's wanted, and can give any tree its own settings for it. Her family and her teacher record what they do. For each tree, the app shows the earliest date for every job, and warns when doing one today would make another miss its season. Work during a rest is put to the owner, and a late entry on a resting tree is marked for her to see.
+A bonsai care record for one garden. The owner defines each job, the months that suit it, how long a tree rests afterward and how often it's wanted, and can give any tree its own settings for it. Her family and her teacher record what they do, on a tree's screen, or for today's jobs with Done on its card in the garden. For each tree, the app shows the earliest date for every job, and warns when doing one today would make another miss its season. Work during a rest is put to the owner, and a late entry on a resting tree is marked for her to see.
 
 [NOTES.md](NOTES.md) has who may do what, and the rules.
 
@@ -17,7 +17,7 @@ Open http://127.0.0.1:8081 and sign in with those, as the owner. An empty garden
 Start reading at src/planning.stet, which works out the dates, and src/state.stet, which has the data and its rules. src/access.stet says who may do what, and the screens are in site/src/.
 
 ## What's proved
-These trust Stet's store and sign-in, and are about calls that return. They stop at the server's reply, so what the page does with it is only tested, with one exception. While a helper has chosen to ask first, the step that the recording form picks for its button is to ask or nothing.
+These trust Stet's store and sign-in, and are about calls that return. They stop at the server's reply, so what the page does with it is only tested, with two exceptions. While a helper has chosen to ask first, the step that the recording form picks for its button is to ask or nothing. And the step that shows Done's "Recorded" message is only taken once the server has accepted that job on that tree.
 
 **Dates and warnings.** src/promises.stet spells these out in terms of the saved rows.
 - Today is the date in Saitama, in any year from 1970 to 9999.
@@ -32,6 +32,7 @@ These trust Stet's store and sign-in, and are about calls that return. They stop
 
 **Recording and approving.** These are proved of today's mutations, and wouldn't bind a new one.
 - Work is accepted just when the tree needs the job, the day is from 1900 to today, and the work either runs into no rest or has leave. A report needs only the first two. Each is saved with the tree, job, day and note that were sent.
+- What Done sends is accepted just when the form's entry for today would be. It's saved with the tree and job that were sent, the server's today and no note.
 - Saving a tree's own settings for a job changes no other row, so entries, rests and leave stay as they are.
 - When the owner gives leave, or approves her own work, it covers exactly the rests that her screen sent back. Her answer to a report is saved as she gave it, and so is declining or withdrawing a request.
 
@@ -57,6 +58,7 @@ These trust Stet's store and sign-in, and are about calls that return. They stop
 
 ## What's only tested
 - All that the page shows, and that it sends back the rests that it showed the owner.
+- Which jobs have Done, that it sends the job and tree that it's beside, what its messages say, and that a double tap makes one entry.
 - In a plan: when a season ends, the due day that a row shows and whether it says "Not due yet", and which entry the tree is resting from. On a card: whose entry or request it is, that every waiting request and each tree's ten oldest waiting reports have one, and any stage but Approved.
 - That a tree's own settings are saved as they were sent, outlast other changes and bring no mail, and which trees Jobs names.
 - That asking, answering, withdrawing, crossing out and the owner's approval of her own work are accepted when they should be. src/state.tests compares generated runs of the server's functions with a plain model.
@@ -70,6 +72,7 @@ These trust Stet's store and sign-in, and are about calls that return. They stop
 
 ## Limits
 - The day of an entry is taken on trust, since no rule can tell whether a helper gave the true one. The journal shows when a late entry was recorded.
+- Done's message leads to the tree by a button, since a toast can't hold a link. On a phone it lies over the tabs, as every toast does, and so leaves the cards clear.
 - A mail can arrive twice if the server dies just as the relay takes it.
 - Nothing caps what one person sends, and each report or request mails the owner. Tens of thousands of the longest entries on one tree would probably be too much for its screens and the garden's.
 - Letters of another alphabet, such as a Cyrillic "а", can imitate a name. People shows the owner whose account is whose.
