@@ -72,7 +72,7 @@ These trust Stet's store and sign-in, and are about calls that return. They stop
 
 ## Limits
 - The day of an entry is taken on trust, since no rule can tell whether a helper gave the true one. The journal shows when a late entry was recorded.
-- Done's message leads to the tree by a button, since a toast can't hold a link. On a phone it lies over the tabs, as every toast does, and so leaves the cards clear.
+- Done's message leads to the tree by a button, since a toast can't hold a link. On a phone it lies over the tabs, as every toast does.
 - A mail can arrive twice if the server dies just as the relay takes it.
 - Nothing caps what one person sends, and each report or request mails the owner. Tens of thousands of the longest entries on one tree would probably be too much for its screens and the garden's.
 - Letters of another alphabet, such as a Cyrillic "а", can imitate a name. People shows the owner whose account is whose.
