@@ -17,7 +17,9 @@ Open http://127.0.0.1:8081 and sign in with those, as the owner. An empty garden
 Start reading at src/planning.stet, which works out the dates, and src/state.stet, which has the data and its rules. src/access.stet says who may do what, and the screens are in site/src/.
 
 ## What's proved
-These trust Stet's store and sign-in, and are about calls that return. They stop at the server's reply, so what the page does with it is only tested, with two exceptions. While a helper has chosen to ask first, the step that the recording form picks for its button is to ask or nothing. And the step that shows Done's "Recorded" message is only taken once the server has accepted that job on that tree.
+These trust Stet's store and sign-in, and are about calls that return. All but the last two rules stop at the server's reply. What the page does with it is only tested, and a screen that's out of date may lack a warning.
+
+*Leave* is the owner's approval in advance, which a helper asks for in a *request*. A *report* tells her of work that's already been done in a rest. A *mutation* is a call that changes what's saved.
 
 **Dates and warnings.** src/promises.stet spells these out in terms of the saved rows.
 - Today is the date in Saitama, in any year from 1970 to 9999.
@@ -27,23 +29,23 @@ These trust Stet's store and sign-in, and are about calls that return. They stop
 - If doing a job today would make another that the tree needs miss its season, there's a warning that names the other. No warning is a false alarm, and each gives the other job's earliest date before and after.
 - The form for recording work is sent those warnings for its chosen day, just the entries that the work runs into, the day that the tree would be ready, whether the person has leave or needs approval, and whether the entry would be marked. Just when that day is too soon, it's also sent when the job was last done and when it's due.
 - A request's card is sent the warnings and rests for its own tree and job, and whether today is too soon. A report's card is sent just the earlier entries that it runs into.
-- A card reads Approved only if its job can be recorded on its tree.
+- A request's card reads Approved only if its job can be recorded on its tree.
 - Any leave that could be used is among the owner's open requests, marked as hers to take back.
 
 **Recording and approving.** These are proved of today's mutations, and wouldn't bind a new one.
 - Work is accepted just when the tree needs the job, the day is from 1900 to today, and the work either runs into no rest or has leave. A report needs only the first two. Each is saved with the tree, job, day and note that were sent.
-- What Done sends is accepted just when the form's entry for today would be. It's saved with the tree and job that were sent, the server's today and no note.
+- A call from Done is accepted just when the form's entry for today would be. It's saved with the tree and job that were sent, the server's today and no note.
 - Saving a tree's own settings for a job changes no other row, so entries, rests and leave stay as they are.
 - When the owner gives leave, or approves her own work, it covers exactly the rests that her screen sent back. Her answer to a report is saved as she gave it, and so is declining or withdrawing a request.
 
 **Saved data.** These are proved of every mutation, and are also checked on every save. They're about changes, so they say nothing of rows that an earlier release saved.
-- Anyone's entry, the owner's too, is ordinary just when it falls in no rest and its own rest covers no later work. Otherwise it's saved as not yet approved, is approved by the owner in her own name, or uses up leave that names that person, job, tree and rest.
+- Anyone's entry, the owner's too, needs no approval just when it falls in no rest and its own rest covers no later work. Otherwise it's saved as not yet approved, is approved by the owner in her own name, or uses up leave that names that person, job, tree and rest.
 - Whatever day it's dated, someone else's entry on a resting tree uses leave, is put to the owner, or is marked "Recorded during a rest". It's marked just when its day needed no approval. The owner's entries and those on a rested tree never are, and a mark is never added later or taken off.
 - Only the owner gives leave, and only for a job that the tree needs. It begins that day and covers just the rests that are running. Nobody can widen it or reassign it, or reopen it once it's used or withdrawn. It can't be used once those rests are over, or once another has begun, whatever day the work is dated. That's so even if the other has since ended or been crossed out.
 - A new entry is in its author's name, is for a job that the tree needs, is dated from 1900 to today, and begins the full rest that its job has on that tree.
 - An entry is never removed or edited, except that the owner can answer it once, and it can be crossed out. She can cross out any, and its author can for 15 minutes, unless she has answered it.
 - Only the owner changes the jobs and how often they're wanted, the trees and their own settings, and her private notes, and no job or tree is ever removed. Only she and a teacher leave advice, each in their own name.
-- Nobody's call can change or remove a helper's mail while it's waiting to be sent.
+- Nobody who is signed in can change or remove a helper's mail while it's waiting to be sent.
 
 **Mail about leave.** This is proved of a step that's a part of every change.
 - If a new entry ends good leave while the tree is still resting, or its job or tree is put aside, a mail for its holder is saved in that change, unless they've already been told that it has ended. What the mail says, and sending it, are only tested.
@@ -52,6 +54,10 @@ These trust Stet's store and sign-in, and are about calls that return. They stop
 - Writing, changing or removing a note makes no difference to anyone else's reply or refusal, from any query that's listed in src/privacy.stet. Today that's all that they can call to read the garden. This says nothing of mutations or timing.
 - One function alone can open a note. It refuses any rank below the owner's, and only the note's own query and mutation may call it.
 
+**The page.**
+- While a helper has chosen to ask first, the recording form never picks recording or reporting as its button's job.
+- Done says "Recorded" only after a call for that job and tree has come back as accepted. That doesn't prove that this tap made an entry. After a tap whose replies were lost, a later one on that button can get the first one's answer and save nothing, even the next day ([REVIEWS.md](REVIEWS.md)).
+
 ## What's checked on every save, but not proved
 - Only the owner can set someone else's name.
 - No change gives two people, jobs or trees the same name.
@@ -59,10 +65,11 @@ These trust Stet's store and sign-in, and are about calls that return. They stop
 ## What's only tested
 - All that the page shows, and that it sends back the rests that it showed the owner.
 - Which jobs have Done, that it sends the job and tree that it's beside, what its messages say, and that a double tap makes one entry.
-- In a plan: when a season ends, the due day that a row shows and whether it says "Not due yet", and which entry the tree is resting from. On a card: whose entry or request it is, that every waiting request and each tree's ten oldest waiting reports have one, and any stage but Approved.
+- In a plan: when a season ends, the due day that a row shows and whether it says "Not due yet", and which entry the tree is resting from. On a request's or a report's card: whose it is, that every waiting request and each tree's ten oldest waiting reports have one, and any stage but Approved.
 - That a tree's own settings are saved as they were sent, outlast other changes and bring no mail, and which trees Jobs names.
 - That asking, answering, withdrawing, crossing out and the owner's approval of her own work are accepted when they should be. src/state.tests compares generated runs of the server's functions with a plain model.
 - That no mutation gives away a private note, that no reply gives away an email address, and that strangers and people who have left see nothing.
+- That only the owner can invite people, give roles and disable accounts, and that she can't give anyone else her role.
 - Which names count as the same.
 - That no reply grows faster than what a helper has sent. test/flood.py, which needs Python, sends the built server 1,000 of the longest reports, requests and late entries, and checks that the owner's screens still get their replies.
 - That leave which is over is never listed as Approved again.
