@@ -27,3 +27,31 @@ Both times a separate notice also says "That was the same as your earlier try, s
 - **Work that's a day out of season costs a year.** Repotting suits February and March, every year. Done on April 1, 2026, its next date is February 1, 2028, where March 31 would give February 1, 2027. That follows NOTES.md, but the form has no warning of the lost year.
 - **A request can lapse while the tree is still resting.** Yui asks on the last day of a rest, and Kenji then reports a Repotting that rests until March 31. The next day her unanswered request reads "The rest has ended", and is off the owner's list.
 - **The longest words don't fit every screen.** With a species of 80 letters and no space, the garden is 1,099 pixels wide on a phone. With the longest unbroken names, Jobs, Approvals and a tree's screen overflow too. Long names with spaces fitted the garden, Jobs and a tree's screen.
+
+## 2027-01-09, a second look, away from Done
+
+**Tried.** In scenes: the Record form across midnight, a reload, a lost reply and a phone that wakes with no signal; leave that's used on a later day; the owner's dialogs on two devices at once and with odd numbers; a private note whose save fails; odd addresses in invitations; Journal's search and paging; other time zones; and a mail relay that's down for up to four days. On the built server: data that the first release saved, a second owner's account, ADMIN_EMAIL set to a helper's address, 134 people, and five years of daily entries on 30 trees, which loaded in 0.1 seconds. In Chromium at 390 pixels: timed taps on Approvals, and a request that's withdrawn just before a tap. Every date followed from what was saved, and nothing private leaked. I didn't try a backup or a real phone. The code hasn't changed since the review above, so its bugs are still open.
+
+### Bugs, worst first
+Each begins with `planted()`, on March 1, 2027.
+
+**1. The Record form can date today's work days ago, which cuts the rest short.** Kenji leaves the pine's screen open, and the tab is hidden for 72 hours. On March 4 he repots the pine, wakes the phone and presses Record beside Repotting. The signal comes back two seconds later (`tab.set_network(:offline)` before `tab.show()`, and then `:ok`). He doesn't touch Day, and presses "Record it" after another ten seconds.
+- Right: an entry for March 4 and a rest until April 3, or else a warning that the form's day isn't today. He never chose an earlier day, and the page had caught up: after Cancel, the same button offers March 4.
+- Seen: Day still reads March 1, with no warning, and the entry is saved for March 1. The tree rests until March 31, and Pruning is suggested for that day, three days inside the true rest. Afterward the only sign is the journal's "Recorded on Mar 4, 2027".
+
+**2. Archiving a tree or bringing back a job throws away what was typed in that dialog.**
+- The owner opens the retired Repotting in Jobs, changes its rest from 30 days to 60, and presses "Bring this job back". The job comes back with 30.
+- She opens "Edit tree", types "Given to Sato-sensei" in the care notes, and presses "Archive this tree". The tree is archived, and the notes are empty, even when she reopens the dialog.
+- Right: her change is saved too, or she's told that it wasn't. She didn't press Cancel, and in the first case later repottings would get half the rest that she had typed.
+- Seen: the dialog closes as it does after a save, with no message.
+
+**3. A helper can take a name that's drawn exactly as someone else's.** Kenji renames himself U+202E, "iuY", U+202C. Those two invisible characters reverse the letters between them. This is another way in than the earlier review's bug 2, since the names still differ once spaces and invisible characters are left out.
+- Right: refused. NOTES.md lets nobody take a name that someone else has, and README.md's only exception is another alphabet.
+- Seen: accepted. In Chromium, Journal, Approvals and the Record form show his work as Yui's: "Yui recorded Repotting", "Crossed out by Yui", and "Yui asked" on his request. People lists two of "Yui".
+
+### For the owner to decide
+- **Leave that reads Approved can be refused for a day since it was given.** The pine is repotted on March 1, and Kenji gets leave for Pruning on March 2. He prunes on March 3, the owner records Feeding on March 4, and he then enters his Pruning for March 3. His card says "Go ahead", but the form only lets him report it, as unapproved, and he's then mailed "You have to ask again". NOTES.md says that leave's work "may be dated any day since it was given", but rules 4 and 5 support the refusal. Which should give way?
+- **The owner's mail is dropped after three days.** With the relay down for 84 hours, her mails about a request, a report and a marked entry never came. With 71 hours they all did. The first two are still in Approvals, but the marked entry is then only in the journals, though the form told its author that she'd be told. A helper's mail is tried until it goes. Should hers be?
+- **Her conditions are easy to miss.** She approves Pruning with the reply "Only the top branch". The request's card shows that, but the mail and the Record form say only that there's leave.
+- **A slow second tap answers the next card.** With two reports in Approvals, two taps on Approve 0.7 seconds apart approved both, and an answer can't be changed. Decline did the same to two requests. At 0.35 seconds the second tap was ignored.
+- **Journal doesn't keep a day's work in order across trees.** With the latest first, Kenji's Feeding, which was the pine's second entry, is above Yui's Repotting of a minute later, which was the maple's first.
