@@ -40,6 +40,14 @@ pub fn planted() -> Garden {
   }
 }
 
+// In use are just Repotting, Pruning, and Misting, which suits all year and has no rest.
+pub fn misted() -> Garden {
+  garden = planted()
+  for id in [garden.wiring, garden.feeding] { garden.owner.send(Server.jobs.set_retired(id, true)) }
+  _ = add_job(garden.owner, "Misting", [1, 2, 3, 4, 5, 6, 7, 8, 9, 10, 11, 12], 0)
+  garden
+}
+
 fn add_job(owner: TestClient, name: Str, months: List<time.Month>, rest_days: Int) -> Text {
   owner.send(Server.jobs.add(JobDetails { name, months, rest_days }))
 }
@@ -78,6 +86,9 @@ pub fn Garden.warnings(self, tree_id: Str, job_id: Str) -> List<Text> {
 pub fn Garden.journal(self) -> List<Text> {
   @owner.send(Server.journal.of_tree(@pine)).entries.map(it => "{it.day} {it.job} {it.author}")
 }
+
+// The day that the pine rests until, if it's resting.
+pub fn Garden.rest_end(self) -> Date? { @owner.send(Server.plans.of_tree(@pine)).rest?.ready_on }
 
 // Where each of the pine's entries stands with the owner, latest first.
 pub fn Garden.standings(self) -> List<journal.Standing> {

@@ -36,11 +36,11 @@ fn rows(tab: BrowserTab, card: Int) -> List<Text> {
 }
 
 // Every message on the screen, without its buttons.
-fn messages(tab: BrowserTab) -> List<Text> {
+pub fn messages(tab: BrowserTab) -> List<Text> {
   tab.texts(css(".toast")).map(text => Text(text.cut_text(" Open the tree").0))
 }
 
-fn entries(garden: Garden, tree_id: Str) -> List<journal.ListedEntry> {
+pub fn entries(garden: Garden, tree_id: Str) -> List<journal.ListedEntry> {
   garden.owner.send(Server.journal.of_tree(tree_id)).entries
 }
 
