@@ -5,6 +5,7 @@ import ./helpers { Garden, misted, on }
 import ./main { play }
 import ./recording
 import ./ticking_off { entries, messages }
+import ./plans
 
 with scenarios
 with test_tabs
@@ -86,5 +87,110 @@ test "nor is a press in the form, which keeps its note" {
     expect entries(garden, garden.pine).map(it => (it.note, it.crossed_out_by))
       == [("Akadama", none), ("Akadama", "Haruko")]
     expect garden.rest_end() == on("2027-03-31")
+  })
+}
+
+// ## Whatever happens in between
+
+table Way | button: Str                 | success: Str {
+  done    | "Done: Misting on Old Pine" | "Recorded Misting on Old Pine."
+  form    | "Record it"                 | "The work has been recorded."
+  approve | "Approve and record"        | "The work has been approved and recorded."
+  report  | "Report it"                 | "The work is in the journal, for the owner to review."
+}
+
+type Event = minutes | night | crossing_out | other_tap | offline_try | reload
+type Events = List<Event> where it.size <= 3
+
+// Leaves the tab one press away from recording Misting on the pine.
+fn get_ready(tab: BrowserTab, way: Way) {
+  if way is :done { return }
+  tab.click("Record Misting")
+  if way is :approve { tab.click("I approve this work during the rest") }
+  if way is :report { tab.click("It's already done, so report it to her") }
+}
+
+// The numbers of the pine's Mistings that are dated today and aren't crossed out.
+fn todays(garden: Garden) -> List<Int> {
+  today = garden.owner.send(Server.plans.of_garden()).today
+  entries(garden, garden.pine)
+    .filter(it => it.job == "Misting" and it.day == today and it.crossed_out_by is none)
+    .map(it => it.number)
+}
+
+// With `is_stale`, the screen hears of nothing that happens before the next press.
+test "a try adds nothing only while today's entry stands, and is never wrongly called recorded" (
+  way: Way,
+  is_first_saved: Bool,
+  events: Events,
+  is_stale: Bool,
+) {
+  set_time_limit(5m)
+  play(() => {
+    garden = misted()
+    if way is :approve | :report {
+      garden.yui.send(Server.recording.record(garden.work(garden.repotting)))
+    }
+
+    person = if way is :approve { garden.owner } else { garden.kenji }
+    tab = person.open_tab(if way is :done { "/" } else { "/trees/{garden.pine}" })
+    get_ready(tab, way)
+    tab.set_network(if is_first_saved { :lost_reply(1_000) } else { :lost_request(1_000) })
+    tab.click(way.button)
+    wait(1m)
+    first = todays(garden).first()
+    expect (first is not none) == is_first_saved and not is_told(tab, way.success)
+
+    var is_crossed_out = false, is_reloaded = false
+    for event in events {
+      tab.set_network(if is_stale and event is not :other_tap | :reload { :offline } else { :ok })
+      match event {
+        :minutes => wait(5m)
+        :night => if way is :done {
+          tab.hide()
+          wait(14h)
+          tab.show()
+        }
+        :crossing_out => if first is some(number) and not is_crossed_out {
+          garden.owner.send(Server.recording.cross_out(garden.pine, number))
+          is_crossed_out = true
+        }
+        :other_tap => if way is :done { press(tab, "Done: Misting on Momiji") }
+        :offline_try => {
+          tab.set_network(:offline)
+          tab.click(way.button)
+        }
+        :reload => {
+          tab.reload()
+          get_ready(tab, way)
+          is_reloaded = true
+        }
+      }
+
+      wait(1m)
+    }
+
+    standing = todays(garden)
+    if not is_stale {
+      tab.set_network(:ok)
+      wait(1m)
+    }
+
+    tab.click(way.button)
+    tab.set_network(:ok)
+    wait(5s)
+    if not standing.is_empty() {
+      // A page that has been reloaded can't know that this is another try.
+      if not is_reloaded { expect todays(garden) == standing }
+      return
+    }
+
+    if todays(garden).is_empty() {
+      expect not is_told(tab, way.success)
+      expect ["wasn't saved.", "Not saved.", "wasn't sent."].any(it => tab.screen().contains(it))
+      press(tab, way.button)
+    }
+
+    expect todays(garden).size == 1 and is_told(tab, way.success)
   })
 }
