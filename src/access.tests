@@ -73,8 +73,8 @@ fn set_up_users(name: Str) -> Customer {
   tree_id = owner.send(Server.trees.add(TreeDetails { name, species: "Pine" }))
   job_id = owner.send(Server.jobs.add(JobDetails { name, months: [3], rest_days: 30 }))
   work = Work { tree_id, job_id, day: on("2027-03-01") }
-  helper.send(Server.recording.record(work))
-  helper.send(Server.recording.report(work))
+  _ = helper.send(Server.recording.record(work))
+  _ = helper.send(Server.recording.report(work))
   _ = helper.send(Server.requests.ask(tree_id, job_id, name))
   teacher.send(Server.advice.add(tree_id, name))
   _ = owner.send(Server.private_notes.save(tree_id, calls.Edit.of("", name)))

@@ -20,9 +20,9 @@ test "the garden's journal has the latest work first, and can be searched" {
       note: "Copper",
     }
 
-    garden.kenji.send(Server.recording.record(garden.work(garden.repotting)))
-    garden.yui.send(Server.recording.record(on_maple))
-    garden.yui.send(Server.recording.record(garden.work(garden.feeding, "2026-10-05")))
+    _ = garden.kenji.send(Server.recording.record(garden.work(garden.repotting)))
+    _ = garden.yui.send(Server.recording.record(on_maple))
+    _ = garden.yui.send(Server.recording.record(garden.work(garden.feeding, "2026-10-05")))
     garden.yui.send(Server.recording.cross_out(garden.pine, 2))
 
     tab = garden.kenji.open_tab("/journal")

@@ -23,7 +23,7 @@ const pruning = "Pruning on Old Pine"
 
 // Gives each of these people leave to prune the pine, and lets the mail about that arrive.
 fn give_leave(garden: Garden, holders: [TestClient]) {
-  garden.kenji.send(Server.recording.record(garden.work(garden.repotting)))
+  _ = garden.kenji.send(Server.recording.record(garden.work(garden.repotting)))
   for holder in holders {
     id = holder.send(Server.requests.ask(garden.pine, garden.pruning, ""))
     garden.owner.send(Server.requests.approve(id, Seen.of([1]), ""))
@@ -69,7 +69,7 @@ test "a helper is mailed to wait when their job is retired" {
 }
 
 fn approve_own(garden: Garden, work: Work) {
-  garden.owner.send(Server.recording.record_in_rest(work, rests_in_the_way(garden, work)))
+  _ = garden.owner.send(Server.recording.record_in_rest(work, rests_in_the_way(garden, work)))
 }
 
 test "leave is mailed with its last day, and its end is mailed once" {
@@ -103,7 +103,7 @@ test "leave whose rest is crossed out brings no mail until another is running" {
     since = checkpoint()
     garden.owner.send(Server.recording.cross_out(garden.pine, 1))
     expect mail_to("yui", since).is_empty()
-    garden.kenji.send(Server.recording.record(garden.work(garden.repotting, "2027-02-28")))
+    _ = garden.kenji.send(Server.recording.record(garden.work(garden.repotting, "2027-02-28")))
     expect mail_to("yui", since) == [ended(pruning, "Repotting")]
     expect garden.owner.send(Server.journal.of_tree(garden.pine)).entries
       .all(it => not it.is_marked)
@@ -117,9 +117,9 @@ test "a rest that was over when it was recorded doesn't use up the mail for laps
     garden.owner.send(Server.recording.cross_out(garden.pine, 1))
     garden = days_later(garden, 19)
     since = checkpoint()
-    garden.kenji.send(Server.recording.record(garden.work(garden.wiring, "2027-03-02")))
+    _ = garden.kenji.send(Server.recording.record(garden.work(garden.wiring, "2027-03-02")))
     expect mail_to("yui", since).is_empty()
-    garden.kenji.send(Server.recording.record(garden.work(garden.repotting, "2027-03-20")))
+    _ = garden.kenji.send(Server.recording.record(garden.work(garden.repotting, "2027-03-20")))
     expect mail_to("yui", since) == [ended(pruning, "Repotting")]
   })
 }
@@ -138,7 +138,7 @@ test "each holder hears of a hold and of its end, and one's work ends the other'
     both: List<Text> = [on_hold(pruning), good_again(pruning, "March 30, 2027")]
     for name in ["kenji", "yui"] { expect mail_to(name, since) == both }
 
-    garden.kenji.send(Server.recording.record(garden.work(garden.pruning)))
+    _ = garden.kenji.send(Server.recording.record(garden.work(garden.pruning)))
     expect mail_to("kenji", since) == both
     expect mail_to("yui", since) == both + [ended(pruning, "Pruning")]
   })
@@ -166,7 +166,7 @@ test "leave that has run out brings no mail" {
     give_leave(garden, [garden.yui])
     since = checkpoint()
     garden = days_later(garden, 30)
-    garden.kenji.send(Server.recording.record(garden.work(garden.wiring, "2027-03-31")))
+    _ = garden.kenji.send(Server.recording.record(garden.work(garden.wiring, "2027-03-31")))
     expect mail_to("yui", since).is_empty()
   })
 }
@@ -184,27 +184,32 @@ test "two rests that begin at once bring one mail, even if one is the holder's o
   })
 }
 
+// Stops leave for Pruning, with an entry that begins a rest or else by retiring the job.
+fn stop_leave(garden: Garden, client: TestClient, is_entry: Bool) {
+  if is_entry {
+    _ = client.send(Server.recording.record_in_rest(garden.work(garden.wiring), Seen.of([1])))
+  } else {
+    client.send(Server.jobs.set_retired(garden.pruning, true))
+  }
+}
+
 test "the mail outlasts a power cut, and neither a refusal nor a repeat sends any" {
   play(() => {
     garden = planted()
     give_leave(garden, [garden.yui])
-    (wiring, since) = (garden.work(garden.wiring), checkpoint())
-    (call, text) = each(
-      (Server.recording.record_in_rest(wiring, Seen.of([1])), ended(pruning, "Wiring")),
-      (Server.jobs.set_retired(garden.pruning, true), on_hold(pruning)),
-    )
-
-    expect garden.kenji.send(call) fails e and e.kind is :forbidden
+    (is_entry, since) = (each(true, false), checkpoint())
+    text = if is_entry { ended(pruning, "Wiring") } else { on_hold(pruning) }
+    expect stop_leave(garden, garden.kenji, is_entry) fails e and e.kind is :forbidden
     expect mail_to("yui", since).is_empty()
 
     same_call = garden.owner.with_header("idempotency-key", "the-change")
     set_peer("smtp", :down)
-    same_call.send(call)
+    stop_leave(garden, same_call, is_entry)
     power_loss()
     set_peer("smtp", :ok)
     start([])
     expect mail_to("yui", since) == [text]
-    same_call.send(call)
+    stop_leave(garden, same_call, is_entry)
     expect mail_to("yui", since) == [text]
   })
 }
@@ -290,9 +295,9 @@ fn take_step(edit garden: Garden, step: Step) fails calls.CallError {
       owner.send(Server.requests.approve(id, seen, ""))
     }
     :take_back => owner.send(Server.requests.withdraw(cards(garden)[0].id))
-    :record(holder, task) =>
+    :record(holder, task) => _ =
       client_of(garden, holder).send(Server.recording.record(work_of(garden, task, plan.today, 0)))
-    :report(holder, task, days_ago) => client_of(garden, holder)
+    :report(holder, task, days_ago) => _ = client_of(garden, holder)
       .send(Server.recording.report(work_of(garden, task, plan.today, days_ago)))
     :approve_own(task, days_ago) => approve_own(garden, work_of(garden, task, plan.today, days_ago))
     :cross_out(number) => owner.send(Server.recording.cross_out(pine, number))

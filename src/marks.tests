@@ -13,7 +13,7 @@ with scenarios
 
 fn repotted() -> Garden {
   garden = planted()
-  garden.kenji.send(Server.recording.record(garden.work(garden.repotting)))
+  _ = garden.kenji.send(Server.recording.record(garden.work(garden.repotting)))
   garden
 }
 
@@ -33,18 +33,18 @@ test "late work on a resting tree is marked for good, and mails the owner once a
     since = checkpoint()
     expect garden.yui.send(Server.recording.record(garden.work(garden.feeding))) fails e
       and e.kind is :forbidden
-    garden.yui.send(Server.recording.record(garden.work(garden.feeding, "2027-02-28")))
+    _ = garden.yui.send(Server.recording.record(garden.work(garden.feeding, "2027-02-28")))
     first = told_of("Yui", "Feeding on Old Pine", "February 28")
     expect mail_to("owner", since) == [first]
     listed = garden.owner.send(Server.inbox.contents())
     expect listed.reports.is_empty() and listed.open.is_empty() and listed.closed.is_empty()
 
-    garden.yui.send(Server.recording.record(garden.work(garden.wiring, "2027-02-10")))
+    _ = garden.yui.send(Server.recording.record(garden.work(garden.wiring, "2027-02-10")))
     expect mail_to("owner", since) == [first]
 
     // It's just after midnight in Saitama, and still March 1 in UTC.
     wait(6h)
-    garden.yui.send(Server.recording.record(garden.work(garden.feeding, "2027-02-27")))
+    _ = garden.yui.send(Server.recording.record(garden.work(garden.feeding, "2027-02-27")))
     expect mail_to("owner", since) == [first, told_of("Yui", "Feeding on Old Pine", "February 27")]
 
     garden.owner.send(Server.recording.cross_out(garden.pine, 1))
@@ -57,7 +57,7 @@ test "late work on a resting tree is marked for good, and mails the owner once a
 test "both journals show the mark, even on an entry that's crossed out" with test_tabs {
   play(() => {
     garden = repotted()
-    garden.yui.send(Server.recording.record(garden.work(garden.feeding, "2027-02-28")))
+    _ = garden.yui.send(Server.recording.record(garden.work(garden.feeding, "2027-02-28")))
     tab = garden.owner.open_tab(each("/trees/{garden.pine}", "/journal"))
     badges = css(":is(.journal, tbody) .badge")
     expect tab.texts(badges) == ["Recorded during a rest"]
@@ -74,7 +74,7 @@ test "late work is marked until the rest's last day, unless it's the owner's" {
     (days, is_owners, is_marked) = each((29, false, true), (30, false, false), (1, true, false))
     (garden, since) = (days_later(repotted(), days), checkpoint())
     author = if is_owners { garden.owner } else { garden.yui }
-    author.send(Server.recording.record(garden.work(garden.feeding, "2027-02-28")))
+    _ = author.send(Server.recording.record(garden.work(garden.feeding, "2027-02-28")))
     entries = garden.owner.send(Server.journal.of_tree(garden.pine)).entries
     expect entries.map(it => (it.recorded_on, it.is_marked))
       == [(on("2027-03-01"), false), (on("2027-03-01").plus_days(days) else never, is_marked)]
@@ -86,8 +86,8 @@ test "an entry's own rest doesn't mark it, and a report isn't marked" {
   play(() => {
     (garden, since) = (repotted(), checkpoint())
     wiring = Work { ..garden.work(garden.wiring, "2027-02-27"), tree_id: garden.maple }
-    garden.yui.send(Server.recording.record(wiring))
-    garden.yui.send(Server.recording.report(garden.work(garden.feeding)))
+    _ = garden.yui.send(Server.recording.record(wiring))
+    _ = garden.yui.send(Server.recording.report(garden.work(garden.feeding)))
     expect marked(garden, garden.maple).is_empty() and marked(garden, garden.pine).is_empty()
     expect garden.standings() == [:waiting, :ordinary]
     expect mail_to("owner", since) == ["Yui reports having done Feeding on Old Pine during a rest."]
@@ -98,7 +98,7 @@ test "entries that are sent at once bring one mail for each person and tree" {
   play(() => {
     garden = repotted()
     on_maple = Work { ..garden.work(garden.repotting), tree_id: garden.maple }
-    garden.kenji.send(Server.recording.record(on_maple))
+    _ = garden.kenji.send(Server.recording.record(on_maple))
     (feeding, since) = (garden.work(garden.feeding, "2027-02-28"), checkpoint())
     senders = [garden.yui, garden.yui, garden.kenji, garden.yui]
     trees = [garden.pine, garden.pine, garden.pine, garden.maple]
@@ -120,9 +120,9 @@ test "an entry that's sent again brings no second mail, even on the next day" {
     (garden, since) = (repotted(), checkpoint())
     same_call = garden.yui.with_header("idempotency-key", "late-entry")
     feeding = Server.recording.record(garden.work(garden.feeding, "2027-02-28"))
-    same_call.send(feeding)
+    _ = same_call.send(feeding)
     wait(6h)
-    same_call.send(feeding)
+    _ = same_call.send(feeding)
     expect marked(garden, garden.pine) == [2] and mail_to("owner", since).size == 1
   })
 }

@@ -38,8 +38,8 @@ test "a tree's own frequency stands, and the rest follows the job" {
     repotting = garden.repotting
     garden.want(repotting, :years(2))
     give(garden, garden.pine, repotting, OwnSettings { frequency: :years(4) })
-    garden.kenji.send(Server.recording.record(garden.work(repotting)))
-    garden.kenji.send(Server.recording.record(on_maple(garden, repotting)))
+    _ = garden.kenji.send(Server.recording.record(garden.work(repotting)))
+    _ = garden.kenji.send(Server.recording.record(on_maple(garden, repotting)))
     expect dates(garden, repotting) == "2031-02-01 2029-02-01"
     expect dates(garden, garden.pruning) == "2027-03-31 2027-03-31"
 
@@ -67,7 +67,7 @@ test "a tree's own months and rest give its dates and warnings, and a rest keeps
     garden = days_later(garden, 61)  // May 1
     expect garden.warnings(garden.maple, garden.repotting) == ["Pruning to 2028-03-01"]
     expect garden.warnings(garden.pine, garden.repotting).is_empty()
-    garden.kenji.send(Server.recording.record(on_maple(garden, garden.repotting, "2027-05-01")))
+    _ = garden.kenji.send(Server.recording.record(on_maple(garden, garden.repotting, "2027-05-01")))
     expect latest_entry(garden, garden.maple).ready_on == on("2027-06-30")
     give(garden, garden.maple, garden.repotting, OwnSettings { ..own, rest_days: 10 })
     expect garden.date(garden.maple, garden.feeding) == "2027-06-30"
@@ -82,13 +82,13 @@ test "a tree's own rest decides whether a late entry needs approval" {
   play(() => {
     garden = planted()
     give(garden, garden.pine, garden.feeding, OwnSettings { rest_days: 7 })
-    garden.kenji.send(Server.recording.record(garden.work(garden.pruning)))
-    garden.kenji.send(Server.recording.record(on_maple(garden, garden.pruning)))
+    _ = garden.kenji.send(Server.recording.record(garden.work(garden.pruning)))
+    _ = garden.kenji.send(Server.recording.record(on_maple(garden, garden.pruning)))
     late = garden.work(garden.feeding, "2027-02-23")
     expect garden.yui.send(Server.recording.record(late)) fails e
       and e.message.contains("which would fall in the rest after this job")
-    garden.yui.send(Server.recording.record(Work { ..late, tree_id: garden.maple }))
-    garden.yui.send(Server.recording.record(Work { ..late, day: on("2027-02-22") }))
+    _ = garden.yui.send(Server.recording.record(Work { ..late, tree_id: garden.maple }))
+    _ = garden.yui.send(Server.recording.record(Work { ..late, day: on("2027-02-22") }))
     expect latest_entry(garden, each(garden.pine, garden.maple)).is_marked
   })
 }
@@ -96,7 +96,7 @@ test "a tree's own rest decides whether a late entry needs approval" {
 test "changing a tree's own settings leaves leave as it is, and sends no mail" {
   play(() => {
     garden = planted()
-    garden.kenji.send(Server.recording.record(garden.work(garden.pruning)))
+    _ = garden.kenji.send(Server.recording.record(garden.work(garden.pruning)))
     id = garden.yui.send(Server.requests.ask(garden.pine, garden.wiring, ""))
     garden.owner.send(Server.requests.approve(id, Seen.of([1]), ""))
     wait(20s)
@@ -106,7 +106,7 @@ test "changing a tree's own settings leaves leave as it is, and sends no mail" {
     expect garden.yui.send(Server.inbox.contents()).open.map(it => it.request.stage) == [:approved]
     expect mail_to("yui", since).is_empty() and mail_to("owner", since).is_empty()
 
-    garden.yui.send(Server.recording.record(garden.work(garden.wiring)))
+    _ = garden.yui.send(Server.recording.record(garden.work(garden.wiring)))
     wired = latest_entry(garden, garden.pine)
     expect wired.standing is :approved and wired.ready_on == on("2027-03-01")
   })
@@ -152,8 +152,8 @@ test "a tree's own settings outlast every other change, and refused work still c
     garden = planted()
     (owner, pine, repotting) = (garden.owner, garden.pine, garden.repotting)
     give(garden, pine, repotting, OwnSettings { frequency: :years(4) })
-    garden.kenji.send(Server.recording.record(garden.work(garden.pruning, "2027-02-20")))
-    garden.yui.send(Server.recording.report(garden.work(repotting)))
+    _ = garden.kenji.send(Server.recording.record(garden.work(garden.pruning, "2027-02-20")))
+    _ = garden.yui.send(Server.recording.report(garden.work(repotting)))
     owner.send(Server.recording.answer_report(pine, 2, false))
     expect garden.date(pine, repotting) == "2031-02-01"
 
@@ -313,7 +313,7 @@ test "the garden and the schedule give a tree's own dates" with test_tabs {
 
     give(garden, garden.pine, garden.repotting, OwnSettings { frequency: :years(4) })
     give(garden, garden.maple, garden.repotting, OwnSettings { months: [5, 6] })
-    garden.kenji.send(Server.recording.record(garden.work(garden.repotting, "2027-02-20")))
+    _ = garden.kenji.send(Server.recording.record(garden.work(garden.repotting, "2027-02-20")))
     tab = garden.yui.open_tab("/")
     expect tab.texts(css(".next-jobs .end")) == ["Feb 1, 2031", "May 1"]
     tab.click("Schedule")

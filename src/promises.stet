@@ -345,10 +345,10 @@ pub spec fn is_possible(db: State, work: Work, today: Date) -> Bool {
   needs(db, work.tree_id, work.job_id) and work.day.year >= 1900 and work.day <= today
 }
 
-// The tree's next entry is the work as it was sent.
-pub spec fn is_saved(before: State, after: State, work: Work) -> Bool {
-  after.entries.row((work.tree_id, before.entries.count_in(:under(work.tree_id)) + 1))
-      is some(saved)
+// The tree's next entry has this number, and is the work as it was sent.
+pub spec fn is_saved(before: State, after: State, work: Work, number: Int) -> Bool {
+  number == before.entries.count_in(:under(work.tree_id)) + 1
+    and after.entries.row((work.tree_id, number)) is some(saved)
     and (saved.job_id == work.job_id and saved.day == work.day and saved.note == work.note)
 }
 

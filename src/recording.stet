@@ -1,5 +1,6 @@
 // Adding work to a tree's journal. Each mutation looks at the rests inside its own transaction, so
-// it sees an entry that was saved a moment earlier, whatever the caller's screen shows.
+// it sees an entry that was saved a moment earlier, whatever the caller's screen shows. One that
+// adds an entry returns its number.
 import calls { Seen }
 import time { Date }
 import server/backend { Tx }
@@ -20,7 +21,7 @@ pub type Note = state.Note
 pub data Work { tree_id: Text, job_id: Text, day: Date, note: Note = "" }
 
 // Records work that needs no approval, or that the caller already has the owner's leave for.
-export mutation record(edit db: State, edit tx: Tx, work: Work) {
+export mutation record(edit db: State, edit tx: Tx, work: Work) -> Int {
   // It's accepted just when the form would say that nothing is in the way.
   claim succeeds
     == (promises.is_possible(old db, work, planning.today(tx.now))
@@ -33,7 +34,7 @@ export mutation record(edit db: State, edit tx: Tx, work: Work) {
         work.day,
         planning.today(tx.now),
       ) is some(:no_rest | :has_leave))
-  claim if succeeds { promises.is_saved(old db, db, work) }
+  claim if succeeds { promises.is_saved(old db, db, work, result) }
 
   var entry = new_entry(db, tx, work)
   clashes = rests.clashes(db, work.tree_id, entry.day, entry.ready_on)
@@ -52,14 +53,14 @@ export mutation record(edit db: State, edit tx: Tx, work: Work) {
 }
 
 // For the garden's Done button. It takes no day, since the caller's screen may be yesterday's.
-export mutation record_today(edit db: State, edit tx: Tx, tree_id: Text, job_id: Text) {
+export mutation record_today(edit db: State, edit tx: Tx, tree_id: Text, job_id: Text) -> Int {
   spec today = planning.today((old tx).now)
   spec work = Work { tree_id, job_id, day: today, note: "" }
   claim succeeds
     == (promises.is_possible(old db, work, today)
       and promises.hurdle(old db, tx.user_id, tx.role, tree_id, job_id, today, today)
         is some(:no_rest | :has_leave))
-  claim if succeeds { promises.is_saved(old db, db, work) }
+  claim if succeeds { promises.is_saved(old db, db, work, result) }
 
   record(edit db, edit tx, Work { tree_id, job_id, day: planning.today(tx.now) })
 }
@@ -71,12 +72,17 @@ pub fn record_ordinary(edit db: State, tx: Tx, work: Work) {
     fail needs_approval(db, tx, work, latest)
   }
 
-  append(edit db, work.tree_id, entry)
+  _ = append(edit db, work.tree_id, entry)
 }
 
 // The owner approves her own work. `seen` has the numbers of the entries whose rests she was shown.
-export mutation record_in_rest(edit db: State, edit tx: Tx, work: Work, seen: Seen<List<Int>>) {
-  claim if succeeds { promises.is_saved(old db, db, work) }
+export mutation record_in_rest(
+  edit db: State,
+  edit tx: Tx,
+  work: Work,
+  seen: Seen<List<Int>>,
+) -> Int {
+  claim if succeeds { promises.is_saved(old db, db, work, result) }
   claim if succeeds {
     db.entries.row((work.tree_id, old db.entry_count(work.tree_id) + 1)) is some(saved)
       and every number: Int {
@@ -98,9 +104,9 @@ export mutation record_in_rest(edit db: State, edit tx: Tx, work: Work, seen: Se
 
 // For work that was done before its doer knew of a rest. Refusing it would leave the journal wrong,
 // and every suggested date too early, so it's saved as unapproved and put to the owner.
-export mutation report(edit db: State, edit tx: Tx, work: Work) {
+export mutation report(edit db: State, edit tx: Tx, work: Work) -> Int {
   claim succeeds == promises.is_possible(old db, work, planning.today(tx.now))
-  claim if succeeds { promises.is_saved(old db, db, work) }
+  claim if succeeds { promises.is_saved(old db, db, work, result) }
 
   var entry = new_entry(db, tx, work)
   if rests.clashes(db, work.tree_id, entry.day, entry.ready_on).is_empty() {
@@ -170,8 +176,10 @@ fn check_day(day: Date, now: Moment) {
   }
 }
 
-fn append(edit db: State, tree_id: Str, take entry: Entry) {
-  db.entries.insert((tree_id, db.entry_count(tree_id) + 1), entry)
+fn append(edit db: State, tree_id: Str, take entry: Entry) -> Int {
+  number = db.entry_count(tree_id) + 1
+  db.entries.insert((tree_id, number), entry)
+  number
 }
 
 // Says which entry is in the way, since the caller's screen may not show it yet.

@@ -13,12 +13,12 @@ with scenarios
 test "a helper can't work in a rest that another's entry has just begun, and is told why" {
   play(() => {
     garden = planted()
-    garden.kenji.send(Server.recording.record(garden.work(garden.repotting)))
+    _ = garden.kenji.send(Server.recording.record(garden.work(garden.repotting)))
     second = garden.work(each(garden.pruning, garden.repotting, garden.feeding))
     expect garden.yui.send(Server.recording.record(second)) fails e
       and e.message
         == "Not saved. Kenji has just recorded Repotting for March 1, 2027, so the tree rests until March 31, 2027. Only the owner can approve work during a rest."
-    garden.yui.send(Server.recording.record(Work { ..second, tree_id: garden.maple }))
+    _ = garden.yui.send(Server.recording.record(Work { ..second, tree_id: garden.maple }))
     expect garden.journal() == ["2027-03-01 Repotting Kenji"]
   })
 }
@@ -39,22 +39,22 @@ test "of three people who record at once, exactly one succeeds" {
 test "a rest ends at midnight in Saitama" {
   play(() => {
     garden = planted()
-    garden.kenji.send(Server.recording.record(garden.work(garden.wiring, "2027-02-16")))
+    _ = garden.kenji.send(Server.recording.record(garden.work(garden.wiring, "2027-02-16")))
     feeding = Server.recording.record(garden.work(garden.feeding, "2027-03-02"))
     wait(5h + 50m)
     expect garden.yui.send(Server.recording.record(garden.work(garden.feeding))) fails e
       and e.kind is :forbidden
     expect garden.yui.send(feeding) fails e and e.message.starts_with("That day hasn't come yet.")
     wait(10m)
-    garden.yui.send(feeding)
+    _ = garden.yui.send(feeding)
   })
 }
 
 test "a job with no rest leaves the tree free on the same day" {
   play(() => {
     garden = planted()
-    garden.kenji.send(Server.recording.record(garden.work(garden.feeding)))
-    garden.yui.send(Server.recording.record(garden.work(garden.repotting)))
+    _ = garden.kenji.send(Server.recording.record(garden.work(garden.feeding)))
+    _ = garden.yui.send(Server.recording.record(garden.work(garden.repotting)))
     expect garden.journal() == ["2027-03-01 Repotting Yui", "2027-03-01 Feeding Kenji"]
   })
 }
@@ -62,11 +62,11 @@ test "a job with no rest leaves the tree free on the same day" {
 test "dating work before an entry doesn't get round it" {
   play(() => {
     garden = planted()
-    garden.kenji.send(Server.recording.record(garden.work(garden.repotting)))
+    _ = garden.kenji.send(Server.recording.record(garden.work(garden.repotting)))
     too_close = garden.work(garden.wiring, each("2027-02-28", "2027-02-16"))
     expect garden.yui.send(Server.recording.record(too_close)) fails e
       and e.message.contains("which would fall in the rest after this job")
-    garden.yui.send(Server.recording.record(garden.work(garden.wiring, "2027-02-15")))
+    _ = garden.yui.send(Server.recording.record(garden.work(garden.wiring, "2027-02-15")))
     expect garden.journal() == ["2027-03-01 Repotting Kenji", "2027-02-15 Wiring Yui"]
   })
 }
@@ -103,7 +103,7 @@ test "nothing is recorded for a job or a tree that the owner has since put aside
 test "shortening a job's rest doesn't end one that has begun" {
   play(() => {
     garden = planted()
-    garden.kenji.send(Server.recording.record(garden.work(garden.repotting, "2027-02-20")))
+    _ = garden.kenji.send(Server.recording.record(garden.work(garden.repotting, "2027-02-20")))
     saved = copy garden.owner.send(Server.jobs.list())[0].details
     shorter = Edit.of(saved, jobs.JobDetails { ..saved, rest_days: 1 })
     _ = garden.owner.send(Server.jobs.update(garden.repotting, shorter))
@@ -118,7 +118,7 @@ test "an entry is saved once, and its rest outlasts a crash" {
     same_call = garden.kenji.with_header("idempotency-key", "first-entry")
     repotting = Server.recording.record(garden.work(garden.repotting))
     _ = simulate(() => same_call.post_call(repotting))
-    same_call.send(repotting)
+    _ = same_call.send(repotting)
     kill()
     start([])
     expect garden.yui.send(repotting) fails e and e.kind is :forbidden
@@ -131,9 +131,9 @@ test "today's work is dated by the clock in Saitama when it arrives" {
     garden = planted()
     feeding = Server.recording.record_today(garden.pine, garden.feeding)
     wait(5h + 50m)
-    garden.kenji.send(feeding)
+    _ = garden.kenji.send(feeding)
     wait(10m)
-    garden.yui.send(feeding)
+    _ = garden.yui.send(feeding)
     expect garden.journal() == ["2027-03-02 Feeding Yui", "2027-03-01 Feeding Kenji"]
   })
 }
@@ -156,7 +156,7 @@ test "of three people who tick off a job with a rest at once, exactly one succee
 test "only the owner can approve work during a rest, and even she has to say so" {
   play(() => {
     garden = planted()
-    garden.kenji.send(Server.recording.record(garden.work(garden.repotting)))
+    _ = garden.kenji.send(Server.recording.record(garden.work(garden.repotting)))
     approving = Server.recording.record_in_rest(garden.work(garden.pruning), Seen.of([1]))
     for person in [garden.kenji, garden.yui, invited("Mori", :teacher).0] {
       expect person.send(approving) fails e
@@ -165,7 +165,7 @@ test "only the owner can approve work during a rest, and even she has to say so"
 
     expect garden.owner.send(Server.recording.record(garden.work(garden.pruning))) fails e
       and e.kind is :forbidden
-    garden.owner.send(approving)
+    _ = garden.owner.send(approving)
     expect garden.standings() == [:approved, :ordinary]
   })
 }
@@ -173,8 +173,8 @@ test "only the owner can approve work during a rest, and even she has to say so"
 test "the owner can't approve a rest that she hasn't seen" {
   play(() => {
     garden = planted()
-    garden.kenji.send(Server.recording.record(garden.work(garden.repotting)))
-    garden.yui.send(Server.recording.report(garden.work(garden.wiring)))
+    _ = garden.kenji.send(Server.recording.record(garden.work(garden.repotting)))
+    _ = garden.yui.send(Server.recording.report(garden.work(garden.wiring)))
     approving = Server.recording.record_in_rest(garden.work(garden.pruning), Seen.of([1]))
     expect garden.owner.send(approving) fails e and e.message.contains("rests have just changed")
     expect garden.journal().size == 2
@@ -184,8 +184,8 @@ test "the owner can't approve a rest that she hasn't seen" {
 test "reported work waits for the owner, and its rest counts whatever she answers" {
   play(() => {
     (garden, is_approved) = (planted(), each(true, false))
-    garden.kenji.send(Server.recording.record(garden.work(garden.wiring)))
-    garden.yui.send(Server.recording.report(garden.work(garden.pruning)))
+    _ = garden.kenji.send(Server.recording.record(garden.work(garden.wiring)))
+    _ = garden.yui.send(Server.recording.report(garden.work(garden.pruning)))
     expect garden.standings() == [:waiting, :ordinary]
     expect garden.yui.send(Server.plans.of_tree(garden.pine)).jobs[1].earliest == on("2027-04-01")
 
@@ -202,8 +202,8 @@ test "reported work waits for the owner, and its rest counts whatever she answer
 test "a longer rest isn't cut short by approved work with a shorter one" {
   play(() => {
     garden = planted()
-    garden.kenji.send(Server.recording.record(garden.work(garden.pruning, "2027-02-27")))
-    garden.owner.send(Server.recording.record_in_rest(garden.work(garden.wiring), Seen.of([1])))
+    _ = garden.kenji.send(Server.recording.record(garden.work(garden.pruning, "2027-02-27")))
+    _ = garden.owner.send(Server.recording.record_in_rest(garden.work(garden.wiring), Seen.of([1])))
     plan = garden.yui.send(Server.plans.of_tree(garden.pine))
     expect plan.jobs[0].earliest == on("2027-03-30") and plan.rest?.job == "Pruning"
   })

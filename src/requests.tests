@@ -17,7 +17,7 @@ with scenarios
 
 // Kenji has repotted the pine, and Yui has asked to feed it. This returns her request's id.
 pub fn yui_asks(garden: Garden) -> Text {
-  garden.kenji.send(Server.recording.record(garden.work(garden.repotting, "2027-02-20")))
+  _ = garden.kenji.send(Server.recording.record(garden.work(garden.repotting, "2027-02-20")))
   garden.yui.send(Server.requests.ask(garden.pine, garden.feeding, "It looks pale."))
 }
 
@@ -31,7 +31,7 @@ test "with the owner's leave, a helper can do that job once" {
     (id, feeding) = (yui_asks(garden), Server.recording.record(garden.work(garden.feeding)))
     expect garden.yui.send(feeding) fails e and e.kind is :forbidden
     approve_first_rest(garden, id)
-    garden.yui.send(feeding)
+    _ = garden.yui.send(feeding)
     expect garden.yui.send(feeding) fails e and e.kind is :forbidden
     expect garden.standings() == [:approved, :ordinary]
   })
@@ -41,7 +41,7 @@ test "leave isn't for another person, job, tree or earlier day" {
   play(() => {
     garden = planted()
     approve_first_rest(garden, yui_asks(garden))
-    garden.kenji.send(Server.recording.record(Work {
+    _ = garden.kenji.send(Server.recording.record(Work {
       ..garden.work(garden.repotting),
       tree_id: garden.maple,
     }))
@@ -62,7 +62,7 @@ test "leave doesn't cover a rest that began after it was given" {
   play(() => {
     garden = planted()
     approve_first_rest(garden, yui_asks(garden))
-    garden.kenji.send(Server.recording.report(garden.work(garden.wiring)))
+    _ = garden.kenji.send(Server.recording.report(garden.work(garden.wiring)))
     expect garden.yui.send(Server.recording.record(garden.work(garden.feeding))) fails e
       and e.message.starts_with("Not saved. Kenji has just recorded Wiring")
   })
@@ -72,10 +72,10 @@ test "the owner can't give leave over a rest that began as she was deciding" {
   play(() => {
     garden = planted()
     id = yui_asks(garden)
-    garden.kenji.send(Server.recording.report(garden.work(garden.wiring)))
+    _ = garden.kenji.send(Server.recording.report(garden.work(garden.wiring)))
     expect approve_first_rest(garden, id) fails e and e.message.starts_with("Not approved.")
     garden.owner.send(Server.requests.approve(id, Seen.of([1, 2]), ""))
-    garden.yui.send(Server.recording.record(garden.work(garden.feeding)))
+    _ = garden.yui.send(Server.recording.record(garden.work(garden.feeding)))
   })
 }
 
@@ -128,11 +128,11 @@ test "there's no asking twice, about a rested tree, or by the owner" {
 test "a request lapses with its rest, and the next rest doesn't revive it" {
   play(() => {
     garden = planted()
-    garden.kenji.send(Server.recording.record(garden.work(garden.wiring, "2027-02-16")))
+    _ = garden.kenji.send(Server.recording.record(garden.work(garden.wiring, "2027-02-16")))
     asking = Server.requests.ask(garden.pine, garden.feeding, "")
     id = garden.yui.send(asking)
     wait(6h)
-    garden.kenji.send(Server.recording.record(garden.work(garden.pruning, "2027-03-02")))
+    _ = garden.kenji.send(Server.recording.record(garden.work(garden.pruning, "2027-03-02")))
     expect garden.owner.send(Server.requests.approve(id, Seen.of([2]), "")) fails e
       and e.message == "The rest that this was about has ended."
     _ = garden.yui.send(asking)
@@ -190,7 +190,7 @@ test "leave that's on hold is good again if its job is brought back, unless it w
 
 // Kenji repots the pine on March 1, so it rests until March 31, and Yui gets leave to do this job.
 fn give_leave_in_march(garden: Garden, job_id: Str) {
-  garden.kenji.send(Server.recording.record(garden.work(garden.repotting)))
+  _ = garden.kenji.send(Server.recording.record(garden.work(garden.repotting)))
   approve_first_rest(garden, garden.yui.send(Server.requests.ask(garden.pine, job_id, "")))
 }
 
@@ -211,7 +211,7 @@ fn expect_only_a_report(garden: Garden, work: Work) {
   expect garden.yui.send(Server.recording.record(work)) fails e and e.kind is :forbidden
   expect garden.yui.send(Server.outlook.of_work(work.tree_id, work.job_id, work.day)).hurdle
     is :owners_approval
-  garden.yui.send(Server.recording.report(work))
+  _ = garden.yui.send(Server.recording.report(work))
   expect garden.standings().has(:waiting) and not stages(garden).has(:done)
 }
 
@@ -222,7 +222,7 @@ test "work can be recorded late for as long as its leave is listed as approved" 
     garden = days_later(garden, 29)
     expect stages(garden) == [:approved]
     day = each("2027-03-01", "2027-03-30")
-    garden.yui.send(Server.recording.record(garden.work(garden.pruning, day)))
+    _ = garden.yui.send(Server.recording.record(garden.work(garden.pruning, day)))
     expect garden.standings() == [:approved, :ordinary] and stages(garden) == [:done]
   })
 }
@@ -240,8 +240,10 @@ test "leave that has lapsed can't be used, even for a day on which it was good" 
 test "leave lapses early if the longest of its rests is crossed out" {
   play(() => {
     var garden = planted()
-    garden.kenji.send(Server.recording.record(garden.work(garden.wiring)))
-    garden.owner.send(Server.recording.record_in_rest(garden.work(garden.pruning), Seen.of([1])))
+    _ = garden.kenji.send(Server.recording.record(garden.work(garden.wiring)))
+    _ = garden.owner.send(
+      Server.recording.record_in_rest(garden.work(garden.pruning), Seen.of([1]))
+    )
     id = garden.yui.send(Server.requests.ask(garden.pine, garden.feeding, ""))
     garden.owner.send(Server.requests.approve(id, Seen.of([1, 2]), ""))
     garden.owner.send(Server.recording.cross_out(garden.pine, 2))
@@ -257,7 +259,7 @@ test "leave that's no longer approved can't be used for a day before the new res
     give_leave_in_march(garden, garden.feeding)
     garden = days_later(garden, 1)
     wiring = garden.work(garden.wiring, "2027-03-02")
-    garden.owner.send(Server.recording.record_in_rest(wiring, Seen.of([1])))
+    _ = garden.owner.send(Server.recording.record_in_rest(wiring, Seen.of([1])))
     expect stages(garden) == [:overtaken]
     expect_only_a_report(garden, garden.work(garden.feeding, "2027-03-01"))
   })
@@ -267,7 +269,7 @@ test "leave that's no longer approved doesn't come back after the owner has said
   play(() => {
     var garden = planted()
     give_leave_in_march(garden, garden.pruning)
-    garden.yui.send(Server.recording.report(garden.work(garden.wiring)))
+    _ = garden.yui.send(Server.recording.report(garden.work(garden.wiring)))
     id = garden.yui.send(Server.requests.ask(garden.pine, garden.pruning, ""))
     garden.owner.send(Server.requests.decline(id, "Not now that it's been wired."))
     expect stages(garden) == [:overtaken, :declined]
@@ -288,7 +290,7 @@ test "an entry that was crossed out before leave was given doesn't end it" {
   play(() => {
     garden = planted()
     id = yui_asks(garden)
-    garden.kenji.send(Server.recording.report(garden.work(garden.wiring)))
+    _ = garden.kenji.send(Server.recording.report(garden.work(garden.wiring)))
     garden.kenji.send(Server.recording.cross_out(garden.pine, 2))
     approve_first_rest(garden, id)
     expect stages(garden) == [:approved]

@@ -20,7 +20,7 @@ fn send(garden: Garden, call: Call) {
   yui = garden.yui
   match call {
     :record(chore) => _ = yui.post_call(Server.recording.record(work_of(garden, chore)))
-    :report(chore) => yui.send(Server.recording.report(work_of(garden, chore)))
+    :report(chore) => _ = yui.send(Server.recording.report(work_of(garden, chore)))
     :ask(chore) | :ask_and_withdraw(chore) => {
       asking = Server.requests.ask(garden.pine, work_of(garden, chore).job_id, "")
       id = yui.send(asking) catch _ { return }

@@ -240,9 +240,9 @@ fn record(edit db: State, edit model: Model, work: Done, is_ticked_off: Bool = f
 
   was_saved = is_saved(edit db, work.author, model.now, (edit draft, edit tx) => {
     if is_ticked_off {
-      recording.record_today(edit draft, edit tx, "pine", work.task.name)
+      _ = recording.record_today(edit draft, edit tx, "pine", work.task.name)
     } else {
-      recording.record(edit draft, edit tx, sent(work))
+      _ = recording.record(edit draft, edit tx, sent(work))
     }
   })
 
@@ -305,7 +305,7 @@ fn run_step(edit db: State, edit model: Model, step: Step) {
         edit db,
         who,
         now,
-        (edit draft, edit tx) => recording.report(edit draft, edit tx, sent(work)),
+        (edit draft, edit tx) => _ = recording.report(edit draft, edit tx, sent(work)),
       )
       model.add(Done {
         ..work,
@@ -319,12 +319,8 @@ fn run_step(edit db: State, edit model: Model, step: Step) {
         edit db,
         :owner,
         now,
-        (edit draft, edit tx) => recording.record_in_rest(
-          edit draft,
-          edit tx,
-          sent(work),
-          Seen.of(seen),
-        ),
+        (edit draft, edit tx) => _ =
+          recording.record_in_rest(edit draft, edit tx, sent(work), Seen.of(seen)),
       )
       model.add(Done { ..work, standing: if seen.is_empty() { :ordinary } else { :approved } })
     }

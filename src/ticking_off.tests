@@ -110,7 +110,7 @@ test "Done begins the tree's own rest" {
 test "Done appears on the day that the job is due, and records that day" {
   play(() => {
     var garden = bench()
-    garden.kenji.send(Server.recording.record(garden.work(garden.feeding, "2027-02-20")))
+    _ = garden.kenji.send(Server.recording.record(garden.work(garden.feeding, "2027-02-20")))
     tab = garden.yui.open_tab("/")
     expect rows(tab, 1)[2] == "Feeding Mar 13"
     tab.close()
@@ -189,7 +189,7 @@ test "Done doesn't approve or report work in a rest that has just begun, even fo
     garden = bench()
     tab = each(garden.kenji, garden.owner).open_tab("/")
     repotting = Server.recording.record_today(garden.pine, garden.repotting)
-    tap_overtaken(tab, () => garden.yui.send(repotting))
+    tap_overtaken(tab, () => _ = garden.yui.send(repotting))
     expect messages(tab) == [
       "Feeding on Old Pine wasn't saved. Yui has just recorded Repotting for March 1, 2027, so the tree rests until March 31, 2027. Only the owner can approve work during a rest.",
     ]

@@ -40,11 +40,11 @@ pub view RecordDialog(plan: TreePlan, job: JobPlan, on.close) {
     taken = @step else return
     work = Work { tree_id: plan.tree.id, job_id: job.id, day, note }
     match taken {
-      :record => await Server.recording.record(work)
+      :record => _ = await Server.recording.record(work)
       // allow(unchecked-edit): `approved` is what she ticked, and no refresh changes it.
-      :approve => await Server.recording.record_in_rest(work, Seen.of(@approved))
+      :approve => _ = await Server.recording.record_in_rest(work, Seen.of(@approved))
       :ask => _ = await Server.requests.ask(plan.tree.id, job.id, note)
-      :report => await Server.recording.report(work)
+      :report => _ = await Server.recording.report(work)
     }
 
     toasts.show(taken.done, kind: :success)

@@ -16,7 +16,7 @@ pub action tick_off(tick: Tick) {
   tell_recorded.stop()
   tell_failed.stop_for(tick)
 
-  await Server.recording.record_today(tick.tree_id, tick.job_id) catch error {
+  _ = await Server.recording.record_today(tick.tree_id, tick.job_id) catch error {
     tell_failed(tick, error)
     return
   }
