@@ -44,6 +44,7 @@ One server holds one garden. Nobody joins without the owner's invitation, and a 
 - Changing a tree's own settings leaves entries, running rests and leave as they are, and sends no mail. They're kept while the job is retired or never needed, or the tree is archived. Jobs names each unarchived tree that has any, even one that never needs the job.
 - A job misses its season whenever it loses the season that it could have had, and the warning gives its new date. One that isn't due this season can't miss it. A slip from February to November counts, as does one from a spring window to an autumn one. A slip from December to January within one winter season doesn't.
 - A card in the garden has Done, for everyone, beside each job whose date is Today. It saves the entry that the form would for today with no note, and is refused when that would be. Today is the day that the tap reaches the server. It never approves or reports work in a rest, and two people who tap the same job each make an entry.
+- After a try that got no answer, the same press of Done or of the form's button adds nothing only while the first entry stands and, for today's work, on the same day. Otherwise it makes an entry, or says that it wasn't saved, and then the next press makes one.
 - Done skips the form, so a card says in words, by the button, which jobs would miss their season.
 - For half a second after Done, a tap anywhere on that card does nothing, and doesn't open the tree. Other cards count at once. A button also takes no more taps until its own has been answered.
 - A message names the job and the tree that Done last recorded, and leads to the tree. If a tap isn't saved, or may not have been, the message says why and stays until it's dismissed.

@@ -56,7 +56,7 @@ const refused_to_visitors = """
 
 const refused_to_helpers = """
   /_calls/* except /_calls/account/* /_calls/reset/* /_calls/session /_calls/sign_out
-  /_calls/jobs/list /_calls/journal/of_tree /_calls/recording/record_today
+  /_calls/jobs/list /_calls/journal/of_tree /_calls/journal/fate /_calls/recording/record_today
   /_calls/recording/record /_calls/recording/report /_calls/recording/cross_out /_calls/plans/*
   /_calls/outlook/of_work /_calls/requests/ask /_calls/requests/withdraw /_calls/inbox/*
   /_calls/advice/of_tree /_calls/advice/remove /_calls/garden_journal/page

@@ -89,6 +89,21 @@ export query of_tree(user: User, db: State, now: Now, tree_id: Text) -> TreeJour
   TreeJournal { entries, may_cross_out }
 }
 
+// How an entry stands now, for a page that may have been given its number by an earlier try.
+pub type Fate = todays | other_day(Date) | crossed_out
+
+export query fate(_user: User, db: State, now: Now, tree_id: Text, number: Int) -> Fate {
+  claim succeeds == db.entries.has((tree_id, number))
+  claim if succeeds and db.entries.row((tree_id, number)) is some(saved) {
+    (result is :crossed_out) == (saved.crossed_out_by is not none)
+      and (result is :todays) == (saved.crossed_out_by is none and saved.day == planning.today(now))
+  }
+
+  entry = access.entry(db, tree_id, number)
+  if entry.crossed_out_by is not none { return :crossed_out }
+  if entry.day == planning.today(now) { :todays } else { :other_day(entry.day) }
+}
+
 // The latest work comes first, whenever it was recorded.
 pub fn of(db: State, user: User, tree_id: Str) -> List<ListedEntry> {
   entries = access.entries(db, user, tree_id).map((key, entry) => listed(db, key.1, entry))

@@ -26,6 +26,7 @@ pub type Question =
   | inbox_count
   | jobs
   | journal(tree_id: Text)
+  | entry_fate(tree_id: Text, number: Int)
   | outlook(tree_id: Text, job_id: Text, day: Date)
   | tree_plan(tree_id: Text)
   | garden_plan
@@ -40,6 +41,7 @@ type Reply =
   | inbox_count(Int)
   | jobs(List<jobs.ListedJob>)
   | journal(journal.TreeJournal)
+  | entry_fate(journal.Fate)
   | outlook(outlook.Outlook)
   | tree_plan(plans.TreePlan)
   | garden_plan(plans.GardenPlan)
@@ -55,6 +57,7 @@ fn reply_to(user: User, db: State, now: Now, question: Question) -> Reply {
     :inbox_count => :inbox_count(inbox.count(user, db, now))
     :jobs => :jobs(jobs.list(user, db))
     :journal(id) => :journal(journal.of_tree(user, db, now, id))
+    :entry_fate(id, number) => :entry_fate(journal.fate(user, db, now, id, number))
     :outlook(id, job_id, day) => :outlook(outlook.of_work(user, db, now, id, job_id, day))
     :tree_plan(id) => :tree_plan(plans.of_tree(user, db, now, id))
     :garden_plan => :garden_plan(plans.of_garden(user, db, now))

@@ -57,6 +57,28 @@ test "a tap on the next day isn't taken for yesterday's" {
   })
 }
 
+test "nor is it if the button is still waiting for yesterday's answer" {
+  play(() => {
+    garden = misted()
+    tab = garden.kenji.open_tab("/")
+    tab.set_network(:lost_reply(1_000))
+    tab.click(pine_misting)
+    tab.set_network(:offline)
+    tab.hide()
+    wait(14h)
+    tab.show()
+    expect tab.attribute(pine_misting, "aria-busy") == "true"
+    tab.click(pine_misting)
+    tab.set_network(:ok)
+    wait(5s)
+    expect messages(tab) == [
+      "Misting on Old Pine wasn't saved. The entry from your earlier try is for March 1, 2027, and the day has changed. Try again to make a new one.",
+    ]
+    press(tab, pine_misting)
+    expect garden.journal() == ["2027-03-02 Misting Kenji", "2027-03-01 Misting Kenji"]
+  })
+}
+
 test "a tap isn't taken for one that has been crossed out" {
   play(() => {
     garden = misted()
@@ -99,7 +121,7 @@ table Way | button: Str                 | success: Str {
   report  | "Report it"                 | "The work is in the journal, for the owner to review."
 }
 
-type Event = minutes | night | crossing_out | other_tap | offline_try | reload
+type Event = minutes | night | crossing_out | other_tap | reload
 type Events = List<Event> where it.size <= 3
 
 // Leaves the tab one press away from recording Misting on the pine.
@@ -124,6 +146,7 @@ test "a try adds nothing only while today's entry stands, and is never wrongly c
   is_first_saved: Bool,
   events: Events,
   is_stale: Bool,
+  is_outage_long: Bool,
 ) {
   set_time_limit(5m)
   play(() => {
@@ -156,10 +179,6 @@ test "a try adds nothing only while today's entry stands, and is never wrongly c
           is_crossed_out = true
         }
         :other_tap => if way is :done { press(tab, "Done: Misting on Momiji") }
-        :offline_try => {
-          tab.set_network(:offline)
-          tab.click(way.button)
-        }
         :reload => {
           tab.reload()
           get_ready(tab, way)
@@ -171,14 +190,12 @@ test "a try adds nothing only while today's entry stands, and is never wrongly c
     }
 
     standing = todays(garden)
-    if not is_stale {
-      tab.set_network(:ok)
-      wait(1m)
-    }
-
+    tab.set_network(if is_stale { :offline } else { :ok })
+    wait(1m)
     tab.click(way.button)
+    if is_stale and is_outage_long { wait(1m) }
     tab.set_network(:ok)
-    wait(5s)
+    wait(4s)  // The form's message goes after five.
     if not standing.is_empty() {
       // A page that has been reloaded can't know that this is another try.
       if not is_reloaded { expect todays(garden) == standing }
@@ -187,7 +204,8 @@ test "a try adds nothing only while today's entry stands, and is never wrongly c
 
     if todays(garden).is_empty() {
       expect not is_told(tab, way.success)
-      expect ["wasn't saved.", "Not saved.", "wasn't sent."].any(it => tab.screen().contains(it))
+      expect is_told(tab, "wasn't saved.") or tab.is_visible(css(".form-error, .field-error"))
+      expect not tab.screen().contains("may not have been saved")
       press(tab, way.button)
     }
 

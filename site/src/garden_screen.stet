@@ -61,7 +61,7 @@ view TreeCard(plan: TreePlan) {
   fn press_done(tick: Tick) {
     if ignore_taps.running { return }
     ignore_taps()
-    ticking_off.tick_off(tick)
+    ticking_off.tap(tick)
   }
 
   <article class="card tree-card">

@@ -10,6 +10,7 @@ import ../../src/requests
 import ./consequences { Consequences }
 import ./job_marks { JobMark }
 import ./layout { Field }
+import ./trying_again
 
 // What a helper chooses to do about a rest.
 type Choice = ask | report
@@ -39,12 +40,15 @@ pub view RecordDialog(plan: TreePlan, job: JobPlan, on.close) {
   fn save(day: Date, note: Note) {
     taken = @step else return
     work = Work { tree_id: plan.tree.id, job_id: job.id, day, note }
-    match taken {
-      :record => _ = await Server.recording.record(work)
-      // allow(unchecked-edit): `approved` is what she ticked, and no refresh changes it.
-      :approve => _ = await Server.recording.record_in_rest(work, Seen.of(@approved))
-      :ask => _ = await Server.requests.ask(plan.tree.id, job.id, note)
-      :report => _ = await Server.recording.report(work)
+    if taken is :ask {
+      _ = await Server.requests.ask(plan.tree.id, job.id, note)
+    } else {
+      await trying_again.save(plan.tree.id, job.id, is_for_today: false, () => match taken {
+        // allow(unchecked-edit): `approved` is what she ticked, and no refresh changes it.
+        :approve => await Server.recording.record_in_rest(work, Seen.of(@approved))
+        :report => await Server.recording.report(work)
+        else => await Server.recording.record(work)
+      })
     }
 
     toasts.show(taken.done, kind: :success)

@@ -3,11 +3,18 @@ import calls { CallError }
 import router
 import widgets/toasts
 import ../../src/recording
+import ./trying_again
 
 // `what` reads as "Feeding on Old Pine".
 pub data Tick { tree_id: Text, job_id: Text, what: Text }
 
 var tree_to_open: Text? = none
+
+pub fn tap(tick: Tick) {
+  // In an outage an earlier tap may have been waiting since yesterday, and its answer is this one's.
+  if tick_off.running_for(tick) { trying_again.count_try(tick.tree_id, tick.job_id) }
+  tick_off(tick)
+}
 
 pub action tick_off(tick: Tick) {
   skip if running for tick
@@ -16,7 +23,9 @@ pub action tick_off(tick: Tick) {
   tell_recorded.stop()
   tell_failed.stop_for(tick)
 
-  _ = await Server.recording.record_today(tick.tree_id, tick.job_id) catch error {
+  await trying_again.save(tick.tree_id, tick.job_id, is_for_today: true, () => {
+    await Server.recording.record_today(tick.tree_id, tick.job_id)
+  }) catch error {
     tell_failed(tick, error)
     return
   }
