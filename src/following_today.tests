@@ -1,0 +1,74 @@
+// The Record form's Day, as the days go by.
+import test_tabs { BrowserTab, css }
+import server/scenarios { wait }
+import ./helpers { misted, on }
+import ./main { play }
+
+with scenarios
+with test_tabs
+
+// The phone sleeps, and wakes with no signal.
+pub fn sleep_for(tab: BrowserTab, length: Duration) {
+  tab.hide()
+  tab.set_network(:offline)
+  wait(length)
+  tab.show()
+}
+
+pub fn regain_signal(tab: BrowserTab) {
+  tab.set_network(:ok)
+  wait(4s)
+}
+
+test "an untouched Day catches up with today, and so do its warnings" {
+  play(() => {
+    (garden, is_left_open) = (misted(), each(false, true))
+    tab = garden.kenji.open_tab("/trees/{garden.pine}")
+    if is_left_open { tab.click("Record Repotting") }
+    sleep_for(tab, 72h)
+    if not is_left_open { tab.click("Record Repotting") }
+    regain_signal(tab)
+    expect tab.value("Day") == "2027-03-04"
+    expect tab.texts(css(".consequences :is(li, p)")) == ["Afterward the tree rests until Apr 3."]
+    tab.click("Record it")
+    expect garden.journal() == ["2027-03-04 Repotting Kenji"]
+    expect garden.rest_end() == on("2027-04-03")
+  })
+}
+
+test "a day that someone chose stays" {
+  play(() => {
+    garden = misted()
+    tab = garden.kenji.open_tab("/trees/{garden.pine}")
+    tab.click("Record Repotting")
+    tab.type("Day", "2027-02-27")
+    sleep_for(tab, 72h)
+    regain_signal(tab)
+    expect tab.value("Day") == "2027-02-27"
+    tab.click("Record it")
+    expect garden.rest_end() == on("2027-03-29")
+  })
+}
+
+test "an untouched Day that's out of date when it arrives saves nothing, and keeps the note" {
+  play(() => {
+    garden = misted()
+    wait(6h - 10s)
+    tab = garden.kenji.open_tab("/trees/{garden.pine}")
+    tab.click("Record Repotting")
+    tab.type("Note", "Akadama")
+    tab.set_network(:offline)
+    wait(15s)
+    tab.click("Record it")
+    regain_signal(tab)
+    expect garden.journal().is_empty()
+    expect tab.has_text(
+      css("dialog"),
+      "Not saved. The day has changed, and it's now March 2, 2027.",
+    )
+    expect tab.value("Day") == "2027-03-02" and tab.value("Note") == "Akadama"
+    tab.click("Record it")
+    expect garden.journal() == ["2027-03-02 Repotting Kenji"]
+    expect garden.rest_end() == on("2027-04-01")
+  })
+}
