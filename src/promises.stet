@@ -340,9 +340,12 @@ pub spec fn gets_mark(
 
 // ## Recording work
 
-// The tree needs this job, and the day could be right.
+// The tree needs this job, and the day could be right. Only a day that was chosen can be past.
 pub spec fn is_possible(db: State, work: Work, today: Date) -> Bool {
-  needs(db, work.tree_id, work.job_id) and work.day.year >= 1900 and work.day <= today
+  needs(db, work.tree_id, work.job_id)
+    and work.day.year >= 1900
+    and work.day <= today
+    and (work.is_day_chosen or work.day == today)
 }
 
 // The tree's next entry has this number, and is the work as it was sent.

@@ -18,7 +18,13 @@ import ./wording
 
 pub type Note = state.Note
 
-pub data Work { tree_id: Text, job_id: Text, day: Date, note: Note = "" }
+pub data Work {
+  tree_id: Text,
+  job_id: Text,
+  day: Date,
+  is_day_chosen: Bool = false,  // If not, `day` is only what the caller's screen took for today.
+  note: Note = "",
+}
 
 // Records work that needs no approval, or that the caller already has the owner's leave for.
 export mutation record(edit db: State, edit tx: Tx, work: Work) -> Int {
@@ -152,6 +158,9 @@ export mutation cross_out(edit db: State, edit tx: Tx, tree_id: Text, number: In
 }
 
 fn new_entry(db: State, tx: Tx, work: Work) -> Entry {
+  // No entry gets an earlier day that its author didn't choose.
+  claim if succeeds and not work.is_day_chosen { result.day == planning.today(tx.now) }
+
   job = access.job_for_tree(db, work.tree_id, work.job_id)
   rest_days = own_settings.applied(db, work.tree_id, work.job_id, job.details).rest_days
   check_day(work.day, tx.now)

@@ -169,7 +169,7 @@ test "a try adds nothing only while today's entry stands, and is never wrongly c
       tab.set_network(if is_stale and event is not :other_tap | :reload { :offline } else { :ok })
       match event {
         :minutes => wait(5m)
-        :night => if way is :done {
+        :night => {
           tab.hide()
           wait(14h)
           tab.show()

@@ -11,7 +11,8 @@ pub data Tick { tree_id: Text, job_id: Text, what: Text }
 var tree_to_open: Text? = none
 
 pub fn tap(tick: Tick) {
-  // In an outage an earlier tap may have been waiting since yesterday, and its answer is this one's.
+  // In an outage an earlier tap may have been waiting since yesterday, and its answer is this
+  // one's.
   if tick_off.running_for(tick) { trying_again.count_try(tick.tree_id, tick.job_id) }
   tick_off(tick)
 }

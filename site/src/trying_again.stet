@@ -10,7 +10,12 @@ var tries = Map<(Text, Text), Int>()
 pub fn count_try(tree_id: Text, job_id: Text) { @tries.get_or_insert((tree_id, job_id), 0) += 1 }
 
 // `send` records the work, and gives its entry's number. This fails unless that entry stands.
-pub fn save(tree_id: Text, job_id: Text, is_for_today: Bool, send: fn() -> Int fails calls.CallError) {
+pub fn save(
+  tree_id: Text,
+  job_id: Text,
+  is_for_today: Bool,
+  send: fn() -> Int fails calls.CallError,
+) {
   count_try(tree_id, job_id)
   number = await send()
   if @tries.get((tree_id, job_id)) != 1 { await check_stands(tree_id, number, is_for_today) }
@@ -25,5 +30,7 @@ fn check_stands(tree_id: Text, number: Int, is_for_today: Bool) {
     :todays | :other_day(_) => return
   }
 
-  fail calls.invalid("Not saved. The entry from your earlier try {reason}. Try again to make a new one.")
+  fail calls.invalid(
+    "Not saved. The entry from your earlier try {reason}. Try again to make a new one."
+  )
 }
