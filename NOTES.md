@@ -32,6 +32,7 @@ One server holds one garden. Nobody joins without the owner's invitation, and a 
 12. A change that's refused sends no mail, and one that's sent again after a lost reply sends no second mail.
 13. Done records only the job and the tree that it was beside, and a double tap makes one entry.
 14. Nobody is told that work was recorded when it wasn't.
+15. No entry gets an earlier day that its author didn't choose.
 
 ## Other rules
 - "Today" is the date in Saitama, wherever the device or the server is.
@@ -48,6 +49,7 @@ One server holds one garden. Nobody joins without the owner's invitation, and a 
 - Done skips the form, so a card says in words, by the button, which jobs would miss their season.
 - For half a second after Done, a tap anywhere on that card does nothing, and doesn't open the tree. Other cards count at once. A button also takes no more taps until its own has been answered.
 - A message names the job and the tree that Done last recorded, and leads to the tree. If a tap isn't saved, or may not have been, the message says why and stays until it's dismissed.
+- The form's Day follows today, with that day's warnings, until someone changes it. A day that they chose then stays, even if it was today. If an untouched Day is out of date when it reaches the server, nothing is saved, and the form says that the day has changed and keeps the note.
 - Work outside its months is accepted. The form warns of it, and the app never suggests it.
 - A rest of 30 days that begins on March 1 covers March 1 to 30, and the tree is ready on March 31. A job with a rest of 0 days begins none, but still needs approval during another job's rest. An entry keeps the rest that its job had on that tree when it was recorded, even if the owner then changes it.
 - Entries for the same day count in the order that they were recorded.

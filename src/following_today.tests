@@ -36,17 +36,19 @@ test "an untouched Day catches up with today, and so do its warnings" {
   })
 }
 
-test "a day that someone chose stays" {
+test "a day that someone chose stays, even if it was today" {
   play(() => {
     garden = misted()
+    (day, rest_end) = each(("2027-02-27", "2027-03-29"), ("2027-03-01", "2027-03-31"))
     tab = garden.kenji.open_tab("/trees/{garden.pine}")
     tab.click("Record Repotting")
-    tab.type("Day", "2027-02-27")
+    tab.type("Day", "2027-02-01")
+    tab.type("Day", day)
     sleep_for(tab, 72h)
     regain_signal(tab)
-    expect tab.value("Day") == "2027-02-27"
+    expect tab.value("Day") == day
     tab.click("Record it")
-    expect garden.rest_end() == on("2027-03-29")
+    expect garden.rest_end() == on(rest_end)
   })
 }
 

@@ -56,7 +56,7 @@ pub fn on(day: Str) -> Date { Date.parse(day) else panic("not a date") }
 
 // Some work on the pine.
 pub fn Garden.work(self, job_id: Str, day: Str = "2027-03-01") -> Work {
-  Work { tree_id: @pine, job_id, day: on(day) }
+  Work { tree_id: @pine, job_id, day: on(day), is_day_chosen: true }
 }
 
 pub fn Garden.change_job(self, job_id: Str, change: fn(edit JobDetails)) {

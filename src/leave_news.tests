@@ -334,6 +334,7 @@ fn work_of(garden: Garden, task: Task, today: Date, days_ago: Int) -> Work {
     tree_id: garden.pine,
     job_id: id_of(garden, task),
     day: today.plus_days(-days_ago) else never,
+    is_day_chosen: true,
   }
 }
 

@@ -163,7 +163,7 @@ fn new_entry(db: State, tx: Tx, work: Work) -> Entry {
 
   job = access.job_for_tree(db, work.tree_id, work.job_id)
   rest_days = own_settings.applied(db, work.tree_id, work.job_id, job.details).rest_days
-  check_day(work.day, tx.now)
+  check_day(work, planning.today(tx.now))
   Entry {
     job_id: work.job_id,
     day: work.day,
@@ -174,13 +174,17 @@ fn new_entry(db: State, tx: Tx, work: Work) -> Entry {
   }
 }
 
-fn check_day(day: Date, now: Moment) {
-  if day > planning.today(now) {
+fn check_day(work: Work, today: Date) {
+  if work.day != today and not work.is_day_chosen {
+    fail calls.invalid("Not saved. The day has changed, and it's now {wording.day(today)}.")
+  }
+
+  if work.day > today {
     fail calls.invalid("That day hasn't come yet. Record work once it's done.", field: "day")
   }
 
   // A mistyped year would leave the tree looking rested.
-  if day.year < 1900 {
+  if work.day.year < 1900 {
     fail calls.invalid("Check the year. That one is before 1900.", field: "day")
   }
 }

@@ -202,7 +202,7 @@ fn history(tree_id: Str, jobs: Map<Text, Job>, last_visit: Date) -> List<Work> {
     if months_ago == 0 { in_season.retain(id => jobs[id].details.rest_days > 0) }
     job_id =
       in_season.min_by(id => done.find_last_where(work => work.job_id == id) else -1) else continue
-    done.push(Work { tree_id, job_id, day })
+    done.push(Work { tree_id, job_id, day, is_day_chosen: true })
     ready = planning.rest_end(day, jobs[job_id].details.rest_days)
   }
 

@@ -225,7 +225,7 @@ fn is_saved<E>(
 }
 
 fn sent(work: Done) -> Work {
-  Work { tree_id: "pine", job_id: work.task.name, day: work.day }
+  Work { tree_id: "pine", job_id: work.task.name, day: work.day, is_day_chosen: true }
 }
 
 fn record(edit db: State, edit model: Model, work: Done, is_ticked_off: Bool = false) {

@@ -1,6 +1,7 @@
 // Pressing Done or the Record form's button again, after a try that got no answer.
 import test_tabs { BrowserTab, css }
 import server/scenarios { wait }
+import ./following_today { sleep_for }
 import ./helpers { Garden, misted, on }
 import ./main { play }
 import ./recording
@@ -63,10 +64,7 @@ test "nor is it if the button is still waiting for yesterday's answer" {
     tab = garden.kenji.open_tab("/")
     tab.set_network(:lost_reply(1_000))
     tab.click(pine_misting)
-    tab.set_network(:offline)
-    tab.hide()
-    wait(14h)
-    tab.show()
+    sleep_for(tab, 14h)
     expect tab.attribute(pine_misting, "aria-busy") == "true"
     tab.click(pine_misting)
     tab.set_network(:ok)

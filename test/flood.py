@@ -59,7 +59,7 @@ def flood():
     tree_id = owner.call("trees/add", details={"name": "Old Pine", "species": "Black pine"})
     job_id = owner.call("jobs/add", details={"name": "Wiring", "months": [3], "rest_days": 14})
     day = str(datetime.datetime.now(datetime.timezone.utc).date())
-    work = {"tree_id": tree_id, "job_id": job_id, "day": day, "note": LONGEST_NOTE}
+    work = {"tree_id": tree_id, "job_id": job_id, "day": day, "is_day_chosen": True, "note": LONGEST_NOTE}
     asking = {"tree_id": tree_id, "job_id": job_id, "reason": LONGEST_NOTE}
     helper.call("recording/record", work=work)
     for _ in range(COUNT):

@@ -24,31 +24,44 @@ table Step | label: Str           | done: Str {
 }
 
 pub view RecordDialog(plan: TreePlan, job: JobPlan, on.close) {
-  var chosen_day: Date? = plan.today
+  var shown_day: Date? = plan.today
+  var is_day_chosen = false
   var choice: Choice? = none
 
   // The entries whose rests the owner has ticked. If another rest begins, her tick no longer fits.
   var approved = List<Int>()
-  live outlook = Server.outlook.of_work(plan.tree.id, job.id, @chosen_day else plan.today)
-  live is_ahead = (@chosen_day else plan.today) > plan.today
+  live outlook = Server.outlook.of_work(plan.tree.id, job.id, @shown_day else plan.today)
+  live is_ahead = (@shown_day else plan.today) > plan.today
   live step = if @outlook is some(outlook) and not @is_ahead {
     next_step(outlook, plan.today, @choice, @approved)
   } else {
     none
   }
 
+  task follow_today {
+    run while not @is_day_chosen
+    restart on plan.today
+
+    @shown_day = plan.today
+  }
+
   fn save(day: Date, note: Note) {
     taken = @step else return
-    work = Work { tree_id: plan.tree.id, job_id: job.id, day, note }
+    work = Work { tree_id: plan.tree.id, job_id: job.id, day, is_day_chosen: @is_day_chosen, note }
     if taken is :ask {
       _ = await Server.requests.ask(plan.tree.id, job.id, note)
     } else {
-      await trying_again.save(plan.tree.id, job.id, is_for_today: false, () => match taken {
-        // allow(unchecked-edit): `approved` is what she ticked, and no refresh changes it.
-        :approve => await Server.recording.record_in_rest(work, Seen.of(@approved))
-        :report => await Server.recording.report(work)
-        else => await Server.recording.record(work)
-      })
+      await trying_again.save(
+        plan.tree.id,
+        job.id,
+        is_for_today: not work.is_day_chosen,
+        () => match taken {
+          // allow(unchecked-edit): `approved` is what she ticked, and no refresh changes it.
+          :approve => await Server.recording.record_in_rest(work, Seen.of(@approved))
+          :report => await Server.recording.report(work)
+          else => await Server.recording.record(work)
+        },
+      )
     }
 
     toasts.show(taken.done, kind: :success)
@@ -63,7 +76,14 @@ pub view RecordDialog(plan: TreePlan, job: JobPlan, on.close) {
         <hgroup><h2>{job.details.name}</h2><p>{plan.tree.details.name}</p></hgroup>
       </header>
       if not job.details.guidance.is_blank() { <p class="muted written">{job.details.guidance}</p> }
-      <Field label="Day" name="day" type="date" value={edit @chosen_day} required/>
+      <Field
+        label="Day"
+        name="day"
+        type="date"
+        value={edit @shown_day}
+        on.input={@is_day_chosen = true}
+        required
+      />
       if @is_ahead {
         <p class="alert warning">"That day hasn't come yet. Record work once it's done."</p>
       } else if @outlook is some(outlook) {
