@@ -348,6 +348,28 @@ pub spec fn is_possible(db: State, work: Work, today: Date) -> Bool {
     and (work.is_day_chosen or work.day == today)
 }
 
+// Counting from `from`, this job is in season on every day from its earliest date until `rested`.
+pub spec fn keeps_season(db: State, tree_id: Str, job_id: Str, from: Date, rested: Date) -> Bool {
+  job_on(db, tree_id, job_id) is some(job) and every date: Date {
+    if is_earliest(db, tree_id, job_id, from, date) { stays_open(job.months, date, rested) }
+  }
+}
+
+// If this is today's work, it costs no other job a season, except those before the date that the
+// person was warned of for that job.
+pub spec fn is_warned(db: State, work: Work, today: Date) -> Bool {
+  if work.day == today and job_on(db, work.tree_id, work.job_id) is some(job) {
+    every other_id: Text {
+      if other_id != work.job_id and needs(db, work.tree_id, other_id) {
+        from = max(today, work.warned.get(other_id) else today)
+        keeps_season(db, work.tree_id, other_id, from, planning.rest_end(today, job.rest_days))
+      }
+    }
+  } else {
+    true
+  }
+}
+
 // The tree's next entry has this number, and is the work as it was sent.
 pub spec fn is_saved(before: State, after: State, work: Work, number: Int) -> Bool {
   number == before.entries.count_in(:under(work.tree_id)) + 1

@@ -18,12 +18,16 @@ import ./wording
 
 pub type Note = state.Note
 
+// The new date that the caller's screen gave for each job that would miss its season, by job id.
+pub type Warned = Map<Text, Date>
+
 pub data Work {
   tree_id: Text,
   job_id: Text,
   day: Date,
   is_day_chosen: Bool = false,  // If not, `day` is only what the caller's screen took for today.
   note: Note = "",
+  warned: Warned = Map(),
 }
 
 // Records work that needs no approval, or that the caller already has the owner's leave for.
@@ -31,6 +35,7 @@ export mutation record(edit db: State, edit tx: Tx, work: Work) -> Int {
   // It's accepted just when the form would say that nothing is in the way.
   claim succeeds
     == (promises.is_possible(old db, work, planning.today(tx.now))
+      and promises.is_warned(old db, work, planning.today(tx.now))
       and promises.hurdle(
         old db,
         tx.user_id,
@@ -59,16 +64,23 @@ export mutation record(edit db: State, edit tx: Tx, work: Work) -> Int {
 }
 
 // For the garden's Done button. It takes no day, since the caller's screen may be yesterday's.
-export mutation record_today(edit db: State, edit tx: Tx, tree_id: Text, job_id: Text) -> Int {
+export mutation record_today(
+  edit db: State,
+  edit tx: Tx,
+  tree_id: Text,
+  job_id: Text,
+  warned: Warned,
+) -> Int {
   spec today = planning.today((old tx).now)
-  spec work = Work { tree_id, job_id, day: today, note: "" }
+  spec work = Work { tree_id, job_id, day: today, note: "", warned }
   claim succeeds
     == (promises.is_possible(old db, work, today)
+      and promises.is_warned(old db, work, today)
       and promises.hurdle(old db, tx.user_id, tx.role, tree_id, job_id, today, today)
         is some(:no_rest | :has_leave))
   claim if succeeds { promises.is_saved(old db, db, work, result) }
 
-  record(edit db, edit tx, Work { tree_id, job_id, day: planning.today(tx.now) })
+  record(edit db, edit tx, Work { tree_id, job_id, day: planning.today(tx.now), warned })
 }
 
 // Records work that's known to run into no rest, as the sample trees' is.
@@ -89,6 +101,7 @@ export mutation record_in_rest(
   seen: Seen<List<Int>>,
 ) -> Int {
   claim if succeeds { promises.is_saved(old db, db, work, result) }
+  claim if succeeds { promises.is_warned(old db, work, planning.today(tx.now)) }
   claim if succeeds {
     db.entries.row((work.tree_id, old db.entry_count(work.tree_id) + 1)) is some(saved)
       and every number: Int {
@@ -111,7 +124,9 @@ export mutation record_in_rest(
 // For work that was done before its doer knew of a rest. Refusing it would leave the journal wrong,
 // and every suggested date too early, so it's saved as unapproved and put to the owner.
 export mutation report(edit db: State, edit tx: Tx, work: Work) -> Int {
-  claim succeeds == promises.is_possible(old db, work, planning.today(tx.now))
+  claim succeeds
+    == (promises.is_possible(old db, work, planning.today(tx.now))
+      and promises.is_warned(old db, work, planning.today(tx.now)))
   claim if succeeds { promises.is_saved(old db, db, work, result) }
 
   var entry = new_entry(db, tx, work)

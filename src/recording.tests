@@ -129,7 +129,7 @@ test "an entry is saved once, and its rest outlasts a crash" {
 test "today's work is dated by the clock in Saitama when it arrives" {
   play(() => {
     garden = planted()
-    feeding = Server.recording.record_today(garden.pine, garden.feeding)
+    feeding = Server.recording.record_today(garden.pine, garden.feeding, Map())
     wait(5h + 50m)
     _ = garden.kenji.send(feeding)
     wait(10m)
@@ -142,7 +142,7 @@ test "of three people who tick off a job with a rest at once, exactly one succee
   play(() => {
     garden = planted()
     people = [garden.kenji, garden.yui, garden.owner]
-    call = Server.recording.record_today(garden.pine, garden.repotting)
+    call = Server.recording.record_today(garden.pine, garden.repotting, Map())
     simulate(only: [], () => {
       replies = tasks.map_index(people.size, i => people[i].post_call(call))
       expect replies.map(reply => reply.status()).sorted() == [200, 403, 403]

@@ -240,7 +240,7 @@ fn record(edit db: State, edit model: Model, work: Done, is_ticked_off: Bool = f
 
   was_saved = is_saved(edit db, work.author, model.now, (edit draft, edit tx) => {
     if is_ticked_off {
-      _ = recording.record_today(edit draft, edit tx, "pine", work.task.name)
+      _ = recording.record_today(edit draft, edit tx, "pine", work.task.name, Map())
     } else {
       _ = recording.record(edit draft, edit tx, sent(work))
     }

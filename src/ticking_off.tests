@@ -188,7 +188,7 @@ test "Done doesn't approve or report work in a rest that has just begun, even fo
   play(() => {
     garden = bench()
     tab = each(garden.kenji, garden.owner).open_tab("/")
-    repotting = Server.recording.record_today(garden.pine, garden.repotting)
+    repotting = Server.recording.record_today(garden.pine, garden.repotting, Map())
     tap_overtaken(tab, () => _ = garden.yui.send(repotting))
     expect messages(tab) == [
       "Feeding on Old Pine wasn't saved. Yui has just recorded Repotting for March 1, 2027, so the tree rests until March 31, 2027. Only the owner can approve work during a rest.",

@@ -25,7 +25,7 @@ pub action tick_off(tick: Tick) {
   tell_failed.stop_for(tick)
 
   await trying_again.save(tick.tree_id, tick.job_id, is_for_today: true, () => {
-    await Server.recording.record_today(tick.tree_id, tick.job_id)
+    await Server.recording.record_today(tick.tree_id, tick.job_id, Map())
   }) catch error {
     tell_failed(tick, error)
     return
