@@ -19,7 +19,7 @@ One server holds one garden. Nobody joins without the owner's invitation, and a 
 
 ## Rules that must always hold
 1. A suggested date is in that tree's months for the job, isn't in the past or before the job is due on that tree, and comes after every earlier job's rest has ended. No earlier day would do.
-2. If doing a job today would make another miss its season, the app says so first.
+2. Today's work never costs another job its season unless the person was warned first.
 3. Only the owner can approve work during a rest, even a rest that another helper's entry began a moment ago. Her own work in a rest needs her approval too.
 4. An approval covers only the rests that the owner was shown. One that she gives in advance is for one person, one job, one tree and one time, and can be used only while it's listed as Approved.
 5. Nobody gets round a rest by choosing the date. Work can't be dated in the future, and an entry for an earlier day needs approval if that day was in a rest, or if its own rest covers work that's already recorded.
@@ -46,7 +46,8 @@ One server holds one garden. Nobody joins without the owner's invitation, and a 
 - A job misses its season whenever it loses the season that it could have had, and the warning gives its new date. One that isn't due this season can't miss it. A slip from February to November counts, as does one from a spring window to an autumn one. A slip from December to January within one winter season doesn't.
 - A card in the garden has Done, for everyone, beside each job whose date is Today. It saves the entry that the form would for today with no note, and is refused when that would be. Today is the day that the tap reaches the server. It never approves or reports work in a rest, and two people who tap the same job each make an entry.
 - After a try that got no answer, the same press of Done or of the form's button adds nothing only while the first entry stands and, for today's work, on the same day. Otherwise it makes an entry, or says that it wasn't saved, and then the next press makes one.
-- Done skips the form, so a card says in words, by the button, which jobs would miss their season.
+- Done skips the form, so a card says in words, by the button, which jobs would miss their season, and each one's new date.
+- If today's work would cost a season that its screen hadn't warned of, nothing is saved, and the message names the job and its new date. That goes for Done, the form, reports and the owner's approvals of her own work. A warning covers that job's seasons before the date that it gave, so a date that has only moved within its season needs no new one. Work for an earlier day isn't held to this.
 - For half a second after Done, a tap anywhere on that card does nothing, and doesn't open the tree. Other cards count at once. A button also takes no more taps until its own has been answered.
 - A message names the job and the tree that Done last recorded, and leads to the tree. If a tap isn't saved, or may not have been, the message says why and stays until it's dismissed.
 - The form's Day follows today, with that day's warnings, until someone changes it. A day that they chose then stays, even if it was today. If an untouched Day is out of date when it reaches the server, nothing is saved, and the form says that the day has changed and keeps the note.

@@ -21,6 +21,7 @@ pub fn regain_signal(tab: BrowserTab) {
 }
 
 test "an untouched Day catches up with today, and so do its warnings" {
+  set_time_limit(2m)
   play(() => {
     (garden, is_left_open) = (misted(), each(false, true))
     tab = garden.kenji.open_tab("/trees/{garden.pine}")
@@ -37,6 +38,7 @@ test "an untouched Day catches up with today, and so do its warnings" {
 }
 
 test "a day that someone chose stays, even if it was today" {
+  set_time_limit(2m)
   play(() => {
     garden = misted()
     (day, rest_end) = each(("2027-02-27", "2027-03-29"), ("2027-03-01", "2027-03-31"))

@@ -8,7 +8,7 @@ import ./jobs { JobDetails }
 import ./journal
 import ./people { invited }
 import ./plans { JobPlan }
-import ./recording { Work }
+import ./recording { Warned, Work }
 import ./trees { TreeDetails }
 
 pub data Garden {
@@ -54,9 +54,14 @@ fn add_job(owner: TestClient, name: Str, months: List<time.Month>, rest_days: In
 
 pub fn on(day: Str) -> Date { Date.parse(day) else panic("not a date") }
 
+// As from someone who has agreed to any job's missing any season.
+pub fn Garden.all_warned(self) -> Warned {
+  Map.of([@repotting, @pruning, @wiring, @feeding], id => (id, on("9999-12-31")))
+}
+
 // Some work on the pine.
 pub fn Garden.work(self, job_id: Str, day: Str = "2027-03-01") -> Work {
-  Work { tree_id: @pine, job_id, day: on(day), is_day_chosen: true }
+  Work { tree_id: @pine, job_id, day: on(day), is_day_chosen: true, warned: @all_warned() }
 }
 
 pub fn Garden.change_job(self, job_id: Str, change: fn(edit JobDetails)) {

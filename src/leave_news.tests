@@ -335,6 +335,7 @@ fn work_of(garden: Garden, task: Task, today: Date, days_ago: Int) -> Work {
     job_id: id_of(garden, task),
     day: today.plus_days(-days_ago) else never,
     is_day_chosen: true,
+    warned: garden.all_warned(),
   }
 }
 

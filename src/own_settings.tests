@@ -20,7 +20,7 @@ fn give(garden: Garden, tree_id: Str, job_id: Str, own: OwnSettings) {
 }
 
 fn on_maple(garden: Garden, job_id: Str, day: Str = "2027-03-01") -> Work {
-  Work { tree_id: garden.maple, job_id, day: on(day), is_day_chosen: true }
+  Work { ..garden.work(job_id, day), tree_id: garden.maple }
 }
 
 fn latest_entry(garden: Garden, tree_id: Str) -> journal.ListedEntry {

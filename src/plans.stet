@@ -148,3 +148,48 @@ pub fn delays(needed: [NeededJob], job_id: Str, ready: Date, rested: Date) -> Li
     Delay { job_id: other.id, job: other.details.name, from: slip.from, to: slip.to }
   })
 }
+
+// The same, if it were done today, leaving out the seasons that the person has agreed to lose.
+// Those are a job's seasons before its date in `warned`.
+pub fn unwarned_delays(
+  db: State,
+  user: User,
+  tree_id: Str,
+  job_id: Str,
+  today: Date,
+  rested: Date,
+  warned: Map<Text, Date>,
+) -> List<Delay> {
+  claim succeeds == db.trees.has(tree_id)
+  claim if succeeds {
+    result.is_empty() == promises.are_warned(db, tree_id, job_id, today, rested, warned)
+  }
+
+  needed = needed_jobs(db, user, tree_id, access.tree(db, tree_id), today)
+  put_off = needed.map(job => NeededJob {
+    ..job,
+    due: max(job.due, min(warned.get(job.id) else today, rested)),
+  })
+
+  unwarned = delays(put_off, job_id, rests.ready_on(db, tree_id, today), rested)
+  prove every i in 0..needed.size { put_off[i].id == needed[i].id }
+  prove every delay in unwarned {
+    from = max(today, warned.get(delay.job_id) else today)
+    delay.job_id != job_id
+      and promises.needs(db, tree_id, delay.job_id)
+      and promises.is_earliest(db, tree_id, delay.job_id, from, delay.from)
+      and not promises.keeps_season(db, tree_id, delay.job_id, from, rested)
+  }
+
+  prove if unwarned.first() is some(delay) {
+    not promises.keeps_season(
+      db,
+      tree_id,
+      delay.job_id,
+      max(today, warned.get(delay.job_id) else today),
+      rested,
+    )
+  }
+
+  unwarned
+}

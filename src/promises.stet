@@ -355,16 +355,36 @@ pub spec fn keeps_season(db: State, tree_id: Str, job_id: Str, from: Date, reste
   }
 }
 
-// If this is today's work, it costs no other job a season, except those before the date that the
-// person was warned of for that job.
+// A rest until `rested` costs no other job a season, except those before the date that the person
+// was warned of for that job.
+pub spec fn are_warned(
+  db: State,
+  tree_id: Str,
+  job_id: Str,
+  today: Date,
+  rested: Date,
+  warned: Map<Text, Date>,
+) -> Bool {
+  opaque
+
+  every other_id: Text {
+    if other_id != job_id and needs(db, tree_id, other_id) {
+      keeps_season(db, tree_id, other_id, max(today, warned.get(other_id) else today), rested)
+    }
+  }
+}
+
+// That's asked only of today's work.
 pub spec fn is_warned(db: State, work: Work, today: Date) -> Bool {
   if work.day == today and job_on(db, work.tree_id, work.job_id) is some(job) {
-    every other_id: Text {
-      if other_id != work.job_id and needs(db, work.tree_id, other_id) {
-        from = max(today, work.warned.get(other_id) else today)
-        keeps_season(db, work.tree_id, other_id, from, planning.rest_end(today, job.rest_days))
-      }
-    }
+    are_warned(
+      db,
+      work.tree_id,
+      work.job_id,
+      today,
+      planning.rest_end(today, job.rest_days),
+      work.warned,
+    )
   } else {
     true
   }

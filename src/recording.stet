@@ -3,13 +3,14 @@
 // adds an entry returns its number.
 import calls { Seen }
 import time { Date }
-import server/backend { Tx }
+import server/backend { Tx, User }
 import ./access
 import ./account
 import ./marks
 import ./notices
 import ./own_settings
 import ./planning
+import ./plans
 import ./promises
 import ./requests
 import ./rests
@@ -31,7 +32,7 @@ pub data Work {
 }
 
 // Records work that needs no approval, or that the caller already has the owner's leave for.
-export mutation record(edit db: State, edit tx: Tx, work: Work) -> Int {
+export mutation record(user: User, edit db: State, edit tx: Tx, work: Work) -> Int {
   // It's accepted just when the form would say that nothing is in the way.
   claim succeeds
     == (promises.is_possible(old db, work, planning.today(tx.now))
@@ -47,24 +48,12 @@ export mutation record(edit db: State, edit tx: Tx, work: Work) -> Int {
       ) is some(:no_rest | :has_leave))
   claim if succeeds { promises.is_saved(old db, db, work, result) }
 
-  var entry = new_entry(db, tx, work)
-  clashes = rests.clashes(db, work.tree_id, entry.day, entry.ready_on)
-  if clashes.last() is some(latest) {
-    today = planning.today(tx.now)
-    id = requests.find_leave(
-      db, tx.user_id, work.tree_id, work.job_id, work.day, entry.ready_on, today,
-    ) else fail needs_approval(db, tx, work, latest)
-    db.requests.put(id, Request { ..access.request(db, id), status: :used })
-    entry.approval = :given_in_advance(id)
-  } else {
-    marks.add_if_due(db, edit tx, work.tree_id, edit entry)
-  }
-
-  append(edit db, work.tree_id, entry)
+  record_if_allowed(edit db, user, edit tx, work)
 }
 
 // For the garden's Done button. It takes no day, since the caller's screen may be yesterday's.
 export mutation record_today(
+  user: User,
   edit db: State,
   edit tx: Tx,
   tree_id: Text,
@@ -80,7 +69,32 @@ export mutation record_today(
         is some(:no_rest | :has_leave))
   claim if succeeds { promises.is_saved(old db, db, work, result) }
 
-  record(edit db, edit tx, Work { tree_id, job_id, day: planning.today(tx.now), warned })
+  record_if_allowed(edit db, user, edit tx, Work {
+    tree_id,
+    job_id,
+    day: planning.today(tx.now),
+    warned,
+  })
+}
+
+// A rest that's in the way is told of before a lost season, since trying again wouldn't help.
+fn record_if_allowed(edit db: State, user: User, edit tx: Tx, work: Work) -> Int {
+  var entry = new_entry(db, tx, work)
+  clashes = rests.clashes(db, work.tree_id, entry.day, entry.ready_on)
+  today = planning.today(tx.now)
+  if clashes.last() is some(latest) {
+    id = requests.find_leave(
+      db, tx.user_id, work.tree_id, work.job_id, work.day, entry.ready_on, today,
+    ) else fail needs_approval(db, tx, work, latest)
+    check_warned(db, user, work, entry, today)
+    db.requests.put(id, Request { ..access.request(db, id), status: :used })
+    entry.approval = :given_in_advance(id)
+  } else {
+    check_warned(db, user, work, entry, today)
+    marks.add_if_due(db, edit tx, work.tree_id, edit entry)
+  }
+
+  append(edit db, work.tree_id, entry)
 }
 
 // Records work that's known to run into no rest, as the sample trees' is.
@@ -95,6 +109,7 @@ pub fn record_ordinary(edit db: State, tx: Tx, work: Work) {
 
 // The owner approves her own work. `seen` has the numbers of the entries whose rests she was shown.
 export mutation record_in_rest(
+  user: User,
   edit db: State,
   edit tx: Tx,
   work: Work,
@@ -117,19 +132,21 @@ export mutation record_in_rest(
     clashes,
     "Not saved. This tree's rests have just changed, so look at them again.",
   )
+  check_warned(db, user, work, entry, planning.today(tx.now))
   if not clashes.is_empty() { entry.approval = :given(tx.user_id) }
   append(edit db, work.tree_id, entry)
 }
 
 // For work that was done before its doer knew of a rest. Refusing it would leave the journal wrong,
 // and every suggested date too early, so it's saved as unapproved and put to the owner.
-export mutation report(edit db: State, edit tx: Tx, work: Work) -> Int {
+export mutation report(user: User, edit db: State, edit tx: Tx, work: Work) -> Int {
   claim succeeds
     == (promises.is_possible(old db, work, planning.today(tx.now))
       and promises.is_warned(old db, work, planning.today(tx.now)))
   claim if succeeds { promises.is_saved(old db, db, work, result) }
 
   var entry = new_entry(db, tx, work)
+  check_warned(db, user, work, entry, planning.today(tx.now))
   if rests.clashes(db, work.tree_id, entry.day, entry.ready_on).is_empty() {
     marks.add_if_due(db, edit tx, work.tree_id, edit entry)
   } else {
@@ -202,6 +219,23 @@ fn check_day(work: Work, today: Date) {
   if work.day.year < 1900 {
     fail calls.invalid("Check the year. That one is before 1900.", field: "day")
   }
+}
+
+// The screen may have been yesterday's, or the owner may have changed a job since it was drawn.
+fn check_warned(db: State, user: User, work: Work, entry: Entry, today: Date) {
+  claim succeeds
+    == (work.day != today
+      or db.trees.has(work.tree_id)
+        and promises.are_warned(db, work.tree_id, work.job_id, today, entry.ready_on, work.warned))
+
+  if work.day != today { return }
+  unwarned =
+    plans.unwarned_delays(db, user, work.tree_id, work.job_id, today, entry.ready_on, work.warned)
+  if unwarned.is_empty() { return }
+  losses = unwarned.map(it => "{it.job} miss its season and wait until {wording.day(it.to)}")
+  fail calls.invalid(
+    "Not saved. This would make {losses.join(", and ")}. Try again if you mean to."
+  )
 }
 
 fn append(edit db: State, tree_id: Str, take entry: Entry) -> Int {

@@ -10,7 +10,7 @@ import ./jobs
 import ./outlook
 import ./own_settings
 import ./plans
-import ./recording { Work }
+import ./recording { Warned, Work }
 import ./requests
 
 table Person | rank: Int {
@@ -62,6 +62,7 @@ type DaysAgo = Int where 0 <= it <= 6
 // A step that needs an entry or a request takes the latest one, or for `true` the one before it.
 type Step =
   | record(Person, Task, DaysAgo)
+  | look  // Done is tapped on the garden as it was at the last look.
   | tick_off(Person, Task)
   | report(Person, Task, DaysAgo)
   | approve_own(Task, DaysAgo)
@@ -110,6 +111,7 @@ data Model {
   done: List<Done> = [],
   leaves: List<Leave> = [],
   calendars: List<Calendar> = Task.all.map(_ => Calendar {}),
+  cards: List<Warned> = Task.all.map(_ => Warned()),
 }
 
 fn after(day: Date, days: Int) -> Date { day.plus_days(days) else never }
@@ -199,13 +201,30 @@ fn Model.work(self, author: Person, task: Task, days_ago: Int) -> Done {
 }
 
 // Each warning is what the dates would really be, were the job recorded today.
-fn Model.warnings(self, task: Task) -> List<Text> {
+fn Model.warned(self, task: Task) -> Warned {
   later = Model { ..self, done: @done + [@work(:owner, task, 0)] }
-  Task.all
-    .filter(
-      other => other != task and @season_end(other) is some(end) and later.earliest(other) > end
-    )
-    .map(other => "{other.name} {@earliest(other)} {later.earliest(other)}")
+  missed = Task.all.filter(
+    other => other != task and @season_end(other) is some(end) and later.earliest(other) > end
+  )
+  Map.of(missed, other => (other.name, later.earliest(other)))
+}
+
+fn Model.warnings(self, task: Task) -> List<Text> {
+  @warned(task).map((name, day) => "{name} {@earliest(Task.from_name(name) else never)} {day}")
+}
+
+// Whether the task would now cost a season that its card hadn't warned of. It would if a season
+// closes between the date that the card gave and the true one.
+fn Model.is_card_short(self, task: Task) -> Bool {
+  @warned(task).any((name, true_day) => {
+    other = Task.from_name(name) else never
+    var day = max(@earliest(other), @cards[Int(task)].get(name) else @today)
+    while day < true_day and (not @suits(other, day) or @suits(other, after(day, 1))) {
+      day = after(day, 1)
+    }
+
+    day < true_day
+  })
 }
 
 // Makes one change as the server would, and says whether it was saved.
@@ -224,8 +243,12 @@ fn is_saved<E>(
   true
 }
 
-fn sent(work: Done) -> Work {
-  Work { tree_id: "pine", job_id: work.task.name, day: work.day, is_day_chosen: true }
+fn as_user(who: Person) -> backend.User { backend.fake_user(who.name) }
+
+// The form is up to date, and only today's work needs its warnings.
+fn sent(model: Model, work: Done) -> Work {
+  warned = if work.day == model.today { model.warned(work.task) } else { Map() }
+  Work { tree_id: "pine", job_id: work.task.name, day: work.day, is_day_chosen: true, warned }
 }
 
 fn record(edit db: State, edit model: Model, work: Done, is_ticked_off: Bool = false) {
@@ -240,13 +263,22 @@ fn record(edit db: State, edit model: Model, work: Done, is_ticked_off: Bool = f
 
   was_saved = is_saved(edit db, work.author, model.now, (edit draft, edit tx) => {
     if is_ticked_off {
-      _ = recording.record_today(edit draft, edit tx, "pine", work.task.name, Map())
+      _ = recording.record_today(
+        as_user(work.author),
+        edit draft,
+        edit tx,
+        "pine",
+        work.task.name,
+        model.cards[Int(work.task)],
+      )
     } else {
-      _ = recording.record(edit draft, edit tx, sent(work))
+      _ = recording.record(as_user(work.author), edit draft, edit tx, sent(model, work))
     }
   })
 
-  expect was_saved == (clashes.is_empty() or fitting is not none)
+  is_unwarned = is_ticked_off and model.is_card_short(work.task)
+  expect was_saved == ((clashes.is_empty() or fitting is not none) and not is_unwarned)
+  if is_unwarned { return }
   if clashes.is_empty() {
     model.add(work)
   } else if fitting is some(index) {
@@ -293,6 +325,7 @@ fn run_step(edit db: State, edit model: Model, step: Step) {
   match step {
     :record(who, task, days_ago) =>
       record(edit db, edit model, copy model.work(who, task, days_ago))
+    :look => model.cards = Task.all.map(task => model.warned(task))
     :tick_off(who, task) =>
       record(edit db, edit model, copy model.work(who, task, 0), is_ticked_off: true)
     :use_leave(days_ago) => {
@@ -305,7 +338,8 @@ fn run_step(edit db: State, edit model: Model, step: Step) {
         edit db,
         who,
         now,
-        (edit draft, edit tx) => _ = recording.report(edit draft, edit tx, sent(work)),
+        (edit draft, edit tx) => _ =
+          recording.report(as_user(who), edit draft, edit tx, sent(model, work)),
       )
       model.add(Done {
         ..work,
@@ -319,8 +353,13 @@ fn run_step(edit db: State, edit model: Model, step: Step) {
         edit db,
         :owner,
         now,
-        (edit draft, edit tx) => _ =
-          recording.record_in_rest(edit draft, edit tx, sent(work), Seen.of(seen)),
+        (edit draft, edit tx) => _ = recording.record_in_rest(
+          as_user(:owner),
+          edit draft,
+          edit tx,
+          sent(model, work),
+          Seen.of(seen),
+        ),
       )
       model.add(Done { ..work, standing: if seen.is_empty() { :ordinary } else { :approved } })
     }

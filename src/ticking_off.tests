@@ -141,15 +141,20 @@ test "a card says by the button which jobs would miss their season" {
   play(() => {
     garden = planted()
     tab = garden.kenji.open_tab("/")
-    expect rows(tab, 1)[..2]
-      == ["Repotting Today Done", "Pruning Today Done Would make Repotting miss its season"]
+    expect rows(tab, 1)[..2] == [
+      "Repotting Today Done",
+      "Pruning Today Done Would make Repotting miss its season and wait until Feb 1, 2028",
+    ]
     expect tab.attribute("Done: Repotting on Old Pine", "aria-describedby") is none
     id = tab.attribute("Done: Pruning on Old Pine", "aria-describedby") else never
-    expect tab.texts(css("#{id}")) == ["Would make Repotting miss its season"]
+    expect tab.texts(css("#{id}"))
+      == ["Would make Repotting miss its season and wait until Feb 1, 2028"]
 
     garden.change_job(garden.feeding, job => job.months = [3])
     tab.reload()
-    expect tab.texts(css("#{id}")) == ["Would make Repotting and Feeding miss their seasons"]
+    expect tab.texts(css("#{id}")) == [
+      "Would make Repotting miss its season and wait until Feb 1, 2028, and Feeding miss its season and wait until Mar 1, 2028",
+    ]
   })
 }
 

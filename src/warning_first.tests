@@ -1,9 +1,12 @@
 // Today's work that would cost another job its season.
+import calls { Seen }
 import test_tabs { css }
-import server/scenarios { wait }
+import server/scenarios { checkpoint, wait }
 import ./following_today { regain_signal }
-import ./helpers { misted, on }
+import ./helpers { mail_to, misted, on }
 import ./main { play }
+import ./recording { Work }
+import ./requests
 import ./ticking_off { messages }
 
 with scenarios
@@ -59,5 +62,61 @@ test "a rest that's lengthened while the form is being sent costs no season unti
       == ["This would push Repotting past its season and into next year, to Feb 1, 2028."]
     tab.click("Record it")
     expect garden.rest_end() == on("2027-04-01")
+  })
+}
+
+test "a tap from yesterday's card that costs no season is saved the first time" {
+  play(() => {
+    garden = misted()
+    wait(6h - 10s)
+    tab = garden.kenji.open_tab("/")
+    tab.set_network(:offline)
+    wait(15s)
+
+    // The card already warns of what Pruning costs.
+    job = each("Misting", "Pruning")
+    tab.click("Done: {job} on Old Pine")
+    regain_signal(tab)
+    expect garden.journal() == ["2027-03-02 {job} Kenji"]
+  })
+}
+
+test "a warning covers its own job's seasons up to the one that it gave, and no more" {
+  play(() => {
+    garden = misted()
+    warned = Map.of(garden.plan(garden.pine, garden.pruning).delays, it => (it.job_id, it.to))
+
+    // These rests end on April 1, on the last day of 2028's season, and the day after.
+    (rest_days, is_saved) = each((31, true), (396, true), (397, false))
+    garden.change_job(garden.pruning, job => job.rest_days = rest_days)
+    reply =
+      garden.kenji.post_call(Server.recording.record_today(garden.pine, garden.pruning, warned))
+    expect (reply.status() == 200) == is_saved and garden.journal().is_empty() != is_saved
+  })
+}
+
+test "work in a rest is warned of first too, and a refusal uses no leave and sends no mail" {
+  play(() => {
+    garden = misted()
+    garden.change_job(garden.repotting, job => job.rest_days = 10)
+    _ = garden.kenji.send(Server.recording.record(garden.work(garden.repotting)))
+    id = garden.yui.send(Server.requests.ask(garden.pine, garden.pruning, ""))
+    garden.owner.send(Server.requests.approve(id, Seen.of([1]), ""))
+    wait(1m)
+    (since, warned) = (checkpoint(), garden.work(garden.pruning))
+    unwarned = Work { ..warned, warned: Map() }
+    (person, first, second) = each(
+      (garden.yui, Server.recording.record(unwarned), Server.recording.record(warned)),
+      (garden.kenji, Server.recording.report(unwarned), Server.recording.report(warned)),
+      (
+        garden.owner,
+        Server.recording.record_in_rest(unwarned, Seen.of([1])),
+        Server.recording.record_in_rest(warned, Seen.of([1])),
+      ),
+    )
+
+    expect person.send(first) fails e and e.message == "Not saved. {refusal}"
+    expect mail_to("owner", since).is_empty() and mail_to("yui", since).is_empty()
+    expect person.send(second) == 2
   })
 }

@@ -7,6 +7,7 @@ import ../../src/dues { TooSoon }
 import ../../src/journal { Clash }
 import ../../src/outlook { Outlook }
 import ../../src/plans { Delay, JobPlan }
+import ../../src/recording { Warned }
 import ./wording
 
 pub view Consequences(outlook: Outlook, job: JobPlan, today: Date) {
@@ -72,6 +73,9 @@ pub view Delays(delays: List<Delay>, today: Date, cause: Str) {
     </ul>
   }
 }
+
+// What the server is told of the warnings on the screen, so that it can refuse to cost any more.
+pub fn warned_of(delays: [Delay]) -> Warned { Map.of(delays, delay => (delay.job_id, delay.to)) }
 
 // A job with two seasons a year can miss one and still be done in the other.
 fn years_words(delay: Delay, today: Date) -> Str {

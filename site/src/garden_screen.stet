@@ -3,9 +3,10 @@ import icons { Icon }
 import locale
 import time { Date }
 import ../../src/account
-import ../../src/plans { JobPlan, TreePlan }
+import ../../src/plans { Delay, JobPlan, TreePlan }
 import ../../src/trees { ListedTree }
 import ./bonsai { Bonsai }
+import ./consequences
 import ./first_steps { FirstSteps }
 import ./layout { Shell }
 import ./rest_status { RestStatus }
@@ -58,10 +59,10 @@ view TreeCard(plan: TreePlan) {
     await sleep(500ms)
   }
 
-  fn press_done(tick: Tick) {
+  fn press_done(tick: Tick, job: JobPlan) {
     if ignore_taps.running { return }
     ignore_taps()
-    ticking_off.tap(tick)
+    ticking_off.tap(tick, consequences.warned_of(job.delays))
   }
 
   <article class="card tree-card">
@@ -77,7 +78,7 @@ view TreeCard(plan: TreePlan) {
     <RestStatus plan={plan}/>
     <ul class="next-jobs" tabindex="-1">
       for job in plan.jobs.sorted_by(job => job.earliest) {
-        <JobLine tree={@tree} job={job} today={plan.today} on.done={press_done(value)}/>
+        <JobLine tree={@tree} job={job} today={plan.today} on.done={press_done(value, job)}/>
       }
     </ul>
   </article>
@@ -103,16 +104,18 @@ view JobLine(tree: ListedTree, job: JobPlan, today: Date, on.done: Tick) {
 
       // Done skips the form, so this is the only warning that comes first.
       if not job.delays.is_empty() {
-        names = job.delays.map(delay => delay.job).join(" and ")
-        seasons = if job.delays.size == 1 { "its season" } else { "their seasons" }
         <small class="warning" id={@warning_id}>
-          <Icon name={icons.triangle_alert}/>"Would make {names} miss {seasons}"
+          <Icon name={icons.triangle_alert}/>"Would make {losses(job.delays)}"
         </small>
       }
     } else {
       <span class="end muted">{wording.day(job.earliest, today)}</span>
     }
   </li>
+}
+
+fn losses(delays: [Delay]) -> Text {
+  delays.map(it => "{it.job} miss its season and wait until {locale.date(it.to)}").join(", and ")
 }
 
 view ArchivedTrees(archived: List<TreePlan>) {

@@ -46,8 +46,17 @@ pub view RecordDialog(plan: TreePlan, job: JobPlan, on.close) {
   }
 
   fn save(day: Date, note: Note) {
-    taken = @step else return
-    work = Work { tree_id: plan.tree.id, job_id: job.id, day, is_day_chosen: @is_day_chosen, note }
+    (some(taken), some(shown)) = (@step, @outlook) else return
+    warned = consequences.warned_of(shown.delays)
+    work = Work {
+      tree_id: plan.tree.id,
+      job_id: job.id,
+      day,
+      is_day_chosen: @is_day_chosen,
+      note,
+      warned,
+    }
+
     if taken is :ask {
       _ = await Server.requests.ask(plan.tree.id, job.id, note)
     } else {

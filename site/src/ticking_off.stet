@@ -2,7 +2,7 @@
 import calls { CallError }
 import router
 import widgets/toasts
-import ../../src/recording
+import ../../src/recording { Warned }
 import ./trying_again
 
 // `what` reads as "Feeding on Old Pine".
@@ -10,14 +10,14 @@ pub data Tick { tree_id: Text, job_id: Text, what: Text }
 
 var tree_to_open: Text? = none
 
-pub fn tap(tick: Tick) {
+pub fn tap(tick: Tick, warned: Warned) {
   // In an outage an earlier tap may have been waiting since yesterday, and its answer is this
   // one's.
   if tick_off.running_for(tick) { trying_again.count_try(tick.tree_id, tick.job_id) }
-  tick_off(tick)
+  tick_off(tick, warned)
 }
 
-pub action tick_off(tick: Tick) {
+pub action tick_off(tick: Tick, warned: Warned) {
   skip if running for tick
 
   // An earlier message mustn't be taken for this tap's answer.
@@ -25,7 +25,7 @@ pub action tick_off(tick: Tick) {
   tell_failed.stop_for(tick)
 
   await trying_again.save(tick.tree_id, tick.job_id, is_for_today: true, () => {
-    await Server.recording.record_today(tick.tree_id, tick.job_id, Map())
+    await Server.recording.record_today(tick.tree_id, tick.job_id, warned)
   }) catch error {
     tell_failed(tick, error)
     return
