@@ -33,6 +33,7 @@ One server holds one garden. Nobody joins without the owner's invitation, and a 
 13. Done records only the job and the tree that it was beside, and a double tap makes one entry.
 14. Nobody is told that work was recorded when it wasn't.
 15. No entry gets an earlier day that its author didn't choose.
+16. What's typed in a dialog is saved or refused with a reason, unless the dialog is canceled or closed.
 
 ## Other rules
 - "Today" is the date in Saitama, wherever the device or the server is.
@@ -56,6 +57,7 @@ One server holds one garden. Nobody joins without the owner's invitation, and a 
 - Entries for the same day count in the order that they were recorded.
 - A job is retired, and never deleted. It then gets no dates and can't be recorded, but its entries and their rests stay. No two jobs share a name, and a rest is at most five years.
 - A tree is archived, and never deleted. It then gets no dates and no new entries, and its entries are only on its own screen. No two trees share a name.
+- Retiring, archiving and bringing back also save the edits in their dialog, both or neither. If an edit is refused, the dialog stays open and says why.
 - A tree needs every job, except those that the owner has marked it as never needing. Those get no dates or warnings, and can't be recorded on it.
 - Work that a helper has already done in a rest can be reported. It's saved as not yet approved, and only the owner can approve it or refuse to. Its own rest counts either way, since the tree has had the work.
 - An entry that was recorded later than its own day also shows the day that it was recorded, in both journals.

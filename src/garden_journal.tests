@@ -3,7 +3,6 @@ import server/scenarios { becomes_true }
 import ./helpers { planted }
 import ./main { play }
 import ./recording { Work }
-import ./trees
 
 with scenarios, test_tabs
 
@@ -38,7 +37,7 @@ test "the garden's journal has the latest work first, and can be searched" {
       () => rows(tab) == ["Feb 10, 2027 Recorded on Mar 1, 2027|Momiji|Wiring|Yui|Copper"],
     )
 
-    garden.owner.send(Server.trees.set_archived(garden.maple, true))
+    garden.set_archived(garden.maple, true)
     tab.visit("/journal?sort=day")
     expect rows(tab).map(row => Text(row.cut('|').0))
       == ["Oct 5, 2026 Recorded on Mar 1, 2027", "Mar 1, 2027"]

@@ -4,12 +4,12 @@ import time { Date }
 import server/scenarios { Checkpoint, TestClient, wait }
 import ../share/frequencies { Frequency }
 import ./account { signed_in }
-import ./jobs { JobDetails }
+import ./jobs { JobDetails, ListedJob }
 import ./journal
 import ./people { invited }
 import ./plans { JobPlan }
 import ./recording { Warned, Work }
-import ./trees { TreeDetails }
+import ./trees { ListedTree, TreeDetails }
 
 pub data Garden {
   owner: TestClient,
@@ -43,7 +43,7 @@ pub fn planted() -> Garden {
 // In use are just Repotting, Pruning, and Misting, which suits all year and has no rest.
 pub fn misted() -> Garden {
   garden = planted()
-  for id in [garden.wiring, garden.feeding] { garden.owner.send(Server.jobs.set_retired(id, true)) }
+  for id in [garden.wiring, garden.feeding] { garden.set_retired(id, true) }
   _ = add_job(garden.owner, "Misting", [1, 2, 3, 4, 5, 6, 7, 8, 9, 10, 11, 12], 0)
   garden
 }
@@ -64,8 +64,24 @@ pub fn Garden.work(self, job_id: Str, day: Str = "2027-03-01") -> Work {
   Work { tree_id: @pine, job_id, day: on(day), is_day_chosen: true, warned: @all_warned() }
 }
 
+pub fn Garden.job(self, id: Str) -> ListedJob {
+  @owner.send(Server.jobs.list()).first_where(it => it.id == id) else never
+}
+
+pub fn Garden.tree(self, id: Str) -> ListedTree { @owner.send(Server.plans.of_tree(id)).tree }
+
+pub fn Garden.set_retired(self, job_id: Str, is_retired: Bool) {
+  saved = @job(job_id).details
+  _ = @owner.send(Server.jobs.set_retired(job_id, is_retired, Edit.of(saved, saved)))
+}
+
+pub fn Garden.set_archived(self, tree_id: Str, is_archived: Bool) {
+  saved = @tree(tree_id).details
+  _ = @owner.send(Server.trees.set_archived(tree_id, is_archived, Edit.of(saved, saved)))
+}
+
 pub fn Garden.change_job(self, job_id: Str, change: fn(edit JobDetails)) {
-  saved = @owner.send(Server.jobs.list()).first_where(it => it.id == job_id)?.details else never
+  saved = @job(job_id).details
   var details = copy saved
   change(edit details)
   _ = @owner.send(Server.jobs.update(job_id, Edit.of(saved, details)))

@@ -52,9 +52,18 @@ export mutation update(
   job.details
 }
 
-export mutation set_retired(edit db: State, edit tx: Tx, id: Text, is_retired: Bool) {
+// This is done from the job's dialog, so it saves what was typed there too.
+export mutation set_retired(
+  edit db: State,
+  edit tx: Tx,
+  id: Text,
+  is_retired: Bool,
+  change: Edit<JobDetails>,
+) -> JobDetails {
   access.check_owner(tx, "retire a job or bring it back")
-  db.jobs.put(id, Job { ..access.job(db, id), is_retired })
+  details = update(edit db, edit tx, id, change)
+  db.jobs.put(id, Job { details, is_retired })
+  details
 }
 
 // Two jobs with one name would leave a helper guessing which rest they were beginning.

@@ -84,7 +84,7 @@ test "a helper is offered no way to change a job, and is refused if they try" wi
     expect kenji.open_tab("/jobs").count(css("main button")) == 0
     change = Edit.of(repotting, JobDetails { ..repotting, rest_days: 0 })
     expect kenji.send(Server.jobs.update(id, change)) fails e and e.kind is :forbidden
-    expect kenji.send(Server.jobs.set_retired(id, true)) fails e and e.kind is :forbidden
+    expect kenji.send(Server.jobs.set_retired(id, true, change)) fails e and e.kind is :forbidden
   })
 }
 

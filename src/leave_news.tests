@@ -63,7 +63,7 @@ test "a helper is mailed to wait when their job is retired" {
     garden = planted()
     give_leave(garden, [garden.yui])
     since = checkpoint()
-    garden.owner.send(Server.jobs.set_retired(garden.pruning, true))
+    garden.set_retired(garden.pruning, true)
     expect mail_to("yui", since) == [on_hold(pruning)]
   })
 }
@@ -129,12 +129,12 @@ test "each holder hears of a hold and of its end, and one's work ends the other'
     garden = planted()
     give_leave(garden, [garden.kenji, garden.yui])
     since = checkpoint()
-    garden.owner.send(Server.jobs.set_retired(garden.pruning, true))
-    garden.owner.send(Server.trees.set_archived(garden.pine, true))
-    garden.owner.send(Server.jobs.set_retired(garden.pruning, false))
+    garden.set_retired(garden.pruning, true)
+    garden.set_archived(garden.pine, true)
+    garden.set_retired(garden.pruning, false)
     for name in ["kenji", "yui"] { expect mail_to(name, since) == [on_hold(pruning)] }
 
-    garden.owner.send(Server.trees.set_archived(garden.pine, false))
+    garden.set_archived(garden.pine, false)
     both: List<Text> = [on_hold(pruning), good_again(pruning, "March 30, 2027")]
     for name in ["kenji", "yui"] { expect mail_to(name, since) == both }
 
@@ -151,11 +151,11 @@ test "leave that's good again has an earlier last day if its longest rest was cr
     approve_own(garden, garden.work(garden.wiring))
     id = garden.yui.send(Server.requests.ask(garden.pine, garden.pruning, ""))
     garden.owner.send(Server.requests.approve(id, Seen.of([1, 2]), ""))
-    garden.owner.send(Server.jobs.set_retired(garden.pruning, true))
+    garden.set_retired(garden.pruning, true)
     garden.owner.send(Server.recording.cross_out(garden.pine, 1))
     wait(20s)
     since = checkpoint()
-    garden.owner.send(Server.jobs.set_retired(garden.pruning, false))
+    garden.set_retired(garden.pruning, false)
     expect mail_to("yui", since) == [good_again(pruning, "March 14, 2027")]
   })
 }
@@ -189,7 +189,8 @@ fn stop_leave(garden: Garden, client: TestClient, is_entry: Bool) {
   if is_entry {
     _ = client.send(Server.recording.record_in_rest(garden.work(garden.wiring), Seen.of([1])))
   } else {
-    client.send(Server.jobs.set_retired(garden.pruning, true))
+    details = garden.job(garden.pruning).details
+    _ = client.send(Server.jobs.set_retired(garden.pruning, true, Edit.of(details, details)))
   }
 }
 
@@ -234,10 +235,10 @@ test "a helper who has been disabled gets no mail, and that doesn't hold up any 
     give_leave(garden, [mori])
     since = checkpoint()
     garden.owner.send(Server.people.set_disabled(mori_id, true))
-    garden.owner.send(Server.jobs.set_retired(garden.pruning, true))
+    garden.set_retired(garden.pruning, true)
     expect mail_to("mori", since).is_empty()
     garden.owner.send(Server.people.set_disabled(mori_id, false))
-    garden.owner.send(Server.jobs.set_retired(garden.pruning, false))
+    garden.set_retired(garden.pruning, false)
     expect mail_to("mori", since) == [good_again(pruning, "March 30, 2027")]
   })
 }
@@ -313,7 +314,7 @@ fn take_step(edit garden: Garden, step: Step) fails calls.CallError {
     :retire(task) => {
       id = id_of(garden, task)
       is_retired = owner.send(Server.jobs.list()).any(job => job.id == id and job.is_retired)
-      owner.send(Server.jobs.set_retired(id, not is_retired))
+      garden.set_retired(id, not is_retired)
     }
     :skip(task) => {
       was = plan.tree.details
@@ -325,7 +326,7 @@ fn take_step(edit garden: Garden, step: Step) fails calls.CallError {
 
       _ = owner.send(Server.trees.update(pine, Edit.of(was, TreeDetails { ..was, skipped_jobs })))
     }
-    :archive => owner.send(Server.trees.set_archived(pine, not plan.tree.is_archived))
+    :archive => garden.set_archived(pine, not plan.tree.is_archived)
   }
 }
 
@@ -417,7 +418,7 @@ test "a helper gets each mail once and in order, through outages and restarts" (
     for index, spell in spells {
       set_peer("smtp", if spell.is_relay_down { :down } else { :ok }, optional: true)
       is_retired = index % 2 == 0
-      garden.owner.send(Server.jobs.set_retired(garden.pruning, is_retired))
+      garden.set_retired(garden.pruning, is_retired)
       due.push(if is_retired { on_hold(pruning) } else { good_again(pruning, "March 30, 2027") })
       wait(spell.gap.length)
       if spell.is_restarted {

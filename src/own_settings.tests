@@ -165,8 +165,8 @@ test "a tree's own settings outlast every other change, and refused work still c
     }
 
     for is_aside in [true, false] {
-      owner.send(Server.jobs.set_retired(repotting, is_aside))
-      owner.send(Server.trees.set_archived(pine, is_aside))
+      garden.set_retired(repotting, is_aside)
+      garden.set_archived(pine, is_aside)
     }
 
     kill()
@@ -298,7 +298,7 @@ test "Jobs names the unarchived trees that have their own settings" with test_ta
       == ["Repotting", "Own settings on Old Pine, Momiji", "Wiring", "Own settings on Momiji"]
 
     give(garden, garden.pine, garden.repotting, OwnSettings {})
-    garden.owner.send(Server.trees.set_archived(garden.maple, true))
+    garden.set_archived(garden.maple, true)
     tab.reload()
     expect tab.texts(named).is_empty()
   })
@@ -308,7 +308,7 @@ test "the garden and the schedule give a tree's own dates" with test_tabs {
   play(() => {
     garden = planted()
     for job_id in [garden.pruning, garden.wiring, garden.feeding] {
-      garden.owner.send(Server.jobs.set_retired(job_id, true))
+      garden.set_retired(job_id, true)
     }
 
     give(garden, garden.pine, garden.repotting, OwnSettings { frequency: :years(4) })

@@ -55,7 +55,7 @@ test "a warning appears on the first day that a rest would outlast another job's
 test "a job that's retired or skipped gets no date and no warning" {
   play(() => {
     garden = planted()
-    garden.owner.send(Server.jobs.set_retired(garden.wiring, true))
+    garden.set_retired(garden.wiring, true)
     pine = garden.owner.send(Server.plans.of_tree(garden.pine)).tree.details
     skipping = Edit.of(pine, trees.TreeDetails { ..pine, skipped_jobs: [garden.repotting] })
     _ = garden.owner.send(Server.trees.update(garden.pine, skipping))
@@ -68,7 +68,7 @@ test "retiring a job doesn't end the rest that it began" {
   play(() => {
     garden = planted()
     _ = garden.kenji.send(Server.recording.record(garden.work(garden.repotting)))
-    garden.owner.send(Server.jobs.set_retired(garden.repotting, true))
+    garden.set_retired(garden.repotting, true)
     expect dates(garden, garden.pine)[0] == "Pruning 2027-03-31"
   })
 }
@@ -79,7 +79,7 @@ test "the garden shows each tree's rest and dates, soonest first" with test_tabs
   play(() => {
     garden = planted()
     _ = garden.kenji.send(Server.recording.record(garden.work(garden.pruning, "2027-02-28")))
-    garden.owner.send(Server.jobs.set_retired(garden.feeding, true))
+    garden.set_retired(garden.feeding, true)
     tab = garden.yui.open_tab("/")
     expect tab.is_visible("Monday, March 1, 2027 · 2 trees, 1 resting")
     expect tab.texts(css(".rest-status :is(strong, small)"))
@@ -181,7 +181,7 @@ test "the timeline places a date within its month, and only a job that delays is
 test "the schedule lists every tree's jobs, the most pressing first" with test_tabs {
   play(() => {
     garden = planted()
-    garden.owner.send(Server.jobs.set_retired(garden.wiring, true))
+    garden.set_retired(garden.wiring, true)
     _ = garden.kenji.send(Server.recording.record(garden.work(garden.pruning)))
     tab = garden.yui.open_tab("/schedule")
     expect tab.texts(css("tbody td")).chunks(6).map(cells => cells.join("|")) == [

@@ -3,29 +3,21 @@ import calls { Edit }
 import test_tabs { BrowserTab, css }
 import server/scenarios { wait }
 import ./helpers { Garden, misted }
-import ./jobs { ListedJob }
 import ./main { play }
-import ./plans
-import ./trees { ListedTree, TreeDetails }
+import ./trees { TreeDetails }
 
 with scenarios
 with test_tabs
 
-fn job(garden: Garden, id: Str) -> ListedJob {
-  garden.owner.send(Server.jobs.list()).first_where(it => it.id == id) else never
-}
-
-fn tree(garden: Garden, id: Str) -> ListedTree { garden.owner.send(Server.plans.of_tree(id)).tree }
-
 test "a job comes back with the rest that was typed" {
   play(() => {
     garden = misted()
-    garden.owner.send(Server.jobs.set_retired(garden.repotting, true))
+    garden.set_retired(garden.repotting, true)
     tab = garden.owner.open_tab("/jobs")
     tab.click("Edit Repotting")
     tab.type("Days of rest afterward", "60")
     tab.click("Bring this job back")
-    saved = job(garden, garden.repotting)
+    saved = garden.job(garden.repotting)
     expect not saved.is_retired and saved.details.rest_days == 60
   })
 }
@@ -37,7 +29,7 @@ test "a tree is archived with the notes that were typed" {
     tab.click("Edit tree")
     tab.type("Care notes for helpers", "Given to Sato-sensei")
     tab.click("Archive this tree")
-    saved = tree(garden, garden.pine)
+    saved = garden.tree(garden.pine)
     expect saved.is_archived and saved.details.notes == "Given to Sato-sensei"
   })
 }
@@ -49,7 +41,7 @@ test "a tree whose new name is taken is neither renamed nor archived" {
     tab.click("Edit tree")
     tab.type("Name", "Old Pine")
     tab.click("Archive this tree")
-    saved = tree(garden, garden.maple)
+    saved = garden.tree(garden.maple)
     expect not saved.is_archived and saved.details.name == "Momiji"
     expect tab.has_text(css("dialog"), "There's already a tree with that name.")
   })
@@ -64,7 +56,7 @@ type Typing = good | taken_name | blank_name | long_note | overtaken
 
 // Repotting's or the pine's name and note, and whether it's put aside.
 fn stored(garden: Garden, dialog: Dialog) -> (Text, Text, Bool) {
-  (its_job, its_tree) = (job(garden, garden.repotting), tree(garden, garden.pine))
+  (its_job, its_tree) = (garden.job(garden.repotting), garden.tree(garden.pine))
   match dialog {
     :job => (its_job.details.name, its_job.details.guidance, its_job.is_retired)
     :tree => (its_tree.details.name, its_tree.details.notes, its_tree.is_archived)
@@ -82,7 +74,7 @@ fn rename_elsewhere(garden: Garden, dialog: Dialog) {
     return garden.change_job(garden.repotting, it => it.name = "Other")
   }
 
-  was = tree(garden, garden.pine).details
+  was = garden.tree(garden.pine).details
   renamed = Edit.of(was, TreeDetails { ..was, name: "Other" })
   _ = garden.owner.send(Server.trees.update(garden.pine, renamed))
 }
@@ -93,8 +85,8 @@ test "every button but Cancel saves all that was typed, or saves nothing and say
   play(() => {
     (garden, dialog, was_aside) = (misted(), each(Dialog.all), each(false, true))
     if was_aside {
-      garden.owner.send(Server.jobs.set_retired(garden.repotting, true))
-      garden.owner.send(Server.trees.set_archived(garden.pine, true))
+      garden.set_retired(garden.repotting, true)
+      garden.set_archived(garden.pine, true)
     }
 
     old_name = stored(garden, dialog).0

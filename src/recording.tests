@@ -90,11 +90,11 @@ test "nothing is recorded for a job or a tree that the owner has since put aside
     expect garden.yui.send(Server.recording.record(garden.work(garden.wiring))) fails e
       and e.message == "The owner has said that Old Pine never needs Wiring."
 
-    garden.owner.send(Server.jobs.set_retired(garden.pruning, true))
+    garden.set_retired(garden.pruning, true)
     expect garden.yui.send(Server.recording.record(garden.work(garden.pruning))) fails e
       and e.message == "The owner has retired Pruning."
 
-    garden.owner.send(Server.trees.set_archived(garden.pine, true))
+    garden.set_archived(garden.pine, true)
     expect garden.yui.send(Server.recording.record(garden.work(garden.feeding))) fails e
       and e.message == "The owner has archived Old Pine."
   })

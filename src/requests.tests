@@ -11,7 +11,6 @@ import ./people { invited }
 import ./recording { Work }
 import ./trees { TreeDetails }
 import ./plans
-import ./jobs
 
 with scenarios
 
@@ -146,8 +145,8 @@ fn put_feeding_aside(garden: Garden) {
   pine = garden.owner.send(Server.plans.of_tree(garden.pine)).tree.details
   skipping = Edit.of(pine, TreeDetails { ..pine, skipped_jobs: [garden.feeding] })
   match each("retired", "archived", "skipped") {
-    "retired" => garden.owner.send(Server.jobs.set_retired(garden.feeding, true))
-    "archived" => garden.owner.send(Server.trees.set_archived(garden.pine, true))
+    "retired" => garden.set_retired(garden.feeding, true)
+    "archived" => garden.set_archived(garden.pine, true)
     else => _ = garden.owner.send(Server.trees.update(garden.pine, skipping))
   }
 }
@@ -177,11 +176,11 @@ test "leave that's on hold is good again if its job is brought back, unless it w
   play(() => {
     (garden, is_taken_back) = (planted(), each(false, true))
     approve_first_rest(garden, yui_asks(garden))
-    garden.owner.send(Server.jobs.set_retired(garden.feeding, true))
+    garden.set_retired(garden.feeding, true)
     tab = garden.owner.open_tab("/approvals")
     expect tab.texts(css("main .badge")) == ["On hold"]
     if is_taken_back { tab.click("Take back my approval") }
-    garden.owner.send(Server.jobs.set_retired(garden.feeding, false))
+    garden.set_retired(garden.feeding, false)
     expect stages(garden) == [if is_taken_back { :withdrawn } else { :approved }]
   })
 }

@@ -23,7 +23,7 @@ const maple_feeding = "Done: Feeding on Momiji"
 // The pine's card is first, and the maple's second.
 fn bench() -> Garden {
   garden = planted()
-  garden.owner.send(Server.jobs.set_retired(garden.pruning, true))
+  garden.set_retired(garden.pruning, true)
   garden.want(garden.repotting, :years(3))
   garden.want(garden.feeding, :days(21))
   months: List<time.Month> = [1, 2, 3, 4, 5, 6, 7, 8, 9, 10, 11, 12]
@@ -173,7 +173,7 @@ test "a tap on a job that has just been retired is refused, with the reason" {
   play(() => {
     garden = bench()
     tab = garden.kenji.open_tab("/")
-    tap_overtaken(tab, () => garden.owner.send(Server.jobs.set_retired(garden.feeding, true)))
+    tap_overtaken(tab, () => garden.set_retired(garden.feeding, true))
     expect messages(tab) == ["Feeding on Old Pine wasn't saved. The owner has retired Feeding."]
     expect garden.journal().is_empty() and not tab.screen().contains("Recorded")
   })
@@ -183,7 +183,7 @@ test "a tap is explained even if its card has gone" {
   play(() => {
     garden = bench()
     tab = garden.kenji.open_tab("/")
-    tap_overtaken(tab, () => garden.owner.send(Server.trees.set_archived(garden.pine, true)))
+    tap_overtaken(tab, () => garden.set_archived(garden.pine, true))
     expect messages(tab) == ["Feeding on Old Pine wasn't saved. The owner has archived Old Pine."]
     expect garden.journal().is_empty()
   })

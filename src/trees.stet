@@ -37,9 +37,18 @@ export mutation update(
   tree.details
 }
 
-export mutation set_archived(edit db: State, edit tx: Tx, id: Text, is_archived: Bool) {
+// This is done from the tree's dialog, so it saves what was typed there too.
+export mutation set_archived(
+  edit db: State,
+  edit tx: Tx,
+  id: Text,
+  is_archived: Bool,
+  change: Edit<TreeDetails>,
+) -> TreeDetails {
   access.check_owner(tx, "archive a tree or bring it back")
-  db.trees.put(id, Tree { ..access.tree(db, id), is_archived })
+  details = update(edit db, edit tx, id, change)
+  db.trees.put(id, Tree { details, is_archived })
+  details
 }
 
 // With two trees of one name, work would be recorded on the wrong one.

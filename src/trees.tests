@@ -44,7 +44,8 @@ test "a helper is offered no way to change a tree, and is refused if they try" w
     expect kenji.send(Server.trees.add(renamed)) fails e and e.kind is :forbidden
     expect kenji.send(Server.trees.update(id, Edit.of(pine, renamed))) fails e
       and e.kind is :forbidden
-    expect kenji.send(Server.trees.set_archived(id, true)) fails e and e.kind is :forbidden
+    expect kenji.send(Server.trees.set_archived(id, true, Edit.of(pine, pine))) fails e
+      and e.kind is :forbidden
   })
 }
 

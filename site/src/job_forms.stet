@@ -47,7 +47,7 @@ pub view EditJobDialog(job: ListedJob, on.close) {
           type="button"
           class="ghost aside"
           on.click={
-            await Server.jobs.set_retired(job.id, not job.is_retired)
+            await Server.jobs.set_retired(job.id, not job.is_retired, form)
             await on.close()
           }
         >

@@ -63,7 +63,7 @@ pub view EditTreeDialog(tree: ListedTree, on.close) {
           type="button"
           class="ghost aside"
           on.click={
-            await Server.trees.set_archived(tree.id, not tree.is_archived)
+            await Server.trees.set_archived(tree.id, not tree.is_archived, form)
             await on.close()
           }
         >
