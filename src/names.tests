@@ -1,9 +1,44 @@
+import calls { Edit }
 import server/saved_state
+import server/scenarios { TestClient }
 import ./account
+import ./helpers { planted }
 import ./jobs { JobDetails }
+import ./main { play }
 import ./roles { Role }
 import ./state { State }
 import ./trees { TreeDetails }
+
+fn is_renamed(person: TestClient, name: Str) -> Bool {
+  was = person.send(Server.account.me()).name
+  _ = person.send(Server.account.rename(Edit.of(was, name))) catch _ { return false }
+  person.send(Server.account.me()).name == name
+}
+
+test "a helper can't take a name that reads as someone else's, or as nothing" with scenarios {
+  play(() => {
+    garden = planted()
+    name = each("Y ui", "Yui\u{2800}", "\u{2800}", "\u{202e}iuY\u{202c}")
+    expect not is_renamed(garden.kenji, name)
+  })
+}
+
+test "only its holder can take the space out of a name" with scenarios {
+  play(() => {
+    garden = planted()
+    expect is_renamed(garden.yui, "田中 健二")
+    expect not is_renamed(garden.kenji, "田中健二")
+    expect is_renamed(garden.yui, "田中健二")
+  })
+}
+
+test "a tree or a job needs a name that can be seen, and differs by more than a space" {
+  var db = State {}
+  kind = each(Kind.tree, :job)
+  expect is_added(edit db, kind, "Pine 1", 0)
+  expect not is_added(edit db, kind, each("Pine1", "\u{3164}"), 1)
+  expect is_added(edit db, kind, "Pine 12", 2)
+}
 
 // Each part of one name, in the ways that it can be typed.
 const spellings: List<List<Text>> = [
