@@ -6,7 +6,7 @@ import ./helpers { planted }
 import ./jobs { JobDetails }
 import ./main { play }
 import ./roles { Role }
-import ./state { State }
+import ./state { Job, State, Tree }
 import ./trees { TreeDetails }
 
 fn is_renamed(person: TestClient, name: Str) -> Bool {
@@ -45,7 +45,7 @@ const spellings: List<List<Text>> = [
   ["", " ", "\u{3000}"],
   ["Ō", "ō", "O\u{304}"],
   ["miya", "MIYA", "ｍｉｙａ"],
-  [" ", "  ", "\u{3000}", "\u{a0}", "\n"],
+  ["", " ", "  ", "\u{3000}", "\u{a0}", "\n"],
   ["モミジ", "ﾓﾐｼﾞ", "モミシ\u{3099}"],
   ["1", "１"],
   ["", " ", "\u{3000}"],
@@ -60,7 +60,14 @@ const unseen: List<Text> = [
   "\u{3164}",
   "\u{fe0f}",
   "\u{7f}",
+  "\u{2800}",
 ]
+
+// Unicode's white space.
+const spaces = "\t\n\u{b}\u{c}\r \u{85}\u{a0}\u{1680}\u{2000}\u{2001}\u{2002}\u{2003}\u{2004}\u{2005}\u{2006}\u{2007}\u{2008}\u{2009}\u{200a}\u{2028}\u{2029}\u{202f}\u{205f}\u{3000}"
+
+// These change the order in which the letters round them are drawn.
+const reordering = "\u{202a}\u{202b}\u{202c}\u{202d}\u{202e}\u{2066}\u{2067}\u{2068}\u{2069}"
 
 data Choice { spelling: u8, then_unseen: u8 }
 
@@ -101,4 +108,71 @@ test "a name is taken however it's typed, and leaves others free" (
   for i, other in ["Ōmiya モミジ2", "Omiya モミジ1", "Ōmiya もみじ1", "Ōmiya モミシ1"] {
     expect is_added(edit db, kind, other, 2 + i)
   }
+}
+
+// Saves a name for "a", which is there already, and says whether that was accepted. It edits a
+// job's or a tree's note too, and with `is_put_aside` retires or archives it.
+fn is_saved_as(edit db: State, kind: Kind, name: Str, is_put_aside: Bool = false) -> Bool {
+  var after = copy db, tx = saved_state.fake_tx("owner", Moment.from_ms(0), Role.owner.rank())
+  (job, tree) = (db.jobs.get("a")?.details else never, db.trees.get("a")?.details else never)
+  job_edit = Edit.of(job, JobDetails { ..job, name, guidance: "Edited" })
+  tree_edit = Edit.of(tree, TreeDetails { ..tree, name, notes: "Edited" })
+  match (kind, is_put_aside) {
+    (:person, _) => account.set_name(edit after, "a", name)
+    (:job, false) => _ = jobs.update(edit after, edit tx, "a", job_edit)
+    (:job, true) => _ = jobs.set_retired(edit after, edit tx, "a", true, job_edit)
+    (:tree, false) => _ = trees.update(edit after, edit tx, "a", tree_edit)
+    (:tree, true) => _ = trees.set_archived(edit after, edit tx, "a", true, tree_edit)
+  } catch _ {
+    return false
+  }
+
+  saved_state.run_rules(db, after, edit tx)
+  expect tx.broken_rule is none
+  db = after
+  true
+}
+
+// A person, a job and a tree under each of the ids "a" and "b", as any release may have saved them.
+fn named(a: Str, b: Str) -> State {
+  var db = State {}
+  for (id, name) in [("a", a), ("b", b)] {
+    db.names.insert(id, name)
+    db.jobs.insert(id, Job { details: JobDetails { name, months: [3], rest_days: 0 } })
+    db.trees.insert(id, Tree { details: TreeDetails { name, species: "Pine" } })
+  }
+
+  db
+}
+
+fn is_refused(kind: Kind, name: Str) -> Bool {
+  var db = named("Kenji", "Yui")
+  not (is_added(edit db, kind, name, 0) or is_saved_as(edit db, kind, name))
+}
+
+test "nothing that's drawn as a blank makes a name differ, or makes a name by itself" {
+  kind = each(Kind.all)
+  for blank in unseen + spaces.chars.map(char => "{char}") {
+    for name in ["{blank}Yui", "Y{blank}ui", "Yui{blank}", "{blank}\u{3164}", "\u{2800}{blank}"] {
+      expect is_refused(kind, name)
+    }
+
+    expect not is_refused(kind, "Yu{blank}mi")
+  }
+}
+
+test "no name may reorder its letters" {
+  kind = each(Kind.all)
+  for char in reordering.chars {
+    for name in ["{char}Mori", "Mo{char}ri", "Mori{char}"] { expect is_refused(kind, name) }
+  }
+}
+
+test "a name that's already saved stays, and blocks no other edit" {
+  (kind, name) = (each(Kind.all), each("Pine1", "\u{3164}", "\u{202e}iuY"))
+  var db = named(name, "Pine 1")
+  expect is_saved_as(edit db, kind, name, is_put_aside: each(false, true))
+
+  // Once it's given up, it's held to the rules like any other.
+  expect is_saved_as(edit db, kind, "Pine 2") and not is_saved_as(edit db, kind, name)
 }
