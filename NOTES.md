@@ -75,7 +75,8 @@ One server holds one garden. Nobody joins without the owner's invitation, and a 
 - When leave first becomes "No longer approved", its holder is mailed that it has ended, which job began the new rest, and that they have to ask again. That's whoever recorded the work, the holder included, and once at most for each leave.
 - Each time that leave goes from Approved to "On hold", its holder is mailed to wait. Each time that it goes back, they're mailed that it's good again, with its last day as things then stand. Leave that's used, or that lapses because the tree is no longer resting, brings no mail. Every mail about leave names the job and the tree.
 - A helper's mail is sent in the order that things happened, so one that can't be sent holds up the next, and is tried until it goes. Someone who has been disabled gets none.
-- People choose their own name, and can change it, but not to one that someone else has, or one that can't be seen.
-- Two names, of people, jobs or trees, are the same if they differ only in case, spacing, full or half width, or invisible characters. Letters of different alphabets are different, however alike they look.
+- People choose their own name, and can change it, but not to one that someone else has.
+- Two names, of people, jobs or trees, are the same if they differ only in case, full or half width, spaces of any kind and wherever they are, invisible characters, or the blank Braille character U+2800. Letters of different alphabets are different, however alike they look.
+- A name is refused if nothing else is left of it, or if it has a character that reorders text, from U+202A to U+202E or U+2066 to U+2069. A name that's already saved stays, and blocks no other edit.
 - The owner's account begins as "Owner", or as "Owner 2" and so on if that's taken.
 - Work can't be dated before 1900, which catches a mistyped year.

@@ -31,7 +31,8 @@ export mutation rename(user: User, edit db: State, change: Edit<Name>) -> Name {
 
 // The journal shows only a name, so taking someone else's would put work under theirs.
 pub fn set_name(edit db: State, user_id: Str, name: Name) {
-  if names.is_invisible(name) { fail calls.invalid("Enter a name that can be seen.") }
+  if db.names.get(user_id) == name { return }
+  if names.refusal(name) is some(reason) { fail calls.invalid(reason) }
   if is_taken(db, user_id, name) {
     fail calls.invalid("Someone in this garden already has that name.")
   }

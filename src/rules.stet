@@ -14,26 +14,26 @@ pub fn only_own_name(before: State, after: State, tx: Tx) -> Bool {
 }
 
 // Only a name that's new or changed is tested.
-pub fn names_differ(before: State, after: State) -> Bool {
+pub fn names_are_distinct(before: State, after: State) -> Bool {
   after.names.all_new_values(
     before.names,
     name => name,
-    name => is_once(name, after.names.all().values()),
+    name => is_distinct(name, after.names.all().values()),
   )
     and after.jobs.all_new_values(
       before.jobs,
       job => job.details.name,
-      name => is_once(name, after.jobs.all().map(row => row.value().details.name)),
+      name => is_distinct(name, after.jobs.all().map(row => row.value().details.name)),
     )
     and after.trees.all_new_values(
       before.trees,
       tree => tree.details.name,
-      name => is_once(name, after.trees.all().map(row => row.value().details.name)),
+      name => is_distinct(name, after.trees.all().map(row => row.value().details.name)),
     )
 }
 
-fn is_once(name: Str, all_names: [Name]) -> Bool {
-  all_names.count(other => names.are_same(other, name)) == 1
+fn is_distinct(name: Str, all_names: [Name]) -> Bool {
+  names.refusal(name) is none and all_names.count(other => names.are_same(other, name)) == 1
 }
 
 pub fn same_jobs_and_trees(before: State, after: State) -> Bool {

@@ -84,6 +84,18 @@ test "not even the owner gives two people, jobs or trees one name" {
   })
 }
 
+test "nor a name that can't be seen, or that reorders its letters" {
+  name = each("\u{2800}", "\u{202e}iuY")
+  expect not is_allowed("owner", db => db.names.put("ken", name))
+  expect not is_allowed("owner", db => db.jobs.put("new", Job {
+    details: JobDetails { ..repotting.details, name },
+  }))
+
+  expect not is_allowed("owner", db => db.trees.put("new", Tree {
+    details: TreeDetails { ..pine.details, name },
+  }))
+}
+
 test "only the owner changes the jobs" {
   retired = Job { details: JobDetails { ..repotting.details, name: "Potting" }, is_retired: true }
   expect is_allowed("owner", db => db.jobs.put(each("repot", "new"), retired))
