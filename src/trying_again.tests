@@ -86,6 +86,7 @@ test "a tap isn't taken for one that has been crossed out" {
     wait(1m)
     press(tab, pine_repotting)
     expect is_told(tab, "Repotting on Old Pine wasn't saved.") and not is_told(tab, "Recorded")
+    expect tab.texts(css("#notices")).all(it => it.is_blank())
     press(tab, pine_repotting)
     expect entries(garden, garden.pine).map(it => it.crossed_out_by) == [none, "Haruko"]
     expect garden.rest_end() == on("2027-03-31")
@@ -204,6 +205,7 @@ test "a try adds nothing only while today's entry stands, and is never wrongly c
       expect not is_told(tab, way.success)
       expect is_told(tab, "wasn't saved.") or tab.is_visible(css(".form-error, .field-error"))
       expect not tab.screen().contains("may not have been saved")
+      expect not tab.screen().contains("saved only once")
       press(tab, way.button)
     }
 

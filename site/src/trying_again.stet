@@ -2,6 +2,7 @@
 // right while the first entry is still the one that the person means, so the server is asked.
 import calls
 import locale
+import notices
 import ../../src/journal
 
 // By tree id and job id, how many tries there have been since one was known to have worked.
@@ -30,6 +31,8 @@ fn check_stands(tree_id: Text, number: Int, is_for_today: Bool) {
     :todays | :other_day(_) => return
   }
 
+  // Stet has just said that the earlier try was saved, and on a phone that would cover this.
+  for notice in notices.all.filter(it => it.kind is :saved) { notice.choose(:dismiss) }
   fail calls.invalid(
     "Not saved. The entry from your earlier try {reason}. Try again to make a new one."
   )
