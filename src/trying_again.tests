@@ -1,6 +1,6 @@
 // Pressing Done or the Record form's button again, after a try that got no answer.
 import test_tabs { BrowserTab, css }
-import server/scenarios { wait }
+import server/scenarios { move_clock, wait }
 import ./following_today { sleep_for }
 import ./helpers { Garden, misted, on }
 import ./main { play }
@@ -170,7 +170,7 @@ test "a try adds nothing only while today's entry stands, and is never wrongly c
         :minutes => wait(5m)
         :night => {
           tab.hide()
-          wait(14h)
+          move_clock(14h)
           tab.show()
         }
         :crossing_out => if first is some(number) and not is_crossed_out {
