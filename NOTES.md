@@ -65,7 +65,7 @@ One server holds one garden. Nobody joins without the owner's invitation, and a 
 - The owner is mailed a person's first marked entry on a tree each day, even if they then cross it out. The mail has who, the job, the tree, the day and a link to the tree. It needs no answer, so it isn't in Approvals.
 - An entry that's crossed out begins no rest, and can't be brought back. Record the work again instead.
 - Leave that's given in advance is good from that day until the rests that it covers have ended or been crossed out. Once a rest that it doesn't cover has begun, it's listed as "No longer approved" and can't be used for any day. It stays so even if that rest ends first or is crossed out. The owner can take it back until the work is recorded.
-- While leave is listed as Approved, its work may be dated any day since it was given. Afterward the helper reports the work, and the owner answers that.
+- While leave is listed as Approved, its work may be dated any day since it was given, unless its own rest would then cover work that's been recorded since. In that case, or once it's no longer Approved, the helper reports the work, and the owner answers that.
 - While a job is retired, or a tree is archived or marked as never needing it, the owner can decline a request for it but not approve it. Leave that she had given is listed as "On hold", and is good again if she undoes the change before it lapses. Work that's done meanwhile can't be recorded until then.
 - A request that she hasn't answered lapses when its rest ends. If that rest is crossed out and another begins, the request comes back, showing the new rest, until the day that it would have lapsed.
 - Only a tree's ten oldest unanswered reports have cards. The next appears as each is answered, and Approvals says how many more there are.

@@ -17,7 +17,7 @@ Open http://127.0.0.1:8081 and sign in with those, as the owner. An empty garden
 Start reading at src/planning.stet, which works out the dates, and src/state.stet, which has the data and its rules. src/access.stet says who may do what, and the screens are in site/src/.
 
 ## What's proved
-These trust Stet's store and sign-in, and are about calls that return. All but the last two rules stop at the server's reply. What the page does with it is only tested, and a screen that's out of date may lack a warning.
+These trust Stet's store and sign-in, and are about calls that return. All but the last two rules stop at the server's reply. What the page does with it, and what it sends back, are only tested.
 
 *Leave* is the owner's approval in advance, which a helper asks for in a *request*. A *report* tells her of work that's already been done in a rest. A *mutation* is a call that changes what's saved.
 
@@ -33,8 +33,11 @@ These trust Stet's store and sign-in, and are about calls that return. All but t
 - Any leave that could be used is among the owner's open requests, marked as hers to take back.
 
 **Recording and approving.** These are proved of today's mutations, and wouldn't bind a new one.
-- Work is accepted just when the tree needs the job, the day is from 1900 to today, and the work either runs into no rest or has leave. A report needs only the first two. Each is saved with the tree, job, day and note that were sent.
+- Work is accepted just when the tree needs the job, the day is from 1900 to today, the next two rules allow it, and the work either runs into no rest or has leave. A report needs all but the last. Each is saved with the tree, job, day and note that were sent, and the reply is its entry's number.
+- An entry is dated today, unless its call says that the day was chosen.
+- Work that's dated today costs no other job a season, except those before the date that its call says was warned of for that job. That's so for the owner's own approvals too.
 - A call from Done is accepted just when the form's entry for today would be. It's saved with the tree and job that were sent, the server's today and no note.
+- A page that asks about an entry is told truly whether it's crossed out, and if not, whether it's today's.
 - Saving a tree's own settings for a job changes no other row, so entries, rests and leave stay as they are.
 - When the owner gives leave, or approves her own work, it covers exactly the rests that her screen sent back. Her answer to a report is saved as she gave it, and so is declining or withdrawing a request.
 
@@ -56,21 +59,23 @@ These trust Stet's store and sign-in, and are about calls that return. All but t
 
 **The page.**
 - While a helper has chosen to ask first, the recording form never picks recording or reporting as its button's job.
-- Done says "Recorded" only after a call for that job and tree has come back as accepted. That doesn't prove that this tap made an entry. After a tap whose replies were lost, a later one on that button can get the first one's answer and save nothing, even the next day ([REVIEWS.md](REVIEWS.md)).
+- Done says "Recorded" only after a call for that job and tree has come back as accepted. That answer may be an earlier try's, and asking whether its entry still stands is only tested.
 
 ## What's checked on every save, but not proved
 - Only the owner can set someone else's name.
-- No change gives two people, jobs or trees the same name.
+- No change gives two people, jobs or trees the same name, or gives one a name that's blank or has a character that reorders text.
 
 ## What's only tested
-- All that the page shows, and that it sends back the rests that it showed the owner.
+- All that the page shows, and that it sends back the rests that it showed the owner, the warnings that it showed, and whether Day was changed. Also that an untouched Day follows today, and the words of each refusal.
+- That trying again adds nothing only on the same day, while the first entry stands. src/trying_again.tests draws scenes of that for Done and the form.
+- That retiring, archiving and bringing back save a dialog's edits too, both or neither.
 - Which jobs have Done, that it sends the job and tree that it's beside, what its messages say, and that a double tap makes one entry.
 - In a plan: when a season ends, the due day that a row shows and whether it says "Not due yet", and which entry the tree is resting from. On a request's or a report's card: whose it is, that every waiting request and each tree's ten oldest waiting reports have one, and any stage but Approved.
 - That a tree's own settings are saved as they were sent, outlast other changes and bring no mail, and which trees Jobs names.
 - That asking, answering, withdrawing, crossing out and the owner's approval of her own work are accepted when they should be. src/state.tests compares generated runs of the server's functions with a plain model.
 - That no mutation gives away a private note, that no reply gives away an email address, and that strangers and people who have left see nothing.
 - That only the owner can invite people, give roles and disable accounts, and that she can't give anyone else her role.
-- Which names count as the same.
+- Which names count as the same or as blank, and that one which is already saved blocks no other edit.
 - That no reply grows faster than what a helper has sent. test/flood.py, which needs Python, sends the built server 1,000 of the longest reports, requests and late entries, and checks that the owner's screens still get their replies.
 - That leave which is over is never listed as Approved again.
 - The day that an entry is shown as recorded on.
@@ -82,7 +87,21 @@ These trust Stet's store and sign-in, and are about calls that return. All but t
 - Done's message leads to the tree by a button, since a toast can't hold a link. On a phone it lies over the tabs, as every toast does.
 - A mail can arrive twice if the server dies just as the relay takes it.
 - Nothing caps what one person sends, and each report or request mails the owner. Tens of thousands of the longest entries on one tree would probably be too much for its screens and the garden's.
-- Letters of another alphabet, such as a Cyrillic "а", can imitate a name. People shows the owner whose account is whose.
+- Some lookalike names still pass. People shows the owner whose account is whose.
+  - Letters of another alphabet, such as a Cyrillic "а" for "a", or the kanji "力" for the katakana "カ".
+  - Like shapes in one alphabet, such as "l", "I" and "1", or "rn" and "m".
+  - A mark that barely shows, such as a second dot on an "i", or a symbol that some fonts leave blank, such as U+1D159.
+  - Words or numbers that right-to-left letters or marks, such as U+200F, draw in another order.
+  - Names that were saved before they would have been refused.
+- A second try is only known for one until the page is reloaded or its screen is left. If something else was saved in between, it's stopped once with "Your earlier try was saved", and a further tap makes a new entry.
+- Leave that reads Approved is refused for an earlier day whose rest would cover work recorded since. The helper reports that work instead.
+- A request that the owner hasn't answered lapses with the rest that it was about, even if a later rest is still running.
+- Her reply to a request is on its card, but not in the mail or the Record form.
+- Her mail is dropped if the relay is down for over three days. A helper's is kept.
+- Work that's just past its season can put a yearly job's next date back a year, and the form doesn't warn of that.
+- On a slow link, a card's rows can move after its half second is over, so a second tap may record the job that slid there. In Approvals, a second tap after about 0.7 seconds answers the next card.
+- Journal doesn't keep one day's work in order across trees.
+- The longest names or species, with no space in them, can be wider than a phone's screen.
 
 ## Stet's parts
 The page uses the look, data_table, dialog, toasts, icons and avatar. It leaves out these:

@@ -1,5 +1,7 @@
 # Reviews
 
+The bugs below have been fixed, and a screen that's out of date no longer costs a season. The owner left the other questions as they are, and README.md gives them as limits.
+
 ## 2027-01-09, after the garden's Done button
 
 **Tried.** Scenes with lost and late replies, outages, midnight, a tab left overnight, an ended session, and the owner's forms with blank and retired choices. On the built server: a stranger, 20 taps at once by four people, one leave used by ten calls at once, a repeat across a kill, the first and last dates, odd names, a relay that refuses one helper, 100 trees with 200 entries each, and 10,000 of the longest entries on one tree. In Chromium at 390 pixels: timed double taps on moving rows, a shrinking card and the message's button, a slow link, and someone else's change just before a tap. I found no wrong date and no way round a rest. I had no real phone.
