@@ -93,7 +93,7 @@ These trust Stet's store and sign-in, and are about calls that return. All but t
   - A mark that barely shows, such as a second dot on an "i", or a symbol that some fonts leave blank, such as U+1D159.
   - Words or numbers that right-to-left letters or marks, such as U+200F, draw in another order.
   - Names that were saved before they would have been refused.
-- A second try is only known for one until the page is reloaded or its screen is left. If something else was saved in between, it's stopped once with "Your earlier try was saved", and a further tap makes a new entry.
+- After a reload or a visit to another screen, trying again makes a new entry. If something else was saved in between, the try is stopped once with "Your earlier try was saved", and a further tap makes a new entry.
 - Leave that reads Approved is refused for an earlier day whose rest would cover work recorded since. The helper reports that work instead.
 - A request that the owner hasn't answered lapses with the rest that it was about, even if a later rest is still running.
 - Her reply to a request is on its card, but not in the mail or the Record form.

@@ -204,7 +204,10 @@ pub State is saved_state.Stored {
 
     own_name = is_owner or rules.only_own_name(before, after, tx)
     tx.guard_rule("only the owner can set someone else's name", own_name)
-    tx.guard_rule("a new name can be seen, and can't pass for another", rules.names_are_distinct(before, after))
+    tx.guard_rule(
+      "a new name can be seen, and can't pass for another",
+      rules.names_are_distinct(before, after),
+    )
 
     same_setup = is_owner or rules.same_jobs_and_trees(before, after)
     kept_setup = tx.keeps_rule("only the owner changes the jobs and the trees", same_setup)
