@@ -1,10 +1,10 @@
 import test_tabs { css }
 import server/scenarios { checkpoint }
-import ./helpers { mail_to, on, planted }
+import ./helpers { days_later, mail_to, on, planted }
 import ./main { play }
 import ./outlook
 import ./recording
-import ./requests { days_later }
+import ./requests
 
 with scenarios
 

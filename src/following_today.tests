@@ -3,22 +3,10 @@ import test_tabs { BrowserTab, css }
 import server/scenarios { wait }
 import ./helpers { misted, on }
 import ./main { play }
+import ./tab_helpers { regain_signal, sleep_for }
 
 with scenarios
 with test_tabs
-
-// The phone sleeps, and wakes with no signal.
-pub fn sleep_for(tab: BrowserTab, length: Duration) {
-  tab.hide()
-  tab.set_network(:offline)
-  wait(length)
-  tab.show()
-}
-
-pub fn regain_signal(tab: BrowserTab) {
-  tab.set_network(:ok)
-  wait(4s)
-}
 
 test "an untouched Day catches up with today, and so do its warnings" {
   set_time_limit(2m)

@@ -1,7 +1,8 @@
-// The garden that most scenes begin with. Their first day is March 1, 2027.
+// The gardens that scenes begin with, on March 1, 2027, and the steps that they share.
 import calls { Edit }
+import tasks
 import time { Date }
-import server/scenarios { Checkpoint, TestClient, wait }
+import server/scenarios { Checkpoint, Reply, TestClient, wait }
 import ../share/frequencies { Frequency }
 import ./account { signed_in }
 import ./jobs { JobDetails, ListedJob }
@@ -9,6 +10,7 @@ import ./journal
 import ./people { invited }
 import ./plans { JobPlan }
 import ./recording { Warned, Work }
+import ./requests
 import ./trees { ListedTree, TreeDetails }
 
 pub data Garden {
@@ -103,21 +105,42 @@ pub fn Garden.warnings(self, tree_id: Str, job_id: Str) -> List<Text> {
   @plan(tree_id, job_id).delays.map(it => "{it.job} to {it.to}")
 }
 
+// Latest first.
+pub fn Garden.entries(self, tree_id: Str) -> List<journal.ListedEntry> {
+  @owner.send(Server.journal.of_tree(tree_id)).entries
+}
+
 // The pine's journal, with a line such as "2027-03-01 Repotting Kenji" for each entry.
 pub fn Garden.journal(self) -> List<Text> {
-  @owner.send(Server.journal.of_tree(@pine)).entries.map(it => "{it.day} {it.job} {it.author}")
+  @entries(@pine).map(it => "{it.day} {it.job} {it.author}")
 }
 
 // The day that the pine rests until, if it's resting.
 pub fn Garden.rest_end(self) -> Date? { @owner.send(Server.plans.of_tree(@pine)).rest?.ready_on }
 
 // Where each of the pine's entries stands with the owner, latest first.
-pub fn Garden.standings(self) -> List<journal.Standing> {
-  @owner.send(Server.journal.of_tree(@pine)).entries.map(it => it.standing)
-}
+pub fn Garden.standings(self) -> List<journal.Standing> { @entries(@pine).map(it => it.standing) }
 
 // The first line of each mail that has reached this person, once the server has had time to send.
 pub fn mail_to(name: Str, since: Checkpoint) -> List<Text> {
   wait(20s)
   since.outgoing_calls("MAIL {name}@example.com").map(mail => Text(mail.body.lines()[0]))
+}
+
+// Kenji has repotted the pine, and Yui has asked to feed it. This returns her request's id.
+pub fn yui_asks(garden: Garden) -> Text {
+  _ = garden.kenji.send(Server.recording.record(garden.work(garden.repotting, "2027-02-20")))
+  garden.yui.send(Server.requests.ask(garden.pine, garden.feeding, "It looks pale."))
+}
+
+// The garden after some days. Everyone signs in again, since a session doesn't last a month.
+pub fn days_later(garden: Garden, days: Int) -> Garden {
+  wait(24h * days)
+  Garden { ..garden, owner: signed_in("owner"), kenji: signed_in("Kenji"), yui: signed_in("Yui") }
+}
+
+// The status of each reply, when these two calls are sent together.
+pub fn race(first: concurrent fn() -> Reply, second: concurrent fn() -> Reply) -> List<Int> {
+  replies = tasks.map_index(2, i => if i == 0 { first() } else { second() })
+  replies.map(reply => Int(reply.status()))
 }

@@ -1,10 +1,10 @@
 import calls { Seen }
 import test_tabs { css }
 import server/scenarios { becomes_true, wait }
-import ./helpers { planted }
+import ./helpers { planted, yui_asks }
 import ./main { play }
 import ./recording { Work }
-import ./requests { yui_asks }
+import ./requests
 
 with scenarios, test_tabs
 

@@ -1,10 +1,9 @@
 import test_tabs { css }
 import server/scenarios { wait }
-import ./helpers { planted }
+import ./helpers { planted, race }
 import ./main { play }
 import ./plans
 import ./recording
-import ./requests { race }
 
 with scenarios
 

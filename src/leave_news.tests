@@ -5,17 +5,16 @@ import server/scenarios {
   TestClient, checkpoint, move_clock, power_loss, send_sigterm, set_peer, start, wait,
 }
 import ./account { signed_in }
-import ./helpers { Garden, mail_to, planted }
+import ./helpers { Garden, days_later, mail_to, planted, race }
 import ./inbox { ListedRequest }
 import ./main { play }
 import ./outlook
 import ./people { invited }
 import ./plans
 import ./recording { Work }
-import ./requests { days_later, race }
+import ./requests
 import ./trees { TreeDetails }
 import ./jobs
-import ./journal
 
 with scenarios
 
@@ -105,8 +104,7 @@ test "leave whose rest is crossed out brings no mail until another is running" {
     expect mail_to("yui", since).is_empty()
     _ = garden.kenji.send(Server.recording.record(garden.work(garden.repotting, "2027-02-28")))
     expect mail_to("yui", since) == [ended(pruning, "Repotting")]
-    expect garden.owner.send(Server.journal.of_tree(garden.pine)).entries
-      .all(it => not it.is_marked)
+    expect garden.entries(garden.pine).all(it => not it.is_marked)
   })
 }
 
@@ -353,7 +351,7 @@ fn mail_for(garden: Garden, card: ListedRequest, earlier: [requests.Stage]) -> T
     (:approved, :on_hold) => on_hold(work)
     (:on_hold, :approved) => good_again(work, last_day_of_rest(garden))
     (_, :overtaken) if not earlier.has(:overtaken) => {
-      entries = garden.owner.send(Server.journal.of_tree(garden.pine)).entries
+      entries = garden.entries(garden.pine)
       ended(work, entries.max_by(it => it.number)?.job else never)
     }
     (_, :withdrawn) if not earlier.has(:withdrawn) =>

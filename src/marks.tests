@@ -2,12 +2,10 @@
 import tasks
 import test_tabs { css }
 import server/scenarios { checkpoint, kill, start, wait }
-import ./helpers { Garden, mail_to, on, planted }
+import ./helpers { Garden, days_later, mail_to, on, planted }
 import ./inbox
-import ./journal
 import ./main { play }
 import ./recording { Work }
-import ./requests { days_later }
 
 with scenarios
 
@@ -19,7 +17,7 @@ fn repotted() -> Garden {
 
 // The numbers of the tree's marked entries.
 fn marked(garden: Garden, tree_id: Str) -> List<Int> {
-  entries = garden.owner.send(Server.journal.of_tree(tree_id)).entries
+  entries = garden.entries(tree_id)
   entries.filter(it => it.is_marked).map(it => it.number).sorted()
 }
 
@@ -75,7 +73,7 @@ test "late work is marked until the rest's last day, unless it's the owner's" {
     (garden, since) = (days_later(repotted(), days), checkpoint())
     author = if is_owners { garden.owner } else { garden.yui }
     _ = author.send(Server.recording.record(garden.work(garden.feeding, "2027-02-28")))
-    entries = garden.owner.send(Server.journal.of_tree(garden.pine)).entries
+    entries = garden.entries(garden.pine)
     expect entries.map(it => (it.recorded_on, it.is_marked))
       == [(on("2027-03-01"), false), (on("2027-03-01").plus_days(days) else never, is_marked)]
     expect mail_to("owner", since).size == if is_marked { 1 } else { 0 }

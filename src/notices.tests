@@ -1,9 +1,9 @@
 import calls { Seen }
 import server/scenarios { Checkpoint, checkpoint, last_as_reply, wait }
-import ./helpers { planted }
+import ./helpers { planted, yui_asks }
 import ./main { play }
 import ./recording
-import ./requests { yui_asks }
+import ./requests
 
 with scenarios
 

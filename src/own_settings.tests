@@ -1,13 +1,13 @@
 import calls { Seen }
 import test_tabs { css }
 import server/scenarios { checkpoint, kill, start, wait }
-import ./helpers { Garden, mail_to, on, planted }
+import ./helpers { Garden, days_later, mail_to, on, planted, race }
 import ./inbox
 import ./journal
 import ./main { play }
 import ./people { invited }
 import ./recording { Work }
-import ./requests { days_later, race }
+import ./requests
 import ./trees { TreeDetails }
 import ./jobs
 import ./plans
@@ -24,7 +24,7 @@ fn on_maple(garden: Garden, job_id: Str, day: Str = "2027-03-01") -> Work {
 }
 
 fn latest_entry(garden: Garden, tree_id: Str) -> journal.ListedEntry {
-  garden.owner.send(Server.journal.of_tree(tree_id)).entries.max_by(it => it.number) else never
+  garden.entries(tree_id).max_by(it => it.number) else never
 }
 
 // The job's date on the pine, and then on the maple.

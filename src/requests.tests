@@ -2,8 +2,7 @@ import calls { Edit }
 import tasks
 import test_tabs { css }
 import server/scenarios { Reply, wait }
-import ./account { signed_in }
-import ./helpers { Garden, planted }
+import ./helpers { Garden, days_later, planted, race, yui_asks }
 import ./inbox
 import ./main { play }
 import ./outlook
@@ -13,12 +12,6 @@ import ./trees { TreeDetails }
 import ./plans
 
 with scenarios
-
-// Kenji has repotted the pine, and Yui has asked to feed it. This returns her request's id.
-pub fn yui_asks(garden: Garden) -> Text {
-  _ = garden.kenji.send(Server.recording.record(garden.work(garden.repotting, "2027-02-20")))
-  garden.yui.send(Server.requests.ask(garden.pine, garden.feeding, "It looks pale."))
-}
 
 fn approve_first_rest(garden: Garden, id: Str) {
   garden.owner.send(Server.requests.approve(id, Seen.of([1]), "Half strength."))
@@ -193,12 +186,6 @@ fn give_leave_in_march(garden: Garden, job_id: Str) {
   approve_first_rest(garden, garden.yui.send(Server.requests.ask(garden.pine, job_id, "")))
 }
 
-// The garden after some days. Everyone signs in again, since a session doesn't last a month.
-pub fn days_later(garden: Garden, days: Int) -> Garden {
-  wait(24h * days)
-  Garden { ..garden, owner: signed_in("owner"), kenji: signed_in("Kenji"), yui: signed_in("Yui") }
-}
-
 // The stage of each request, with the open ones first.
 fn stages(garden: Garden) -> List<Stage> {
   listed = garden.owner.send(Server.inbox.contents())
@@ -297,12 +284,6 @@ test "an entry that was crossed out before leave was given doesn't end it" {
 }
 
 // ## At the same moment
-
-// The status of each reply, when these two calls are sent together.
-pub fn race(first: concurrent fn() -> Reply, second: concurrent fn() -> Reply) -> List<Int> {
-  replies = tasks.map_index(2, i => if i == 0 { first() } else { second() })
-  replies.map(reply => Int(reply.status()))
-}
 
 test "leave that's used twice at once is good for one entry" {
   play(() => {

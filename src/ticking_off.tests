@@ -3,14 +3,13 @@ import calls { Edit }
 import test_tabs { BrowserTab, css }
 import time
 import server/scenarios { becomes_true, checkpoint, wait }
-import ./helpers { Garden, mail_to, planted }
+import ./helpers { Garden, days_later, mail_to, planted }
 import ./jobs { JobDetails }
-import ./journal
 import ./main { play }
 import ./own_settings { OwnSettings }
 import ./people { invited }
 import ./recording
-import ./requests { days_later }
+import ./tab_helpers { messages }
 import ./trees { TreeDetails }
 
 with scenarios
@@ -35,15 +34,6 @@ fn rows(tab: BrowserTab, card: Int) -> List<Text> {
   tab.texts(css(".tree-card:nth-child({card}) li"))
 }
 
-// Every message on the screen, without its buttons.
-pub fn messages(tab: BrowserTab) -> List<Text> {
-  tab.texts(css(".toast")).map(text => Text(text.cut_text(" Open the tree").0))
-}
-
-pub fn entries(garden: Garden, tree_id: Str) -> List<journal.ListedEntry> {
-  garden.owner.send(Server.journal.of_tree(tree_id)).entries
-}
-
 test "everyone has Done beside just the jobs whose date is today" {
   play(() => {
     garden = bench()
@@ -55,7 +45,7 @@ test "everyone has Done beside just the jobs whose date is today" {
 
     expect tab.name_of(css(".tree-card:nth-child(2) li:nth-child(2) button")) == maple_feeding
     tab.click(maple_feeding)
-    expect entries(garden, garden.maple).map(it => it.job) == ["Feeding"]
+    expect garden.entries(garden.maple).map(it => it.job) == ["Feeding"]
   })
 }
 
@@ -70,9 +60,9 @@ test "Done records the job, and its message leads to where a slip is crossed out
       == ["Repotting Today Done", "Misting Today Done", "Feeding Mar 22", "Wiring Nov 1"]
     expect rows(tab, 2)[1] == "Feeding Today Done"
     expect garden.journal() == ["2027-03-01 Feeding Kenji"]
-    expect entries(garden, garden.pine).map(it => (it.note, it.is_marked, it.standing))
+    expect garden.entries(garden.pine).map(it => (it.note, it.is_marked, it.standing))
       == [("", false, :ordinary)]
-    expect entries(garden, garden.maple).is_empty()
+    expect garden.entries(garden.maple).is_empty()
 
     wait(2s)
     tab.click("Open the tree")
@@ -274,7 +264,7 @@ fn click_at_once(tab: BrowserTab, target: Str) {
   expect Clock.now() - start < 100ms
 }
 
-fn jobs_done(garden: Garden) -> List<Text> { entries(garden, garden.pine).map(it => it.job) }
+fn jobs_done(garden: Garden) -> List<Text> { garden.entries(garden.pine).map(it => it.job) }
 
 test "a double tap records neither the job twice, nor the one that slides under the finger" {
   play(() => {
@@ -339,7 +329,7 @@ test "a tap on another card counts at once, even while the first is on its way" 
     click_at_once(tab, maple_feeding)
     wait(3s)
     expect jobs_done(garden) == ["Feeding"]
-    expect entries(garden, garden.maple).map(it => it.job) == ["Feeding"]
+    expect garden.entries(garden.maple).map(it => it.job) == ["Feeding"]
     for card in 1..=2 { expect rows(tab, card)[2] == "Feeding Mar 22" }
   })
 }
@@ -404,7 +394,7 @@ test "every name and button fits a phone, and a picture still opens its tree" {
     tab.finger_down(css(".tree-card:last-child"), 170.0, 100.0)
     tab.finger_up()
     expect tab.texts(css("h1")) == ["Yew"]
-    expect entries(garden, tab.address().strip_prefix("/trees/") else never).is_empty()
+    expect garden.entries(tab.address().strip_prefix("/trees/") else never).is_empty()
   })
 }
 

@@ -1,11 +1,10 @@
 // Pressing Done or the Record form's button again, after a try that got no answer.
 import test_tabs { BrowserTab, css }
 import server/scenarios { move_clock, wait }
-import ./following_today { sleep_for }
 import ./helpers { Garden, misted, on }
 import ./main { play }
 import ./recording
-import ./ticking_off { entries, messages }
+import ./tab_helpers { messages, sleep_for }
 import ./plans
 
 with scenarios
@@ -88,7 +87,7 @@ test "a tap isn't taken for one that has been crossed out" {
     expect is_told(tab, "Repotting on Old Pine wasn't saved.") and not is_told(tab, "Recorded")
     expect tab.texts(css("#notices")).all(it => it.is_blank())
     press(tab, pine_repotting)
-    expect entries(garden, garden.pine).map(it => it.crossed_out_by) == [none, "Haruko"]
+    expect garden.entries(garden.pine).map(it => it.crossed_out_by) == [none, "Haruko"]
     expect garden.rest_end() == on("2027-03-31")
   })
 }
@@ -105,7 +104,7 @@ test "nor is a press in the form, which keeps its note" {
     press(tab, "Record it")
     expect messages(tab).is_empty() and tab.has_text(css("dialog"), "Not saved.")
     press(tab, "Record it")
-    expect entries(garden, garden.pine).map(it => (it.note, it.crossed_out_by))
+    expect garden.entries(garden.pine).map(it => (it.note, it.crossed_out_by))
       == [("Akadama", none), ("Akadama", "Haruko")]
     expect garden.rest_end() == on("2027-03-31")
   })
@@ -134,7 +133,7 @@ fn get_ready(tab: BrowserTab, way: Way) {
 // The numbers of the pine's Mistings that are dated today and aren't crossed out.
 fn todays(garden: Garden) -> List<Int> {
   today = garden.owner.send(Server.plans.of_garden()).today
-  entries(garden, garden.pine)
+  garden.entries(garden.pine)
     .filter(it => it.job == "Misting" and it.day == today and it.crossed_out_by is none)
     .map(it => it.number)
 }

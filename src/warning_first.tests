@@ -2,12 +2,11 @@
 import calls { Seen }
 import test_tabs { css }
 import server/scenarios { checkpoint, wait }
-import ./following_today { regain_signal }
 import ./helpers { mail_to, misted, on }
 import ./main { play }
 import ./recording { Work }
 import ./requests
-import ./ticking_off { messages }
+import ./tab_helpers { messages, regain_signal }
 
 with scenarios
 with test_tabs
