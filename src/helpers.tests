@@ -1,5 +1,5 @@
 // The gardens that scenes begin with, on March 1, 2027, and the steps that they share.
-import calls { Edit }
+import calls { Edit, Seen }
 import tasks
 import time { Date }
 import server/scenarios { Checkpoint, Reply, TestClient, wait }
@@ -42,15 +42,26 @@ pub fn planted() -> Garden {
   }
 }
 
-// In use are just Repotting, Pruning, and Misting, which suits all year and has no rest.
+// In use are just Repotting, Pruning and Misting.
 pub fn misted() -> Garden {
   garden = planted()
   for id in [garden.wiring, garden.feeding] { garden.set_retired(id, true) }
-  _ = add_job(garden.owner, "Misting", [1, 2, 3, 4, 5, 6, 7, 8, 9, 10, 11, 12], 0)
+  garden.add_misting()
   garden
 }
 
-fn add_job(owner: TestClient, name: Str, months: List<time.Month>, rest_days: Int) -> Text {
+// Kenji has repotted the pine today, so it rests until March 31.
+pub fn repotted() -> Garden {
+  garden = planted()
+  _ = garden.kenji.send(Server.recording.record(garden.work(garden.repotting)))
+  garden
+}
+
+pub fn Garden.add_misting(self) {
+  _ = add_job(@owner, "Misting", [1, 2, 3, 4, 5, 6, 7, 8, 9, 10, 11, 12], 0)
+}
+
+pub fn add_job(owner: TestClient, name: Str, months: List<time.Month>, rest_days: Int) -> Text {
   owner.send(Server.jobs.add(JobDetails { name, months, rest_days }))
 }
 
@@ -65,6 +76,8 @@ pub fn Garden.all_warned(self) -> Warned {
 pub fn Garden.work(self, job_id: Str, day: Str = "2027-03-01") -> Work {
   Work { tree_id: @pine, job_id, day: on(day), is_day_chosen: true, warned: @all_warned() }
 }
+
+pub fn Garden.on_maple(self, work: Work) -> Work { Work { ..work, tree_id: @maple } }
 
 pub fn Garden.job(self, id: Str) -> ListedJob {
   @owner.send(Server.jobs.list()).first_where(it => it.id == id) else never
@@ -87,6 +100,18 @@ pub fn Garden.change_job(self, job_id: Str, change: fn(edit JobDetails)) {
   var details = copy saved
   change(edit details)
   _ = @owner.send(Server.jobs.update(job_id, Edit.of(saved, details)))
+}
+
+pub fn Garden.change_tree(self, tree_id: Str, change: fn(edit TreeDetails)) {
+  saved = @tree(tree_id).details
+  var details = copy saved
+  change(edit details)
+  _ = @owner.send(Server.trees.update(tree_id, Edit.of(saved, details)))
+}
+
+// The pine then needs every job but these.
+pub fn Garden.skip(self, job_ids: List<Text>) {
+  @change_tree(@pine, tree => tree.skipped_jobs = job_ids)
 }
 
 pub fn Garden.want(self, job_id: Str, frequency: Frequency) {
@@ -131,6 +156,14 @@ pub fn mail_to(name: Str, since: Checkpoint) -> List<Text> {
 pub fn yui_asks(garden: Garden) -> Text {
   _ = garden.kenji.send(Server.recording.record(garden.work(garden.repotting, "2027-02-20")))
   garden.yui.send(Server.requests.ask(garden.pine, garden.feeding, "It looks pale."))
+}
+
+// Gives this person leave to do the job in the rest of the pine's first entry, and lets the mail
+// about that arrive.
+pub fn Garden.give_leave(self, holder: TestClient, job_id: Str) {
+  id = holder.send(Server.requests.ask(@pine, job_id, ""))
+  @owner.send(Server.requests.approve(id, Seen.of([1]), ""))
+  wait(20s)
 }
 
 // The garden after some days. Everyone signs in again, since a session doesn't last a month.

@@ -108,7 +108,7 @@ test "a tree's reports get cards ten at a time, and don't hide another tree's" {
     wiring = garden.work(garden.wiring)
     for _ in 0..13 { _ = garden.yui.send(Server.recording.report(wiring)) }
     for _ in 0..2 {
-      _ = garden.kenji.send(Server.recording.report(Work { ..wiring, tree_id: garden.maple }))
+      _ = garden.kenji.send(Server.recording.report(garden.on_maple(wiring)))
     }
 
     owner = garden.owner.open_tab("/approvals")

@@ -5,7 +5,7 @@ import server/scenarios {
   TestClient, checkpoint, move_clock, power_loss, send_sigterm, set_peer, start, wait,
 }
 import ./account { signed_in }
-import ./helpers { Garden, days_later, mail_to, planted, race }
+import ./helpers { Garden, days_later, mail_to, planted, race, repotted }
 import ./inbox { ListedRequest }
 import ./main { play }
 import ./outlook
@@ -13,23 +13,11 @@ import ./people { invited }
 import ./plans
 import ./recording { Work }
 import ./requests
-import ./trees { TreeDetails }
 import ./jobs
 
 with scenarios
 
 const pruning = "Pruning on Old Pine"
-
-// Gives each of these people leave to prune the pine, and lets the mail about that arrive.
-fn give_leave(garden: Garden, holders: [TestClient]) {
-  _ = garden.kenji.send(Server.recording.record(garden.work(garden.repotting)))
-  for holder in holders {
-    id = holder.send(Server.requests.ask(garden.pine, garden.pruning, ""))
-    garden.owner.send(Server.requests.approve(id, Seen.of([1]), ""))
-  }
-
-  wait(20s)
-}
 
 fn approved(work: Str, last_day: Str) -> Text {
   "The owner has approved {work}. Your leave is good through {last_day}."
@@ -49,8 +37,8 @@ fn on_hold(work: Str) -> Text {
 
 test "a helper is mailed when the owner's own work ends their leave" {
   play(() => {
-    garden = planted()
-    give_leave(garden, [garden.yui])
+    garden = repotted()
+    garden.give_leave(garden.yui, garden.pruning)
     since = checkpoint()
     approve_own(garden, garden.work(garden.repotting))
     expect mail_to("yui", since) == [ended(pruning, "Repotting")]
@@ -59,8 +47,8 @@ test "a helper is mailed when the owner's own work ends their leave" {
 
 test "a helper is mailed to wait when their job is retired" {
   play(() => {
-    garden = planted()
-    give_leave(garden, [garden.yui])
+    garden = repotted()
+    garden.give_leave(garden.yui, garden.pruning)
     since = checkpoint()
     garden.set_retired(garden.pruning, true)
     expect mail_to("yui", since) == [on_hold(pruning)]
@@ -73,8 +61,8 @@ fn approve_own(garden: Garden, work: Work) {
 
 test "leave is mailed with its last day, and its end is mailed once" {
   play(() => {
-    (garden, since) = (planted(), checkpoint())
-    give_leave(garden, [garden.yui])
+    (garden, since) = (repotted(), checkpoint())
+    garden.give_leave(garden.yui, garden.pruning)
     wait(24h * 4)
     approve_own(garden, garden.work(garden.feeding, "2027-03-05"))
     first = approved(pruning, "March 30, 2027")
@@ -97,8 +85,8 @@ test "leave is mailed with its last day, and its end is mailed once" {
 
 test "leave whose rest is crossed out brings no mail until another is running" {
   play(() => {
-    garden = planted()
-    give_leave(garden, [garden.yui])
+    garden = repotted()
+    garden.give_leave(garden.yui, garden.pruning)
     since = checkpoint()
     garden.owner.send(Server.recording.cross_out(garden.pine, 1))
     expect mail_to("yui", since).is_empty()
@@ -110,8 +98,8 @@ test "leave whose rest is crossed out brings no mail until another is running" {
 
 test "a rest that was over when it was recorded doesn't use up the mail for lapsed leave" {
   play(() => {
-    var garden = planted()
-    give_leave(garden, [garden.yui])
+    var garden = repotted()
+    garden.give_leave(garden.yui, garden.pruning)
     garden.owner.send(Server.recording.cross_out(garden.pine, 1))
     garden = days_later(garden, 19)
     since = checkpoint()
@@ -124,8 +112,8 @@ test "a rest that was over when it was recorded doesn't use up the mail for laps
 
 test "each holder hears of a hold and of its end, and one's work ends the other's leave" {
   play(() => {
-    garden = planted()
-    give_leave(garden, [garden.kenji, garden.yui])
+    garden = repotted()
+    for holder in [garden.kenji, garden.yui] { garden.give_leave(holder, garden.pruning) }
     since = checkpoint()
     garden.set_retired(garden.pruning, true)
     garden.set_archived(garden.pine, true)
@@ -144,8 +132,7 @@ test "each holder hears of a hold and of its end, and one's work ends the other'
 
 test "leave that's good again has an earlier last day if its longest rest was crossed out" {
   play(() => {
-    garden = planted()
-    give_leave(garden, [])
+    garden = repotted()
     approve_own(garden, garden.work(garden.wiring))
     id = garden.yui.send(Server.requests.ask(garden.pine, garden.pruning, ""))
     garden.owner.send(Server.requests.approve(id, Seen.of([1, 2]), ""))
@@ -160,8 +147,8 @@ test "leave that's good again has an earlier last day if its longest rest was cr
 
 test "leave that has run out brings no mail" {
   play(() => {
-    var garden = planted()
-    give_leave(garden, [garden.yui])
+    var garden = repotted()
+    garden.give_leave(garden.yui, garden.pruning)
     since = checkpoint()
     garden = days_later(garden, 30)
     _ = garden.kenji.send(Server.recording.record(garden.work(garden.wiring, "2027-03-31")))
@@ -171,8 +158,8 @@ test "leave that has run out brings no mail" {
 
 test "two rests that begin at once bring one mail, even if one is the holder's own" {
   play(() => {
-    garden = planted()
-    give_leave(garden, [garden.yui])
+    garden = repotted()
+    garden.give_leave(garden.yui, garden.pruning)
     (wiring, since) = (Server.recording.report(garden.work(garden.wiring)), checkpoint())
     statuses = simulate(
       only: [],
@@ -194,8 +181,8 @@ fn stop_leave(garden: Garden, client: TestClient, is_entry: Bool) {
 
 test "the mail outlasts a power cut, and neither a refusal nor a repeat sends any" {
   play(() => {
-    garden = planted()
-    give_leave(garden, [garden.yui])
+    garden = repotted()
+    garden.give_leave(garden.yui, garden.pruning)
     (is_entry, since) = (each(true, false), checkpoint())
     text = if is_entry { ended(pruning, "Wiring") } else { on_hold(pruning) }
     expect stop_leave(garden, garden.kenji, is_entry) fails e and e.kind is :forbidden
@@ -215,10 +202,10 @@ test "the mail outlasts a power cut, and neither a refusal nor a repeat sends an
 
 test "a helper's last mail is the latest news, even after the relay was down" {
   play(() => {
-    (garden, since) = (planted(), checkpoint())
+    (garden, since) = (repotted(), checkpoint())
     wait(20s)
     set_peer("smtp", :down)
-    give_leave(garden, [garden.yui])
+    garden.give_leave(garden.yui, garden.pruning)
     wait(each(0s, 5m, 100h))
     approve_own(garden, garden.work(garden.wiring))
     set_peer("smtp", :ok)
@@ -229,8 +216,8 @@ test "a helper's last mail is the latest news, even after the relay was down" {
 
 test "a helper who has been disabled gets no mail, and that doesn't hold up any later" {
   play(() => {
-    (garden, (mori, mori_id)) = (planted(), invited("Mori", :teacher))
-    give_leave(garden, [mori])
+    (garden, (mori, mori_id)) = (repotted(), invited("Mori", :teacher))
+    garden.give_leave(mori, garden.pruning)
     since = checkpoint()
     garden.owner.send(Server.people.set_disabled(mori_id, true))
     garden.set_retired(garden.pruning, true)
@@ -315,14 +302,8 @@ fn take_step(edit garden: Garden, step: Step) fails calls.CallError {
       garden.set_retired(id, not is_retired)
     }
     :skip(task) => {
-      was = plan.tree.details
-      skipped_jobs: List<Text> = if was.skipped_jobs.is_empty() {
-        [id_of(garden, task)]
-      } else {
-        []
-      }
-
-      _ = owner.send(Server.trees.update(pine, Edit.of(was, TreeDetails { ..was, skipped_jobs })))
+      is_skipping = not plan.tree.details.skipped_jobs.is_empty()
+      garden.skip(if is_skipping { [] } else { [id_of(garden, task)] })
     }
     :archive => garden.set_archived(pine, not plan.tree.is_archived)
   }
@@ -371,8 +352,8 @@ test "after any step, each helper is mailed just what their cards' changes call 
 ) {
   set_time_limit(5m)
   play(() => {
-    var garden = planted(), stages = Map<Text, List<requests.Stage>>()
-    give_leave(garden, [garden.yui])
+    var garden = repotted(), stages = Map<Text, List<requests.Stage>>()
+    garden.give_leave(garden.yui, garden.pruning)
     stages[cards(garden)[0].id] = [:approved]
     for step in steps {
       since = checkpoint()
@@ -409,8 +390,8 @@ type Spells = List<Spell> where 3 <= it.size <= 6
 test "a helper gets each mail once and in order, through outages and restarts" (spells: Spells) {
   set_time_limit(3m)
   play(() => {
-    garden = planted()
-    give_leave(garden, [garden.yui])
+    garden = repotted()
+    garden.give_leave(garden.yui, garden.pruning)
     since = checkpoint()
     var due = List<Text>()
     for index, spell in spells {

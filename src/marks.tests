@@ -2,18 +2,12 @@
 import tasks
 import test_tabs { css }
 import server/scenarios { checkpoint, kill, start, wait }
-import ./helpers { Garden, days_later, mail_to, on, planted }
+import ./helpers { Garden, days_later, mail_to, on, planted, repotted }
 import ./inbox
 import ./main { play }
 import ./recording { Work }
 
 with scenarios
-
-fn repotted() -> Garden {
-  garden = planted()
-  _ = garden.kenji.send(Server.recording.record(garden.work(garden.repotting)))
-  garden
-}
 
 // The numbers of the tree's marked entries.
 fn marked(garden: Garden, tree_id: Str) -> List<Int> {
@@ -83,7 +77,7 @@ test "late work is marked until the rest's last day, unless it's the owner's" {
 test "an entry's own rest doesn't mark it, and a report isn't marked" {
   play(() => {
     (garden, since) = (repotted(), checkpoint())
-    wiring = Work { ..garden.work(garden.wiring, "2027-02-27"), tree_id: garden.maple }
+    wiring = garden.on_maple(garden.work(garden.wiring, "2027-02-27"))
     _ = garden.yui.send(Server.recording.record(wiring))
     _ = garden.yui.send(Server.recording.report(garden.work(garden.feeding)))
     expect marked(garden, garden.maple).is_empty() and marked(garden, garden.pine).is_empty()
@@ -95,7 +89,7 @@ test "an entry's own rest doesn't mark it, and a report isn't marked" {
 test "entries that are sent at once bring one mail for each person and tree" {
   play(() => {
     garden = repotted()
-    on_maple = Work { ..garden.work(garden.repotting), tree_id: garden.maple }
+    on_maple = garden.on_maple(garden.work(garden.repotting))
     _ = garden.kenji.send(Server.recording.record(on_maple))
     (feeding, since) = (garden.work(garden.feeding, "2027-02-28"), checkpoint())
     senders = [garden.yui, garden.yui, garden.kenji, garden.yui]

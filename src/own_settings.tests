@@ -7,20 +7,13 @@ import ./journal
 import ./main { play }
 import ./people { invited }
 import ./recording { Work }
-import ./requests
-import ./trees { TreeDetails }
 import ./jobs
-import ./plans
 
 with scenarios
 
 fn give(garden: Garden, tree_id: Str, job_id: Str, own: OwnSettings) {
   change = Edit.of(garden.plan(tree_id, job_id).own, own)
   _ = garden.owner.send(Server.own_settings.update(tree_id, job_id, change))
-}
-
-fn on_maple(garden: Garden, job_id: Str, day: Str = "2027-03-01") -> Work {
-  Work { ..garden.work(job_id, day), tree_id: garden.maple }
 }
 
 fn latest_entry(garden: Garden, tree_id: Str) -> journal.ListedEntry {
@@ -39,7 +32,7 @@ test "a tree's own frequency stands, and the rest follows the job" {
     garden.want(repotting, :years(2))
     give(garden, garden.pine, repotting, OwnSettings { frequency: :years(4) })
     _ = garden.kenji.send(Server.recording.record(garden.work(repotting)))
-    _ = garden.kenji.send(Server.recording.record(on_maple(garden, repotting)))
+    _ = garden.kenji.send(Server.recording.record(garden.on_maple(garden.work(repotting))))
     expect dates(garden, repotting) == "2031-02-01 2029-02-01"
     expect dates(garden, garden.pruning) == "2027-03-31 2027-03-31"
 
@@ -67,13 +60,15 @@ test "a tree's own months and rest give its dates and warnings, and a rest keeps
     garden = days_later(garden, 61)  // May 1
     expect garden.warnings(garden.maple, garden.repotting) == ["Pruning to 2028-03-01"]
     expect garden.warnings(garden.pine, garden.repotting).is_empty()
-    _ = garden.kenji.send(Server.recording.record(on_maple(garden, garden.repotting, "2027-05-01")))
+    _ = garden.kenji.send(
+      Server.recording.record(garden.on_maple(garden.work(garden.repotting, "2027-05-01")))
+    )
     expect latest_entry(garden, garden.maple).ready_on == on("2027-06-30")
     give(garden, garden.maple, garden.repotting, OwnSettings { ..own, rest_days: 10 })
     expect garden.date(garden.maple, garden.feeding) == "2027-06-30"
 
     garden = days_later(garden, 59)
-    feeding = on_maple(garden, garden.feeding, "2027-06-29")
+    feeding = garden.on_maple(garden.work(garden.feeding, "2027-06-29"))
     expect garden.yui.send(Server.recording.record(feeding)) fails e and e.kind is :forbidden
   })
 }
@@ -83,11 +78,11 @@ test "a tree's own rest decides whether a late entry needs approval" {
     garden = planted()
     give(garden, garden.pine, garden.feeding, OwnSettings { rest_days: 7 })
     _ = garden.kenji.send(Server.recording.record(garden.work(garden.pruning)))
-    _ = garden.kenji.send(Server.recording.record(on_maple(garden, garden.pruning)))
+    _ = garden.kenji.send(Server.recording.record(garden.on_maple(garden.work(garden.pruning))))
     late = garden.work(garden.feeding, "2027-02-23")
     expect garden.yui.send(Server.recording.record(late)) fails e
       and e.message.contains("which would fall in the rest after this job")
-    _ = garden.yui.send(Server.recording.record(Work { ..late, tree_id: garden.maple }))
+    _ = garden.yui.send(Server.recording.record(garden.on_maple(late)))
     _ = garden.yui.send(Server.recording.record(Work { ..late, day: on("2027-02-22") }))
     expect latest_entry(garden, each(garden.pine, garden.maple)).is_marked
   })
@@ -97,9 +92,7 @@ test "changing a tree's own settings leaves leave as it is, and sends no mail" {
   play(() => {
     garden = planted()
     _ = garden.kenji.send(Server.recording.record(garden.work(garden.pruning)))
-    id = garden.yui.send(Server.requests.ask(garden.pine, garden.wiring, ""))
-    garden.owner.send(Server.requests.approve(id, Seen.of([1]), ""))
-    wait(20s)
+    garden.give_leave(garden.yui, garden.wiring)
     since = checkpoint()
     own = OwnSettings { months: [7], rest_days: 0, frequency: :years(5) }
     give(garden, garden.pine, garden.wiring, own)
@@ -157,13 +150,9 @@ test "a tree's own settings outlast every other change, and refused work still c
     owner.send(Server.recording.answer_report(pine, 2, false))
     expect garden.date(pine, repotting) == "2031-02-01"
 
-    first = owner.send(Server.plans.of_tree(pine)).tree.details
-    renamed = TreeDetails { ..first, name: "Older Pine" }
-    skipping = TreeDetails { ..renamed, skipped_jobs: [repotting] }
-    for (from, to) in [(first, renamed), (renamed, skipping), (skipping, renamed)] {
-      _ = owner.send(Server.trees.update(pine, Edit.of(from, to)))
-    }
-
+    garden.change_tree(pine, tree => tree.name = "Older Pine")
+    garden.skip([repotting])
+    garden.skip([])
     for is_aside in [true, false] {
       garden.set_retired(repotting, is_aside)
       garden.set_archived(pine, is_aside)

@@ -1,7 +1,7 @@
 import calls { Edit }
 import test_tabs { css }
 import server/scenarios { becomes_true, wait }
-import ./helpers { Garden, planted }
+import ./helpers { Garden, add_job, planted }
 import ./main { play }
 import ./recording
 
@@ -40,12 +40,7 @@ test "a warning appears on the first day that a rest would outlast another job's
   play(() => {
     garden = planted()
     expect warnings(garden) == ["Pruning moves Repotting to 2028-02-01"]
-    _ = garden.owner.send(Server.jobs.add(JobDetails {
-      name: "Grafting",
-      months: [3],
-      rest_days: 0,
-    }))
-
+    _ = add_job(garden.owner, "Grafting", [3], 0)
     expect not warnings(garden).has("Repotting moves Grafting to 2028-03-01")
     wait(6h)
     expect warnings(garden).has("Repotting moves Grafting to 2028-03-01")
@@ -56,9 +51,7 @@ test "a job that's retired or skipped gets no date and no warning" {
   play(() => {
     garden = planted()
     garden.set_retired(garden.wiring, true)
-    pine = garden.owner.send(Server.plans.of_tree(garden.pine)).tree.details
-    skipping = Edit.of(pine, trees.TreeDetails { ..pine, skipped_jobs: [garden.repotting] })
-    _ = garden.owner.send(Server.trees.update(garden.pine, skipping))
+    garden.skip([garden.repotting])
     expect dates(garden, garden.pine) == ["Pruning 2027-03-01", "Feeding 2027-03-01"]
     expect warnings(garden).is_empty()
   })
@@ -133,12 +126,7 @@ test "a tree's screen gives every date and its reason, and warns of next year" w
 test "a job that slips to its autumn season isn't said to slip into next year" with test_tabs {
   play(() => {
     garden = planted()
-    _ = garden.owner.send(Server.jobs.add(JobDetails {
-      name: "Grafting",
-      months: [3, 9],
-      rest_days: 0,
-    }))
-
+    _ = add_job(garden.owner, "Grafting", [3, 9], 0)
     tab = garden.yui.open_tab("/trees/{garden.pine}")
     expect tab.texts(css(".delays li"))[1]
       == "Doing this today would push Grafting past its season, to Sep 1, 2027."

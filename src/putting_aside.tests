@@ -1,10 +1,8 @@
 // Retiring, archiving and bringing back, from a dialog that has edits in it.
-import calls { Edit }
 import test_tabs { BrowserTab, css }
 import server/scenarios { wait }
 import ./helpers { Garden, misted }
 import ./main { play }
-import ./trees { TreeDetails }
 
 with scenarios
 with test_tabs
@@ -70,13 +68,10 @@ fn open_dialog(garden: Garden, dialog: Dialog) -> BrowserTab {
 }
 
 fn rename_elsewhere(garden: Garden, dialog: Dialog) {
-  if dialog is :job {
-    return garden.change_job(garden.repotting, it => it.name = "Other")
+  match dialog {
+    :job => garden.change_job(garden.repotting, it => it.name = "Other")
+    :tree => garden.change_tree(garden.pine, it => it.name = "Other")
   }
-
-  was = garden.tree(garden.pine).details
-  renamed = Edit.of(was, TreeDetails { ..was, name: "Other" })
-  _ = garden.owner.send(Server.trees.update(garden.pine, renamed))
 }
 
 // This finds the buttons on the screen, so it presses any that's added later.

@@ -2,11 +2,9 @@ import calls { Edit, Seen }
 import tasks
 import server/scenarios { anonymous, kill, start, wait }
 import ./helpers { on, planted }
-import ./jobs
 import ./main { play }
 import ./people { invited }
 import ./plans
-import ./trees
 
 with scenarios
 
@@ -18,7 +16,7 @@ test "a helper can't work in a rest that another's entry has just begun, and is 
     expect garden.yui.send(Server.recording.record(second)) fails e
       and e.message
         == "Not saved. Kenji has just recorded Repotting for March 1, 2027, so the tree rests until March 31, 2027. Only the owner can approve work during a rest."
-    _ = garden.yui.send(Server.recording.record(Work { ..second, tree_id: garden.maple }))
+    _ = garden.yui.send(Server.recording.record(garden.on_maple(second)))
     expect garden.journal() == ["2027-03-01 Repotting Kenji"]
   })
 }
@@ -84,9 +82,7 @@ test "a mistyped year and a stranger are refused" {
 test "nothing is recorded for a job or a tree that the owner has since put aside" {
   play(() => {
     garden = planted()
-    pine = garden.owner.send(Server.plans.of_tree(garden.pine)).tree.details
-    skipping = Edit.of(pine, trees.TreeDetails { ..pine, skipped_jobs: [garden.wiring] })
-    _ = garden.owner.send(Server.trees.update(garden.pine, skipping))
+    garden.skip([garden.wiring])
     expect garden.yui.send(Server.recording.record(garden.work(garden.wiring))) fails e
       and e.message == "The owner has said that Old Pine never needs Wiring."
 
@@ -104,9 +100,7 @@ test "shortening a job's rest doesn't end one that has begun" {
   play(() => {
     garden = planted()
     _ = garden.kenji.send(Server.recording.record(garden.work(garden.repotting, "2027-02-20")))
-    saved = copy garden.owner.send(Server.jobs.list())[0].details
-    shorter = Edit.of(saved, jobs.JobDetails { ..saved, rest_days: 1 })
-    _ = garden.owner.send(Server.jobs.update(garden.repotting, shorter))
+    garden.change_job(garden.repotting, job => job.rest_days = 1)
     expect garden.yui.send(Server.recording.record(garden.work(garden.pruning))) fails e
       and e.message.contains("rests until March 22, 2027")
   })

@@ -2,14 +2,12 @@ import calls { Edit }
 import tasks
 import test_tabs { css }
 import server/scenarios { Reply, wait }
-import ./helpers { Garden, days_later, planted, race, yui_asks }
+import ./helpers { Garden, days_later, planted, race, repotted, yui_asks }
 import ./inbox
 import ./main { play }
 import ./outlook
 import ./people { invited }
 import ./recording { Work }
-import ./trees { TreeDetails }
-import ./plans
 
 with scenarios
 
@@ -33,17 +31,13 @@ test "leave isn't for another person, job, tree or earlier day" {
   play(() => {
     garden = planted()
     approve_first_rest(garden, yui_asks(garden))
-    _ = garden.kenji.send(Server.recording.record(Work {
-      ..garden.work(garden.repotting),
-      tree_id: garden.maple,
-    }))
-
+    _ = garden.kenji.send(Server.recording.record(garden.on_maple(garden.work(garden.repotting))))
     expect garden.kenji.send(Server.recording.record(garden.work(garden.feeding))) fails e
       and e.kind is :forbidden
     for work in [
       garden.work(garden.pruning),
       garden.work(garden.feeding, "2027-02-28"),
-      Work { ..garden.work(garden.feeding), tree_id: garden.maple },
+      garden.on_maple(garden.work(garden.feeding)),
     ] {
       expect garden.yui.send(Server.recording.record(work)) fails e and e.kind is :forbidden
     }
@@ -135,12 +129,10 @@ test "a request lapses with its rest, and the next rest doesn't revive it" {
 
 // The owner stops the pine from being fed, in each of the ways that she can.
 fn put_feeding_aside(garden: Garden) {
-  pine = garden.owner.send(Server.plans.of_tree(garden.pine)).tree.details
-  skipping = Edit.of(pine, TreeDetails { ..pine, skipped_jobs: [garden.feeding] })
   match each("retired", "archived", "skipped") {
     "retired" => garden.set_retired(garden.feeding, true)
     "archived" => garden.set_archived(garden.pine, true)
-    else => _ = garden.owner.send(Server.trees.update(garden.pine, skipping))
+    else => garden.skip([garden.feeding])
   }
 }
 
@@ -180,12 +172,6 @@ test "leave that's on hold is good again if its job is brought back, unless it w
 
 // ## Recording late
 
-// Kenji repots the pine on March 1, so it rests until March 31, and Yui gets leave to do this job.
-fn give_leave_in_march(garden: Garden, job_id: Str) {
-  _ = garden.kenji.send(Server.recording.record(garden.work(garden.repotting)))
-  approve_first_rest(garden, garden.yui.send(Server.requests.ask(garden.pine, job_id, "")))
-}
-
 // The stage of each request, with the open ones first.
 fn stages(garden: Garden) -> List<Stage> {
   listed = garden.owner.send(Server.inbox.contents())
@@ -203,8 +189,8 @@ fn expect_only_a_report(garden: Garden, work: Work) {
 
 test "work can be recorded late for as long as its leave is listed as approved" {
   play(() => {
-    var garden = planted()
-    give_leave_in_march(garden, garden.pruning)
+    var garden = repotted()
+    garden.give_leave(garden.yui, garden.pruning)
     garden = days_later(garden, 29)
     expect stages(garden) == [:approved]
     day = each("2027-03-01", "2027-03-30")
@@ -215,8 +201,8 @@ test "work can be recorded late for as long as its leave is listed as approved" 
 
 test "leave that has lapsed can't be used, even for a day on which it was good" {
   play(() => {
-    var garden = planted()
-    give_leave_in_march(garden, garden.pruning)
+    var garden = repotted()
+    garden.give_leave(garden.yui, garden.pruning)
     garden = days_later(garden, 30)
     expect stages(garden) == [:lapsed]
     expect_only_a_report(garden, garden.work(garden.pruning, "2027-03-30"))
@@ -241,8 +227,8 @@ test "leave lapses early if the longest of its rests is crossed out" {
 
 test "leave that's no longer approved can't be used for a day before the new rest" {
   play(() => {
-    var garden = planted()
-    give_leave_in_march(garden, garden.feeding)
+    var garden = repotted()
+    garden.give_leave(garden.yui, garden.feeding)
     garden = days_later(garden, 1)
     wiring = garden.work(garden.wiring, "2027-03-02")
     _ = garden.owner.send(Server.recording.record_in_rest(wiring, Seen.of([1])))
@@ -253,8 +239,8 @@ test "leave that's no longer approved can't be used for a day before the new res
 
 test "leave that's no longer approved doesn't come back after the owner has said no" {
   play(() => {
-    var garden = planted()
-    give_leave_in_march(garden, garden.pruning)
+    var garden = repotted()
+    garden.give_leave(garden.yui, garden.pruning)
     _ = garden.yui.send(Server.recording.report(garden.work(garden.wiring)))
     id = garden.yui.send(Server.requests.ask(garden.pine, garden.pruning, ""))
     garden.owner.send(Server.requests.decline(id, "Not now that it's been wired."))

@@ -1,10 +1,8 @@
 // The garden's Done button, through the page.
 import calls { Edit }
 import test_tabs { BrowserTab, css }
-import time
 import server/scenarios { becomes_true, checkpoint, wait }
-import ./helpers { Garden, days_later, mail_to, planted }
-import ./jobs { JobDetails }
+import ./helpers { Garden, add_job, days_later, mail_to, planted }
 import ./main { play }
 import ./own_settings { OwnSettings }
 import ./people { invited }
@@ -25,8 +23,7 @@ fn bench() -> Garden {
   garden.set_retired(garden.pruning, true)
   garden.want(garden.repotting, :years(3))
   garden.want(garden.feeding, :days(21))
-  months: List<time.Month> = [1, 2, 3, 4, 5, 6, 7, 8, 9, 10, 11, 12]
-  _ = garden.owner.send(Server.jobs.add(JobDetails { name: "Misting", months, rest_days: 0 }))
+  garden.add_misting()
   garden
 }
 
@@ -370,8 +367,7 @@ fn on_a_phone(garden: Garden) -> BrowserTab {
     _ = garden.owner.send(Server.trees.add(TreeDetails { name, species: "Bonsai" }))
   }
 
-  longest = JobDetails { name: "M".repeat(60), months: [3], rest_days: 0 }
-  _ = garden.owner.send(Server.jobs.add(longest))
+  _ = add_job(garden.owner, "M".repeat(60), [3], 0)
   tab = garden.kenji.open_tab("/")
   tab.resize(390, 800)
   tab

@@ -5,7 +5,6 @@ import server/scenarios { checkpoint, wait }
 import ./helpers { mail_to, misted, on }
 import ./main { play }
 import ./recording { Work }
-import ./requests
 import ./tab_helpers { messages, regain_signal }
 
 with scenarios
@@ -99,9 +98,7 @@ test "work in a rest is warned of first too, and a refusal uses no leave and sen
     garden = misted()
     garden.change_job(garden.repotting, job => job.rest_days = 10)
     _ = garden.kenji.send(Server.recording.record(garden.work(garden.repotting)))
-    id = garden.yui.send(Server.requests.ask(garden.pine, garden.pruning, ""))
-    garden.owner.send(Server.requests.approve(id, Seen.of([1]), ""))
-    wait(1m)
+    garden.give_leave(garden.yui, garden.pruning)
     (since, warned) = (checkpoint(), garden.work(garden.pruning))
     unwarned = Work { ..warned, warned: Map() }
     (person, first, second) = each(
