@@ -17,7 +17,7 @@ test "a job that isn't due this season can't miss it" {
     expect garden.date(pine, repotting) == "2027-03-01"
     expect garden.warnings(pine, garden.pruning) == pushed
 
-    _ = garden.kenji.send(Server.recording.record(garden.work(repotting, "2025-03-25")))
+    _ = garden.kenji.send(Server.recording.record(garden.warned_work(repotting, "2025-03-25")))
     expect garden.date(pine, repotting) == "2028-02-01"
     expect garden.warnings(pine, garden.pruning).is_empty()
     expect garden.date(garden.maple, repotting) == "2027-03-01"
@@ -39,7 +39,7 @@ test "years count from the start of the season that the work was in" {
       ("2026-03-05", "2028-11-01"),
     )
 
-    _ = garden.kenji.send(Server.recording.record(garden.work(garden.wiring, day)))
+    _ = garden.kenji.send(Server.recording.record(garden.warned_work(garden.wiring, day)))
     expect garden.date(garden.pine, garden.wiring) == date
   })
 }
@@ -48,7 +48,7 @@ test "the due day follows the job's months as they are now" {
   play(() => {
     garden = planted()
     garden.want(garden.wiring, :years(2))
-    _ = garden.kenji.send(Server.recording.record(garden.work(garden.wiring, "2027-02-10")))
+    _ = garden.kenji.send(Server.recording.record(garden.warned_work(garden.wiring, "2027-02-10")))
     garden.change_job(garden.wiring, job => job.months = [1, 2, 3, 4, 5, 6, 7, 8, 9, 10, 11, 12])
     expect garden.date(garden.pine, garden.wiring) == "2029-02-01"
   })
@@ -63,11 +63,11 @@ test "days count from the latest-dated entry, and a rest may end later still" {
       ("2027-02-20", "2027-03-13"),
       ("2027-02-10", "2027-03-13"),
     ] {
-      _ = garden.kenji.send(Server.recording.record(garden.work(garden.feeding, day)))
+      _ = garden.kenji.send(Server.recording.record(garden.warned_work(garden.feeding, day)))
       expect garden.date(garden.pine, garden.feeding) == date
     }
 
-    _ = garden.kenji.send(Server.recording.record(garden.work(garden.repotting)))
+    _ = garden.kenji.send(Server.recording.record(garden.warned_work(garden.repotting)))
     expect garden.date(garden.pine, garden.feeding) == "2027-03-31"
   })
 }
@@ -76,11 +76,11 @@ test "a job that's due on its season's last day can miss it, and one that's due 
   play(() => {
     garden = days_later(planted(), 101)  // June 10
     garden.want(garden.feeding, :days(21))
-    _ = garden.kenji.send(Server.recording.record(garden.work(garden.feeding, "2027-06-09")))
+    _ = garden.kenji.send(Server.recording.record(garden.warned_work(garden.feeding, "2027-06-09")))
     expect garden.date(garden.pine, garden.feeding) == "2027-06-30"
     expect garden.warnings(garden.pine, garden.pruning) == ["Feeding to 2027-09-01"]
 
-    _ = garden.kenji.send(Server.recording.record(garden.work(garden.feeding, "2027-06-10")))
+    _ = garden.kenji.send(Server.recording.record(garden.warned_work(garden.feeding, "2027-06-10")))
     expect garden.date(garden.pine, garden.feeding) == "2027-09-01"
     expect garden.warnings(garden.pine, garden.pruning).is_empty()
   })
@@ -91,7 +91,7 @@ test "work is too soon from the day of the last entry until the day before it's 
     garden = planted()
     garden.want(garden.feeding, :days(5))
     for day in ["2027-02-10", "2027-02-20", "2027-02-26"] {
-      _ = garden.kenji.send(Server.recording.record(garden.work(garden.feeding, day)))
+      _ = garden.kenji.send(Server.recording.record(garden.warned_work(garden.feeding, day)))
     }
 
     garden.kenji.send(Server.recording.cross_out(garden.pine, 3))
@@ -122,7 +122,7 @@ test "a row says that its job isn't due, just when that makes its date later" wi
       (garden.wiring, "2026-02-28"),
       (garden.feeding, "2027-02-20"),
     ] {
-      _ = garden.kenji.send(Server.recording.record(garden.work(job_id, day)))
+      _ = garden.kenji.send(Server.recording.record(garden.warned_work(job_id, day)))
     }
 
     tab = garden.yui.open_tab("/trees/{garden.pine}")
@@ -139,7 +139,7 @@ test "a row says that its job isn't due, just when that makes its date later" wi
       == ["Not due yet", "Season ends May 31", "When its season opens", "Not due yet"]
     expect tab.count(css(".delays li")) == 0
 
-    _ = garden.kenji.send(Server.recording.record(garden.work(garden.pruning)))
+    _ = garden.kenji.send(Server.recording.record(garden.warned_work(garden.pruning)))
     tab.reload()
     expect tab.texts(css(".when small")) == [
       "When its season opens",
@@ -156,7 +156,7 @@ test "the strip draws the wait until a job is due apart from the rest" with test
     garden = planted()
     (years, width) = each((1, "78.6%"), (4, "100%"))
     garden.want(garden.repotting, :years(years))
-    _ = garden.kenji.send(Server.recording.record(garden.work(garden.repotting)))
+    _ = garden.kenji.send(Server.recording.record(garden.warned_work(garden.repotting)))
     tab = garden.yui.open_tab("/trees/{garden.pine}")
     repotting = ".job-row:nth-child(2) .timeline"
     expect (tab.attribute(css("{repotting} .not-due"), "style") else "").contains("width: {width}")
@@ -169,7 +169,9 @@ test "the form and the card warn of work that's too soon, but nothing stops it" 
   play(() => {
     (garden, since) = (planted(), checkpoint())
     garden.want(garden.repotting, :years(3))
-    _ = garden.kenji.send(Server.recording.record(garden.work(garden.repotting, "2026-03-10")))
+    _ = garden.kenji.send(
+      Server.recording.record(garden.warned_work(garden.repotting, "2026-03-10"))
+    )
     tab = garden.yui.open_tab("/trees/{garden.pine}")
     tab.click("Record Repotting")
     tab.type("Day", "2023-02-15")

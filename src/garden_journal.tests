@@ -13,10 +13,11 @@ fn rows(tab: BrowserTab) -> List<Text> {
 test "the garden's journal has the latest work first, and can be searched" {
   play(() => {
     garden = planted()
-    on_maple = garden.on_maple(Work { ..garden.work(garden.wiring, "2027-02-10"), note: "Copper" })
-    _ = garden.kenji.send(Server.recording.record(garden.work(garden.repotting)))
+    on_maple =
+      garden.on_maple(Work { ..garden.warned_work(garden.wiring, "2027-02-10"), note: "Copper" })
+    _ = garden.kenji.send(Server.recording.record(garden.warned_work(garden.repotting)))
     _ = garden.yui.send(Server.recording.record(on_maple))
-    _ = garden.yui.send(Server.recording.record(garden.work(garden.feeding, "2026-10-05")))
+    _ = garden.yui.send(Server.recording.record(garden.warned_work(garden.feeding, "2026-10-05")))
     garden.yui.send(Server.recording.cross_out(garden.pine, 2))
 
     tab = garden.kenji.open_tab("/journal")

@@ -53,7 +53,7 @@ pub fn misted() -> Garden {
 // Kenji has repotted the pine today, so it rests until March 31.
 pub fn repotted() -> Garden {
   garden = planted()
-  _ = garden.kenji.send(Server.recording.record(garden.work(garden.repotting)))
+  _ = garden.kenji.send(Server.recording.record(garden.warned_work(garden.repotting)))
   garden
 }
 
@@ -72,8 +72,9 @@ pub fn Garden.all_warned(self) -> Warned {
   Map.of([@repotting, @pruning, @wiring, @feeding], id => (id, on("9999-12-31")))
 }
 
-// Some work on the pine.
-pub fn Garden.work(self, job_id: Str, day: Str = "2027-03-01") -> Work {
+// Work on the pine for a chosen day, from someone who has agreed to every season's warning. So it's
+// never refused for costing a season, which src/warning_first.tests tries.
+pub fn Garden.warned_work(self, job_id: Str, day: Str = "2027-03-01") -> Work {
   Work { tree_id: @pine, job_id, day: on(day), is_day_chosen: true, warned: @all_warned() }
 }
 
@@ -154,7 +155,7 @@ pub fn mail_to(name: Str, since: Checkpoint) -> List<Text> {
 
 // Kenji has repotted the pine, and Yui has asked to feed it. This returns her request's id.
 pub fn yui_asks(garden: Garden) -> Text {
-  _ = garden.kenji.send(Server.recording.record(garden.work(garden.repotting, "2027-02-20")))
+  _ = garden.kenji.send(Server.recording.record(garden.warned_work(garden.repotting, "2027-02-20")))
   garden.yui.send(Server.requests.ask(garden.pine, garden.feeding, "It looks pale."))
 }
 

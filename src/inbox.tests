@@ -11,7 +11,9 @@ with scenarios, test_tabs
 test "a helper asks, the owner approves with a word, and the helper records the work" {
   play(() => {
     garden = planted()
-    _ = garden.kenji.send(Server.recording.record(garden.work(garden.repotting, "2027-02-20")))
+    _ = garden.kenji.send(
+      Server.recording.record(garden.warned_work(garden.repotting, "2027-02-20"))
+    )
     yui = garden.yui.open_tab("/trees/{garden.pine}")
     yui.click("Record Pruning")
     yui.click("I haven't done it yet, so ask her first")
@@ -61,7 +63,7 @@ test "Approve is stopped once if a rest began while the owner was reading" {
     garden = planted()
     _ = yui_asks(garden)
     owner = garden.owner.open_tab("/trees/{garden.pine}")
-    _ = garden.kenji.send(Server.recording.report(garden.work(garden.wiring)))
+    _ = garden.kenji.send(Server.recording.report(garden.warned_work(garden.wiring)))
     wait(5s)
     approve = css("form button", text: "Approve")
     owner.click(approve)
@@ -75,7 +77,7 @@ test "a helper is told when a new rest overtakes their leave, or the old one is 
   play(() => {
     garden = planted()
     garden.owner.send(Server.requests.approve(yui_asks(garden), Seen.of([1]), ""))
-    _ = garden.kenji.send(Server.recording.report(garden.work(garden.wiring)))
+    _ = garden.kenji.send(Server.recording.report(garden.warned_work(garden.wiring)))
     yui = garden.yui.open_tab("/approvals")
     expect yui.texts(css("main .badge")) == ["Already done", "No longer approved"]
     for number in 1..=2 {
@@ -89,8 +91,8 @@ test "a helper is told when a new rest overtakes their leave, or the old one is 
 test "the owner answers a report, which shows only the rests that came before it" {
   play(() => {
     garden = planted()
-    _ = garden.kenji.send(Server.recording.record(garden.work(garden.wiring)))
-    _ = garden.yui.send(Server.recording.report(garden.work(garden.pruning)))
+    _ = garden.kenji.send(Server.recording.record(garden.warned_work(garden.wiring)))
+    _ = garden.yui.send(Server.recording.report(garden.warned_work(garden.pruning)))
     owner = garden.owner.open_tab("/approvals")
     expect owner.texts(css("nav .count")) == ["1"]
     expect owner.texts(css(".clashes li"))
@@ -105,7 +107,7 @@ test "the owner answers a report, which shows only the rests that came before it
 test "a tree's reports get cards ten at a time, and don't hide another tree's" {
   play(() => {
     garden = planted()
-    wiring = garden.work(garden.wiring)
+    wiring = garden.warned_work(garden.wiring)
     for _ in 0..13 { _ = garden.yui.send(Server.recording.report(wiring)) }
     for _ in 0..2 {
       _ = garden.kenji.send(Server.recording.report(garden.on_maple(wiring)))

@@ -10,7 +10,7 @@ with scenarios
 test "a helper undoes a slip, which ends its rest and stays readable" with test_tabs {
   play(() => {
     garden = planted()
-    _ = garden.kenji.send(Server.recording.record(garden.work(garden.repotting)))
+    _ = garden.kenji.send(Server.recording.record(garden.warned_work(garden.repotting)))
     tab = garden.kenji.open_tab("/trees/{garden.pine}")
     expect tab.is_visible("Last done Mar 1")
     tab.click("Cross out Repotting on Mar 1, 2027")
@@ -18,14 +18,14 @@ test "a helper undoes a slip, which ends its rest and stays readable" with test_
     expect tab.texts(css(".journal :is(strong, .badge, small)"))
       == ["Repotting", "Crossed out by Kenji", "Mar 1, 2027 · Kenji"]
     expect tab.is_visible("Rested and ready") and not tab.is_visible("Last done Mar 1")
-    _ = garden.yui.send(Server.recording.record(garden.work(garden.pruning)))
+    _ = garden.yui.send(Server.recording.record(garden.warned_work(garden.pruning)))
   })
 }
 
 test "a helper can't end someone else's rest, or their own after 15 minutes" {
   play(() => {
     garden = planted()
-    _ = garden.kenji.send(Server.recording.record(garden.work(garden.repotting)))
+    _ = garden.kenji.send(Server.recording.record(garden.warned_work(garden.repotting)))
     (reading, crossing_out) =
       (Server.journal.of_tree(garden.pine), Server.recording.cross_out(garden.pine, 1))
     expect garden.yui.send(reading).may_cross_out.is_empty()
@@ -47,8 +47,8 @@ test "a helper can't end someone else's rest, or their own after 15 minutes" {
 test "once the owner has answered a report, only she can end its rest" {
   play(() => {
     garden = planted()
-    _ = garden.kenji.send(Server.recording.record(garden.work(garden.wiring)))
-    _ = garden.yui.send(Server.recording.report(garden.work(garden.pruning)))
+    _ = garden.kenji.send(Server.recording.record(garden.warned_work(garden.wiring)))
+    _ = garden.yui.send(Server.recording.report(garden.warned_work(garden.pruning)))
     (reading, crossing_out) =
       (Server.journal.of_tree(garden.pine), Server.recording.cross_out(garden.pine, 2))
     expect garden.yui.send(reading).may_cross_out == [2]
@@ -67,8 +67,8 @@ test "once the owner has answered a report, only she can end its rest" {
 test "a report that its author has crossed out can't be answered" {
   play(() => {
     garden = planted()
-    _ = garden.kenji.send(Server.recording.record(garden.work(garden.wiring)))
-    _ = garden.yui.send(Server.recording.report(garden.work(garden.pruning)))
+    _ = garden.kenji.send(Server.recording.record(garden.warned_work(garden.wiring)))
+    _ = garden.yui.send(Server.recording.report(garden.warned_work(garden.pruning)))
     garden.yui.send(Server.recording.cross_out(garden.pine, 2))
     expect garden.owner.send(Server.recording.answer_report(garden.pine, 2, false)) fails e
       and e.message == "That isn't waiting for an answer any more."
@@ -78,8 +78,8 @@ test "a report that its author has crossed out can't be answered" {
 test "a report that's crossed out as the owner refuses it is one or the other" {
   play(() => {
     garden = planted()
-    _ = garden.kenji.send(Server.recording.record(garden.work(garden.wiring)))
-    _ = garden.yui.send(Server.recording.report(garden.work(garden.pruning)))
+    _ = garden.kenji.send(Server.recording.record(garden.warned_work(garden.wiring)))
+    _ = garden.yui.send(Server.recording.report(garden.warned_work(garden.pruning)))
     simulate(only: [], () => {
       statuses = race(
         () => garden.yui.post_call(Server.recording.cross_out(garden.pine, 2)),
@@ -99,9 +99,9 @@ test "a report that's crossed out as the owner refuses it is one or the other" {
 test "a tree's journal says how long each rest was, or when it will end" with test_tabs {
   play(() => {
     garden = planted()
-    _ = garden.kenji.send(Server.recording.record(garden.work(garden.repotting)))
-    _ = garden.yui.send(Server.recording.record(garden.work(garden.wiring, "2027-01-10")))
-    _ = garden.yui.send(Server.recording.record(garden.work(garden.feeding, "2026-10-01")))
+    _ = garden.kenji.send(Server.recording.record(garden.warned_work(garden.repotting)))
+    _ = garden.yui.send(Server.recording.record(garden.warned_work(garden.wiring, "2027-01-10")))
+    _ = garden.yui.send(Server.recording.record(garden.warned_work(garden.feeding, "2026-10-01")))
     expect garden.yui.open_tab("/trees/{garden.pine}").texts(css(".journal small")) == [
       "Mar 1, 2027 · Kenji · resting until Mar 31",
       "Jan 10, 2027 · Yui · rested 14 days",
@@ -116,12 +116,13 @@ test "both journals give the day in Saitama on which anyone's late entry was rec
     with test_tabs {
   play(() => {
     garden = planted()
-    _ = garden.kenji.send(Server.recording.record(garden.work(garden.feeding)))
+    _ = garden.kenji.send(Server.recording.record(garden.warned_work(garden.feeding)))
 
     // It's just after midnight in Saitama, and still March 1 in UTC.
     wait(6h)
-    _ = each(garden.yui, garden.owner).send(Server.recording.record(garden.work(garden.feeding)))
-    _ = garden.yui.send(Server.recording.record(garden.work(garden.wiring, "2027-03-02")))
+    _ = each(garden.yui, garden.owner)
+      .send(Server.recording.record(garden.warned_work(garden.feeding)))
+    _ = garden.yui.send(Server.recording.record(garden.warned_work(garden.wiring, "2027-03-02")))
     tab = garden.kenji.open_tab(each("/trees/{garden.pine}", "/journal"))
     expect tab.texts(css(".recorded-on")) == ["Recorded on Mar 2, 2027"]
   })

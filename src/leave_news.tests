@@ -40,7 +40,7 @@ test "a helper is mailed when the owner's own work ends their leave" {
     garden = repotted()
     garden.give_leave(garden.yui, garden.pruning)
     since = checkpoint()
-    approve_own(garden, garden.work(garden.repotting))
+    approve_own(garden, garden.warned_work(garden.repotting))
     expect mail_to("yui", since) == [ended(pruning, "Repotting")]
   })
 }
@@ -64,11 +64,11 @@ test "leave is mailed with its last day, and its end is mailed once" {
     (garden, since) = (repotted(), checkpoint())
     garden.give_leave(garden.yui, garden.pruning)
     wait(24h * 4)
-    approve_own(garden, garden.work(garden.feeding, "2027-03-05"))
+    approve_own(garden, garden.warned_work(garden.feeding, "2027-03-05"))
     first = approved(pruning, "March 30, 2027")
     expect mail_to("yui", since) == [first] and cards(garden)[0].stage is :approved
 
-    wiring = garden.work(garden.wiring, "2027-03-05")
+    wiring = garden.warned_work(garden.wiring, "2027-03-05")
     approve_own(garden, wiring)
     expect mail_to("yui", since) == [first, ended(pruning, "Wiring")]
 
@@ -90,7 +90,9 @@ test "leave whose rest is crossed out brings no mail until another is running" {
     since = checkpoint()
     garden.owner.send(Server.recording.cross_out(garden.pine, 1))
     expect mail_to("yui", since).is_empty()
-    _ = garden.kenji.send(Server.recording.record(garden.work(garden.repotting, "2027-02-28")))
+    _ = garden.kenji.send(
+      Server.recording.record(garden.warned_work(garden.repotting, "2027-02-28"))
+    )
     expect mail_to("yui", since) == [ended(pruning, "Repotting")]
     expect garden.entries(garden.pine).all(it => not it.is_marked)
   })
@@ -103,9 +105,11 @@ test "a rest that was over when it was recorded doesn't use up the mail for laps
     garden.owner.send(Server.recording.cross_out(garden.pine, 1))
     garden = days_later(garden, 19)
     since = checkpoint()
-    _ = garden.kenji.send(Server.recording.record(garden.work(garden.wiring, "2027-03-02")))
+    _ = garden.kenji.send(Server.recording.record(garden.warned_work(garden.wiring, "2027-03-02")))
     expect mail_to("yui", since).is_empty()
-    _ = garden.kenji.send(Server.recording.record(garden.work(garden.repotting, "2027-03-20")))
+    _ = garden.kenji.send(
+      Server.recording.record(garden.warned_work(garden.repotting, "2027-03-20"))
+    )
     expect mail_to("yui", since) == [ended(pruning, "Repotting")]
   })
 }
@@ -124,7 +128,7 @@ test "each holder hears of a hold and of its end, and one's work ends the other'
     both: List<Text> = [on_hold(pruning), good_again(pruning, "March 30, 2027")]
     for name in ["kenji", "yui"] { expect mail_to(name, since) == both }
 
-    _ = garden.kenji.send(Server.recording.record(garden.work(garden.pruning)))
+    _ = garden.kenji.send(Server.recording.record(garden.warned_work(garden.pruning)))
     expect mail_to("kenji", since) == both
     expect mail_to("yui", since) == both + [ended(pruning, "Pruning")]
   })
@@ -133,7 +137,7 @@ test "each holder hears of a hold and of its end, and one's work ends the other'
 test "leave that's good again has an earlier last day if its longest rest was crossed out" {
   play(() => {
     garden = repotted()
-    approve_own(garden, garden.work(garden.wiring))
+    approve_own(garden, garden.warned_work(garden.wiring))
     id = garden.yui.send(Server.requests.ask(garden.pine, garden.pruning, ""))
     garden.owner.send(Server.requests.approve(id, Seen.of([1, 2]), ""))
     garden.set_retired(garden.pruning, true)
@@ -151,7 +155,7 @@ test "leave that has run out brings no mail" {
     garden.give_leave(garden.yui, garden.pruning)
     since = checkpoint()
     garden = days_later(garden, 30)
-    _ = garden.kenji.send(Server.recording.record(garden.work(garden.wiring, "2027-03-31")))
+    _ = garden.kenji.send(Server.recording.record(garden.warned_work(garden.wiring, "2027-03-31")))
     expect mail_to("yui", since).is_empty()
   })
 }
@@ -160,7 +164,7 @@ test "two rests that begin at once bring one mail, even if one is the holder's o
   play(() => {
     garden = repotted()
     garden.give_leave(garden.yui, garden.pruning)
-    (wiring, since) = (Server.recording.report(garden.work(garden.wiring)), checkpoint())
+    (wiring, since) = (Server.recording.report(garden.warned_work(garden.wiring)), checkpoint())
     statuses = simulate(
       only: [],
       () => race(() => garden.yui.post_call(wiring), () => garden.kenji.post_call(wiring)),
@@ -172,7 +176,9 @@ test "two rests that begin at once bring one mail, even if one is the holder's o
 // Stops leave for Pruning, with an entry that begins a rest or else by retiring the job.
 fn stop_leave(garden: Garden, client: TestClient, is_entry: Bool) {
   if is_entry {
-    _ = client.send(Server.recording.record_in_rest(garden.work(garden.wiring), Seen.of([1])))
+    _ = client.send(
+      Server.recording.record_in_rest(garden.warned_work(garden.wiring), Seen.of([1]))
+    )
   } else {
     details = garden.job(garden.pruning).details
     _ = client.send(Server.jobs.set_retired(garden.pruning, true, Edit.of(details, details)))
@@ -207,7 +213,7 @@ test "a helper's last mail is the latest news, even after the relay was down" {
     set_peer("smtp", :down)
     garden.give_leave(garden.yui, garden.pruning)
     wait(each(0s, 5m, 100h))
-    approve_own(garden, garden.work(garden.wiring))
+    approve_own(garden, garden.warned_work(garden.wiring))
     set_peer("smtp", :ok)
     wait(30m)
     expect mail_to("yui", since) == [approved(pruning, "March 30, 2027"), ended(pruning, "Wiring")]

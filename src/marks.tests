@@ -23,20 +23,20 @@ test "late work on a resting tree is marked for good, and mails the owner once a
   play(() => {
     garden = repotted()
     since = checkpoint()
-    expect garden.yui.send(Server.recording.record(garden.work(garden.feeding))) fails e
+    expect garden.yui.send(Server.recording.record(garden.warned_work(garden.feeding))) fails e
       and e.kind is :forbidden
-    _ = garden.yui.send(Server.recording.record(garden.work(garden.feeding, "2027-02-28")))
+    _ = garden.yui.send(Server.recording.record(garden.warned_work(garden.feeding, "2027-02-28")))
     first = told_of("Yui", "Feeding on Old Pine", "February 28")
     expect mail_to("owner", since) == [first]
     listed = garden.owner.send(Server.inbox.contents())
     expect listed.reports.is_empty() and listed.open.is_empty() and listed.closed.is_empty()
 
-    _ = garden.yui.send(Server.recording.record(garden.work(garden.wiring, "2027-02-10")))
+    _ = garden.yui.send(Server.recording.record(garden.warned_work(garden.wiring, "2027-02-10")))
     expect mail_to("owner", since) == [first]
 
     // It's just after midnight in Saitama, and still March 1 in UTC.
     wait(6h)
-    _ = garden.yui.send(Server.recording.record(garden.work(garden.feeding, "2027-02-27")))
+    _ = garden.yui.send(Server.recording.record(garden.warned_work(garden.feeding, "2027-02-27")))
     expect mail_to("owner", since) == [first, told_of("Yui", "Feeding on Old Pine", "February 27")]
 
     garden.owner.send(Server.recording.cross_out(garden.pine, 1))
@@ -49,7 +49,7 @@ test "late work on a resting tree is marked for good, and mails the owner once a
 test "both journals show the mark, even on an entry that's crossed out" with test_tabs {
   play(() => {
     garden = repotted()
-    _ = garden.yui.send(Server.recording.record(garden.work(garden.feeding, "2027-02-28")))
+    _ = garden.yui.send(Server.recording.record(garden.warned_work(garden.feeding, "2027-02-28")))
     tab = garden.owner.open_tab(each("/trees/{garden.pine}", "/journal"))
     badges = css(":is(.journal, tbody) .badge")
     expect tab.texts(badges) == ["Recorded during a rest"]
@@ -66,7 +66,7 @@ test "late work is marked until the rest's last day, unless it's the owner's" {
     (days, is_owners, is_marked) = each((29, false, true), (30, false, false), (1, true, false))
     (garden, since) = (days_later(repotted(), days), checkpoint())
     author = if is_owners { garden.owner } else { garden.yui }
-    _ = author.send(Server.recording.record(garden.work(garden.feeding, "2027-02-28")))
+    _ = author.send(Server.recording.record(garden.warned_work(garden.feeding, "2027-02-28")))
     entries = garden.entries(garden.pine)
     expect entries.map(it => (it.recorded_on, it.is_marked))
       == [(on("2027-03-01"), false), (on("2027-03-01").plus_days(days) else never, is_marked)]
@@ -77,9 +77,9 @@ test "late work is marked until the rest's last day, unless it's the owner's" {
 test "an entry's own rest doesn't mark it, and a report isn't marked" {
   play(() => {
     (garden, since) = (repotted(), checkpoint())
-    wiring = garden.on_maple(garden.work(garden.wiring, "2027-02-27"))
+    wiring = garden.on_maple(garden.warned_work(garden.wiring, "2027-02-27"))
     _ = garden.yui.send(Server.recording.record(wiring))
-    _ = garden.yui.send(Server.recording.report(garden.work(garden.feeding)))
+    _ = garden.yui.send(Server.recording.report(garden.warned_work(garden.feeding)))
     expect marked(garden, garden.maple).is_empty() and marked(garden, garden.pine).is_empty()
     expect garden.standings() == [:waiting, :ordinary]
     expect mail_to("owner", since) == ["Yui reports having done Feeding on Old Pine during a rest."]
@@ -89,9 +89,9 @@ test "an entry's own rest doesn't mark it, and a report isn't marked" {
 test "entries that are sent at once bring one mail for each person and tree" {
   play(() => {
     garden = repotted()
-    on_maple = garden.on_maple(garden.work(garden.repotting))
+    on_maple = garden.on_maple(garden.warned_work(garden.repotting))
     _ = garden.kenji.send(Server.recording.record(on_maple))
-    (feeding, since) = (garden.work(garden.feeding, "2027-02-28"), checkpoint())
+    (feeding, since) = (garden.warned_work(garden.feeding, "2027-02-28"), checkpoint())
     senders = [garden.yui, garden.yui, garden.kenji, garden.yui]
     trees = [garden.pine, garden.pine, garden.pine, garden.maple]
     _ = simulate(only: [], () => tasks.map_index(4, i => {
@@ -111,7 +111,7 @@ test "an entry that's sent again brings no second mail, even on the next day" {
   play(() => {
     (garden, since) = (repotted(), checkpoint())
     same_call = garden.yui.with_header("idempotency-key", "late-entry")
-    feeding = Server.recording.record(garden.work(garden.feeding, "2027-02-28"))
+    feeding = Server.recording.record(garden.warned_work(garden.feeding, "2027-02-28"))
     _ = same_call.send(feeding)
     wait(6h)
     _ = same_call.send(feeding)

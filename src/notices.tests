@@ -41,8 +41,8 @@ test "the owner is mailed a request, and the helper her answer" {
 test "the owner is mailed a report, but not ordinary work" {
   play(() => {
     (garden, since) = (planted(), checkpoint())
-    _ = garden.kenji.send(Server.recording.report(garden.work(garden.repotting)))
-    _ = garden.yui.send(Server.recording.report(garden.work(garden.wiring)))
+    _ = garden.kenji.send(Server.recording.report(garden.warned_work(garden.repotting)))
+    _ = garden.yui.send(Server.recording.report(garden.warned_work(garden.wiring)))
     expect last_mail_to("owner", since)[0]
       == "Yui reports having done Wiring on Old Pine during a rest."
     expect since.outgoing_calls("MAIL").size == 1
@@ -52,8 +52,8 @@ test "the owner is mailed a report, but not ordinary work" {
 test "the owner is told of work on a resting tree that's dated before the rest" {
   play(() => {
     (garden, since) = (planted(), checkpoint())
-    _ = garden.kenji.send(Server.recording.record(garden.work(garden.repotting)))
-    feeding = garden.work(garden.feeding, "2027-02-28")
+    _ = garden.kenji.send(Server.recording.record(garden.warned_work(garden.repotting)))
+    feeding = garden.warned_work(garden.feeding, "2027-02-28")
     _ = garden.yui.send(each(Server.recording.record(feeding), Server.recording.report(feeding)))
     wait(20s)
     expect since.outgoing_calls("MAIL").map(sent => sent.header("subject"))

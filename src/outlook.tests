@@ -59,7 +59,7 @@ test "a helper whose entry is overtaken by another's is told, and nothing is sav
     tab.click("Record Pruning")
     tab.set_network(:late_request(2s))
     tab.click("Record it")
-    _ = garden.kenji.send(Server.recording.record(garden.work(garden.repotting)))
+    _ = garden.kenji.send(Server.recording.record(garden.warned_work(garden.repotting)))
     expect becomes_true(
       10s,
       () => tab.has_text(css("dialog"), "Not saved. Kenji has just recorded Repotting"),
@@ -90,13 +90,13 @@ test "work is recorded once, whatever the network does" {
 test "the owner has to tick her approval, and tick again if another rest begins" {
   play(() => {
     garden = planted()
-    _ = garden.kenji.send(Server.recording.record(garden.work(garden.repotting)))
+    _ = garden.kenji.send(Server.recording.record(garden.warned_work(garden.repotting)))
     tab = garden.owner.open_tab("/trees/{garden.pine}")
     tab.click("Record Feeding")
     expect tab.is_disabled("Record it")
     tab.click("I approve this work during the rest")
 
-    _ = garden.yui.send(Server.recording.report(garden.work(garden.wiring)))
+    _ = garden.yui.send(Server.recording.report(garden.warned_work(garden.wiring)))
     expect becomes_true(5s, () => tab.count(css("dialog .clashes li")) == 2)
     expect not tab.is_checked("I approve this work during the rest")
       and tab.is_disabled("Record it")
@@ -111,7 +111,9 @@ test "the owner has to tick her approval, and tick again if another rest begins"
 test "a helper can't approve, but can report work that's already done" {
   play(() => {
     garden = planted()
-    _ = garden.kenji.send(Server.recording.record(garden.work(garden.repotting, "2027-02-20")))
+    _ = garden.kenji.send(
+      Server.recording.record(garden.warned_work(garden.repotting, "2027-02-20"))
+    )
     tab = garden.yui.open_tab("/trees/{garden.pine}")
     tab.click("Record Pruning")
     expect tab.is_disabled("Record it")
@@ -128,7 +130,7 @@ test "a helper can't approve, but can report work that's already done" {
 test "the form explains an earlier day whose rest would cover later work" {
   play(() => {
     garden = planted()
-    _ = garden.kenji.send(Server.recording.record(garden.work(garden.repotting)))
+    _ = garden.kenji.send(Server.recording.record(garden.warned_work(garden.repotting)))
     tab = garden.yui.open_tab("/trees/{garden.pine}")
     tab.click("Record Wiring")
     tab.type("Day", "2027-02-25")
@@ -142,7 +144,7 @@ test "the form explains an earlier day whose rest would cover later work" {
 test "a helper who says that they haven't done the work doesn't record it by asking" {
   play(() => {
     garden = planted()
-    _ = garden.kenji.send(Server.recording.record(garden.work(garden.repotting)))
+    _ = garden.kenji.send(Server.recording.record(garden.warned_work(garden.repotting)))
     tab = garden.yui.open_tab("/trees/{garden.pine}")
     tab.click("Record Pruning")
     tab.click("I haven't done it yet, so ask her first")
@@ -161,7 +163,7 @@ test "a helper who says that they haven't done the work doesn't record it by ask
 test "the form says that the owner will be told, just when the entry will be marked" {
   play(() => {
     garden = planted()
-    _ = garden.kenji.send(Server.recording.record(garden.work(garden.repotting)))
+    _ = garden.kenji.send(Server.recording.record(garden.warned_work(garden.repotting)))
     (author, tree_id, is_marked) = each(
       (garden.yui, garden.pine, true),
       (garden.yui, garden.maple, false),

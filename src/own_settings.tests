@@ -31,8 +31,8 @@ test "a tree's own frequency stands, and the rest follows the job" {
     repotting = garden.repotting
     garden.want(repotting, :years(2))
     give(garden, garden.pine, repotting, OwnSettings { frequency: :years(4) })
-    _ = garden.kenji.send(Server.recording.record(garden.work(repotting)))
-    _ = garden.kenji.send(Server.recording.record(garden.on_maple(garden.work(repotting))))
+    _ = garden.kenji.send(Server.recording.record(garden.warned_work(repotting)))
+    _ = garden.kenji.send(Server.recording.record(garden.on_maple(garden.warned_work(repotting))))
     expect dates(garden, repotting) == "2031-02-01 2029-02-01"
     expect dates(garden, garden.pruning) == "2027-03-31 2027-03-31"
 
@@ -61,14 +61,14 @@ test "a tree's own months and rest give its dates and warnings, and a rest keeps
     expect garden.warnings(garden.maple, garden.repotting) == ["Pruning to 2028-03-01"]
     expect garden.warnings(garden.pine, garden.repotting).is_empty()
     _ = garden.kenji.send(
-      Server.recording.record(garden.on_maple(garden.work(garden.repotting, "2027-05-01")))
+      Server.recording.record(garden.on_maple(garden.warned_work(garden.repotting, "2027-05-01")))
     )
     expect latest_entry(garden, garden.maple).ready_on == on("2027-06-30")
     give(garden, garden.maple, garden.repotting, OwnSettings { ..own, rest_days: 10 })
     expect garden.date(garden.maple, garden.feeding) == "2027-06-30"
 
     garden = days_later(garden, 59)
-    feeding = garden.on_maple(garden.work(garden.feeding, "2027-06-29"))
+    feeding = garden.on_maple(garden.warned_work(garden.feeding, "2027-06-29"))
     expect garden.yui.send(Server.recording.record(feeding)) fails e and e.kind is :forbidden
   })
 }
@@ -77,9 +77,11 @@ test "a tree's own rest decides whether a late entry needs approval" {
   play(() => {
     garden = planted()
     give(garden, garden.pine, garden.feeding, OwnSettings { rest_days: 7 })
-    _ = garden.kenji.send(Server.recording.record(garden.work(garden.pruning)))
-    _ = garden.kenji.send(Server.recording.record(garden.on_maple(garden.work(garden.pruning))))
-    late = garden.work(garden.feeding, "2027-02-23")
+    _ = garden.kenji.send(Server.recording.record(garden.warned_work(garden.pruning)))
+    _ = garden.kenji.send(
+      Server.recording.record(garden.on_maple(garden.warned_work(garden.pruning)))
+    )
+    late = garden.warned_work(garden.feeding, "2027-02-23")
     expect garden.yui.send(Server.recording.record(late)) fails e
       and e.message.contains("which would fall in the rest after this job")
     _ = garden.yui.send(Server.recording.record(garden.on_maple(late)))
@@ -91,7 +93,7 @@ test "a tree's own rest decides whether a late entry needs approval" {
 test "changing a tree's own settings leaves leave as it is, and sends no mail" {
   play(() => {
     garden = planted()
-    _ = garden.kenji.send(Server.recording.record(garden.work(garden.pruning)))
+    _ = garden.kenji.send(Server.recording.record(garden.warned_work(garden.pruning)))
     garden.give_leave(garden.yui, garden.wiring)
     since = checkpoint()
     own = OwnSettings { months: [7], rest_days: 0, frequency: :years(5) }
@@ -99,7 +101,7 @@ test "changing a tree's own settings leaves leave as it is, and sends no mail" {
     expect garden.yui.send(Server.inbox.contents()).open.map(it => it.request.stage) == [:approved]
     expect mail_to("yui", since).is_empty() and mail_to("owner", since).is_empty()
 
-    _ = garden.yui.send(Server.recording.record(garden.work(garden.wiring)))
+    _ = garden.yui.send(Server.recording.record(garden.warned_work(garden.wiring)))
     wired = latest_entry(garden, garden.pine)
     expect wired.standing is :approved and wired.ready_on == on("2027-03-01")
   })
@@ -145,8 +147,8 @@ test "a tree's own settings outlast every other change, and refused work still c
     garden = planted()
     (owner, pine, repotting) = (garden.owner, garden.pine, garden.repotting)
     give(garden, pine, repotting, OwnSettings { frequency: :years(4) })
-    _ = garden.kenji.send(Server.recording.record(garden.work(garden.pruning, "2027-02-20")))
-    _ = garden.yui.send(Server.recording.report(garden.work(repotting)))
+    _ = garden.kenji.send(Server.recording.record(garden.warned_work(garden.pruning, "2027-02-20")))
+    _ = garden.yui.send(Server.recording.report(garden.warned_work(repotting)))
     owner.send(Server.recording.answer_report(pine, 2, false))
     expect garden.date(pine, repotting) == "2031-02-01"
 
@@ -169,7 +171,7 @@ test "work that's recorded as its tree's own rest changes gets one whole rest or
     garden = planted()
     change = Edit.of(OwnSettings {}, OwnSettings { rest_days: 60 })
     lengthening = Server.own_settings.update(garden.pine, garden.repotting, change)
-    repotting = Server.recording.record(garden.work(garden.repotting))
+    repotting = Server.recording.record(garden.warned_work(garden.repotting))
     statuses = simulate(
       only: [],
       () => race(
@@ -302,7 +304,9 @@ test "the garden and the schedule give a tree's own dates" with test_tabs {
 
     give(garden, garden.pine, garden.repotting, OwnSettings { frequency: :years(4) })
     give(garden, garden.maple, garden.repotting, OwnSettings { months: [5, 6] })
-    _ = garden.kenji.send(Server.recording.record(garden.work(garden.repotting, "2027-02-20")))
+    _ = garden.kenji.send(
+      Server.recording.record(garden.warned_work(garden.repotting, "2027-02-20"))
+    )
     tab = garden.yui.open_tab("/")
     expect tab.texts(css(".next-jobs .end")) == ["Feb 1, 2031", "May 1"]
     tab.click("Schedule")

@@ -29,7 +29,7 @@ test "work on one tree moves all of its dates, and no other tree's" {
     ]
     expect dates(garden, garden.pine) == untouched
 
-    _ = garden.kenji.send(Server.recording.record(garden.work(garden.pruning)))
+    _ = garden.kenji.send(Server.recording.record(garden.warned_work(garden.pruning)))
     expect dates(garden, garden.pine)
       == ["Repotting 2028-02-01", "Pruning 2027-04-01", "Wiring 2027-11-01", "Feeding 2027-04-01"]
     expect dates(garden, garden.maple) == untouched
@@ -60,7 +60,7 @@ test "a job that's retired or skipped gets no date and no warning" {
 test "retiring a job doesn't end the rest that it began" {
   play(() => {
     garden = planted()
-    _ = garden.kenji.send(Server.recording.record(garden.work(garden.repotting)))
+    _ = garden.kenji.send(Server.recording.record(garden.warned_work(garden.repotting)))
     garden.set_retired(garden.repotting, true)
     expect dates(garden, garden.pine)[0] == "Pruning 2027-03-31"
   })
@@ -71,7 +71,7 @@ test "retiring a job doesn't end the rest that it began" {
 test "the garden shows each tree's rest and dates, soonest first" with test_tabs {
   play(() => {
     garden = planted()
-    _ = garden.kenji.send(Server.recording.record(garden.work(garden.pruning, "2027-02-28")))
+    _ = garden.kenji.send(Server.recording.record(garden.warned_work(garden.pruning, "2027-02-28")))
     garden.set_retired(garden.feeding, true)
     tab = garden.yui.open_tab("/")
     expect tab.is_visible("Monday, March 1, 2027 · 2 trees, 1 resting")
@@ -92,7 +92,7 @@ test "an open screen follows other people's entries, and the turn of the day" wi
   play(() => {
     garden = planted()
     tab = garden.yui.open_tab("/")
-    _ = garden.kenji.send(Server.recording.record(garden.work(garden.wiring, "2027-02-16")))
+    _ = garden.kenji.send(Server.recording.record(garden.warned_work(garden.wiring, "2027-02-16")))
     expect becomes_true(5s, () => tab.is_visible("1 day left"))
     tab.hide()
     wait(6h)
@@ -113,7 +113,7 @@ test "a tree's screen gives every date and its reason, and warns of next year" w
     ]
     expect tab.count(css(".delays li")) == 1
 
-    _ = garden.kenji.send(Server.recording.record(garden.work(garden.pruning)))
+    _ = garden.kenji.send(Server.recording.record(garden.warned_work(garden.pruning)))
     tab.reload()
     expect tab.texts(css(".when strong"))
       == ["Feb 1, 2028", "Apr 1, 2027", "Nov 1, 2027", "Apr 1, 2027"]
@@ -137,7 +137,7 @@ test "a job that slips to its autumn season isn't said to slip into next year" w
 test "the timeline draws the season, the rest and the date in their places" with test_tabs {
   play(() => {
     garden = planted()
-    _ = garden.kenji.send(Server.recording.record(garden.work(garden.pruning)))
+    _ = garden.kenji.send(Server.recording.record(garden.warned_work(garden.pruning)))
     tab = garden.yui.open_tab("/trees/{garden.pine}")
     repotting = ".job-row:nth-child(2) .timeline"
     for position in 1..=14 {
@@ -154,7 +154,7 @@ test "the timeline places a date within its month, and only a job that delays is
     with test_tabs {
   play(() => {
     garden = planted()
-    _ = garden.kenji.send(Server.recording.record(garden.work(garden.wiring)))
+    _ = garden.kenji.send(Server.recording.record(garden.warned_work(garden.wiring)))
     tab = garden.yui.open_tab("/")
     expect tab.count(css(".next-jobs .warning")) == 1
 
@@ -170,7 +170,7 @@ test "the schedule lists every tree's jobs, the most pressing first" with test_t
   play(() => {
     garden = planted()
     garden.set_retired(garden.wiring, true)
-    _ = garden.kenji.send(Server.recording.record(garden.work(garden.pruning)))
+    _ = garden.kenji.send(Server.recording.record(garden.warned_work(garden.pruning)))
     tab = garden.yui.open_tab("/schedule")
     expect tab.texts(css("tbody td")).chunks(6).map(cells => cells.join("|")) == [
       "Momiji|Repotting|Today|Mar 31, 2027|Not yet|",

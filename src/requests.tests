@@ -18,7 +18,7 @@ fn approve_first_rest(garden: Garden, id: Str) {
 test "with the owner's leave, a helper can do that job once" {
   play(() => {
     garden = planted()
-    (id, feeding) = (yui_asks(garden), Server.recording.record(garden.work(garden.feeding)))
+    (id, feeding) = (yui_asks(garden), Server.recording.record(garden.warned_work(garden.feeding)))
     expect garden.yui.send(feeding) fails e and e.kind is :forbidden
     approve_first_rest(garden, id)
     _ = garden.yui.send(feeding)
@@ -31,13 +31,15 @@ test "leave isn't for another person, job, tree or earlier day" {
   play(() => {
     garden = planted()
     approve_first_rest(garden, yui_asks(garden))
-    _ = garden.kenji.send(Server.recording.record(garden.on_maple(garden.work(garden.repotting))))
-    expect garden.kenji.send(Server.recording.record(garden.work(garden.feeding))) fails e
+    _ = garden.kenji.send(
+      Server.recording.record(garden.on_maple(garden.warned_work(garden.repotting)))
+    )
+    expect garden.kenji.send(Server.recording.record(garden.warned_work(garden.feeding))) fails e
       and e.kind is :forbidden
     for work in [
-      garden.work(garden.pruning),
-      garden.work(garden.feeding, "2027-02-28"),
-      garden.on_maple(garden.work(garden.feeding)),
+      garden.warned_work(garden.pruning),
+      garden.warned_work(garden.feeding, "2027-02-28"),
+      garden.on_maple(garden.warned_work(garden.feeding)),
     ] {
       expect garden.yui.send(Server.recording.record(work)) fails e and e.kind is :forbidden
     }
@@ -48,8 +50,8 @@ test "leave doesn't cover a rest that began after it was given" {
   play(() => {
     garden = planted()
     approve_first_rest(garden, yui_asks(garden))
-    _ = garden.kenji.send(Server.recording.report(garden.work(garden.wiring)))
-    expect garden.yui.send(Server.recording.record(garden.work(garden.feeding))) fails e
+    _ = garden.kenji.send(Server.recording.report(garden.warned_work(garden.wiring)))
+    expect garden.yui.send(Server.recording.record(garden.warned_work(garden.feeding))) fails e
       and e.message.starts_with("Not saved. Kenji has just recorded Wiring")
   })
 }
@@ -58,10 +60,10 @@ test "the owner can't give leave over a rest that began as she was deciding" {
   play(() => {
     garden = planted()
     id = yui_asks(garden)
-    _ = garden.kenji.send(Server.recording.report(garden.work(garden.wiring)))
+    _ = garden.kenji.send(Server.recording.report(garden.warned_work(garden.wiring)))
     expect approve_first_rest(garden, id) fails e and e.message.starts_with("Not approved.")
     garden.owner.send(Server.requests.approve(id, Seen.of([1, 2]), ""))
-    _ = garden.yui.send(Server.recording.record(garden.work(garden.feeding)))
+    _ = garden.yui.send(Server.recording.record(garden.warned_work(garden.feeding)))
   })
 }
 
@@ -94,7 +96,7 @@ test "a request that's declined or withdrawn gives no leave, and can't be approv
 
     expect approve_first_rest(garden, id) fails e
       and e.message == "That isn't waiting for an answer any more."
-    expect garden.yui.send(Server.recording.record(garden.work(garden.feeding))) fails e
+    expect garden.yui.send(Server.recording.record(garden.warned_work(garden.feeding))) fails e
       and e.kind is :forbidden
   })
 }
@@ -114,11 +116,11 @@ test "there's no asking twice, about a rested tree, or by the owner" {
 test "a request lapses with its rest, and the next rest doesn't revive it" {
   play(() => {
     garden = planted()
-    _ = garden.kenji.send(Server.recording.record(garden.work(garden.wiring, "2027-02-16")))
+    _ = garden.kenji.send(Server.recording.record(garden.warned_work(garden.wiring, "2027-02-16")))
     asking = Server.requests.ask(garden.pine, garden.feeding, "")
     id = garden.yui.send(asking)
     wait(6h)
-    _ = garden.kenji.send(Server.recording.record(garden.work(garden.pruning, "2027-03-02")))
+    _ = garden.kenji.send(Server.recording.record(garden.warned_work(garden.pruning, "2027-03-02")))
     expect garden.owner.send(Server.requests.approve(id, Seen.of([2]), "")) fails e
       and e.message == "The rest that this was about has ended."
     _ = garden.yui.send(asking)
@@ -194,7 +196,7 @@ test "work can be recorded late for as long as its leave is listed as approved" 
     garden = days_later(garden, 29)
     expect stages(garden) == [:approved]
     day = each("2027-03-01", "2027-03-30")
-    _ = garden.yui.send(Server.recording.record(garden.work(garden.pruning, day)))
+    _ = garden.yui.send(Server.recording.record(garden.warned_work(garden.pruning, day)))
     expect garden.standings() == [:approved, :ordinary] and stages(garden) == [:done]
   })
 }
@@ -205,23 +207,23 @@ test "leave that has lapsed can't be used, even for a day on which it was good" 
     garden.give_leave(garden.yui, garden.pruning)
     garden = days_later(garden, 30)
     expect stages(garden) == [:lapsed]
-    expect_only_a_report(garden, garden.work(garden.pruning, "2027-03-30"))
+    expect_only_a_report(garden, garden.warned_work(garden.pruning, "2027-03-30"))
   })
 }
 
 test "leave lapses early if the longest of its rests is crossed out" {
   play(() => {
     var garden = planted()
-    _ = garden.kenji.send(Server.recording.record(garden.work(garden.wiring)))
+    _ = garden.kenji.send(Server.recording.record(garden.warned_work(garden.wiring)))
     _ = garden.owner.send(
-      Server.recording.record_in_rest(garden.work(garden.pruning), Seen.of([1]))
+      Server.recording.record_in_rest(garden.warned_work(garden.pruning), Seen.of([1]))
     )
     id = garden.yui.send(Server.requests.ask(garden.pine, garden.feeding, ""))
     garden.owner.send(Server.requests.approve(id, Seen.of([1, 2]), ""))
     garden.owner.send(Server.recording.cross_out(garden.pine, 2))
     garden = days_later(garden, 14)
     expect stages(garden) == [:lapsed]
-    expect_only_a_report(garden, garden.work(garden.feeding, "2027-03-14"))
+    expect_only_a_report(garden, garden.warned_work(garden.feeding, "2027-03-14"))
   })
 }
 
@@ -230,10 +232,10 @@ test "leave that's no longer approved can't be used for a day before the new res
     var garden = repotted()
     garden.give_leave(garden.yui, garden.feeding)
     garden = days_later(garden, 1)
-    wiring = garden.work(garden.wiring, "2027-03-02")
+    wiring = garden.warned_work(garden.wiring, "2027-03-02")
     _ = garden.owner.send(Server.recording.record_in_rest(wiring, Seen.of([1])))
     expect stages(garden) == [:overtaken]
-    expect_only_a_report(garden, garden.work(garden.feeding, "2027-03-01"))
+    expect_only_a_report(garden, garden.warned_work(garden.feeding, "2027-03-01"))
   })
 }
 
@@ -241,7 +243,7 @@ test "leave that's no longer approved doesn't come back after the owner has said
   play(() => {
     var garden = repotted()
     garden.give_leave(garden.yui, garden.pruning)
-    _ = garden.yui.send(Server.recording.report(garden.work(garden.wiring)))
+    _ = garden.yui.send(Server.recording.report(garden.warned_work(garden.wiring)))
     id = garden.yui.send(Server.requests.ask(garden.pine, garden.pruning, ""))
     garden.owner.send(Server.requests.decline(id, "Not now that it's been wired."))
     expect stages(garden) == [:overtaken, :declined]
@@ -254,7 +256,7 @@ test "leave that's no longer approved doesn't come back after the owner has said
     }
 
     expect stages(garden) == [:overtaken, :declined]
-    expect_only_a_report(garden, garden.work(garden.pruning, day))
+    expect_only_a_report(garden, garden.warned_work(garden.pruning, day))
   })
 }
 
@@ -262,7 +264,7 @@ test "an entry that was crossed out before leave was given doesn't end it" {
   play(() => {
     garden = planted()
     id = yui_asks(garden)
-    _ = garden.kenji.send(Server.recording.report(garden.work(garden.wiring)))
+    _ = garden.kenji.send(Server.recording.report(garden.warned_work(garden.wiring)))
     garden.kenji.send(Server.recording.cross_out(garden.pine, 2))
     approve_first_rest(garden, id)
     expect stages(garden) == [:approved]
@@ -275,7 +277,7 @@ test "leave that's used twice at once is good for one entry" {
   play(() => {
     garden = planted()
     approve_first_rest(garden, yui_asks(garden))
-    feeding = Server.recording.record(garden.work(garden.feeding))
+    feeding = Server.recording.record(garden.warned_work(garden.feeding))
     simulate(only: [], () => {
       statuses = race(() => garden.yui.post_call(feeding), () => garden.yui.post_call(feeding))
       expect statuses.sorted() == [200, 403] and garden.standings() == [:approved, :ordinary]
@@ -288,7 +290,7 @@ test "leave that's taken back as it's used is either used or taken back" {
     garden = planted()
     id = yui_asks(garden)
     approve_first_rest(garden, id)
-    feeding = Server.recording.record(garden.work(garden.feeding))
+    feeding = Server.recording.record(garden.warned_work(garden.feeding))
     simulate(only: [], () => {
       statuses = race(
         () => garden.yui.post_call(feeding),
@@ -304,13 +306,13 @@ test "leave that's given as a new rest begins never covers that rest" {
   play(() => {
     garden = planted()
     approving = Server.requests.approve(yui_asks(garden), Seen.of([1]), "")
-    reporting = Server.recording.report(garden.work(garden.wiring))
+    reporting = Server.recording.report(garden.warned_work(garden.wiring))
     simulate(only: [], () => {
       statuses =
         race(() => garden.owner.post_call(approving), () => garden.kenji.post_call(reporting))
       outcome = (statuses, stages(garden))
       expect outcome == ([200, 200], [:overtaken]) or outcome == ([400, 200], [:waiting])
-      expect garden.yui.send(Server.recording.record(garden.work(garden.feeding))) fails e
+      expect garden.yui.send(Server.recording.record(garden.warned_work(garden.feeding))) fails e
         and e.kind is :forbidden
     })
   })

@@ -12,7 +12,7 @@ type Round = List<Call> where 1 <= it.size <= 3
 
 fn work_of(garden: Garden, chore: Chore) -> Work {
   job_id = if chore.has_rest { garden.wiring } else { garden.feeding }
-  garden.work(job_id, if chore.is_backdated { "2027-02-25" } else { "2027-03-01" })
+  garden.warned_work(job_id, if chore.is_backdated { "2027-02-25" } else { "2027-03-01" })
 }
 
 // Recording and asking may be refused, which is no matter.

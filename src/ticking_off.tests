@@ -97,7 +97,7 @@ test "Done begins the tree's own rest" {
 test "Done appears on the day that the job is due, and records that day" {
   play(() => {
     var garden = bench()
-    _ = garden.kenji.send(Server.recording.record(garden.work(garden.feeding, "2027-02-20")))
+    _ = garden.kenji.send(Server.recording.record(garden.warned_work(garden.feeding, "2027-02-20")))
     tab = garden.yui.open_tab("/")
     expect rows(tab, 1)[2] == "Feeding Mar 13"
     tab.close()

@@ -150,7 +150,7 @@ test "a try adds nothing only while today's entry stands, and is never wrongly c
   play(() => {
     garden = misted()
     if way is :approve | :report {
-      _ = garden.yui.send(Server.recording.record(garden.work(garden.repotting)))
+      _ = garden.yui.send(Server.recording.record(garden.warned_work(garden.repotting)))
     }
 
     person = if way is :approve { garden.owner } else { garden.kenji }

@@ -97,9 +97,9 @@ test "work in a rest is warned of first too, and a refusal uses no leave and sen
   play(() => {
     garden = misted()
     garden.change_job(garden.repotting, job => job.rest_days = 10)
-    _ = garden.kenji.send(Server.recording.record(garden.work(garden.repotting)))
+    _ = garden.kenji.send(Server.recording.record(garden.warned_work(garden.repotting)))
     garden.give_leave(garden.yui, garden.pruning)
-    (since, warned) = (checkpoint(), garden.work(garden.pruning))
+    (since, warned) = (checkpoint(), garden.warned_work(garden.pruning))
     unwarned = Work { ..warned, warned: Map() }
     (person, first, second) = each(
       (garden.yui, Server.recording.record(unwarned), Server.recording.record(warned)),
