@@ -53,31 +53,3 @@ test "a server with no settings starts, and says how to add the owner" with scen
     expect open_tab("/").has_text(test_tabs.css("body"), "This garden has no owner yet.")
   })
 }
-
-test "nobody can take someone else's name" with scenarios {
-  play(() => {
-    ann = invited("Ann").0
-    expect ann.send(Server.account.rename(Edit.of("Ann", "owner"))) fails e
-      and e.message == "Someone in this garden already has that name."
-    expect signed_in("owner").send(Server.people.invite("ann", "amy@example.com", :helper)) fails e
-      and e.kind is :invalid
-    expect ann.send(Server.account.rename(Edit.of("Ann", "ANN"))) == "ANN"
-  })
-}
-
-test "nobody can take a name that only looks like someone else's, or like none" with scenarios {
-  play(() => {
-    (ann, _) = (invited("Ann").0, invited("Kenji"))
-    name = each("Kenji\u{200b}", "Ken\u{ad}ji", "Ｋｅｎｊｉ", "\u{3164}")
-    expect ann.send(Server.account.rename(Edit.of("Ann", name))) fails e and e.kind is :invalid
-  })
-}
-
-test "an owner's second account doesn't get a name that's taken" with scenarios {
-  play(() => {
-    _ = invited("Ann")
-    scenarios.start(["ADMIN_EMAIL=again@example.com"])
-    expect signed_in("again").send(Server.people.list()).map(it => it.name).sorted()
-      == ["Ann", "Owner", "Owner 2"]
-  })
-}

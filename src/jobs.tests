@@ -20,14 +20,12 @@ test "a helper sees each job's months and rest" with test_tabs {
   })
 }
 
-test "only the owner adds a job, and its name has to be new" {
+test "only the owner adds a job" {
   play(() => {
     owner = signed_in("owner")
     expect invited("Mori", :teacher).0.send(Server.jobs.add(repotting)) fails e
       and e.message == "Only the owner can add a job."
     _ = owner.send(Server.jobs.add(repotting))
-    expect owner.send(Server.jobs.add(JobDetails { ..repotting, name: "REPOTTING " })) fails e
-      and e.message == "There's already a job with that name."
   })
 }
 

@@ -1,26 +1,44 @@
+// Which names of people, jobs and trees count as the same, or as none at all.
 import calls { Edit }
 import server/saved_state
 import server/scenarios { TestClient }
-import ./account
-import ./helpers { planted }
+import ./account { signed_in }
+import ./helpers { add_job, planted }
 import ./jobs { JobDetails }
 import ./main { play }
+import ./people { invited }
 import ./roles { Role }
 import ./state { Job, State, Tree }
 import ./trees { TreeDetails }
+
+// ## Through the server
+
+test "nobody can take someone else's name" with scenarios {
+  play(() => {
+    ann = invited("Ann").0
+    expect ann.send(Server.account.rename(Edit.of("Ann", "owner"))) fails e
+      and e.message == "Someone in this garden already has that name."
+    expect signed_in("owner").send(Server.people.invite("ann", "amy@example.com", :helper)) fails e
+      and e.kind is :invalid
+    expect ann.send(Server.account.rename(Edit.of("Ann", "ANN"))) == "ANN"
+  })
+}
+
+test "nor a name that only reads as someone else's, or as nothing" with scenarios {
+  play(() => {
+    (ann, _, _) = (invited("Ann").0, invited("Kenji"), invited("Yui"))
+    like_kenji: List<Text> = ["Kenji\u{200b}", "Ken\u{ad}ji", "Ｋｅｎｊｉ"]
+    like_yui: List<Text> = ["Y ui", "Yui\u{2800}", "\u{202e}iuY\u{202c}"]
+    for name in like_kenji + like_yui + ["\u{3164}", "\u{2800}"] {
+      expect ann.send(Server.account.rename(Edit.of("Ann", name))) fails e and e.kind is :invalid
+    }
+  })
+}
 
 fn is_renamed(person: TestClient, name: Str) -> Bool {
   was = person.send(Server.account.me()).name
   _ = person.send(Server.account.rename(Edit.of(was, name))) catch _ { return false }
   person.send(Server.account.me()).name == name
-}
-
-test "a helper can't take a name that reads as someone else's, or as nothing" with scenarios {
-  play(() => {
-    garden = planted()
-    name = each("Y ui", "Yui\u{2800}", "\u{2800}", "\u{202e}iuY\u{202c}")
-    expect not is_renamed(garden.kenji, name)
-  })
 }
 
 test "only its holder can take the space out of a name" with scenarios {
@@ -32,13 +50,29 @@ test "only its holder can take the space out of a name" with scenarios {
   })
 }
 
-test "a tree or a job needs a name that can be seen, and differs by more than a space" {
-  var db = State {}
-  kind = each(Kind.tree, :job)
-  expect is_added(edit db, kind, "Pine 1", 0)
-  expect not is_added(edit db, kind, each("Pine1", "\u{3164}"), 1)
-  expect is_added(edit db, kind, "Pine 12", 2)
+test "an owner's second account doesn't get a name that's taken" with scenarios {
+  play(() => {
+    _ = invited("Ann")
+    scenarios.start(["ADMIN_EMAIL=again@example.com"])
+    expect signed_in("again").send(Server.people.list()).map(it => it.name).sorted()
+      == ["Ann", "Owner", "Owner 2"]
+  })
 }
+
+test "two trees can't share a name, and nor can two jobs" with scenarios {
+  play(() => {
+    owner = planted().owner
+    for name in ["old pine", "Old  Pine", "Old\u{3000}Pine"] {
+      expect owner.send(Server.trees.add(TreeDetails { name, species: "Black pine" })) fails e
+        and e.message == "There's already a tree with that name."
+    }
+
+    expect add_job(owner, "REPOTTING ", [2, 3], 30) fails e
+      and e.message == "There's already a job with that name."
+  })
+}
+
+// ## However it's typed
 
 // Each part of one name, in the ways that it can be typed.
 const spellings: List<List<Text>> = [
@@ -105,7 +139,9 @@ test "a name is taken however it's typed, and leaves others free" (
   var db = State {}
   expect is_added(edit db, kind, spelled(first), 0)
   expect not is_added(edit db, kind, spelled(second), 1)
-  for i, other in ["Ōmiya モミジ2", "Omiya モミジ1", "Ōmiya もみじ1", "Ōmiya モミシ1"] {
+  for i, other in [
+    "Ōmiya モミジ2", "Ōmiya モミジ12", "Omiya モミジ1", "Ōmiya もみじ1", "Ōmiya モミシ1",
+  ] {
     expect is_added(edit db, kind, other, 2 + i)
   }
 }

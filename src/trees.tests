@@ -49,16 +49,6 @@ test "a helper is offered no way to change a tree, and is refused if they try" w
   })
 }
 
-test "two trees can't share a name" {
-  play(() => {
-    owner = signed_in("owner")
-    _ = owner.send(Server.trees.add(pine))
-    name = each("old pine", "Old  Pine", "Old\u{3000}Pine")
-    expect owner.send(Server.trees.add(TreeDetails { ..pine, name })) fails e
-      and e.message == "There's already a tree with that name."
-  })
-}
-
 test "a tree's picture follows its foliage and the month" with test_tabs {
   play(() => {
     owner = signed_in("owner")

@@ -1,4 +1,4 @@
-// Recording work through the page.
+// The Record form: what it says of a piece of work, and what its button then does.
 import test_tabs { css }
 import server/scenarios { becomes_true, wait }
 import ./helpers { planted }
