@@ -1,7 +1,7 @@
 import calls { Seen }
 import test_tabs { css }
-import server/scenarios { becomes_true, wait }
-import ./helpers { planted, yui_asks }
+import server/scenarios { becomes_true, checkpoint, wait }
+import ./helpers { mail_to, misted, planted, yui_asks }
 import ./main { play }
 import ./recording { Work }
 import ./requests
@@ -85,6 +85,40 @@ test "a helper is told when a new rest overtakes their leave, or the old one is 
     }
 
     expect becomes_true(5s, () => yui.texts(css("main .badge")) == ["The rest has ended"])
+  })
+}
+
+test "a request whose rest is crossed out comes back with the next, and its leave ends with that" {
+  play(() => {
+    (garden, since) = (misted(), checkpoint())
+    _ = garden.yui.send(Server.recording.record(garden.warned_work(garden.repotting)))
+    _ = garden.kenji.send(Server.requests.ask(garden.pine, garden.pruning, ""))
+    garden.owner.send(Server.recording.cross_out(garden.pine, 1))
+    owner = garden.owner.open_tab("/approvals")
+    expect owner.texts(css("main .badge")) == ["The rest has ended"]
+
+    _ = garden.yui.send(Server.recording.record(garden.warned_work(garden.repotting, "2027-02-25")))
+    owner.reload()
+    expect owner.texts(css("main .badge")) == ["Waiting for the owner"]
+    expect owner.texts(css(".clashes li"))
+      == ["Yui recorded Repotting for Feb 25, so the tree rests until Mar 27."]
+    owner.click("Approve")
+    expect mail_to("kenji", since)
+      == ["The owner has approved Pruning on Old Pine. Your leave is good through March 26, 2027."]
+  })
+}
+
+test "Approvals lists the latest 30 closed requests, newest first" {
+  play(() => {
+    garden = misted()
+    _ = garden.yui.send(Server.recording.record(garden.warned_work(garden.repotting)))
+    for number in 1..=31 {
+      id = garden.kenji.send(Server.requests.ask(garden.pine, garden.pruning, ""))
+      garden.owner.send(Server.requests.decline(id, "{number}"))
+    }
+
+    expect garden.owner.open_tab("/approvals").texts(css(".journal .written"))
+      == List.filled_by(30, i => "The owner: {31 - i}")
   })
 }
 

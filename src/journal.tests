@@ -1,6 +1,8 @@
+import calls { Edit }
 import test_tabs { css }
 import server/scenarios { wait }
-import ./helpers { planted, race }
+import ./account
+import ./helpers { misted, planted, race }
 import ./main { play }
 import ./plans
 import ./recording
@@ -125,5 +127,18 @@ test "both journals give the day in Saitama on which anyone's late entry was rec
     _ = garden.yui.send(Server.recording.record(garden.warned_work(garden.wiring, "2027-03-02")))
     tab = garden.kenji.open_tab(each("/trees/{garden.pine}", "/journal"))
     expect tab.texts(css(".recorded-on")) == ["Recorded on Mar 2, 2027"]
+  })
+}
+
+test "an entry shows its job's and its author's new names, and keeps its rest" with test_tabs {
+  play(() => {
+    garden = misted()
+    _ = garden.kenji.send(Server.recording.record(garden.warned_work(garden.repotting)))
+    _ = garden.kenji.send(Server.account.rename(Edit.of("Kenji", "Ken")))
+    garden.change_job(garden.repotting, job => job.name = "Root work")
+    tab = garden.yui.open_tab("/trees/{garden.pine}")
+    expect tab.texts(css(".journal :is(strong, small)"))
+      == ["Root work", "Mar 1, 2027 · Ken · resting until Mar 31"]
+    expect tab.is_visible("Resting until Mar 31")
   })
 }

@@ -3,7 +3,7 @@ import calls { Edit }
 import server/saved_state
 import server/scenarios { TestClient }
 import ./account { signed_in }
-import ./helpers { add_job, planted }
+import ./helpers { add_job, misted, planted }
 import ./jobs { JobDetails }
 import ./main { play }
 import ./people { invited }
@@ -69,6 +69,20 @@ test "two trees can't share a name, and nor can two jobs" with scenarios {
 
     expect add_job(owner, "REPOTTING ", [2, 3], 30) fails e
       and e.message == "There's already a job with that name."
+  })
+}
+
+test "a retired job and an archived tree keep their names" with scenarios {
+  play(() => {
+    garden = misted()
+    garden.set_retired(garden.repotting, true)
+    garden.set_archived(garden.maple, true)
+    expect garden.change_job(garden.pruning, job => job.name = "repotting") fails e
+      and (e.message == "There's already a job with that name." and e.field == "name")
+    expect garden.change_tree(garden.pine, tree => tree.name = "momiji") fails e
+      and (e.message == "There's already a tree with that name." and e.field == "name")
+    expect garden.job(garden.pruning).details.name == "Pruning"
+    expect garden.tree(garden.pine).details.name == "Old Pine"
   })
 }
 

@@ -38,6 +38,21 @@ test "the owner invites a teacher, makes them a helper, and disables them"
   })
 }
 
+test "withdrawing an invitation ends its link, and frees its name and address"
+    with scenarios, test_tabs {
+  play(() => {
+    (owner, since) = (signed_in("owner"), checkpoint())
+    owner.send(Server.people.invite("Ann", "ann@example.com", :helper))
+    (code, tab) = (mailed_code("Ann", since), owner.open_tab("/people"))
+    tab.click("Withdraw Ann's invitation")
+    expect not tab.screen().contains("Ann")
+    expect owner.send(Server.people.list()).map(it => it.name) == ["Owner"]
+    expect anonymous().send(Server.reset.set_password(code, "a-password")) fails e
+      and e.kind is :invalid
+    expect invited("Ann").0.send(Server.account.me()).name == "Ann"
+  })
+}
+
 test "nobody but the owner can list, invite or change people" with scenarios {
   play(() => {
     (ann, id) = invited("Ann", each(Role.helper, Role.teacher))

@@ -4,7 +4,7 @@ import server/scenarios { wait }
 
 // Every message on the screen, without its buttons.
 pub fn messages(tab: BrowserTab) -> List<Text> {
-  tab.texts(css(".toast")).map(text => Text(text.cut_text(" Open the tree").0))
+  tab.texts(css(".toast")).map(text => Text(text.cut_text(" Open the tree").0.cut_text(" ×").0))
 }
 
 // The phone sleeps, and wakes with no signal.

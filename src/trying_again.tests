@@ -4,7 +4,7 @@ import server/scenarios { move_clock, wait }
 import ./helpers { Garden, misted, on }
 import ./main { play }
 import ./recording
-import ./tab_helpers { messages, sleep_for }
+import ./tab_helpers { messages, regain_signal, sleep_for }
 import ./plans
 
 with scenarios
@@ -107,6 +107,21 @@ test "nor is a press in the form, which keeps its note" {
     expect garden.entries(garden.pine).map(it => (it.note, it.crossed_out_by))
       == [("Akadama", none), ("Akadama", "Haruko")]
     expect garden.rest_end() == on("2027-03-31")
+  })
+}
+
+test "a press for a day that was chosen adds no entry, even on the next day" {
+  play(() => {
+    garden = misted()
+    tab = garden.kenji.open_tab("/trees/{garden.pine}")
+    tab.click("Record Misting")
+    tab.type("Day", "2027-02-27")
+    press_unanswered(tab, "Record it")
+    sleep_for(tab, 14h)
+    regain_signal(tab)
+    press(tab, "Record it")
+    expect tab.count(css("dialog")) == 0 and messages(tab) == ["The work has been recorded."]
+    expect garden.journal() == ["2027-02-27 Misting Kenji"]
   })
 }
 

@@ -1,8 +1,8 @@
 // Today's work that would cost another job its season.
 import calls { Seen }
-import test_tabs { css }
+import test_tabs { BrowserTab, css }
 import server/scenarios { checkpoint, wait }
-import ./helpers { mail_to, misted, on }
+import ./helpers { Garden, add_job, mail_to, misted, on }
 import ./main { play }
 import ./recording { Work }
 import ./tab_helpers { messages, regain_signal }
@@ -60,6 +60,47 @@ test "a rest that's lengthened while the form is being sent costs no season unti
       == ["This would push Repotting past its season and into next year, to Feb 1, 2028."]
     tab.click("Record it")
     expect garden.rest_end() == on("2027-04-01")
+  })
+}
+
+// Kenji taps Done beside a Pruning that rests 30 days, and so costs no season. Before the tap
+// arrives, the owner makes that 31, and then this happens.
+fn prune_as_its_rest_grows(garden: Garden, meanwhile: fn()) -> BrowserTab {
+  garden.change_job(garden.pruning, job => job.rest_days = 30)
+  tab = garden.kenji.open_tab("/")
+  tab.set_network(:late_request(1s))
+  tab.click(pine_pruning)
+  garden.change_job(garden.pruning, job => job.rest_days = 31)
+  meanwhile()
+  wait(3s)
+  tab
+}
+
+test "one message names every season that a tap would cost" {
+  play(() => {
+    garden = misted()
+    _ = add_job(garden.owner, "Grafting", [3], 0)
+    tab = prune_as_its_rest_grows(garden, () => {})
+    expect garden.journal().is_empty()
+    expect messages(tab) == [
+      "Pruning on Old Pine wasn't saved. This would make Repotting miss its season and wait until February 1, 2028, and Grafting miss its season and wait until March 1, 2028. Try again if you mean to.",
+    ]
+    regain_signal(tab)
+    tab.click(pine_pruning)
+    expect garden.journal() == ["2027-03-01 Pruning Kenji"]
+    expect garden.rest_end() == on("2027-04-01")
+  })
+}
+
+test "a tap that runs into a rest and would also cost a season is told only of the rest" {
+  play(() => {
+    garden = misted()
+    repotting = Server.recording.record(garden.warned_work(garden.repotting))
+    tab = prune_as_its_rest_grows(garden, () => _ = garden.yui.send(repotting))
+    expect garden.journal() == ["2027-03-01 Repotting Yui"]
+    expect messages(tab) == [
+      "Pruning on Old Pine wasn't saved. Yui has just recorded Repotting for March 1, 2027, so the tree rests until March 31, 2027. Only the owner can approve work during a rest.",
+    ]
   })
 }
 
