@@ -29,24 +29,9 @@ export mutation rename(user: User, edit db: State, change: Edit<Name>) -> Name {
   name
 }
 
-// The journal shows only a name, so taking someone else's would put work under theirs.
 pub fn set_name(edit db: State, user_id: Str, name: Name) {
-  if db.names.get(user_id) == name { return }
-  if names.refusal(name) is some(reason) { fail calls.invalid(reason) }
-  if is_taken(db, user_id, name) {
-    fail calls.invalid("Someone in this garden already has that name.")
-  }
-
+  names.check(db, :person, user_id, name)
   db.names.put(user_id, name)
-}
-
-// Whether anyone but this user has the name.
-pub fn is_taken(db: State, user_id: Str, name: Str) -> Bool {
-  for row in db.names.all() {
-    if row.key() != user_id and names.are_same(row.value(), name) { return true }
-  }
-
-  false
 }
 
 export mutation sign_in(edit session: Session, email: Text, password: Password) by anyone {

@@ -32,7 +32,7 @@ export query list(user: User, db: State) -> List<ListedJob> {
 export mutation add(edit db: State, edit tx: Tx, details: JobDetails) -> Text {
   access.check_owner(tx, "add a job")
   id = tx.new_id()
-  check_name(db, id, details.name)
+  names.check(db, :job, id, details.name)
   db.jobs.insert(id, Job { details })
   id
 }
@@ -47,7 +47,7 @@ export mutation update(
   access.check_owner(tx, "change a job")
   var job = access.job(db, id)
   job.details = change.over(job.details)
-  check_name(db, id, job.details.name)
+  names.check(db, :job, id, job.details.name)
   db.jobs.put(id, job)
   job.details
 }
@@ -64,15 +64,4 @@ export mutation set_retired(
   details = update(edit db, edit tx, id, change)
   db.jobs.put(id, Job { details, is_retired })
   details
-}
-
-// Two jobs with one name would leave a helper guessing which rest they were beginning.
-fn check_name(db: State, id: Str, name: Str) {
-  if db.jobs.get(id)?.details.name == name { return }  // An earlier release may have allowed it.
-  if names.refusal(name) is some(reason) { fail calls.invalid(reason, field: "name") }
-  for row in db.jobs.all() {
-    if row.key() != id and names.are_same(row.value().details.name, name) {
-      fail calls.invalid("There's already a job with that name.", field: "name")
-    }
-  }
 }

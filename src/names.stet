@@ -1,5 +1,42 @@
 // Telling apart the names of people, jobs and trees, by how they read on a screen.
+import calls
 import unicode
+import ./state { Name, State }
+
+// Names of one kind have to differ, or work could be put under the wrong person or on the wrong
+// tree, or begin the wrong rest. A refusal is shown at `field`, or else at the form's end.
+pub table Kind | field: Str? | taken: Str {
+  person       | none        | "Someone in this garden already has that name."
+  job          | "name"      | "There's already a job with that name."
+  tree         | "name"      | "There's already a tree with that name."
+}
+
+// Fails unless the person, job or tree with this id may have this name.
+pub fn check(db: State, kind: Kind, id: Str, name: Str) {
+  if saved_name(db, kind, id) == name { return }  // An earlier release may have allowed it.
+  if refusal(name) is some(reason) { fail calls.invalid(reason, field: kind.field) }
+  if is_taken(db, kind, id, name) { fail calls.invalid(kind.taken, field: kind.field) }
+}
+
+// Whether any other of this kind has the name.
+pub fn is_taken(db: State, kind: Kind, id: Str, name: Str) -> Bool {
+  ids = match kind {
+    :person => db.names.all().keys()
+    :job => db.jobs.all().keys()
+    :tree => db.trees.all().keys()
+  }
+
+  wanted = key(name)
+  ids.any(other => other != id and saved_name(db, kind, other) is some(its) and key(its) == wanted)
+}
+
+fn saved_name(db: State, kind: Kind, id: Str) -> Name? {
+  match kind {
+    :person => db.names.get(id)
+    :job => db.jobs.get(id)?.details.name
+    :tree => db.trees.get(id)?.details.name
+  }
+}
 
 pub fn are_same(a: Str, b: Str) -> Bool { key(a) == key(b) }
 

@@ -129,8 +129,6 @@ fn spelled(choices: [Choice]) -> Text {
   name
 }
 
-type Kind = person | job | tree
-
 // Whether the owner can add one more of this kind with this name.
 fn is_added(edit db: State, kind: Kind, name: Str, minute: Int) -> Bool {
   var tx = saved_state.fake_tx("owner", Moment.from_ms(60_000 * minute), Role.owner.rank())

@@ -9,6 +9,7 @@ import server/password_reset
 import ./account
 import ./account { Name }
 import ./account_mail
+import ./names
 import ./roles
 import ./roles { Role }
 import ./state { database, State }
@@ -30,7 +31,7 @@ pub fn add_owner() {
 // Her old account, or a helper, may already be called "Owner".
 fn owners_name(db: State, id: Str) -> Name {
   var name: Name = "Owner", number = 1
-  while account.is_taken(db, id, name) {
+  while names.is_taken(db, :person, id, name) {
     number += 1
     name = "Owner {number}"
   }

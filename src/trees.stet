@@ -18,7 +18,7 @@ pub fn listed(id: Str, tree: Tree) -> ListedTree {
 export mutation add(edit db: State, edit tx: Tx, details: TreeDetails) -> Text {
   access.check_owner(tx, "add a tree")
   id = tx.new_id()
-  check_name(db, id, details.name)
+  names.check(db, :tree, id, details.name)
   db.trees.insert(id, Tree { details })
   id
 }
@@ -32,7 +32,7 @@ export mutation update(
   access.check_owner(tx, "change a tree")
   var tree = access.tree(db, id)
   tree.details = change.over(tree.details)
-  check_name(db, id, tree.details.name)
+  names.check(db, :tree, id, tree.details.name)
   db.trees.put(id, tree)
   tree.details
 }
@@ -49,15 +49,4 @@ export mutation set_archived(
   details = update(edit db, edit tx, id, change)
   db.trees.put(id, Tree { details, is_archived })
   details
-}
-
-// With two trees of one name, work would be recorded on the wrong one.
-fn check_name(db: State, id: Str, name: Str) {
-  if db.trees.get(id)?.details.name == name { return }  // An earlier release may have allowed it.
-  if names.refusal(name) is some(reason) { fail calls.invalid(reason, field: "name") }
-  for row in db.trees.all() {
-    if row.key() != id and names.are_same(row.value().details.name, name) {
-      fail calls.invalid("There's already a tree with that name.", field: "name")
-    }
-  }
 }
