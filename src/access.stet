@@ -42,17 +42,40 @@ pub fn own_settings(db: State, tree_id: Str, job_id: Str) -> OwnSettings {
   db.own_settings.get((tree_id, job_id))?.own else OwnSettings {}
 }
 
-// Returns the job if it can be done on this tree. The page offers no other, but may be out of date.
+// The ways in which the owner can put a job aside on a tree.
+type Aside = archived | retired | skipped
+
+// A tree needs every job that isn't put aside.
+fn aside(its_tree: Tree, job_id: Str, its_job: Job) -> Aside? {
+  if its_tree.is_archived { return :archived }
+  if its_job.is_retired { return :retired }
+  if its_tree.details.skipped_jobs.has(job_id) { :skipped } else { none }
+}
+
+pub fn is_needed(db: State, tree_id: Str, job_id: Str) -> Bool {
+  db.trees.get(tree_id) is some(its_tree)
+    and db.jobs.get(job_id) is some(its_job)
+    and aside(its_tree, job_id, its_job) is none
+}
+
+// The jobs that the tree needs, by id, in the order that they were added.
+pub fn jobs_for_tree(db: State, its_tree: Tree) -> Map<Text, Job> {
+  var needed = db.jobs.all().to_map()
+  needed.retain((id, its_job) => aside(its_tree, id, its_job) is none)
+  needed
+}
+
+// Returns the job if the tree needs it. The page offers no other, but may be out of date.
 pub fn job_for_tree(db: State, tree_id: Str, job_id: Str) -> Job {
   (its_tree, its_job) = (tree(db, tree_id), job(db, job_id))
   (tree_name, job_name) = (its_tree.details.name, its_job.details.name)
-  if its_tree.is_archived { fail calls.invalid("The owner has archived {tree_name}.") }
-  if its_job.is_retired { fail calls.invalid("The owner has retired {job_name}.") }
-  if its_tree.details.skipped_jobs.has(job_id) {
-    fail calls.invalid("The owner has said that {tree_name} never needs {job_name}.")
+  match aside(its_tree, job_id, its_job) {
+    none => its_job
+    some(:archived) => fail calls.invalid("The owner has archived {tree_name}.")
+    some(:retired) => fail calls.invalid("The owner has retired {job_name}.")
+    some(:skipped) =>
+      fail calls.invalid("The owner has said that {tree_name} never needs {job_name}.")
   }
-
-  its_job
 }
 
 pub fn entry(db: State, tree_id: Str, number: Int) -> Entry {

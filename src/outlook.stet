@@ -65,7 +65,7 @@ export query of_work(
   clashes = rests.clashes(db, tree_id, work_day, rest_end)
   has_leave =
     requests.find_leave(db, user.id, tree_id, job_id, work_day, rest_end, today) is not none
-  needed = plans.needed_jobs(db, user, tree_id, tree, today)
+  needed = plans.needed_jobs(db, tree_id, tree, today)
   delays = plans.delays(needed, job_id, ready, rest_end)
   proof promises.delays_are_warnings(db, tree_id, needed, job_id, today, ready, rest_end, delays)
   prove every number in clashes { rests.runs_into(db, tree_id, number, work_day, rest_end) }

@@ -61,7 +61,7 @@ fn plan_tree(db: State, user: User, id: Str, tree: Tree, today: Date) -> TreePla
   proved require db.trees.row(id) == tree
   claim result.tree.id == id and promises.is_tree_plan(db, id, today, result)
 
-  (needed, ready) = (needed_jobs(db, user, id, tree, today), rests.ready_on(db, id, today))
+  (needed, ready) = (needed_jobs(db, id, tree, today), rests.ready_on(db, id, today))
   entries = journal.of(db, user, id).filter(entry => entry.crossed_out_by is none)
   job_plans = needed.map(job => plan_job(db, id, needed, job, today, ready))
   prove every i in 0..needed.size { job_plans[i].id == needed[i].id }
@@ -111,24 +111,15 @@ fn plan_job(
   }
 }
 
-pub fn needed_jobs(
-  db: State,
-  user: User,
-  tree_id: Str,
-  tree: Tree,
-  today: Date,
-) -> List<NeededJob> {
+pub fn needed_jobs(db: State, tree_id: Str, tree: Tree, today: Date) -> List<NeededJob> {
   proved require db.trees.row(tree_id) == tree
   claim promises.are_needed(db, tree_id, today, result)
 
-  all_jobs = access.jobs(db, user)
-  ids = all_jobs.keys().filter(id => {
-    not (tree.is_archived or all_jobs[id].is_retired or tree.details.skipped_jobs.has(id))
-  })
-
+  its_jobs = access.jobs_for_tree(db, tree)
+  ids = its_jobs.keys()
   prove every id: Text { ids.has(id) == promises.needs(db, tree_id, id) }
   needed = ids.map(id => {
-    details = own_settings.applied(db, tree_id, id, all_jobs[id].details)
+    details = own_settings.applied(db, tree_id, id, its_jobs[id].details)
     NeededJob { id, details, due: dues.due_on(db, tree_id, id, details, today) }
   })
 
@@ -153,7 +144,6 @@ pub fn delays(needed: [NeededJob], job_id: Str, ready: Date, rested: Date) -> Li
 // Those are a job's seasons before its date in `warned`.
 pub fn unwarned_delays(
   db: State,
-  user: User,
   tree_id: Str,
   job_id: Str,
   today: Date,
@@ -165,7 +155,7 @@ pub fn unwarned_delays(
     result.is_empty() == promises.are_warned(db, tree_id, job_id, today, rested, warned)
   }
 
-  needed = needed_jobs(db, user, tree_id, access.tree(db, tree_id), today)
+  needed = needed_jobs(db, tree_id, access.tree(db, tree_id), today)
   put_off = needed.map(job => NeededJob {
     ..job,
     due: max(job.due, min(warned.get(job.id) else today, rested)),

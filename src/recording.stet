@@ -3,7 +3,7 @@
 // adds an entry returns its number.
 import calls { Seen }
 import time { Date }
-import server/backend { Tx, User }
+import server/backend { Tx }
 import ./access
 import ./account
 import ./marks
@@ -32,7 +32,7 @@ pub data Work {
 }
 
 // Records work that needs no approval, or that the caller already has the owner's leave for.
-export mutation record(user: User, edit db: State, edit tx: Tx, work: Work) -> Int {
+export mutation record(edit db: State, edit tx: Tx, work: Work) -> Int {
   // It's accepted just when the form would say that nothing is in the way.
   claim succeeds
     == (promises.is_possible(old db, work, planning.today(tx.now))
@@ -48,12 +48,11 @@ export mutation record(user: User, edit db: State, edit tx: Tx, work: Work) -> I
       ) is some(:no_rest | :has_leave))
   claim if succeeds { promises.is_saved(old db, db, work, result) }
 
-  record_if_allowed(edit db, user, edit tx, work)
+  record_if_allowed(edit db, edit tx, work)
 }
 
 // For the garden's Done button. It takes no day, since the caller's screen may be yesterday's.
 export mutation record_today(
-  user: User,
   edit db: State,
   edit tx: Tx,
   tree_id: Text,
@@ -69,16 +68,11 @@ export mutation record_today(
         is some(:no_rest | :has_leave))
   claim if succeeds { promises.is_saved(old db, db, work, result) }
 
-  record_if_allowed(edit db, user, edit tx, Work {
-    tree_id,
-    job_id,
-    day: planning.today(tx.now),
-    warned,
-  })
+  record_if_allowed(edit db, edit tx, Work { tree_id, job_id, day: planning.today(tx.now), warned })
 }
 
 // A rest that's in the way is told of before a lost season, since trying again wouldn't help.
-fn record_if_allowed(edit db: State, user: User, edit tx: Tx, work: Work) -> Int {
+fn record_if_allowed(edit db: State, edit tx: Tx, work: Work) -> Int {
   var entry = new_entry(db, tx, work)
   clashes = rests.clashes(db, work.tree_id, entry.day, entry.ready_on)
   today = planning.today(tx.now)
@@ -86,11 +80,11 @@ fn record_if_allowed(edit db: State, user: User, edit tx: Tx, work: Work) -> Int
     id = requests.find_leave(
       db, tx.user_id, work.tree_id, work.job_id, work.day, entry.ready_on, today,
     ) else fail needs_approval(db, tx, work, latest)
-    check_warned(db, user, work, entry, today)
+    check_warned(db, work, entry, today)
     db.requests.put(id, Request { ..access.request(db, id), status: :used })
     entry.approval = :given_in_advance(id)
   } else {
-    check_warned(db, user, work, entry, today)
+    check_warned(db, work, entry, today)
     marks.add_if_due(db, edit tx, work.tree_id, edit entry)
   }
 
@@ -109,7 +103,6 @@ pub fn record_ordinary(edit db: State, tx: Tx, work: Work) {
 
 // The owner approves her own work. `seen` has the numbers of the entries whose rests she was shown.
 export mutation record_in_rest(
-  user: User,
   edit db: State,
   edit tx: Tx,
   work: Work,
@@ -132,21 +125,21 @@ export mutation record_in_rest(
     clashes,
     "Not saved. This tree's rests have just changed, so look at them again.",
   )
-  check_warned(db, user, work, entry, planning.today(tx.now))
+  check_warned(db, work, entry, planning.today(tx.now))
   if not clashes.is_empty() { entry.approval = :given(tx.user_id) }
   append(edit db, work.tree_id, entry)
 }
 
 // For work that was done before its doer knew of a rest. Refusing it would leave the journal wrong,
 // and every suggested date too early, so it's saved as unapproved and put to the owner.
-export mutation report(user: User, edit db: State, edit tx: Tx, work: Work) -> Int {
+export mutation report(edit db: State, edit tx: Tx, work: Work) -> Int {
   claim succeeds
     == (promises.is_possible(old db, work, planning.today(tx.now))
       and promises.is_warned(old db, work, planning.today(tx.now)))
   claim if succeeds { promises.is_saved(old db, db, work, result) }
 
   var entry = new_entry(db, tx, work)
-  check_warned(db, user, work, entry, planning.today(tx.now))
+  check_warned(db, work, entry, planning.today(tx.now))
   if rests.clashes(db, work.tree_id, entry.day, entry.ready_on).is_empty() {
     marks.add_if_due(db, edit tx, work.tree_id, edit entry)
   } else {
@@ -222,7 +215,7 @@ fn check_day(work: Work, today: Date) {
 }
 
 // The screen may have been yesterday's, or the owner may have changed a job since it was drawn.
-fn check_warned(db: State, user: User, work: Work, entry: Entry, today: Date) {
+fn check_warned(db: State, work: Work, entry: Entry, today: Date) {
   claim succeeds
     == (work.day != today
       or db.trees.has(work.tree_id)
@@ -230,7 +223,7 @@ fn check_warned(db: State, user: User, work: Work, entry: Entry, today: Date) {
 
   if work.day != today { return }
   unwarned =
-    plans.unwarned_delays(db, user, work.tree_id, work.job_id, today, entry.ready_on, work.warned)
+    plans.unwarned_delays(db, work.tree_id, work.job_id, today, entry.ready_on, work.warned)
   if unwarned.is_empty() { return }
   losses = unwarned.map(it => "{it.job} miss its season and wait until {wording.day(it.to)}")
   fail calls.invalid(

@@ -153,15 +153,9 @@ pub fn stage_of(db: State, request: Request, today: Date) -> Stage {
     :waiting => :waiting
     :approved(_, covers) if not running.all(number => covers.has(number)) => :overtaken
     :approved(from, covers) if rests.has_new(db, tree_id, covers, last_entry, from) => :overtaken
-    :approved(_, _) if not is_needed(db, tree_id, request.job_id) => :on_hold
+    :approved(_, _) if not access.is_needed(db, tree_id, request.job_id) => :on_hold
     :approved(_, _) => :approved
   }
-}
-
-pub fn is_needed(db: State, tree_id: Str, job_id: Str) -> Bool {
-  db.trees.get(tree_id) is some(tree)
-    and db.jobs.get(job_id) is some(job)
-    and not (tree.is_archived or job.is_retired or tree.details.skipped_jobs.has(job_id))
 }
 
 // The id of an approved request that lets this person do this work in spite of the rests that it

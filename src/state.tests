@@ -243,8 +243,6 @@ fn is_saved<E>(
   true
 }
 
-fn as_user(who: Person) -> backend.User { backend.fake_user(who.name) }
-
 // The form is up to date, and only today's work needs its warnings.
 fn sent(model: Model, work: Done) -> Work {
   warned = if work.day == model.today { model.warned(work.task) } else { Map() }
@@ -264,7 +262,6 @@ fn record(edit db: State, edit model: Model, work: Done, is_ticked_off: Bool = f
   was_saved = is_saved(edit db, work.author, model.now, (edit draft, edit tx) => {
     if is_ticked_off {
       _ = recording.record_today(
-        as_user(work.author),
         edit draft,
         edit tx,
         "pine",
@@ -272,7 +269,7 @@ fn record(edit db: State, edit model: Model, work: Done, is_ticked_off: Bool = f
         model.cards[Int(work.task)],
       )
     } else {
-      _ = recording.record(as_user(work.author), edit draft, edit tx, sent(model, work))
+      _ = recording.record(edit draft, edit tx, sent(model, work))
     }
   })
 
@@ -338,8 +335,7 @@ fn run_step(edit db: State, edit model: Model, step: Step) {
         edit db,
         who,
         now,
-        (edit draft, edit tx) => _ =
-          recording.report(as_user(who), edit draft, edit tx, sent(model, work)),
+        (edit draft, edit tx) => _ = recording.report(edit draft, edit tx, sent(model, work)),
       )
       model.add(Done {
         ..work,
@@ -353,13 +349,8 @@ fn run_step(edit db: State, edit model: Model, step: Step) {
         edit db,
         :owner,
         now,
-        (edit draft, edit tx) => _ = recording.record_in_rest(
-          as_user(:owner),
-          edit draft,
-          edit tx,
-          sent(model, work),
-          Seen.of(seen),
-        ),
+        (edit draft, edit tx) => _ =
+          recording.record_in_rest(edit draft, edit tx, sent(model, work), Seen.of(seen)),
       )
       model.add(Done { ..work, standing: if seen.is_empty() { :ordinary } else { :approved } })
     }
