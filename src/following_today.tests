@@ -21,7 +21,7 @@ test "an untouched Day catches up with today, and so do its warnings" {
     expect tab.texts(css(".consequences :is(li, p)")) == ["Afterward the tree rests until Apr 3."]
     tab.click("Record it")
     expect garden.journal() == ["2027-03-04 Repotting Kenji"]
-    expect garden.rest_end() == on("2027-04-03")
+    expect garden.resting_until() == on("2027-04-03")
   })
 }
 
@@ -38,7 +38,7 @@ test "a day that someone chose stays, even if it was today" {
     regain_signal(tab)
     expect tab.value("Day") == day
     tab.click("Record it")
-    expect garden.rest_end() == on(rest_end)
+    expect garden.resting_until() == on(rest_end)
   })
 }
 
@@ -61,6 +61,6 @@ test "an untouched Day that's out of date when it arrives saves nothing, and kee
     expect tab.value("Day") == "2027-03-02" and tab.value("Note") == "Akadama"
     tab.click("Record it")
     expect garden.journal() == ["2027-03-02 Repotting Kenji"]
-    expect garden.rest_end() == on("2027-04-01")
+    expect garden.resting_until() == on("2027-04-01")
   })
 }

@@ -141,8 +141,10 @@ pub fn Garden.journal(self) -> List<Text> {
   @entries(@pine).map(it => "{it.day} {it.job} {it.author}")
 }
 
-// The day that the pine rests until, if it's resting.
-pub fn Garden.rest_end(self) -> Date? { @owner.send(Server.plans.of_tree(@pine)).rest?.ready_on }
+// The day that the pine is ready, if it's resting.
+pub fn Garden.resting_until(self) -> Date? {
+  @owner.send(Server.plans.of_tree(@pine)).rest?.rest_end
+}
 
 // Where each of the pine's entries stands with the owner, latest first.
 pub fn Garden.standings(self) -> List<journal.Standing> { @entries(@pine).map(it => it.standing) }

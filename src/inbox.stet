@@ -159,7 +159,7 @@ fn report(db: State, tree_id: Str, number: Int) -> Report {
   claim if succeeds { promises.is_report_card(db, result) }
 
   entry = access.entry(db, tree_id, number)
-  earlier = rests.clashes(db, tree_id, entry.day, entry.ready_on).filter(other => other < number)
+  earlier = rests.clashes(db, tree_id, entry.day, entry.rest_end).filter(other => other < number)
   Report {
     tree_id,
     tree: access.tree(db, tree_id).details.name,

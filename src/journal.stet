@@ -1,4 +1,5 @@
 // Reading what has been done to the trees.
+import json { Json }
 import time { Date }
 import server/backend { Now, User }
 import ./access
@@ -17,13 +18,16 @@ pub data ListedEntry {
   symbol: Symbol,
   day: Date,
   recorded_on: Date,
-  ready_on: Date,
+  rest_end: Date,
   author: Text,
   note: Text,
   standing: Standing,
   is_marked: Bool,
   crossed_out_by: Text?,
 }
+
+// Pages that are already open know `rest_end` by its old name, here and in a Clash.
+pub ListedEntry is Json { rest_end as "ready_on" }
 
 pub fn listed(db: State, number: Int, entry: Entry) -> ListedEntry {
   job = access.job_of(db, entry.job_id)
@@ -34,7 +38,7 @@ pub fn listed(db: State, number: Int, entry: Entry) -> ListedEntry {
     symbol: job.symbol,
     day: entry.day,
     recorded_on: planning.today(entry.recorded_at),
-    ready_on: entry.ready_on,
+    rest_end: entry.rest_end,
     author: account.name_of(db, entry.author_id),
     note: entry.note,
     standing: standing_of(entry.approval),
@@ -51,7 +55,9 @@ table standing_of(approval: Approval) -> Standing {
 }
 
 // An entry that some work runs into. Many cards may name the same one, so this has no note.
-pub data Clash { key number: Int, job: Text, day: Date, ready_on: Date, author: Text }
+pub data Clash { key number: Int, job: Text, day: Date, rest_end: Date, author: Text }
+
+pub Clash is Json { rest_end as "ready_on" }
 
 pub fn numbered(db: State, tree_id: Str, numbers: [Int]) -> List<Clash> {
   claim succeeds == every number in numbers { db.entries.has((tree_id, number)) }
@@ -71,7 +77,7 @@ pub fn numbered(db: State, tree_id: Str, numbers: [Int]) -> List<Clash> {
       number,
       job: access.job_of(db, entry.job_id).name,
       day: entry.day,
-      ready_on: entry.ready_on,
+      rest_end: entry.rest_end,
       author: account.name_of(db, entry.author_id),
     }
   })

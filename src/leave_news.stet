@@ -124,8 +124,7 @@ fn news_for(before: State, after: State, id: Str, today: Date) -> News? {
   // Finding a stage reads the tree's journal, which an unrelated change needn't wait for.
   (tree_id, job_id) = (leave.tree_id, leave.job_id)
   if before.entry_count(tree_id) == after.entry_count(tree_id)
-      and access.is_needed(before, tree_id, job_id)
-        == access.is_needed(after, tree_id, job_id) {
+      and access.is_needed(before, tree_id, job_id) == access.is_needed(after, tree_id, job_id) {
     return none
   }
 

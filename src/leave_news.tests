@@ -348,7 +348,7 @@ fn mail_for(garden: Garden, card: ListedRequest, earlier: [requests.Stage]) -> T
 }
 
 fn last_day_of_rest(garden: Garden) -> Text {
-  ready = garden.owner.send(Server.plans.of_tree(garden.pine)).rest?.ready_on else never
+  ready = garden.owner.send(Server.plans.of_tree(garden.pine)).rest?.rest_end else never
   day = ready.plus_days(-1) else never
   "{time.month_names[day.month - 1]} {day.day}, {day.year}"
 }

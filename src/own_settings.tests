@@ -63,7 +63,7 @@ test "a tree's own months and rest give its dates and warnings, and a rest keeps
     _ = garden.kenji.send(
       Server.recording.record(garden.on_maple(garden.warned_work(garden.repotting, "2027-05-01")))
     )
-    expect latest_entry(garden, garden.maple).ready_on == on("2027-06-30")
+    expect latest_entry(garden, garden.maple).rest_end == on("2027-06-30")
     give(garden, garden.maple, garden.repotting, OwnSettings { ..own, rest_days: 10 })
     expect garden.date(garden.maple, garden.feeding) == "2027-06-30"
 
@@ -103,7 +103,7 @@ test "changing a tree's own settings leaves leave as it is, and sends no mail" {
 
     _ = garden.yui.send(Server.recording.record(garden.warned_work(garden.wiring)))
     wired = latest_entry(garden, garden.pine)
-    expect wired.standing is :approved and wired.ready_on == on("2027-03-01")
+    expect wired.standing is :approved and wired.rest_end == on("2027-03-01")
   })
 }
 
@@ -180,7 +180,7 @@ test "work that's recorded as its tree's own rest changes gets one whole rest or
       ),
     )
     expect statuses == [200, 200]
-    expect [on("2027-03-31"), on("2027-04-30")].has(latest_entry(garden, garden.pine).ready_on)
+    expect [on("2027-03-31"), on("2027-04-30")].has(latest_entry(garden, garden.pine).rest_end)
     expect garden.plan(garden.pine, garden.repotting).details.rest_days == 60
   })
 }

@@ -14,7 +14,7 @@ pub fn today(now: Moment) -> Date {
   time.date(now + 9h)
 }
 
-// The day on which a tree is ready again, after work on `day`.
+// The first day after the rest that work on `day` begins. Other rests may still be running then.
 pub fn rest_end(day: Date, rest_days: Int) -> Date {
   claim time.days_between(day, result) == rest_days
 
@@ -22,7 +22,7 @@ pub fn rest_end(day: Date, rest_days: Int) -> Date {
   day.plus_days(rest_days) else panic("no rest runs past the year 9999")
 }
 
-// The first day from today on which all of these rests have ended.
+// When the whole tree is ready: the first day from today on which all of these rests have ended.
 pub fn ready_on(rest_ends: [Date], today: Date) -> Date {
   claim result >= today and every end in rest_ends { result >= end }
   claim result == today or rest_ends.has(result)

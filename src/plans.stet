@@ -70,7 +70,7 @@ fn plan_tree(db: State, user: User, id: Str, tree: Tree, today: Date) -> TreePla
   TreePlan {
     tree: trees.listed(id, tree),
     today,
-    rest: entries.first_where(entry => entry.ready_on == ready and ready > today),
+    rest: entries.first_where(entry => entry.rest_end == ready and ready > today),
     jobs: job_plans,
   }
 }
@@ -93,9 +93,9 @@ fn plan_job(
 
   months = job.details.months
   earliest = planning.earliest(months, max(ready, job.due))
-  rested = planning.rest_end(today, job.details.rest_days)
-  delayed = delays(needed, job.id, ready, rested)
-  proof promises.delays_are_warnings(db, tree_id, needed, job.id, today, ready, rested, delayed)
+  rest_end = planning.rest_end(today, job.details.rest_days)
+  delayed = delays(needed, job.id, ready, rest_end)
+  proof promises.delays_are_warnings(db, tree_id, needed, job.id, today, ready, rest_end, delayed)
   prove promises.is_earliest(db, tree_id, job.id, today, earliest)
   prove promises.are_warnings(db, tree_id, job.id, today, today, delayed)
   JobPlan {
@@ -128,14 +128,14 @@ pub fn needed_jobs(db: State, tree_id: Str, tree: Tree, today: Date) -> List<Nee
   needed
 }
 
-// The other jobs that would miss their season if this one began a rest that ends on `rested`, on a
-// tree that would otherwise be ready on `ready`.
-pub fn delays(needed: [NeededJob], job_id: Str, ready: Date, rested: Date) -> List<Delay> {
-  claim promises.are_delays(needed, job_id, ready, rested, result)
+// The other jobs that would miss their season if this one began a rest that ends on `rest_end`, on
+// a tree that would otherwise be ready on `ready`.
+pub fn delays(needed: [NeededJob], job_id: Str, ready: Date, rest_end: Date) -> List<Delay> {
+  claim promises.are_delays(needed, job_id, ready, rest_end, result)
 
   needed.filter(other => other.id != job_id).filter_map(other => {
     from = max(ready, other.due)
-    slip = try planning.slip(other.details.months, from, max(from, rested))
+    slip = try planning.slip(other.details.months, from, max(from, rest_end))
     Delay { job_id: other.id, job: other.details.name, from: slip.from, to: slip.to }
   })
 }
@@ -147,28 +147,28 @@ pub fn unwarned_delays(
   tree_id: Str,
   job_id: Str,
   today: Date,
-  rested: Date,
+  rest_end: Date,
   warned: Map<Text, Date>,
 ) -> List<Delay> {
   claim succeeds == db.trees.has(tree_id)
   claim if succeeds {
-    result.is_empty() == promises.are_warned(db, tree_id, job_id, today, rested, warned)
+    result.is_empty() == promises.are_warned(db, tree_id, job_id, today, rest_end, warned)
   }
 
   needed = needed_jobs(db, tree_id, access.tree(db, tree_id), today)
   put_off = needed.map(job => NeededJob {
     ..job,
-    due: max(job.due, min(warned.get(job.id) else today, rested)),
+    due: max(job.due, min(warned.get(job.id) else today, rest_end)),
   })
 
-  unwarned = delays(put_off, job_id, rests.ready_on(db, tree_id, today), rested)
+  unwarned = delays(put_off, job_id, rests.ready_on(db, tree_id, today), rest_end)
   prove every i in 0..needed.size { put_off[i].id == needed[i].id }
   prove every delay in unwarned {
     from = max(today, warned.get(delay.job_id) else today)
     delay.job_id != job_id
       and promises.needs(db, tree_id, delay.job_id)
       and promises.is_earliest(db, tree_id, delay.job_id, from, delay.from)
-      and not promises.keeps_season(db, tree_id, delay.job_id, from, rested)
+      and not promises.keeps_season(db, tree_id, delay.job_id, from, rest_end)
   }
 
   prove if unwarned.first() is some(delay) {
@@ -177,7 +177,7 @@ pub fn unwarned_delays(
       tree_id,
       delay.job_id,
       max(today, warned.get(delay.job_id) else today),
-      rested,
+      rest_end,
     )
   }
 

@@ -124,7 +124,7 @@ pub spec fn stays_open(season: Season, from: Date, through: Date) -> Bool {
   }
 }
 
-// Nobody loses a season unwarned. `rested` is when the rest after this job would end. Unless
+// Nobody loses a season unwarned. `rest_end` is when the rest after this job would end. Unless
 // there's a warning of another job, that one is in season on every day from its earliest date until
 // then.
 pub spec fn misses_no_warning(
@@ -132,7 +132,7 @@ pub spec fn misses_no_warning(
   tree_id: Str,
   job_id: Str,
   today: Date,
-  rested: Date,
+  rest_end: Date,
   delays: [Delay],
 ) -> Bool {
   every other_id: Text {
@@ -141,21 +141,21 @@ pub spec fn misses_no_warning(
         and job_on(db, tree_id, other_id) is some(other) {
       delays.any(delay => delay.job_id == other_id) or every date: Date {
         if is_earliest(db, tree_id, other_id, today, date) {
-          stays_open(other.months, date, rested)
+          stays_open(other.months, date, rest_end)
         }
       }
     }
   }
 }
 
-// A warning names another job that the tree needs, whose season would close before `rested`. It
+// A warning names another job that the tree needs, whose season would close before `rest_end`. It
 // gives that job's earliest date as things stand, and its earliest date after the new rest.
 pub spec fn is_true_warning(
   db: State,
   tree_id: Str,
   job_id: Str,
   today: Date,
-  rested: Date,
+  rest_end: Date,
   delay: Delay,
 ) -> Bool {
   delay.job_id != job_id
@@ -163,8 +163,8 @@ pub spec fn is_true_warning(
     and job_on(db, tree_id, delay.job_id) is some(other)
     and delay.job == other.name
     and is_earliest(db, tree_id, delay.job_id, today, delay.from)
-    and not stays_open(other.months, delay.from, rested)
-    and is_earliest(db, tree_id, delay.job_id, rested, delay.to)
+    and not stays_open(other.months, delay.from, rest_end)
+    and is_earliest(db, tree_id, delay.job_id, rest_end, delay.to)
 }
 
 // These are just the warnings that are due, today, for doing this job on `day`.
@@ -177,9 +177,9 @@ pub spec fn are_warnings(
   delays: [Delay],
 ) -> Bool {
   job = job_on(db, tree_id, job_id) else return false
-  rested = planning.rest_end(day, job.rest_days)
-  misses_no_warning(db, tree_id, job_id, today, rested, delays)
-    and every delay in delays { is_true_warning(db, tree_id, job_id, today, rested, delay) }
+  rest_end = planning.rest_end(day, job.rest_days)
+  misses_no_warning(db, tree_id, job_id, today, rest_end, delays)
+    and every delay in delays { is_true_warning(db, tree_id, job_id, today, rest_end, delay) }
 }
 
 // A job is listed as it applies on this tree, with when it was last done, its earliest date and its
@@ -232,7 +232,7 @@ pub spec fn is_leave(
   tree_id: Str,
   job_id: Str,
   day: Date,
-  rested: Date,
+  rest_end: Date,
   today: Date,
 ) -> Bool {
   db.requests.row(id) is some(request)
@@ -241,14 +241,14 @@ pub spec fn is_leave(
     and request.status is :approved(from, covers)
     and from <= day
     and every number: Int {
-      if rests.runs_into(db, tree_id, number, day, rested) { covers.has(number) }
+      if rests.runs_into(db, tree_id, number, day, rest_end) { covers.has(number) }
     }
 }
 
 // An entry is shown with the job and the dates that were saved.
 pub spec fn is_as_saved(db: State, tree_id: Str, shown: Clash) -> Bool {
   db.entries.row((tree_id, shown.number)) is some(saved)
-    and (shown.day == saved.day and shown.ready_on == saved.ready_on)
+    and (shown.day == saved.day and shown.rest_end == saved.rest_end)
     and db.jobs.row(saved.job_id)?.details.name == shown.job
 }
 
@@ -288,18 +288,18 @@ pub spec fn is_outlook(
   outlook: Outlook,
 ) -> Bool {
   job = job_on(db, tree_id, job_id) else return false
-  rested = planning.rest_end(day, job.rest_days)
+  rest_end = planning.rest_end(day, job.rest_days)
   outlook.day == day
     and are_warnings(db, tree_id, job_id, day, today, outlook.delays)
     and is_too_soon_warning(db, tree_id, job_id, day, outlook.too_soon)
     and (every number: Int {
       outlook.clashes.any(shown => shown.number == number)
-        == rests.runs_into(db, tree_id, number, day, rested)
+        == rests.runs_into(db, tree_id, number, day, rest_end)
     })
     and (every shown in outlook.clashes { is_as_saved(db, tree_id, shown) })
     and every date: Date {
       (date >= outlook.ready_on)
-        == (date >= today and date >= rested and rests.have_ended(db, tree_id, date))
+        == (date >= today and date >= rest_end and rests.have_ended(db, tree_id, date))
     }
 }
 
@@ -313,10 +313,10 @@ pub spec fn hurdle(
   day: Date,
   today: Date,
 ) -> Hurdle? {
-  rested = planning.rest_end(day, (try job_on(db, tree_id, job_id)).rest_days)
-  if not rests.runs_into_any(db, tree_id, day, rested) { return :no_rest }
+  rest_end = planning.rest_end(day, (try job_on(db, tree_id, job_id)).rest_days)
+  if not rests.runs_into_any(db, tree_id, day, rest_end) { return :no_rest }
   has_leave = any id: Text {
-    is_leave(db, id, user_id, tree_id, job_id, day, rested, today)
+    is_leave(db, id, user_id, tree_id, job_id, day, rest_end, today)
   }
 
   if has_leave { return :has_leave }
@@ -348,28 +348,28 @@ pub spec fn is_possible(db: State, work: Work, today: Date) -> Bool {
     and (work.is_day_chosen or work.day == today)
 }
 
-// Counting from `from`, this job is in season on every day from its earliest date until `rested`.
-pub spec fn keeps_season(db: State, tree_id: Str, job_id: Str, from: Date, rested: Date) -> Bool {
+// Counting from `from`, this job is in season on every day from its earliest date until `rest_end`.
+pub spec fn keeps_season(db: State, tree_id: Str, job_id: Str, from: Date, rest_end: Date) -> Bool {
   job_on(db, tree_id, job_id) is some(job) and every date: Date {
-    if is_earliest(db, tree_id, job_id, from, date) { stays_open(job.months, date, rested) }
+    if is_earliest(db, tree_id, job_id, from, date) { stays_open(job.months, date, rest_end) }
   }
 }
 
-// A rest until `rested` costs no other job a season, except those before the date that the person
+// A rest until `rest_end` costs no other job a season, except those before the date that the person
 // was warned of for that job.
 pub spec fn are_warned(
   db: State,
   tree_id: Str,
   job_id: Str,
   today: Date,
-  rested: Date,
+  rest_end: Date,
   warned: Map<Text, Date>,
 ) -> Bool {
   opaque
 
   every other_id: Text {
     if other_id != job_id and needs(db, tree_id, other_id) {
-      keeps_season(db, tree_id, other_id, max(today, warned.get(other_id) else today), rested)
+      keeps_season(db, tree_id, other_id, max(today, warned.get(other_id) else today), rest_end)
     }
   }
 }
@@ -413,13 +413,13 @@ pub spec fn is_request_card(db: State, today: Date, card: OpenRequest) -> Bool {
 // A report's card shows just the entries that were recorded before it and that it runs into.
 pub spec fn is_report_card(db: State, card: Report) -> Bool {
   db.entries.row((card.tree_id, card.entry.number)) is some(saved)
-    and (card.entry.day == saved.day and card.entry.ready_on == saved.ready_on)
+    and (card.entry.day == saved.day and card.entry.rest_end == saved.rest_end)
     and db.jobs.row(saved.job_id)?.details.name == card.entry.job
     and (every shown in card.clashes { is_as_saved(db, card.tree_id, shown) })
     and every number: Int {
       card.clashes.any(shown => shown.number == number)
         == (number < card.entry.number
-          and rests.runs_into(db, card.tree_id, number, card.entry.day, card.entry.ready_on))
+          and rests.runs_into(db, card.tree_id, number, card.entry.day, card.entry.rest_end))
     }
 }
 
@@ -477,13 +477,13 @@ pub spec fn are_delays(
   needed: [NeededJob],
   job_id: Str,
   ready: Date,
-  rested: Date,
+  rest_end: Date,
   delays: [Delay],
 ) -> Bool {
   (every other in needed {
     other.id == job_id or delays.any(delay => delay.job_id == other.id) or every date: Date {
       if is_first_in(other.details.months, max(ready, other.due), date) {
-        stays_open(other.details.months, date, rested)
+        stays_open(other.details.months, date, rest_end)
       }
     }
   })
@@ -493,8 +493,8 @@ pub spec fn are_delays(
           and other.id != job_id
           and delay.job == other.details.name
           and is_first_in(other.details.months, max(ready, other.due), delay.from)
-          and not stays_open(other.details.months, delay.from, rested)
-          and is_first_in(other.details.months, rested, delay.to)
+          and not stays_open(other.details.months, delay.from, rest_end)
+          and is_first_in(other.details.months, rest_end, delay.to)
       }
     }
 }
@@ -507,15 +507,15 @@ pub proof fn delays_are_warnings(
   job_id: Str,
   today: Date,
   ready: Date,
-  rested: Date,
+  rest_end: Date,
   delays: [Delay],
 ) {
   require are_needed(db, tree_id, today, needed)
-    and are_delays(needed, job_id, ready, rested, delays)
+    and are_delays(needed, job_id, ready, rest_end, delays)
   require every day: Date {
     (day >= ready) == (day >= today and rests.have_ended(db, tree_id, day))
   }
 
-  claim misses_no_warning(db, tree_id, job_id, today, rested, delays)
-  claim every delay in delays { is_true_warning(db, tree_id, job_id, today, rested, delay) }
+  claim misses_no_warning(db, tree_id, job_id, today, rest_end, delays)
+  claim every delay in delays { is_true_warning(db, tree_id, job_id, today, rest_end, delay) }
 }

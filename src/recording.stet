@@ -74,11 +74,11 @@ export mutation record_today(
 // A rest that's in the way is told of before a lost season, since trying again wouldn't help.
 fn record_if_allowed(edit db: State, edit tx: Tx, work: Work) -> Int {
   var entry = new_entry(db, tx, work)
-  clashes = rests.clashes(db, work.tree_id, entry.day, entry.ready_on)
+  clashes = rests.clashes(db, work.tree_id, entry.day, entry.rest_end)
   today = planning.today(tx.now)
   if clashes.last() is some(latest) {
     id = requests.find_leave(
-      db, tx.user_id, work.tree_id, work.job_id, work.day, entry.ready_on, today,
+      db, tx.user_id, work.tree_id, work.job_id, work.day, entry.rest_end, today,
     ) else fail needs_approval(db, tx, work, latest)
     check_warned(db, work, entry, today)
     db.requests.put(id, Request { ..access.request(db, id), status: :used })
@@ -94,7 +94,7 @@ fn record_if_allowed(edit db: State, edit tx: Tx, work: Work) -> Int {
 // Records work that's known to run into no rest, as the sample trees' is.
 pub fn record_ordinary(edit db: State, tx: Tx, work: Work) {
   entry = new_entry(db, tx, work)
-  if rests.clashes(db, work.tree_id, entry.day, entry.ready_on).last() is some(latest) {
+  if rests.clashes(db, work.tree_id, entry.day, entry.rest_end).last() is some(latest) {
     fail needs_approval(db, tx, work, latest)
   }
 
@@ -114,13 +114,13 @@ export mutation record_in_rest(
     db.entries.row((work.tree_id, old db.entry_count(work.tree_id) + 1)) is some(saved)
       and every number: Int {
         seen.value.has(number)
-          == rests.runs_into(old db, work.tree_id, number, saved.day, saved.ready_on)
+          == rests.runs_into(old db, work.tree_id, number, saved.day, saved.rest_end)
       }
   }
 
   access.check_owner(tx, "approve work during a rest")
   var entry = new_entry(db, tx, work)
-  clashes = rests.clashes(db, work.tree_id, entry.day, entry.ready_on)
+  clashes = rests.clashes(db, work.tree_id, entry.day, entry.rest_end)
   seen.check_unchanged(
     clashes,
     "Not saved. This tree's rests have just changed, so look at them again.",
@@ -140,7 +140,7 @@ export mutation report(edit db: State, edit tx: Tx, work: Work) -> Int {
 
   var entry = new_entry(db, tx, work)
   check_warned(db, work, entry, planning.today(tx.now))
-  if rests.clashes(db, work.tree_id, entry.day, entry.ready_on).is_empty() {
+  if rests.clashes(db, work.tree_id, entry.day, entry.rest_end).is_empty() {
     marks.add_if_due(db, edit tx, work.tree_id, edit entry)
   } else {
     entry.approval = :waiting
@@ -192,7 +192,7 @@ fn new_entry(db: State, tx: Tx, work: Work) -> Entry {
   Entry {
     job_id: work.job_id,
     day: work.day,
-    ready_on: planning.rest_end(work.day, rest_days),
+    rest_end: planning.rest_end(work.day, rest_days),
     note: work.note,
     author_id: tx.user_id,
     recorded_at: tx.now,
@@ -219,11 +219,11 @@ fn check_warned(db: State, work: Work, entry: Entry, today: Date) {
   claim succeeds
     == (work.day != today
       or db.trees.has(work.tree_id)
-        and promises.are_warned(db, work.tree_id, work.job_id, today, entry.ready_on, work.warned))
+        and promises.are_warned(db, work.tree_id, work.job_id, today, entry.rest_end, work.warned))
 
   if work.day != today { return }
   unwarned =
-    plans.unwarned_delays(db, work.tree_id, work.job_id, today, entry.ready_on, work.warned)
+    plans.unwarned_delays(db, work.tree_id, work.job_id, today, entry.rest_end, work.warned)
   if unwarned.is_empty() { return }
   losses = unwarned.map(it => "{it.job} miss its season and wait until {wording.day(it.to)}")
   fail calls.invalid(
@@ -243,7 +243,7 @@ fn needs_approval(db: State, tx: Tx, work: Work, number: Int) -> calls.CallError
   (who, job) = (account.name_of(db, other.author_id), access.job_of(db, other.job_id).name)
   when = if tx.now - other.recorded_at < 5m { "has just recorded" } else { "recorded" }
   reason = if other.day <= work.day {
-    "so the tree rests until {wording.day(other.ready_on)}"
+    "so the tree rests until {wording.day(other.rest_end)}"
   } else {
     "which would fall in the rest after this job"
   }

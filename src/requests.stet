@@ -29,7 +29,7 @@ export mutation ask(
     asker_id: tx.user_id,
     reason,
     asked_on: today,
-    lapses_on: end_of_rest(db, tree_id, today),
+    lapses_on: ready_on_if_resting(db, tree_id, today),
   }
 
   if db.requests.all().values().any(other => is_repeat(request, other)) {
@@ -63,7 +63,7 @@ export mutation approve(edit db: State, edit tx: Tx, id: Text, seen: Seen<List<I
   _ = access.job_for_tree(db, request.tree_id, request.job_id)
   today = planning.today(tx.now)
   (lapses_on, covers) =
-    (end_of_rest(db, request.tree_id, today), rests.running(db, request.tree_id, today))
+    (ready_on_if_resting(db, request.tree_id, today), rests.running(db, request.tree_id, today))
   seen.check_unchanged(
     covers,
     "Not approved. This tree's rests have just changed, so look at them again.",
@@ -120,7 +120,7 @@ pub fn last_day(db: State, tree_id: Str, today: Date) -> Date {
   rests.ready_on(db, tree_id, today).plus_days(-1) else panic("there's a day before today")
 }
 
-fn end_of_rest(db: State, tree_id: Str, today: Date) -> Date {
+fn ready_on_if_resting(db: State, tree_id: Str, today: Date) -> Date {
   ready = rests.ready_on(db, tree_id, today)
   if ready == today {
     fail calls.invalid("This tree isn't resting, so the work needs no approval.")

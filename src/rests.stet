@@ -7,7 +7,7 @@ import ./state { Entry, State }
 pub spec fn have_ended(db: State, tree_id: Str, day: Date) -> Bool {
   every number: Int {
     if db.entries.row((tree_id, number)) is some(entry) and entry.crossed_out_by is none {
-      entry.ready_on <= day
+      entry.rest_end <= day
     }
   }
 }
@@ -17,7 +17,7 @@ pub spec fn have_ended(db: State, tree_id: Str, day: Date) -> Bool {
 pub spec fn runs_into(db: State, tree_id: Str, number: Int, day: Date, rest_end: Date) -> Bool {
   db.entries.row((tree_id, number)) is some(other)
     and other.crossed_out_by is none
-    and (other.day <= day and day < other.ready_on or day < other.day and other.day < rest_end)
+    and (other.day <= day and day < other.rest_end or day < other.day and other.day < rest_end)
 }
 
 pub spec fn runs_into_any(db: State, tree_id: Str, day: Date, rest_end: Date) -> Bool {
@@ -29,7 +29,7 @@ pub spec fn runs_into_any(db: State, tree_id: Str, day: Date, rest_end: Date) ->
 pub spec fn is_new(db: State, tree_id: Str, number: Int, last: Int, day: Date) -> Bool {
   number > last
     and db.entries.row((tree_id, number)) is some(entry)
-    and (entry.day < entry.ready_on and day < entry.ready_on)
+    and (entry.day < entry.rest_end and day < entry.rest_end)
 }
 
 // The first day from today on which the tree isn't resting.
@@ -41,7 +41,7 @@ pub fn ready_on(db: State, tree_id: Str, today: Date) -> Date {
   keys = db.entries.all().under(tree_id).keys()
   rest_ends = keys.map(key => {
     entry = db.entries.get(key) else panic("the walk has just found it")
-    if entry.crossed_out_by is none { entry.ready_on } else { today }
+    if entry.crossed_out_by is none { entry.rest_end } else { today }
   })
 
   planning.ready_on(rest_ends, today)
@@ -50,7 +50,7 @@ pub fn ready_on(db: State, tree_id: Str, today: Date) -> Date {
 // Whether new work on `day`, whose own rest ends on `rest_end`, needs approval because of `other`.
 // Either it falls in the other's rest, or it's dated earlier and puts the other inside its own.
 pub fn clash(other: Entry, day: Date, rest_end: Date) -> Bool {
-  other.crossed_out_by is none and (other.day <= day < other.ready_on or day < other.day < rest_end)
+  other.crossed_out_by is none and (other.day <= day < other.rest_end or day < other.day < rest_end)
 }
 
 // The numbers of the tree's entries that the new work clashes with.
@@ -88,7 +88,7 @@ pub fn has_new(db: State, tree_id: Str, covers: [Int], last: Int, day: Date) -> 
     key.1 > last
       and not covers.has(key.1)
       and db.entries.get(key) is some(entry)
-      and max(entry.day, day) < entry.ready_on
+      and max(entry.day, day) < entry.rest_end
   })
 }
 

@@ -81,7 +81,7 @@ pub fn is_true(after: State, tx: Tx, tree_id: Str, entry: Entry) -> Bool {
     and (entry.day.year >= 1900 and entry.day <= planning.today(tx.now))
     and is_needed(after, tree_id, entry.job_id)
     and after.jobs.get(entry.job_id) is some(job)
-    and time.days_between(entry.day, entry.ready_on)
+    and time.days_between(entry.day, entry.rest_end)
       == (after.own_settings.get((tree_id, entry.job_id))?.own.rest_days else job.details.rest_days)
 }
 
@@ -140,7 +140,7 @@ fn respects_rests(
   if number <= before.entry_count(tree_id) { return false }
   if not is_owner and number != before.entry_count(tree_id) + 1 { return false }
   if clashes_within_change(before, after, tree_id, number, entry) { return false }
-  clashes = rests.clashes(before, tree_id, entry.day, entry.ready_on)
+  clashes = rests.clashes(before, tree_id, entry.day, entry.rest_end)
   if clashes.is_empty() { return entry.approval is :not_needed }
   match entry.approval {
     :not_needed | :refused(_) => false
@@ -161,7 +161,7 @@ fn clashes_within_change(
   number: Int,
   entry: Entry,
 ) -> Bool {
-  rests.clashes(after, tree_id, entry.day, entry.ready_on)
+  rests.clashes(after, tree_id, entry.day, entry.rest_end)
     .any(other => { other < number and not before.entries.has((tree_id, other)) })
 }
 

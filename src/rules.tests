@@ -32,8 +32,8 @@ fn advice_by(author_id: Str) -> state.Advice {
 }
 
 fn repotted(day: Str, author_id: Str) -> Entry {
-  ready_on = planning.rest_end(on(day), 30)
-  Entry { job_id: "repot", day: on(day), ready_on, note: "", author_id, recorded_at: now }
+  rest_end = planning.rest_end(on(day), 30)
+  Entry { job_id: "repot", day: on(day), rest_end, note: "", author_id, recorded_at: now }
 }
 
 // Yui repotted the pine on January 10, so it rested until February 9. She has just repotted the
@@ -137,7 +137,7 @@ test "a new entry is its author's own, is for a day that has come, and has its j
   expect may_add(who, honest)
   expect not may_add(who, repotted("2027-03-01", "yui"))
   expect not may_add(who, repotted("2027-03-02", who))
-  expect not may_add(who, Entry { ..honest, ready_on: on("2027-03-30") })
+  expect not may_add(who, Entry { ..honest, rest_end: on("2027-03-30") })
   expect not may_add(who, Entry { ..honest, recorded_at: now + 1h })
   expect not may_add(who, Entry { ..honest, crossed_out_by: who })
   expect may_add(who, repotted("1900-01-01", who)) and not may_add(who, repotted("1899-12-31", who))
@@ -151,7 +151,7 @@ test "a new entry has its tree's own rest, and not the job's or another tree's" 
   (who, rest) = (each("ken", "owner"), each(0, 10, 30, 60))
   entry = Entry {
     ..repotted("2027-03-01", who),
-    ready_on: planning.rest_end(on("2027-03-01"), rest),
+    rest_end: planning.rest_end(on("2027-03-01"), rest),
   }
 
   expect is_allowed_in(before, now, who, db => db.entries.put(("pine", 2), entry))
@@ -313,7 +313,7 @@ fn may_use(
   at = noon(today)
   entry = Entry {
     ..repotted(day, user_id),
-    ready_on: planning.rest_end(on(day), before.jobs.get("repot")?.details.rest_days else never),
+    rest_end: planning.rest_end(on(day), before.jobs.get("repot")?.details.rest_days else never),
     recorded_at: at,
     approval: :given_in_advance(id),
   }

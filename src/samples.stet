@@ -162,7 +162,7 @@ export mutation add_sample_trees(edit db: State, edit tx: Tx) {
         key.1 <= db.entries.count_in(:under(key.0)) and every number: Int {
           if db.entries.row((key.0, number)) is some(other)
               and (number < key.1 or earlier.row((key.0, number)) is not none) {
-            not rests.clash(other, entry.day, entry.ready_on)
+            not rests.clash(other, entry.day, entry.rest_end)
           }
         }
       }

@@ -5,7 +5,6 @@ import ./helpers { on }
 import ./main { play }
 import ./people { invited }
 import ./plans
-import ./requests
 
 with scenarios
 

@@ -74,11 +74,11 @@ pub type Approval =
   | refused(owner_id: Text)
   | given_in_advance(request_id: Text)
 
-// A piece of work in a tree's journal. The tree rests from `day` up to the day before `ready_on`.
+// A piece of work in a tree's journal. The tree rests from `day` up to the day before `rest_end`.
 pub data Entry {
   job_id: Text,
   day: Date,
-  ready_on: Date,
+  rest_end: Date,
   note: Note,
   author_id: Text,
   recorded_at: Moment,
@@ -86,6 +86,8 @@ pub data Entry {
   crossed_out_by: Text? = none,  // An entry that was a mistake stays readable, but begins no rest.
   is_marked: Bool = false,  // "Recorded during a rest", for work whose own day needed no approval
 }
+
+pub Entry is store.Row { rest_end as "ready_on" }  // as gardens have saved it
 
 // `done` has the tree id and the job id of each entry that isn't crossed out.
 pub data EntryIndexes { waiting: store.Index<Moment>, done: store.Index<(Text, Text)> }

@@ -448,7 +448,7 @@ fn compare(db: State, model: Model) {
 
   rest_ends = model.running()
     .map(number => after(model.done[number - 1].day, model.done[number - 1].rest_days))
-  expect plan.rest?.ready_on == rest_ends.max()
+  expect plan.rest?.rest_end == rest_ends.max()
   entries = journal.of(db, ken, "pine").sorted_by(it => it.number)
   expect entries.map(it => (it.standing, it.is_marked, it.crossed_out_by is none))
     == model.done.map(it => (it.standing, it.is_marked, it.counts))

@@ -88,7 +88,7 @@ test "a tap isn't taken for one that has been crossed out" {
     expect tab.texts(css("#notices")).all(it => it.is_blank())
     press(tab, pine_repotting)
     expect garden.entries(garden.pine).map(it => it.crossed_out_by) == [none, "Haruko"]
-    expect garden.rest_end() == on("2027-03-31")
+    expect garden.resting_until() == on("2027-03-31")
   })
 }
 
@@ -106,7 +106,7 @@ test "nor is a press in the form, which keeps its note" {
     press(tab, "Record it")
     expect garden.entries(garden.pine).map(it => (it.note, it.crossed_out_by))
       == [("Akadama", none), ("Akadama", "Haruko")]
-    expect garden.rest_end() == on("2027-03-31")
+    expect garden.resting_until() == on("2027-03-31")
   })
 }
 

@@ -59,7 +59,7 @@ test "a rest that's lengthened while the form is being sent costs no season unti
     expect tab.texts(css("dialog .delays li"))
       == ["This would push Repotting past its season and into next year, to Feb 1, 2028."]
     tab.click("Record it")
-    expect garden.rest_end() == on("2027-04-01")
+    expect garden.resting_until() == on("2027-04-01")
   })
 }
 
@@ -88,7 +88,7 @@ test "one message names every season that a tap would cost" {
     regain_signal(tab)
     tab.click(pine_pruning)
     expect garden.journal() == ["2027-03-01 Pruning Kenji"]
-    expect garden.rest_end() == on("2027-04-01")
+    expect garden.resting_until() == on("2027-04-01")
   })
 }
 

@@ -48,7 +48,7 @@ pub view Clashes(clashes: List<Clash>, day: Date, today: Date) {
       <li>
         "{entry.author} recorded " <b>{entry.job}</b> " for {wording.day(entry.day, today)}, "
         if entry.day <= day {
-          "so the tree rests until {wording.day(entry.ready_on, today)}."
+          "so the tree rests until {wording.day(entry.rest_end, today)}."
         } else {
           "which would fall in the rest after this job."
         }

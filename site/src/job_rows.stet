@@ -100,5 +100,5 @@ fn why(plan: TreePlan, job: JobPlan) -> Text {
   }
 
   if job.waits_until_due { return "Not due yet" }
-  if plan.rest?.ready_on == job.earliest { "When the rest ends" } else { "When its season opens" }
+  if plan.rest?.rest_end == job.earliest { "When the rest ends" } else { "When its season opens" }
 }

@@ -6,12 +6,12 @@ import ./wording
 
 pub view RestStatus(plan: TreePlan) {
   if plan.rest is some(rest) {
-    left = time.days_between(plan.today, rest.ready_on)
-    length = time.days_between(rest.day, rest.ready_on)
+    left = time.days_between(plan.today, rest.rest_end)
+    length = time.days_between(rest.day, rest.rest_end)
     <div class="rest-status">
       <p class="resting">
         <Icon name={icons.moon}/>
-        <strong>"Resting until {wording.day(rest.ready_on, plan.today)}"</strong>
+        <strong>"Resting until {wording.day(rest.rest_end, plan.today)}"</strong>
         <small>"{wording.days(left)} left"</small>
       </p>
       <progress aria-label="Days rested" max={length} value={length - left}></progress>

@@ -46,7 +46,7 @@ pub view Timeline(plan: TreePlan, job: JobPlan) {
     }
     <span class="past" style.width="{@now.round_to(1)}%"></span>
     if plan.rest is some(rest) {
-      <Stretch class="rest" today={plan.today} until={rest.ready_on}/>
+      <Stretch class="rest" today={plan.today} until={rest.rest_end}/>
     }
     if job.due > plan.today {
       <Stretch class="not-due" today={plan.today} until={job.due}/>

@@ -78,10 +78,10 @@ view CrossOutButton(tree_id: Str, entry: ListedEntry) {
 }
 
 fn rest_words(entry: ListedEntry, today: Date) -> Text {
-  if entry.ready_on == entry.day or entry.crossed_out_by is not none { return "" }
-  if entry.ready_on > today {
-    return " · resting until {wording.day(entry.ready_on, today)}"
+  if entry.rest_end == entry.day or entry.crossed_out_by is not none { return "" }
+  if entry.rest_end > today {
+    return " · resting until {wording.day(entry.rest_end, today)}"
   }
 
-  " · rested {wording.days(time.days_between(entry.day, entry.ready_on))}"
+  " · rested {wording.days(time.days_between(entry.day, entry.rest_end))}"
 }
