@@ -4,11 +4,11 @@ import ./planning
 import ./promises
 import ./state { JobDetails, State }
 
-const last_day = Date { year: 9999, month: 12, day: 31 }
+const end_of_time = Date { year: 9999, month: 12, day: 31 }
 
 // The day of the job's latest entry on this tree that isn't crossed out, of those dated `through`
 // or earlier.
-pub fn last_done(db: State, tree_id: Str, job_id: Str, through: Date = last_day) -> Date? {
+pub fn last_done(db: State, tree_id: Str, job_id: Str, through: Date = end_of_time) -> Date? {
   claim promises.is_last_done(db, tree_id, job_id, through, result)
 
   keys = db.entries.all_with_key(it => it.done, (tree_id, job_id)).keys()

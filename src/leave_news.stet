@@ -20,7 +20,8 @@ table news_of(was: Stage, now: Stage, is_end_mailed: Bool) -> News? {
   _                                | _          | _     => none
 }
 
-data Due { request_id: Text, news: News }
+// A mail that has to go to the holder of this leave.
+data Letter { request_id: Text, news: News }
 
 pub fn tell_holders(before: State, edit after: State, edit tx: Tx) {
   // Nobody is left believing in leave that has stopped.
@@ -39,26 +40,26 @@ pub fn tell_holders(before: State, edit after: State, edit tx: Tx) {
   }
 
   today = planning.today(tx.now)
-  all_due = find_due(before, after, today)
+  letters = letters_to_send(before, after, today)
   spec start = after
-  for done, due in all_due {
+  for done, letter in letters {
     invariant only_adds_news(before, start, after, today)
     invariant if done == 0 { identical(after.unsent_mail, start.unsent_mail) }
     invariant every user_id: Text {
       promises.unsent_count(after, user_id) >= promises.unsent_count(start, user_id)
     }
 
-    invariant every told in all_due[..done] {
+    invariant every told in letters[..done] {
       start.requests.row(told.request_id) is some(leave)
         and promises.unsent_count(after, leave.asker_id)
           > promises.unsent_count(start, leave.asker_id)
     }
 
-    leave = after.requests.get(due.request_id) else panic("requests are never removed")
-    text = text_of(after, leave, due.news, today)
+    leave = after.requests.get(letter.request_id) else panic("requests are never removed")
+    text = text_of(after, leave, letter.news, today)
     notices.tell_asker(edit after, edit tx, leave.asker_id, text)
-    if due.news is :ended {
-      after.requests.put(due.request_id, Request { ..leave, is_end_mailed: true })
+    if letter.news is :ended {
+      after.requests.put(letter.request_id, Request { ..leave, is_end_mailed: true })
     }
   }
 }
@@ -89,22 +90,22 @@ spec fn is_same_garden(before: State, after: State) -> Bool {
     and identical(before.trees, after.trees)
 }
 
-fn find_due(before: State, after: State, today: Date) -> List<Due> {
+fn letters_to_send(before: State, after: State, today: Date) -> List<Letter> {
   claim every id: Text {
     if promises.is_leave_stopped(before, after, id, today)
         and before.requests.row(id)?.is_end_mailed == false {
-      result.any(due => due.request_id == id)
+      result.any(letter => letter.request_id == id)
     }
   }
 
-  claim every due in result {
-    if due.news is :ended { is_ended(before, after, due.request_id, today) }
+  claim every letter in result {
+    if letter.news is :ended { is_ended(before, after, letter.request_id, today) }
   }
 
   claim if is_same_garden(before, after) { result.is_empty() }
 
   ids = before.requests.all_by(it => it.leave).keys()
-  ids.filter_map(id => Due { request_id: id, news: try news_for(before, after, id, today) })
+  ids.filter_map(id => Letter { request_id: id, news: try news_for(before, after, id, today) })
 }
 
 fn news_for(before: State, after: State, id: Str, today: Date) -> News? {

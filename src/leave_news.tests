@@ -364,18 +364,18 @@ test "after any step, each helper is mailed just what their cards' changes call 
     for step in steps {
       since = checkpoint()
       take_step(edit garden, step) catch e { expect e.kind is :forbidden | :invalid | :not_found }
-      var due = Map<Text, List<Text>>()
+      var expected = Map<Text, List<Text>>()
       for card in cards(garden) {
         edit earlier = stages.get_or_insert(card.id, [])
         if mail_for(garden, card, earlier) is some(text) {
-          due.get_or_insert(card.asker, []).push(text)
+          expected.get_or_insert(card.asker, []).push(text)
         }
 
         earlier.push(card.stage)
       }
 
       for name in ["Kenji", "Yui"] {
-        expect mail_to(name.lower_ascii(), since).sorted() == (due.get(name) else []).sorted()
+        expect mail_to(name.lower_ascii(), since).sorted() == (expected.get(name) else []).sorted()
       }
     }
   })
@@ -399,12 +399,14 @@ test "a helper gets each mail once and in order, through outages and restarts" (
     garden = repotted()
     garden.give_leave(garden.yui, garden.pruning)
     since = checkpoint()
-    var due = List<Text>()
+    var expected = List<Text>()
     for index, spell in spells {
       set_peer("smtp", if spell.is_relay_down { :down } else { :ok }, optional: true)
       is_retired = index % 2 == 0
       garden.set_retired(garden.pruning, is_retired)
-      due.push(if is_retired { on_hold(pruning) } else { good_again(pruning, "March 30, 2027") })
+      expected.push(
+        if is_retired { on_hold(pruning) } else { good_again(pruning, "March 30, 2027") }
+      )
       wait(spell.gap.length)
       if spell.is_restarted {
         send_sigterm()
@@ -414,6 +416,6 @@ test "a helper gets each mail once and in order, through outages and restarts" (
 
     set_peer("smtp", :ok)
     wait(15m)
-    expect mail_to("yui", since) == due
+    expect mail_to("yui", since) == expected
   })
 }

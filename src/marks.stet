@@ -11,14 +11,14 @@ import ./state { Entry, State }
 import ./wording
 
 // Whether someone of this rank gets the mark today, on an entry whose day needs no approval.
-pub fn is_due(db: State, rank: Int, tree_id: Str, today: Date) -> Bool {
+pub fn applies(db: State, rank: Int, tree_id: Str, today: Date) -> Bool {
   access.has_late_work_marked(rank) and rests.ready_on(db, tree_id, today) > today
 }
 
 // Call this just before saving an entry whose day needs no approval.
-pub fn add_if_due(db: State, edit tx: Tx, tree_id: Str, edit entry: Entry) {
+pub fn add_if_it_applies(db: State, edit tx: Tx, tree_id: Str, edit entry: Entry) {
   today = planning.today(tx.now)
-  if not is_due(db, tx.role, tree_id, today) { return }
+  if not applies(db, tx.role, tree_id, today) { return }
   entry.is_marked = true
 
   // Someone may be copying in a notebook, so one mail a day is enough.

@@ -74,7 +74,7 @@ export query of_work(
     ready_on: max(ready, rest_end),
     clashes: journal.numbered(db, tree_id, clashes),
     hurdle: hurdle(not clashes.is_empty(), has_leave, access.may_approve(user)),
-    will_be_marked: clashes.is_empty() and marks.is_due(db, user.role, tree_id, today),
+    will_be_marked: clashes.is_empty() and marks.applies(db, user.role, tree_id, today),
     delays,
     too_soon: dues.too_soon(db, tree_id, job_id, job, work_day),
   }

@@ -97,7 +97,7 @@ fn plan_job(
   delayed = delays(needed, job.id, ready, rest_end)
   proof promises.delays_are_warnings(db, tree_id, needed, job.id, today, ready, rest_end, delayed)
   prove promises.is_earliest(db, tree_id, job.id, today, earliest)
-  prove promises.are_warnings(db, tree_id, job.id, today, today, delayed)
+  prove promises.lists_just_the_lost_seasons(db, tree_id, job.id, today, today, delayed)
   JobPlan {
     id: job.id,
     details: job.details,
@@ -152,7 +152,8 @@ pub fn unwarned_delays(
 ) -> List<Delay> {
   claim succeeds == db.trees.has(tree_id)
   claim if succeeds {
-    result.is_empty() == promises.are_warned(db, tree_id, job_id, today, rest_end, warned)
+    result.is_empty()
+      == promises.rest_keeps_unwarned_seasons(db, tree_id, job_id, today, rest_end, warned)
   }
 
   needed = needed_jobs(db, tree_id, access.tree(db, tree_id), today)

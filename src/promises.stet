@@ -124,9 +124,15 @@ pub spec fn stays_open(season: Season, from: Date, through: Date) -> Bool {
   }
 }
 
-// Nobody loses a season unwarned. `rest_end` is when the rest after this job would end. Unless
-// there's a warning of another job, that one is in season on every day from its earliest date until
-// then.
+// Counting from `from`, this job is in season on every day from its earliest date until `rest_end`.
+pub spec fn keeps_season(db: State, tree_id: Str, job_id: Str, from: Date, rest_end: Date) -> Bool {
+  job_on(db, tree_id, job_id) is some(job) and every date: Date {
+    if is_earliest(db, tree_id, job_id, from, date) { stays_open(job.months, date, rest_end) }
+  }
+}
+
+// Nobody loses a season unwarned. If this job began a rest until `rest_end`, every other would keep
+// its season or be named in a warning.
 pub spec fn misses_no_warning(
   db: State,
   tree_id: Str,
@@ -136,14 +142,9 @@ pub spec fn misses_no_warning(
   delays: [Delay],
 ) -> Bool {
   every other_id: Text {
-    if other_id != job_id
-        and needs(db, tree_id, other_id)
-        and job_on(db, tree_id, other_id) is some(other) {
-      delays.any(delay => delay.job_id == other_id) or every date: Date {
-        if is_earliest(db, tree_id, other_id, today, date) {
-          stays_open(other.months, date, rest_end)
-        }
-      }
+    if other_id != job_id and needs(db, tree_id, other_id) {
+      delays.any(delay => delay.job_id == other_id)
+        or keeps_season(db, tree_id, other_id, today, rest_end)
     }
   }
 }
@@ -167,8 +168,9 @@ pub spec fn is_true_warning(
     and is_earliest(db, tree_id, delay.job_id, rest_end, delay.to)
 }
 
-// These are just the warnings that are due, today, for doing this job on `day`.
-pub spec fn are_warnings(
+// `delays` has a true warning of each season that doing this job on `day` would cost, as things
+// stand today, and no other.
+pub spec fn lists_just_the_lost_seasons(
   db: State,
   tree_id: Str,
   job_id: Str,
@@ -190,7 +192,7 @@ pub spec fn is_job_plan(db: State, tree_id: Str, today: Date, plan: JobPlan) -> 
     and own(db, tree_id, plan.id) == plan.own
     and is_last_done(db, tree_id, plan.id, end_of_time, plan.last_done)
     and is_earliest(db, tree_id, plan.id, today, plan.earliest)
-    and are_warnings(db, tree_id, plan.id, today, today, plan.delays)
+    and lists_just_the_lost_seasons(db, tree_id, plan.id, today, today, plan.delays)
 }
 
 // A tree's plan has every job that it needs, and no other.
@@ -290,7 +292,7 @@ pub spec fn is_outlook(
   job = job_on(db, tree_id, job_id) else return false
   rest_end = planning.rest_end(day, job.rest_days)
   outlook.day == day
-    and are_warnings(db, tree_id, job_id, day, today, outlook.delays)
+    and lists_just_the_lost_seasons(db, tree_id, job_id, day, today, outlook.delays)
     and is_too_soon_warning(db, tree_id, job_id, day, outlook.too_soon)
     and (every number: Int {
       outlook.clashes.any(shown => shown.number == number)
@@ -348,16 +350,9 @@ pub spec fn is_possible(db: State, work: Work, today: Date) -> Bool {
     and (work.is_day_chosen or work.day == today)
 }
 
-// Counting from `from`, this job is in season on every day from its earliest date until `rest_end`.
-pub spec fn keeps_season(db: State, tree_id: Str, job_id: Str, from: Date, rest_end: Date) -> Bool {
-  job_on(db, tree_id, job_id) is some(job) and every date: Date {
-    if is_earliest(db, tree_id, job_id, from, date) { stays_open(job.months, date, rest_end) }
-  }
-}
-
 // A rest until `rest_end` costs no other job a season, except those before the date that the person
 // was warned of for that job.
-pub spec fn are_warned(
+pub spec fn rest_keeps_unwarned_seasons(
   db: State,
   tree_id: Str,
   job_id: Str,
@@ -374,10 +369,10 @@ pub spec fn are_warned(
   }
 }
 
-// That's asked only of today's work.
-pub spec fn is_warned(db: State, work: Work, today: Date) -> Bool {
+// The same of the rest that this work would begin, if it's today's. Earlier work isn't held to it.
+pub spec fn work_keeps_unwarned_seasons(db: State, work: Work, today: Date) -> Bool {
   if work.day == today and job_on(db, work.tree_id, work.job_id) is some(job) {
-    are_warned(
+    rest_keeps_unwarned_seasons(
       db,
       work.tree_id,
       work.job_id,

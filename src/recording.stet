@@ -36,7 +36,7 @@ export mutation record(edit db: State, edit tx: Tx, work: Work) -> Int {
   // It's accepted just when the form would say that nothing is in the way.
   claim succeeds
     == (promises.is_possible(old db, work, planning.today(tx.now))
-      and promises.is_warned(old db, work, planning.today(tx.now))
+      and promises.work_keeps_unwarned_seasons(old db, work, planning.today(tx.now))
       and promises.hurdle(
         old db,
         tx.user_id,
@@ -63,7 +63,7 @@ export mutation record_today(
   spec work = Work { tree_id, job_id, day: today, note: "", warned }
   claim succeeds
     == (promises.is_possible(old db, work, today)
-      and promises.is_warned(old db, work, today)
+      and promises.work_keeps_unwarned_seasons(old db, work, today)
       and promises.hurdle(old db, tx.user_id, tx.role, tree_id, job_id, today, today)
         is some(:no_rest | :has_leave))
   claim if succeeds { promises.is_saved(old db, db, work, result) }
@@ -79,13 +79,13 @@ fn record_if_allowed(edit db: State, edit tx: Tx, work: Work) -> Int {
   if clashes.last() is some(latest) {
     id = requests.find_leave(
       db, tx.user_id, work.tree_id, work.job_id, work.day, entry.rest_end, today,
-    ) else fail needs_approval(db, tx, work, latest)
+    ) else fail clash_error(db, tx, work, latest)
     check_warned(db, work, entry, today)
     db.requests.put(id, Request { ..access.request(db, id), status: :used })
     entry.approval = :given_in_advance(id)
   } else {
     check_warned(db, work, entry, today)
-    marks.add_if_due(db, edit tx, work.tree_id, edit entry)
+    marks.add_if_it_applies(db, edit tx, work.tree_id, edit entry)
   }
 
   append(edit db, work.tree_id, entry)
@@ -95,7 +95,7 @@ fn record_if_allowed(edit db: State, edit tx: Tx, work: Work) -> Int {
 pub fn record_ordinary(edit db: State, tx: Tx, work: Work) {
   entry = new_entry(db, tx, work)
   if rests.clashes(db, work.tree_id, entry.day, entry.rest_end).last() is some(latest) {
-    fail needs_approval(db, tx, work, latest)
+    fail clash_error(db, tx, work, latest)
   }
 
   _ = append(edit db, work.tree_id, entry)
@@ -109,7 +109,10 @@ export mutation record_in_rest(
   seen: Seen<List<Int>>,
 ) -> Int {
   claim if succeeds { promises.is_saved(old db, db, work, result) }
-  claim if succeeds { promises.is_warned(old db, work, planning.today(tx.now)) }
+  claim if succeeds {
+    promises.work_keeps_unwarned_seasons(old db, work, planning.today(tx.now))
+  }
+
   claim if succeeds {
     db.entries.row((work.tree_id, old db.entry_count(work.tree_id) + 1)) is some(saved)
       and every number: Int {
@@ -135,13 +138,13 @@ export mutation record_in_rest(
 export mutation report(edit db: State, edit tx: Tx, work: Work) -> Int {
   claim succeeds
     == (promises.is_possible(old db, work, planning.today(tx.now))
-      and promises.is_warned(old db, work, planning.today(tx.now)))
+      and promises.work_keeps_unwarned_seasons(old db, work, planning.today(tx.now)))
   claim if succeeds { promises.is_saved(old db, db, work, result) }
 
   var entry = new_entry(db, tx, work)
   check_warned(db, work, entry, planning.today(tx.now))
   if rests.clashes(db, work.tree_id, entry.day, entry.rest_end).is_empty() {
-    marks.add_if_due(db, edit tx, work.tree_id, edit entry)
+    marks.add_if_it_applies(db, edit tx, work.tree_id, edit entry)
   } else {
     entry.approval = :waiting
     (who, what) = (account.name_of(db, tx.user_id), wording.work(db, work.tree_id, work.job_id))
@@ -219,7 +222,9 @@ fn check_warned(db: State, work: Work, entry: Entry, today: Date) {
   claim succeeds
     == (work.day != today
       or db.trees.has(work.tree_id)
-        and promises.are_warned(db, work.tree_id, work.job_id, today, entry.rest_end, work.warned))
+        and promises.rest_keeps_unwarned_seasons(
+          db, work.tree_id, work.job_id, today, entry.rest_end, work.warned,
+        ))
 
   if work.day != today { return }
   unwarned =
@@ -238,7 +243,7 @@ fn append(edit db: State, tree_id: Str, take entry: Entry) -> Int {
 }
 
 // Says which entry is in the way, since the caller's screen may not show it yet.
-fn needs_approval(db: State, tx: Tx, work: Work, number: Int) -> calls.CallError {
+fn clash_error(db: State, tx: Tx, work: Work, number: Int) -> calls.CallError {
   other = access.entry(db, work.tree_id, number)
   (who, job) = (account.name_of(db, other.author_id), access.job_of(db, other.job_id).name)
   when = if tx.now - other.recorded_at < 5m { "has just recorded" } else { "recorded" }

@@ -1,4 +1,5 @@
-// The tests behind `State.rules`. Each compares the State before a change with the State after it.
+// The conditions that `State.rules` checks on every save. Each compares the State before a change
+// with the State after it.
 import time { Date }
 import server/saved_state { Tx }
 import ./names
@@ -36,7 +37,8 @@ fn is_distinct(name: Str, all_names: [Name]) -> Bool {
   names.refusal(name) is none and all_names.count(other => names.are_same(other, name)) == 1
 }
 
-pub fn same_jobs_and_trees(before: State, after: State) -> Bool {
+// The jobs, the trees, their own settings and her private notes.
+pub fn owners_tables_are_unchanged(before: State, after: State) -> Bool {
   after.jobs.all_changes(before.jobs, (_, _, _) => false)
     and after.trees.all_changes(before.trees, (_, _, _) => false)
     and after.own_settings.all_changes(before.own_settings, (_, _, _) => false)
@@ -85,6 +87,7 @@ pub fn is_true(after: State, tx: Tx, tree_id: Str, entry: Entry) -> Bool {
       == (after.own_settings.get((tree_id, entry.job_id))?.own.rest_days else job.details.rest_days)
 }
 
+// access.stet works this out separately, so that one slip can't change both.
 fn is_needed(db: State, tree_id: Str, job_id: Str) -> Bool {
   db.trees.get(tree_id) is some(tree)
     and db.jobs.get(job_id) is some(job)
@@ -165,7 +168,7 @@ fn clashes_within_change(
     .any(other => { other < number and not before.entries.has((tree_id, other)) })
 }
 
-// requests.stet has a test like this of its own, so that one slip can't change both.
+// requests.stet works this out separately, so that one slip can't change both.
 fn is_leave_for(leave: Request, tree_id: Str, entry: Entry, clashes: [Int]) -> Bool {
   :approved(from, covers) = leave.status else return false
   leave.asker_id == entry.author_id
@@ -202,7 +205,7 @@ pub fn work_in_rests_is_seen(before: State, after: State, tx: Tx) -> Bool {
 }
 
 // A mark is only for an entry that she would otherwise not hear of.
-pub fn marks_are_due(before: State, after: State, tx: Tx) -> Bool {
+pub fn only_late_work_is_marked(before: State, after: State, tx: Tx) -> Bool {
   after.entries.all_changes(before.entries, (key, old_entry, new_entry) => {
     if old_entry is none and new_entry is some(entry) and entry.is_marked {
       not roles.is_owner(tx.role)

@@ -211,9 +211,10 @@ pub State is saved_state.Stored {
       rules.names_are_distinct(before, after),
     )
 
-    same_setup = is_owner or rules.same_jobs_and_trees(before, after)
-    kept_setup = tx.keeps_rule("only the owner changes the jobs and the trees", same_setup)
-    proved require kept_setup
+    by_owner = is_owner or rules.owners_tables_are_unchanged(before, after)
+    kept_hers =
+      tx.keeps_rule("only the owner changes jobs, trees, own settings and private notes", by_owner)
+    proved require kept_hers
 
     none_removed = rules.jobs_and_trees_stay(before, after)
     kept_all = tx.keeps_rule("no job or tree is ever removed", none_removed)
@@ -235,8 +236,8 @@ pub State is saved_state.Stored {
     kept_seen = tx.keeps_rule("nobody works on a resting tree unseen by the owner", is_seen)
     proved require kept_seen
 
-    are_due = rules.marks_are_due(before, after, tx)
-    kept_marks = tx.keeps_rule("only late entries on a resting tree are marked", are_due)
+    only_late = rules.only_late_work_is_marked(before, after, tx)
+    kept_marks = tx.keeps_rule("only late entries on a resting tree are marked", only_late)
     proved require kept_marks
 
     move_forward = rules.requests_move_forward(before, after, tx)
