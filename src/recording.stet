@@ -17,6 +17,8 @@ import ./rests
 import ./state { Entry, Request, State }
 import ./wording
 
+part amending
+
 pub type Note = state.Note
 
 // The new date that the caller's screen gave for each job that would miss its season, by job id.
@@ -152,37 +154,6 @@ export mutation report(edit db: State, edit tx: Tx, work: Work) -> Int {
   }
 
   append(edit db, work.tree_id, entry)
-}
-
-export mutation answer_report(
-  edit db: State,
-  edit tx: Tx,
-  tree_id: Text,
-  number: Int,
-  is_approved: Bool,
-) {
-  claim if succeeds {
-    db.entries.row((tree_id, number))?.approval
-      == if is_approved { :given(tx.user_id) } else { :refused(tx.user_id) }
-  }
-
-  access.check_owner(tx, "approve work during a rest")
-  var entry = access.entry(db, tree_id, number)
-  if entry.approval is not :waiting or entry.crossed_out_by is not none {
-    fail calls.invalid("That isn't waiting for an answer any more.")
-  }
-
-  entry.approval = if is_approved { :given(tx.user_id) } else { :refused(tx.user_id) }
-  db.entries.put((tree_id, number), entry)
-}
-
-export mutation cross_out(edit db: State, edit tx: Tx, tree_id: Text, number: Int) {
-  entry = access.entry(db, tree_id, number)
-  if access.crossing_out_refusal(tx.user_id, tx.role, tx.now, entry) is some(reason) {
-    fail calls.forbidden(reason)
-  }
-
-  db.entries.put((tree_id, number), Entry { ..entry, crossed_out_by: tx.user_id })
 }
 
 fn new_entry(db: State, tx: Tx, work: Work) -> Entry {
