@@ -1,6 +1,11 @@
-// Adding work to a tree's journal. Each mutation looks at the rests inside its own transaction, so
-// it sees an entry that was saved a moment earlier, whatever the caller's screen shows. One that
-// adds an entry returns its number.
+// Adding work to a tree's journal. Every entry takes the same three steps:
+// 1. `prepare` builds it, and finds the entries that it clashes with.
+// 2. If there are any, it needs an approval. Only this step differs between the ways to record.
+// 3. `save` checks that it costs no season unwarned, does what its approval calls for, and adds it.
+//
+// So a rest that's in the way is told of before a lost season, since trying again wouldn't help.
+// The steps are one transaction, so they see an entry that was saved a moment earlier, whatever the
+// caller's screen shows. Each mutation here returns its entry's number.
 import calls { Seen }
 import time { Date }
 import server/backend { Tx }
@@ -32,6 +37,8 @@ pub data Work {
   note: Note = "",
   warned: Warned = Map(),
 }
+
+// ## The ways to record
 
 // Records work that needs no approval, or that the caller already has the owner's leave for.
 export mutation record(edit db: State, edit tx: Tx, work: Work) -> Int {
@@ -73,34 +80,22 @@ export mutation record_today(
   record_if_allowed(edit db, edit tx, Work { tree_id, job_id, day: planning.today(tx.now), warned })
 }
 
-// A rest that's in the way is told of before a lost season, since trying again wouldn't help.
 fn record_if_allowed(edit db: State, edit tx: Tx, work: Work) -> Int {
-  var entry = new_entry(db, tx, work)
-  clashes = rests.clashes(db, work.tree_id, entry.day, entry.rest_end)
-  today = planning.today(tx.now)
+  var (entry, clashes) = prepare(db, tx, work)
   if clashes.last() is some(latest) {
     id = requests.find_leave(
-      db, tx.user_id, work.tree_id, work.job_id, work.day, entry.rest_end, today,
+      db,
+      tx.user_id,
+      work.tree_id,
+      work.job_id,
+      work.day,
+      entry.rest_end,
+      planning.today(tx.now),
     ) else fail clash_error(db, tx, work, latest)
-    check_warned(db, work, entry, today)
-    db.requests.put(id, Request { ..access.request(db, id), status: :used })
     entry.approval = :given_in_advance(id)
-  } else {
-    check_warned(db, work, entry, today)
-    marks.add_if_it_applies(db, edit tx, work.tree_id, edit entry)
   }
 
-  append(edit db, work.tree_id, entry)
-}
-
-// Records work that's known to run into no rest, as the sample trees' is.
-pub fn record_ordinary(edit db: State, tx: Tx, work: Work) {
-  entry = new_entry(db, tx, work)
-  if rests.clashes(db, work.tree_id, entry.day, entry.rest_end).last() is some(latest) {
-    fail clash_error(db, tx, work, latest)
-  }
-
-  _ = append(edit db, work.tree_id, entry)
+  save(edit db, edit tx, work, entry)
 }
 
 // The owner approves her own work. `seen` has the numbers of the entries whose rests she was shown.
@@ -124,15 +119,13 @@ export mutation record_in_rest(
   }
 
   access.check_owner(tx, "approve work during a rest")
-  var entry = new_entry(db, tx, work)
-  clashes = rests.clashes(db, work.tree_id, entry.day, entry.rest_end)
+  var (entry, clashes) = prepare(db, tx, work)
   seen.check_unchanged(
     clashes,
     "Not saved. This tree's rests have just changed, so look at them again.",
   )
-  check_warned(db, work, entry, planning.today(tx.now))
   if not clashes.is_empty() { entry.approval = :given(tx.user_id) }
-  append(edit db, work.tree_id, entry)
+  save(edit db, edit tx, work, entry)
 }
 
 // For work that was done before its doer knew of a rest. Refusing it would leave the journal wrong,
@@ -143,17 +136,43 @@ export mutation report(edit db: State, edit tx: Tx, work: Work) -> Int {
       and promises.work_keeps_unwarned_seasons(old db, work, planning.today(tx.now)))
   claim if succeeds { promises.is_saved(old db, db, work, result) }
 
-  var entry = new_entry(db, tx, work)
+  var (entry, clashes) = prepare(db, tx, work)
+  if not clashes.is_empty() { entry.approval = :waiting }
+  save(edit db, edit tx, work, entry)
+}
+
+// For the sample trees, whose work is planned to need no approval.
+pub fn record_outside_rests(edit db: State, edit tx: Tx, work: Work) {
+  (entry, clashes) = prepare(db, tx, work)
+  if clashes.last() is some(latest) { fail clash_error(db, tx, work, latest) }
+  _ = save(edit db, edit tx, work, entry)
+}
+
+// ## The steps that they share
+
+// Returns the entry, as one that needs no approval, and the numbers of those that it clashes with.
+fn prepare(db: State, tx: Tx, work: Work) -> (Entry, List<Int>) {
+  entry = new_entry(db, tx, work)
+  clashes = rests.clashes(db, work.tree_id, entry.day, entry.rest_end)
+  (entry, clashes)
+}
+
+fn save(edit db: State, edit tx: Tx, work: Work, take entry: Entry) -> Int {
   check_warned(db, work, entry, planning.today(tx.now))
-  if rests.clashes(db, work.tree_id, entry.day, entry.rest_end).is_empty() {
-    marks.add_if_it_applies(db, edit tx, work.tree_id, edit entry)
-  } else {
-    entry.approval = :waiting
-    (who, what) = (account.name_of(db, tx.user_id), wording.work(db, work.tree_id, work.job_id))
-    notices.tell_owner(edit tx, "{who} reports having done {what} during a rest.")
+  match entry.approval {
+    :not_needed => marks.add_if_it_applies(db, edit tx, work.tree_id, edit entry)
+    :given_in_advance(id) =>
+      db.requests.put(id, Request { ..access.request(db, id), status: :used })
+    :waiting => {
+      (who, what) = (account.name_of(db, tx.user_id), wording.work(db, work.tree_id, work.job_id))
+      notices.tell_owner(edit tx, "{who} reports having done {what} during a rest.")
+    }
+    :given(_) | :refused(_) => {}  // The owner knows of it.
   }
 
-  append(edit db, work.tree_id, entry)
+  number = db.entry_count(work.tree_id) + 1
+  db.entries.insert((work.tree_id, number), entry)
+  number
 }
 
 fn new_entry(db: State, tx: Tx, work: Work) -> Entry {
@@ -205,12 +224,6 @@ fn check_warned(db: State, work: Work, entry: Entry, today: Date) {
   fail calls.invalid(
     "Not saved. This would make {losses.join(", and ")}. Try again if you mean to."
   )
-}
-
-fn append(edit db: State, tree_id: Str, take entry: Entry) -> Int {
-  number = db.entry_count(tree_id) + 1
-  db.entries.insert((tree_id, number), entry)
-  number
 }
 
 // Says which entry is in the way, since the caller's screen may not show it yet.

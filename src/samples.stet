@@ -179,7 +179,7 @@ export mutation add_sample_trees(edit db: State, edit tx: Tx) {
       }
     }
 
-    recording.record_ordinary(edit db, tx, work)
+    recording.record_outside_rests(edit db, edit tx, work)
   }
 }
 
