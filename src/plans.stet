@@ -133,15 +133,18 @@ pub fn needed_jobs(db: State, tree_id: Str, tree: Tree, today: Date) -> List<Nee
 pub fn delays(needed: [NeededJob], job_id: Str, ready: Date, rest_end: Date) -> List<Delay> {
   claim promises.are_delays(needed, job_id, ready, rest_end, result)
 
-  needed.filter(other => other.id != job_id).filter_map(other => {
-    from = max(ready, other.due)
-    slip = try planning.slip(other.details.months, from, max(from, rest_end))
-    Delay { job_id: other.id, job: other.details.name, from: slip.from, to: slip.to }
-  })
+  needed.filter(other => other.id != job_id).filter_map(other => delay_of(other, ready, rest_end))
 }
 
-// The same, if it were done today, leaving out the seasons that the person has agreed to lose.
-// Those are a job's seasons before its date in `warned`.
+// The warning, if a rest until `rest_end` would cost this job its first season from `start` on.
+fn delay_of(job: NeededJob, start: Date, rest_end: Date) -> Delay? {
+  from = max(start, job.due)
+  slip = try planning.slip(job.details.months, from, max(from, rest_end))
+  Delay { job_id: job.id, job: job.details.name, from: slip.from, to: slip.to }
+}
+
+// The `delays` of doing this job today, leaving out the seasons that the person has agreed to lose.
+// Those are a job's seasons before its date in `warned`, so its next is looked for from that date.
 pub fn unwarned_delays(
   db: State,
   tree_id: Str,
@@ -157,29 +160,32 @@ pub fn unwarned_delays(
   }
 
   needed = needed_jobs(db, tree_id, access.tree(db, tree_id), today)
-  put_off = needed.map(job => NeededJob {
-    ..job,
-    due: max(job.due, min(warned.get(job.id) else today, rest_end)),
-  })
+  ready = rests.ready_on(db, tree_id, today)
+  var unwarned = List<Delay>()
+  for at, other in needed {
+    invariant unwarned.is_empty() == every job in needed[..at] {
+      job.id == job_id
+        or promises.keeps_season(
+          db,
+          tree_id,
+          job.id,
+          max(today, warned.get(job.id) else today),
+          rest_end,
+        )
+    }
 
-  unwarned = delays(put_off, job_id, rests.ready_on(db, tree_id, today), rest_end)
-  prove every i in 0..needed.size { put_off[i].id == needed[i].id }
-  prove every delay in unwarned {
-    from = max(today, warned.get(delay.job_id) else today)
-    delay.job_id != job_id
-      and promises.needs(db, tree_id, delay.job_id)
-      and promises.is_earliest(db, tree_id, delay.job_id, from, delay.from)
-      and not promises.keeps_season(db, tree_id, delay.job_id, from, rest_end)
-  }
+    if other.id == job_id { continue }
+    from = max(today, warned.get(other.id) else today)
 
-  prove if unwarned.first() is some(delay) {
-    not promises.keeps_season(
-      db,
-      tree_id,
-      delay.job_id,
-      max(today, warned.get(delay.job_id) else today),
-      rest_end,
-    )
+    // The rest costs nothing once it has ended, and a caller's date may be too late for any season
+    // to follow it.
+    delay = delay_of(other, max(ready, min(from, rest_end)), rest_end)
+    prove if delay is some(found) {
+      promises.is_earliest(db, tree_id, other.id, from, found.from)
+    }
+
+    prove (delay is none) == promises.keeps_season(db, tree_id, other.id, from, rest_end)
+    if delay is some(found) { unwarned.push(found) }
   }
 
   unwarned
