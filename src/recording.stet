@@ -158,6 +158,13 @@ fn prepare(db: State, tx: Tx, work: Work) -> (Entry, List<Int>) {
 }
 
 fn save(edit db: State, edit tx: Tx, work: Work, take entry: Entry) -> Int {
+  // No request changes, except for leave that the entry names.
+  claim if old entry.approval is :given_in_advance(id) {
+    db.requests.differs_only_at((old db).requests, id)
+  } else {
+    identical(db.requests, (old db).requests)
+  }
+
   check_warned(db, work, entry, planning.today(tx.now))
   match entry.approval {
     :not_needed => marks.add_if_it_applies(db, edit tx, work.tree_id, edit entry)
