@@ -9,6 +9,7 @@
 import calls { Seen }
 import time { Date }
 import server/backend { Tx }
+import ../share/refusals { not_saved }
 import ./access
 import ./account
 import ./marks
@@ -122,7 +123,7 @@ export mutation record_in_rest(
   var (entry, clashes) = prepare(db, tx, work)
   seen.check_unchanged(
     clashes,
-    "Not saved. This tree's rests have just changed, so look at them again.",
+    not_saved("This tree's rests have just changed, so look at them again."),
   )
   if not clashes.is_empty() { entry.approval = :given(tx.user_id) }
   save(edit db, edit tx, work, entry)
@@ -201,7 +202,7 @@ fn new_entry(db: State, tx: Tx, work: Work) -> Entry {
 
 fn check_day(work: Work, today: Date) {
   if work.day != today and not work.is_day_chosen {
-    fail calls.invalid("Not saved. The day has changed, and it's now {wording.day(today)}.")
+    fail calls.invalid(not_saved("The day has changed, and it's now {wording.day(today)}."))
   }
 
   if work.day > today {
@@ -229,7 +230,7 @@ fn check_warned(db: State, work: Work, entry: Entry, today: Date) {
   if unwarned.is_empty() { return }
   losses = unwarned.map(it => "{it.job} miss its season and wait until {wording.day(it.to)}")
   fail calls.invalid(
-    "Not saved. This would make {losses.join(", and ")}. Try again if you mean to."
+    not_saved("This would make {losses.join(", and ")}. Try again if you mean to.")
   )
 }
 
@@ -245,6 +246,8 @@ fn clash_error(db: State, tx: Tx, work: Work, number: Int) -> calls.CallError {
   }
 
   calls.forbidden(
-    "Not saved. {who} {when} {job} for {wording.day(other.day)}, {reason}. Only the owner can approve work during a rest."
+    not_saved(
+      "{who} {when} {job} for {wording.day(other.day)}, {reason}. Only the owner can approve work during a rest."
+    )
   )
 }

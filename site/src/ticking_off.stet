@@ -2,6 +2,7 @@
 import calls { CallError }
 import router
 import widgets/toasts
+import ../../share/refusals
 import ../../src/recording { Warned }
 import ./trying_again
 
@@ -48,7 +49,7 @@ action tell_failed(tick: Tick, error: CallError) {
   text = if error.kind is :uncertain {
     "{tick.what} may not have been saved, since no answer came. Look in the tree's journal."
   } else {
-    "{tick.what} wasn't saved. {error.message.strip_prefix("Not saved. ") else error.message}"
+    "{tick.what} wasn't saved. {refusals.reason_in(error.message)}"
   }
 
   await show(tick.tree_id, text, :error, 0s)

@@ -3,6 +3,7 @@
 import calls
 import locale
 import notices
+import ../../share/refusals { not_saved }
 import ../../src/journal
 
 // By tree id and job id, how many tries there have been since one was known to have worked.
@@ -34,6 +35,6 @@ fn check_stands(tree_id: Text, number: Int, is_for_today: Bool) {
   // Stet has just said that the earlier try was saved, and on a phone that would cover this.
   for notice in notices.all.filter(it => it.kind is :saved) { notice.choose(:dismiss) }
   fail calls.invalid(
-    "Not saved. The entry from your earlier try {reason}. Try again to make a new one."
+    not_saved("The entry from your earlier try {reason}. Try again to make a new one.")
   )
 }
