@@ -12,10 +12,11 @@ pub data Tick { tree_id: Text, job_id: Text, what: Text }
 var tree_to_open: Text? = none
 
 pub fn tap(tick: Tick, warned: Warned) {
-  // In an outage an earlier tap may have been waiting since yesterday, and its answer is this
-  // one's.
-  if tick_off.running_for(tick) { trying_again.count_try(tick.tree_id, tick.job_id) }
-  tick_off(tick, warned)
+  if tick_off.running_for(tick) {
+    trying_again.join_waiting_save(tick.tree_id, tick.job_id)
+  } else {
+    tick_off(tick, warned)
+  }
 }
 
 pub action tick_off(tick: Tick, warned: Warned) {

@@ -6,10 +6,12 @@ import notices
 import ../../share/refusals { not_saved }
 import ../../src/journal
 
-// By tree id and job id, how many tries there have been since one was known to have worked.
-var tries = Map<(Text, Text), Int>()
+// A first press gets an answer of its own. A repeated one may get an earlier press's.
+type Press = first | repeated
 
-pub fn count_try(tree_id: Text, job_id: Text) { @tries.get_or_insert((tree_id, job_id), 0) += 1 }
+// By tree id and job id, the latest press for work that isn't yet known to have been saved. It's
+// kept after any failure, since that try or one before it may still be unanswered.
+var unsettled = Map<(Text, Text), Press>()
 
 // `send` records the work, and gives its entry's number. This fails unless that entry stands.
 pub fn save(
@@ -18,11 +20,19 @@ pub fn save(
   is_for_today: Bool,
   send: fn() -> Int fails calls.CallError,
 ) {
-  count_try(tree_id, job_id)
+  work = (tree_id, job_id)
+  @unsettled[work] = if @unsettled.has(work) { :repeated } else { :first }
   number = await send()
-  if @tries.get((tree_id, job_id)) != 1 { await check_stands(tree_id, number, is_for_today) }
-  _ = @tries.swap_remove((tree_id, job_id))
+
+  // This is read after the wait, since there may have been another press meanwhile.
+  is_own_answer = @unsettled.get(work) is some(:first)
+  if not is_own_answer { await check_stands(tree_id, number, is_for_today) }
+  _ = @unsettled.swap_remove(work)
 }
+
+// For a press that sends nothing, because a `save` of that work is still waiting. In an outage that
+// may have been since yesterday, and its answer is now this press's too.
+pub fn join_waiting_save(tree_id: Text, job_id: Text) { @unsettled[(tree_id, job_id)] = :repeated }
 
 fn check_stands(tree_id: Text, number: Int, is_for_today: Bool) {
   fate = await Server.journal.fate(tree_id, number) catch _ { fail calls.refusal(:uncertain) }
