@@ -19,7 +19,7 @@ None.
 ## Other rules
 
 ### People
-- Nobody joins without the owner's invitation, and a visitor sees nothing. Everyone who has joined sees the trees, dates, journal, requests and advice, but only the owner sees email addresses.
+- Nobody joins without the owner's invitation, and a visitor sees nothing. Everyone who has joined sees the trees, dates, journal, requests and advice, but only the owner sees email addresses. Withdrawing an invitation ends its link, and frees its name and address.
 - The teacher is a helper who can also leave advice, as the owner can. Advice can be removed by whoever left it, or by the owner.
 - People choose their own name, and can change it. The owner's begins as "Owner", or as "Owner 2" and so on if that's taken.
 - No two people, jobs or trees share a name, even one that's retired or archived. Names are the same if they differ only in case, full or half width, spaces of any kind, invisible characters or the blank Braille character U+2800. A name is refused if nothing else is left of it, or if it has a character that reorders text (U+202A to U+202E, U+2066 to U+2069). One that's already saved stays, and blocks no other edit.
@@ -28,7 +28,7 @@ None.
 - A job rests a tree for up to five years. It's wanted any time, which is the default, or every 1 to 365 days, or every 1 to 10 years. Of the usual jobs, Repotting is every 3 years, Feeding every 21 days, Pinching any time, and the others every year.
 - A tree can have its own months, rest or frequency for a job, each set and cleared separately, within a job's limits. They apply wherever the job's would, and are its own even if they equal the job's. Changing them touches no entry, running rest or leave, and sends no mail. Jobs names each unarchived tree that has any, even one that never needs the job.
 - Nothing is deleted. The owner puts a job aside by retiring it, a tree by archiving it, and one job on one tree by saying that it's never needed. What's put aside gets no dates, warnings or new entries, but keeps its entries, their rests and any own settings. An archived tree's entries are only on its own screen.
-- Retiring, archiving and bringing back also save the edits in their dialog, both or neither.
+- Retiring, archiving and bringing back also save the edits in their dialog, both or neither. If an edit is refused, the dialog stays open.
 
 ### Dates
 - A rest of 30 days that begins on March 1 covers March 1 to 30, and the tree is ready on March 31. A job with a rest of 0 days begins none, but still needs approval during another's. An entry keeps the rest that it was recorded with, and one day's entries count in the order that they were recorded.

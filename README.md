@@ -1,107 +1,77 @@
 # Let the Tree Rest
 
-A bonsai care record for one garden. The owner defines each job, the months that suit it, how long a tree rests afterward and how often it's wanted, and can give any tree its own settings for it. Her family and her teacher record what they do, on a tree's screen, or for today's jobs with Done on its card in the garden. For each tree, the app shows the earliest date for every job, and warns when doing one today would make another miss its season. Work during a rest is put to the owner, and a late entry on a resting tree is marked for her to see.
+This is a care record for one bonsai garden, which its owner shares with her family and her teacher. She defines each job, the months that suit it, how long a tree rests afterward and how often it's wanted. Everyone records what they do. The app then gives the earliest date for every job on every tree, and warns when doing one today would make another miss its season.
 
-[NOTES.md](NOTES.md) has who may do what, and the rules.
+Only the owner can approve work during a rest. She approves her own as she records it. A helper either *requests* her *leave* beforehand, or *reports* work that's already done. [NOTES.md](NOTES.md) has the rules in full.
 
-## Starting it
+## Trying it
+You need Stet, and Node 22.15 or later. Start the app from this folder:
 
     ADMIN_EMAIL=you@example.com ADMIN_PASSWORD=choose-a-password stet run --watch
 
-Open http://127.0.0.1:8081 and sign in with those, as the owner. An empty garden offers some usual jobs and sample trees. Invite others from People. With no mail settings, each invitation's link is printed in the terminal. This and the tests need Node 22.15 or later.
+1. Open http://127.0.0.1:8081, and sign in with that address and password. The garden is empty, and shows today's date. That's always the date in Saitama, wherever you are.
+2. Open **Jobs**, and press **Add a job**. Name it Repotting, tick only today's month, give it 30 days of rest, and press **Save job**.
+3. Add a second job named Pruning, with all twelve months and 40 days of rest.
+4. Open **Garden**, and press **Add a tree**. Name it Old Pine, give Black pine as its species, and press **Save tree**.
+5. The tree's screen offers both jobs today. But a 40-day rest would outlast this month, so Pruning has a warning.
+6. Press **Record** beside Pruning, and then **Record it**. The work is now in the journal, and the tree is resting. Pruning's next date is 40 days away, and Repotting's is the first of this month next year.
 
-    stet test --scripts    # runs the tests, and opens the built server's page in Chromium
-    stet prove             # proves the claims
-    stet accept            # records the saved types, after they change
+On January 9, 2027, for example, the warning reads:
 
-Start reading at src/planning.stet, which works out the dates, and src/state.stet, which has the data and its rules. src/access.stet says who may do what, and the screens are in site/src/.
+> Doing this today would push Repotting past its season and into next year, to Jan 1, 2028.
+
+The next dates are then:
+
+    Repotting    Jan 1, 2028     When its season opens
+    Pruning      Feb 18, 2027    When the rest ends
+
+A tree's card in the garden also has **Done**, which records one of today's jobs with a single tap. To add helpers, invite them from **People**. With no mail settings, each invitation's link is printed in the terminal.
 
 ## What's proved
-These trust Stet's store and sign-in, and are about calls that return. All but the last two rules stop at the server's reply. What the page does with it, and what it sends back, are only tested.
+The proofs trust Stet's store and sign-in, and are about calls that return. All but the last stop at the server's reply.
 
-*Leave* is the owner's approval in advance, which a helper asks for in a *request*. A *report* tells her of work that's already been done in a rest. A *mutation* is a call that changes what's saved.
+These hold for the calls that the server has today:
+- **Dates.** Each tree lists just the jobs that it needs. A job's date is the first day from today that's in season for that tree, on which the job is due and every rest has ended.
+- **Warnings.** Every job that would miss its season gets a warning with its new date, and no warning is a false alarm. Today's work is refused if it would cost a season beyond those that its call says were warned of.
+- **Recording.** Work that the tree needs is accepted if its day is allowed, its warnings were given, and it runs into no rest or has leave. It's saved as it was sent, and is dated today unless its call says that the day was chosen.
+- **Approving.** The owner's leave, and her approval of her own work, cover exactly the rests that her screen sent back.
+- **Private notes.** Her notes make no difference to anyone else's reply from the queries that are listed in src/privacy.stet. That list is kept by hand.
 
-**Dates and warnings.** src/promises.stet spells these out in terms of the saved rows.
-- Today is the date in Saitama, in any year from 1970 to 9999.
-- The garden's plan has every tree. A tree's plan lists every job that the tree needs and no other, with when it was last done. Each has the tree's own months, rest and frequency where it has them, and otherwise the job's, and says which are its own. Everything below goes by those.
-- A job is due by its latest-dated entry on the tree that isn't crossed out, with days and years counted as NOTES.md says. That's always after the entry's day, and never more years after it than were asked for.
-- A suggested date is in the tree's months for its job, isn't before today or before the job is due, and is after the end of every rest in the tree's journal that isn't crossed out. No earlier day would do.
-- If doing a job today would make another that the tree needs miss its season, there's a warning that names the other. No warning is a false alarm, and each gives the other job's earliest date before and after.
-- The form for recording work is sent those warnings for its chosen day, just the entries that the work runs into, the day that the tree would be ready, whether the person has leave or needs approval, and whether the entry would be marked. Just when that day is too soon, it's also sent when the job was last done and when it's due.
-- A request's card is sent the warnings and rests for its own tree and job, and whether today is too soon. A report's card is sent just the earlier entries that it runs into.
-- A request's card reads Approved only if its job can be recorded on its tree.
-- Any leave that could be used is among the owner's open requests, marked as hers to take back.
+These hold for every change to the saved data, though not for rows that an earlier release saved:
+- **Rests.** Work that runs into a rest is saved only as a report, with the owner's own approval, or by using up her leave for that person, job, tree and rest. Any other entry by a helper on a resting tree is marked for her to see.
+- **The journal.** An entry is in its author's name, isn't dated in the future, and begins its job's full rest. It's never removed or edited, except that she can answer it once and it can be crossed out.
+- **The owner.** Only she gives leave, or changes the jobs, the trees, their own settings and her private notes.
+- **Mail.** If a new entry ends good leave while the tree is still resting, or its job or tree is put aside, a mail for its holder is saved too, unless they've already been told that it has ended.
 
-**Recording and approving.** These are proved of today's mutations, and wouldn't bind a new one.
-- Work is accepted just when the tree needs the job, the day is from 1900 to today, the next two rules allow it, and the work either runs into no rest or has leave. A report needs all but the last. Each is saved with the tree, job, day and note that were sent, and the reply is its entry's number.
-- An entry is dated today, unless its call says that the day was chosen.
-- Work that's dated today costs no other job a season, except those before the date that its call says was warned of for that job. That's so for the owner's own approvals too.
-- A call from Done is accepted just when the form's entry for today would be. It's saved with the tree and job that were sent, the server's today and no note.
-- A page that asks about an entry is told truly whether it's crossed out, and if not, whether it's today's.
-- Saving a tree's own settings for a job changes no other row, so entries, rests and leave stay as they are.
-- When the owner gives leave, or approves her own work, it covers exactly the rests that her screen sent back. Her answer to a report is saved as she gave it, and so is declining or withdrawing a request.
-
-**Saved data.** These are proved of every mutation, and are also checked on every save. They're about changes, so they say nothing of rows that an earlier release saved.
-- Anyone's entry, the owner's too, needs no approval just when it falls in no rest and its own rest covers no later work. Otherwise it's saved as not yet approved, is approved by the owner in her own name, or uses up leave that names that person, job, tree and rest.
-- Whatever day it's dated, someone else's entry on a resting tree uses leave, is put to the owner, or is marked "Recorded during a rest". It's marked just when its day needed no approval. The owner's entries and those on a rested tree never are, and a mark is never added later or taken off.
-- Only the owner gives leave, and only for a job that the tree needs. It begins that day and covers just the rests that are running. Nobody can widen it or reassign it, or reopen it once it's used or withdrawn. It can't be used once those rests are over, or once another has begun, whatever day the work is dated. That's so even if the other has since ended or been crossed out.
-- A new entry is in its author's name, is for a job that the tree needs, is dated from 1900 to today, and begins the full rest that its job has on that tree.
-- An entry is never removed or edited, except that the owner can answer it once, and it can be crossed out. She can cross out any, and its author can for 15 minutes, unless she has answered it.
-- Only the owner changes the jobs and how often they're wanted, the trees and their own settings, and her private notes, and no job or tree is ever removed. Only she and a teacher leave advice, each in their own name.
-- Nobody who is signed in can change or remove a helper's mail while it's waiting to be sent.
-
-**Mail about leave.** This is proved of a step that's a part of every change.
-- If a new entry ends good leave while the tree is still resting, or its job or tree is put aside, a mail for its holder is saved in that change, unless they've already been told that it has ended. What the mail says, and sending it, are only tested.
-
-**Private notes.**
-- Writing, changing or removing a note makes no difference to anyone else's reply or refusal, from any query that's listed in src/privacy.stet. Today that's all that they can call to read the garden. This says nothing of mutations or timing.
-- One function alone can open a note. It refuses any rank below the owner's, and only the note's own query and mutation may call it.
-
-**The page.**
-- While a helper has chosen to ask first, the recording form never picks recording or reporting as its button's job.
-- Done says "Recorded" only after a call for that job and tree has come back as accepted. That answer may be an earlier try's, and asking whether its entry still stands is only tested.
-
-## What's checked on every save, but not proved
-- Only the owner can set someone else's name.
-- No change gives two people, jobs or trees the same name, or gives one a name that's blank or has a character that reorders text.
+Two things are proved of the page. Done says "Recorded" only after the server has accepted a call for that job and tree, which may have been an earlier try. And the form's button is never set to record or report while a helper has chosen to ask first.
 
 ## What's only tested
-- All that the page shows, and that it sends back the rests that it showed the owner, the warnings that it showed, and whether Day was changed. Also that an untouched Day follows today, and the words of each refusal.
-- That trying again adds nothing only on the same day, while the first entry stands. src/trying_again.tests draws scenes of that for Done and the form.
-- That retiring, archiving and bringing back save a dialog's edits too, both or neither.
-- Which jobs have Done, that it sends the job and tree that it's beside, what its messages say, and that a double tap makes one entry.
-- In a plan: when a season ends, the due day that a row shows and whether it says "Not due yet", and which entry the tree is resting from. On a request's or a report's card: whose it is, that every waiting request and each tree's ten oldest waiting reports have one, and any stage but Approved.
-- That a tree's own settings are saved as they were sent, outlast other changes and bring no mail, and which trees Jobs names.
-- That asking, answering, withdrawing, crossing out and the owner's approval of her own work are accepted when they should be. src/state.tests compares generated runs of the server's functions with a plain model.
-- That no mutation gives away a private note, that no reply gives away an email address, and that strangers and people who have left see nothing.
-- That only the owner can invite people, give roles and disable accounts, and that she can't give anyone else her role.
-- Which names count as the same or as blank, and that one which is already saved blocks no other edit.
-- That no reply grows faster than what a helper has sent. test/flood.py, which needs Python, sends the built server 1,000 of the longest reports, requests and late entries, and checks that the owner's screens still get their replies.
-- That leave which is over is never listed as Approved again.
-- The day that an entry is shown as recorded on.
-- The rest of the mail: the owner's, a leave's last day, that leave is good again, that leave which had lapsed has ended, and that none is sent when it shouldn't be. src/leave_news.tests compares each helper's mail with their cards in generated scenes, and checks its order through outages and restarts.
-- What happens when people act at once, a reply is lost or the server restarts.
+- Tests cover the rest of the page, including the warnings and rests that it sends back, Day following today, double taps, and trying again after a lost reply.
+- They cover what each mail says, when the others are sent, and that a helper's arrive in order.
+- They cover signing in, invitations and roles, that strangers see nothing, and that no email address leaks, nor a private note by any other call.
+- Generated runs check, against a plain model, that requests, answers and crossings out are accepted when they should be.
+- Other tests have people act at once, restart the server, and flood a tree with entries.
+
+Two rules are also checked on every save, but aren't proved: only the owner can set someone else's name, and a new name can be seen and differs from the others. Which names count as the same is only tested.
+
+    stet prove             # proves the claims
+    stet test --scripts    # runs the tests, which also need Python and Chromium
+
+[AGENTS.md](AGENTS.md) says where things are in the code.
 
 ## Limits
-- The day of an entry is taken on trust, since no rule can tell whether a helper gave the true one. The journal shows when a late entry was recorded.
-- Done's message leads to the tree by a button, since a toast can't hold a link. On a phone it lies over the tabs, as every toast does.
-- A mail can arrive twice if the server dies just as the relay takes it.
-- Nothing caps what one person sends, and each report or request mails the owner. Tens of thousands of the longest entries on one tree would probably be too much for its screens and the garden's.
-- Some lookalike names still pass. People shows the owner whose account is whose.
-  - Letters of another alphabet, such as a Cyrillic "а" for "a", or the kanji "力" for the katakana "カ".
-  - Like shapes in one alphabet, such as "l", "I" and "1", or "rn" and "m".
-  - A mark that barely shows, such as a second dot on an "i", or a symbol that some fonts leave blank, such as U+1D159.
-  - Words or numbers that right-to-left letters or marks, such as U+200F, draw in another order.
-  - Names that were saved before they would have been refused.
+- The day that a helper gives is taken on trust. The journal shows when a late entry was recorded.
 - After a reload or a visit to another screen, trying again makes a new entry. If something else was saved in between, the try is stopped once with "Your earlier try was saved", and a further tap makes a new entry.
-- Leave that reads Approved is refused for an earlier day whose rest would cover work recorded since. The helper reports that work instead.
-- A request that the owner hasn't answered lapses with the rest that it was about, even if a later rest is still running.
-- Her reply to a request is on its card, but not in the mail or the Record form.
-- Her mail is dropped if the relay is down for over three days. A helper's is kept.
+- If the signal stays off for over 30 seconds after "Record it", the form says that the server can't be reached, even if the day has changed meanwhile. Nothing is saved, and Day still catches up.
+- On a slow link, a card's rows can move late, so a second tap may record the job that slid there. In Approvals, a second tap after about 0.7 seconds answers the next card.
 - Work that's just past its season can put a yearly job's next date back a year, and the form doesn't warn of that.
-- On a slow link, a card's rows can move after its half second is over, so a second tap may record the job that slid there. In Approvals, a second tap after about 0.7 seconds answers the next card.
+- An unanswered request lapses with the rest that it was about, even if a later one is still running. Leave that reads Approved is refused for an earlier day whose rest would cover later work, so the helper reports that instead.
+- The owner's reply to a request is on its card, but not in the mail or the Record form.
+- Her mail is dropped if the relay is down for over three days. Anyone's mail can arrive twice if the server dies just as the relay takes it.
+- Some lookalike names still pass, such as those with a Cyrillic "а" for "a", "rn" for "m", a mark that barely shows, or right-to-left letters that draw words in another order. So do names that were saved before they would have been refused. People shows the owner whose account is whose.
+- Nothing caps what one person sends, and each report or request mails the owner. She can disable them, but has to answer or cross out their entries one by one. Tens of thousands of the longest entries on one tree would probably be too much for its screens and the garden's.
 - Journal doesn't keep one day's work in order across trees.
-- The longest names or species, with no space in them, can be wider than a phone's screen.
+- On a phone, Done's message lies over the tabs, and the longest names or species with no space in them can be wider than the screen.
 
 ## Stet's parts
 The page uses the look, data_table, dialog, toasts, icons and avatar. It leaves out these:
