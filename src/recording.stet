@@ -58,7 +58,21 @@ export mutation record(edit db: State, edit tx: Tx, work: Work) -> Int {
       ) is some(:no_rest | :has_leave))
   claim if succeeds { promises.is_saved(old db, db, work, result) }
 
-  record_if_allowed(edit db, edit tx, work)
+  var (entry, clashes) = prepare(db, tx, work)
+  if clashes.last() is some(latest) {
+    id = requests.find_leave(
+      db,
+      tx.user_id,
+      work.tree_id,
+      work.job_id,
+      work.day,
+      entry.rest_end,
+      planning.today(tx.now),
+    ) else fail clash_error(db, tx, work, latest)
+    entry.approval = :given_in_advance(id)
+  }
+
+  save(edit db, edit tx, work, entry)
 }
 
 // For the garden's Done button. It takes no day, since the caller's screen may be yesterday's.
@@ -78,25 +92,7 @@ export mutation record_today(
         is some(:no_rest | :has_leave))
   claim if succeeds { promises.is_saved(old db, db, work, result) }
 
-  record_if_allowed(edit db, edit tx, Work { tree_id, job_id, day: planning.today(tx.now), warned })
-}
-
-fn record_if_allowed(edit db: State, edit tx: Tx, work: Work) -> Int {
-  var (entry, clashes) = prepare(db, tx, work)
-  if clashes.last() is some(latest) {
-    id = requests.find_leave(
-      db,
-      tx.user_id,
-      work.tree_id,
-      work.job_id,
-      work.day,
-      entry.rest_end,
-      planning.today(tx.now),
-    ) else fail clash_error(db, tx, work, latest)
-    entry.approval = :given_in_advance(id)
-  }
-
-  save(edit db, edit tx, work, entry)
+  record(edit db, edit tx, Work { tree_id, job_id, day: planning.today(tx.now), warned })
 }
 
 // The owner approves her own work. `seen` has the numbers of the entries whose rests she was shown.
