@@ -213,6 +213,8 @@ pub spec fn is_tree_plan(db: State, tree_id: Str, today: Date, plan: TreePlan) -
 // has begun. Its job has to be one that can be recorded, or the helper would be told to go ahead
 // with work that the journal then refuses.
 pub spec fn is_good_leave(db: State, request: Request, today: Date) -> Bool {
+  opaque
+
   request.status is :approved(from, covers)
     and needs(db, request.tree_id, request.job_id)
     and today < request.lapses_on
@@ -315,6 +317,8 @@ pub spec fn hurdle(
   day: Date,
   today: Date,
 ) -> Hurdle? {
+  opaque
+
   rest_end = planning.rest_end(day, (try job_on(db, tree_id, job_id)).rest_days)
   if not rests.runs_into_any(db, tree_id, day, rest_end) { return :no_rest }
   has_leave = any id: Text {
@@ -371,6 +375,8 @@ pub spec fn rest_keeps_unwarned_seasons(
 
 // The same of the rest that this work would begin, if it's today's. Earlier work isn't held to it.
 pub spec fn work_keeps_unwarned_seasons(db: State, work: Work, today: Date) -> Bool {
+  opaque
+
   if work.day == today and job_on(db, work.tree_id, work.job_id) is some(job) {
     rest_keeps_unwarned_seasons(
       db,
@@ -432,6 +438,8 @@ pub spec fn is_overtaken(db: State, request: Request, today: Date) -> Bool {
 // The leave was good before a change that added an entry to its tree, or put its job or tree aside.
 // It isn't good afterward, though it's neither used nor withdrawn, and the tree is still resting.
 pub spec fn is_leave_stopped(before: State, after: State, id: Str, today: Date) -> Bool {
+  opaque
+
   before.requests.row(id) is some(leave)
     and after.requests.row(id) == leave
     and is_good_leave(before, leave, today)

@@ -164,6 +164,9 @@ fn clashes_within_change(
   number: Int,
   entry: Entry,
 ) -> Bool {
+  // Saying this here shortens the proof for each mutation that adds just one entry.
+  claim if after.entries.differs_only_at(before.entries, (tree_id, number)) { not result }
+
   rests.clashes(after, tree_id, entry.day, entry.rest_end)
     .any(other => { other < number and not before.entries.has((tree_id, other)) })
 }

@@ -145,6 +145,9 @@ export mutation add_sample_trees(edit db: State, edit tx: Tx) {
 
   spec earlier = db.entries
   for work in past_work {
+    invariant identical(db.requests, (old db).requests)
+    invariant (tx.user_id, tx.role, tx.now) == ((old tx).user_id, (old tx).role, (old tx).now)
+
     // The journal's rules are proved from these: old entries stay, and each new one is true and
     // runs into no earlier one.
     invariant every key: (Text, Int) {
